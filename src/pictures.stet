@@ -1,0 +1,90 @@
+// Sets of pictures, packed as bitmasks. A picture is known by its position in the deck.
+
+const limb_bits = 64
+
+// Picture p is bit p % 64 of limb p / 64. All of a deck's sets have the same number of limbs, which
+// is one for a deck of up to 64 pictures.
+pub type Pictures { pub readonly limbs: List<u64> }
+
+pub fn Pictures.empty(deck_size: Size) -> Pictures {
+  Pictures { limbs: List.filled(deck_size.ceil_div(limb_bits), u64(0)) }
+}
+
+pub fn Pictures.all(deck_size: Size) -> Pictures {
+  var all = Pictures.empty(deck_size)
+  for picture in 0..deck_size { all.toggle(picture) }
+  all
+}
+
+pub fn Pictures.has(self, picture: Int) -> Bool {
+  0 <= picture < limb_bits * @limbs.size
+    and has_bit(@limbs[picture / limb_bits], picture % limb_bits)
+}
+
+pub inline fn Pictures.count(self) -> Int {
+  var count = 0
+  for limb in @limbs { count += limb.count_ones() }
+  count
+}
+
+// Adds the picture if it's missing, and removes it otherwise.
+pub fn Pictures.toggle(edit self, picture: Size) {
+  require picture < limb_bits * @limbs.size
+  claim @limbs.size == old @limbs.size
+  claim every other: Int { @has(other) == ((old self).has(other) != (other == picture)) }
+
+  @limbs[picture / limb_bits] = with_bit_flipped(@limbs[picture / limb_bits], picture % limb_bits)
+}
+
+// Asks a question of these pictures: `yes` becomes those that are among `described`, and `no` the
+// rest. The caller supplies both, so that a loop over the questions doesn't allocate.
+pub inline fn Pictures.divide(self, described: Pictures, edit yes: Pictures, edit no: Pictures) {
+  require described.limbs.size == @limbs.size
+  require yes.limbs.size == @limbs.size, no.limbs.size == @limbs.size
+  claim every picture: Int {
+    yes.has(picture) == (@has(picture) and described.has(picture))
+  }
+
+  claim every picture: Int {
+    no.has(picture) == (@has(picture) and not described.has(picture))
+  }
+
+  for at, limb in @limbs {
+    yes.limbs[at] = limb & described.limbs[at]
+    no.limbs[at] = limb & ~described.limbs[at]
+  }
+}
+
+// Returns the pictures that are left after a yes, and those that are left after a no.
+pub fn Pictures.divided(self, described: Pictures) -> (Pictures, Pictures) {
+  require described.limbs.size == @limbs.size
+
+  var yes = copy self, no = copy self
+  @divide(described, edit yes, edit no)
+  (yes, no)
+}
+
+// Lists the pictures in the deck's order.
+pub fn Pictures.list(self) -> List<Int> {
+  var pictures = List<Int>()
+  for at, limb in @limbs {
+    var rest = limb
+    while rest != 0 {
+      pictures.push(limb_bits * at + rest.trailing_zeros())
+      rest &= rest - 1
+    }
+  }
+
+  pictures
+}
+
+fn has_bit(limb: u64, bit: Int) -> Bool { 0 <= bit < limb_bits and (limb >> bit) & 1 == 1 }
+
+fn with_bit_flipped(limb: u64, bit: Int) -> u64 {
+  require 0 <= bit < limb_bits
+  claim every other in 0..64 {
+    has_bit(result, other) == (has_bit(limb, other) != (other == bit))
+  } by bits
+
+  limb ^ (u64(1) << bit)
+}
