@@ -1,0 +1,52 @@
+fn descriptions(text: Str) -> List<Text> {
+  Deck.parse(text).words.map(word => "{word.name} {word.describes.list()}")
+}
+
+test "words are gathered in the order that they first appear" {
+  text = "Anna: hat, red hair\nBen:\nCleo: glasses, hat"
+  expect Deck.parse(text).pictures == ["Anna", "Ben", "Cleo"]
+  expect descriptions(text) == ["hat [0, 2]", "red hair [0]", "glasses [2]"]
+}
+
+test "a words line sets the order, and may list a word that describes nobody" {
+  expect descriptions("Anna: hat\nWords: beard, hat\nBen:") == ["beard []", "hat [0]"]
+}
+
+test "case, spacing, comments, stray commas and repeats don't matter" {
+  text =
+    "\u{feff}# Class 3\r\n\r\n Anna :Red\thair, red  HAIR,, # twice\r\nBen: red\u{a0}hair,\r\nCleo:"
+  expect Deck.parse(text).pictures == ["Anna", "Ben", "Cleo"]
+  expect descriptions(text) == ["Red hair [0, 1]"]
+  expect Deck.parse(text).find_word(" RED hair") == 0 and Deck.parse(text).find_word("red") is none
+}
+
+test "a mistake is reported with its line" {
+  expect Deck.parse("Anna: hat\n\nBen hat") fails :at_line(3, :no_colon)
+  expect Deck.parse("Anna: hat Ben: hat") fails :at_line(1, :second_colon)
+  expect Deck.parse(" : hat") fails :at_line(1, :no_name)
+  expect Deck.parse("Anna: \u{1b}[2J") fails :at_line(1, :control_character)
+  expect Deck.parse("Anna: hat\nANNA:") fails :at_line(2, :repeated_picture("ANNA"))
+  expect Deck.parse("words: hat\nAnna: hta") fails :at_line(2, :unlisted_word("hta"))
+  expect Deck.parse(each("", "words: hat", "Anna: hat")) fails :too_few_pictures
+  expect Deck.parse("a:\n".repeat(65_536)) fails :at_line(65_536, :too_many_pictures)
+}
+
+test "each word describes just the pictures that list it" (rows: List<[Bool; 3]>) {
+  // Repeating the rows takes the deck past one limb.
+  cards = [[true, false, true], [false; 3]].list() + rows.repeat(8)
+  var text = "words: w0, w1, w2\n"
+  for picture, card in cards {
+    text += "p{picture}:"
+    for word in 0..3 {
+      if card[word] { text += " w{word}," }
+    }
+
+    text += "\n"
+  }
+
+  deck = Deck.parse(text)
+  expect deck.pictures.size == cards.size
+  for picture, card in cards {
+    for word in 0..3 { expect deck.words[word].describes.has(picture) == card[word] }
+  }
+}
