@@ -3,6 +3,8 @@ import cli
 import io
 import system
 import ./deck { Deck }
+import ./game { Game }
+import ./report
 
 // Solves a two-player picture-guessing race, to show which words a deck makes its players use.
 data Options { command: Command }
@@ -12,11 +14,19 @@ type Command =
 
 Options is cli.Cli { command as "COMMAND" }
 
-table Exit  | code: u8 {
-  bad_input | 2
+table Exit    | code: u8 {
+  look_alikes | 1
+  bad_input   | 2
+  lost_output | 3
 }
 
 data Stop { exit: Exit, message: Text }
+
+fn print(text: Str) {
+  io.write_stdout(text) catch e {
+    fail Stop { exit: :lost_output, message: "the output is incomplete: {e.unquoted()}" }
+  }
+}
 
 fn read_deck(file: cli.File) -> Deck {
   text = io.read_text(file.path()) catch e { fail Stop { exit: :bad_input, message: e.unquoted() } }
@@ -25,12 +35,17 @@ fn read_deck(file: cli.File) -> Deck {
   }
 }
 
+fn read_game(file: cli.File) -> Game {
+  deck = read_deck(file)
+  Game.new(deck) catch found {
+    print(report.look_alikes(deck, found))
+    fail Stop { exit: :look_alikes, message: "{file.text()}: the deck wasn't solved" }
+  }
+}
+
 fn run(command: Command) {
   match command {
-    :report(file) => {
-      deck = read_deck(file)
-      Console.print("{deck.pictures.size} pictures, {deck.words.size.with_noun("word", "words")}.")
-    }
+    :report(file) => print(report.heading(read_game(file)))
   }
 }
 

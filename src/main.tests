@@ -12,7 +12,8 @@ fn refused(exit_code: Int, message: Str) -> CommandResult {
 
 test "a report" with scenarios {
   with_deck("Anna: hat\nBen:\n", () => {
-    expect run_command("report deck") == CommandResult { stdout: "2 pictures, 1 word.\n" }
+    expect run_command("report deck")
+      == CommandResult { stdout: "2 pictures, 1 word, 1 different question.\n" }
   })
 }
 
@@ -21,5 +22,18 @@ test "a deck that can't be read is refused" with scenarios {
     expect run_command("report deck")
       == refused(2, "deck: line 2: 'hta' isn't on the 'words:' line")
     expect run_command("report other") == refused(2, "other: no such file or folder")
+  })
+}
+
+test "look-alikes are reported, and nothing is solved" with scenarios {
+  with_deck("Anna: hat\nBen:\nCleo: hat\n", () => {
+    stdout = """
+      No question separates these pictures, so some games could never be finished:
+        Anna, Cleo
+      Add words that tell them apart, or keep only one picture of each group.
+
+      """
+    expect run_command("report deck")
+      == CommandResult { ..refused(1, "deck: the deck wasn't solved"), stdout }
   })
 }
