@@ -1,0 +1,32 @@
+import ./deck { Deck }
+
+fn split_sizes(shapes: Shapes, shape: Shape) -> List<(Int, Int)> {
+  shapes.splits(shape).map(split => (shapes.size(split.parts().0), shapes.size(split.parts().1)))
+}
+
+test "a split unpacks to the shapes that were packed" (a: u32, b: u32) {
+  expect Split.of(Shape(a), Shape(b)).parts() == (Shape(min(a, b)), Shape(max(a, b)))
+}
+
+test "three questions that each halve the deck are one split" {
+  game = Game.new(Deck.parse("a:\nb: x\nc: y\nd: x, y\ne: z\nf: x, z\ng: y, z\nh: x, y, z"))
+  shapes = Shapes.of(game)
+  start = shapes.shape_of(game.deck.all_pictures())
+  [split] = shapes.splits(start) else panic("there's one split")
+  (half, other_half) = split.parts()
+  expect shapes.size(start) == 8 and half == other_half and split_sizes(shapes, half) == [(2, 2)]
+  expect shapes.by_set.size == 1 + 6
+}
+
+test "sets of one size have different shapes if questions split them differently" {
+  game = Game.new(Deck.parse("a: x\nb: x, y\nc: x, z\nd: x, y, z\ne: p\nf: q\ng: r\nh:"))
+  shapes = Shapes.of(game)
+  (yes, no) = game.deck.all_pictures().divided(game.questions[0].describes)
+  expect split_sizes(shapes, shapes.shape_of(yes)) == [(2, 2)]
+  expect split_sizes(shapes, shapes.shape_of(no)) == [(1, 3)]
+}
+
+test "a set that can be split in every way has the ideal shape" {
+  game = Game.new(Deck.parse("a: x\nb: x, y\nc: z\nd:"))
+  expect Shapes.of(game).shape_of(game.deck.all_pictures()) == ideal(4)
+}
