@@ -1,0 +1,62 @@
+import ./deck { Deck }
+import ./pictures { Pictures }
+import ./plain { Grid, Model, SmallSize, ratio }
+
+fn opening_wins(grid: Grid) -> Int {
+  game = Game.new(Deck.parse(grid.file()))
+  var solver = Solver.new(game)
+  start = solver.shapes.shape_of(game.deck.all_pictures())
+  solver.wins(start, start)
+}
+
+fn packed(list: [Int], deck_size: Int) -> Pictures {
+  var set = Pictures.empty(deck_size)
+  for picture in list { set.toggle(picture) }
+  set
+}
+
+// Word w describes the first w pictures, so any number of pictures can be split off.
+fn ladder(size: Int) -> Grid {
+  Grid {
+    size,
+    describes: List.filled_by(size, word => List.filled_by(size, picture => picture < word)),
+  }
+}
+
+test "every position has the plain version's chance" (seed: u32, size: SmallSize) {
+  var model = Model { grid: plain.sample(seed, size, 4) }
+  _ = model.chance(model.grid.everyone(), model.grid.everyone())
+  var solver = Solver.new(Game.new(Deck.parse(model.grid.file())))
+  for (mine, theirs), chance in model.known {
+    mover = solver.shapes.shape_of(packed(mine, size))
+    rival = solver.shapes.shape_of(packed(theirs, size))
+    expect ratio(solver.wins(mover, rival), solver.deals(mover, rival)) == chance
+  }
+}
+
+test "if every question halves the pictures, the first player always wins" {
+  bits = each(1..=7)
+  size = 1 << bits
+  describes =
+    List.filled_by(bits, bit => List.filled_by(size, picture => (picture >> bit) & 1 == 1))
+  expect opening_wins(Grid { size, describes }) == size * size
+}
+
+// With a word for each picture, a player needs 1, 2, … or n - 1 questions, and the last count
+// covers two pictures. The first player wins unless she needs more than the second.
+test "if every question names one picture, the race is pure luck" {
+  size = each(2..=9)
+  describes = List.filled_by(size, word => List.filled_by(size, picture => picture == word))
+  needed = List.filled_by(size, picture => min(picture + 1, size - 1))
+  expect opening_wins(Grid { size, describes })
+    == needed.sum(first => needed.count(second => first <= second))
+}
+
+// Mihai Nica, "Optimal Strategy in 'Guess Who?': Beyond Binary Search", gives the chance when any
+// question may be asked. With 2^k < n <= 2^(k + 1) pictures each, it's
+// 1 - 2^k / n + (2 / 3) (4^k + 2) / n^2.
+test "if any split can be made, the chance is the published one" {
+  n = each(2, 3, 4, 5, 8, 9, 16, 17, 24, 33, 64, 65, 70)
+  power = 1 << ((n - 1).bit_width() - 1)
+  expect 3 * opening_wins(ladder(n)) == 3 * (n * n - power * n) + 2 * (power * power + 2)
+}
