@@ -2,9 +2,11 @@
 import cli
 import io
 import system
+import ./advice { Advice }
 import ./deck { Deck }
 import ./game { Game }
 import ./report
+import ./solver { Solver }
 
 // Solves a two-player picture-guessing race, to show which words a deck makes its players use.
 data Options { command: Command }
@@ -43,9 +45,17 @@ fn read_game(file: cli.File) -> Game {
   }
 }
 
+// Prints each part as soon as it's known, since a large deck takes a while.
+fn run_report(game: Game) {
+  print(report.heading(game))
+  var solver = Solver.new(game)
+  all = game.deck.all_pictures()
+  print(report.advantage(game, Advice.of(game, edit solver, all, all)))
+}
+
 fn run(command: Command) {
   match command {
-    :report(file) => print(report.heading(read_game(file)))
+    :report(file) => run_report(read_game(file))
   }
 }
 

@@ -11,9 +11,15 @@ fn refused(exit_code: Int, message: Str) -> CommandResult {
 }
 
 test "a report" with scenarios {
-  with_deck("Anna: hat\nBen:\n", () => {
-    expect run_command("report deck")
-      == CommandResult { stdout: "2 pictures, 1 word, 1 different question.\n" }
+  with_deck("Anna: hat\nBen: beard\nCleo:\n", () => {
+    stdout = """
+      3 pictures, 2 words, 2 different questions.
+      With best play, the first player wins 7/9 (78%) and the second 2/9 (22%).
+      The first player's advantage is 5/9 (56%).
+      Best opening: hat, beard.
+
+      """
+    expect run_command("report deck") == CommandResult { stdout }
   })
 }
 

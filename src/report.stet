@@ -1,4 +1,6 @@
 // The text that the teacher reads.
+import ./advice { Advice }
+import ./chance { Chance }
 import ./deck { Deck }
 import ./game { Game, LookAlikes }
 
@@ -12,6 +14,28 @@ pub fn heading(game: Game) -> Text {
   words = game.deck.words.size.with_noun("word", "words")
   questions = game.questions.size.with_noun("different question", "different questions")
   "{game.deck.pictures.size} pictures, {words}, {questions}.\n"
+}
+
+pub fn advantage(game: Game, opening: Advice) -> Text {
+  first = opening.chance()
+  lead = 2 * first.numerator - first.denominator
+  favored = if lead > 0 { "first" } else { "second" }
+  verdict = if lead == 0 {
+    "Neither player has an advantage."
+  } else {
+    "The {favored} player's advantage is {Chance.of(lead.abs(), first.denominator).with_percent()}."
+  }
+
+  """
+    With best play, the first player wins {first.with_percent()} and the second {first.opposite().with_percent()}.
+    {verdict}
+    Best opening: {recommended_names(game, opening)}.
+
+    """
+}
+
+fn recommended_names(game: Game, advice: Advice) -> Text {
+  advice.recommended().map(rating => game.question_name(rating.question)).join(", ")
 }
 
 fn picture_names(deck: Deck, pictures: [Int]) -> Text {

@@ -1,0 +1,48 @@
+// Rates the questions that a player could ask next.
+import ./chance { Chance }
+import ./game { Game }
+import ./pictures { Pictures }
+import ./shapes { Split }
+import ./solver { Solver }
+
+// `yes` and `no` count the pictures that each answer would leave, and `wins` the deals won.
+pub data Rating { question: Int, yes: Int, no: Int, wins: Int }
+
+// `ratings` has each question that divides the player's pictures, with the best first.
+pub data Advice { deals: Int, ratings: List<Rating> } where not ratings.is_empty()
+
+// Both players have at least two pictures left.
+pub fn Advice.of(game: Game, edit solver: Solver, mine: Pictures, theirs: Pictures) -> Advice {
+  rival = solver.shapes.shape_of(theirs)
+  var ratings = List<Rating>()
+  for index, question in game.questions {
+    (yes, no) = mine.divided(question.describes)
+    if yes.count() == 0 or no.count() == 0 { continue }
+    split = Split.of(solver.shapes.shape_of(yes), solver.shapes.shape_of(no))
+    wins = solver.wins_after(split, rival)
+    ratings.push(Rating { question: index, yes: yes.count(), no: no.count(), wins })
+  }
+
+  ratings.sort_by(rating => -rating.wins)
+  Advice { deals: mine.count() * theirs.count(), ratings }
+}
+
+pub fn Advice.recommended(self) -> List<Rating> {
+  claim not result.is_empty()
+  claim every rating in result { @ratings.has(rating) }
+  claim every rating in @ratings {
+    result.has(rating) == @ratings.all(other => other.wins <= rating.wins)
+  }
+
+  most = @most_wins()
+  @ratings.filter(rating => rating.wins == most)
+}
+
+pub fn Advice.chance(self) -> Chance { Chance.of(@most_wins(), @deals) }
+
+pub fn Advice.chance_after(self, rating: Rating) -> Chance { Chance.of(rating.wins, @deals) }
+
+fn Advice.most_wins(self) -> Int {
+  best = @ratings.max_by(rating => rating.wins) else panic("there's always a rating")
+  best.wins
+}

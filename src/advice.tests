@@ -1,0 +1,54 @@
+import ./deck { Deck }
+import ./plain { Model, SmallSize, ratio }
+
+fn packed(list: [Int], deck_size: Int) -> Pictures {
+  var set = Pictures.empty(deck_size)
+  for picture in list { set.toggle(picture) }
+  set
+}
+
+test "each word is rated and recommended as in the plain version" (seed: u32, size: SmallSize) {
+  var model = Model { grid: plain.sample(seed, size, 4) }
+  _ = model.chance(model.grid.everyone(), model.grid.everyone())
+  game = Game.new(Deck.parse(model.grid.file()))
+  var solver = Solver.new(game)
+  for (mine, theirs) in model.known.keys().last_items(40) {
+    advice = Advice.of(game, edit solver, packed(mine, size), packed(theirs, size))
+    recommended = advice.recommended().flat_map(rating => game.questions[rating.question].words)
+    expect recommended.sorted() == model.best_words(mine, theirs)
+    rated = advice.ratings.flat_map(rating => game.questions[rating.question].words)
+    expect rated.sorted() == model.grid.open_words(mine)
+    for rating in advice.ratings {
+      for word in game.questions[rating.question].words {
+        expect ratio(rating.wins, advice.deals) == model.chance_after(word, mine, theirs)
+      }
+    }
+  }
+}
+
+// Plays one game in which both follow the advice, and returns whether the first player wins.
+fn first_wins(game: Game, edit solver: Solver, secrets: [Int; 2]) -> Bool {
+  var left = [game.deck.all_pictures(), game.deck.all_pictures()], turn = 0
+  loop {
+    advice = Advice.of(game, edit solver, left[turn], left[1 - turn])
+    describes = game.questions[advice.recommended()[0].question].describes
+    (yes, no) = left[turn].divided(describes)
+    left[turn] = if describes.has(secrets[1 - turn]) { yes } else { no }
+    if left[turn].list() == [secrets[1 - turn]] { return turn == 0 }
+    turn = 1 - turn
+  }
+}
+
+test "playing out every deal wins exactly the promised share" (seed: u32) {
+  size = 2 + Int(seed % 15)
+  game = Game.new(Deck.parse(plain.sample(seed, size, 8).file()))
+  var solver = Solver.new(game), won = 0
+  for first in 0..size {
+    for second in 0..size {
+      if first_wins(game, edit solver, [first, second]) { won += 1 }
+    }
+  }
+
+  all = game.deck.all_pictures()
+  expect Advice.of(game, edit solver, all, all).chance() == Chance.of(won, size * size)
+}
