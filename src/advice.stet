@@ -8,8 +8,9 @@ import ./solver { Solver }
 // `yes` and `no` count the pictures that each answer would leave, and `wins` the deals won.
 pub data Rating { question: Int, yes: Int, no: Int, wins: Int }
 
-// `ratings` has each question that divides the player's pictures, with the best first.
-pub data Advice { deals: Int, ratings: List<Rating> } where not ratings.is_empty()
+// `ratings` has each question that divides the player's pictures, with the best first. A player
+// is behind if the rival has fewer pictures left.
+pub data Advice { deals: Int, is_behind: Bool, ratings: List<Rating> } where not ratings.is_empty()
 
 // Both players have at least two pictures left.
 pub fn Advice.of(game: Game, edit solver: Solver, mine: Pictures, theirs: Pictures) -> Advice {
@@ -24,7 +25,7 @@ pub fn Advice.of(game: Game, edit solver: Solver, mine: Pictures, theirs: Pictur
   }
 
   ratings.sort_by(rating => -rating.wins)
-  Advice { deals: mine.count() * theirs.count(), ratings }
+  Advice { deals: mine.count() * theirs.count(), is_behind: theirs.count() < mine.count(), ratings }
 }
 
 pub fn Advice.recommended(self) -> List<Rating> {
@@ -38,6 +39,11 @@ pub fn Advice.recommended(self) -> List<Rating> {
   @ratings.filter(rating => rating.wins == most)
 }
 
+// A player who is behind has to gamble if none of the most even questions is a best one.
+pub fn Advice.is_gamble(self) -> Bool {
+  @is_behind and @recommended().all(best => @ratings.any(other => other.gap() < best.gap()))
+}
+
 pub fn Advice.chance(self) -> Chance { Chance.of(@most_wins(), @deals) }
 
 pub fn Advice.chance_after(self, rating: Rating) -> Chance { Chance.of(rating.wins, @deals) }
@@ -46,3 +52,5 @@ fn Advice.most_wins(self) -> Int {
   best = @ratings.max_by(rating => rating.wins) else panic("there's always a rating")
   best.wins
 }
+
+fn Rating.gap(self) -> Int { (@yes - @no).abs() }

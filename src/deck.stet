@@ -82,6 +82,36 @@ pub fn Deck.find_word(self, name: Str) -> Int? {
 
 pub fn Deck.all_pictures(self) -> Pictures { Pictures.all(@pictures.size) }
 
+// Returns the pictures that every word in `yes` describes, and no word in `no` does.
+pub fn Deck.left_after(self, yes: [Int], no: [Int]) -> Pictures {
+  claim every picture: Int { result.has(picture) == @fits(picture, yes, no) }
+
+  var left = @all_pictures()
+  for at, word in yes {
+    invariant every picture: Int { left.has(picture) == @fits(picture, yes[..at], []) }
+
+    left = left.divided(@words[word].describes).0
+  }
+
+  for at, word in no {
+    invariant every picture: Int { left.has(picture) == @fits(picture, yes, no[..at]) }
+
+    left = left.divided(@words[word].describes).1
+  }
+
+  left
+}
+
+spec fn Deck.fits(self, picture: Int, yes: [Int], no: [Int]) -> Bool {
+  0 <= picture < @pictures.size
+    and every word in yes { @says(word, picture) }
+    and every word in no { not @says(word, picture) }
+}
+
+spec fn Deck.says(self, word: Int, picture: Int) -> Bool {
+  0 <= word < @words.size and @words[word].describes.has(picture)
+}
+
 fn parse_entries(text: Str) -> List<Entry> {
   var entries = List<Entry>()
   for index, written in text.trim_prefix("\u{feff}").lines() {

@@ -5,6 +5,7 @@ import system
 import ./advice { Advice }
 import ./deck { Deck }
 import ./game { Game }
+import ./pictures { Pictures }
 import ./report
 import ./solver { Solver }
 
@@ -12,9 +13,24 @@ import ./solver { Solver }
 data Options { command: Command }
 
 type Command =
-  | report(deck: cli.File)  // show who is favored, and which words are used
+  | report(deck: cli.File)           // show who is favored, and which words are used
+  | advise(deck: cli.File, Answers)  // rate the questions that you could ask next
+
+data Answers {
+  yes: List<Text>,        // you asked this word, and heard yes
+  no: List<Text>,         // you asked this word, and heard no
+  rival_yes: List<Text>,  // your rival asked this word, and heard yes
+  rival_no: List<Text>,   // your rival asked this word, and heard no
+}
 
 Options is cli.Cli { command as "COMMAND" }
+
+Answers is cli.Cli {
+  yes as "--yes WORD",
+  no as "--no WORD",
+  rival_yes as "--rival-yes WORD",
+  rival_no as "--rival-no WORD"
+}
 
 table Exit    | code: u8 {
   look_alikes | 1
@@ -45,6 +61,20 @@ fn read_game(file: cli.File) -> Game {
   }
 }
 
+fn find_word(deck: Deck, name: Str) -> Int {
+  deck.find_word(name) else fail Stop { exit: :bad_input, message: "the deck has no word '{name}'" }
+}
+
+fn pictures_left(deck: Deck, whose: Str, yes: [Text], no: [Text]) -> Pictures {
+  left =
+    deck.left_after(yes.map(name => find_word(deck, name)), no.map(name => find_word(deck, name)))
+  if left.count() == 0 {
+    fail Stop { exit: :bad_input, message: "no picture fits {whose} answers" }
+  }
+
+  left
+}
+
 // Prints each part as soon as it's known, since a large deck takes a while.
 fn run_report(game: Game) {
   print(report.heading(game))
@@ -53,9 +83,23 @@ fn run_report(game: Game) {
   print(report.advantage(game, Advice.of(game, edit solver, all, all)))
 }
 
+fn run_advise(game: Game, answers: Answers) {
+  mine = pictures_left(game.deck, "your", answers.yes, answers.no)
+  theirs = pictures_left(game.deck, "your rival's", answers.rival_yes, answers.rival_no)
+  print(report.position(game.deck, mine, theirs))
+  if mine.count() == 1 or theirs.count() == 1 {
+    print("The game is over, since a picture has been found.\n")
+    return
+  }
+
+  var solver = Solver.new(game)
+  print(report.ratings(game, Advice.of(game, edit solver, mine, theirs)))
+}
+
 fn run(command: Command) {
   match command {
     :report(file) => run_report(read_game(file))
+    :advise(file, answers) => run_advise(read_game(file), answers)
   }
 }
 

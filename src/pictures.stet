@@ -11,8 +11,15 @@ pub fn Pictures.empty(deck_size: Size) -> Pictures {
 }
 
 pub fn Pictures.all(deck_size: Size) -> Pictures {
+  claim every picture: Int { result.has(picture) == (0 <= picture < deck_size) }
+
   var all = Pictures.empty(deck_size)
-  for picture in 0..deck_size { all.toggle(picture) }
+  for picture in 0..deck_size {
+    invariant every other: Int { all.has(other) == (0 <= other < picture) }
+
+    all.toggle(picture)
+  }
+
   all
 }
 
@@ -58,6 +65,13 @@ pub inline fn Pictures.divide(self, described: Pictures, edit yes: Pictures, edi
 // Returns the pictures that are left after a yes, and those that are left after a no.
 pub fn Pictures.divided(self, described: Pictures) -> (Pictures, Pictures) {
   require described.limbs.size == @limbs.size
+  claim every picture: Int {
+    result.0.has(picture) == (@has(picture) and described.has(picture))
+  }
+
+  claim every picture: Int {
+    result.1.has(picture) == (@has(picture) and not described.has(picture))
+  }
 
   var yes = copy self, no = copy self
   @divide(described, edit yes, edit no)

@@ -1,8 +1,10 @@
 // The text that the teacher reads.
+import unicode
 import ./advice { Advice }
 import ./chance { Chance }
 import ./deck { Deck }
 import ./game { Game, LookAlikes }
+import ./pictures { Pictures }
 
 pub fn look_alikes(deck: Deck, found: LookAlikes) -> Text {
   var text = "No question separates these pictures, so some games could never be finished:\n"
@@ -32,6 +34,27 @@ pub fn advantage(game: Game, opening: Advice) -> Text {
     Best opening: {recommended_names(game, opening)}.
 
     """
+}
+
+pub fn position(deck: Deck, mine: Pictures, theirs: Pictures) -> Text {
+  """
+    You have {mine.count()} left: {picture_names(deck, mine.list())}.
+    Your rival has {theirs.count()} left: {picture_names(deck, theirs.list())}.
+
+    """
+}
+
+pub fn ratings(game: Game, advice: Advice) -> Text {
+  var rows: List<List<Text>> = [["question", "yes", "no", "your chance"]]
+  for rating in advice.ratings {
+    chance = advice.chance_after(rating).with_percent()
+    rows.push([game.question_name(rating.question), "{rating.yes}", "{rating.no}", chance])
+  }
+
+  table = unicode.format_table(rows, [:left, :right, :right])
+  text = "\n{table}\nBest to ask: {recommended_names(game, advice)}.\n"
+  if not advice.is_gamble() { return text }
+  text + "That's a gamble: you're behind, and the most even question wins less often.\n"
 }
 
 fn recommended_names(game: Game, advice: Advice) -> Text {

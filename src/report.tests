@@ -8,6 +8,11 @@ test "the advantage goes to whoever has the higher chance" {
     (2, "Neither player has an advantage."),
     (4, "The first player's advantage is 1 (100%)."),
   )
-  opening = Advice { deals: 4, ratings: [Rating { question: 0, yes: 1, no: 1, wins }] }
+  opening = Advice {
+    deals: 4,
+    is_behind: false,
+    ratings: [Rating { question: 0, yes: 1, no: 1, wins }],
+  }
+
   expect advantage(game, opening).lines()[1] == line
 }
