@@ -8,6 +8,7 @@ import ./game { Game }
 import ./pictures { Pictures }
 import ./report
 import ./solver { Solver }
+import ./usage
 
 // Solves a two-player picture-guessing race, to show which words a deck makes its players use.
 data Options { command: Command }
@@ -80,7 +81,10 @@ fn run_report(game: Game) {
   print(report.heading(game))
   var solver = Solver.new(game)
   all = game.deck.all_pictures()
-  print(report.advantage(game, Advice.of(game, edit solver, all, all)))
+  opening = Advice.of(game, edit solver, all, all)
+  print(report.advantage(game, opening))
+  usages = usage.measure(game, edit solver)
+  print(report.vocabulary(game, opening, usages))
 }
 
 fn run_advise(game: Game, answers: Answers) {

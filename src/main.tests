@@ -18,6 +18,16 @@ test "a report" with scenarios {
       The first player's advantage is 5/9 (56%).
       Best opening: hat, beard.
 
+      question  yes  no  wins as opening  asked at least  at most    verdict
+      hat         1   2  7/9 (78%)        2/9 (22%)       5/6 (83%)  needed
+      beard       1   2  7/9 (78%)        2/9 (22%)       5/6 (83%)  needed
+
+      "Asked" is the chance that a player asks it in a game, which depends on how ties are broken.
+
+      Needed, however ties are broken: hat, beard.
+      Optional, as best play can avoid them: none.
+      Useless, as best play never asks them: none.
+
       """
     expect run_command("report deck") == CommandResult { stdout }
   })

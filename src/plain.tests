@@ -97,3 +97,52 @@ pub fn Model.best_words(edit self, mine: [Int], theirs: [Int]) -> List<Int> {
   best = @chance(mine, theirs)
   @grid.open_words(mine).filter(word => @chance_after(word, mine, theirs) == best)
 }
+
+// The least and the most chance that a player asks a word, when a coin decides who starts.
+pub fn Model.usage(edit self, word: Int) -> (Ratio, Ratio) {
+  everyone = @grid.everyone()
+  var seen = Asked()
+  first = @asks(edit seen, word, true, everyone, everyone)
+  second = @asks(edit seen, word, false, everyone, everyone)
+  (first.0.plus(second.0).times(ratio(1, 2)), first.1.plus(second.1).times(ratio(1, 2)))
+}
+
+type Asked = Map<(Bool, List<Int>, List<Int>), (Ratio, Ratio)>
+
+// The same from one position, for the mover if `is_my_turn` and otherwise for the other player.
+fn Model.asks(
+  edit self,
+  edit seen: Asked,
+  word: Int,
+  is_my_turn: Bool,
+  mover: [Int],
+  other: [Int],
+) -> (Ratio, Ratio) {
+  if other.size == 1 { return (ratio(0, 1), ratio(0, 1)) }
+  if seen.get((is_my_turn, mover.list(), other.list())) is some(known) { return known }
+  var least = ratio(1, 1), most = ratio(0, 1)
+  for choice in @best_words(mover, other) {
+    var low = ratio(0, 1), high = ratio(0, 1)
+    for answer in [true, false] {
+      left = @grid.left_after(mover, choice, answer)
+      later = if is_my_turn and @grid.is_same_question(choice, word) {
+        (ratio(1, 1), ratio(1, 1))
+      } else {
+        @asks(edit seen, word, not is_my_turn, other, left)
+      }
+
+      low = low.plus(later.0.times(ratio(left.size, mover.size)))
+      high = high.plus(later.1.times(ratio(left.size, mover.size)))
+    }
+
+    if least.is_above(low) { least = low }
+    if high.is_above(most) { most = high }
+  }
+
+  seen[(is_my_turn, mover.list(), other.list())] = (least, most)
+  (least, most)
+}
+
+pub fn Grid.is_same_question(self, a: Int, b: Int) -> Bool {
+  @describes[a] == @describes[b] or @describes[a] == @describes[b].map(answer => not answer)
+}

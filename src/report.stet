@@ -5,6 +5,7 @@ import ./chance { Chance }
 import ./deck { Deck }
 import ./game { Game, LookAlikes }
 import ./pictures { Pictures }
+import ./usage { Usage, Verdict }
 
 pub fn look_alikes(deck: Deck, found: LookAlikes) -> Text {
   var text = "No question separates these pictures, so some games could never be finished:\n"
@@ -34,6 +35,48 @@ pub fn advantage(game: Game, opening: Advice) -> Text {
     Best opening: {recommended_names(game, opening)}.
 
     """
+}
+
+pub fn vocabulary(game: Game, opening: Advice, usages: [Usage]) -> Text {
+  var rows: List<List<Text>> = [
+    ["question", "yes", "no", "wins as opening", "asked at least", "at most", "verdict"],
+  ]
+  for rating in opening.ratings {
+    asked = usages[rating.question]
+    rows.push([
+      game.question_name(rating.question),
+      "{rating.yes}",
+      "{rating.no}",
+      opening.chance_after(rating).with_percent(),
+      asked.least.with_percent(),
+      asked.most.with_percent(),
+      asked.verdict().name,
+    ])
+  }
+
+  """
+
+    {unicode.format_table(rows, [:left, :right, :right])}
+    "Asked" is the chance that a player asks it in a game, which depends on how ties are broken.
+
+    {verdict_line(game, usages, :needed, "Needed, however ties are broken")}
+    {verdict_line(game, usages, :optional, "Optional, as best play can avoid them")}
+    {verdict_line(game, usages, :useless, "Useless, as best play never asks them")}
+
+    """
+}
+
+fn verdict_line(game: Game, usages: [Usage], verdict: Verdict, label: Str) -> Text {
+  var names = List<Text>()
+  for word in 0..game.deck.words.size {
+    if usage.of_word(game, usages, word).verdict() != verdict { continue }
+    match game.question_of(word) {
+      some(question) => names.push_unique(game.question_name(question))
+      none => names.push(game.deck.words[word].name)
+    }
+  }
+
+  "{label}: {if names.is_empty() { "none" } else { names.join(", ") }}."
 }
 
 pub fn position(deck: Deck, mine: Pictures, theirs: Pictures) -> Text {

@@ -1,0 +1,39 @@
+import ./deck { Deck }
+import ./plain { Grid, Model, SmallSize }
+
+fn usages_by_word(text: Str) -> List<Usage> {
+  game = Game.new(Deck.parse(text))
+  var solver = Solver.new(game)
+  usages = measure(game, edit solver)
+  List.filled_by(game.deck.words.size, word => of_word(game, usages, word))
+}
+
+test "each word is asked as often as in the plain version" (seed: u32, size: SmallSize) {
+  var model = Model { grid: plain.sample(seed, size, 4) }
+  for word, usage in usages_by_word(model.grid.file()) {
+    (least, most) = model.usage(word)
+    expect usage.least == Chance.of(least.top, least.bottom)
+    expect usage.most == Chance.of(most.top, most.bottom)
+  }
+}
+
+test "the order of the pictures doesn't matter, even across limbs" {
+  describes = List.filled_by(7, bit => List.filled_by(70, picture => (picture >> bit) & 1 == 1))
+  expect usages_by_word(Grid { size: 70, describes }.file())
+    == usages_by_word(Grid { size: 70, describes: describes.map(word => word.reversed()) }.file())
+}
+
+// The first player halves her pictures with hat or happy, so the second has to gamble on glasses,
+// which wins a quarter of the time. Otherwise the first asks again, and if her first answer was yes
+// she may use glasses too.
+test "a deck that was worked out by hand" {
+  text = """
+    words: hat, happy, glasses, person
+    Anna: person, hat, happy, glasses
+    Ben: person, hat
+    Cleo: person, happy
+    Dev: person
+    """
+  expect usages_by_word(text).map(usage => "{usage.least} to {usage.most}, {usage.verdict().name}")
+    == ["3/16 to 1/2, needed", "3/16 to 1/2, needed", "1/2 to 11/16, needed", "0 to 0, useless"]
+}
