@@ -18,6 +18,10 @@ Chance is Shown {
   }
 }
 
+pub fn Chance.is_above(self, other: Chance) -> Bool {
+  i128(@numerator) * other.denominator > i128(other.numerator) * @denominator
+}
+
 // Returns the chance that it doesn't happen.
 pub fn Chance.opposite(self) -> Chance { Chance.of(@denominator - @numerator, @denominator) }
 

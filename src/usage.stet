@@ -18,6 +18,8 @@ pub data Usage { least: Chance, most: Chance }
 // These go from worst to best.
 pub type Verdict = useless | optional | needed
 
+pub fn Verdict.is_above(self, other: Verdict) -> Bool { Int(self) > Int(other) }
+
 pub fn Usage.verdict(self) -> Verdict {
   if @least.numerator > 0 { :needed } else if @most.numerator > 0 { :optional } else { :useless }
 }
