@@ -3,19 +3,21 @@ import cli
 import io
 import system
 import ./advice { Advice }
+import ./changes
 import ./deck { Deck }
 import ./game { Game }
 import ./pictures { Pictures }
 import ./report
 import ./solver { Solver }
-import ./usage
+import ./usage { Usage }
 
 // Solves a two-player picture-guessing race, to show which words a deck makes its players use.
 data Options { command: Command }
 
 type Command =
-  | report(deck: cli.File)           // show who is favored, and which words are used
-  | advise(deck: cli.File, Answers)  // rate the questions that you could ask next
+  | report(deck: cli.File)               // show who is favored, and which words are used
+  | suggest(deck: cli.File, word: Text)  // find changes that make players use a word more
+  | advise(deck: cli.File, Answers)      // rate the questions that you could ask next
 
 data Answers {
   yes: List<Text>,        // you asked this word, and heard yes
@@ -85,6 +87,23 @@ fn run_report(game: Game) {
   print(report.advantage(game, opening))
   usages = usage.measure(game, edit solver)
   print(report.vocabulary(game, opening, usages))
+  for word in 0..game.deck.words.size {
+    if usage.of_word(game, usages, word).verdict() == :useless {
+      print_suggestions(game, usages, word)
+    }
+  }
+}
+
+fn run_suggest(game: Game, name: Str) {
+  word = find_word(game.deck, name)
+  print(report.heading(game))
+  var solver = Solver.new(game)
+  print_suggestions(game, usage.measure(game, edit solver), word)
+}
+
+fn print_suggestions(game: Game, usages: [Usage], word: Int) {
+  verdict = usage.of_word(game, usages, word).verdict()
+  print(report.suggestions(game.deck, word, verdict, changes.suggest(game, usages, word)))
 }
 
 fn run_advise(game: Game, answers: Answers) {
@@ -103,6 +122,7 @@ fn run_advise(game: Game, answers: Answers) {
 fn run(command: Command) {
   match command {
     :report(file) => run_report(read_game(file))
+    :suggest(file, word) => run_suggest(read_game(file), word)
     :advise(file, answers) => run_advise(read_game(file), answers)
   }
 }

@@ -1,5 +1,5 @@
 // These tests run the real main on a simulated machine.
-import server/scenarios { CommandResult, run_command }
+import server/scenarios { CommandResult, run_command, start_command }
 
 // Runs a test's commands on a machine that has this deck in a file named "deck".
 fn with_deck(deck: Str, scene: fn()) {
@@ -25,7 +25,7 @@ test "a report" with scenarios {
       "Asked" is the chance that a player asks it in a game, which depends on how ties are broken.
 
       Needed, however ties are broken: hat, beard.
-      Optional, as best play can avoid them: none.
+      Optional, as best play can avoid any one of them: none.
       Useless, as best play never asks them: none.
 
       """
@@ -112,5 +112,65 @@ test "impossible answers are refused" with scenarios {
       == refused(2, "no picture fits your answers")
     expect run_command("advise deck --rival-yes hat --rival-no hat")
       == refused(2, "no picture fits your rival's answers")
+  })
+}
+
+test "a report ends with changes for each useless word" with scenarios {
+  with_deck("Anna: hat, happy, person\nBen: hat, person\nCleo: happy, person\nDev: person", () => {
+    ending = """
+      Useless, as best play never asks them: person.
+
+      'person' is useless, as it describes every picture. Any one of these changes helps:
+        1. Redraw Anna so that 'person' no longer describes it.
+           It becomes needed: asked at least 1/2 (50%), at most 11/16 (69%).
+           The first player then wins 3/4 (75%).
+        2. Add a picture that's just like Anna, but without 'person'.
+           It becomes needed: asked at least 7/25 (28%), at most 31/50 (62%).
+           The first player then wins 17/25 (68%).
+
+      """
+    result = run_command("report deck")
+    expect result.exit_code == 0 and result.stdout.ends_with(ending)
+  })
+}
+
+test "an optional word gets the best change of each kind" with scenarios {
+  with_deck("Anna: hat, happy\nBen: hat, tall, big\nCleo: happy, tall, big\nDev:", () => {
+    stdout = """
+      4 pictures, 4 words, 3 different questions.
+
+      'hat' is optional. Any one of these changes helps:
+        1. Redraw Anna so that 'hat' no longer describes it.
+           It becomes needed: asked at least 1/2 (50%), at most 11/16 (69%).
+           The first player then wins 3/4 (75%).
+        2. Add a picture that's just like Anna, but without 'hat'.
+           It becomes needed: asked at least 2/25 (8%), at most 1 (100%).
+           The first player then wins 19/25 (76%).
+        3. Drop from the game: happy.
+           It becomes needed: asked at least 1/2 (50%), at most 1 (100%).
+           The first player then wins 1 (100%).
+           The verdict gets worse for: happy.
+
+      """
+    expect run_command("suggest deck hat") == CommandResult { stdout }
+  })
+}
+
+test "suggest takes any word of the deck" with scenarios {
+  with_deck("words: hat, scarf\nAnna: hat\nBen:", () => {
+    expect run_command("suggest deck hat").stdout
+      .ends_with("'hat' is needed. No change is called for.\n")
+    scarf = run_command("suggest deck scarf").stdout
+    expect scarf.contains("'scarf' is useless, as it describes no picture.")
+    expect scarf.contains("1. Add a picture that's just like Anna, but with 'scarf'.")
+    expect run_command("suggest deck cap") == refused(2, "the deck has no word 'cap'")
+  })
+}
+
+test "output that can't be written is an error" with scenarios {
+  with_deck(friends, () => {
+    process = start_command("report deck")
+    process.close_output()
+    expect process.wait_for_exit(1m) == 3
   })
 }

@@ -2,7 +2,8 @@
 import unicode
 import ./advice { Advice }
 import ./chance { Chance }
-import ./deck { Deck }
+import ./changes { Change, Suggestion }
+import ./deck { Deck, Word }
 import ./game { Game, LookAlikes }
 import ./pictures { Pictures }
 import ./usage { Usage, Verdict }
@@ -60,7 +61,7 @@ pub fn vocabulary(game: Game, opening: Advice, usages: [Usage]) -> Text {
     "Asked" is the chance that a player asks it in a game, which depends on how ties are broken.
 
     {verdict_line(game, usages, :needed, "Needed, however ties are broken")}
-    {verdict_line(game, usages, :optional, "Optional, as best play can avoid them")}
+    {verdict_line(game, usages, :optional, "Optional, as best play can avoid any one of them")}
     {verdict_line(game, usages, :useless, "Useless, as best play never asks them")}
 
     """
@@ -77,6 +78,72 @@ fn verdict_line(game: Game, usages: [Usage], verdict: Verdict, label: Str) -> Te
   }
 
   "{label}: {if names.is_empty() { "none" } else { names.join(", ") }}."
+}
+
+// `found` has the most helpful change first.
+pub fn suggestions(deck: Deck, word: Int, verdict: Verdict, found: [Suggestion]) -> Text {
+  name = deck.words[word].name
+  described = deck.words[word].describes.count()
+  reason = if described == 0 {
+    ", as it describes no picture"
+  } else if described == deck.pictures.size {
+    ", as it describes every picture"
+  } else {
+    ""
+  }
+
+  var text = "\n'{name}' is {verdict.name}{reason}."
+  if verdict == :needed { return text + " No change is called for.\n" }
+  if found.is_empty() {
+    return text + " No change to one picture or one question was found that helps.\n"
+  }
+
+  text += " Any one of these changes helps:\n"
+  for index, suggestion in best_of_each_kind(found) {
+    Suggestion { change, usage: asked, first_player, harmed } = suggestion
+    text += """
+        {index + 1}. {instruction(deck, word, change)}
+           It becomes {asked.verdict().name}: asked at least {asked.least.with_percent()}, at most {asked.most.with_percent()}.
+           The first player then wins {first_player.with_percent()}.
+
+      """
+    if not harmed.is_empty() {
+      text += "     The verdict gets worse for: {word_names(deck, harmed)}.\n"
+    }
+  }
+
+  text
+}
+
+// The best few changes are often nearly the same, so this gives the teacher a real choice.
+fn best_of_each_kind(found: [Suggestion]) -> List<Suggestion> {
+  var kinds = Set<Int>(), best = List<Suggestion>()
+  for suggestion in found {
+    kind = match suggestion.change {
+      :redraw(_) => 0
+      :add_near_copy(_) => 1
+      :drop(_) => 2
+    }
+
+    if kinds.add(kind) { best.push(suggestion) }
+  }
+
+  best
+}
+
+fn instruction(deck: Deck, word: Int, change: Change) -> Text {
+  Word { name, describes } = deck.words[word]
+  match change {
+    :redraw(picture) => {
+      verb = if describes.has(picture) { "no longer describes" } else { "describes" }
+      "Redraw {deck.pictures[picture]} so that '{name}' {verb} it."
+    }
+    :add_near_copy(picture) => {
+      how = if describes.has(picture) { "without" } else { "with" }
+      "Add a picture that's just like {deck.pictures[picture]}, but {how} '{name}'."
+    }
+    :drop(words) => "Drop from the game: {word_names(deck, words)}."
+  }
 }
 
 pub fn position(deck: Deck, mine: Pictures, theirs: Pictures) -> Text {
@@ -106,4 +173,8 @@ fn recommended_names(game: Game, advice: Advice) -> Text {
 
 fn picture_names(deck: Deck, pictures: [Int]) -> Text {
   pictures.map(picture => deck.pictures[picture]).join(", ")
+}
+
+fn word_names(deck: Deck, words: [Int]) -> Text {
+  words.map(word => deck.words[word].name).join(", ")
 }

@@ -16,3 +16,8 @@ test "the advantage goes to whoever has the higher chance" {
 
   expect advantage(game, opening).lines()[1] == line
 }
+
+test "it says so when no change helps" {
+  expect suggestions(Deck.parse("Anna: hat\nBen:"), 0, :optional, [])
+    == "\n'hat' is optional. No change to one picture or one question was found that helps.\n"
+}
