@@ -19,6 +19,22 @@ pub fn sample(seed: u32, size: Int, words: Int) -> Grid {
   grid
 }
 
+// Makes a deck with up to three shared words, and a word of its own for most pictures.
+pub fn sample_with_nouns(seed: u32, size: Int) -> Grid {
+  var rng = random.new(u64(seed)), grid = Grid { size, describes: [] }
+  for _ in 0..rng.below(4) {
+    grid.describes.push(List.filled_by(size, _ => rng.below(2) == 0))
+  }
+
+  for own in 0..size {
+    if rng.below(2) == 0 or grid.has_look_alikes() {
+      grid.describes.push(List.filled_by(size, picture => picture == own))
+    }
+  }
+
+  grid
+}
+
 pub fn Grid.everyone(self) -> List<Int> { List.filled_by(@size, picture => picture) }
 
 pub fn Grid.has_look_alikes(self) -> Bool {

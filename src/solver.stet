@@ -7,7 +7,7 @@ import ./game { Game }
 import ./key_table { KeyTable }
 import ./shapes { Shape, Shapes, Split, ideal }
 
-pub type Solver { pub readonly shapes: Shapes, known_wins: KeyTable }
+pub type Solver { pub shapes: Shapes, known_wins: KeyTable }
 
 pub fn Solver.new(game: Game) -> Solver {
   Solver { shapes: Shapes.of(game), known_wins: KeyTable.new(1) }
@@ -38,7 +38,7 @@ pub fn Solver.reaches(edit self, split: Split, rival: Shape, target: Int) -> Boo
 
 fn Solver.search(edit self, mover: Shape, rival: Shape) -> Int {
   var candidates = List<(Int, Split)>()
-  for split in copy @shapes.splits(mover) { candidates.push((@ceiling(split, rival), split)) }
+  for split in @shapes.splits(mover) { candidates.push((@ceiling(split, rival), split)) }
   candidates.sort_by(((ceiling, _)) => -ceiling)
 
   var best = 0

@@ -23,15 +23,25 @@ fn ladder(size: Int) -> Grid {
   }
 }
 
-test "every position has the plain version's chance" (seed: u32, size: SmallSize) {
-  var model = Model { grid: plain.sample(seed, size, 4) }
-  _ = model.chance(model.grid.everyone(), model.grid.everyone())
-  var solver = Solver.new(Game.new(Deck.parse(model.grid.file())))
+// The solver puts off the sets in which more than `max_singled_out` pictures are singled out.
+fn expect_plain_chances(grid: Grid, max_singled_out: Int) {
+  var model = Model { grid }
+  _ = model.chance(grid.everyone(), grid.everyone())
+  game = Game.new(Deck.parse(grid.file()))
+  var solver = Solver { ..Solver.new(game), shapes: Shapes.of(game, max_singled_out) }
   for (mine, theirs), chance in model.known {
-    mover = solver.shapes.shape_of(packed(mine, size))
-    rival = solver.shapes.shape_of(packed(theirs, size))
+    mover = solver.shapes.shape_of(packed(mine, grid.size))
+    rival = solver.shapes.shape_of(packed(theirs, grid.size))
     expect ratio(solver.wins(mover, rival), solver.deals(mover, rival)) == chance
   }
+}
+
+test "every position has the plain version's chance" (seed: u32, size: SmallSize, limit: u8) {
+  expect_plain_chances(plain.sample(seed, size, 4), limit % 11)
+}
+
+test "so it has when pictures can trade places" (seed: u32, limit: u8) {
+  expect_plain_chances(plain.sample_with_nouns(seed, 4 + Int(seed % 4)), limit % 8)
 }
 
 test "if every question halves the pictures, the first player always wins" {
@@ -45,7 +55,7 @@ test "if every question halves the pictures, the first player always wins" {
 // With a word for each picture, a player needs 1, 2, … or n - 1 questions, and the last count
 // covers two pictures. The first player wins unless she needs more than the second.
 test "if every question names one picture, the race is pure luck" {
-  size = each(2..=9)
+  size = each(2..=40)
   describes = List.filled_by(size, word => List.filled_by(size, picture => picture == word))
   needed = List.filled_by(size, picture => min(picture + 1, size - 1))
   expect opening_wins(Grid { size, describes })

@@ -135,8 +135,7 @@ fn Walk.try_rival_splits(
   edit range: [u32],
 ) {
   best = solver.wins(rival, shape)
-  for at in 0..solver.shapes.splits(rival).size {
-    split = solver.shapes.splits(rival)[at]
+  for split in solver.shapes.splits(rival) {
     if not solver.reaches(split, shape, best) { continue }
     (part, rest) = split.parts()
     after_part = @visit(edit solver, :mine, mine, shape, part)

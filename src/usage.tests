@@ -1,20 +1,30 @@
 import ./deck { Deck }
 import ./plain { Grid, Model, SmallSize }
+import ./shapes { Shapes }
 
-fn usages_by_word(text: Str) -> List<Usage> {
+fn usages_by_word(text: Str, max_singled_out: Int = 8) -> List<Usage> {
   game = Game.new(Deck.parse(text))
   var solver = Solver.new(game)
+  solver.shapes = Shapes.of(game, max_singled_out)
   usages = measure(game, edit solver)
   List.filled_by(game.deck.words.size, word => of_word(game, usages, word))
 }
 
-test "each word is asked as often as in the plain version" (seed: u32, size: SmallSize) {
-  var model = Model { grid: plain.sample(seed, size, 4) }
-  for word, usage in usages_by_word(model.grid.file()) {
+fn expect_plain_usage(grid: Grid, max_singled_out: Int) {
+  var model = Model { grid }
+  for word, usage in usages_by_word(grid.file(), max_singled_out) {
     (least, most) = model.usage(word)
     expect usage.least == Chance.of(least.top, least.bottom)
     expect usage.most == Chance.of(most.top, most.bottom)
   }
+}
+
+test "each word is asked as often as in the plain version" (seed: u32, size: SmallSize, limit: u8) {
+  expect_plain_usage(plain.sample(seed, size, 4), limit % 11)
+}
+
+test "so it is when pictures can trade places" (seed: u32, limit: u8) {
+  expect_plain_usage(plain.sample_with_nouns(seed, 4 + Int(seed % 3)), limit % 7)
 }
 
 test "the order of the pictures doesn't matter, even across limbs" {
