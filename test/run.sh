@@ -22,6 +22,11 @@ printf 'Anna: hat\nBen:\n' > deck
 expect_exit 0 "$PROGRAM" report deck
 expect_text out '2 pictures'
 
+printf 'Anna: hat\nBen: hat\n' > twins
+expect_exit 1 "$PROGRAM" report twins
+expect_text out 'Anna, Ben'
+
+expect_exit 2 "$PROGRAM" advise
 expect_exit 2 "$PROGRAM" report missing
 expect_text err 'no such file or folder'
 
