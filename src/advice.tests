@@ -1,11 +1,6 @@
 import ./deck { Deck }
+import ./helpers { packed }
 import ./plain { Model, SmallSize, ratio }
-
-fn packed(list: [Int], deck_size: Int) -> Pictures {
-  var set = Pictures.empty(deck_size)
-  for picture in list { set.toggle(picture) }
-  set
-}
 
 test "each word is rated and recommended as in the plain version" (seed: u32, size: SmallSize) {
   var model = Model { grid: plain.sample(seed, size, 4) }
@@ -51,4 +46,17 @@ test "playing out every deal wins exactly the promised share" (seed: u32) {
 
   all = game.deck.all_pictures()
   expect Advice.of(game, edit solver, all, all).chance() == Chance.of(won, size * size)
+}
+
+// Each pair is a question's smaller side, out of 8 pictures, and the deals that it wins.
+fn is_gamble_among(is_behind: Bool, questions: [(Int, Int)]) -> Bool {
+  ratings = questions.map(((yes, wins)) => Rating { question: yes, yes, no: 8 - yes, wins })
+  Advice { deals: 32, is_behind, ratings }.is_gamble()
+}
+
+test "it's a gamble only if the player is behind, and no evenest question is as good" {
+  expect is_gamble_among(true, [(2, 9), (4, 8)])
+  expect not is_gamble_among(false, [(2, 9), (4, 8)])
+  expect not is_gamble_among(true, [(2, 9), (4, 9)])
+  expect not is_gamble_among(true, [(2, 9), (1, 8)])
 }

@@ -50,3 +50,17 @@ test "each word describes just the pictures that list it" (rows: List<[Bool; 3]>
     for word in 0..3 { expect deck.words[word].describes.has(picture) == card[word] }
   }
 }
+
+fn complaint(text: Str) -> Text {
+  _ = Deck.parse(text) catch e { return "{e}" }
+  "no mistake"
+}
+
+test complaint {
+  "Anna"       => "line 1: expected a picture, a colon and its words, as in 'Anna: hat, glasses'"
+  "a: b: c"    => "line 1: a line can have only one colon"
+  ": hat"      => "line 1: the picture needs a name before the colon"
+  "a: \u{7}"   => "line 1: there's a control character in this line"
+  "Zoë:\nZOË:" => "line 2: the picture 'ZOË' is already in the deck"
+  "Anna: hat"  => "a game needs at least two pictures"
+}

@@ -1,5 +1,5 @@
 import ./deck { Deck }
-import ./pictures { Pictures }
+import ./helpers { packed }
 import ./plain { Grid, Model, SmallSize, ratio }
 
 fn opening_wins(grid: Grid) -> Int {
@@ -7,12 +7,6 @@ fn opening_wins(grid: Grid) -> Int {
   var solver = Solver.new(game)
   start = solver.shapes.shape_of(game.deck.all_pictures())
   solver.wins(start, start)
-}
-
-fn packed(list: [Int], deck_size: Int) -> Pictures {
-  var set = Pictures.empty(deck_size)
-  for picture in list { set.toggle(picture) }
-  set
 }
 
 // Word w describes the first w pictures, so any number of pictures can be split off.

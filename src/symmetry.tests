@@ -1,4 +1,5 @@
 import ./deck { Deck }
+import ./helpers { packed }
 
 fn stand_in_for(members: [Int]) -> List<Int>? {
   // Horse has no word of its own, and fish is set apart by "furry". "Quiet" singles out dog.
@@ -10,9 +11,7 @@ fn stand_in_for(members: [Int]) -> List<Int>? {
     fish: fish, quiet
     frog: quiet
     """
-  var set = Pictures.empty(6)
-  for member in members { set.toggle(member) }
-  Symmetry.of(Game.new(Deck.parse(text))).stand_in(set).map(found => found.list())
+  Symmetry.of(Game.new(Deck.parse(text))).stand_in(packed(members, 6)).map(found => found.list())
 }
 
 test "only pictures that can trade places are swapped" {
