@@ -4,7 +4,7 @@
 - **How is the race won?** The spec doesn't say. Here a player wins as soon as an answer leaves one picture, and there's no guessing. So a gamble is an uneven question. The boxed game's rule, where naming a picture takes a turn and a wrong name loses, was tried too: it made nearly every word tie for best, which tells a teacher little.
 - **May both players have the same secret?** Here they may, since each draws from their own copy of the deck.
 - **May players use what they know of their own secret?** Here they don't. They go by both players' remaining pictures, which is the state that the spec describes, so nobody bluffs.
-- **What's a useless word?** Here it's one that is never a best question, not even in a tie, in any game in which both players always ask a best question.
+- **What's a useless word?** Here it's one that is never a best question, not even in a tie, in any game in which both players always ask a best question. Ties are so common that this is nearly always a word that describes every picture or none. So a word that best play can avoid is called optional, and `suggest` finds changes for those too.
 - **Is a deck with pictures that no question separates still solved?** Here it isn't, since some of its games could never be finished.
 
 ## Rules that must always hold
@@ -14,3 +14,14 @@
 4. Every chance is an exact fraction, and merging questions never changes one.
 5. A word is called useless only if best play never asks it, and every such word is.
 6. If I make a suggested change, the deck can still be played, and the word comes into play as I was told.
+
+## Other rules
+- A player has to ask a question whose answer isn't known yet, and can't pass. If the game is already lost or won whatever they ask, every such question counts as best.
+- The first player's advantage is their winning chance minus the second player's.
+- Percentages are rounded, half up, and only stand beside the exact fraction. Only a certainty shows as 0% or 100%.
+- A player is behind if the rival has fewer pictures left. The advice is called a gamble if they're behind, and every best question is more uneven than some other that they could ask.
+- `advise` assumes that it's your turn, and doesn't check that the players have asked equally often. If either has one picture left, it says that the game is over, and exits with 0.
+- A change is suggested only if it improves the word's verdict and makes no look-alikes. A redrawing that leaves the word as a synonym or an opposite of another isn't suggested.
+- The best change of each kind is shown. They're ranked by the word's new verdict, then by how few other words get a worse one, and then by how often the word is asked.
+- A deck has at least 2 pictures, and at most 65,535, which is far more than could be solved. No two have the same name, and none can be named "words".
+- Names can't contain `:`, `#` or control characters, nor words a comma. Extra spaces, stray commas and a word that's repeated on a line are ignored. There may be several `words:` lines, anywhere in the file.
