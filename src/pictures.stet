@@ -14,11 +14,7 @@ pub fn Pictures.all(deck_size: Size) -> Pictures {
   claim every picture: Int { result.has(picture) == (0 <= picture < deck_size) }
 
   var all = Pictures.empty(deck_size)
-  for picture in 0..deck_size {
-    invariant every other: Int { all.has(other) == (0 <= other < picture) }
-
-    all.toggle(picture)
-  }
+  for picture in 0..deck_size { all.toggle(picture) }
 
   all
 }
