@@ -24,4 +24,4 @@
 - A change is suggested only if it improves the word's verdict and makes no look-alikes. A redrawing that leaves the word as a synonym or an opposite of another isn't suggested.
 - The best change of each kind is shown. They're ranked by the word's new verdict, then by how few other words get a worse one, and then by how often the word is asked.
 - A deck has at least 2 pictures, and at most 65,535, which is far more than could be solved. No two have the same name, and none can be named "words".
-- Names can't contain `:`, `#` or control characters, nor words a comma. Extra spaces, stray commas and a word that's repeated on a line are ignored. There may be several `words:` lines, anywhere in the file.
+- Names can't contain `:`, `#` or control characters, and a word can't contain a comma. Extra spaces, stray commas and a word that's repeated on a line are ignored. There may be several `words:` lines, anywhere in the file.
