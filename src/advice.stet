@@ -1,8 +1,9 @@
 // Rates the questions that a player could ask next.
 import ./chance { Chance }
 import ./game { Game }
+import ./mask { Mask }
 import ./pictures { Pictures }
-import ./shapes { Split }
+import ./shapes { Shape, Split }
 import ./solver { Solver }
 
 // `yes` and `no` count the pictures that each answer would leave, and `wins` the deals won.
@@ -13,13 +14,19 @@ pub data Rating { question: Int, yes: Int, no: Int, wins: Int }
 pub data Advice { deals: Int, is_behind: Bool, ratings: List<Rating> } where not ratings.is_empty()
 
 // Both players have at least two pictures left.
-pub fn Advice.of(game: Game, edit solver: Solver, mine: Pictures, theirs: Pictures) -> Advice {
-  rival = solver.shapes.shape_of(theirs)
+pub fn Advice.of<n>(
+  game: Game,
+  edit solver: Solver<n>,
+  mine: Pictures,
+  theirs: Pictures,
+) -> Advice {
+  rival = shape_of(edit solver, theirs)
   var ratings = List<Rating>()
   for index, question in game.questions {
     (yes, no) = mine.divided(question.describes)
     if yes.count() == 0 or no.count() == 0 { continue }
-    split = Split.of(solver.shapes.shape_of(yes), solver.shapes.shape_of(no))
+    (small, large) = if yes.count() <= no.count() { (yes, no) } else { (no, yes) }
+    split = Split { small: shape_of(edit solver, small), large: shape_of(edit solver, large) }
     wins = solver.wins_after(split, rival)
     ratings.push(Rating { question: index, yes: yes.count(), no: no.count(), wins })
   }
@@ -47,6 +54,10 @@ pub fn Advice.is_gamble(self) -> Bool {
 pub fn Advice.chance(self) -> Chance { Chance.of(@most_wins(), @deals) }
 
 pub fn Advice.chance_after(self, rating: Rating) -> Chance { Chance.of(rating.wins, @deals) }
+
+fn shape_of<n>(edit solver: Solver<n>, pictures: Pictures) -> Shape {
+  solver.shapes.shape_of(solver.shapes.questions.stand_in(Mask.of(pictures)))
+}
 
 fn Advice.most_wins(self) -> Int {
   best = @ratings.max_by(rating => rating.wins) else panic("there's always a rating")

@@ -6,7 +6,7 @@ test "each word is rated and recommended as in the plain version" (seed: u32, si
   var model = Model { grid: plain.sample(seed, size, 4) }
   _ = model.chance(model.grid.everyone(), model.grid.everyone())
   game = Game.new(Deck.parse(model.grid.file()))
-  var solver = Solver.new(game)
+  var solver = Solver<1>(game)
   for (mine, theirs) in model.known.keys().last_items(40) {
     advice = Advice.of(game, edit solver, packed(mine, size), packed(theirs, size))
     recommended = advice.recommended().flat_map(rating => game.questions[rating.question].words)
@@ -22,7 +22,7 @@ test "each word is rated and recommended as in the plain version" (seed: u32, si
 }
 
 // Plays one game in which both follow the advice, and returns whether the first player wins.
-fn first_wins(game: Game, edit solver: Solver, secrets: [Int; 2]) -> Bool {
+fn first_wins(game: Game, edit solver: Solver<1>, secrets: [Int; 2]) -> Bool {
   var left = [game.deck.all_pictures(), game.deck.all_pictures()], turn = 0
   loop {
     advice = Advice.of(game, edit solver, left[turn], left[1 - turn])
@@ -37,7 +37,7 @@ fn first_wins(game: Game, edit solver: Solver, secrets: [Int; 2]) -> Bool {
 test "playing out every deal wins exactly the promised share" (seed: u32) {
   size = 2 + Int(seed % 15)
   game = Game.new(Deck.parse(plain.sample(seed, size, 8).file()))
-  var solver = Solver.new(game), won = 0
+  var solver = Solver<1>(game), won = 0
   for first in 0..size {
     for second in 0..size {
       if first_wins(game, edit solver, [first, second]) { won += 1 }

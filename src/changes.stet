@@ -21,12 +21,12 @@ pub data Suggestion { change: Change, usage: Usage, first_player: Chance, harmed
 
 // Returns every change that gives the word a better verdict, with the most helpful first. `usages`
 // has the usage of each of the game's questions.
-pub fn suggest(game: Game, usages: [Usage], word: Int) -> List<Suggestion> {
+pub fn suggest<n>(game: Game, usages: [Usage], word: Int) -> List<Suggestion> {
   before = verdicts(game, usages)
   if before[word] == :needed { return [] }
 
   tried =
-    parallel.map(candidates(game, word), change => try_change(game.deck, before, word, change))
+    parallel.map(candidates(game, word), change => try_change<n>(game.deck, before, word, change))
   var found = tried.filter_map(suggestion => suggestion)
   found.sort_with((a, b) => is_more_helpful(a, b))
   found
@@ -43,14 +43,14 @@ fn candidates(game: Game, word: Int) -> List<Change> {
   changes
 }
 
-fn try_change(deck: Deck, before: [Verdict], word: Int, change: Change) -> Suggestion? {
+fn try_change<n>(deck: Deck, before: [Verdict], word: Int, change: Change) -> Suggestion? {
   game = Game.new(apply(deck, word, change)) catch _ { return none }  // It made look-alikes.
 
   // A word that merely turns into another wording of some question doesn't have to be learned.
   question = try game.question_of(word)
   if game.questions[question].words.size > 1 and change is :redraw(_) { return none }
 
-  var solver = Solver.new(game)
+  var solver = Solver<n>(game)
   usages = usage.measure(game, edit solver)
   after = verdicts(game, usages)
   if not after[word].is_above(before[word]) { return none }

@@ -4,8 +4,8 @@ type TinySize = Int where 2 <= it <= 6
 
 fn suggestions_for(text: Str, word: Int) -> List<Suggestion> {
   game = Game.new(Deck.parse(text))
-  var solver = Solver.new(game)
-  suggest(game, usage.measure(game, edit solver), word)
+  var solver = Solver<1>(game)
+  suggest<1>(game, usage.measure(game, edit solver), word)
 }
 
 // Makes the change as a teacher would, but keeps a dropped word's place.

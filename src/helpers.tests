@@ -1,3 +1,4 @@
+import ./mask { Mask }
 import ./pictures { Pictures }
 
 // The list has no repeats.
@@ -6,3 +7,5 @@ pub fn packed(list: [Int], deck_size: Int) -> Pictures {
   for picture in list { set.toggle(picture) }
   set
 }
+
+pub fn masked(list: [Int]) -> Mask<1> { Mask.of(packed(list, 64)) }

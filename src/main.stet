@@ -6,6 +6,7 @@ import ./advice { Advice }
 import ./changes
 import ./deck { Deck }
 import ./game { Game }
+import ./mask { limb_bits }
 import ./pictures { Pictures }
 import ./report
 import ./solver { Solver }
@@ -79,9 +80,9 @@ fn pictures_left(deck: Deck, whose: Str, yes: [Text], no: [Text]) -> Pictures {
 }
 
 // Prints each part as soon as it's known, since a large deck takes a while.
-fn run_report(game: Game) {
+fn run_report<n>(game: Game) {
   print(report.heading(game))
-  var solver = Solver.new(game)
+  var solver = Solver<n>(game)
   all = game.deck.all_pictures()
   opening = Advice.of(game, edit solver, all, all)
   print(report.advantage(game, opening))
@@ -89,24 +90,24 @@ fn run_report(game: Game) {
   print(report.vocabulary(game, opening, usages))
   for word in 0..game.deck.words.size {
     if usage.of_word(game, usages, word).verdict() == :useless {
-      print_suggestions(game, usages, word)
+      print_suggestions<n>(game, usages, word)
     }
   }
 }
 
-fn run_suggest(game: Game, name: Str) {
+fn run_suggest<n>(game: Game, name: Str) {
   word = find_word(game.deck, name)
   print(report.heading(game))
-  var solver = Solver.new(game)
-  print_suggestions(game, usage.measure(game, edit solver), word)
+  var solver = Solver<n>(game)
+  print_suggestions<n>(game, usage.measure(game, edit solver), word)
 }
 
-fn print_suggestions(game: Game, usages: [Usage], word: Int) {
+fn print_suggestions<n>(game: Game, usages: [Usage], word: Int) {
   verdict = usage.of_word(game, usages, word).verdict()
-  print(report.suggestions(game.deck, word, verdict, changes.suggest(game, usages, word)))
+  print(report.suggestions(game.deck, word, verdict, changes.suggest<n>(game, usages, word)))
 }
 
-fn run_advise(game: Game, answers: Answers) {
+fn run_advise<n>(game: Game, answers: Answers) {
   mine = pictures_left(game.deck, "your", answers.yes, answers.no)
   theirs = pictures_left(game.deck, "your rival's", answers.rival_yes, answers.rival_no)
   print(report.position(game.deck, mine, theirs))
@@ -115,15 +116,30 @@ fn run_advise(game: Game, answers: Answers) {
     return
   }
 
-  var solver = Solver.new(game)
+  var solver = Solver<n>(game)
   print(report.ratings(game, Advice.of(game, edit solver, mine, theirs)))
 }
 
-fn run(command: Command) {
+// The solver's bitmasks have `n` limbs.
+fn run_with_limbs<n>(game: Game, command: Command) {
   match command {
-    :report(file) => run_report(read_game(file))
-    :suggest(file, word) => run_suggest(read_game(file), word)
-    :advise(file, answers) => run_advise(read_game(file), answers)
+    :report(_) => run_report<n>(game)
+    :suggest(_, word) => run_suggest<n>(game, word)
+    :advise(_, answers) => run_advise<n>(game, answers)
+  }
+}
+
+fn run(command: Command) {
+  game = match command {
+    :report(file) | :suggest(file, _) | :advise(file, _) => read_game(file)
+  }
+
+  // There has to be room for the picture that a suggestion may add.
+  match (game.deck.pictures.size + 1).ceil_div(limb_bits) {
+    1 => run_with_limbs<1>(game, command)
+    2..=5 => run_with_limbs<5>(game, command)
+    6..=65 => run_with_limbs<65>(game, command)
+    else => run_with_limbs<1024>(game, command)
   }
 }
 

@@ -2,154 +2,258 @@
 //
 // Which pictures are left doesn't matter to a player's chances. All that matters is the set's
 // *shape*: the ways that questions can split it, into sets that have shapes of their own. So two
-// questions that lead to the same pair of shapes are equivalent, and are kept as one split. There
-// are far fewer shapes than sets, and the solver's table has pairs of shapes as its keys.
+// questions that lead to the same pair of shapes are equivalent, and are kept as one split.
 //
-// Finding a set's shape means visiting every set that it leads to, which doubles with each picture
-// that a question singles out, though best play seldom asks those. So a set with many such pictures
-// is *put off*: it gets a shape to itself, whose splits are found only if the solver asks for them.
-// That changes the time that a deck takes, and never its chances.
-import ./game { Game, Question }
+// Sets of up to five pictures have 22 shapes between them, and one pass over the questions tells
+// which. Finding a larger set's shape means visiting every set that it leads to, though the solver
+// needs few of those. That pays in a regular deck, such as one with every mix of some colors and
+// sizes, but in most decks larger sets are seldom alike. So they're merged only while it pays.
+// After that each gets a shape to itself, whose splits are found as the solver asks for them. That
+// changes the time that a deck takes, and never its chances.
 import ./key_table { KeyTable }
-import ./pictures { Pictures }
-import ./symmetry { Symmetry }
+import ./mask { Mask }
+import ./questions { Questions }
 
 // With no look-alikes, a set of up to three pictures can be split into any two sizes.
 const always_ideal = 3
+const always_merged = 5
 
-// This was chosen by timing decks in which each picture has a word of its own.
-const usual_max_singled_out = 8
+// Merging pays while there are this many sets for each shape, apart from the first few shapes.
+const sets_per_shape = 8
+const usual_trial_shapes = 12
 
-pub type Shape = distinct u32
+// A deck of n pictures stops merging after this many times n² sets, however well they merge.
+const merged_sets_per_deal = 16
 
-// Two shapes in no particular order, since it makes no difference which of them a yes leaves.
-pub type Split = distinct u64
+// `id` is 0 for an ideal shape.
+pub data Shape { size: u32, id: u32 }
 
-pub inline fn Split.of(a: Shape, b: Shape) -> Split {
-  Split((u64(min(u32(a), u32(b))) << 32) | u64(max(u32(a), u32(b))))
-}
-
-pub inline fn Split.parts(self) -> (Shape, Shape) {
-  (Shape(u32(u64(self) >> 32)), Shape(u32.wrap(u64(self))))
-}
+// It makes no difference which of the two a yes leaves.
+pub data Split { small: Shape, large: Shape }
 
 // The shape of a set that questions can split in every way, as can each of its parts.
-pub inline fn ideal(size: Int) -> Shape { Shape(u32(size)) }
+pub inline fn ideal(size: Int) -> Shape { Shape { size: u32(size), id: 0 } }
 
-// A shape's splits are a stretch of `Shapes.all_splits`. It has none while it's put off.
-data Entry { size: u32, split_count: u32, first_split: Int }
+pub inline fn Shape.is_ideal(self) -> Bool { @id == 0 }
 
-pub type Shapes {
-  questions: List<Question>,
-  symmetry: Symmetry,
-  max_singled_out: Int,
-  entries: List<Entry> = [],
-  all_splits: List<Split> = [],
-  by_set: KeyTable,
+// `sizes` has a bit for the size of each split's smaller part. A merged shape's splits are a
+// stretch of `Shapes.splits`. Any other shape has none there, and is that of `set`, from which
+// questions split off the pictures in `singles`.
+data Entry<n> { sizes: Mask<n>, set: Mask<n>, singles: Mask<n>, first_split: u32, split_count: u32 }
+
+pub type Shapes<n> {
+  pub readonly questions: Questions<n>,
+  trial_shapes: Int,
+  merged_sets: Int = 0,
+  entries: List<Entry<n>> = [],
+  splits: List<Split> = [],
+  by_set: KeyTable<Shape, n>,
   by_splits: Map<List<Split>, Shape> = Map(),
-  put_off: Map<Shape, Pictures> = Map(),
+  fours: [Shape; 4] = [ideal(4); 4],
+  fives: [Shape; 16] = [ideal(5); 16],
 }
 
-// A set is put off if questions single out more than `max_singled_out` of its pictures.
-pub fn Shapes.of(game: Game, max_singled_out: Int = usual_max_singled_out) -> Shapes {
-  by_set = KeyTable.new(game.deck.all_pictures().limbs.size)
-  var shapes = Shapes {
-    questions: game.questions,
-    symmetry: Symmetry.of(game),
-    max_singled_out,
-    by_set,
-  }
+// The indexes of `fours` have these bits for the ways to split four pictures. Those of `fives` have
+// a bit for each shape of four that singling out a picture can leave, and one for two and three.
+const one_and_three = 1
+const two_and_two = 2
+const two_and_three = 8
 
-  // The ideal shapes come first, so that each one's number is its size.
-  for size in 0..=game.deck.pictures.size {
-    splits = List.filled_by(size / 2, n => Split.of(ideal(n + 1), ideal(size - n - 1)))
-    shape = shapes.add(size, splits)
-    shapes.by_splits[splits] = shape
+inline fn one_and_four(four: Int) -> Int { 1 << (four - 1) }
+
+pub fn Shapes.new<n>(
+  take questions: Questions<n>,
+  trial_shapes: Int = usual_trial_shapes,
+) -> Shapes<n> {
+  var shapes = Shapes { questions, trial_shapes, by_set: KeyTable<Shape, n>(ideal(0)) }
+  _ = shapes.add_merged(0, [])  // This takes up the id of the ideal shapes.
+  shapes.fours[one_and_three] = shapes.add_merged(4, [Split { small: ideal(1), large: ideal(3) }])
+  shapes.fours[two_and_two] = shapes.add_merged(4, [Split { small: ideal(2), large: ideal(2) }])
+  for five in 1..16 {
+    if five == one_and_four(one_and_three | two_and_two) | two_and_three { continue }
+    var splits = List<Split>()
+    if five & two_and_three != 0 { splits.push(Split { small: ideal(2), large: ideal(3) }) }
+    for four in reverse 1..4 {
+      if five & one_and_four(four) != 0 {
+        splits.push(Split { small: ideal(1), large: shapes.fours[four] })
+      }
+    }
+
+    shapes.fives[five] = shapes.add_merged(5, splits)
   }
 
   shapes
 }
 
-pub inline fn Shapes.size(self, shape: Shape) -> Int { @entries[u32(shape)].size }
-
-// The shape is of at least two pictures.
-pub fn Shapes.splits(edit self, shape: Shape) -> List<Split> {
-  if @put_off.swap_remove(shape) is some(set) {
-    splits = @find_splits(set)
-    @entries[u32(shape)] = @store(set.count(), splits)
-  }
-
-  Entry { split_count, first_split, .. } = @entries[u32(shape)]
-  copy @all_splits[first_split..first_split + split_count]
+pub inline fn Shapes.shape_of<n>(edit self, set: Mask<n>) -> Shape {
+  size = set.count()
+  if size <= always_ideal { ideal(size) } else { @by_set.get(set.limbs) else @explore(set, size) }
 }
 
-pub inline fn Shapes.shape_of(edit self, set: Pictures) -> Shape {
-  size = set.count()
-  if size <= always_ideal { return ideal(size) }
-  if @by_set.get(set.limbs) is some(known) { Shape(u32(known)) } else { @explore(set, size) }
+// Returns the split that a question makes, if it leaves these pictures after one of its answers.
+pub inline fn Shapes.split_of<n>(edit self, set: Mask<n>, part: Mask<n>) -> Split {
+  a = @shape_of(part)
+  b = @shape_of(set.without(part))
+  if a.size <= b.size { Split { small: a, large: b } } else { Split { small: b, large: a } }
+}
+
+// Returns a mask with a bit for the size of each split's smaller part.
+pub inline fn Shapes.sizes<n>(self, shape: Shape) -> Mask<n> {
+  if not shape.is_ideal() { return @entries[shape.id].sizes }
+  var sizes = Mask<n>.empty()
+  for size in 1..=Int(shape.size) / 2 { sizes = sizes.plus(Mask.only(size)) }
+  sizes
+}
+
+// Steps through the splits of a shape whose smaller part has `size` pictures. That size is one of
+// the shape's `sizes`. A split may come up more than once.
+pub type Cursor<n> { shape: Shape, size: Int, at: Int, singles: Mask<n> }
+
+pub inline fn Shapes.splits_of<n>(self, shape: Shape, size: Int) -> Cursor<n> {
+  Cursor { shape, size, at: 0, singles: @entries[shape.id].singles }
+}
+
+pub inline fn Shapes.next<n>(edit self, edit cursor: Cursor<n>) -> Split? {
+  rest = cursor.shape.size - cursor.size
+  if cursor.shape.is_ideal() {
+    cursor.at += 1
+    return if cursor.at == 1 {
+      Split { small: ideal(cursor.size), large: ideal(rest) }
+    } else {
+      none
+    }
+  }
+
+  Entry { set, first_split, split_count, .. } = @entries[cursor.shape.id]
+  if split_count == 0 {
+    return @split_of(set, try @next_part(set, rest, edit cursor))
+  }
+
+  while cursor.at < split_count {
+    split = @splits[first_split + cursor.at]
+    cursor.at += 1
+    if split.small.size == cursor.size { return split }
+  }
+
+  none
+}
+
+inline fn Shapes.next_part<n>(self, set: Mask<n>, rest: Int, edit cursor: Cursor<n>) -> Mask<n>? {
+  if cursor.size == 1 {
+    while cursor.singles.pop_first() is some(picture) {
+      if not @questions.has_later_twin(picture, set) { return Mask.only(picture) }
+    }
+
+    return none
+  }
+
+  for at in cursor.at..@questions.shared.size {
+    part = set.among(@questions.shared[at])
+    if (part.count() == cursor.size) | (part.count() == rest) {
+      cursor.at = at + 1
+      return part
+    }
+  }
+
+  none
 }
 
 // Finds the shape of a set that hasn't been seen before.
-fn Shapes.explore(edit self, set: Pictures, size: Int) -> Shape {
-  shape = if @symmetry.stand_in(set) is some(stand_in) {
-    @shape_of(stand_in)
-  } else if size > @max_singled_out and singled_out(set, @questions) > @max_singled_out {
-    unmerged = @add(size, [])
-    @put_off[unmerged] = set
-    unmerged
-  } else {
-    @merge(size, @find_splits(set))
-  }
-
-  @by_set.put(set.limbs, u32(shape))
+fn Shapes.explore<n>(edit self, set: Mask<n>, size: Int) -> Shape {
+  shape = if size <= always_merged { @small_shape(set, size) } else { @large_shape(set, size) }
+  @by_set.put(set.limbs, shape)
   shape
 }
 
-fn Shapes.find_splits(edit self, set: Pictures) -> List<Split> {
-  size = set.count()
-  var yes = copy set, no = copy set, splits = List<Split>()
-  splits.reserve(@questions.size)
-  for question in 0..@questions.size {
-    set.divide(@questions[question].describes, edit yes, edit no)
-    if not 0 < yes.count() < size { continue }
-    after_yes = @shape_of(yes)
-    splits.push(Split.of(after_yes, @shape_of(no)))
+inline fn Shapes.small_shape<n>(self, set: Mask<n>, size: Int) -> Shape {
+  // Item k has the pictures that some answer leaves among k.
+  var left_among = [Mask<n>.empty(); always_merged + 1]
+  for side in @questions.shared {
+    yes = set.among(side)
+    left_among[yes.count()] = left_among[yes.count()].plus(yes)
+    left_among[size - yes.count()] = left_among[size - yes.count()].plus(set.without(side))
   }
 
-  splits.sort_by(split => u64(split))
-  splits.dedup()
-  splits
+  singles = left_among[1].plus(set.among(@questions.with_nouns))
+  (pairs, triples) = (left_among[2], left_among[3])
+  if size == 4 {
+    return @fours[
+      one_and_three * Int(not singles.is_empty()) + two_and_two * Int(not pairs.is_empty())
+    ]
+  }
+
+  // Without a picture of a pair, the other is single, and without one of a triple, there's a pair.
+  var five = two_and_three * Int(not pairs.is_empty()), rest = copy singles
+  while rest.pop_first() is some(picture) {
+    only = Mask<n>.only(picture)
+    has_single = (singles != only) | pairs.meets(only)
+    five |= one_and_four(one_and_three * Int(has_single) + two_and_two * Int(triples.meets(only)))
+  }
+
+  @fives[five]
 }
 
-// Returns the shape that has exactly these splits.
-fn Shapes.merge(edit self, size: Int, take splits: List<Split>) -> Shape {
+inline fn Shapes.large_shape<n>(edit self, set: Mask<n>, size: Int) -> Shape {
+  var singles = set.among(@questions.with_nouns), sizes = Mask<n>.empty()
+  for side in @questions.shared {
+    yes = set.among(side)
+    sizes = sizes.plus(Mask.only(min(yes.count(), size - yes.count())))
+    singles = singles.plus(if yes.count() == 1 { yes } else { Mask<n>.empty() })
+    singles =
+      singles.plus(if yes.count() == size - 1 { set.without(side) } else { Mask<n>.empty() })
+  }
+
+  if not singles.is_empty() { sizes = sizes.plus(Mask.only(1)) }
+  entry = Entry { sizes: sizes.without(Mask.only(0)), set, singles, first_split: 0, split_count: 0 }
+  if @does_merging_pay() and @merge(entry, size) is some(merged) { return merged }
+  @add(size, entry)
+}
+
+inline fn Shapes.does_merging_pay<n>(self) -> Bool {
+  deck_size = @questions.all.count()
+  @by_splits.size < @trial_shapes + @merged_sets / sets_per_shape
+    and @merged_sets < merged_sets_per_deal * deck_size * deck_size
+}
+
+// Returns the shape that has exactly this set's splits, or none if merging stops paying first.
+fn Shapes.merge<n>(edit self, entry: Entry<n>, size: Int) -> Shape? {
+  var splits = List<Split>(), sizes = entry.sizes
+  while sizes.pop_last() is some(small_size) {
+    var cursor = Cursor { shape: ideal(size), size: small_size, at: 0, singles: entry.singles }
+    while @next_part(entry.set, size - small_size, edit cursor) is some(part) {
+      Split { small, large } = @split_of(entry.set, part)
+      if not @does_merging_pay() { return none }
+      is_swapped = small.size == large.size and small.id > large.id
+      splits.push(
+        if is_swapped { Split { small: large, large: small } } else { Split { small, large } }
+      )
+    }
+  }
+
+  splits.sort_by(split => (split.small.size, split.small.id, split.large.id))
+  splits.dedup()
+  @merged_sets += 1
   if @by_splits.get(splits) is some(known) { return known }
-  shape = @add(size, splits)
+  shape = @add_merged(size, splits)
   @by_splits[splits] = shape
   shape
 }
 
-fn Shapes.add(edit self, size: Int, splits: [Split]) -> Shape {
-  entry = @store(size, splits)
+fn Shapes.add_merged<n>(edit self, size: Int, splits: [Split]) -> Shape {
+  var sizes = Mask<n>.empty()
+  for split in splits { sizes = sizes.plus(Mask.only(split.small.size)) }
+  first_split = u32(@splits.size)
+  @splits.extend(splits)
+  @add(size, Entry {
+    sizes,
+    set: Mask.empty(),
+    singles: Mask.empty(),
+    first_split,
+    split_count: u32(splits.size),
+  })
+}
+
+inline fn Shapes.add<n>(edit self, size: Int, entry: Entry<n>) -> Shape {
   @entries.push(entry)
-  Shape(u32(@entries.size - 1))
-}
-
-fn Shapes.store(edit self, size: Int, splits: [Split]) -> Entry {
-  first_split = @all_splits.size
-  @all_splits.extend(splits)
-  Entry { size: u32(size), split_count: u32(splits.size), first_split }
-}
-
-// Counts the pictures of a set that some question splits off from all the rest.
-fn singled_out(set: Pictures, questions: [Question]) -> Int {
-  size = set.count()
-  var yes = copy set, no = copy set, others = copy set
-  for question in questions {
-    set.divide(question.describes, edit yes, edit no)
-    if yes.count() == 1 { others = others.divided(no).0 }
-    if no.count() == 1 { others = others.divided(yes).0 }
-  }
-
-  size - others.count()
+  Shape { size: u32(size), id: u32(@entries.size - 1) }
 }

@@ -3,62 +3,159 @@
 // A position is two shapes: the pictures that the player to move has left, and those that the rival
 // has left. Each *deal*, or pair of secrets from those, is equally likely. So a chance is kept as a
 // whole number of deals won, and nothing is ever rounded.
+//
+// Most positions only have to be shown to be too good or too bad to matter, so the search is
+// alpha-beta, and remembers bounds. It leans on one fact: more choice never hurts. So no set wins
+// more than the ideal shape of its size would, and none wins less than it would against that shape.
 import ./game { Game }
 import ./key_table { KeyTable }
+import ./questions { Questions }
 import ./shapes { Shape, Shapes, Split, ideal }
 
-pub type Solver { pub shapes: Shapes, known_wins: KeyTable }
+// The mover wins from `low` to `high` deals.
+data Bounds { low: u32, high: u32 }
 
-pub fn Solver.new(game: Game) -> Solver {
-  Solver { shapes: Shapes.of(game), known_wins: KeyTable.new(1) }
+inline fn between(low: Int, high: Int) -> Bounds { Bounds { low: u32(low), high: u32(high) } }
+
+inline fn exactly(wins: Int) -> Bounds { between(wins, wins) }
+
+pub type Solver<n> { pub shapes: Shapes<n>, known: KeyTable<Bounds, 2> }
+
+pub fn Solver.new<n>(game: Game) -> Solver<n> {
+  Solver { shapes: Shapes.new(Questions<n>.of(game)), known: KeyTable<Bounds, 2>(exactly(0)) }
 }
 
-pub inline fn Solver.deals(self, mover: Shape, rival: Shape) -> Int {
-  @shapes.size(mover) * @shapes.size(rival)
-}
+pub inline fn deals(mover: Shape, rival: Shape) -> Int { Int(mover.size) * rival.size }
 
 // Counts the deals that the mover wins. The mover has at least two pictures left.
-pub inline fn Solver.wins(edit self, mover: Shape, rival: Shape) -> Int {
-  // A rival with one picture left has just won, and a mover with two is about to.
-  if rival == ideal(1) { return 0 }
-  if mover == ideal(2) { return @deals(mover, rival) }
-  @known_wins.get(position_key(mover, rival)) else @search(mover, rival)
+pub inline fn Solver.wins<n>(edit self, mover: Shape, rival: Shape) -> Int {
+  @search(mover, rival, @bounds(mover, rival), -1, deals(mover, rival) + 1)
 }
 
 // Counts the deals that the mover wins by asking a question that makes this split.
-pub fn Solver.wins_after(edit self, split: Split, rival: Shape) -> Int {
-  (part, rest) = split.parts()
-  @deals(part, rival) - @wins(rival, part) + @deals(rest, rival) - @wins(rival, rest)
+pub fn Solver.wins_after<n>(edit self, split: Split, rival: Shape) -> Int {
+  Split { small, large } = split
+  deals(small, rival) - @wins(rival, small) + deals(large, rival) - @wins(rival, large)
 }
 
-// Tests whether a split wins `target` deals, without solving it if it plainly can't.
-pub fn Solver.reaches(edit self, split: Split, rival: Shape, target: Int) -> Bool {
-  @ceiling(split, rival) >= target and @wins_after(split, rival) >= target
+// Tests whether a split wins at least `target` deals.
+pub inline fn Solver.reaches<n>(edit self, split: Split, rival: Shape, target: Int) -> Bool {
+  @search_split(split, rival, target - 1, target) >= target
 }
 
-fn Solver.search(edit self, mover: Shape, rival: Shape) -> Int {
-  var candidates = List<(Int, Split)>()
-  for split in @shapes.splits(mover) { candidates.push((@ceiling(split, rival), split)) }
-  candidates.sort_by(((ceiling, _)) => -ceiling)
+// Tests whether an ideal split into these sizes would win `target` deals. If not, no real one does.
+pub inline fn Solver.could_reach<n>(
+  edit self,
+  small: Int,
+  large: Int,
+  rival: Shape,
+  target: Int,
+) -> Bool {
+  @reaches(Split { small: ideal(small), large: ideal(large) }, rival, target)
+}
 
-  var best = 0
-  for (ceiling, split) in candidates {
-    if ceiling <= best { break }
-    best = max(best, @wins_after(split, rival))
+// Returns the mover's wins if they're above `floor` and below `cap`. A result of `floor` or less
+// only says that the mover wins at most that, and one of `cap` or more that they win at least that.
+inline fn Solver.search<n>(
+  edit self,
+  mover: Shape,
+  rival: Shape,
+  known: Bounds,
+  floor: Int,
+  cap: Int,
+) -> Int {
+  if known.low >= cap or known.low == known.high { return known.low }
+  if known.high <= floor { return known.high }
+  @try_splits(mover, rival, known, max(floor, Int(known.low)), min(cap, Int(known.high)))
+}
+
+// The most even splits come first, as they're most often the best.
+fn Solver.try_splits<n>(
+  edit self,
+  mover: Shape,
+  rival: Shape,
+  known: Bounds,
+  floor: Int,
+  cap: Int,
+) -> Int {
+  var best = 0, sizes = @shapes.sizes(mover)
+  while best < cap and sizes.pop_last() is some(size) {
+    ceiling = Split { small: ideal(size), large: ideal(mover.size - size) }
+    var cursor = @shapes.splits_of(mover, size)
+    while best < cap {
+      to_beat = max(floor, best)
+      if not mover.is_ideal() {
+        at_most = @search_split(ceiling, rival, to_beat, to_beat + 1)
+        if at_most <= to_beat {
+          best = max(best, at_most)
+          break
+        }
+      }
+
+      split = @shapes.next(edit cursor) else break
+      best = max(best, @search_split(split, rival, to_beat, cap))
+    }
   }
 
-  @known_wins.put(position_key(mover, rival), best)
+  low = if best > floor { best } else { Int(known.low) }
+  high = if best < cap { best } else { Int(known.high) }
+  @known.put(position_key(mover, rival), between(low, high))
   best
 }
 
-// Returns what a split would win if its maker could ask any question at all from then on. More
-// choice never hurts, so it can't really win more. This depends only on the split's sizes, so it's
-// nearly always in the table already, and it rules out most splits unsolved.
-fn Solver.ceiling(edit self, split: Split, rival: Shape) -> Int {
-  (part, rest) = split.parts()
-  @wins_after(Split.of(ideal(@shapes.size(part)), ideal(@shapes.size(rest))), rival)
+// Does what `search` does, for a mover who makes this split.
+inline fn Solver.search_split<n>(
+  edit self,
+  split: Split,
+  rival: Shape,
+  floor: Int,
+  cap: Int,
+) -> Int {
+  Split { small, large } = split
+  total = deals(small, rival) + deals(large, rival)
+  (after_small, after_large) = (@bounds(rival, small), @bounds(rival, large))
+
+  // The mover wins what the rival doesn't, and these allow for all that's known of the larger part.
+  (most, least) = (total - after_large.low, total - after_large.high)
+  if most - after_small.low <= floor { return most - after_small.low }
+  if least - after_small.high >= cap { return least - after_small.high }
+  lost = @search(rival, small, after_small, least - cap, most - floor)
+  if most - lost <= floor { return most - lost }
+  if least - lost >= cap { return least - lost }
+  rest = total - lost
+  rest - @search(
+    rival,
+    large,
+    if small == large { @bounds(rival, large) } else { after_large },
+    rest - cap,
+    rest - floor,
+  )
 }
 
-inline fn position_key(mover: Shape, rival: Shape) -> [u64; 1] {
-  [(u64(u32(mover)) << 32) | u64(u32(rival))]
+inline fn Solver.bounds<n>(self, mover: Shape, rival: Shape) -> Bounds {
+  // A rival with one picture left has just won, and a mover with two is about to.
+  if rival.size == 1 { return exactly(0) }
+  if mover.size == 2 { return exactly(deals(mover, rival)) }
+  if mover.is_ideal() and rival.is_ideal() { return exactly(ideal_wins(mover.size, rival.size)) }
+  if @known.get(position_key(mover, rival)) is some(known) { return known }
+  low = if mover.is_ideal() { ideal_wins(mover.size, rival.size) } else { 0 }
+  between(
+    low,
+    if rival.is_ideal() { ideal_wins(mover.size, rival.size) } else { deals(mover, rival) },
+  )
+}
+
+// Counts the mover's wins if both shapes are ideal, and have at least two pictures. The formula is
+// from Mihai Nica, "Optimal Strategy in 'Guess Who?': Beyond Binary Search".
+inline fn ideal_wins(mover: Int, rival: Int) -> Int {
+  power = 1 << ((min(mover, rival) - 1).bit_width() - 1)
+  if mover <= 2 * power {
+    mover * (rival - power) + 2 * (power * power + 2) / 3
+  } else {
+    2 * power * rival - 2 * (2 * power * power + 1) / 3
+  }
+}
+
+inline fn position_key(mover: Shape, rival: Shape) -> [u64; 2] {
+  [(u64(mover.size) << 32) | u64(mover.id), (u64(rival.size) << 32) | u64(rival.id)]
 }

@@ -1,11 +1,12 @@
 import ./deck { Deck }
-import ./helpers { packed }
+import ./helpers { masked }
+import ./mask { Mask }
 import ./plain { Grid, Model, SmallSize, ratio }
 
 fn opening_wins(grid: Grid) -> Int {
   game = Game.new(Deck.parse(grid.file()))
-  var solver = Solver.new(game)
-  start = solver.shapes.shape_of(game.deck.all_pictures())
+  var solver = Solver<2>(game)
+  start = solver.shapes.shape_of(Mask.of(game.deck.all_pictures()))
   solver.wins(start, start)
 }
 
@@ -17,16 +18,16 @@ fn ladder(size: Int) -> Grid {
   }
 }
 
-// The solver puts off the sets in which more than `max_singled_out` pictures are singled out.
-fn expect_plain_chances(grid: Grid, max_singled_out: Int) {
+// The solver tries merging larger sets until it has found `trial_shapes` shapes.
+fn expect_plain_chances(grid: Grid, trial_shapes: Int) {
   var model = Model { grid }
   _ = model.chance(grid.everyone(), grid.everyone())
   game = Game.new(Deck.parse(grid.file()))
-  var solver = Solver { ..Solver.new(game), shapes: Shapes.of(game, max_singled_out) }
+  var solver = Solver { ..Solver<1>(game), shapes: Shapes(Questions<1>.of(game), trial_shapes) }
   for (mine, theirs), chance in model.known {
-    mover = solver.shapes.shape_of(packed(mine, grid.size))
-    rival = solver.shapes.shape_of(packed(theirs, grid.size))
-    expect ratio(solver.wins(mover, rival), solver.deals(mover, rival)) == chance
+    mover = solver.shapes.shape_of(masked(mine))
+    rival = solver.shapes.shape_of(masked(theirs))
+    expect ratio(solver.wins(mover, rival), deals(mover, rival)) == chance
   }
 }
 
@@ -63,4 +64,18 @@ test "if any split can be made, the chance is the published one" {
   n = each(2, 3, 4, 5, 8, 9, 16, 17, 24, 33, 64, 65, 70)
   power = 1 << ((n - 1).bit_width() - 1)
   expect 3 * opening_wins(ladder(n)) == 3 * (n * n - power * n) + 2 * (power * power + 2)
+}
+
+test "the formula for ideal shapes gives the best of all splits" {
+  for mover in 2..=70 {
+    for rival in 2..=70 {
+      losses = List.filled_by(mover - 1, at => [at + 1, mover - at - 1].sum(part => if part == 1 {
+        0
+      } else {
+        ideal_wins(rival, part)
+      }))
+
+      expect losses.min() == mover * rival - ideal_wins(mover, rival)
+    }
+  }
 }

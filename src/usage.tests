@@ -1,18 +1,19 @@
 import ./deck { Deck }
 import ./plain { Grid, Model, SmallSize }
+import ./questions { Questions }
 import ./shapes { Shapes }
 
-fn usages_by_word(text: Str, max_singled_out: Int = 8) -> List<Usage> {
+fn usages_by_word(text: Str, trial_shapes: Int = 8) -> List<Usage> {
   game = Game.new(Deck.parse(text))
-  var solver = Solver.new(game)
-  solver.shapes = Shapes.of(game, max_singled_out)
+  var solver = Solver<2>(game)
+  solver.shapes = Shapes(Questions<2>.of(game), trial_shapes)
   usages = measure(game, edit solver)
   List.filled_by(game.deck.words.size, word => of_word(game, usages, word))
 }
 
-fn expect_plain_usage(grid: Grid, max_singled_out: Int) {
+fn expect_plain_usage(grid: Grid, trial_shapes: Int) {
   var model = Model { grid }
-  for word, usage in usages_by_word(grid.file(), max_singled_out) {
+  for word, usage in usages_by_word(grid.file(), trial_shapes) {
     (least, most) = model.usage(word)
     expect usage.least == Chance.of(least.top, least.bottom)
     expect usage.most == Chance.of(most.top, most.bottom)

@@ -1,0 +1,90 @@
+// A game's questions, arranged for the solver.
+//
+// A *noun* is a question that singles out one picture of the whole deck. If two pictures each have
+// a noun, and no other question separates them, then they're *twins*: swapping them just swaps
+// their nouns. So a set plays the same whichever twins it has, and of their nouns it's enough to
+// try the last one's.
+import ./game { Game }
+import ./mask { Mask }
+
+// `first` is the first of a picture's twins, which may be itself. `later` has those that follow it.
+data Twins<n> { first: Int, later: Mask<n>, number: Int }
+
+// The questions are numbered with the shared ones first, and twins' nouns have one number between
+// them. `count` is how many numbers there are. `twins` has an item for each picture.
+pub type Questions<n> {
+  pub readonly all: Mask<n>,
+  pub readonly shared: List<Mask<n>>,
+  pub readonly with_nouns: Mask<n>,
+  pub readonly count: Int,
+  twins: List<Twins<n>>,
+}
+
+pub fn Questions.of<n>(game: Game) -> Questions<n> {
+  words = game.deck.words.map(word => Mask<n>.of(word.describes))
+  Questions.new(Mask<n>.of(game.deck.all_pictures()), words)
+}
+
+// Each word is the pictures that it describes. No two pictures have the same words.
+pub fn Questions.new<n>(all: Mask<n>, words: [Mask<n>]) -> Questions<n> {
+  var shared = List<Mask<n>>(), with_nouns = Mask<n>.empty()
+  for word in words {
+    side = smaller_side(all, word)
+    if side.count() == 1 { with_nouns = with_nouns.plus(side) }
+    if side.count() > 1 { _ = shared.push_unique(side) }
+  }
+
+  var twins =
+    List.filled_by(all.count(), first => Twins { first, later: Mask<n>.empty(), number: 0 })
+  var count = shared.size, rest = with_nouns
+  while rest.pop_first() is some(first) {
+    var later = rest
+    for side in shared {
+      later = if side.meets(Mask.only(first)) { later.among(side) } else { later.without(side) }
+    }
+
+    rest = rest.without(later)
+    twins[first] = Twins { first, later, number: count }
+    while later.pop_first() is some(twin) { twins[twin] = Twins { first, later, number: count } }
+    count += 1
+  }
+
+  Questions { all, shared, with_nouns, count, twins }
+}
+
+// Returns the number of the question that a word asks, or none if it divides nothing.
+pub fn Questions.number_of<n>(self, word: Mask<n>) -> Int? {
+  var side = smaller_side(@all, word)
+  if side.count() > 1 { @shared.find(side) } else { @noun_number(try side.pop_first()) }
+}
+
+pub inline fn Questions.noun_number<n>(self, picture: Int) -> Int { @twins[picture].number }
+
+pub inline fn Questions.has_earlier_twin<n>(self, picture: Int) -> Bool {
+  @twins[picture].first != picture
+}
+
+pub inline fn Questions.has_later_twin<n>(self, picture: Int, set: Mask<n>) -> Bool {
+  @twins[picture].later.meets(set)
+}
+
+// Returns the set that stands for all those that play like this one, which has the first of each
+// picture's twins. Trying only the last twin's noun leads from one of these to others.
+pub fn Questions.stand_in<n>(self, set: Mask<n>) -> Mask<n> {
+  var stand_in = set.without(@with_nouns), rest = set.among(@with_nouns)
+  while rest.pop_first() is some(picture) {
+    first = @twins[picture].first
+    var unused = Mask<n>.only(first).plus(@twins[first].later).without(stand_in)
+    stand_in = stand_in.plus(Mask.only(unused.pop_first() else panic("there are enough twins")))
+  }
+
+  stand_in
+}
+
+// Opposite words have the same smaller side. Of two halves, it's the one with the first picture.
+fn smaller_side<n>(all: Mask<n>, word: Mask<n>) -> Mask<n> {
+  rest = all.without(word)
+  is_smaller =
+    word.count() < rest.count() or (word.count() == rest.count() and word.meets(Mask.only(0)))
+  if is_smaller { word } else { rest }
+}
