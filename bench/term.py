@@ -56,15 +56,12 @@ def deck_text(kind, size, seed):
 def run(command, saved):
     """Returns what a command printed, its seconds and its peak megabytes."""
     start = time.perf_counter()
-    process = subprocess.Popen(command, stdout=subprocess.PIPE, text=True)
-    printed = process.stdout.read()
-    _, status, usage = os.wait4(process.pid, 0)
+    # A child of Python's would count Python's memory in its own peak.
+    ended = subprocess.run(["time", "-f", "%M"] + command, capture_output=True, text=True, check=True)
     seconds = time.perf_counter() - start
-    if status != 0:
-        sys.exit(f"{' '.join(command)} ended with status {status}")
     with open(saved, "w") as file:
-        file.write(printed)
-    return printed, seconds, usage.ru_maxrss / 1024
+        file.write(ended.stdout)
+    return ended.stdout, seconds, int(ended.stderr) / 1024
 
 
 def main(program, seed="1", only=""):
@@ -84,8 +81,8 @@ def main(program, seed="1", only=""):
         row = re.search(r"^(.+?)(?: / .*?)?  .* optional$", report, re.M) or re.search(r"^(.+?)  .* needed$", report, re.M)
         changes, suggest_time, suggest_peak = run([program, "suggest", deck, row[1]], f"{folder}/{name}.suggest")
         digest = hashlib.sha256((report + changes).encode()).hexdigest()[:8]
-        print(f"{name:9} report {report_time:8.3f} s {report_peak:6.0f} MB   suggest {suggest_time:8.3f} s "
-              f"{suggest_peak:6.0f} MB   {row[1]:12} {digest}", flush=True)
+        print(f"{name:9} report {report_time:8.4f} s {report_peak:6.1f} MB   suggest {suggest_time:8.4f} s "
+              f"{suggest_peak:6.1f} MB   {row[1]:12} {digest}", flush=True)
         total += report_time + suggest_time
         peak = max(peak, report_peak, suggest_peak)
     print(f"in all {total:.3f} s, and at most {peak:.0f} MB")

@@ -1,14 +1,28 @@
 // Steps through the best moves of a position, for the walks that count how often words are asked.
 import ./mask { Mask }
-import ./shapes { Cursor, Shape, Split }
+import ./shapes { Cursor, Shape, Split, ideal }
 import ./solver { Solver }
 
 pub type Turn = mine | rival
 
-pub inline fn position_key<n>(turn: Turn, mine: Mask<n>, rival: Shape) -> [u64; n + 1] {
+// Positions with the same key have the same counts. The player has at least four pictures.
+pub inline fn position_key<n>(
+  edit solver: Solver<n>,
+  turn: Turn,
+  mine: Mask<n>,
+  rival: Shape,
+) -> [u64; n + 1] {
+  // Asking about four pictures leads to an endgame, so only two numbers matter about the rival, and
+  // they're at most 4 and 8.
+  kind = if turn == :mine and mine.count() == 4 {
+    u64(16 * solver.wins(rival, ideal(2)) + solver.wins(rival, ideal(3)))
+  } else {
+    u64(rival.id)
+  }
+
   var key = [u64(0); n + 1]
   for at in 0..n { key[at] = mine.limbs[at] }
-  key[n] = (u64(rival.id) << 32) | (u64(rival.size) << 1) | u64(turn == :mine)
+  key[n] = (kind << 32) | (u64(rival.size) << 1) | u64(turn == :mine)
   key
 }
 

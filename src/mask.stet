@@ -59,6 +59,10 @@ pub inline fn Mask.plus<n>(self, other: Mask<n>) -> Mask<n> {
 
 pub inline fn Mask.meets<n>(self, other: Mask<n>) -> Bool { not @among(other).is_empty() }
 
+pub inline fn Mask.is_divided_by<n>(self, described: Mask<n>) -> Bool {
+  @meets(described) & (not @without(described).is_empty())
+}
+
 // Removes the first picture, and returns it.
 pub inline fn Mask.pop_first<n>(edit self) -> Int? {
   for at in 0..n {

@@ -19,6 +19,7 @@ test "a mask agrees with a list" (remaining: List<u8>, described: List<u8>) {
   expect listed(set.without(word)) == pictures.filter(picture => not described.has(u8(picture)))
   expect set.plus(word) == mask_of(remaining + described)
   expect set.meets(word) == remaining.any(picture => described.has(picture))
+  expect set.is_divided_by(word) == (0 < set.among(word).count() < pictures.size)
 
   var rest = copy set
   for picture in reverse pictures {

@@ -6,6 +6,7 @@
 // The walk follows one player's real pictures, but only the shape of the rival's, as the player's
 // choices depend on no more than that. It's made once for each seat.
 import ./chance { Chance }
+import ./endgame { Endgame, max_endgame_size, only_question_between }
 import ./game { Game }
 import ./key_table { KeyTable }
 import ./mask { Mask }
@@ -30,23 +31,17 @@ pub fn measure<n>(game: Game, edit solver: Solver<n>) -> List<Usage> {
   all = solver.shapes.questions.all
   count = solver.shapes.questions.count
   start = solver.shapes.shape_of(all)
-  var walk = Walk<n> {
-    count,
-    counts: List.filled(2 * count, u32(0)),
-    rows: KeyTable(nothing_asked),
-  }
-
+  var walk = Walk<n>(count)
   first = walk.visit(edit solver, :mine, all, start, start)
   second = walk.visit(edit solver, :rival, all, start, start)
 
   games = 2 * deals(start, start)
-  totals = List.filled_by(2 * count, at => Int(walk.row(first)[at]) + Int(walk.row(second)[at]))
   game.questions.map(question => {
     number = solver.shapes.questions.number_of(Mask.of(question.describes))
       else panic("a question divides the deck")
     Usage {
-      least: Chance.of(totals[number], games),
-      most: Chance.of(totals[count + number], games),
+      least: Chance.of(walk.least(first, number) + walk.least(second, number), games),
+      most: Chance.of(walk.most(first, number) + walk.most(second, number), games),
     }
   })
 }
@@ -57,19 +52,40 @@ pub fn of_word(game: Game, usages: [Usage], word: Int) -> Usage {
   Usage { least: Chance.of(0, 1), most: Chance.of(0, 1) }
 }
 
+// A row is padded to a whole number of vectors with this many counts each.
+const lanes = 8
+
 // A row counts the deals of one position in which the player goes on to ask each question. It has
-// the least for every question, and then the most. This is where one starts in `Walk.counts`.
-type Row = Int
+// the least for every question, and then the most. Those are the numbers from `start` on in
+// `Walk.counts`, times these factors, so that the endgames of one set can share their numbers.
+data Row { start: Int, least_factor: u32, most_factor: u32 }
 
-const nothing_asked: Row = 0
+const nothing_asked = Row { start: 0, least_factor: 0, most_factor: 0 }
 
-// `count` is the number of questions.
-type Walk<n> { count: Int, counts: List<u32>, rows: KeyTable<Row, n + 1> }
+// `width` is the size of half a row. `starts` has the row of each position, and `endgames` that of
+// each set of two or three pictures.
+type Walk<n> {
+  width: Int,
+  counts: List<u32>,
+  starts: KeyTable<Int, n + 1>,
+  endgames: KeyTable<Int, n>,
+}
 
-inline fn Walk.row<n>(self, row: Row) -> [u32] { @counts[row..row + 2 * @count] }
+fn Walk.new<n>(questions: Int) -> Walk<n> {
+  width = questions.round_up(lanes)
+  Walk { width, counts: List.filled(2 * width, u32(0)), starts: KeyTable(0), endgames: KeyTable(0) }
+}
+
+fn Walk.least<n>(self, row: Row, question: Int) -> Int {
+  Int(@counts[row.start + question]) * row.least_factor
+}
+
+fn Walk.most<n>(self, row: Row, question: Int) -> Int {
+  Int(@counts[row.start + @width + question]) * row.most_factor
+}
 
 // `shape` is the shape of `mine`.
-fn Walk.visit<n>(
+inline fn Walk.visit<n>(
   edit self,
   edit solver: Solver<n>,
   turn: Turn,
@@ -77,22 +93,58 @@ fn Walk.visit<n>(
   shape: Shape,
   rival: Shape,
 ) -> Row {
-  is_over = shape.size == 1 or rival.size == 1
-  if is_over or (turn == :rival and rival.size == 2) { return nothing_asked }
-  key = position_key(turn, mine, rival)
-  if @rows.get(key) is some(row) { return row }
-
-  var range = List.filled(2 * @count, u32(0))
-  range[..@count].fill(u32.max_value())
-  match turn {
-    :mine => @try_my_questions(edit solver, mine, shape, rival, edit range)
-    :rival => @try_rival_splits(edit solver, mine, shape, rival, edit range)
+  if shape.size == 1 or rival.size == 1 or (turn == :rival and rival.size == 2) {
+    return nothing_asked
   }
 
-  row = @counts.size
-  @counts.extend(range)
-  @rows.put(key, row)
-  row
+  if shape.size <= max_endgame_size {
+    Endgame { least, most } = Endgame.of(edit solver, turn, shape.size, rival)
+    start = @endgames.get(mine.limbs) else @add_endgame(solver, mine)
+    return Row { start, least_factor: u32(least), most_factor: u32(most) }
+  }
+
+  key = position_key(edit solver, turn, mine, rival)
+  if @starts.get(key) is some(start) { return Row { start, least_factor: 1, most_factor: 1 } }
+  start = match turn {
+    :mine => @try_my_questions(edit solver, mine, shape, rival)
+    :rival => @try_rival_splits(edit solver, mine, shape, rival)
+  }
+
+  @starts.put(key, start)
+  Row { start, least_factor: 1, most_factor: 1 }
+}
+
+// Adds a row in which every question is asked in at least `least` deals, and at most in none.
+inline fn Walk.add_row<n>(edit self, least: u32) -> Int {
+  start = @counts.size
+  @counts.grow_by(@width, least)
+  @counts.grow_by(@width, 0)
+  start
+}
+
+fn Walk.add_endgame<n>(edit self, solver: Solver<n>, mine: Mask<n>) -> Int {
+  questions = solver.shapes.questions
+  start = @add_row(0)
+  for question, side in questions.shared {
+    @counts[start + @width + question] = u32(mine.is_divided_by(side))
+  }
+
+  var rest = copy mine
+  while rest.pop_first() is some(picture) {
+    if questions.with_nouns.meets(Mask.only(picture)) {
+      @counts[start + @width + questions.noun_number(picture)] = 1
+    }
+
+    var others = copy rest
+    while others.pop_first() is some(other) {
+      if only_question_between(questions, picture, other) is some(question) {
+        @counts[start + question] = 1
+      }
+    }
+  }
+
+  @endgames.put(mine.limbs, start)
+  start
 }
 
 fn Walk.try_my_questions<n>(
@@ -101,8 +153,8 @@ fn Walk.try_my_questions<n>(
   mine: Mask<n>,
   shape: Shape,
   rival: Shape,
-  edit range: [u32],
-) {
+) -> Int {
+  start = @add_row(u32.max_value())
   here = u32(deals(shape, rival))
   var moves = MyMoves(edit solver, mine, shape, rival)
   while moves.next(edit solver) is some(move) {
@@ -110,11 +162,13 @@ fn Walk.try_my_questions<n>(
     after_large = @visit(edit solver, :rival, move.large, move.split.large, rival)
 
     // This question is asked in every deal, which the rows that follow it don't count.
-    least = range[move.question]
-    widen(edit range, @row(after_small), @row(after_large))
-    if not move.has_twin { range[move.question] = min(least, here) }
-    range[@count + move.question] = here
+    least = @counts[start + move.question]
+    widen(edit @counts, @width, start, after_small, after_large)
+    if not move.has_twin { @counts[start + move.question] = min(least, here) }
+    @counts[start + @width + move.question] = here
   }
+
+  start
 }
 
 fn Walk.try_rival_splits<n>(
@@ -123,22 +177,41 @@ fn Walk.try_rival_splits<n>(
   mine: Mask<n>,
   shape: Shape,
   rival: Shape,
-  edit range: [u32],
-) {
+) -> Int {
+  start = @add_row(u32.max_value())
   var moves = RivalMoves(edit solver, rival, shape)
   while moves.next(edit solver) is some(split) {
     after_small = @visit(edit solver, :mine, mine, shape, split.small)
     after_large = @visit(edit solver, :mine, mine, shape, split.large)
-    widen(edit range, @row(after_small), @row(after_large))
+    widen(edit @counts, @width, start, after_small, after_large)
+  }
+
+  start
+}
+
+// Widens the row at `start` to take in one more best move, given the rows that its answers lead to.
+simd fn widen(edit counts: [u32], width: Int, start: Int, a: Row, b: Row) {
+  for at in 0..width by lanes {
+    least = weighted_sum(counts, a.start + at, a.least_factor, b.start + at, b.least_factor)
+    most =
+      weighted_sum(counts, a.start + width + at, a.most_factor, b.start + width + at, b.most_factor)
+    edit low = counts[start + at..start + at + lanes]
+    for k in 0..lanes { low[k] = min(low[k], least[k]) }
+    edit high = counts[start + width + at..start + width + at + lanes]
+    for k in 0..lanes { high[k] = max(high[k], most[k]) }
   }
 }
 
-// Widens a row to take in one more best move, given the rows that its two answers lead to. Their
-// sum is at most the position's deals, so it never wraps, and without a guard the loops vectorize.
-simd fn widen(edit range: [u32], a: [u32], b: [u32]) {
-  require a.size == range.size, b.size == range.size
-
-  half = range.size / 2
-  for at in 0..half { range[at] = min(range[at], a[at] +% b[at]) }
-  for at in half..range.size { range[at] = max(range[at], a[at] +% b[at]) }
+// The sum is at most the position's deals, so it never wraps, and without a guard it vectorizes.
+inline fn weighted_sum(
+  counts: [u32],
+  a: Int,
+  a_factor: u32,
+  b: Int,
+  b_factor: u32,
+) -> [u32; lanes] {
+  (from_a, from_b) = (counts[a..a + lanes], counts[b..b + lanes])
+  var sum = [u32(0); lanes]
+  for k in 0..lanes { sum[k] = from_a[k] *% a_factor +% from_b[k] *% b_factor }
+  sum
 }

@@ -1,0 +1,51 @@
+// Counts the deals in which a player who is down to two or three pictures asks a question.
+//
+// Every question that divides so few is a best one. So the player may ask it on their next turn,
+// and they have to ask it only if it's all that separates two pictures, when they put it off until
+// those are the last two. All that's left to count is the deals in which the game lasts that long.
+import ./mask { Mask }
+import ./questions { Questions }
+import ./shapes { Shape, ideal }
+import ./solver { Solver }
+import ./best_play { Turn }
+
+pub const max_endgame_size = 3
+
+// A question that can't be done without is asked in at least `least` deals, and any other in none.
+// One that divides the player's pictures is asked in at most `most`.
+pub data Endgame { least: Int, most: Int }
+
+// The player has `size` pictures, and the rival at least two.
+pub inline fn Endgame.of<n>(
+  edit solver: Solver<n>,
+  turn: Turn,
+  size: Int,
+  rival: Shape,
+) -> Endgame {
+  secrets = Int(rival.size)
+  if size == 2 and turn == :mine { return Endgame { least: 2 * secrets, most: 2 * secrets } }
+  if size == 2 or turn == :mine {
+    last_turns = 2 * secrets - solver.wins(rival, ideal(2))
+    return Endgame { least: last_turns, most: if size == 2 { last_turns } else { 3 * secrets } }
+  }
+
+  // The rival wins 3 deals for a secret that their next question finds, and 2 for one that the
+  // question after finds. So all of their best questions agree on whether one is found at once.
+  if secrets == 2 { return Endgame { least: 0, most: 0 } }
+  lost = solver.wins(rival, ideal(3))
+  found_at_once = lost % 2
+  Endgame { least: 2 * secrets - lost + found_at_once, most: 3 * (secrets - found_at_once) }
+}
+
+// Returns the question that's all that separates these two pictures, if there is one.
+pub fn only_question_between<n>(questions: Questions<n>, a: Int, b: Int) -> Int? {
+  pair = Mask<n>.only(a).plus(Mask.only(b))
+  var nouns = pair.among(questions.with_nouns)
+  var count = nouns.count(), found = 0
+  for at, side in questions.shared {
+    if pair.among(side).count() == 1 { (count, found) = (count + 1, at) }
+  }
+
+  if count > 1 { return none }
+  if nouns.pop_first() is some(picture) { questions.noun_number(picture) } else { found }
+}
