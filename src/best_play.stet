@@ -66,7 +66,7 @@ pub inline fn MyMoves.next<n>(edit self, edit solver: Solver<n>) -> Move<n>? {
 }
 
 // Returns the move that a question makes, if it's a best one.
-inline fn MyMoves.try_move<n>(
+pub inline fn MyMoves.try_move<n>(
   self,
   edit solver: Solver<n>,
   question: Int,

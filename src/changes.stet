@@ -1,12 +1,13 @@
 // Looks for small changes to a deck that make players use a word more. Each one is tried by solving
-// the changed deck from the start, so what's reported is what the teacher will get.
+// the changed deck, so what's reported is what the teacher will get. Only the best of each kind is
+// reported, so a change is given up as soon as it's known to be worse than an earlier one.
 import parallel
-import ./advice { Advice }
 import ./chance { Chance }
-import ./deck { Deck }
 import ./game { Game }
-import ./pictures { Pictures }
-import ./solver { Solver }
+import ./mask { Mask }
+import ./questions { Questions, pictures_like, smaller_side }
+import ./solver { Solver, deals }
+import ./tally { Extreme }
 import ./usage { Usage, Verdict }
 
 // A change that's made for the sake of one word.
@@ -19,17 +20,63 @@ pub type Change =
 // where a dropped word counts as useless.
 pub data Suggestion { change: Change, usage: Usage, first_player: Chance, harmed: List<Int> }
 
-// Returns every change that gives the word a better verdict, with the most helpful first. `usages`
-// has the usage of each of the game's questions.
-pub fn suggest<n>(game: Game, usages: [Usage], word: Int) -> List<Suggestion> {
-  before = verdicts(game, usages)
-  if before[word] == :needed { return [] }
+// Returns the most helpful change of each kind that gives the word a better verdict, with the most
+// helpful first. The best few of all are often nearly the same, so this gives the teacher a real
+// choice. `usages` has the usage of each of the game's questions.
+pub fn suggest<n>(game: Game, usages: [Usage], word: Int, cores: Int) -> List<Suggestion> {
+  goal = Goal<n>.of(game, usages, word)
+  if goal.before[word] == :needed { return [] }
 
-  tried =
-    parallel.map(candidates(game, word), change => try_change<n>(game.deck, before, word, change))
-  var found = tried.filter_map(suggestion => suggestion)
+  changes = candidates(game, word)
+  search = parallel.work_through(
+    Search {},
+    at_once: cores,
+    next: (edit search) => search.start(changes),
+    run: (take trial) => Trial { ..trial, best: goal.try_change(changes[trial.at], trial.best) },
+    finish: (edit search, take trial) => search.finish(trial),
+  )
+
+  var found = search.best.filter_map(trial => trial.best)
   found.sort_with((a, b) => is_more_helpful(a, b))
   found
+}
+
+// The trial of the change at position `at`. `best` is the suggestion to beat as it starts, and this
+// change's as it ends, if that's better.
+data Trial { at: Int = 0, best: Suggestion? = none }
+
+// `best` has the best trial so far of each kind of change.
+type Search { started: Int = 0, best: List<Trial> = [Trial {}, Trial {}, Trial {}] }
+
+fn Search.start(edit self, changes: [Change]) -> Trial? {
+  change = try changes.get(@started)
+  @started += 1
+  Trial { at: @started - 1, best: @best[change.kind()].best }
+}
+
+// Trials end in any order, and a tie goes to the one that started first.
+fn Search.finish(edit self, take trial: Trial) {
+  found = trial.best else return
+  edit leader = @best[found.change.kind()]
+  if leader.best is some(best) {
+    is_better = if trial.at < leader.at {
+      not is_more_helpful(best, found)
+    } else {
+      is_more_helpful(found, best)
+    }
+
+    if not is_better { return }
+  }
+
+  leader = trial
+}
+
+fn Change.kind(self) -> Int {
+  match self {
+    :redraw(_) => 0
+    :add_near_copy(_) => 1
+    :drop(_) => 2
+  }
 }
 
 fn candidates(game: Game, word: Int) -> List<Change> {
@@ -43,53 +90,118 @@ fn candidates(game: Game, word: Int) -> List<Change> {
   changes
 }
 
-fn try_change<n>(deck: Deck, before: [Verdict], word: Int, change: Change) -> Suggestion? {
-  game = Game.new(apply(deck, word, change)) catch _ { return none }  // It made look-alikes.
+// A deck's pictures, and those that each word describes.
+data Layout<n> { all: Mask<n>, words: List<Mask<n>> }
 
-  // A word that merely turns into another wording of some question doesn't have to be learned.
-  question = try game.question_of(word)
-  if game.questions[question].words.size > 1 and change is :redraw(_) { return none }
+// The word to bring into play, and the deck and each word's verdict before any change.
+type Goal<n> { word: Int, deck: Layout<n>, before: List<Verdict> }
 
-  var solver = Solver<n>(game)
-  usages = usage.measure(game, edit solver)
-  after = verdicts(game, usages)
-  if not after[word].is_above(before[word]) { return none }
-  all = game.deck.all_pictures()
+fn Goal.of<n>(game: Game, usages: [Usage], word: Int) -> Goal<n> {
+  words = game.deck.words.map(other => Mask<n>.of(other.describes))
+  Goal {
+    word,
+    deck: Layout { all: Mask.of(game.deck.all_pictures()), words },
+    before: List.filled_by(words.size, other => usage.of_word(game, usages, other).verdict()),
+  }
+}
+
+// Returns what a change does, if it helps the word and is more helpful than `to_beat`.
+fn Goal.try_change<n>(self, change: Change, to_beat: Suggestion?) -> Suggestion? {
+  deck = try @apply(change)
+  describes = deck.words[@word]
+  var solver = Solver.of(Questions.new(deck.all, deck.words))
+
+  // Each count is put off for as long as it can be.
+  least = tally.chance(edit solver, describes, :least)
+  verdict = if least.numerator > 0 { Verdict.needed } else { Verdict.optional }
+  if not verdict.is_above(@before[@word]) { return none }
+
+  var most: Chance? = none, max_harmed = deck.words.size
+  if to_beat is some(best) {
+    if best.usage.verdict().is_above(verdict) { return none }
+    if best.usage.verdict() == verdict {
+      if least == best.usage.least { most = tally.chance(edit solver, describes, :most) }
+      is_used_more = if most is some(known) {
+        known.is_above(best.usage.most)
+      } else {
+        least.is_above(best.usage.least)
+      }
+
+      max_harmed = best.harmed.size - Int(not is_used_more)
+    }
+  }
+
+  if verdict == :optional and not tally.is_asked(edit solver, describes, :most) { return none }
+  harmed = try @harmed(edit solver, deck, max_harmed)
+  start = solver.shapes.shape_of(deck.all)
   Suggestion {
     change,
-    usage: usages[question],
-    first_player: Advice.of(game, edit solver, all, all).chance(),
-    harmed: List
-      .filled_by(before.size, other => other)
-      .filter(other => before[other].is_above(after[other])),
+    usage: Usage { least, most: most else tally.chance(edit solver, describes, :most) },
+    first_player: Chance.of(solver.wins(start, start), deals(start, start)),
+    harmed,
   }
 }
 
+// Returns the changed deck, unless it has look-alikes or plainly doesn't bring the word into play.
 // A dropped word keeps its place and describes nothing, so the others keep their positions.
-fn apply(deck: Deck, word: Int, change: Change) -> Deck {
-  var changed = copy deck
+fn Goal.apply<n>(self, change: Change) -> Layout<n>? {
+  var deck = copy @deck, touched = Mask<n>.empty()
   match change {
-    :redraw(picture) => changed.words[word].describes.toggle(picture)
+    :redraw(picture) => {
+      touched = Mask.only(picture)
+      was = deck.words[@word]
+      now = if was.meets(touched) { was.without(touched) } else { was.plus(touched) }
+
+      // A word that merely turns into another wording of some question doesn't have to be learned.
+      if deck.words.has(now) or deck.words.has(deck.all.without(now)) { return none }
+      deck.words[@word] = now
+    }
     :add_near_copy(original) => {
-      added = deck.pictures.size
-      changed.pictures.push("a picture like {deck.pictures[original]}")
-      for index, other in deck.words {
-        var describes = Pictures.empty(added + 1)
-        for picture in other.describes.list() { describes.toggle(picture) }
-        if other.describes.has(original) != (index == word) { describes.toggle(added) }
-        changed.words[index].describes = describes
+      touched = Mask.only(deck.all.count())
+      deck.all = deck.all.plus(touched)
+      for index, describes in @deck.words {
+        if describes.meets(Mask.only(original)) != (index == @word) {
+          deck.words[index] = describes.plus(touched)
+        }
       }
     }
-    :drop(words) => for dropped in words {
-      changed.words[dropped].describes = Pictures.empty(deck.pictures.size)
+    :drop(words) => {
+      touched = smaller_side(deck.all, deck.words[words[0]])
+      for dropped in words { deck.words[dropped] = Mask.empty() }
     }
   }
 
-  changed
+  if not deck.all.is_divided_by(deck.words[@word]) { return none }
+  while touched.pop_first() is some(picture) {
+    if pictures_like(picture, deck.all, deck.words).count() > 1 { return none }
+  }
+
+  deck
 }
 
-fn verdicts(game: Game, usages: [Usage]) -> List<Verdict> {
-  List.filled_by(game.deck.words.size, word => usage.of_word(game, usages, word).verdict())
+// Lists the words whose verdict is worse in the changed deck, unless there are more than `limit`.
+fn Goal.harmed<n>(self, edit solver: Solver<n>, deck: Layout<n>, limit: Int) -> List<Int>? {
+  var harmed = List<Int>()
+
+  // Needed words come first, since they're far more easily harmed.
+  for (verdict, extreme) in [(Verdict.needed, Extreme.least), (Verdict.optional, Extreme.most)] {
+    var is_asked = List<Bool?>.filled(solver.shapes.questions.count, none)
+    for word, describes in deck.words {
+      if harmed.size > limit { return none }
+      if @before[word] != verdict or word == @word { continue }
+      if solver.shapes.questions.number_of(describes) is some(question) {
+        if is_asked[question] is none {
+          is_asked[question] = tally.is_asked(edit solver, describes, extreme)
+        }
+
+        if is_asked[question] == true { continue }
+      }
+
+      harmed.push(word)
+    }
+  }
+
+  if harmed.size > limit { none } else { harmed.sorted() }
 }
 
 // First comes the better verdict, then less harm to other words, and then more use of this one.

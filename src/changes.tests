@@ -1,11 +1,16 @@
+import ./deck { Deck }
 import ./plain { Grid, Model }
 
 type TinySize = Int where 2 <= it <= 6
 
+// Returns every change that helps, with the most helpful first, and none given up along the way.
 fn suggestions_for(text: Str, word: Int) -> List<Suggestion> {
   game = Game.new(Deck.parse(text))
   var solver = Solver<1>(game)
-  suggest<1>(game, usage.measure(game, edit solver), word)
+  goal = Goal<1>.of(game, usage.measure(game, edit solver), word)
+  var found = candidates(game, word).filter_map(change => goal.try_change(change, none))
+  found.sort_with((a, b) => is_more_helpful(a, b))
+  found
 }
 
 // Makes the change as a teacher would, but keeps a dropped word's place.
@@ -97,4 +102,76 @@ test "the most helpful changes come first" {
   for a in 0..5 {
     for b in 0..5 { expect is_more_helpful(made_up[a], made_up[b]) == (a > b) }
   }
+}
+
+// Solves every changed deck in full and from its file, and picks the best of each kind at the end.
+fn slow_suggestions(grid: Grid, word: Int) -> List<Suggestion> {
+  original = Game.new(Deck.parse(grid.file()))
+  (_, before) = solved(original)
+  var found = List<Suggestion>()
+  for change in candidates(original, word) {
+    game = Game.new(Deck.parse(changed_grid(grid, word, change).file())) catch _ { continue }
+    question = game.question_of(word) else continue
+    if game.questions[question].words.size > 1 and change is :redraw(_) { continue }
+    (first_player, after) = solved(game)
+    if not after[word].verdict().is_above(before[word].verdict()) { continue }
+    harmed = List
+      .filled_by(before.size, other => other)
+      .filter(other => before[other].verdict().is_above(after[other].verdict()))
+    found.push(Suggestion { change, usage: after[word], first_player, harmed })
+  }
+
+  found.sort_with((a, b) => is_more_helpful(a, b))
+  var kinds = Set<Int>(), best = List<Suggestion>()
+  for suggestion in found {
+    if kinds.add(suggestion.change.kind()) { best.push(suggestion) }
+  }
+
+  best
+}
+
+// Returns the first player's chance, and each word's usage.
+fn solved(game: Game) -> (Chance, List<Usage>) {
+  var solver = Solver<1>(game)
+  usages = usage.measure(game, edit solver)
+  start = solver.shapes.shape_of(solver.shapes.questions.all)
+  (
+    Chance.of(solver.wins(start, start), deals(start, start)),
+    List.filled_by(game.deck.words.size, word => usage.of_word(game, usages, word)),
+  )
+}
+
+test "giving up early finds what solving every change does" (seed: u32, word: u8, has_nouns: Bool) {
+  size = 2 + Int(seed % 11)
+  var grid = if has_nouns {
+    plain.sample_with_nouns(seed, size)
+  } else {
+    plain.sample(seed, size, 5)
+  }
+
+  grid.describes.push(List.filled(size, seed % 3 == 0))
+  game = Game.new(Deck.parse(grid.file()))
+  var solver = Solver<1>(game)
+  usages = usage.measure(game, edit solver)
+  for tried in [Int(word) % grid.describes.size, grid.describes.size - 1] {
+    expect suggest<1>(game, usages, tried, cores: 3) == slow_suggestions(grid, tried)
+  }
+}
+
+test "the order in which trials end doesn't matter" {
+  half = Chance.of(1, 2)
+  trials = List.filled_by(4, at => Trial {
+    at,
+    best: Suggestion {
+      change: :redraw(at),
+      usage: Usage { least: half, most: half },
+      first_player: half,
+      harmed: List.filled(Int(at % 3 == 0), 0),
+    },
+  })
+
+  (first, step) = (each(0..4), each(1, 3))
+  var search = Search {}
+  for ended in 0..4 { search.finish(trials[(first + step * ended) % 4]) }
+  expect search.best[0] == trials[1]
 }

@@ -4,7 +4,7 @@
 // and they have to ask it only if it's all that separates two pictures, when they put it off until
 // those are the last two. All that's left to count is the deals in which the game lasts that long.
 import ./mask { Mask }
-import ./questions { Questions }
+import ./questions { Questions, pictures_like }
 import ./shapes { Shape, ideal }
 import ./solver { Solver }
 import ./best_play { Turn }
@@ -48,4 +48,18 @@ pub fn only_question_between<n>(questions: Questions<n>, a: Int, b: Int) -> Int?
 
   if count > 1 { return none }
   if nouns.pop_first() is some(picture) { questions.noun_number(picture) } else { found }
+}
+
+// Lists the pairs of pictures that only the question with this side separates.
+pub fn pairs_that_need<n>(questions: Questions<n>, side: Mask<n>) -> List<Mask<n>> {
+  others = questions.shared.filter(other => other != side)
+  partners = questions.all.without(side).without(questions.with_nouns)
+  var rest = if side.count() == 1 { side } else { side.without(questions.with_nouns) }
+  var pairs = List<Mask<n>>()
+  while rest.pop_first() is some(picture) {
+    partner = pictures_like(picture, partners, others)
+    if not partner.is_empty() { pairs.push(partner.plus(Mask.only(picture))) }
+  }
+
+  pairs
 }

@@ -1,5 +1,6 @@
 // balancer: shows which vocabulary a picture-guessing deck really makes its players use.
 import cli
+import cores
 import io
 import system
 import ./advice { Advice }
@@ -104,7 +105,14 @@ fn run_suggest<n>(game: Game, name: Str) {
 
 fn print_suggestions<n>(game: Game, usages: [Usage], word: Int) {
   verdict = usage.of_word(game, usages, word).verdict()
-  print(report.suggestions(game.deck, word, verdict, changes.suggest<n>(game, usages, word)))
+  print(
+    report.suggestions(
+      game.deck,
+      word,
+      verdict,
+      changes.suggest<n>(game, usages, word, cores.count()),
+    )
+  )
 }
 
 fn run_advise<n>(game: Game, answers: Answers) {

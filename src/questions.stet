@@ -36,13 +36,9 @@ pub fn Questions.new<n>(all: Mask<n>, words: [Mask<n>]) -> Questions<n> {
 
   var twins =
     List.filled_by(all.count(), first => Twins { first, later: Mask<n>.empty(), number: 0 })
-  var count = shared.size, rest = with_nouns
+  var count = shared.size, rest = copy with_nouns
   while rest.pop_first() is some(first) {
-    var later = rest
-    for side in shared {
-      later = if side.meets(Mask.only(first)) { later.among(side) } else { later.without(side) }
-    }
-
+    var later = pictures_like(first, rest, shared)
     rest = rest.without(later)
     twins[first] = Twins { first, later, number: count }
     while later.pop_first() is some(twin) { twins[twin] = Twins { first, later, number: count } }
@@ -56,6 +52,22 @@ pub fn Questions.new<n>(all: Mask<n>, words: [Mask<n>]) -> Questions<n> {
 pub fn Questions.number_of<n>(self, word: Mask<n>) -> Int? {
   var side = smaller_side(@all, word)
   if side.count() > 1 { @shared.find(side) } else { @noun_number(try side.pop_first()) }
+}
+
+// Returns the pictures that a word divides off. For a noun, that's the first of its picture's
+// twins.
+pub fn Questions.side_of<n>(self, word: Mask<n>) -> Mask<n> { @stand_in(smaller_side(@all, word)) }
+
+// Tests whether two questions divide a set as `side` does, given that `side` divides it.
+pub inline fn Questions.has_substitute<n>(self, set: Mask<n>, side: Mask<n>) -> Bool {
+  (yes, no) = (set.among(side), set.without(side))
+  var alike = Int(yes.count() == 1 and yes.meets(@with_nouns))
+    + Int(no.count() == 1 and no.meets(@with_nouns))
+  for other in @shared {
+    alike += Int(set.among(other) == yes) + Int(set.among(other) == no)
+  }
+
+  alike > 1
 }
 
 pub inline fn Questions.noun_number<n>(self, picture: Int) -> Int { @twins[picture].number }
@@ -81,8 +93,18 @@ pub fn Questions.stand_in<n>(self, set: Mask<n>) -> Mask<n> {
   stand_in
 }
 
+// Returns the pictures of a set that none of these words separates from this picture.
+pub fn pictures_like<n>(picture: Int, set: Mask<n>, words: [Mask<n>]) -> Mask<n> {
+  var alike = copy set
+  for word in words {
+    alike = if word.meets(Mask.only(picture)) { alike.among(word) } else { alike.without(word) }
+  }
+
+  alike
+}
+
 // Opposite words have the same smaller side. Of two halves, it's the one with the first picture.
-fn smaller_side<n>(all: Mask<n>, word: Mask<n>) -> Mask<n> {
+pub fn smaller_side<n>(all: Mask<n>, word: Mask<n>) -> Mask<n> {
   rest = all.without(word)
   is_smaller =
     word.count() < rest.count() or (word.count() == rest.count() and word.meets(Mask.only(0)))

@@ -99,7 +99,7 @@ pub fn suggestions(deck: Deck, word: Int, verdict: Verdict, found: [Suggestion])
   }
 
   text += " Any one of these changes helps:\n"
-  for index, suggestion in best_of_each_kind(found) {
+  for index, suggestion in found {
     Suggestion { change, usage: asked, first_player, harmed } = suggestion
     text += """
         {index + 1}. {instruction(deck, word, change)}
@@ -113,22 +113,6 @@ pub fn suggestions(deck: Deck, word: Int, verdict: Verdict, found: [Suggestion])
   }
 
   text
-}
-
-// The best few changes are often nearly the same, so this gives the teacher a real choice.
-fn best_of_each_kind(found: [Suggestion]) -> List<Suggestion> {
-  var kinds = Set<Int>(), best = List<Suggestion>()
-  for suggestion in found {
-    kind = match suggestion.change {
-      :redraw(_) => 0
-      :add_near_copy(_) => 1
-      :drop(_) => 2
-    }
-
-    if kinds.add(kind) { best.push(suggestion) }
-  }
-
-  best
 }
 
 fn instruction(deck: Deck, word: Int, change: Change) -> Text {

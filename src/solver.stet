@@ -21,8 +21,10 @@ inline fn exactly(wins: Int) -> Bounds { between(wins, wins) }
 
 pub type Solver<n> { pub shapes: Shapes<n>, known: KeyTable<Bounds, 2> }
 
-pub fn Solver.new<n>(game: Game) -> Solver<n> {
-  Solver { shapes: Shapes.new(Questions<n>.of(game)), known: KeyTable<Bounds, 2>(exactly(0)) }
+pub fn Solver.new<n>(game: Game) -> Solver<n> { Solver.of(Questions<n>.of(game)) }
+
+pub fn Solver.of<n>(take questions: Questions<n>) -> Solver<n> {
+  Solver { shapes: Shapes.new(questions), known: KeyTable<Bounds, 2>(exactly(0)) }
 }
 
 pub inline fn deals(mover: Shape, rival: Shape) -> Int { Int(mover.size) * rival.size }

@@ -1,0 +1,44 @@
+import ./deck { Deck }
+import ./game { Game }
+import ./plain { Grid, Model, SmallSize }
+import ./usage { Usage }
+
+fn expect_tallies(grid: Grid, expected: fn(Int) -> Usage) {
+  game = Game.new(Deck.parse(grid.file()))
+  var solver = Solver<1>(game)
+  for index, word in game.deck.words {
+    Usage { least, most } = expected(index)
+    describes = Mask<1>.of(word.describes)
+    expect is_asked(edit solver, describes, :least) == (least.numerator > 0)
+    expect is_asked(edit solver, describes, :most) == (most.numerator > 0)
+    expect chance(edit solver, describes, :least) == least
+    expect chance(edit solver, describes, :most) == most
+  }
+}
+
+test "a word is asked as often as in the plain version" (
+  seed: u32,
+  size: SmallSize,
+  has_nouns: Bool,
+) {
+  grid = if has_nouns {
+    plain.sample_with_nouns(seed, min(size, 6))
+  } else {
+    plain.sample(seed, size, 4)
+  }
+
+  var model = Model { grid }
+  expect_tallies(grid, word => {
+    (least, most) = model.usage(word)
+    Usage { least: Chance.of(least.top, least.bottom), most: Chance.of(most.top, most.bottom) }
+  })
+}
+
+test "in a larger deck, it's asked as often as the full walk says" (seed: u32, has_nouns: Bool) {
+  size = 8 + Int(seed % 11)
+  grid = if has_nouns { plain.sample_with_nouns(seed, size) } else { plain.sample(seed, size, 4) }
+  game = Game.new(Deck.parse(grid.file()))
+  var solver = Solver<1>(game)
+  usages = usage.measure(game, edit solver)
+  expect_tallies(grid, word => usage.of_word(game, usages, word))
+}
