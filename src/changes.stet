@@ -1,8 +1,8 @@
 // Looks for small changes to a deck that make players use a word more. Each one is tried by solving
 // the changed deck, so what's reported is what the teacher will get. Only the best of each kind is
 // reported, so a change is given up as soon as it's known to be worse than an earlier one.
-import parallel
 import ./chance { Chance }
+import ./crew { Crew }
 import ./game { Game }
 import ./mask { Mask }
 import ./questions { Questions, pictures_like, smaller_side }
@@ -23,16 +23,18 @@ pub data Suggestion { change: Change, usage: Usage, first_player: Chance, harmed
 // Returns the most helpful change of each kind that gives the word a better verdict, with the most
 // helpful first. The best few of all are often nearly the same, so this gives the teacher a real
 // choice. `usages` has the usage of each of the game's questions.
-pub fn suggest<n>(game: Game, usages: [Usage], word: Int, cores: Int) -> List<Suggestion> {
+pub fn suggest<n>(game: Game, edit crew: Crew<n>, usages: [Usage], word: Int) -> List<Suggestion> {
   goal = Goal<n>.of(game, usages, word)
   if goal.before[word] == :needed { return [] }
 
   changes = candidates(game, word)
-  search = parallel.work_through(
+  search = crew.work_through(
     Search {},
-    at_once: cores,
     next: (edit search) => search.start(changes),
-    run: (take trial) => Trial { ..trial, best: goal.try_change(changes[trial.at], trial.best) },
+    run: (edit solver, take trial) => Trial {
+      ..trial,
+      best: goal.try_change(edit solver, changes[trial.at], trial.best),
+    },
     finish: (edit search, take trial) => search.finish(trial),
   )
 
@@ -90,8 +92,9 @@ fn candidates(game: Game, word: Int) -> List<Change> {
   changes
 }
 
-// A deck's pictures, and those that each word describes.
-data Layout<n> { all: Mask<n>, words: List<Mask<n>> }
+// A deck's pictures, and those that each word describes. Its questions split a set as the teacher's
+// do, unless `touched` divides that set.
+data Layout<n> { all: Mask<n>, words: List<Mask<n>>, touched: Mask<n> }
 
 // The word to bring into play, and the deck and each word's verdict before any change.
 type Goal<n> { word: Int, deck: Layout<n>, before: List<Verdict> }
@@ -100,16 +103,34 @@ fn Goal.of<n>(game: Game, usages: [Usage], word: Int) -> Goal<n> {
   words = game.deck.words.map(other => Mask<n>.of(other.describes))
   Goal {
     word,
-    deck: Layout { all: Mask.of(game.deck.all_pictures()), words },
+    deck: Layout { all: Mask.of(game.deck.all_pictures()), words, touched: Mask.empty() },
     before: List.filled_by(words.size, other => usage.of_word(game, usages, other).verdict()),
   }
 }
 
 // Returns what a change does, if it helps the word and is more helpful than `to_beat`.
-fn Goal.try_change<n>(self, change: Change, to_beat: Suggestion?) -> Suggestion? {
+fn Goal.try_change<n>(
+  self,
+  edit solver: Solver<n>,
+  change: Change,
+  to_beat: Suggestion?,
+) -> Suggestion? {
   deck = try @apply(change)
+  solver.with_change(
+    Questions.new(deck.all, deck.words),
+    deck.touched,
+    (edit changed) => @judge(edit changed, change, deck, to_beat),
+  )
+}
+
+fn Goal.judge<n>(
+  self,
+  edit solver: Solver<n>,
+  change: Change,
+  deck: Layout<n>,
+  to_beat: Suggestion?,
+) -> Suggestion? {
   describes = deck.words[@word]
-  var solver = Solver.of(Questions.new(deck.all, deck.words))
 
   // Each count is put off for as long as it can be.
   least = tally.chance(edit solver, describes, :least)
@@ -172,6 +193,7 @@ fn Goal.apply<n>(self, change: Change) -> Layout<n>? {
   }
 
   if not deck.all.is_divided_by(deck.words[@word]) { return none }
+  deck.touched = touched
   while touched.pop_first() is some(picture) {
     if pictures_like(picture, deck.all, deck.words).count() > 1 { return none }
   }

@@ -36,6 +36,11 @@ pub inline fn KeyTable.put<V: Plain, n>(edit self, key: [u64; n], value: V) {
   @store(key, value)
 }
 
+pub fn KeyTable.clear<V: Plain, n>(edit self) {
+  if @size > 0 { @slots.fill(Slot { key: [u64(0); n], value: @blank }) }
+  @size = 0
+}
+
 fn KeyTable.with_slots<V: Plain, n>(blank: V, slot_bits: Int) -> KeyTable<V, n> {
   slots = List.filled(1 << slot_bits, Slot { key: [u64(0); n], value: blank })
   KeyTable { blank, slot_bits, slots, size: 0 }

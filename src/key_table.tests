@@ -10,6 +10,8 @@ test "it holds what the built-in Map does" (entries: List<(u8, Bool, u16)>) {
   }
 
   for key, value in model { expect table.get(key) == value }
+  table.clear()
+  expect table.size == 0 and model.all((key, _) => table.get(key) is none)
 }
 
 test "growing loses nothing" {

@@ -5,6 +5,7 @@ import io
 import system
 import ./advice { Advice }
 import ./changes
+import ./crew { Crew }
 import ./deck { Deck }
 import ./game { Game }
 import ./mask { limb_bits }
@@ -83,7 +84,7 @@ fn pictures_left(deck: Deck, whose: Str, yes: [Text], no: [Text]) -> Pictures {
 // Prints each part as soon as it's known, since a large deck takes a while.
 fn run_report<n>(game: Game) {
   print(report.heading(game))
-  var solver = Solver<n>(game)
+  var solver = Solver<n>(game), crew = Crew<n>(game, cores.count())
   all = game.deck.all_pictures()
   opening = Advice.of(game, edit solver, all, all)
   print(report.advantage(game, opening))
@@ -91,7 +92,7 @@ fn run_report<n>(game: Game) {
   print(report.vocabulary(game, opening, usages))
   for word in 0..game.deck.words.size {
     if usage.of_word(game, usages, word).verdict() == :useless {
-      print_suggestions<n>(game, usages, word)
+      print_suggestions(game, edit crew, usages, word)
     }
   }
 }
@@ -99,19 +100,14 @@ fn run_report<n>(game: Game) {
 fn run_suggest<n>(game: Game, name: Str) {
   word = find_word(game.deck, name)
   print(report.heading(game))
-  var solver = Solver<n>(game)
-  print_suggestions<n>(game, usage.measure(game, edit solver), word)
+  var solver = Solver<n>(game), crew = Crew<n>(game, cores.count())
+  print_suggestions(game, edit crew, usage.measure(game, edit solver), word)
 }
 
-fn print_suggestions<n>(game: Game, usages: [Usage], word: Int) {
+fn print_suggestions<n>(game: Game, edit crew: Crew<n>, usages: [Usage], word: Int) {
   verdict = usage.of_word(game, usages, word).verdict()
   print(
-    report.suggestions(
-      game.deck,
-      word,
-      verdict,
-      changes.suggest<n>(game, usages, word, cores.count()),
-    )
+    report.suggestions(game.deck, word, verdict, changes.suggest(game, edit crew, usages, word))
   )
 }
 

@@ -10,6 +10,9 @@
 // sizes, but in most decks larger sets are seldom alike. So they're merged only while it pays.
 // After that each gets a shape to itself, whose splits are found as the solver asks for them. That
 // changes the time that a deck takes, and never its chances.
+//
+// A small change to the deck leaves most sets as they were. So while one is being tried, the shapes
+// of the sets that it touches go in a layer of their own, and the rest are kept for later changes.
 import ./key_table { KeyTable }
 import ./mask { Mask }
 import ./questions { Questions }
@@ -25,7 +28,7 @@ const usual_trial_shapes = 12
 // A deck of n pictures stops merging after this many times n² sets, however well they merge.
 const merged_sets_per_deal = 16
 
-// `id` is 0 for an ideal shape.
+// `id` is 0 for an ideal shape. Any other has twice its position in its layer, plus the layer.
 pub data Shape { size: u32, id: u32 }
 
 // It makes no difference which of the two a yes leaves.
@@ -36,19 +39,32 @@ pub inline fn ideal(size: Int) -> Shape { Shape { size: u32(size), id: 0 } }
 
 pub inline fn Shape.is_ideal(self) -> Bool { @id == 0 }
 
+pub const lasting = 0
+pub const changed = 1
+
+pub inline fn Shape.layer(self) -> Int { Int(@id & 1) }
+
+pub inline fn Shape.position(self) -> Int { Int(@id >> 1) }
+
 // `sizes` has a bit for the size of each split's smaller part. A merged shape's splits are a
-// stretch of `Shapes.splits`. Any other shape has none there, and is that of `set`, from which
+// stretch of `Layer.splits`. Any other shape has none there, and is that of `set`, from which
 // questions split off the pictures in `singles`.
 data Entry<n> { sizes: Mask<n>, set: Mask<n>, singles: Mask<n>, first_split: u32, split_count: u32 }
 
-pub type Shapes<n> {
-  pub readonly questions: Questions<n>,
-  trial_shapes: Int,
+type Layer<n> {
   merged_sets: Int = 0,
   entries: List<Entry<n>> = [],
   splits: List<Split> = [],
   by_set: KeyTable<Shape, n>,
   by_splits: Map<List<Split>, Shape> = Map(),
+}
+
+// A change to the deck touches the sets that `touched` divides.
+pub type Shapes<n> {
+  pub readonly questions: Questions<n>,
+  touched: Mask<n>,
+  trial_shapes: Int,
+  layers: [Layer<n>; 2],
   fours: [Shape; 4] = [ideal(4); 4],
   fives: [Shape; 16] = [ideal(5); 16],
 }
@@ -65,10 +81,13 @@ pub fn Shapes.new<n>(
   take questions: Questions<n>,
   trial_shapes: Int = usual_trial_shapes,
 ) -> Shapes<n> {
-  var shapes = Shapes { questions, trial_shapes, by_set: KeyTable<Shape, n>(ideal(0)) }
-  _ = shapes.add_merged(0, [])  // This takes up the id of the ideal shapes.
-  shapes.fours[one_and_three] = shapes.add_merged(4, [Split { small: ideal(1), large: ideal(3) }])
-  shapes.fours[two_and_two] = shapes.add_merged(4, [Split { small: ideal(2), large: ideal(2) }])
+  layer = Layer { by_set: KeyTable<Shape, n>(ideal(0)) }
+  var shapes = Shapes { questions, touched: Mask.empty(), trial_shapes, layers: [layer, layer] }
+  _ = shapes.add_merged(lasting, 0, [])  // This takes up the id of the ideal shapes.
+  shapes.fours[one_and_three] =
+    shapes.add_merged(lasting, 4, [Split { small: ideal(1), large: ideal(3) }])
+  shapes.fours[two_and_two] =
+    shapes.add_merged(lasting, 4, [Split { small: ideal(2), large: ideal(2) }])
   for five in 1..16 {
     if five == one_and_four(one_and_three | two_and_two) | two_and_three { continue }
     var splits = List<Split>()
@@ -79,15 +98,34 @@ pub fn Shapes.new<n>(
       }
     }
 
-    shapes.fives[five] = shapes.add_merged(5, splits)
+    shapes.fives[five] = shapes.add_merged(lasting, 5, splits)
   }
 
   shapes
 }
 
+// Switches to the questions of a changed deck, which split a set as the first ones did unless
+// `touched` divides it. Returns the questions that were in use, and forgets any earlier change.
+pub fn Shapes.switch<n>(edit self, take questions: Questions<n>, touched: Mask<n>) -> Questions<n> {
+  edit layer = @layers[changed]
+  layer.merged_sets = 0
+  layer.entries.clear()
+  layer.splits.clear()
+  layer.by_set.clear()
+  layer.by_splits.clear()
+  @touched = touched
+  replace(edit @questions, questions)
+}
+
 pub inline fn Shapes.shape_of<n>(edit self, set: Mask<n>) -> Shape {
   size = set.count()
-  if size <= always_ideal { ideal(size) } else { @by_set.get(set.limbs) else @explore(set, size) }
+  if size <= always_ideal { return ideal(size) }
+  layer = Int(set.is_divided_by(@touched))
+  @layers[layer].by_set.get(set.limbs) else @explore(layer, set, size)
+}
+
+inline fn Shapes.entry<n>(self, shape: Shape) -> read Entry<n> {
+  @layers[shape.layer()].entries[shape.position()]
 }
 
 // Returns the split that a question makes, if it leaves these pictures after one of its answers.
@@ -99,7 +137,7 @@ pub inline fn Shapes.split_of<n>(edit self, set: Mask<n>, part: Mask<n>) -> Spli
 
 // Returns a mask with a bit for the size of each split's smaller part.
 pub inline fn Shapes.sizes<n>(self, shape: Shape) -> Mask<n> {
-  if not shape.is_ideal() { return @entries[shape.id].sizes }
+  if not shape.is_ideal() { return @entry(shape).sizes }
   var sizes = Mask<n>.empty()
   for size in 1..=Int(shape.size) / 2 { sizes = sizes.plus(Mask.only(size)) }
   sizes
@@ -110,7 +148,7 @@ pub inline fn Shapes.sizes<n>(self, shape: Shape) -> Mask<n> {
 pub type Cursor<n> { shape: Shape, size: Int, at: Int, singles: Mask<n> }
 
 pub inline fn Shapes.splits_of<n>(self, shape: Shape, size: Int) -> Cursor<n> {
-  Cursor { shape, size, at: 0, singles: @entries[shape.id].singles }
+  Cursor { shape, size, at: 0, singles: @entry(shape).singles }
 }
 
 pub inline fn Shapes.next<n>(edit self, edit cursor: Cursor<n>) -> Split? {
@@ -124,13 +162,13 @@ pub inline fn Shapes.next<n>(edit self, edit cursor: Cursor<n>) -> Split? {
     }
   }
 
-  Entry { set, first_split, split_count, .. } = @entries[cursor.shape.id]
+  Entry { set, first_split, split_count, .. } = @entry(cursor.shape)
   if split_count == 0 {
     return @split_of(set, try @next_part(set, rest, edit cursor))
   }
 
   while cursor.at < split_count {
-    split = @splits[first_split + cursor.at]
+    split = @layers[cursor.shape.layer()].splits[first_split + cursor.at]
     cursor.at += 1
     if split.small.size == cursor.size { return split }
   }
@@ -159,9 +197,14 @@ inline fn Shapes.next_part<n>(self, set: Mask<n>, rest: Int, edit cursor: Cursor
 }
 
 // Finds the shape of a set that hasn't been seen before.
-fn Shapes.explore<n>(edit self, set: Mask<n>, size: Int) -> Shape {
-  shape = if size <= always_merged { @small_shape(set, size) } else { @large_shape(set, size) }
-  @by_set.put(set.limbs, shape)
+fn Shapes.explore<n>(edit self, layer: Int, set: Mask<n>, size: Int) -> Shape {
+  shape = if size <= always_merged {
+    @small_shape(set, size)
+  } else {
+    @large_shape(layer, set, size)
+  }
+
+  @layers[layer].by_set.put(set.limbs, shape)
   shape
 }
 
@@ -193,7 +236,7 @@ inline fn Shapes.small_shape<n>(self, set: Mask<n>, size: Int) -> Shape {
   @fives[five]
 }
 
-inline fn Shapes.large_shape<n>(edit self, set: Mask<n>, size: Int) -> Shape {
+inline fn Shapes.large_shape<n>(edit self, layer: Int, set: Mask<n>, size: Int) -> Shape {
   var singles = set.among(@questions.with_nouns), sizes = Mask<n>.empty()
   for side in @questions.shared {
     yes = set.among(side)
@@ -205,18 +248,20 @@ inline fn Shapes.large_shape<n>(edit self, set: Mask<n>, size: Int) -> Shape {
 
   if not singles.is_empty() { sizes = sizes.plus(Mask.only(1)) }
   entry = Entry { sizes: sizes.without(Mask.only(0)), set, singles, first_split: 0, split_count: 0 }
-  if @does_merging_pay() and @merge(entry, size) is some(merged) { return merged }
-  @add(size, entry)
+  if @does_merging_pay() and @merge(layer, entry, size) is some(merged) { return merged }
+  @add(layer, size, entry)
 }
 
 inline fn Shapes.does_merging_pay<n>(self) -> Bool {
   deck_size = @questions.all.count()
-  @by_splits.size < @trial_shapes + @merged_sets / sets_per_shape
-    and @merged_sets < merged_sets_per_deal * deck_size * deck_size
+  merged_sets = @layers[lasting].merged_sets + @layers[changed].merged_sets
+  shapes = @layers[lasting].by_splits.size + @layers[changed].by_splits.size
+  shapes < @trial_shapes + merged_sets / sets_per_shape
+    and merged_sets < merged_sets_per_deal * deck_size * deck_size
 }
 
 // Returns the shape that has exactly this set's splits, or none if merging stops paying first.
-fn Shapes.merge<n>(edit self, entry: Entry<n>, size: Int) -> Shape? {
+fn Shapes.merge<n>(edit self, layer: Int, entry: Entry<n>, size: Int) -> Shape? {
   var splits = List<Split>(), sizes = entry.sizes
   while sizes.pop_last() is some(small_size) {
     var cursor = Cursor { shape: ideal(size), size: small_size, at: 0, singles: entry.singles }
@@ -232,19 +277,22 @@ fn Shapes.merge<n>(edit self, entry: Entry<n>, size: Int) -> Shape? {
 
   splits.sort_by(split => (split.small.size, split.small.id, split.large.id))
   splits.dedup()
-  @merged_sets += 1
-  if @by_splits.get(splits) is some(known) { return known }
-  shape = @add_merged(size, splits)
-  @by_splits[splits] = shape
+  @layers[layer].merged_sets += 1
+  for searched in lasting..=layer {
+    if @layers[searched].by_splits.get(splits) is some(known) { return known }
+  }
+
+  shape = @add_merged(layer, size, splits)
+  @layers[layer].by_splits[splits] = shape
   shape
 }
 
-fn Shapes.add_merged<n>(edit self, size: Int, splits: [Split]) -> Shape {
+fn Shapes.add_merged<n>(edit self, layer: Int, size: Int, splits: [Split]) -> Shape {
   var sizes = Mask<n>.empty()
   for split in splits { sizes = sizes.plus(Mask.only(split.small.size)) }
-  first_split = u32(@splits.size)
-  @splits.extend(splits)
-  @add(size, Entry {
+  first_split = u32(@layers[layer].splits.size)
+  @layers[layer].splits.extend(splits)
+  @add(layer, size, Entry {
     sizes,
     set: Mask.empty(),
     singles: Mask.empty(),
@@ -253,7 +301,8 @@ fn Shapes.add_merged<n>(edit self, size: Int, splits: [Split]) -> Shape {
   })
 }
 
-inline fn Shapes.add<n>(edit self, size: Int, entry: Entry<n>) -> Shape {
-  @entries.push(entry)
-  Shape { size: u32(size), id: u32(@entries.size - 1) }
+inline fn Shapes.add<n>(edit self, layer: Int, size: Int, entry: Entry<n>) -> Shape {
+  position = @layers[layer].entries.size
+  @layers[layer].entries.push(entry)
+  Shape { size: u32(size), id: u32(2 * position + layer) }
 }

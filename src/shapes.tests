@@ -27,7 +27,7 @@ test "three questions that each halve the deck are one split" {
   [split] = all_splits(edit shapes, start) else panic("there's one split")
   expect start.size == 8 and split.small == split.large
   expect split_sizes(edit shapes, split.small) == [(2, 2)]
-  expect shapes.by_set.size == 1 + 6
+  expect shapes.layers[lasting].by_set.size == 1 + 6
 }
 
 test "sets of one size have different shapes if questions split them differently" {
@@ -46,9 +46,9 @@ test "a set that can be split in every way has the ideal shape" {
 test "a set that isn't merged isn't explored until its splits are asked for" {
   var shapes = shapes_for("a: p, x\nb: q, x\nc: r, y\nd: s, y\ne: t\nf:", trial_shapes: 0)
   start = shapes.shape_of(shapes.questions.all)
-  expect shapes.by_set.size == 1
+  expect shapes.layers[lasting].by_set.size == 1
   expect Set.of(split_sizes(edit shapes, start)) == Set.of([(1, 5), (2, 4)])
-  expect shapes.by_set.size > 1
+  expect shapes.layers[lasting].by_set.size > 1
 }
 
 test "a shape has just the splits that its set has" (seed: u32, words: u8, trial_shapes: u8) {

@@ -9,8 +9,9 @@
 // more than the ideal shape of its size would, and none wins less than it would against that shape.
 import ./game { Game }
 import ./key_table { KeyTable }
+import ./mask { Mask }
 import ./questions { Questions }
-import ./shapes { Shape, Shapes, Split, ideal }
+import ./shapes { Shape, Shapes, Split, changed, ideal }
 
 // The mover wins from `low` to `high` deals.
 data Bounds { low: u32, high: u32 }
@@ -19,12 +20,29 @@ inline fn between(low: Int, high: Int) -> Bounds { Bounds { low: u32(low), high:
 
 inline fn exactly(wins: Int) -> Bounds { between(wins, wins) }
 
-pub type Solver<n> { pub shapes: Shapes<n>, known: KeyTable<Bounds, 2> }
+// A position is in the `changed` layer of `known` if either of its shapes is.
+pub type Solver<n> { pub shapes: Shapes<n>, known: [KeyTable<Bounds, 2>; 2] }
 
 pub fn Solver.new<n>(game: Game) -> Solver<n> { Solver.of(Questions<n>.of(game)) }
 
 pub fn Solver.of<n>(take questions: Questions<n>) -> Solver<n> {
-  Solver { shapes: Shapes.new(questions), known: KeyTable<Bounds, 2>(exactly(0)) }
+  known = KeyTable<Bounds, 2>(exactly(0))
+  Solver { shapes: Shapes.new(questions), known: [known, known] }
+}
+
+// Does some work on a changed deck, whose questions split a set as this one's do unless `touched`
+// divides it. What's learned about the other sets is kept.
+pub fn Solver.with_change<n, R>(
+  edit self,
+  take questions: Questions<n>,
+  touched: Mask<n>,
+  work: fn(edit Solver<n>) -> R,
+) -> R {
+  original = @shapes.switch(questions, touched)
+  result = work(edit self)
+  _ = @shapes.switch(original, Mask.empty())
+  @known[changed].clear()
+  result
 }
 
 pub inline fn deals(mover: Shape, rival: Shape) -> Int { Int(mover.size) * rival.size }
@@ -101,7 +119,7 @@ fn Solver.try_splits<n>(
 
   low = if best > floor { best } else { Int(known.low) }
   high = if best < cap { best } else { Int(known.high) }
-  @known.put(position_key(mover, rival), between(low, high))
+  @known[mover.layer() | rival.layer()].put(position_key(mover, rival), between(low, high))
   best
 }
 
@@ -139,7 +157,10 @@ inline fn Solver.bounds<n>(self, mover: Shape, rival: Shape) -> Bounds {
   if rival.size == 1 { return exactly(0) }
   if mover.size == 2 { return exactly(deals(mover, rival)) }
   if mover.is_ideal() and rival.is_ideal() { return exactly(ideal_wins(mover.size, rival.size)) }
-  if @known.get(position_key(mover, rival)) is some(known) { return known }
+  if @known[mover.layer() | rival.layer()].get(position_key(mover, rival)) is some(known) {
+    return known
+  }
+
   low = if mover.is_ideal() { ideal_wins(mover.size, rival.size) } else { 0 }
   between(
     low,

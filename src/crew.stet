@@ -1,0 +1,46 @@
+// Shares out jobs among solvers of one deck, with one solver for each core. Each keeps what it has
+// learned from job to job.
+import parallel
+import ./game { Game }
+import ./questions { Questions }
+import ./solver { Solver }
+
+pub type Crew<n> { idle: List<Solver<n>> }
+
+pub fn Crew.new<n>(game: Game, cores: Int) -> Crew<n> {
+  require cores > 0
+
+  Crew { idle: List.filled(cores, Solver.of(Questions<n>.of(game))) }
+}
+
+// Does each job that `next` takes from the agenda, and gives the result to `finish`. Jobs start in
+// order, and may end in any order.
+pub fn Crew.work_through<n, A: Owned, J: Owned, R: Owned>(
+  edit self,
+  take agenda: A,
+  next: pure fn(edit A) -> J?,
+  run: pure fn(edit Solver<n>, take J) -> R,
+  finish: pure fn(edit A, take R),
+) -> A {
+  cores = @idle.size
+  (done, idle) = parallel.work_through(
+    (agenda, replace(edit @idle, [])),
+    at_once: cores,
+    next: (edit state) => {
+      job = try next(edit state.0)
+      (job, state.1.pop() else panic("there's a solver for each job that's running"))
+    },
+    run: (take started) => {
+      var solver = take started.1
+      result = run(edit solver, take started.0)
+      (result, solver)
+    },
+    finish: (edit state, take ended) => {
+      finish(edit state.0, take ended.0)
+      state.1.push(take ended.1)
+    },
+  )
+
+  @idle = idle
+  done
+}
