@@ -3,7 +3,7 @@ import ./chance { Chance }
 import ./game { Game }
 import ./mask { Mask }
 import ./pictures { Pictures }
-import ./shapes { Shape, Split }
+import ./shape { Shape, Split }
 import ./solver { Solver }
 
 // `yes` and `no` count the pictures that each answer would leave, and `wins` the deals won.

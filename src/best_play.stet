@@ -1,28 +1,20 @@
 // Steps through the best moves of a position, for the walks that count how often words are asked.
 import ./mask { Mask }
-import ./shapes { Cursor, Shape, Split, ideal }
+import ./shape { Shape, Split }
+import ./shapes { Cursor }
 import ./solver { Solver }
 
 pub type Turn = mine | rival
 
 // Positions with the same key have the same counts. The player has at least four pictures.
-pub inline fn position_key<n>(
-  edit solver: Solver<n>,
-  turn: Turn,
-  mine: Mask<n>,
-  rival: Shape,
-) -> [u64; n + 1] {
-  // Asking about four pictures leads to an endgame, so only two numbers matter about the rival, and
-  // they're at most 4 and 8.
-  kind = if turn == :mine and mine.count() == 4 {
-    u64(16 * solver.wins(rival, ideal(2)) + solver.wins(rival, ideal(3)))
-  } else {
-    u64(rival.id)
-  }
-
+pub inline fn position_key<n>(turn: Turn, mine: Mask<n>, rival: Shape) -> [u64; n + 1] {
+  // Asking about four pictures leads to an endgame, for which the rival's id doesn't matter.
+  kind = if turn == :mine and mine.count() == 4 { u64(u32.wrap(u64(rival))) } else { u64(rival) }
   var key = [u64(0); n + 1]
   for at in 0..n { key[at] = mine.limbs[at] }
-  key[n] = (kind << 32) | (u64(rival.size) << 1) | u64(turn == :mine)
+
+  // No shape wins anything against one picture, so this bit is free.
+  key[n] = kind | (u64(turn == :mine) << 20)
   key
 }
 
@@ -105,7 +97,7 @@ pub inline fn RivalMoves.next<n>(edit self, edit solver: Solver<n>) -> Split? {
     }
 
     size = try @sizes.pop_last()
-    could_be_best = solver.could_reach(size, @rival.size - size, @mine, @best)
+    could_be_best = solver.could_reach(size, @rival.size() - size, @mine, @best)
     @cursor = if could_be_best { solver.shapes.splits_of(@rival, size) } else { none }
   }
 }

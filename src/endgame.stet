@@ -5,8 +5,7 @@
 // those are the last two. All that's left to count is the deals in which the game lasts that long.
 import ./mask { Mask }
 import ./questions { Questions, pictures_like }
-import ./shapes { Shape, ideal }
-import ./solver { Solver }
+import ./shape { Shape }
 import ./best_play { Turn }
 
 pub const max_endgame_size = 3
@@ -16,23 +15,18 @@ pub const max_endgame_size = 3
 pub data Endgame { least: Int, most: Int }
 
 // The player has `size` pictures, and the rival at least two.
-pub inline fn Endgame.of<n>(
-  edit solver: Solver<n>,
-  turn: Turn,
-  size: Int,
-  rival: Shape,
-) -> Endgame {
-  secrets = Int(rival.size)
+pub inline fn Endgame.of(turn: Turn, size: Int, rival: Shape) -> Endgame {
+  secrets = rival.size()
   if size == 2 and turn == :mine { return Endgame { least: 2 * secrets, most: 2 * secrets } }
   if size == 2 or turn == :mine {
-    last_turns = 2 * secrets - solver.wins(rival, ideal(2))
+    last_turns = 2 * secrets - rival.wins_against(2)
     return Endgame { least: last_turns, most: if size == 2 { last_turns } else { 3 * secrets } }
   }
 
   // The rival wins 3 deals for a secret that their next question finds, and 2 for one that the
   // question after finds. So all of their best questions agree on whether one is found at once.
   if secrets == 2 { return Endgame { least: 0, most: 0 } }
-  lost = solver.wins(rival, ideal(3))
+  lost = rival.wins_against(3)
   found_at_once = lost % 2
   Endgame { least: 2 * secrets - lost + found_at_once, most: 3 * (secrets - found_at_once) }
 }

@@ -1,5 +1,6 @@
 import ./deck { Deck }
 import ./game { Game }
+import ./shape { ideal }
 
 test "a question is returned only if nothing else separates the pair" {
   text = "a: hat, tall\nb: hat\nc: tall\nd:\ne: cat\nf: dog"
@@ -12,9 +13,8 @@ test "a question is returned only if nothing else separates the pair" {
 
 // The rival finds one of their three pictures at once, and either of the others a turn later.
 test "the endgames against three pictures" {
-  var solver = Solver<1>(Game.new(Deck.parse("a: hat\nb: beard\nc:")))
-  expect Endgame.of(edit solver, :mine, 2, ideal(3)) == Endgame { least: 6, most: 6 }
-  expect Endgame.of(edit solver, :rival, 2, ideal(3)) == Endgame { least: 4, most: 4 }
-  expect Endgame.of(edit solver, :mine, 3, ideal(3)) == Endgame { least: 4, most: 9 }
-  expect Endgame.of(edit solver, :rival, 3, ideal(3)) == Endgame { least: 0, most: 6 }
+  expect Endgame.of(:mine, 2, ideal(3)) == Endgame { least: 6, most: 6 }
+  expect Endgame.of(:rival, 2, ideal(3)) == Endgame { least: 4, most: 4 }
+  expect Endgame.of(:mine, 3, ideal(3)) == Endgame { least: 4, most: 9 }
+  expect Endgame.of(:rival, 3, ideal(3)) == Endgame { least: 0, most: 6 }
 }

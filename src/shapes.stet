@@ -16,6 +16,7 @@
 import ./key_table { KeyTable }
 import ./mask { Mask }
 import ./questions { Questions }
+import ./shape { QuickWins, Shape, Split, changed, ideal, lasting, wins_waiting_on_three }
 
 // With no look-alikes, a set of up to three pictures can be split into any two sizes.
 const always_ideal = 3
@@ -27,24 +28,6 @@ const usual_trial_shapes = 12
 
 // A deck of n pictures stops merging after this many times n² sets, however well they merge.
 const merged_sets_per_deal = 16
-
-// `id` is 0 for an ideal shape. Any other has twice its position in its layer, plus the layer.
-pub data Shape { size: u32, id: u32 }
-
-// It makes no difference which of the two a yes leaves.
-pub data Split { small: Shape, large: Shape }
-
-// The shape of a set that questions can split in every way, as can each of its parts.
-pub inline fn ideal(size: Int) -> Shape { Shape { size: u32(size), id: 0 } }
-
-pub inline fn Shape.is_ideal(self) -> Bool { @id == 0 }
-
-pub const lasting = 0
-pub const changed = 1
-
-pub inline fn Shape.layer(self) -> Int { Int(@id & 1) }
-
-pub inline fn Shape.position(self) -> Int { Int(@id >> 1) }
 
 // `sizes` has a bit for the size of each split's smaller part. A merged shape's splits are a
 // stretch of `Layer.splits`. Any other shape has none there, and is that of `set`, from which
@@ -132,14 +115,14 @@ inline fn Shapes.entry<n>(self, shape: Shape) -> read Entry<n> {
 pub inline fn Shapes.split_of<n>(edit self, set: Mask<n>, part: Mask<n>) -> Split {
   a = @shape_of(part)
   b = @shape_of(set.without(part))
-  if a.size <= b.size { Split { small: a, large: b } } else { Split { small: b, large: a } }
+  if a.size() <= b.size() { Split { small: a, large: b } } else { Split { small: b, large: a } }
 }
 
 // Returns a mask with a bit for the size of each split's smaller part.
 pub inline fn Shapes.sizes<n>(self, shape: Shape) -> Mask<n> {
   if not shape.is_ideal() { return @entry(shape).sizes }
   var sizes = Mask<n>.empty()
-  for size in 1..=Int(shape.size) / 2 { sizes = sizes.plus(Mask.only(size)) }
+  for size in 1..=shape.size() / 2 { sizes = sizes.plus(Mask.only(size)) }
   sizes
 }
 
@@ -152,7 +135,7 @@ pub inline fn Shapes.splits_of<n>(self, shape: Shape, size: Int) -> Cursor<n> {
 }
 
 pub inline fn Shapes.next<n>(edit self, edit cursor: Cursor<n>) -> Split? {
-  rest = cursor.shape.size - cursor.size
+  rest = cursor.shape.size() - cursor.size
   if cursor.shape.is_ideal() {
     cursor.at += 1
     return if cursor.at == 1 {
@@ -170,7 +153,7 @@ pub inline fn Shapes.next<n>(edit self, edit cursor: Cursor<n>) -> Split? {
   while cursor.at < split_count {
     split = @layers[cursor.shape.layer()].splits[first_split + cursor.at]
     cursor.at += 1
-    if split.small.size == cursor.size { return split }
+    if split.small.size() == cursor.size { return split }
   }
 
   none
@@ -249,7 +232,38 @@ inline fn Shapes.large_shape<n>(edit self, layer: Int, set: Mask<n>, size: Int) 
   if not singles.is_empty() { sizes = sizes.plus(Mask.only(1)) }
   entry = Entry { sizes: sizes.without(Mask.only(0)), set, singles, first_split: 0, split_count: 0 }
   if @does_merging_pay() and @merge(layer, entry, size) is some(merged) { return merged }
-  @add(layer, size, entry)
+  @add(layer, size, @quick_wins(entry), entry)
+}
+
+// Finds these for a set that isn't merged, without finding the shapes of its parts.
+inline fn Shapes.quick_wins<n>(self, entry: Entry<n>) -> QuickWins {
+  Entry { set, singles, sizes, .. } = entry
+
+  // A pair is worth 4 deals and a single picture 3, and any other part at most 2.
+  most = if sizes.meets(Mask.only(2)) { 6 } else if singles.is_empty() { 4 } else { 5 }
+  var best = if singles.count() > 2 { most } else if singles.count() == 2 { 5 } else { 0 }
+  if singles.count() == 1 { best = 3 + @wins_waiting(set.without(singles), singles) }
+  for side in @questions.shared {
+    if best == most { break }
+    (yes, no) = (set.among(side), set.without(side))
+    smaller = min(yes.count(), no.count())
+    if smaller == 2 or (smaller > 2 and best < 4) {
+      best = max(best, @wins_waiting(yes, singles) + @wins_waiting(no, singles))
+    }
+  }
+
+  QuickWins { against_two: 2 * Int(not singles.is_empty()), against_three: best }
+}
+
+// `singles` has pictures that can be singled out from a set that this one is a part of.
+inline fn Shapes.wins_waiting<n>(self, set: Mask<n>, singles: Mask<n>) -> Int {
+  size = set.count()
+  can_single_out = size <= always_ideal
+    or set.meets(singles)
+    or @questions.shared.any(
+      side => (set.among(side).count() == 1) | (set.among(side).count() == size - 1)
+    )
+  wins_waiting_on_three(size, can_single_out)
 }
 
 inline fn Shapes.does_merging_pay<n>(self) -> Bool {
@@ -268,14 +282,14 @@ fn Shapes.merge<n>(edit self, layer: Int, entry: Entry<n>, size: Int) -> Shape? 
     while @next_part(entry.set, size - small_size, edit cursor) is some(part) {
       Split { small, large } = @split_of(entry.set, part)
       if not @does_merging_pay() { return none }
-      is_swapped = small.size == large.size and small.id > large.id
+      is_swapped = small.size() == large.size() and u64(small) > u64(large)
       splits.push(
         if is_swapped { Split { small: large, large: small } } else { Split { small, large } }
       )
     }
   }
 
-  splits.sort_by(split => (split.small.size, split.small.id, split.large.id))
+  splits.sort_by(split => (u64(split.small), u64(split.large)))
   splits.dedup()
   @layers[layer].merged_sets += 1
   for searched in lasting..=layer {
@@ -288,11 +302,19 @@ fn Shapes.merge<n>(edit self, layer: Int, entry: Entry<n>, size: Int) -> Shape? 
 }
 
 fn Shapes.add_merged<n>(edit self, layer: Int, size: Int, splits: [Split]) -> Shape {
-  var sizes = Mask<n>.empty()
-  for split in splits { sizes = sizes.plus(Mask.only(split.small.size)) }
+  var sizes = Mask<n>.empty(), against_three = 0
+  for split in splits {
+    sizes = sizes.plus(Mask.only(split.small.size()))
+    wins = [split.small, split.large].sum(
+      part => wins_waiting_on_three(part.size(), part.wins_against(2) > 0)
+    )
+    against_three = max(against_three, wins)
+  }
+
+  quick_wins = QuickWins { against_two: 2 * Int(sizes.meets(Mask.only(1))), against_three }
   first_split = u32(@layers[layer].splits.size)
   @layers[layer].splits.extend(splits)
-  @add(layer, size, Entry {
+  @add(layer, size, quick_wins, Entry {
     sizes,
     set: Mask.empty(),
     singles: Mask.empty(),
@@ -301,8 +323,14 @@ fn Shapes.add_merged<n>(edit self, layer: Int, size: Int, splits: [Split]) -> Sh
   })
 }
 
-inline fn Shapes.add<n>(edit self, layer: Int, size: Int, entry: Entry<n>) -> Shape {
+inline fn Shapes.add<n>(
+  edit self,
+  layer: Int,
+  size: Int,
+  wins: QuickWins,
+  entry: Entry<n>,
+) -> Shape {
   position = @layers[layer].entries.size
   @layers[layer].entries.push(entry)
-  Shape { size: u32(size), id: u32(2 * position + layer) }
+  Shape.of(size, wins, layer, position)
 }

@@ -18,14 +18,14 @@ fn all_splits(edit shapes: Shapes<1>, shape: Shape) -> List<Split> {
 }
 
 fn split_sizes(edit shapes: Shapes<1>, shape: Shape) -> List<(Int, Int)> {
-  all_splits(edit shapes, shape).map(split => (Int(split.small.size), Int(split.large.size)))
+  all_splits(edit shapes, shape).map(split => (split.small.size(), split.large.size()))
 }
 
 test "three questions that each halve the deck are one split" {
   var shapes = shapes_for("a:\nb: x\nc: y\nd: x, y\ne: z\nf: x, z\ng: y, z\nh: x, y, z")
   start = shapes.shape_of(shapes.questions.all)
   [split] = all_splits(edit shapes, start) else panic("there's one split")
-  expect start.size == 8 and split.small == split.large
+  expect start.size() == 8 and split.small == split.large
   expect split_sizes(edit shapes, split.small) == [(2, 2)]
   expect shapes.layers[lasting].by_set.size == 1 + 6
 }

@@ -11,7 +11,8 @@ import ./game { Game }
 import ./key_table { KeyTable }
 import ./mask { Mask }
 import ./questions { Questions }
-import ./shapes { Shape, Shapes, Split, changed, ideal }
+import ./shape { Shape, Split, changed, ideal }
+import ./shapes { Shapes }
 
 // The mover wins from `low` to `high` deals.
 data Bounds { low: u32, high: u32 }
@@ -45,7 +46,7 @@ pub fn Solver.with_change<n, R>(
   result
 }
 
-pub inline fn deals(mover: Shape, rival: Shape) -> Int { Int(mover.size) * rival.size }
+pub inline fn deals(mover: Shape, rival: Shape) -> Int { mover.size() * rival.size() }
 
 // Counts the deals that the mover wins. The mover has at least two pictures left.
 pub inline fn Solver.wins<n>(edit self, mover: Shape, rival: Shape) -> Int {
@@ -100,7 +101,7 @@ fn Solver.try_splits<n>(
 ) -> Int {
   var best = 0, sizes = @shapes.sizes(mover)
   while best < cap and sizes.pop_last() is some(size) {
-    ceiling = Split { small: ideal(size), large: ideal(mover.size - size) }
+    ceiling = Split { small: ideal(size), large: ideal(mover.size() - size) }
     var cursor = @shapes.splits_of(mover, size)
     while best < cap {
       to_beat = max(floor, best)
@@ -153,19 +154,34 @@ inline fn Solver.search_split<n>(
 }
 
 inline fn Solver.bounds<n>(self, mover: Shape, rival: Shape) -> Bounds {
-  // A rival with one picture left has just won, and a mover with two is about to.
-  if rival.size == 1 { return exactly(0) }
-  if mover.size == 2 { return exactly(deals(mover, rival)) }
-  if mover.is_ideal() and rival.is_ideal() { return exactly(ideal_wins(mover.size, rival.size)) }
+  if rival.size() <= 3 { return exactly(mover.wins_against(rival.size())) }
+  if mover.size() <= 4 {
+    return exactly(deals(mover, rival) - losses_of_few(mover, rival))
+  }
+
+  if mover.is_ideal() and rival.is_ideal() {
+    return exactly(ideal_wins(mover.size(), rival.size()))
+  }
+
   if @known[mover.layer() | rival.layer()].get(position_key(mover, rival)) is some(known) {
     return known
   }
 
-  low = if mover.is_ideal() { ideal_wins(mover.size, rival.size) } else { 0 }
+  low = if mover.is_ideal() { ideal_wins(mover.size(), rival.size()) } else { 0 }
   between(
     low,
-    if rival.is_ideal() { ideal_wins(mover.size, rival.size) } else { deals(mover, rival) },
+    if rival.is_ideal() { ideal_wins(mover.size(), rival.size()) } else { deals(mover, rival) },
   )
+}
+
+// Counts the deals that the rival wins, when the mover has two, three or four pictures.
+inline fn losses_of_few(mover: Shape, rival: Shape) -> Int {
+  if mover.size() < 4 { return rival.wins_against(mover.size() - 1) }
+
+  // Four pictures win 8 deals against three only by being halved.
+  (halving, singling_out) = (2 * rival.wins_against(2), rival.wins_against(3))
+  if mover.wins_against(3) < 8 { return singling_out }
+  if mover.wins_against(2) == 0 { halving } else { min(halving, singling_out) }
 }
 
 // Counts the mover's wins if both shapes are ideal, and have at least two pictures. The formula is
@@ -179,6 +195,4 @@ inline fn ideal_wins(mover: Int, rival: Int) -> Int {
   }
 }
 
-inline fn position_key(mover: Shape, rival: Shape) -> [u64; 2] {
-  [(u64(mover.size) << 32) | u64(mover.id), (u64(rival.size) << 32) | u64(rival.id)]
-}
+inline fn position_key(mover: Shape, rival: Shape) -> [u64; 2] { [u64(mover), u64(rival)] }

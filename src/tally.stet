@@ -6,7 +6,7 @@ import ./chance { Chance }
 import ./endgame { Endgame, max_endgame_size, pairs_that_need }
 import ./key_table { KeyTable }
 import ./mask { Mask }
-import ./shapes { Shape }
+import ./shape { Shape }
 import ./solver { Solver, deals }
 
 // Whether both players break their ties to avoid the question, or to bring it about.
@@ -56,17 +56,17 @@ inline fn Tally.visit<n>(
   shape: Shape,
   rival: Shape,
 ) -> Int {
-  if not mine.is_divided_by(@side) or rival.size == 1 or (turn == :rival and rival.size == 2) {
+  if not mine.is_divided_by(@side) or rival.size() == 1 or (turn == :rival and rival.size() == 2) {
     return 0
   }
 
-  if shape.size <= max_endgame_size {
-    if @extreme == :most { return Endgame.of(edit solver, turn, shape.size, rival).most }
+  if shape.size() <= max_endgame_size {
+    if @extreme == :most { return Endgame.of(turn, shape.size(), rival).most }
     if not @pairs.any(pair => pair.without(mine).is_empty()) { return 0 }
-    return Endgame.of(edit solver, turn, shape.size, rival).least
+    return Endgame.of(turn, shape.size(), rival).least
   }
 
-  key = position_key(edit solver, turn, mine, rival)
+  key = position_key(turn, mine, rival)
   if @known.get(key) is some(known) { return known }
   found = match turn {
     :mine => @try_my_questions(edit solver, mine, shape, rival)

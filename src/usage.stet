@@ -10,7 +10,7 @@ import ./endgame { Endgame, max_endgame_size, only_question_between }
 import ./game { Game }
 import ./key_table { KeyTable }
 import ./mask { Mask }
-import ./shapes { Shape }
+import ./shape { Shape }
 import ./solver { Solver, deals }
 import ./best_play { MyMoves, RivalMoves, Turn, position_key }
 
@@ -93,17 +93,17 @@ inline fn Walk.visit<n>(
   shape: Shape,
   rival: Shape,
 ) -> Row {
-  if shape.size == 1 or rival.size == 1 or (turn == :rival and rival.size == 2) {
+  if shape.size() == 1 or rival.size() == 1 or (turn == :rival and rival.size() == 2) {
     return nothing_asked
   }
 
-  if shape.size <= max_endgame_size {
-    Endgame { least, most } = Endgame.of(edit solver, turn, shape.size, rival)
+  if shape.size() <= max_endgame_size {
+    Endgame { least, most } = Endgame.of(turn, shape.size(), rival)
     start = @endgames.get(mine.limbs) else @add_endgame(solver, mine)
     return Row { start, least_factor: u32(least), most_factor: u32(most) }
   }
 
-  key = position_key(edit solver, turn, mine, rival)
+  key = position_key(turn, mine, rival)
   if @starts.get(key) is some(start) { return Row { start, least_factor: 1, most_factor: 1 } }
   start = match turn {
     :mine => @try_my_questions(edit solver, mine, shape, rival)
