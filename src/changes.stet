@@ -6,7 +6,8 @@ import ./crew { Crew }
 import ./game { Game }
 import ./mask { Mask }
 import ./questions { Questions, pictures_like, smaller_side }
-import ./solver { Solver, deals }
+import ./shape { deals }
+import ./solver { Solver }
 import ./tally { Extreme }
 import ./usage { Usage, Verdict }
 

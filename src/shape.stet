@@ -49,6 +49,9 @@ pub inline fn Shape.wins_against(self, size: Few) -> Int {
   Int((u64(self) >> (16 + 4 * size)) & 15)
 }
 
+// Counts the pairs of secrets in a position.
+pub inline fn deals(mover: Shape, rival: Shape) -> Int { mover.size() * rival.size() }
+
 pub inline fn Shape.id(self) -> u64 { u64(self) >> 32 }
 
 pub inline fn Shape.is_ideal(self) -> Bool { @id() == 0 }

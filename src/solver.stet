@@ -5,30 +5,21 @@
 // whole number of deals won, and nothing is ever rounded.
 //
 // Most positions only have to be shown to be too good or too bad to matter, so the search is
-// alpha-beta, and remembers bounds. It leans on one fact: more choice never hurts. So no set wins
-// more than the ideal shape of its size would, and none wins less than it would against that shape.
+// alpha-beta, and remembers bounds. Before it tries the splits of some size, it tries the ideal
+// one, which is never worse and is usually solved already. That rules out most splits unseen.
 import ./game { Game }
-import ./key_table { KeyTable }
+import ./ledger { Bounds, Ledger, between }
 import ./mask { Mask }
 import ./questions { Questions }
-import ./shape { Shape, Split, changed, ideal }
+import ./shape { Shape, Split, deals, ideal }
 import ./shapes { Shapes }
 
-// The mover wins from `low` to `high` deals.
-data Bounds { low: u32, high: u32 }
-
-inline fn between(low: Int, high: Int) -> Bounds { Bounds { low: u32(low), high: u32(high) } }
-
-inline fn exactly(wins: Int) -> Bounds { between(wins, wins) }
-
-// A position is in the `changed` layer of `known` if either of its shapes is.
-pub type Solver<n> { pub shapes: Shapes<n>, known: [KeyTable<Bounds, 2>; 2] }
+pub type Solver<n> { pub shapes: Shapes<n>, ledger: Ledger }
 
 pub fn Solver.new<n>(game: Game) -> Solver<n> { Solver.of(Questions<n>.of(game)) }
 
 pub fn Solver.of<n>(take questions: Questions<n>) -> Solver<n> {
-  known = KeyTable<Bounds, 2>(exactly(0))
-  Solver { shapes: Shapes.new(questions), known: [known, known] }
+  Solver { shapes: Shapes.new(questions), ledger: Ledger.new() }
 }
 
 // Does some work on a changed deck, whose questions split a set as this one's do unless `touched`
@@ -42,15 +33,13 @@ pub fn Solver.with_change<n, R>(
   original = @shapes.switch(questions, touched)
   result = work(edit self)
   _ = @shapes.switch(original, Mask.empty())
-  @known[changed].clear()
+  @ledger.forget_change()
   result
 }
 
-pub inline fn deals(mover: Shape, rival: Shape) -> Int { mover.size() * rival.size() }
-
 // Counts the deals that the mover wins. The mover has at least two pictures left.
 pub inline fn Solver.wins<n>(edit self, mover: Shape, rival: Shape) -> Int {
-  @search(mover, rival, @bounds(mover, rival), -1, deals(mover, rival) + 1)
+  @search(mover, rival, @ledger.bounds(mover, rival), -1, deals(mover, rival) + 1)
 }
 
 // Counts the deals that the mover wins by asking a question that makes this split.
@@ -72,7 +61,7 @@ pub inline fn Solver.could_reach<n>(
   rival: Shape,
   target: Int,
 ) -> Bool {
-  @reaches(Split { small: ideal(small), large: ideal(large) }, rival, target)
+  @search_ideal_split(small, large, rival, target - 1, target) >= target
 }
 
 // Returns the mover's wins if they're above `floor` and below `cap`. A result of `floor` or less
@@ -99,28 +88,37 @@ fn Solver.try_splits<n>(
   floor: Int,
   cap: Int,
 ) -> Int {
-  var best = 0, sizes = @shapes.sizes(mover)
-  while best < cap and sizes.pop_last() is some(size) {
-    ceiling = Split { small: ideal(size), large: ideal(mover.size() - size) }
-    var cursor = @shapes.splits_of(mover, size)
-    while best < cap {
-      to_beat = max(floor, best)
-      if not mover.is_ideal() {
-        at_most = @search_split(ceiling, rival, to_beat, to_beat + 1)
-        if at_most <= to_beat {
-          best = max(best, at_most)
-          break
+  @ledger.prepare(rival, mover.size())
+  var best = 0
+  if mover.is_ideal() {
+    for size in reverse 1..=mover.size() / 2 {
+      best = max(best, @search_ideal_split(size, mover.size() - size, rival, max(floor, best), cap))
+      if best >= cap { break }
+    }
+  } else {
+    var sizes = @shapes.sizes(mover)
+    while best < cap and sizes.pop_last() is some(size) {
+      var cursor = @shapes.splits_of(mover, size), has_risen = true
+      while best < cap {
+        to_beat = max(floor, best)
+        if has_risen {
+          ceiling = @search_ideal_split(size, mover.size() - size, rival, to_beat, to_beat + 1)
+          if ceiling <= to_beat {
+            best = max(best, ceiling)
+            break
+          }
         }
-      }
 
-      split = @shapes.next(edit cursor) else break
-      best = max(best, @search_split(split, rival, to_beat, cap))
+        split = @shapes.next(edit cursor) else break
+        best = max(best, @search_split(split, rival, to_beat, cap))
+        has_risen = best > to_beat
+      }
     }
   }
 
   low = if best > floor { best } else { Int(known.low) }
   high = if best < cap { best } else { Int(known.high) }
-  @known[mover.layer() | rival.layer()].put(position_key(mover, rival), between(low, high))
+  @ledger.record(mover, rival, between(low, high))
   best
 }
 
@@ -134,65 +132,59 @@ inline fn Solver.search_split<n>(
 ) -> Int {
   Split { small, large } = split
   total = deals(small, rival) + deals(large, rival)
-  (after_small, after_large) = (@bounds(rival, small), @bounds(rival, large))
+  (after_small, after_large) = (@ledger.bounds(rival, small), @ledger.bounds(rival, large))
 
-  // The mover wins what the rival doesn't, and these allow for all that's known of the larger part.
+  // The mover wins what the rival doesn't.
+  most = total - after_small.low - after_large.low
+  if most <= floor { return most }
+  least = total - after_small.high - after_large.high
+  if least >= cap or least == most { return least }
+  @search_parts(split, rival, after_small, after_large, floor, cap)
+}
+
+// Does the same for the ideal split into these sizes.
+inline fn Solver.search_ideal_split<n>(
+  edit self,
+  small: Int,
+  large: Int,
+  rival: Shape,
+  floor: Int,
+  cap: Int,
+) -> Int {
+  (after_small, after_large) = (@ledger.as_mover(rival, small), @ledger.as_mover(rival, large))
+  total = (small + large) * rival.size()
+  most = total - after_small.low - after_large.low
+  if most <= floor or rival.is_ideal() { return most }
+  least = total - after_small.high - after_large.high
+  if least >= cap or least == most { return least }
+  @search_parts(
+    Split { small: ideal(small), large: ideal(large) },
+    rival,
+    after_small,
+    after_large,
+    floor,
+    cap,
+  )
+}
+
+// Searches the positions that a split leads to, when their bounds don't settle it.
+fn Solver.search_parts<n>(
+  edit self,
+  split: Split,
+  rival: Shape,
+  after_small: Bounds,
+  after_large: Bounds,
+  floor: Int,
+  cap: Int,
+) -> Int {
+  Split { small, large } = split
+  total = deals(small, rival) + deals(large, rival)
+
+  // These allow for all that's known of the larger part.
   (most, least) = (total - after_large.low, total - after_large.high)
-  if most - after_small.low <= floor { return most - after_small.low }
-  if least - after_small.high >= cap { return least - after_small.high }
   lost = @search(rival, small, after_small, least - cap, most - floor)
   if most - lost <= floor { return most - lost }
   if least - lost >= cap { return least - lost }
   rest = total - lost
-  rest - @search(
-    rival,
-    large,
-    if small == large { @bounds(rival, large) } else { after_large },
-    rest - cap,
-    rest - floor,
-  )
+  rest - @search(rival, large, @ledger.bounds(rival, large), rest - cap, rest - floor)
 }
-
-inline fn Solver.bounds<n>(self, mover: Shape, rival: Shape) -> Bounds {
-  if rival.size() <= 3 { return exactly(mover.wins_against(rival.size())) }
-  if mover.size() <= 4 {
-    return exactly(deals(mover, rival) - losses_of_few(mover, rival))
-  }
-
-  if mover.is_ideal() and rival.is_ideal() {
-    return exactly(ideal_wins(mover.size(), rival.size()))
-  }
-
-  if @known[mover.layer() | rival.layer()].get(position_key(mover, rival)) is some(known) {
-    return known
-  }
-
-  low = if mover.is_ideal() { ideal_wins(mover.size(), rival.size()) } else { 0 }
-  between(
-    low,
-    if rival.is_ideal() { ideal_wins(mover.size(), rival.size()) } else { deals(mover, rival) },
-  )
-}
-
-// Counts the deals that the rival wins, when the mover has two, three or four pictures.
-inline fn losses_of_few(mover: Shape, rival: Shape) -> Int {
-  if mover.size() < 4 { return rival.wins_against(mover.size() - 1) }
-
-  // Four pictures win 8 deals against three only by being halved.
-  (halving, singling_out) = (2 * rival.wins_against(2), rival.wins_against(3))
-  if mover.wins_against(3) < 8 { return singling_out }
-  if mover.wins_against(2) == 0 { halving } else { min(halving, singling_out) }
-}
-
-// Counts the mover's wins if both shapes are ideal, and have at least two pictures. The formula is
-// from Mihai Nica, "Optimal Strategy in 'Guess Who?': Beyond Binary Search".
-inline fn ideal_wins(mover: Int, rival: Int) -> Int {
-  power = 1 << ((min(mover, rival) - 1).bit_width() - 1)
-  if mover <= 2 * power {
-    mover * (rival - power) + 2 * (power * power + 2) / 3
-  } else {
-    2 * power * rival - 2 * (2 * power * power + 1) / 3
-  }
-}
-
-inline fn position_key(mover: Shape, rival: Shape) -> [u64; 2] { [u64(mover), u64(rival)] }

@@ -65,17 +65,3 @@ test "if any split can be made, the chance is the published one" {
   power = 1 << ((n - 1).bit_width() - 1)
   expect 3 * opening_wins(ladder(n)) == 3 * (n * n - power * n) + 2 * (power * power + 2)
 }
-
-test "the formula for ideal shapes gives the best of all splits" {
-  for mover in 2..=70 {
-    for rival in 2..=70 {
-      losses = List.filled_by(mover - 1, at => [at + 1, mover - at - 1].sum(part => if part == 1 {
-        0
-      } else {
-        ideal_wins(rival, part)
-      }))
-
-      expect losses.min() == mover * rival - ideal_wins(mover, rival)
-    }
-  }
-}

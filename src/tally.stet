@@ -6,8 +6,8 @@ import ./chance { Chance }
 import ./endgame { Endgame, max_endgame_size, pairs_that_need }
 import ./key_table { KeyTable }
 import ./mask { Mask }
-import ./shape { Shape }
-import ./solver { Solver, deals }
+import ./shape { Shape, deals }
+import ./solver { Solver }
 
 // Whether both players break their ties to avoid the question, or to bring it about.
 pub type Extreme = least | most

@@ -10,8 +10,8 @@ import ./endgame { Endgame, max_endgame_size, only_question_between }
 import ./game { Game }
 import ./key_table { KeyTable }
 import ./mask { Mask }
-import ./shape { Shape }
-import ./solver { Solver, deals }
+import ./shape { Shape, deals }
+import ./solver { Solver }
 import ./best_play { MyMoves, RivalMoves, Turn, position_key }
 
 // The chance that a player asks a question during a game, when a coin decides who starts.

@@ -1,0 +1,30 @@
+import ./shape { QuickWins }
+
+test "the formula for ideal shapes gives the best of all splits" {
+  for mover in 2..=70 {
+    for rival in 2..=70 {
+      losses = List.filled_by(mover - 1, at => [at + 1, mover - at - 1].sum(part => if part == 1 {
+        0
+      } else {
+        ideal_wins(rival, part)
+      }))
+
+      expect losses.min() == mover * rival - ideal_wins(mover, rival)
+    }
+  }
+}
+
+test "a chance against one size is passed on to the larger ones, and rounded up" {
+  shape = Shape.of(9, QuickWins { against_two: 2, against_three: 6 }, changed, 3)
+  var ledger = Ledger.new()
+  ledger.prepare(shape, each(7, 10, 20))
+  ledger.record(shape, ideal(7), between(24, 25))
+  ledger.prepare(shape, 12)
+  expect ledger.bounds(shape, ideal(7)) == between(24, 25)
+  expect ledger.bounds(shape, ideal(8)) == between(28, ideal_wins(9, 8))
+  expect ledger.bounds(shape, ideal(10)).low == 35 and ledger.bounds(shape, ideal(12)).low == 42
+  expect ledger.bounds(shape, ideal(6)).low == 0
+
+  ledger.forget_change()
+  expect ledger.bounds(shape, ideal(7)) == between(0, ideal_wins(9, 7))
+}
