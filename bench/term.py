@@ -58,10 +58,16 @@ def run(command, saved):
     start = time.perf_counter()
     # A child of Python's would count Python's memory in its own peak.
     ended = subprocess.run(["time", "-f", "%M"] + command, capture_output=True, text=True, check=True)
-    seconds = time.perf_counter() - start
+    times = [time.perf_counter() - start]
     with open(saved, "w") as file:
         file.write(ended.stdout)
-    return ended.stdout, seconds, int(ended.stderr) / 1024
+
+    # A quick command is timed by the best of several runs.
+    while len(times) < 15 and sum(times) < 1:
+        start = time.perf_counter()
+        subprocess.run(command, stdout=subprocess.DEVNULL, check=True)
+        times.append(time.perf_counter() - start)
+    return ended.stdout, min(times), int(ended.stderr) / 1024
 
 
 def main(program, seed="1", only=""):

@@ -7,6 +7,7 @@ import ./game { Game }
 import ./mask { Mask }
 import ./questions { Questions, pictures_like, smaller_side }
 import ./shape { deals }
+import ./shapes { Difference }
 import ./solver { Solver }
 import ./tally { Extreme }
 import ./usage { Usage, Verdict }
@@ -93,9 +94,8 @@ fn candidates(game: Game, word: Int) -> List<Change> {
   changes
 }
 
-// A deck's pictures, and those that each word describes. Its questions split a set as the teacher's
-// do, unless `touched` divides that set.
-data Layout<n> { all: Mask<n>, words: List<Mask<n>>, touched: Mask<n> }
+// A deck's pictures, those that each word describes, and how it differs from the teacher's.
+data Layout<n> { all: Mask<n>, words: List<Mask<n>>, difference: Difference<n> }
 
 // The word to bring into play, and the deck and each word's verdict before any change.
 type Goal<n> { word: Int, deck: Layout<n>, before: List<Verdict> }
@@ -104,7 +104,7 @@ fn Goal.of<n>(game: Game, usages: [Usage], word: Int) -> Goal<n> {
   words = game.deck.words.map(other => Mask<n>.of(other.describes))
   Goal {
     word,
-    deck: Layout { all: Mask.of(game.deck.all_pictures()), words, touched: Mask.empty() },
+    deck: Layout { all: Mask.of(game.deck.all_pictures()), words, difference: Difference.empty() },
     before: List.filled_by(words.size, other => usage.of_word(game, usages, other).verdict()),
   }
 }
@@ -119,7 +119,7 @@ fn Goal.try_change<n>(
   deck = try @apply(change)
   solver.with_change(
     Questions.new(deck.all, deck.words),
-    deck.touched,
+    deck.difference,
     (edit changed) => @judge(edit changed, change, deck, to_beat),
   )
 }
@@ -167,19 +167,21 @@ fn Goal.judge<n>(
 // Returns the changed deck, unless it has look-alikes or plainly doesn't bring the word into play.
 // A dropped word keeps its place and describes nothing, so the others keep their positions.
 fn Goal.apply<n>(self, change: Change) -> Layout<n>? {
-  var deck = copy @deck, touched = Mask<n>.empty()
+  var deck = copy @deck
   match change {
     :redraw(picture) => {
-      touched = Mask.only(picture)
+      touched = Mask<n>.only(picture)
       was = deck.words[@word]
       now = if was.meets(touched) { was.without(touched) } else { was.plus(touched) }
 
       // A word that merely turns into another wording of some question doesn't have to be learned.
       if deck.words.has(now) or deck.words.has(deck.all.without(now)) { return none }
       deck.words[@word] = now
+      deck.difference = Difference { touched, gained: now, lost: was }
     }
     :add_near_copy(original) => {
-      touched = Mask.only(deck.all.count())
+      touched = Mask<n>.only(deck.all.count())
+      deck.difference.touched = touched
       deck.all = deck.all.plus(touched)
       for index, describes in @deck.words {
         if describes.meets(Mask.only(original)) != (index == @word) {
@@ -188,14 +190,15 @@ fn Goal.apply<n>(self, change: Change) -> Layout<n>? {
       }
     }
     :drop(words) => {
-      touched = smaller_side(deck.all, deck.words[words[0]])
+      lost = smaller_side(deck.all, deck.words[words[0]])
+      deck.difference = Difference { touched: lost, gained: Mask.empty(), lost }
       for dropped in words { deck.words[dropped] = Mask.empty() }
     }
   }
 
   if not deck.all.is_divided_by(deck.words[@word]) { return none }
-  deck.touched = touched
-  while touched.pop_first() is some(picture) {
+  var suspects = copy deck.difference.touched
+  while suspects.pop_first() is some(picture) {
     if pictures_like(picture, deck.all, deck.words).count() > 1 { return none }
   }
 

@@ -58,8 +58,8 @@ pub fn Questions.number_of<n>(self, word: Mask<n>) -> Int? {
 // twins.
 pub fn Questions.side_of<n>(self, word: Mask<n>) -> Mask<n> { @stand_in(smaller_side(@all, word)) }
 
-// Tests whether two questions divide a set as `side` does, given that `side` divides it.
-pub inline fn Questions.has_substitute<n>(self, set: Mask<n>, side: Mask<n>) -> Bool {
+// Counts the questions that divide a set as `side` does, given that `side` divides it.
+pub inline fn Questions.count_alike<n>(self, set: Mask<n>, side: Mask<n>) -> Int {
   (yes, no) = (set.among(side), set.without(side))
   var alike = Int(yes.count() == 1 and yes.meets(@with_nouns))
     + Int(no.count() == 1 and no.meets(@with_nouns))
@@ -67,7 +67,7 @@ pub inline fn Questions.has_substitute<n>(self, set: Mask<n>, side: Mask<n>) -> 
     alike += Int(set.among(other) == yes) + Int(set.among(other) == no)
   }
 
-  alike > 1
+  alike
 }
 
 pub inline fn Questions.noun_number<n>(self, picture: Int) -> Int { @twins[picture].number }

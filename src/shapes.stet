@@ -42,10 +42,19 @@ type Layer<n> {
   by_splits: Map<List<Split>, Shape> = Map(),
 }
 
-// A change to the deck touches the sets that `touched` divides.
+// How a changed deck differs: it has the question that describes `gained` in place of the one that
+// describes `lost`, and either may be empty. That only matters to the sets that `touched` divides.
+pub data Difference<n> { touched: Mask<n>, gained: Mask<n>, lost: Mask<n> }
+
+pub fn Difference.empty<n>() -> Difference<n> {
+  Difference { touched: Mask.empty(), gained: Mask.empty(), lost: Mask.empty() }
+}
+
+// `questions` are those of the changed deck, while there is one.
 pub type Shapes<n> {
   pub readonly questions: Questions<n>,
-  touched: Mask<n>,
+  original: Questions<n>,
+  difference: Difference<n>,
   trial_shapes: Int,
   layers: [Layer<n>; 2],
   fours: [Shape; 4] = [ideal(4); 4],
@@ -65,7 +74,14 @@ pub fn Shapes.new<n>(
   trial_shapes: Int = usual_trial_shapes,
 ) -> Shapes<n> {
   layer = Layer { by_set: KeyTable<Shape, n>(ideal(0)) }
-  var shapes = Shapes { questions, touched: Mask.empty(), trial_shapes, layers: [layer, layer] }
+  var shapes = Shapes {
+    questions,
+    original: questions,
+    difference: Difference.empty(),
+    trial_shapes,
+    layers: [layer, layer],
+  }
+
   _ = shapes.add_merged(lasting, 0, [])  // This takes up the id of the ideal shapes.
   shapes.fours[one_and_three] =
     shapes.add_merged(lasting, 4, [Split { small: ideal(1), large: ideal(3) }])
@@ -87,23 +103,25 @@ pub fn Shapes.new<n>(
   shapes
 }
 
-// Switches to the questions of a changed deck, which split a set as the first ones did unless
-// `touched` divides it. Returns the questions that were in use, and forgets any earlier change.
-pub fn Shapes.switch<n>(edit self, take questions: Questions<n>, touched: Mask<n>) -> Questions<n> {
+pub fn Shapes.begin_change<n>(edit self, take questions: Questions<n>, difference: Difference<n>) {
+  @questions = questions
+  @difference = difference
+}
+
+pub fn Shapes.end_change<n>(edit self) {
+  @begin_change(@original, Difference.empty())
   edit layer = @layers[changed]
   layer.merged_sets = 0
   layer.entries.clear()
   layer.splits.clear()
   layer.by_set.clear()
   layer.by_splits.clear()
-  @touched = touched
-  replace(edit @questions, questions)
 }
 
 pub inline fn Shapes.shape_of<n>(edit self, set: Mask<n>) -> Shape {
   size = set.count()
   if size <= always_ideal { return ideal(size) }
-  layer = Int(set.is_divided_by(@touched))
+  layer = Int(set.is_divided_by(@difference.touched))
   @layers[layer].by_set.get(set.limbs) else @explore(layer, set, size)
 }
 
@@ -183,12 +201,22 @@ inline fn Shapes.next_part<n>(self, set: Mask<n>, rest: Int, edit cursor: Cursor
 fn Shapes.explore<n>(edit self, layer: Int, set: Mask<n>, size: Int) -> Shape {
   shape = if size <= always_merged {
     @small_shape(set, size)
+  } else if layer == changed and @is_as_it_was(set) {
+    @layers[lasting].by_set.get(set.limbs) else @explore(lasting, set, size)
   } else {
     @large_shape(layer, set, size)
   }
 
   @layers[layer].by_set.put(set.limbs, shape)
   shape
+}
+
+// Tests whether other questions make up for the change, in this set and so in all of its parts.
+inline fn Shapes.is_as_it_was<n>(self, set: Mask<n>) -> Bool {
+  Difference { gained, lost, .. } = @difference
+  set.without(@original.all).is_empty()
+    and (not set.is_divided_by(gained) or @original.count_alike(set, gained) > 0)
+    and (not set.is_divided_by(lost) or @questions.count_alike(set, lost) > 0)
 }
 
 inline fn Shapes.small_shape<n>(self, set: Mask<n>, size: Int) -> Shape {

@@ -9,10 +9,9 @@
 // one, which is never worse and is usually solved already. That rules out most splits unseen.
 import ./game { Game }
 import ./ledger { Bounds, Ledger, between }
-import ./mask { Mask }
 import ./questions { Questions }
 import ./shape { Shape, Split, deals, ideal }
-import ./shapes { Shapes }
+import ./shapes { Difference, Shapes }
 
 pub type Solver<n> { pub shapes: Shapes<n>, ledger: Ledger }
 
@@ -22,17 +21,16 @@ pub fn Solver.of<n>(take questions: Questions<n>) -> Solver<n> {
   Solver { shapes: Shapes.new(questions), ledger: Ledger.new() }
 }
 
-// Does some work on a changed deck, whose questions split a set as this one's do unless `touched`
-// divides it. What's learned about the other sets is kept.
+// Does some work on a changed deck. What's learned about the sets that are as they were is kept.
 pub fn Solver.with_change<n, R>(
   edit self,
   take questions: Questions<n>,
-  touched: Mask<n>,
+  difference: Difference<n>,
   work: fn(edit Solver<n>) -> R,
 ) -> R {
-  original = @shapes.switch(questions, touched)
+  @shapes.begin_change(questions, difference)
   result = work(edit self)
-  _ = @shapes.switch(original, Mask.empty())
+  @shapes.end_change()
   @ledger.forget_change()
   result
 }

@@ -110,7 +110,7 @@ fn Tally.try_rival_splits<n>(
   rival: Shape,
 ) -> Int {
   // The player can always ask a question that divides these pictures alike.
-  if @extreme == :least and solver.shapes.questions.has_substitute(mine, @side) { return 0 }
+  if @extreme == :least and solver.shapes.questions.count_alike(mine, @side) > 1 { return 0 }
 
   here = deals(shape, rival)
   var moves = RivalMoves(edit solver, rival, shape), found = @first_guess(here)
