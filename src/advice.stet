@@ -1,5 +1,6 @@
 // Rates the questions that a player could ask next.
 import ./chance { Chance }
+import ./crew { Crew }
 import ./game { Game }
 import ./mask { Mask }
 import ./pictures { Pictures }
@@ -14,23 +15,18 @@ pub data Rating { question: Int, yes: Int, no: Int, wins: Int }
 pub data Advice { deals: Int, is_behind: Bool, ratings: List<Rating> } where not ratings.is_empty()
 
 // Both players have at least two pictures left.
-pub fn Advice.of<n>(
-  game: Game,
-  edit solver: Solver<n>,
-  mine: Pictures,
-  theirs: Pictures,
-) -> Advice {
-  rival = shape_of(edit solver, theirs)
-  var ratings = List<Rating>()
-  for index, question in game.questions {
-    (yes, no) = mine.divided(question.describes)
-    if yes.count() == 0 or no.count() == 0 { continue }
+pub fn Advice.of<n>(game: Game, edit crew: Crew<n>, mine: Pictures, theirs: Pictures) -> Advice {
+  questions = List.filled_by(game.questions.size, question => question)
+  rated = crew.map(questions, (edit solver, question) => {
+    (yes, no) = mine.divided(game.questions[question].describes)
+    if yes.count() == 0 or no.count() == 0 { return none }
     (small, large) = if yes.count() <= no.count() { (yes, no) } else { (no, yes) }
     split = Split { small: shape_of(edit solver, small), large: shape_of(edit solver, large) }
-    wins = solver.wins_after(split, rival)
-    ratings.push(Rating { question: index, yes: yes.count(), no: no.count(), wins })
-  }
+    wins = solver.wins_after(split, shape_of(edit solver, theirs))
+    some(Rating { question, yes: yes.count(), no: no.count(), wins })
+  })
 
+  var ratings = rated.filter_map(rating => rating)
   ratings.sort_by(rating => -rating.wins)
   Advice { deals: mine.count() * theirs.count(), is_behind: theirs.count() < mine.count(), ratings }
 }

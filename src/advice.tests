@@ -6,9 +6,9 @@ test "each word is rated and recommended as in the plain version" (seed: u32, si
   var model = Model { grid: plain.sample(seed, size, 4) }
   _ = model.chance(model.grid.everyone(), model.grid.everyone())
   game = Game.new(Deck.parse(model.grid.file()))
-  var solver = Solver<1>(game)
+  var crew = Crew<1>(game, cores: 2)
   for (mine, theirs) in model.known.keys().last_items(40) {
-    advice = Advice.of(game, edit solver, packed(mine, size), packed(theirs, size))
+    advice = Advice.of(game, edit crew, packed(mine, size), packed(theirs, size))
     recommended = advice.recommended().flat_map(rating => game.questions[rating.question].words)
     expect recommended.sorted() == model.best_words(mine, theirs)
     rated = advice.ratings.flat_map(rating => game.questions[rating.question].words)
@@ -22,10 +22,10 @@ test "each word is rated and recommended as in the plain version" (seed: u32, si
 }
 
 // Plays one game in which both follow the advice, and returns whether the first player wins.
-fn first_wins(game: Game, edit solver: Solver<1>, secrets: [Int; 2]) -> Bool {
+fn first_wins(game: Game, edit crew: Crew<1>, secrets: [Int; 2]) -> Bool {
   var left = [game.deck.all_pictures(), game.deck.all_pictures()], turn = 0
   loop {
-    advice = Advice.of(game, edit solver, left[turn], left[1 - turn])
+    advice = Advice.of(game, edit crew, left[turn], left[1 - turn])
     describes = game.questions[advice.recommended()[0].question].describes
     (yes, no) = left[turn].divided(describes)
     left[turn] = if describes.has(secrets[1 - turn]) { yes } else { no }
@@ -37,15 +37,15 @@ fn first_wins(game: Game, edit solver: Solver<1>, secrets: [Int; 2]) -> Bool {
 test "playing out every deal wins exactly the promised share" (seed: u32) {
   size = 2 + Int(seed % 15)
   game = Game.new(Deck.parse(plain.sample(seed, size, 8).file()))
-  var solver = Solver<1>(game), won = 0
+  var crew = Crew<1>(game, cores: 2), won = 0
   for first in 0..size {
     for second in 0..size {
-      if first_wins(game, edit solver, [first, second]) { won += 1 }
+      if first_wins(game, edit crew, [first, second]) { won += 1 }
     }
   }
 
   all = game.deck.all_pictures()
-  expect Advice.of(game, edit solver, all, all).chance() == Chance.of(won, size * size)
+  expect Advice.of(game, edit crew, all, all).chance() == Chance.of(won, size * size)
 }
 
 // Each pair is a question's smaller side, out of 8 pictures, and the deals that it wins.

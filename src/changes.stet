@@ -24,10 +24,15 @@ pub data Suggestion { change: Change, usage: Usage, first_player: Chance, harmed
 
 // Returns the most helpful change of each kind that gives the word a better verdict, with the most
 // helpful first. The best few of all are often nearly the same, so this gives the teacher a real
-// choice. `usages` has the usage of each of the game's questions.
-pub fn suggest<n>(game: Game, edit crew: Crew<n>, usages: [Usage], word: Int) -> List<Suggestion> {
-  goal = Goal<n>.of(game, usages, word)
-  if goal.before[word] == :needed { return [] }
+// choice. `before` has each word's verdict.
+pub fn suggest<n>(
+  game: Game,
+  edit crew: Crew<n>,
+  before: [Verdict],
+  word: Int,
+) -> List<Suggestion> {
+  goal = Goal<n>.of(game, before, word)
+  if before[word] == :needed { return [] }
 
   changes = candidates(game, word)
   search = crew.work_through(
@@ -100,12 +105,12 @@ data Layout<n> { all: Mask<n>, words: List<Mask<n>>, difference: Difference<n> }
 // The word to bring into play, and the deck and each word's verdict before any change.
 type Goal<n> { word: Int, deck: Layout<n>, before: List<Verdict> }
 
-fn Goal.of<n>(game: Game, usages: [Usage], word: Int) -> Goal<n> {
+fn Goal.of<n>(game: Game, before: [Verdict], word: Int) -> Goal<n> {
   words = game.deck.words.map(other => Mask<n>.of(other.describes))
   Goal {
     word,
     deck: Layout { all: Mask.of(game.deck.all_pictures()), words, difference: Difference.empty() },
-    before: List.filled_by(words.size, other => usage.of_word(game, usages, other).verdict()),
+    before,
   }
 }
 

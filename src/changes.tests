@@ -7,7 +7,7 @@ type TinySize = Int where 2 <= it <= 6
 fn suggestions_for(text: Str, word: Int) -> List<Suggestion> {
   game = Game.new(Deck.parse(text))
   var solver = Solver<1>(game)
-  goal = Goal<1>.of(game, usage.measure(game, edit solver), word)
+  goal = Goal<1>.of(game, usage.verdicts(game, usage.measure(game, edit solver)), word)
   var found =
     candidates(game, word).filter_map(change => goal.try_change(edit solver, change, none))
   found.sort_with((a, b) => is_more_helpful(a, b))
@@ -152,11 +152,10 @@ test "giving up early finds what solving every change does" (seed: u32, word: u8
 
   grid.describes.push(List.filled(size, seed % 3 == 0))
   game = Game.new(Deck.parse(grid.file()))
-  var solver = Solver<1>(game)
-  usages = usage.measure(game, edit solver)
   var crew = Crew<1>(game, cores: 3)
+  before = tally.verdicts(game, edit crew)
   for tried in [Int(word) % grid.describes.size, grid.describes.size - 1] {
-    expect suggest(game, edit crew, usages, tried) == slow_suggestions(grid, tried)
+    expect suggest(game, edit crew, before, tried) == slow_suggestions(grid, tried)
   }
 }
 

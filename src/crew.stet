@@ -13,6 +13,31 @@ pub fn Crew.new<n>(game: Game, cores: Int) -> Crew<n> {
   Crew { idle: List.filled(cores, Solver.of(Questions<n>.of(game))) }
 }
 
+// Lends one of the solvers, for work that can't be shared out.
+pub fn Crew.solver<n>(self) -> edit Solver<n> { @idle[0] }
+
+// Returns the result of a job for each item, in the items' order.
+pub fn Crew.map<n, T, R: Owned>(
+  edit self,
+  items: [T],
+  run: pure fn(edit Solver<n>, T) -> R,
+) -> List<R> {
+  var (_, results) = @work_through(
+    (0, List<(Int, R)>()),
+    next: (edit agenda) => {
+      agenda.0 += 1
+      if agenda.0 <= items.size { agenda.0 - 1 } else { none }
+    },
+    run: (edit solver, take at) => (at, run(edit solver, items[at])),
+    finish: (edit agenda, take result) => agenda.1.push(result),
+  )
+
+  results.sort_by(result => result.0)
+  var ordered = List<R>()
+  for (_, result) in take results { ordered.push(result) }
+  ordered
+}
+
 // Does each job that `next` takes from the agenda, and gives the result to `finish`. Jobs start in
 // order, and may end in any order.
 pub fn Crew.work_through<n, A: Owned, J: Owned, R: Owned>(

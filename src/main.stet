@@ -11,8 +11,8 @@ import ./game { Game }
 import ./mask { limb_bits }
 import ./pictures { Pictures }
 import ./report
-import ./solver { Solver }
-import ./usage { Usage }
+import ./tally
+import ./usage { Verdict }
 
 // Solves a two-player picture-guessing race, to show which words a deck makes its players use.
 data Options { command: Command }
@@ -84,31 +84,29 @@ fn pictures_left(deck: Deck, whose: Str, yes: [Text], no: [Text]) -> Pictures {
 // Prints each part as soon as it's known, since a large deck takes a while.
 fn run_report<n>(game: Game) {
   print(report.heading(game))
-  var solver = Solver<n>(game), crew = Crew<n>(game, cores.count())
+  var crew = Crew<n>(game, cores.count())
   all = game.deck.all_pictures()
-  opening = Advice.of(game, edit solver, all, all)
+  opening = Advice.of(game, edit crew, all, all)
   print(report.advantage(game, opening))
-  usages = usage.measure(game, edit solver)
+  usages = usage.measure(game, edit crew.solver())
   print(report.vocabulary(game, opening, usages))
-  for word in 0..game.deck.words.size {
-    if usage.of_word(game, usages, word).verdict() == :useless {
-      print_suggestions(game, edit crew, usages, word)
-    }
+  verdicts = usage.verdicts(game, usages)
+  for word, verdict in verdicts {
+    if verdict == :useless { print_suggestions(game, edit crew, verdicts, word) }
   }
 }
 
 fn run_suggest<n>(game: Game, name: Str) {
   word = find_word(game.deck, name)
   print(report.heading(game))
-  var solver = Solver<n>(game), crew = Crew<n>(game, cores.count())
-  print_suggestions(game, edit crew, usage.measure(game, edit solver), word)
+  var crew = Crew<n>(game, cores.count())
+  verdicts = tally.verdicts(game, edit crew)
+  print_suggestions(game, edit crew, verdicts, word)
 }
 
-fn print_suggestions<n>(game: Game, edit crew: Crew<n>, usages: [Usage], word: Int) {
-  verdict = usage.of_word(game, usages, word).verdict()
-  print(
-    report.suggestions(game.deck, word, verdict, changes.suggest(game, edit crew, usages, word))
-  )
+fn print_suggestions<n>(game: Game, edit crew: Crew<n>, verdicts: [Verdict], word: Int) {
+  found = changes.suggest(game, edit crew, verdicts, word)
+  print(report.suggestions(game.deck, word, verdicts[word], found))
 }
 
 fn run_advise<n>(game: Game, answers: Answers) {
@@ -120,8 +118,8 @@ fn run_advise<n>(game: Game, answers: Answers) {
     return
   }
 
-  var solver = Solver<n>(game)
-  print(report.ratings(game, Advice.of(game, edit solver, mine, theirs)))
+  var crew = Crew<n>(game, cores.count())
+  print(report.ratings(game, Advice.of(game, edit crew, mine, theirs)))
 }
 
 // The solver's bitmasks have `n` limbs.

@@ -3,11 +3,14 @@
 // settled. So it's far quicker, when a changed deck only has to be judged on a word or two.
 import ./best_play { MyMoves, RivalMoves, Turn, position_key }
 import ./chance { Chance }
+import ./crew { Crew }
 import ./endgame { Endgame, max_endgame_size, pairs_that_need }
+import ./game { Game }
 import ./key_table { KeyTable }
 import ./mask { Mask }
 import ./shape { Shape, deals }
 import ./solver { Solver }
+import ./usage { Verdict }
 
 // Whether both players break their ties to avoid the question, or to bring it about.
 pub type Extreme = least | most
@@ -21,6 +24,15 @@ pub fn chance<n>(edit solver: Solver<n>, word: Mask<n>, extreme: Extreme) -> Cha
 // Tests whether that chance is above 0.
 pub fn is_asked<n>(edit solver: Solver<n>, word: Mask<n>, extreme: Extreme) -> Bool {
   count(edit solver, word, extreme, 1) > 0
+}
+
+// Returns the verdict on each word.
+pub fn verdicts<n>(game: Game, edit crew: Crew<n>) -> List<Verdict> {
+  crew.map(game.deck.words, (edit solver, word) => {
+    describes = Mask<n>.of(word.describes)
+    if is_asked(edit solver, describes, :least) { return Verdict.needed }
+    if is_asked(edit solver, describes, :most) { :optional } else { :useless }
+  })
 }
 
 // Counts the deals from both seats, but no more than `enough`.

@@ -5,9 +5,11 @@ import ./usage { Usage }
 
 fn expect_tallies(grid: Grid, expected: fn(Int) -> Usage) {
   game = Game.new(Deck.parse(grid.file()))
-  var solver = Solver<1>(game)
+  var solver = Solver<1>(game), crew = Crew<1>(game, cores: 2)
+  judged = verdicts(game, edit crew)
   for index, word in game.deck.words {
     Usage { least, most } = expected(index)
+    expect judged[index] == Usage { least, most }.verdict()
     describes = Mask<1>.of(word.describes)
     expect is_asked(edit solver, describes, :least) == (least.numerator > 0)
     expect is_asked(edit solver, describes, :most) == (most.numerator > 0)

@@ -46,6 +46,10 @@ pub fn measure<n>(game: Game, edit solver: Solver<n>) -> List<Usage> {
   })
 }
 
+pub fn verdicts(game: Game, usages: [Usage]) -> List<Verdict> {
+  List.filled_by(game.deck.words.size, word => of_word(game, usages, word).verdict())
+}
+
 // A word that divides nothing is never asked.
 pub fn of_word(game: Game, usages: [Usage], word: Int) -> Usage {
   if game.question_of(word) is some(question) { return usages[question] }
