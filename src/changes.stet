@@ -34,7 +34,7 @@ pub fn suggest<n>(
   goal = Goal<n>.of(game, before, word)
   if before[word] == :needed { return [] }
 
-  changes = candidates(game, word)
+  changes = goal.without_repeats(candidates(game, word))
   search = crew.work_through(
     Search {},
     next: (edit search) => search.start(changes),
@@ -112,6 +112,41 @@ fn Goal.of<n>(game: Game, before: [Verdict], word: Int) -> Goal<n> {
     deck: Layout { all: Mask.of(game.deck.all_pictures()), words, difference: Difference.empty() },
     before,
   }
+}
+
+// Leaves out the changes that only repeat an earlier one with a twin in its place. They'd tie with
+// it, provided that the twins' nouns have equally many wordings, and neither of them is the word.
+fn Goal.without_repeats<n>(self, changes: [Change]) -> List<Change> {
+  questions = Questions.new(@deck.all, @deck.words)
+  var wordings = List.filled(@deck.all.count(), 0)
+  for word in 0..@deck.words.size {
+    if @noun_of(word) is some(picture) { wordings[picture] += 1 }
+  }
+
+  if @noun_of(@word) is some(picture) { wordings[picture] = 0 }
+  var seen = Set<(Int, Int, Int)>(), kept = List<Change>()
+  for change in changes {
+    about = match change {
+      :redraw(picture) | :add_near_copy(picture) => some(picture)
+      :drop(words) => @noun_of(words[0])
+    }
+
+    if about is some(picture) and wordings[picture] > 0 {
+      if not seen.add((change.kind(), questions.noun_number(picture), wordings[picture])) {
+        continue
+      }
+    }
+
+    kept.push(change)
+  }
+
+  kept
+}
+
+// Returns the picture that a word singles out from the whole deck.
+fn Goal.noun_of<n>(self, word: Int) -> Int? {
+  var side = smaller_side(@deck.all, @deck.words[word])
+  if side.count() == 1 { side.pop_first() } else { none }
 }
 
 // Returns what a change does, if it helps the word and is more helpful than `to_beat`.

@@ -176,3 +176,12 @@ test "the order in which trials end doesn't matter" {
   for ended in 0..4 { search.finish(trials[(first + step * ended) % 4]) }
   expect search.best[0] == trials[1]
 }
+
+// Cat is the word, and dog's noun has two wordings, so only rat and bat are alike.
+test "of twins that would tie, only the first is tried" {
+  game = Game.new(Deck.parse("a: cat\nb: dog, hound\nc: rat\nd: bat\ne:"))
+  goal = Goal<1>.of(game, List.filled(5, Verdict.optional), 0)
+  kept = goal.without_repeats(candidates(game, 0))
+  expect candidates(game, 0).filter(change => not kept.has(change))
+    == [:redraw(3), :add_near_copy(3), :drop([4])]
+}
