@@ -1,5 +1,6 @@
 // Steps through the best moves of a position, for the walks that count how often words are asked.
 import ./mask { Mask }
+import ./questions { Scan }
 import ./shape { Shape, Split }
 import ./shapes { Cursor }
 import ./solver { Solver }
@@ -18,13 +19,22 @@ pub inline fn position_key<n>(turn: Turn, mine: Mask<n>, rival: Shape) -> [u64; 
   key
 }
 
-// Asking the question with this number leaves `small` or `large`, whose shapes are in `split`.
-// `has_twin` is true if there's a choice of nouns with this number, so that none has to be asked.
-pub data Move<n> { question: Int, has_twin: Bool, small: Mask<n>, large: Mask<n>, split: Split }
+// Asking the question with this number leaves `small` or `large`. `has_twin` is true if there's a
+// choice of nouns with this number, so that none of them has to be asked.
+pub data Move<n> { question: Int, has_twin: Bool, small: Mask<n>, large: Mask<n> }
 
-// The best questions for a player whose real pictures are known. `at` is the next shared question
-// to try, and `nouns` has the pictures whose nouns are still to be tried.
-pub type MyMoves<n> { mine: Mask<n>, rival: Shape, best: Int, at: Int, nouns: Mask<n> }
+// The questions that may be best for a player whose real pictures are known. `scan` is among the
+// shared ones that split off `size` pictures. `nouns` has the pictures whose nouns are still to be
+// tried, and `sizes` the sizes that are.
+pub type MyMoves<n> {
+  mine: Mask<n>,
+  rival: Shape,
+  best: Int,
+  sizes: Mask<n>,
+  size: Int,
+  scan: Scan,
+  nouns: Mask<n>,
+}
 
 // `mine` has the first of each picture's twins, and `shape` is its shape.
 pub inline fn MyMoves.new<n>(
@@ -33,46 +43,56 @@ pub inline fn MyMoves.new<n>(
   shape: Shape,
   rival: Shape,
 ) -> MyMoves<n> {
-  nouns = mine.among(solver.shapes.questions.with_nouns)
-  MyMoves { mine, rival, best: solver.wins(shape, rival), at: 0, nouns }
+  best = solver.wins(shape, rival)
+  MyMoves {
+    mine,
+    rival,
+    best,
+    sizes: solver.shapes.sizes(shape),
+    size: 0,
+    scan: Scan.ended(),
+    nouns: Mask.empty(),
+  }
 }
 
+// Returns a move whose sizes don't rule it out. Only `split_if_best` says whether it's a best one.
 pub inline fn MyMoves.next<n>(edit self, edit solver: Solver<n>) -> Move<n>? {
-  while @at < solver.shapes.questions.shared.size {
-    question = @at
-    @at += 1
-    if @try_move(edit solver, question, solver.shapes.questions.shared[question]) is some(move) {
-      return move
+  loop {
+    questions = solver.shapes.questions
+    if questions.next_match(@mine, @size, edit @scan) is some(question) {
+      return Move.of(@mine, question, questions.shared[question])
+    }
+
+    while @nouns.pop_first() is some(picture) {
+      if questions.has_later_twin(picture, @mine) { continue }
+      move = Move.of(@mine, questions.noun_number(picture), Mask<n>.only(picture))
+      return Move { ..move, has_twin: questions.has_earlier_twin(picture) }
+    }
+
+    @size = try @sizes.pop_last()
+    if solver.could_reach(@size, @mine.count() - @size, @rival, @best) {
+      @scan = Scan.new()
+      if @size == 1 { @nouns = @mine.among(solver.shapes.questions.with_nouns) }
     }
   }
-
-  while @nouns.pop_first() is some(picture) {
-    if solver.shapes.questions.has_later_twin(picture, @mine) { continue }
-    question = solver.shapes.questions.noun_number(picture)
-    if @try_move(edit solver, question, Mask.only(picture)) is some(move) {
-      return Move { ..move, has_twin: solver.shapes.questions.has_earlier_twin(picture) }
-    }
-  }
-
-  none
 }
 
-// Returns the move that a question makes, if it's a best one.
-pub inline fn MyMoves.try_move<n>(
-  self,
-  edit solver: Solver<n>,
-  question: Int,
-  described: Mask<n>,
-) -> Move<n>? {
-  (yes, no) = (@mine.among(described), @mine.without(described))
-  (small, large) = if yes.count() <= no.count() { (yes, no) } else { (no, yes) }
-  if small.is_empty() or not solver.could_reach(small.count(), large.count(), @rival, @best) {
-    return none
-  }
+pub inline fn MyMoves.split_if_best<n>(self, edit solver: Solver<n>, move: Move<n>) -> Split? {
+  small = solver.shapes.shape_of(move.small)
+  split = Split { small, large: solver.shapes.shape_of(move.large) }
+  if solver.reaches(split, @rival, @best) { split } else { none }
+}
 
-  split = solver.shapes.split_of(@mine, small)
-  if not solver.reaches(split, @rival, @best) { return none }
-  Move { question, has_twin: false, small, large, split }
+// Tests a move that didn't come from `next`.
+pub inline fn MyMoves.is_best<n>(self, edit solver: Solver<n>, move: Move<n>) -> Bool {
+  solver.could_reach(move.small.count(), move.large.count(), @rival, @best)
+    and @split_if_best(edit solver, move) is not none
+}
+
+pub inline fn Move.of<n>(mine: Mask<n>, question: Int, described: Mask<n>) -> Move<n> {
+  (yes, no) = (mine.among(described), mine.without(described))
+  (small, large) = if yes.count() <= no.count() { (yes, no) } else { (no, yes) }
+  Move { question, has_twin: false, small, large }
 }
 
 // The best splits for a rival, of whose pictures only the shape is known. `cursor` is among those

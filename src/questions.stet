@@ -70,6 +70,33 @@ pub inline fn Questions.count_alike<n>(self, set: Mask<n>, side: Mask<n>) -> Int
   alike
 }
 
+// Looks through the shared questions 64 at a time, since a branch on each would often be guessed
+// wrong. `matches` has a bit for each question still to come of the block that ends at `end`.
+pub type Scan { end: Int, matches: u64 }
+
+pub inline fn Scan.new() -> Scan { Scan { end: 0, matches: 0 } }
+
+pub inline fn Scan.ended() -> Scan { Scan { end: Int.max_value(), matches: 0 } }
+
+// Returns the next shared question that splits `size` pictures off a set.
+pub inline fn Questions.next_match<n>(self, set: Mask<n>, size: Int, edit scan: Scan) -> Int? {
+  while scan.matches == 0 {
+    if scan.end >= @shared.size { return none }
+    rest = set.count() - size
+    var matches = u64(0)
+    for side in reverse @shared[scan.end..min(scan.end + 64, @shared.size)] {
+      count = set.among(side).count()
+      matches = (matches <<% 1) | u64((count == size) | (count == rest))
+    }
+
+    scan = Scan { end: scan.end + 64, matches }
+  }
+
+  question = scan.end - 64 + scan.matches.trailing_zeros()
+  scan.matches &= scan.matches - 1
+  question
+}
+
 pub inline fn Questions.noun_number<n>(self, picture: Int) -> Int { @twins[picture].number }
 
 pub inline fn Questions.has_earlier_twin<n>(self, picture: Int) -> Bool {

@@ -15,7 +15,7 @@
 // of the sets that it touches go in a layer of their own, and the rest are kept for later changes.
 import ./key_table { KeyTable }
 import ./mask { Mask }
-import ./questions { Questions }
+import ./questions { Questions, Scan }
 import ./shape { QuickWins, Shape, Split, changed, ideal, lasting, wins_waiting_on_three }
 
 // With no look-alikes, a set of up to three pictures can be split into any two sizes.
@@ -146,10 +146,10 @@ pub inline fn Shapes.sizes<n>(self, shape: Shape) -> Mask<n> {
 
 // Steps through the splits of a shape whose smaller part has `size` pictures. That size is one of
 // the shape's `sizes`. A split may come up more than once.
-pub type Cursor<n> { shape: Shape, size: Int, at: Int, singles: Mask<n> }
+pub type Cursor<n> { shape: Shape, size: Int, at: Int, scan: Scan, singles: Mask<n> }
 
 pub inline fn Shapes.splits_of<n>(self, shape: Shape, size: Int) -> Cursor<n> {
-  Cursor { shape, size, at: 0, singles: @entry(shape).singles }
+  Cursor { shape, size, at: 0, scan: Scan.new(), singles: @entry(shape).singles }
 }
 
 pub inline fn Shapes.next<n>(edit self, edit cursor: Cursor<n>) -> Split? {
@@ -164,9 +164,7 @@ pub inline fn Shapes.next<n>(edit self, edit cursor: Cursor<n>) -> Split? {
   }
 
   Entry { set, first_split, split_count, .. } = @entry(cursor.shape)
-  if split_count == 0 {
-    return @split_of(set, try @next_part(set, rest, edit cursor))
-  }
+  if split_count == 0 { return @split_of(set, try @next_part(set, edit cursor)) }
 
   while cursor.at < split_count {
     split = @layers[cursor.shape.layer()].splits[first_split + cursor.at]
@@ -177,7 +175,7 @@ pub inline fn Shapes.next<n>(edit self, edit cursor: Cursor<n>) -> Split? {
   none
 }
 
-inline fn Shapes.next_part<n>(self, set: Mask<n>, rest: Int, edit cursor: Cursor<n>) -> Mask<n>? {
+inline fn Shapes.next_part<n>(self, set: Mask<n>, edit cursor: Cursor<n>) -> Mask<n>? {
   if cursor.size == 1 {
     while cursor.singles.pop_first() is some(picture) {
       if not @questions.has_later_twin(picture, set) { return Mask.only(picture) }
@@ -186,15 +184,7 @@ inline fn Shapes.next_part<n>(self, set: Mask<n>, rest: Int, edit cursor: Cursor
     return none
   }
 
-  for at in cursor.at..@questions.shared.size {
-    part = set.among(@questions.shared[at])
-    if (part.count() == cursor.size) | (part.count() == rest) {
-      cursor.at = at + 1
-      return part
-    }
-  }
-
-  none
+  set.among(@questions.shared[try @questions.next_match(set, cursor.size, edit cursor.scan)])
 }
 
 // Finds the shape of a set that hasn't been seen before.
@@ -306,8 +296,15 @@ inline fn Shapes.does_merging_pay<n>(self) -> Bool {
 fn Shapes.merge<n>(edit self, layer: Int, entry: Entry<n>, size: Int) -> Shape? {
   var splits = List<Split>(), sizes = entry.sizes
   while sizes.pop_last() is some(small_size) {
-    var cursor = Cursor { shape: ideal(size), size: small_size, at: 0, singles: entry.singles }
-    while @next_part(entry.set, size - small_size, edit cursor) is some(part) {
+    var cursor = Cursor {
+      shape: ideal(size),
+      size: small_size,
+      at: 0,
+      scan: Scan.new(),
+      singles: entry.singles,
+    }
+
+    while @next_part(entry.set, edit cursor) is some(part) {
       Split { small, large } = @split_of(entry.set, part)
       if not @does_merging_pay() { return none }
       is_swapped = small.size() == large.size() and u64(small) > u64(large)

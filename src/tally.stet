@@ -1,7 +1,7 @@
 // Counts how often best play asks one question. It walks the positions that src/usage.stet does,
 // but skips those in which the question divides nothing, and stops as soon as the answer is
 // settled. So it's far quicker, when a changed deck only has to be judged on a word or two.
-import ./best_play { MyMoves, RivalMoves, Turn, position_key }
+import ./best_play { Move, MyMoves, RivalMoves, Turn, position_key }
 import ./chance { Chance }
 import ./crew { Crew }
 import ./endgame { Endgame, max_endgame_size, pairs_that_need }
@@ -78,6 +78,13 @@ inline fn Tally.visit<n>(
     return Endgame.of(turn, shape.size(), rival).least
   }
 
+  // A rival with three pictures or fewer leaves the player one more question at most. With no way
+  // to single out a picture, any question is as good as another.
+  if @extreme == :most and rival.size() <= (if turn == :mine { 2 } else { 3 }) {
+    is_best = shape.wins_against(2) == 0 or Move.of(mine, @question, @side).small.count() == 1
+    return 2 * shape.size() * Int(is_best)
+  }
+
   key = position_key(turn, mine, rival)
   if @known.get(key) is some(known) { return known }
   found = match turn {
@@ -98,14 +105,18 @@ fn Tally.try_my_questions<n>(
 ) -> Int {
   here = deals(shape, rival)
   var moves = MyMoves(edit solver, mine, shape, rival)
-  if @extreme == :most and moves.try_move(edit solver, @question, @side) is not none { return here }
+  if @extreme == :most and moves.is_best(edit solver, Move.of(mine, @question, @side)) {
+    return here
+  }
 
   var found = @first_guess(here)
   while not @is_settled(found, here) and moves.next(edit solver) is some(move) {
     if move.question == @question and not move.has_twin { continue }
-    var sum = @visit(edit solver, :rival, move.small, move.split.small, rival)
+    if @extreme == :most and @divided_pictures(move) * rival.size() <= found { continue }
+    split = moves.split_if_best(edit solver, move) else continue
+    var sum = @visit(edit solver, :rival, move.small, split.small, rival)
     if @could_matter(sum, found) {
-      sum += @visit(edit solver, :rival, move.large, move.split.large, rival)
+      sum += @visit(edit solver, :rival, move.large, split.large, rival)
     }
 
     found = @more_extreme(found, sum)
@@ -133,6 +144,12 @@ fn Tally.try_rival_splits<n>(
   }
 
   found
+}
+
+// Counts the pictures after which the question could still be asked.
+inline fn Tally.divided_pictures<n>(self, move: Move<n>) -> Int {
+  Move { small, large, .. } = move
+  small.count() * Int(small.is_divided_by(@side)) + large.count() * Int(large.is_divided_by(@side))
 }
 
 // In these, `here` counts the position's deals, and `found` is the most extreme count so far.

@@ -162,8 +162,9 @@ fn Walk.try_my_questions<n>(
   here = u32(deals(shape, rival))
   var moves = MyMoves(edit solver, mine, shape, rival)
   while moves.next(edit solver) is some(move) {
-    after_small = @visit(edit solver, :rival, move.small, move.split.small, rival)
-    after_large = @visit(edit solver, :rival, move.large, move.split.large, rival)
+    split = moves.split_if_best(edit solver, move) else continue
+    after_small = @visit(edit solver, :rival, move.small, split.small, rival)
+    after_large = @visit(edit solver, :rival, move.large, split.large, rival)
 
     // This question is asked in every deal, which the rows that follow it don't count.
     least = @counts[start + move.question]
