@@ -1,5 +1,6 @@
 import ./deck { Deck }
 import ./plain { Grid, Model }
+import ./shapes { Shapes }
 
 type TinySize = Int where 2 <= it <= 6
 
@@ -175,6 +176,23 @@ test "the order in which trials end doesn't matter" {
   var search = Search {}
   for ended in 0..4 { search.finish(trials[(first + step * ended) % 4]) }
   expect search.best[0] == trials[1]
+}
+
+test "merging in the middle of a trial changes nothing" (seed: u32, word: u8) {
+  grid = plain.sample(seed, 7 + Int(seed % 4), 4)
+  game = Game.new(Deck.parse(grid.file()))
+  var patient = Solver<1>(game), eager = Solver<1>(game)
+  eager.shapes = Shapes(Questions<1>.of(game), patience: 0)
+
+  // Were every word useless, each change would be solved.
+  goal = Goal<1>.of(
+    game,
+    List.filled(grid.describes.size, Verdict.useless),
+    Int(word) % grid.describes.size,
+  )
+  for change in candidates(game, goal.word) {
+    expect goal.try_change(edit eager, change, none) == goal.try_change(edit patient, change, none)
+  }
 }
 
 // Cat is the word, and dog's noun has two wordings, so only rat and bat are alike.

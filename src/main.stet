@@ -1,6 +1,7 @@
 // balancer: shows which vocabulary a picture-guessing deck really makes its players use.
 import cli
 import cores
+import hint
 import io
 import system
 import ./advice { Advice }
@@ -124,6 +125,7 @@ fn run_advise<n>(game: Game, answers: Answers) {
 
 // The solver's bitmasks have `n` limbs.
 fn run_with_limbs<n>(game: Game, command: Command) {
+  hint.no_inline()  // Otherwise every deck would pay for the widest masks' stack frame.
   match command {
     :report(_) => run_report<n>(game)
     :suggest(_, word) => run_suggest<n>(game, word)
@@ -139,8 +141,10 @@ fn run(command: Command) {
   // There has to be room for the picture that a suggestion may add.
   match (game.deck.pictures.size + 1).ceil_div(limb_bits) {
     1 => run_with_limbs<1>(game, command)
-    2..=5 => run_with_limbs<5>(game, command)
-    6..=65 => run_with_limbs<65>(game, command)
+    2 => run_with_limbs<2>(game, command)
+    3..=5 => run_with_limbs<5>(game, command)
+    6..=17 => run_with_limbs<17>(game, command)
+    18..=65 => run_with_limbs<65>(game, command)
     else => run_with_limbs<1024>(game, command)
   }
 }

@@ -5,14 +5,13 @@
 // questions that lead to the same pair of shapes are equivalent, and are kept as one split.
 //
 // Sets of up to five pictures have 22 shapes between them, and one pass over the questions tells
-// which. Finding a larger set's shape means visiting every set that it leads to, though the solver
-// needs few of those. That pays in a regular deck, such as one with every mix of some colors and
-// sizes, but in most decks larger sets are seldom alike. So they're merged only while it pays.
-// After that each gets a shape to itself, whose splits are found as the solver asks for them. That
-// changes the time that a deck takes, and never its chances.
+// which. A larger set begins with a shape to itself, whose splits are found as the solver asks for
+// them, and src/merging.stet may merge it later.
 //
 // A small change to the deck leaves most sets as they were. So while one is being tried, the shapes
 // of the sets that it touches go in a layer of their own, and the rest are kept for later changes.
+part merging
+
 import ./key_table { KeyTable }
 import ./mask { Mask }
 import ./questions { Questions, Scan }
@@ -22,20 +21,12 @@ import ./shape { QuickWins, Shape, Split, changed, ideal, lasting, wins_waiting_
 const always_ideal = 3
 const always_merged = 5
 
-// Merging pays while there are this many sets for each shape, apart from the first few shapes.
-const sets_per_shape = 8
-const usual_trial_shapes = 12
-
-// A deck of n pictures stops merging after this many times n² sets, however well they merge.
-const merged_sets_per_deal = 16
-
 // `sizes` has a bit for the size of each split's smaller part. A merged shape's splits are a
 // stretch of `Layer.splits`. Any other shape has none there, and is that of `set`, from which
 // questions split off the pictures in `singles`.
 data Entry<n> { sizes: Mask<n>, set: Mask<n>, singles: Mask<n>, first_split: u32, split_count: u32 }
 
 type Layer<n> {
-  merged_sets: Int = 0,
   entries: List<Entry<n>> = [],
   splits: List<Split> = [],
   by_set: KeyTable<Shape, n>,
@@ -50,12 +41,15 @@ pub fn Difference.empty<n>() -> Difference<n> {
   Difference { touched: Mask.empty(), gained: Mask.empty(), lost: Mask.empty() }
 }
 
-// `questions` are those of the changed deck, while there is one.
+// `questions` are those of the changed deck, while there is one. `surplus` counts the positions
+// that new sets don't account for, at `patience` each.
 pub type Shapes<n> {
   pub readonly questions: Questions<n>,
   original: Questions<n>,
   difference: Difference<n>,
-  trial_shapes: Int,
+  patience: Int,
+  surplus: Int = 0,
+  is_regular: Bool = false,
   layers: [Layer<n>; 2],
   fours: [Shape; 4] = [ideal(4); 4],
   fives: [Shape; 16] = [ideal(5); 16],
@@ -69,24 +63,19 @@ const two_and_three = 8
 
 inline fn one_and_four(four: Int) -> Int { 1 << (four - 1) }
 
-pub fn Shapes.new<n>(
-  take questions: Questions<n>,
-  trial_shapes: Int = usual_trial_shapes,
-) -> Shapes<n> {
+pub fn Shapes.new<n>(take questions: Questions<n>, patience: Int = usual_patience) -> Shapes<n> {
   layer = Layer { by_set: KeyTable<Shape, n>(ideal(0)) }
   var shapes = Shapes {
     questions,
     original: questions,
     difference: Difference.empty(),
-    trial_shapes,
+    patience,
     layers: [layer, layer],
   }
 
-  _ = shapes.add_merged(lasting, 0, [])  // This takes up the id of the ideal shapes.
-  shapes.fours[one_and_three] =
-    shapes.add_merged(lasting, 4, [Split { small: ideal(1), large: ideal(3) }])
-  shapes.fours[two_and_two] =
-    shapes.add_merged(lasting, 4, [Split { small: ideal(2), large: ideal(2) }])
+  _ = shapes.add_small(0, [])  // This takes up the id of the ideal shapes.
+  shapes.fours[one_and_three] = shapes.add_small(4, [Split { small: ideal(1), large: ideal(3) }])
+  shapes.fours[two_and_two] = shapes.add_small(4, [Split { small: ideal(2), large: ideal(2) }])
   for five in 1..16 {
     if five == one_and_four(one_and_three | two_and_two) | two_and_three { continue }
     var splits = List<Split>()
@@ -97,7 +86,7 @@ pub fn Shapes.new<n>(
       }
     }
 
-    shapes.fives[five] = shapes.add_merged(lasting, 5, splits)
+    shapes.fives[five] = shapes.add_small(5, splits)
   }
 
   shapes
@@ -111,7 +100,6 @@ pub fn Shapes.begin_change<n>(edit self, take questions: Questions<n>, differenc
 pub fn Shapes.end_change<n>(edit self) {
   @begin_change(@original, Difference.empty())
   edit layer = @layers[changed]
-  layer.merged_sets = 0
   layer.entries.clear()
   layer.splits.clear()
   layer.by_set.clear()
@@ -121,8 +109,12 @@ pub fn Shapes.end_change<n>(edit self) {
 pub inline fn Shapes.shape_of<n>(edit self, set: Mask<n>) -> Shape {
   size = set.count()
   if size <= always_ideal { return ideal(size) }
-  layer = Int(set.is_divided_by(@difference.touched))
+  layer = @layer_of(set)
   @layers[layer].by_set.get(set.limbs) else @explore(layer, set, size)
+}
+
+inline fn Shapes.layer_of<n>(self, set: Mask<n>) -> Int {
+  Int(set.is_divided_by(@difference.touched))
 }
 
 inline fn Shapes.entry<n>(self, shape: Shape) -> read Entry<n> {
@@ -198,6 +190,11 @@ fn Shapes.explore<n>(edit self, layer: Int, set: Mask<n>, size: Int) -> Shape {
   }
 
   @layers[layer].by_set.put(set.limbs, shape)
+  @count_new_set()
+  if size > always_merged and set == @questions.all and shape.layer() == layer {
+    @merge_deck(layer)
+  }
+
   shape
 }
 
@@ -249,7 +246,6 @@ inline fn Shapes.large_shape<n>(edit self, layer: Int, set: Mask<n>, size: Int) 
 
   if not singles.is_empty() { sizes = sizes.plus(Mask.only(1)) }
   entry = Entry { sizes: sizes.without(Mask.only(0)), set, singles, first_split: 0, split_count: 0 }
-  if @does_merging_pay() and @merge(layer, entry, size) is some(merged) { return merged }
   @add(layer, size, @quick_wins(entry), entry)
 }
 
@@ -284,49 +280,7 @@ inline fn Shapes.wins_waiting<n>(self, set: Mask<n>, singles: Mask<n>) -> Int {
   wins_waiting_on_three(size, can_single_out)
 }
 
-inline fn Shapes.does_merging_pay<n>(self) -> Bool {
-  deck_size = @questions.all.count()
-  merged_sets = @layers[lasting].merged_sets + @layers[changed].merged_sets
-  shapes = @layers[lasting].by_splits.size + @layers[changed].by_splits.size
-  shapes < @trial_shapes + merged_sets / sets_per_shape
-    and merged_sets < merged_sets_per_deal * deck_size * deck_size
-}
-
-// Returns the shape that has exactly this set's splits, or none if merging stops paying first.
-fn Shapes.merge<n>(edit self, layer: Int, entry: Entry<n>, size: Int) -> Shape? {
-  var splits = List<Split>(), sizes = entry.sizes
-  while sizes.pop_last() is some(small_size) {
-    var cursor = Cursor {
-      shape: ideal(size),
-      size: small_size,
-      at: 0,
-      scan: Scan.new(),
-      singles: entry.singles,
-    }
-
-    while @next_part(entry.set, edit cursor) is some(part) {
-      Split { small, large } = @split_of(entry.set, part)
-      if not @does_merging_pay() { return none }
-      is_swapped = small.size() == large.size() and u64(small) > u64(large)
-      splits.push(
-        if is_swapped { Split { small: large, large: small } } else { Split { small, large } }
-      )
-    }
-  }
-
-  splits.sort_by(split => (u64(split.small), u64(split.large)))
-  splits.dedup()
-  @layers[layer].merged_sets += 1
-  for searched in lasting..=layer {
-    if @layers[searched].by_splits.get(splits) is some(known) { return known }
-  }
-
-  shape = @add_merged(layer, size, splits)
-  @layers[layer].by_splits[splits] = shape
-  shape
-}
-
-fn Shapes.add_merged<n>(edit self, layer: Int, size: Int, splits: [Split]) -> Shape {
+fn Shapes.add_small<n>(edit self, size: Int, splits: [Split]) -> Shape {
   var sizes = Mask<n>.empty(), against_three = 0
   for split in splits {
     sizes = sizes.plus(Mask.only(split.small.size()))
@@ -337,9 +291,9 @@ fn Shapes.add_merged<n>(edit self, layer: Int, size: Int, splits: [Split]) -> Sh
   }
 
   quick_wins = QuickWins { against_two: 2 * Int(sizes.meets(Mask.only(1))), against_three }
-  first_split = u32(@layers[layer].splits.size)
-  @layers[layer].splits.extend(splits)
-  @add(layer, size, quick_wins, Entry {
+  first_split = u32(@layers[lasting].splits.size)
+  @layers[lasting].splits.extend(splits)
+  @add(lasting, size, quick_wins, Entry {
     sizes,
     set: Mask.empty(),
     singles: Mask.empty(),

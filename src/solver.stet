@@ -86,6 +86,7 @@ fn Solver.try_splits<n>(
   floor: Int,
   cap: Int,
 ) -> Int {
+  @shapes.count_position()
   @ledger.prepare(rival, mover.size())
   var best = 0
   if mover.is_ideal() {

@@ -18,12 +18,12 @@ fn ladder(size: Int) -> Grid {
   }
 }
 
-// The solver tries merging larger sets until it has found `trial_shapes` shapes.
-fn expect_plain_chances(grid: Grid, trial_shapes: Int) {
+// With no patience, the solver merges another set at each position.
+fn expect_plain_chances(grid: Grid, patience: Int) {
   var model = Model { grid }
   _ = model.chance(grid.everyone(), grid.everyone())
   game = Game.new(Deck.parse(grid.file()))
-  var solver = Solver { ..Solver<1>(game), shapes: Shapes(Questions<1>.of(game), trial_shapes) }
+  var solver = Solver { ..Solver<1>(game), shapes: Shapes(Questions<1>.of(game), patience) }
   for (mine, theirs), chance in model.known {
     mover = solver.shapes.shape_of(masked(mine))
     rival = solver.shapes.shape_of(masked(theirs))
@@ -31,12 +31,16 @@ fn expect_plain_chances(grid: Grid, trial_shapes: Int) {
   }
 }
 
-test "every position has the plain version's chance" (seed: u32, size: SmallSize, limit: u8) {
-  expect_plain_chances(plain.sample(seed, size, 4), limit % 11)
+test "every position has the plain version's chance" (
+  seed: u32,
+  size: SmallSize,
+  is_patient: Bool,
+) {
+  expect_plain_chances(plain.sample(seed, size, 4), Int(is_patient))
 }
 
-test "so it has when pictures can trade places" (seed: u32, limit: u8) {
-  expect_plain_chances(plain.sample_with_nouns(seed, 4 + Int(seed % 4)), limit % 8)
+test "so it has when pictures can trade places" (seed: u32, is_patient: Bool) {
+  expect_plain_chances(plain.sample_with_nouns(seed, 4 + Int(seed % 4)), Int(is_patient))
 }
 
 test "if every question halves the pictures, the first player always wins" {

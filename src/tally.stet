@@ -87,6 +87,7 @@ inline fn Tally.visit<n>(
 
   key = position_key(turn, mine, rival)
   if @known.get(key) is some(known) { return known }
+  solver.shapes.count_position()
   found = match turn {
     :mine => @try_my_questions(edit solver, mine, shape, rival)
     :rival => @try_rival_splits(edit solver, mine, shape, rival)

@@ -109,6 +109,7 @@ inline fn Walk.visit<n>(
 
   key = position_key(turn, mine, rival)
   if @starts.get(key) is some(start) { return Row { start, least_factor: 1, most_factor: 1 } }
+  solver.shapes.count_position()
   start = match turn {
     :mine => @try_my_questions(edit solver, mine, shape, rival)
     :rival => @try_rival_splits(edit solver, mine, shape, rival)

@@ -3,29 +3,33 @@ import ./plain { Grid, Model, SmallSize }
 import ./questions { Questions }
 import ./shapes { Shapes }
 
-fn usages_by_word(text: Str, trial_shapes: Int = 8) -> List<Usage> {
+fn usages_by_word(text: Str, patience: Int = 16) -> List<Usage> {
   game = Game.new(Deck.parse(text))
   var solver = Solver<2>(game)
-  solver.shapes = Shapes(Questions<2>.of(game), trial_shapes)
+  solver.shapes = Shapes(Questions<2>.of(game), patience)
   usages = measure(game, edit solver)
   List.filled_by(game.deck.words.size, word => of_word(game, usages, word))
 }
 
-fn expect_plain_usage(grid: Grid, trial_shapes: Int) {
+fn expect_plain_usage(grid: Grid, patience: Int) {
   var model = Model { grid }
-  for word, usage in usages_by_word(grid.file(), trial_shapes) {
+  for word, usage in usages_by_word(grid.file(), patience) {
     (least, most) = model.usage(word)
     expect usage.least == Chance.of(least.top, least.bottom)
     expect usage.most == Chance.of(most.top, most.bottom)
   }
 }
 
-test "each word is asked as often as in the plain version" (seed: u32, size: SmallSize, limit: u8) {
-  expect_plain_usage(plain.sample(seed, size, 4), limit % 11)
+test "each word is asked as often as in the plain version" (
+  seed: u32,
+  size: SmallSize,
+  is_patient: Bool,
+) {
+  expect_plain_usage(plain.sample(seed, size, 4), Int(is_patient))
 }
 
-test "so it is when pictures can trade places" (seed: u32, limit: u8) {
-  expect_plain_usage(plain.sample_with_nouns(seed, 4 + Int(seed % 3)), limit % 7)
+test "so it is when pictures can trade places" (seed: u32, is_patient: Bool) {
+  expect_plain_usage(plain.sample_with_nouns(seed, 4 + Int(seed % 3)), Int(is_patient))
 }
 
 test "the order of the pictures doesn't matter, even across limbs" {
