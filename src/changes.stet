@@ -174,6 +174,10 @@ fn Goal.judge<n>(
   describes = deck.words[@word]
 
   // Each count is put off for as long as it can be.
+  if to_beat is some(best) and best.harmed.is_empty() and best.usage.verdict() == :needed {
+    if tally.falls_short(edit solver, describes, best.usage.least) { return none }
+  }
+
   least = tally.chance(edit solver, describes, :least)
   verdict = if least.numerator > 0 { Verdict.needed } else { Verdict.optional }
   if not verdict.is_above(@before[@word]) { return none }

@@ -26,6 +26,15 @@ pub fn is_asked<n>(edit solver: Solver<n>, word: Mask<n>, extreme: Extreme) -> B
   count(edit solver, word, extreme, 1) > 0
 }
 
+// Tests whether the least chance is plainly below a target. Any one way of breaking ties gives a
+// limit on it, so this follows just the first best move of each position, which is often enough.
+pub fn falls_short<n>(edit solver: Solver<n>, word: Mask<n>, target: Chance) -> Bool {
+  games = 2 * solver.shapes.questions.all.count().pow(2)
+  enough = target.numerator.mul_div(games, target.denominator, :ceiling)
+    else panic("a chance is at most 1")
+  count(edit solver, word, :least, enough, first_only: true) < enough
+}
+
 // Returns the verdict on each word.
 pub fn verdicts<n>(game: Game, edit crew: Crew<n>) -> List<Verdict> {
   crew.map(game.deck.words, (edit solver, word) => {
@@ -35,12 +44,28 @@ pub fn verdicts<n>(game: Game, edit crew: Crew<n>) -> List<Verdict> {
   })
 }
 
-// Counts the deals from both seats, but no more than `enough`.
-fn count<n>(edit solver: Solver<n>, word: Mask<n>, extreme: Extreme, enough: Int) -> Int {
+// Counts the deals from both seats, but no more than `enough`. With `first_only`, it follows one
+// best move of each position.
+fn count<n>(
+  edit solver: Solver<n>,
+  word: Mask<n>,
+  extreme: Extreme,
+  enough: Int,
+  first_only: Bool = false,
+) -> Int {
   question = solver.shapes.questions.number_of(word) else return 0
   side = solver.shapes.questions.side_of(word)
   pairs = if extreme == :least { pairs_that_need(solver.shapes.questions, side) } else { [] }
-  var tally = Tally { question, side, pairs, extreme, enough, known: KeyTable<Int, n + 1>(0) }
+  var tally = Tally {
+    question,
+    side,
+    pairs,
+    extreme,
+    enough,
+    first_only,
+    known: KeyTable<Int, n + 1>(0),
+  }
+
   all = solver.shapes.questions.all
   start = solver.shapes.shape_of(all)
   first = tally.visit(edit solver, :mine, all, start, start)
@@ -56,6 +81,7 @@ type Tally<n> {
   pairs: List<Mask<n>>,
   extreme: Extreme,
   enough: Int,
+  first_only: Bool,
   known: KeyTable<Int, n + 1>,
 }
 
@@ -121,6 +147,7 @@ fn Tally.try_my_questions<n>(
     }
 
     found = @more_extreme(found, sum)
+    if @first_only { break }
   }
 
   found
@@ -142,6 +169,7 @@ fn Tally.try_rival_splits<n>(
     var sum = @visit(edit solver, :mine, mine, shape, split.small)
     if @could_matter(sum, found) { sum += @visit(edit solver, :mine, mine, shape, split.large) }
     found = @more_extreme(found, sum)
+    if @first_only { break }
   }
 
   found

@@ -13,6 +13,7 @@ fn expect_tallies(grid: Grid, expected: fn(Int) -> Usage) {
     describes = Mask<1>.of(word.describes)
     expect is_asked(edit solver, describes, :least) == (least.numerator > 0)
     expect is_asked(edit solver, describes, :most) == (most.numerator > 0)
+    expect not falls_short(edit solver, describes, least)
     expect chance(edit solver, describes, :least) == least
     expect chance(edit solver, describes, :most) == most
   }
@@ -43,4 +44,13 @@ test "in a larger deck, it's asked as often as the full walk says" (seed: u32, h
   var solver = Solver<1>(game)
   usages = usage.measure(game, edit solver)
   expect_tallies(grid, word => usage.of_word(game, usages, word))
+}
+
+// Hat is asked in at least 3/16 of the games.
+test "a word falls short of a target that one way of breaking ties misses" {
+  game = Game.new(Deck.parse("Anna: hat, happy, glasses\nBen: hat\nCleo: happy\nDev:"))
+  var solver = Solver<1>(game)
+  hat = Mask<1>.of(game.deck.words[0].describes)
+  expect falls_short(edit solver, hat, Chance.of(1, 5))
+    and not falls_short(edit solver, hat, Chance.of(3, 16))
 }
