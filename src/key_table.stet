@@ -2,12 +2,16 @@
 // so most lookups touch one cache line.
 
 const initial_slot_bits = 6
+
+// A table is filled to a half, which is quickest, or from this size on to three quarters.
+const large_slot_bits = 14
+
 const golden_ratio: u64 = 0x9e37_79b9_7f4a_7c15
 
 // A slot is empty if its key is all zeros.
 data Slot<V, n> { key: [u64; n], value: V }
 
-// At least half of the slots are empty. `blank` is the value that those hold.
+// At least a quarter of the slots are empty. `blank` is the value that those hold.
 pub type KeyTable<V, n> {
   blank: V,
   slot_bits: Int,
@@ -32,7 +36,8 @@ pub inline fn KeyTable.get<V: Plain, n>(self, key: [u64; n]) -> V? {
 pub inline fn KeyTable.put<V: Plain, n>(edit self, key: [u64; n], value: V) {
   require not is_blank(key)
 
-  if 2 * @size >= @slots.size { @grow() }
+  quarters = if @slot_bits < large_slot_bits { 2 } else { 3 }
+  if 4 * @size >= quarters * @slots.size { @grow() }
   @store(key, value)
 }
 

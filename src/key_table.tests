@@ -16,9 +16,9 @@ test "it holds what the built-in Map does" (entries: List<(u8, Bool, u16)>) {
 
 test "growing loses nothing" {
   var table = KeyTable<Int, 1>(0)
-  for n in 1..=5000 { table.put([u64(n) << 20], n) }
-  expect table.size == 5000 and table.get([1]) is none and table.get([0]) is none
-  for n in 1..=5000 { expect table.get([u64(n) << 20]) == n }
+  for n in 1..=15_000 { table.put([u64(n) << 20], n) }
+  expect table.size == 15_000 and table.get([1]) is none and table.get([0]) is none
+  for n in 1..=15_000 { expect table.get([u64(n) << 20]) == n }
 }
 
 test "a search wraps around from the last slot to the first" {

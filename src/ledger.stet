@@ -15,24 +15,50 @@ pub inline fn between(low: Int, high: Int) -> Bounds { Bounds { low: u32(low), h
 
 inline fn exactly(wins: Int) -> Bounds { between(wins, wins) }
 
+// Bounds as a row keeps them. A deck whose masks have one limb has few enough deals for 16 bits.
+data Packed<n> { words: [u32; min(n, 2)] }
+
+inline fn Packed.of<n>(bounds: Bounds) -> Packed<n> {
+  if n == 1 {
+    return Packed { words: [(bounds.high << 16) | u32(u16(bounds.low)); min(n, 2)] }
+  }
+
+  var words = [bounds.low; min(n, 2)]
+  words[words.size - 1] = bounds.high
+  Packed { words }
+}
+
+inline fn Packed.bounds<n>(self) -> Bounds {
+  (first, last) = (@words[0], @words[@words.size - 1])
+  if n == 1 {
+    Bounds { low: first & 0xffff, high: first >> 16 }
+  } else {
+    Bounds { low: first, high: last }
+  }
+}
+
 // A row's shape against the ideal one of some size, when it's to move and when it's the rival.
-data Cell { as_mover: Bounds, as_rival: Bounds }
+data Cell<n> { as_mover: Packed<n>, as_rival: Packed<n> }
+
+inline fn Cell.of<n>(as_mover: Bounds, as_rival: Bounds) -> Cell<n> {
+  Cell { as_mover: Packed<n>.of(as_mover), as_rival: Packed<n>.of(as_rival) }
+}
 
 // A row is a stretch of `Layer.cells`, with a cell for each size below `length`.
 data Row { start: u32, length: u32 }
 
 // `rows` are by the position of their shape. `pairs` has the positions with no ideal shape.
-type Layer { rows: List<Row> = [], cells: List<Cell> = [], pairs: KeyTable<Bounds, 1> }
+type Layer<n> { rows: List<Row> = [], cells: List<Cell<n>> = [], pairs: KeyTable<Bounds, 1> }
 
 // A position is in the `changed` layer if either of its shapes is.
-pub type Ledger { layers: [Layer; 2] }
+pub type Ledger<n> { layers: [Layer<n>; 2] }
 
-pub fn Ledger.new() -> Ledger {
-  layer = Layer { pairs: KeyTable<Bounds, 1>(exactly(0)) }
+pub fn Ledger.new<n>() -> Ledger<n> {
+  layer = Layer<n> { pairs: KeyTable<Bounds, 1>(exactly(0)) }
   Ledger { layers: [layer, layer] }
 }
 
-pub fn Ledger.forget_change(edit self) {
+pub fn Ledger.forget_change<n>(edit self) {
   edit layer = @layers[changed]
   layer.rows.clear()
   layer.cells.clear()
@@ -40,7 +66,7 @@ pub fn Ledger.forget_change(edit self) {
 }
 
 // The mover has at least two pictures.
-pub inline fn Ledger.bounds(self, mover: Shape, rival: Shape) -> Bounds {
+pub inline fn Ledger.bounds<n>(self, mover: Shape, rival: Shape) -> Bounds {
   if rival.size() <= 3 { return exactly(mover.wins_against(rival.size())) }
   if rival.is_ideal() { return @as_mover(mover, rival.size()) }
   if mover.size() <= 4 { return exactly(wins_of_few(mover, rival)) }
@@ -52,30 +78,38 @@ pub inline fn Ledger.bounds(self, mover: Shape, rival: Shape) -> Bounds {
 }
 
 // Returns the bounds against the ideal shape of this size.
-pub inline fn Ledger.as_mover(self, mover: Shape, size: Int) -> Bounds {
+pub inline fn Ledger.as_mover<n>(self, mover: Shape, size: Int) -> Bounds {
   if mover.is_ideal() { return exactly(ideal_wins(mover.size(), size)) }
-  if @find(mover, size) is some(cell) { cell.as_mover } else { first_as_mover(mover, size) }
+  if @find(mover, size) is some(cell) {
+    cell.as_mover.bounds()
+  } else {
+    first_as_mover(mover, size)
+  }
 }
 
-inline fn Ledger.as_rival(self, size: Int, rival: Shape) -> Bounds {
-  if @find(rival, size) is some(cell) { cell.as_rival } else { first_as_rival(size, rival) }
+inline fn Ledger.as_rival<n>(self, size: Int, rival: Shape) -> Bounds {
+  if @find(rival, size) is some(cell) {
+    cell.as_rival.bounds()
+  } else {
+    first_as_rival(size, rival)
+  }
 }
 
-inline fn Ledger.find(self, shape: Shape, size: Int) -> Cell? {
+inline fn Ledger.find<n>(self, shape: Shape, size: Int) -> Cell<n>? {
   layer = @layers[shape.layer()]
   row = try layer.rows.get(shape.position())
   if size < row.length { layer.cells[row.start + size] } else { none }
 }
 
 // The position's bounds weren't equal.
-pub inline fn Ledger.record(edit self, mover: Shape, rival: Shape, bounds: Bounds) {
+pub inline fn Ledger.record<n>(edit self, mover: Shape, rival: Shape, bounds: Bounds) {
   if mover.is_ideal() {
     row = @row_up_to(rival, mover.size())
-    @layers[rival.layer()].cells[row.start + mover.size()].as_rival = bounds
+    @layers[rival.layer()].cells[row.start + mover.size()].as_rival = Packed.of(bounds)
   } else if rival.is_ideal() {
     row = @row_up_to(mover, rival.size())
     edit cells = @layers[mover.layer()].cells[row.start..row.start + row.length]
-    cells[rival.size()].as_mover = bounds
+    cells[rival.size()].as_mover = Packed.of(bounds)
     raise_later(edit cells, rival.size())
   } else {
     @layers[mover.layer() | rival.layer()].pairs.put(pair_key(mover, rival), bounds)
@@ -83,32 +117,29 @@ pub inline fn Ledger.record(edit self, mover: Shape, rival: Shape, bounds: Bound
 }
 
 // Makes room for a shape's bounds against ideal ones of up to this size.
-pub inline fn Ledger.prepare(edit self, shape: Shape, size: Int) {
+pub inline fn Ledger.prepare<n>(edit self, shape: Shape, size: Int) {
   if not shape.is_ideal() { _ = @row_up_to(shape, size) }
 }
 
-inline fn Ledger.row_up_to(edit self, shape: Shape, size: Int) -> Row {
+inline fn Ledger.row_up_to<n>(edit self, shape: Shape, size: Int) -> Row {
   edit layer = @layers[shape.layer()]
   if layer.rows.get(shape.position()) is some(row) and size < row.length { return row }
   layer.lengthen(shape, size)
 }
 
 // Moves a row to the end of the cells, where it has room to grow.
-fn Layer.lengthen(edit self, shape: Shape, size: Int) -> Row {
+fn Layer.lengthen<n>(edit self, shape: Shape, size: Int) -> Row {
   if shape.position() >= @rows.size {
     @rows.grow_to(shape.position() + 1, Row { start: 0, length: 0 })
   }
 
   had = @rows[shape.position()]
   (start, length) = (@cells.size, max(size + 1, had.length + had.length / 2))
-  @cells.grow_by(length, Cell { as_mover: exactly(0), as_rival: exactly(0) })
+  @cells.grow_by(length, Cell<n>.of(exactly(0), exactly(0)))
   @cells.copy_items(had.start, start, had.length)
   edit cells = @cells[start..]
   for added in max(Int(had.length), 2)..length {
-    cells[added] = Cell {
-      as_mover: first_as_mover(shape, added),
-      as_rival: first_as_rival(added, shape),
-    }
+    cells[added] = Cell.of(first_as_mover(shape, added), first_as_rival(added, shape))
   }
 
   if had.length > 0 { raise_later(edit cells, had.length - 1) }
@@ -117,16 +148,17 @@ fn Layer.lengthen(edit self, shape: Shape, size: Int) -> Row {
 }
 
 // Passes on the least chance against one size to the larger sizes.
-inline fn raise_later(edit cells: [Cell], size: Int) {
-  low = cells[size].as_mover.low
+inline fn raise_later<n>(edit cells: [Cell<n>], size: Int) {
+  low = cells[size].as_mover.bounds().low
   (step, remainder) = (low / u32(size), Int(low % u32(size)))
   var raised = low, excess = 0
   for edit cell in cells[size + 1..] {
     excess -= remainder
     is_short = excess < 0
     (raised, excess) = (raised + step + u32(is_short), excess + size * Int(is_short))
-    if cell.as_mover.low >= raised { break }
-    cell.as_mover.low = raised
+    known = cell.as_mover.bounds()
+    if known.low >= raised { break }
+    cell.as_mover = Packed.of(Bounds { ..known, low: raised })
   }
 }
 

@@ -16,7 +16,7 @@ test "the formula for ideal shapes gives the best of all splits" {
 
 test "a chance against one size is passed on to the larger ones, and rounded up" {
   shape = Shape.of(9, QuickWins { against_two: 2, against_three: 6 }, changed, 3)
-  var ledger = Ledger.new()
+  var ledger = Ledger<1>.new()
   ledger.prepare(shape, each(7, 10, 20))
   ledger.record(shape, ideal(7), between(24, 25))
   ledger.prepare(shape, 12)
@@ -27,4 +27,9 @@ test "a chance against one size is passed on to the larger ones, and rounded up"
 
   ledger.forget_change()
   expect ledger.bounds(shape, ideal(7)) == between(0, ideal_wins(9, 7))
+}
+
+test "bounds unpack to what was packed" (small: (u16, u16), large: Bounds) {
+  expect Packed<1>.of(between(small.0, small.1)).bounds() == between(small.0, small.1)
+  expect Packed<2>.of(large).bounds() == large and Packed<5>.of(large).bounds() == large
 }

@@ -13,12 +13,12 @@ import ./questions { Questions }
 import ./shape { Shape, Split, deals, ideal }
 import ./shapes { Difference, Shapes }
 
-pub type Solver<n> { pub shapes: Shapes<n>, ledger: Ledger }
+pub type Solver<n> { pub shapes: Shapes<n>, ledger: Ledger<n> }
 
 pub fn Solver.new<n>(game: Game) -> Solver<n> { Solver.of(Questions<n>.of(game)) }
 
 pub fn Solver.of<n>(take questions: Questions<n>) -> Solver<n> {
-  Solver { shapes: Shapes.new(questions), ledger: Ledger.new() }
+  Solver { shapes: Shapes.new(questions), ledger: Ledger<n>.new() }
 }
 
 // Does some work on a changed deck. What's learned about the sets that are as they were is kept.
