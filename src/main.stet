@@ -145,6 +145,7 @@ fn run(command: Command) {
     3..=5 => run_with_limbs<5>(game, command)
     6..=17 => run_with_limbs<17>(game, command)
     18..=65 => run_with_limbs<65>(game, command)
+    66..=257 => run_with_limbs<257>(game, command)
     else => run_with_limbs<1024>(game, command)
   }
 }

@@ -11,7 +11,7 @@ import ./mask { Mask }
 data Twins<n> { first: Int, later: Mask<n>, number: Int }
 
 // The questions are numbered with the shared ones first, and twins' nouns have one number between
-// them. `count` is how many numbers there are. `twins` has an item for each picture.
+// them. `count` is how many numbers there are. `twins` is by picture, up to the last with a noun.
 pub type Questions<n> {
   pub readonly all: Mask<n>,
   pub readonly shared: List<Mask<n>>,
@@ -34,8 +34,9 @@ pub fn Questions.new<n>(all: Mask<n>, words: [Mask<n>]) -> Questions<n> {
     if side.count() > 1 { _ = shared.push_unique(side) }
   }
 
-  var twins =
-    List.filled_by(all.count(), first => Twins { first, later: Mask<n>.empty(), number: 0 })
+  var last = copy with_nouns
+  blank = Twins { first: 0, later: Mask<n>.empty(), number: 0 }
+  var twins = List.filled(if last.pop_last() is some(picture) { picture + 1 } else { 0 }, blank)
   var count = shared.size, rest = copy with_nouns
   while rest.pop_first() is some(first) {
     var later = pictures_like(first, rest, shared)
@@ -104,7 +105,7 @@ pub inline fn Questions.has_earlier_twin<n>(self, picture: Int) -> Bool {
 }
 
 pub inline fn Questions.has_later_twin<n>(self, picture: Int, set: Mask<n>) -> Bool {
-  @twins[picture].later.meets(set)
+  @twins.get(picture) is some(twins) and twins.later.meets(set)
 }
 
 // Returns the set that stands for all those that play like this one, which has the first of each
