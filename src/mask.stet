@@ -1,16 +1,21 @@
 // A set of pictures in the form that the solver uses: a bitmask of `n` limbs, which needs no heap.
 // For a deck of up to 64 pictures it's one machine word.
-import ./pictures { Pictures }
+import ./pictures { Pictures, has_bit }
 
 pub const limb_bits = 64
 
 // Picture p is bit p % 64 of limb p / 64, as it is in a Pictures.
 pub data Mask<n> { limbs: [u64; n] }
 
+pub spec fn Mask.has<n>(self, picture: Int) -> Bool {
+  0 <= picture < limb_bits * n and has_bit(@limbs[picture / limb_bits], picture % limb_bits)
+}
+
 pub inline fn Mask.empty<n>() -> Mask<n> { Mask { limbs: [0; n] } }
 
 pub fn Mask.of<n>(pictures: Pictures) -> Mask<n> {
   require pictures.limbs.size <= n
+  claim every picture: Int { result.has(picture) == pictures.has(picture) }
 
   var mask = Mask<n>.empty()
   for at, limb in pictures.limbs { mask.limbs[at] = limb }
@@ -39,6 +44,10 @@ pub inline fn Mask.is_empty<n>(self) -> Bool {
 
 // Returns the pictures that are left after a yes to a question that describes these.
 pub inline fn Mask.among<n>(self, described: Mask<n>) -> Mask<n> {
+  claim every picture: Int {
+    result.has(picture) == (@has(picture) and described.has(picture))
+  }
+
   var yes = copy self
   for at in 0..n { yes.limbs[at] &= described.limbs[at] }
   yes
@@ -46,6 +55,10 @@ pub inline fn Mask.among<n>(self, described: Mask<n>) -> Mask<n> {
 
 // Returns the pictures that are left after a no.
 pub inline fn Mask.without<n>(self, described: Mask<n>) -> Mask<n> {
+  claim every picture: Int {
+    result.has(picture) == (@has(picture) and not described.has(picture))
+  }
+
   var no = copy self
   for at in 0..n { no.limbs[at] &= ~described.limbs[at] }
   no

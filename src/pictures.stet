@@ -88,7 +88,7 @@ pub fn Pictures.list(self) -> List<Int> {
   pictures
 }
 
-fn has_bit(limb: u64, bit: Int) -> Bool { 0 <= bit < limb_bits and (limb >> bit) & 1 == 1 }
+pub fn has_bit(limb: u64, bit: Int) -> Bool { 0 <= bit < limb_bits and (limb >> bit) & 1 == 1 }
 
 fn with_bit_flipped(limb: u64, bit: Int) -> u64 {
   require 0 <= bit < limb_bits
