@@ -48,6 +48,21 @@ awk 'BEGIN {
 expect_line 'the first player wins 1 (100%)'
 expect_line 'Needed, however ties are broken: bit0, bit1, bit2, bit3, bit4, bit5, bit6, bit7.'
 
+# The last 12 pictures against the first 16 play the same in each of these decks, which between them
+# have masks of every width.
+for blocks in 1 4 16 64 256 512 1028; do
+  awk -v blocks="$blocks" 'BEGIN {
+    for (p = 0; p < 16 * blocks + 12; p++) {
+      printf "p%d:%s%s", p, p < 16 ? " first," : "", (p >= 16 * blocks) ? " last," : ""
+      for (bit = 0; bit < 15; bit++) if (int(p / 2 ^ bit) % 2) printf " bit%d,", bit
+      print ""
+    }
+  }' > deck
+  "$PROGRAM" advise deck --yes last --rival-yes first | sed 1d > out
+  expect_line 'Best to ask: bit'
+  if [ -f narrowest ]; then diff narrowest out; else cp out narrowest; fi
+done
+
 # Follow a suggestion as a teacher would, and see that the word is then needed.
 random_deck 30 20 0 | sed 's/$/ person/' > deck
 "$PROGRAM" suggest deck person > out
