@@ -2,7 +2,6 @@
 // learned from job to job.
 import parallel
 import ./game { Game }
-import ./questions { Questions }
 import ./solver { Solver }
 
 pub type Crew<n> { idle: List<Solver<n>> }
@@ -10,7 +9,7 @@ pub type Crew<n> { idle: List<Solver<n>> }
 pub fn Crew.new<n>(game: Game, cores: Int) -> Crew<n> {
   require cores > 0
 
-  Crew { idle: List.filled(cores, Solver.of(Questions<n>.of(game))) }
+  Crew { idle: List.filled(cores, Solver<n>(game)) }
 }
 
 // Lends one of the solvers, for work that can't be shared out.

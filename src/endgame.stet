@@ -3,10 +3,10 @@
 // Every question that divides so few is a best one. So the player may ask it on their next turn,
 // and they have to ask it only if it's all that separates two pictures, when they put it off until
 // those are the last two. All that's left to count is the deals in which the game lasts that long.
+import ./best_play { Turn }
 import ./mask { Mask }
 import ./questions { Questions, pictures_like }
 import ./shape { Shape }
-import ./best_play { Turn }
 
 pub const max_endgame_size = 3
 

@@ -1,7 +1,6 @@
 // balancer: shows which vocabulary a picture-guessing deck really makes its players use.
 import cli
 import cores
-import hint
 import io
 import system
 import ./advice { Advice }
@@ -125,7 +124,6 @@ fn run_advise<n>(game: Game, answers: Answers) {
 
 // The solver's bitmasks have `n` limbs.
 fn run_with_limbs<n>(game: Game, command: Command) {
-  hint.no_inline()  // Otherwise every deck would pay for the widest masks' stack frame.
   match command {
     :report(_) => run_report<n>(game)
     :suggest(_, word) => run_suggest<n>(game, word)

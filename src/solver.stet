@@ -15,10 +15,8 @@ import ./shapes { Difference, Shapes }
 
 pub type Solver<n> { pub shapes: Shapes<n>, ledger: Ledger<n> }
 
-pub fn Solver.new<n>(game: Game) -> Solver<n> { Solver.of(Questions<n>.of(game)) }
-
-pub fn Solver.of<n>(take questions: Questions<n>) -> Solver<n> {
-  Solver { shapes: Shapes.new(questions), ledger: Ledger<n>.new() }
+pub fn Solver.new<n>(game: Game) -> Solver<n> {
+  Solver { shapes: Shapes.new(Questions<n>.of(game)), ledger: Ledger<n>.new() }
 }
 
 // Does some work on a changed deck. What's learned about the sets that are as they were is kept.

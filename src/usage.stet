@@ -5,6 +5,7 @@
 //
 // The walk follows one player's real pictures, but only the shape of the rival's, as the player's
 // choices depend on no more than that. It's made once for each seat.
+import ./best_play { MyMoves, RivalMoves, Turn, position_key }
 import ./chance { Chance }
 import ./endgame { Endgame, max_endgame_size, only_question_between }
 import ./game { Game }
@@ -12,7 +13,6 @@ import ./key_table { KeyTable }
 import ./mask { Mask }
 import ./shape { Shape, deals }
 import ./solver { Solver }
-import ./best_play { MyMoves, RivalMoves, Turn, position_key }
 
 // The chance that a player asks a question during a game, when a coin decides who starts.
 pub data Usage { least: Chance, most: Chance }
