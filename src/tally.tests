@@ -24,6 +24,7 @@ test "a word is asked as often as in the plain version" (
   size: SmallSize,
   has_nouns: Bool,
 ) {
+  set_time_limit(120s)  // The plain version is slow on ten pictures.
   grid = if has_nouns {
     plain.sample_with_nouns(seed, min(size, 6))
   } else {

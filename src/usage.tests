@@ -25,6 +25,7 @@ test "each word is asked as often as in the plain version" (
   size: SmallSize,
   is_patient: Bool,
 ) {
+  set_time_limit(120s)  // The plain version is slow on ten pictures.
   expect_plain_usage(plain.sample(seed, size, 4), Int(is_patient))
 }
 
