@@ -1,0 +1,25 @@
+// Helpers for the scripts that compare the program with test/reference.stet.
+import ../src/chance { Chance }
+import ../src/deck { Deck }
+import ../src/game { Game }
+import ../src/usage { Usage }
+import ./reference { Grid, Reference }
+
+pub data Disagreement {}
+
+pub fn compare<T: Equal + Shown>(grid: Grid, about: Str, found: T, expected: T) {
+  if found == expected { return }
+  Console.print("For {about}, expected {expected}, but got {found}. The deck is:\n{grid.file()}")
+  fail Disagreement {}
+}
+
+pub fn game_of(grid: Grid) -> Game { Game.new(Deck.parse(grid.file())) }
+
+// Returns each word's usage, according to the reference.
+pub fn usages(grid: Grid, edit reference: Reference) -> List<Usage> {
+  games = 2 * grid.size * grid.size
+  reference.usage().map(asked => Usage {
+    least: Chance.of(asked.least, games),
+    most: Chance.of(asked.most, games),
+  })
+}
