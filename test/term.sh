@@ -1,7 +1,7 @@
 #!/bin/sh
-# Runs the built program, $PROGRAM, on decks like a teacher's, which are too large for the plain
-# version. The checksums are of what it printed before it was tuned, when it solved every changed
-# deck in full. They have to be the same however many cores share out the trials.
+# Runs the built program, $PROGRAM, on decks like a teacher's. It has to print the same however many
+# cores share out the trials. The checksums are of the answers that it gave before it was tuned, when
+# it solved every changed deck in full. They leave out the wording, which src/main.tests checks.
 set -eu
 
 # Writes a deck of $1 pictures. Each has one of $2 colors, if any, and each of $3 other words with
@@ -20,29 +20,35 @@ deck() {
     }' > deck
 }
 
+# Keeps the numbers, the names of pictures and words, and the verdict that ends each row of the table.
+answers() { grep -oE '[a-z]*[0-9]+(/[0-9]+)?|unicorn|(needed|optional|useless)$' "$1"; }
+
 expect_checksum() {
   for cores in 1 2 8; do
-    STET_CORES=$cores "$PROGRAM" report deck > out
-    STET_CORES=$cores "$PROGRAM" suggest deck "$1" >> out
-    [ "$(cksum < out)" = "$2" ] || { echo "$1 on $cores cores: $(cksum < out): $(cat out)"; exit 1; }
+    STET_CORES=$cores "$PROGRAM" report deck > out$cores
+    STET_CORES=$cores "$PROGRAM" suggest deck "$1" >> out$cores
+    diff out1 out$cores
   done
+
+  found=$(answers out1 | cksum)
+  [ "$found" = "$2" ] || { echo "$1: $found: $(cat out1)"; exit 1; }
 }
 
 deck 48 5 18 25 0
-expect_checksum w3 '2431060802 3345'
+expect_checksum w3 '424837450 1448'
 deck 24 0 30 12 0
-expect_checksum w5 '1038589340 3400'
+expect_checksum w5 '1657468690 1472'
 deck 36 0 8 33 1
-expect_checksum noun7 '3343929171 4732'
+expect_checksum noun7 '3439948999 2459'
 deck 16 0 0 0 1
-expect_checksum noun2 '4165246560 2813'
+expect_checksum noun2 '117003865 1150'
 
 # Adding a picture to the first of these takes a second limb, and the other has one already.
 deck 64 0 9 40 0
-expect_checksum w1 '18276099 1769'
+expect_checksum w1 '1194456289 685'
 deck 66 0 9 40 0
-expect_checksum w2 '1844121199 1771'
+expect_checksum w2 '2304073576 666'
 
 # This one has several groups of twins.
 deck 14 7 0 0 1
-expect_checksum color3 '4025898220 2750'
+expect_checksum color3 '545901332 1136'
