@@ -1,10 +1,20 @@
 // Sets of pictures, packed as bitmasks. A picture is known by its position in the deck.
+import ./facts/limbs { count_of_members, keeps_answer, members_are_set, members_of }
+import ./race { left_after }
 
 const limb_bits = 64
 
 // Picture p is bit p % 64 of limb p / 64. All of a deck's sets have the same number of limbs, which
 // is one for a deck of up to 64 pictures.
 pub type Pictures { pub readonly limbs: List<u64> }
+
+pub inline spec fn Pictures.members(self) -> [Int] { members_of(@limbs) }
+
+pub proof fn has_its_members(pictures: Pictures) {
+  claim every picture: Int { pictures.members().has(picture) == pictures.has(picture) }
+
+  members_are_set(pictures.limbs)
+}
 
 pub fn Pictures.empty(deck_size: Size) -> Pictures {
   Pictures { limbs: List.filled(deck_size.ceil_div(limb_bits), u64(0)) }
@@ -25,8 +35,11 @@ pub fn Pictures.has(self, picture: Int) -> Bool {
 }
 
 pub inline fn Pictures.count(self) -> Int {
+  claim result == @members().size
+
   var count = 0
   for limb in @limbs { count += limb.count_ones() }
+  proof count_of_members(@limbs)
   count
 }
 
@@ -52,10 +65,16 @@ pub inline fn Pictures.divide(self, described: Pictures, edit yes: Pictures, edi
     no.has(picture) == (@has(picture) and not described.has(picture))
   }
 
+  claim yes.members() == left_after(@members(), described.members(), true)
+  claim no.members() == left_after(@members(), described.members(), false)
+
   for at, limb in @limbs {
     yes.limbs[at] = limb & described.limbs[at]
     no.limbs[at] = limb & ~described.limbs[at]
   }
+
+  proof keeps_answer(@limbs, described.limbs, true, yes.limbs)
+  proof keeps_answer(@limbs, described.limbs, false, no.limbs)
 }
 
 // Returns the pictures that are left after a yes, and those that are left after a no.
@@ -68,6 +87,9 @@ pub fn Pictures.divided(self, described: Pictures) -> (Pictures, Pictures) {
   claim every picture: Int {
     result.1.has(picture) == (@has(picture) and not described.has(picture))
   }
+
+  claim result.0.members() == left_after(@members(), described.members(), true)
+  claim result.1.members() == left_after(@members(), described.members(), false)
 
   var yes = copy self, no = copy self
   @divide(described, edit yes, edit no)
