@@ -7,12 +7,22 @@ import unicode
 import ./pictures { Pictures }
 
 // The solver counts pairs of secrets in 32 bits. It would run out of time long before this size.
-const max_pictures = 65_535
+pub const max_pictures = 65_535
 
 pub data Word { name: Text, describes: Pictures }
 
 // Pictures and words are known by their positions in these lists.
-pub data Deck { pictures: List<Text>, words: List<Word> }
+pub type Deck { pub readonly pictures: List<Text>, pub readonly words: List<Word> }
+  claim every word in @words { is_within(word.describes, @pictures.size) }
+
+spec fn is_within(set: Pictures, deck_size: Int) -> Bool {
+  every picture: Int {
+    if set.has(picture) { picture < deck_size }
+  }
+}
+
+// These are the words in the form that src/race.stet takes.
+pub spec fn Deck.descriptions(self) -> [List<Int>] { @words.map(word => word.describes.members()) }
 
 pub type Mistake =
   | no_colon
@@ -46,33 +56,113 @@ DeckError is Shown {
 data Entry { line: Int, name: Text, words: List<Text> }
 
 pub fn Deck.parse(text: Str) -> Deck {
-  entries = parse_entries(text)
-  headings = entries.filter(entry => entry.is_heading())
-  cards = entries.filter(entry => not entry.is_heading())
-  if cards.get(max_pictures) is some(card) { fail DeckError.at_line(card.line, :too_many_pictures) }
-
-  var words = Map<Text, Word>()
-  for entry in if headings.is_empty() { cards } else { headings } {
-    for name in entry.words {
-      _ = words.get_or_insert(key_of(name), Word { name, describes: Pictures.empty(cards.size) })
-    }
+  claim if succeeds {
+    any parse_entries(read) returned entries { read == text and result.follows(cards_in(entries)) }
   }
 
+  Deck.of(parse_entries(text))
+}
+
+fn Deck.of(entries: [Entry]) -> Deck {
+  claim if succeeds { result.follows(cards_in(entries)) }
+
+  headings = entries.filter(entry => entry.is_heading())
+  cards = cards_in(entries)
+  if cards.get(max_pictures) is some(card) { fail DeckError.at_line(card.line, :too_many_pictures) }
+
+  var words = blank_words(if headings.is_empty() { cards } else { headings }, cards.size)
   var seen = Set<Text>()
   for picture, card in cards {
+    invariant every key, word in words {
+      key == key_of(word.name) and word.follows(cards[..picture])
+    }
+
+    invariant every earlier in cards[..picture] {
+      every name in earlier.words { words.has(key_of(name)) }
+    }
+
     if not seen.add(key_of(card.name)) {
       fail DeckError.at_line(card.line, :repeated_picture(card.name))
     }
 
-    for name in card.words {
-      edit word =
-        words.get(key_of(name)) else fail DeckError.at_line(card.line, :unlisted_word(name))
-      if not word.describes.has(picture) { word.describes.toggle(picture) }
-    }
+    describe(edit words, picture, card)
   }
 
   if cards.size < 2 { fail DeckError.too_few_pictures }
-  Deck { pictures: cards.map(card => card.name), words: words.values() }
+  deck = Deck { pictures: cards.map(card => card.name), words: words.values() }
+  prove every word in deck.words { word.follows(cards) }
+  prove every at, word in deck.words { key_of(word.name) == words.keys()[at] }
+  prove deck.words.all_distinct(word => key_of(word.name))
+  prove every _, word in words { deck.words.has(word) }
+  prove deck.follows(cards)
+  deck
+}
+
+// The deck has each card as a picture, and each word that's on a card, once. A word describes
+// exactly the pictures whose cards list it.
+spec fn Deck.follows(self, cards: [Entry]) -> Bool {
+  @pictures == cards.map(card => card.name)
+    and (every word in @words { word.follows(cards) })
+    and @words.all_distinct(word => key_of(word.name))
+    and every card in cards {
+      every name in card.words { @words.any(word => key_of(word.name) == key_of(name)) }
+    }
+}
+
+spec fn Word.follows(self, cards: [Entry]) -> Bool {
+  every picture: Int {
+    @describes.has(picture) == (0 <= picture < cards.size and cards[picture].lists(key_of(@name)))
+  }
+}
+
+spec fn Entry.lists(self, key: Text) -> Bool { @words.any(name => key_of(name) == key) }
+
+fn cards_in(entries: [Entry]) -> List<Entry> { entries.filter(entry => not entry.is_heading()) }
+
+// Returns the words that these entries list, by their keys. They don't describe anything yet.
+fn blank_words(entries: [Entry], deck_size: Size) -> Map<Text, Word> {
+  claim every key, word in result { key == key_of(word.name) and word.follows([]) }
+
+  var words = Map<Text, Word>()
+  for entry in entries {
+    for name in entry.words {
+      _ = words.get_or_insert(key_of(name), Word { name, describes: Pictures.empty(deck_size) })
+    }
+  }
+
+  words
+}
+
+// Adds a picture to each word on its card.
+fn describe(edit words: Map<Text, Word>, picture: Size, card: Entry) {
+  claim if succeeds {
+    every name in card.words { words.has(key_of(name)) }
+  }
+
+  claim every key, _ in old words { words.has(key) }
+  claim if succeeds {
+    every key, word in words {
+      (old words).get(key) is some(was) and word.gains(was, picture, card.lists(key))
+    }
+  }
+
+  for at, name in card.words {
+    invariant every earlier in card.words[..at] { words.has(key_of(earlier)) }
+    invariant every key, _ in old words { words.has(key) }
+    invariant every key, word in words {
+      (old words).get(key) is some(was)
+        and word.gains(was, picture, card.words[..at].any(earlier => key_of(earlier) == key))
+    }
+
+    edit word = words.get(key_of(name)) else fail DeckError.at_line(card.line, :unlisted_word(name))
+    if not word.describes.has(picture) { word.describes.toggle(picture) }
+  }
+}
+
+spec fn Word.gains(self, was: Word, picture: Int, is_listed: Bool) -> Bool {
+  @name == was.name and every other: Int {
+    @describes.has(other) == (was.describes.has(other) or (is_listed and other == picture))
+  }
 }
 
 pub fn Deck.find_word(self, name: Str) -> Int? {
@@ -113,10 +203,33 @@ spec fn Deck.says(self, word: Int, picture: Int) -> Bool {
 }
 
 fn parse_entries(text: Str) -> List<Entry> {
+  // Each entry is read from its own line, and only blank lines and comments are skipped.
+  spec lines = text.trim_prefix("\u{feff}").lines()
+  claim if succeeds {
+    every entry in result {
+      1 <= entry.line <= lines.size and entry.is_read_from(content_of(lines[entry.line - 1]))
+    }
+  }
+
+  claim if succeeds {
+    every index, written in lines {
+      result.count(entry => entry.line == index + 1) == Int(not content_of(written).is_empty())
+    }
+  }
+
   var entries = List<Entry>()
   for index, written in text.trim_prefix("\u{feff}").lines() {
+    invariant every entry in entries {
+      1 <= entry.line <= index and entry.is_read_from(content_of(lines[entry.line - 1]))
+    }
+
+    invariant every earlier in 0..index {
+      entries.count(entry => entry.line == earlier + 1)
+        == Int(not content_of(lines[earlier]).is_empty())
+    }
+
     line = index + 1
-    content = tidy(written.cut('#').0)
+    content = content_of(written)
     if content.is_empty() { continue }
     if content.char_list().any(c => c.is_unsafe_to_print()) {
       fail DeckError.at_line(line, :control_character)
@@ -125,11 +238,20 @@ fn parse_entries(text: Str) -> List<Entry> {
     (name, some(list)) = content.cut(':') else fail DeckError.at_line(line, :no_colon)
     if list.has(':') { fail DeckError.at_line(line, :second_colon) }
     if name.is_empty() { fail DeckError.at_line(line, :no_name) }
-    words = list.split(',').map(word => tidy(word)).filter(word => not word.is_empty())
-    entries.push(Entry { line, name: tidy(name), words })
+    entries.push(Entry { line, name: tidy(name), words: words_in(list) })
   }
 
   entries
+}
+
+spec fn Entry.is_read_from(self, content: Str) -> Bool {
+  content.cut(':') is (name, some(list)) and @name == tidy(name) and @words == words_in(list)
+}
+
+fn content_of(line: Str) -> Text { tidy(line.cut('#').0) }
+
+fn words_in(list: Str) -> List<Text> {
+  list.split(',').map(word => tidy(word)).filter(word => not word.is_empty())
 }
 
 fn Entry.is_heading(self) -> Bool { key_of(@name) == "words" }

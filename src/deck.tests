@@ -1,3 +1,5 @@
+import sim
+
 fn descriptions(text: Str) -> List<Text> {
   Deck.parse(text).words.map(word => "{word.name} {word.describes.list()}")
 }
@@ -48,6 +50,43 @@ test "each word describes just the pictures that list it" (rows: List<[Bool; 3]>
   expect deck.pictures.size == cards.size
   for picture, card in cards {
     for word in 0..3 { expect deck.words[word].describes.has(picture) == card[word] }
+  }
+}
+
+// Each word has several spellings, and some are parts of others.
+const spellings: List<List<Text>> = [
+  ["red", "RED", "Red"],
+  ["red hair", "Red\thair", "red \u{a0}HAIR"],
+  ["hair", "haiR"],
+  ["béret", "BÉRET", "be\u{301}ret"],
+  ["words", "Words"],
+]
+
+fn padded(name: Str) -> Text {
+  sim.one_of(["", " ", "\t ", "\u{a0}"]) + name + sim.one_of(["", "  "])
+}
+
+test "however a card is typed, it has just the words that it lists" (rows: List<[Bool; 5]>) {
+  cards = [[true; 5], [false; 5]].list() + rows
+  var text = ""
+  for picture, card in cards {
+    var listed = List<Text>()
+    for word in 0..5 {
+      for _ in 0..Int(card[word]) * (1 + Sim.below(2)) {
+        listed.insert(Sim.below(listed.size + 1), padded(sim.one_of(spellings[word])))
+      }
+    }
+
+    text += "{padded("p {picture}")}:{listed.join(sim.one_of([",", ", ,"]))}"
+    text += sim.one_of(["\n", "\r\n", ",\n\n", "#, red\n", "\n # p: hair\n"])
+  }
+
+  deck = Deck.parse(text)
+  expect deck.pictures == List.filled_by(cards.size, picture => "p {picture}")
+  expect deck.words.size == 5
+  for word, names in spellings {
+    describes = deck.words[deck.find_word(sim.one_of(names)) else panic("it's listed")].describes
+    for picture, card in cards { expect describes.has(picture) == card[word] }
   }
 }
 

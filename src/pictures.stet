@@ -1,5 +1,7 @@
 // Sets of pictures, packed as bitmasks. A picture is known by its position in the deck.
-import ./facts/limbs { count_of_members, keeps_answer, members_are_set, members_of }
+import ./facts/limbs {
+  count_of_members, keeps_answer, members_are_set, members_of, same_limbs, same_pictures,
+}
 import ./race { left_after }
 
 const limb_bits = 64
@@ -16,7 +18,23 @@ pub proof fn has_its_members(pictures: Pictures) {
   members_are_set(pictures.limbs)
 }
 
+pub proof fn same_set(a: Pictures, b: Pictures) {
+  claim if a.limbs.size == b.limbs.size
+      and every picture: Int { a.has(picture) == b.has(picture) } {
+    a == b
+  }
+
+  if a.limbs.size == b.limbs.size and every picture: Int { a.has(picture) == b.has(picture) } {
+    has_its_members(a)
+    has_its_members(b)
+    same_pictures(a.members(), b.members())
+    same_limbs(a.limbs, b.limbs)
+  }
+}
+
 pub fn Pictures.empty(deck_size: Size) -> Pictures {
+  claim every picture: Int { not result.has(picture) }
+
   Pictures { limbs: List.filled(deck_size.ceil_div(limb_bits), u64(0)) }
 }
 
@@ -43,6 +61,14 @@ pub inline fn Pictures.count(self) -> Int {
   count
 }
 
+pub fn Pictures.is_empty(self) -> Bool {
+  claim result == every picture: Int { not @has(picture) }
+
+  proof has_its_members(self)
+  prove if @members().size > 0 { @members().has(@members()[0]) }
+  @count() == 0
+}
+
 // Adds the picture if it's missing, and removes it otherwise.
 pub fn Pictures.toggle(edit self, picture: Size) {
   require picture < limb_bits * @limbs.size
@@ -65,6 +91,7 @@ pub inline fn Pictures.divide(self, described: Pictures, edit yes: Pictures, edi
     no.has(picture) == (@has(picture) and not described.has(picture))
   }
 
+  claim yes.limbs.size == @limbs.size and no.limbs.size == @limbs.size
   claim yes.members() == left_after(@members(), described.members(), true)
   claim no.members() == left_after(@members(), described.members(), false)
 
@@ -88,6 +115,7 @@ pub fn Pictures.divided(self, described: Pictures) -> (Pictures, Pictures) {
     result.1.has(picture) == (@has(picture) and not described.has(picture))
   }
 
+  claim result.0.limbs.size == @limbs.size and result.1.limbs.size == @limbs.size
   claim result.0.members() == left_after(@members(), described.members(), true)
   claim result.1.members() == left_after(@members(), described.members(), false)
 
