@@ -21,7 +21,7 @@
 - Percentages are rounded, half up, and only stand beside the exact fraction. Only a certainty shows as 0% or 100%.
 - A player is behind if the rival has fewer pictures left. The advice is called a gamble if they're behind, and every best question is more uneven than some other that they could ask.
 - `advise` assumes that it's your turn, and doesn't check that the players have asked equally often. If either has one picture left, it says that the game is over, and exits with 0.
-- A change is suggested only if it improves the word's verdict and makes no look-alikes. A redrawing that leaves the word as a synonym or an opposite of another isn't suggested.
+- A change is suggested only if it improves the word's verdict and makes no look-alikes. No picture is added to a deck that already has the most that it may. A redrawing that leaves the word as a synonym or an opposite of another isn't suggested.
 - The best change of each kind is shown. They're ranked by the word's new verdict, then by how few other words get a worse one, and then by how often the word is asked.
 - A deck has at least 2 pictures, and at most 65,535, which is far more than could be solved. No two have the same name, and none can be named "words".
 - Names can't contain `:`, `#` or control characters, and a word can't contain a comma. Extra spaces, stray commas and a word that's repeated on a line are ignored. There may be several `words:` lines, anywhere in the file.

@@ -1,11 +1,15 @@
 // Looks for small changes to a deck that make players use a word more. Each one is tried by solving
 // the changed deck, so what's reported is what the teacher will get. Only the best of each kind is
 // reported, so a change is given up as soon as it's known to be worse than an earlier one.
+part proofs/changes
+
 import ./chance { Chance }
 import ./crew { Crew }
+import ./deck { Deck, max_pictures }
 import ./game { Game }
 import ./mask { Mask }
-import ./questions { Questions, pictures_like, smaller_side }
+import ./questions { Questions, are_separated, pictures_like, smaller_side }
+import ./race { divides, left_after }
 import ./shape { deals }
 import ./shapes { Difference }
 import ./solver { Solver }
@@ -17,6 +21,35 @@ pub type Change =
   | redraw(picture: Int)         // The word starts or stops describing this picture.
   | add_near_copy(picture: Int)  // A new picture differs from this one only in the word.
   | drop(words: List<Int>)       // Another question is removed, in all of its wordings.
+
+// These say what a deck is like after a change that's made for `word`.
+pub spec fn Change.size_after(self, deck: Deck) -> Int {
+  deck.pictures.size + Int(self is :add_near_copy(_))
+}
+
+pub spec fn Change.says_after(self, deck: Deck, word: Int, asked: Int, picture: Int) -> Bool {
+  match self {
+    :redraw(redrawn) => deck.says(asked, picture) != (asked == word and picture == redrawn)
+    :add_near_copy(original) if picture == deck.pictures.size =>
+      deck.says(asked, original) != (asked == word)
+    :add_near_copy(_) => deck.says(asked, picture)
+    :drop(words) => deck.says(asked, picture) and not words.has(asked)
+  }
+}
+
+pub spec fn Change.keeps_playable(self, deck: Deck, word: Int) -> Bool {
+  opaque
+
+  every a in 0..@size_after(deck) {
+    every b in 0..@size_after(deck) { a == b or @separates_after(deck, word, a, b) }
+  }
+}
+
+spec fn Change.separates_after(self, deck: Deck, word: Int, a: Int, b: Int) -> Bool {
+  any asked in 0..deck.words.size {
+    @says_after(deck, word, asked, a) != @says_after(deck, word, asked, b)
+  }
+}
 
 // `usage` is the word's after the change. `harmed` lists the other words whose verdict gets worse,
 // where a dropped word counts as useless.
@@ -31,6 +64,8 @@ pub fn suggest<n>(
   before: [Verdict],
   word: Int,
 ) -> List<Suggestion> {
+  claim every suggestion in result { suggestion.change.keeps_playable(game.deck, word) }
+
   goal = Goal<n>.of(game, before, word)
   if before[word] == :needed { return [] }
 
@@ -47,6 +82,14 @@ pub fn suggest<n>(
 
   var found = search.best.filter_map(trial => trial.best)
   found.sort_with((a, b) => is_more_helpful(a, b))
+
+  // No proof follows a suggestion through the cores, so the few that came back are checked again.
+  for at, suggestion in found {
+    invariant every earlier in found[..at] { earlier.change.keeps_playable(game.deck, word) }
+
+    _ = goal.apply(suggestion.change) else panic("only a change that applies is judged")
+  }
+
   found
 }
 
@@ -100,17 +143,36 @@ fn candidates(game: Game, word: Int) -> List<Change> {
 }
 
 // A deck's pictures, those that each word describes, and how it differs from the teacher's.
-data Layout<n> { all: Mask<n>, words: List<Mask<n>>, difference: Difference<n> }
+type Layout<n> { all: Mask<n>, words: List<Mask<n>>, difference: Difference<n> }
+  // A change is only ever judged on a Layout, so none that's suggested makes look-alikes.
+  claim are_all_separated(@all, @all, @words)
+
+// Tests whether words separate each of the suspects from every other picture.
+spec fn are_all_separated<n>(suspects: Mask<n>, all: Mask<n>, words: [Mask<n>]) -> Bool {
+  every a: Int {
+    every b: Int {
+      if suspects.has(a) and all.has(b) and a != b { are_separated(words, a, b) }
+    }
+  }
+}
 
 // The word to bring into play, and the deck and each word's verdict before any change.
-type Goal<n> { word: Int, deck: Layout<n>, before: List<Verdict> }
+type Goal<n> { word: Int, deck: Layout<n>, before: List<Verdict>, original: ProofOnly<Deck> }
+  claim @deck.all.members() == range_list(0, @original.pictures.size)
+  claim @deck.words.size == @original.words.size
+  claim every asked, describes in @deck.words {
+    every picture: Int { describes.has(picture) == @original.says(asked, picture) }
+  }
 
 fn Goal.of<n>(game: Game, before: [Verdict], word: Int) -> Goal<n> {
+  claim result.original == game.deck and result.word == word
+
   words = game.deck.words.map(other => Mask<n>.of(other.describes))
   Goal {
     word,
     deck: Layout { all: Mask.of(game.deck.all_pictures()), words, difference: Difference.empty() },
     before,
+    original: proof_only(game.deck),
   }
 }
 
@@ -156,6 +218,10 @@ fn Goal.try_change<n>(
   change: Change,
   to_beat: Suggestion?,
 ) -> Suggestion? {
+  claim if result is some(found) {
+    found.change == change and change.keeps_playable(@original, @word)
+  }
+
   deck = try @apply(change)
   solver.with_change(
     Questions.new(deck.all, deck.words),
@@ -171,6 +237,8 @@ fn Goal.judge<n>(
   deck: Layout<n>,
   to_beat: Suggestion?,
 ) -> Suggestion? {
+  claim if result is some(found) { found.change == change }
+
   describes = deck.words[@word]
 
   // Each count is put off for as long as it can be.
@@ -211,42 +279,119 @@ fn Goal.judge<n>(
 // Returns the changed deck, unless it has look-alikes or plainly doesn't bring the word into play.
 // A dropped word keeps its place and describes nothing, so the others keep their positions.
 fn Goal.apply<n>(self, change: Change) -> Layout<n>? {
-  var deck = copy @deck
+  claim if result is some(deck) {
+    @is_changed_to(change, deck.all, deck.words) and change.keeps_playable(@original, @word)
+  }
+
+  // A change that keeps the deck playable is only turned down if it's pointless.
+  claim result is not none or not change.keeps_playable(@original, @word) or @is_pointless(change)
+
+  if change is :add_near_copy(_) and @deck.all.count() == max_pictures { return none }
+  Draft { all, words, difference } = take @draft(change)
+  now = words[@word]
+  if not all.is_divided_by(now) {
+    proof @divides_nothing(change, all, words)
+    return none
+  }
+
+  // A word that merely turns into another wording of some question doesn't have to be learned.
+  if change is :redraw(_)
+      and (@deck.words.find(now) else @deck.words.find(all.without(now))) is some(other) {
+    prove @would_repeat(change, other)
+    return none
+  }
+
+  proof @playable_if_separated(change, all, words)
+  if has_look_alike(difference.touched.among(all), all, words) { return none }
+  proof only_touched_matter(@deck, difference.touched, all, words)
+  Layout { all, words, difference }
+}
+
+// A changed deck that hasn't been checked for look-alikes yet.
+data Draft<n> { all: Mask<n>, words: List<Mask<n>>, difference: Difference<n> }
+
+fn Goal.draft<n>(self, change: Change) -> Draft<n> {
+  claim @is_changed_to(change, result.all, result.words)
+  claim only_affects(result.difference.touched, result.all, @deck.words, result.words)
+  claim every picture in result.all.members() {
+    @deck.all.has(picture) or result.difference.touched.has(picture)
+  }
+
+  var all = copy @deck.all, words = copy @deck.words, difference = Difference<n>.empty()
   match change {
     :redraw(picture) => {
       touched = Mask<n>.only(picture)
-      was = deck.words[@word]
+      was = @deck.words[@word]
       now = if was.meets(touched) { was.without(touched) } else { was.plus(touched) }
-
-      // A word that merely turns into another wording of some question doesn't have to be learned.
-      if deck.words.has(now) or deck.words.has(deck.all.without(now)) { return none }
-      deck.words[@word] = now
-      deck.difference = Difference { touched, gained: now, lost: was }
+      words[@word] = now
+      difference = Difference { touched, gained: now, lost: was }
     }
     :add_near_copy(original) => {
-      touched = Mask<n>.only(deck.all.count())
-      deck.difference.touched = touched
-      deck.all = deck.all.plus(touched)
+      touched = Mask<n>.only(all.count())
+      difference.touched = touched
+      all = all.plus(touched)
       for index, describes in @deck.words {
+        invariant words.size == @deck.words.size and words[index..] == @deck.words[index..]
+        invariant every asked in 0..index {
+          every picture: Int {
+            words[asked].has(picture) == change.says_after(@original, @word, asked, picture)
+          }
+        }
+
         if describes.meets(Mask.only(original)) != (index == @word) {
-          deck.words[index] = describes.plus(touched)
+          words[index] = describes.plus(touched)
         }
       }
     }
-    :drop(words) => {
-      lost = smaller_side(deck.all, deck.words[words[0]])
-      deck.difference = Difference { touched: lost, gained: Mask.empty(), lost }
-      for dropped in words { deck.words[dropped] = Mask.empty() }
+    :drop(dropped) => {
+      var lost = Mask<n>.empty()
+      for at, index in dropped {
+        invariant words.size == @deck.words.size
+        invariant every asked in 0..words.size {
+          every picture: Int {
+            words[asked].has(picture)
+              == (@deck.words[asked].has(picture) and not dropped[..at].has(asked))
+          }
+        }
+
+        invariant only_affects(lost, all, @deck.words, words)
+
+        lost = lost.plus(smaller_side(all, @deck.words[index]))
+        words[index] = Mask.empty()
+      }
+
+      difference = Difference { touched: lost, gained: Mask.empty(), lost }
     }
   }
 
-  if not deck.all.is_divided_by(deck.words[@word]) { return none }
-  var suspects = copy deck.difference.touched
-  while suspects.pop_first() is some(picture) {
-    if pictures_like(picture, deck.all, deck.words).count() > 1 { return none }
+  Draft { all, words, difference }
+}
+
+fn has_look_alike<n>(suspects: Mask<n>, all: Mask<n>, words: [Mask<n>]) -> Bool {
+  claim result == not are_all_separated(suspects, all, words)
+
+  var rest = copy suspects
+  while rest.pop_first() is some(picture) {
+    invariant every a: Int {
+      if rest.has(a) { suspects.has(a) }
+    }
+
+    invariant every a: Int {
+      every b: Int {
+        if suspects.has(a) and not rest.has(a) and all.has(b) and a != b {
+          are_separated(words, a, b)
+        }
+      }
+    }
+
+    alike = pictures_like(picture, all.without(Mask.only(picture)), words)
+    if not alike.is_empty() {
+      prove suspects.has(picture) and alike.has(alike.members()[0])
+      return true
+    }
   }
 
-  deck
+  false
 }
 
 // Lists the words whose verdict is worse in the changed deck, unless there are more than `limit`.

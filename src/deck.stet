@@ -4,7 +4,8 @@
 //     Anna: hat, red hair
 //     Ben:
 import unicode
-import ./pictures { Pictures }
+import ./facts/limbs { same_pictures }
+import ./pictures { Pictures, has_its_members }
 
 // The solver counts pairs of secrets in 32 bits. It would run out of time long before this size.
 pub const max_pictures = 65_535
@@ -170,7 +171,18 @@ pub fn Deck.find_word(self, name: Str) -> Int? {
   @words.find_where(word => key_of(word.name) == key)
 }
 
-pub fn Deck.all_pictures(self) -> Pictures { Pictures.all(@pictures.size) }
+pub fn Deck.all_pictures(self) -> Pictures {
+  claim every picture: Int { result.has(picture) == (0 <= picture < @pictures.size) }
+  claim result.members() == range_list(0, @pictures.size)
+
+  all = Pictures.all(@pictures.size)
+  proof {
+    has_its_members(all)
+    same_pictures(all.members(), range_list(0, @pictures.size))
+  }
+
+  all
+}
 
 // Returns the pictures that every word in `yes` describes, and no word in `no` does.
 pub fn Deck.left_after(self, yes: [Int], no: [Int]) -> Pictures {
@@ -198,7 +210,7 @@ spec fn Deck.fits(self, picture: Int, yes: [Int], no: [Int]) -> Bool {
     and every word in no { not @says(word, picture) }
 }
 
-spec fn Deck.says(self, word: Int, picture: Int) -> Bool {
+pub spec fn Deck.says(self, word: Int, picture: Int) -> Bool {
   0 <= word < @words.size and @words[word].describes.has(picture)
 }
 

@@ -123,16 +123,32 @@ pub fn Questions.stand_in<n>(self, set: Mask<n>) -> Mask<n> {
 
 // Returns the pictures of a set that none of these words separates from this picture.
 pub fn pictures_like<n>(picture: Int, set: Mask<n>, words: [Mask<n>]) -> Mask<n> {
+  claim every other: Int {
+    result.has(other) == (set.has(other) and not are_separated(words, picture, other))
+  }
+
   var alike = copy set
-  for word in words {
+  for at, word in words {
+    invariant every other: Int {
+      alike.has(other) == (set.has(other) and not are_separated(words[..at], picture, other))
+    }
+
     alike = if word.meets(Mask.only(picture)) { alike.among(word) } else { alike.without(word) }
   }
 
   alike
 }
 
+pub spec fn are_separated<n>(words: [Mask<n>], a: Int, b: Int) -> Bool {
+  any at in 0..words.size { words[at].has(a) != words[at].has(b) }
+}
+
 // Opposite words have the same smaller side. Of two halves, it's the one with the first picture.
 pub fn smaller_side<n>(all: Mask<n>, word: Mask<n>) -> Mask<n> {
+  claim result == word or every picture: Int {
+    result.has(picture) == (all.has(picture) and not word.has(picture))
+  }
+
   rest = all.without(word)
   is_smaller =
     word.count() < rest.count() or (word.count() == rest.count() and word.meets(Mask.only(0)))
