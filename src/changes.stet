@@ -313,16 +313,21 @@ data Draft<n> { all: Mask<n>, words: List<Mask<n>>, difference: Difference<n> }
 fn Goal.draft<n>(self, change: Change) -> Draft<n> {
   claim @is_changed_to(change, result.all, result.words)
   claim only_affects(result.difference.touched, result.all, @deck.words, result.words)
-  claim every picture in result.all.members() {
-    @deck.all.has(picture) or result.difference.touched.has(picture)
+  claim every picture: Int {
+    if result.all.has(picture) {
+      @deck.all.has(picture) or result.difference.touched.has(picture)
+    }
   }
 
+  proof @deck.all.lists_what_it_has()
   var all = copy @deck.all, words = copy @deck.words, difference = Difference<n>.empty()
   match change {
     :redraw(picture) => {
       touched = Mask<n>.only(picture)
       was = @deck.words[@word]
       now = if was.meets(touched) { was.without(touched) } else { was.plus(touched) }
+      prove touched.has(picture)
+        and every other: Int { now.has(other) == (was.has(other) != (other == picture)) }
       words[@word] = now
       difference = Difference { touched, gained: now, lost: was }
     }

@@ -14,16 +14,32 @@ pub data Mask<n> { limbs: [u64; n] }
 
 pub inline spec fn Mask.members<n>(self) -> [Int] { members_of(@limbs) }
 
-pub inline spec fn Mask.has<n>(self, picture: Int) -> Bool { @members().has(picture) }
+pub spec fn Mask.has<n>(self, picture: Int) -> Bool {
+  opaque
 
-pub proof fn same_mask<n>(a: Mask<n>, b: Mask<n>) {
-  claim (a == b) == (a.members() == b.members())
+  claim if result { 0 <= picture < limb_bits * n }
 
-  if a.members() == b.members() { same_limbs(a.limbs, b.limbs) }
+  @members().has(picture)
+}
+
+pub proof fn Mask.lists_what_it_has<n>(self) {
+  claim every picture in @members() { @has(picture) }
+  claim every picture: Int { @has(picture) == @members().has(picture) }
+}
+
+pub proof fn Mask.has_the_same_as<n>(self, other: Mask<n>) {
+  claim if every picture: Int { @has(picture) == other.has(picture) } { self == other }
+
+  if every picture: Int { @has(picture) == other.has(picture) } {
+    @lists_what_it_has()
+    other.lists_what_it_has()
+    same_pictures(@members(), other.members())
+    same_limbs(@limbs, other.limbs)
+  }
 }
 
 pub inline fn Mask.empty<n>() -> Mask<n> {
-  claim result.members().is_empty()
+  claim result.members().is_empty() and every picture: Int { not result.has(picture) }
 
   empty = Mask { limbs: [0; n] }
   proof members_are_set(empty.limbs)
@@ -53,6 +69,7 @@ pub fn Mask.of<n>(pictures: Pictures) -> Mask<n> {
 pub inline fn Mask.only<n>(picture: Int) -> Mask<n> {
   require 0 <= picture < limb_bits * n
   claim result.members() == [picture]
+    and every other: Int { result.has(other) == (other == picture) }
 
   var mask = Mask<n>.empty()
   mask.limbs[picture / limb_bits] = u64(1) << (picture % limb_bits)
@@ -81,6 +98,11 @@ pub inline fn Mask.count<n>(self) -> Int {
 
 pub inline fn Mask.is_empty<n>(self) -> Bool {
   claim result == @members().is_empty()
+  claim if result {
+    every picture: Int { not @has(picture) }
+  } else {
+    @has(@members()[0])
+  }
 
   var any = u64(0)
   for at in 0..n {
@@ -132,7 +154,7 @@ pub inline fn Mask.plus<n>(self, other: Mask<n>) -> Mask<n> {
 
 pub inline fn Mask.meets<n>(self, other: Mask<n>) -> Bool {
   claim result == (left_after(@members(), other.members(), true).size > 0)
-  claim result == any picture in other.members() { @has(picture) }
+  claim result == any picture: Int { @has(picture) and other.has(picture) }
 
   not @among(other).is_empty()
 }
@@ -150,10 +172,11 @@ pub inline fn Mask.pop_first<n>(edit self) -> Int? {
     @has(picture) == ((old self).has(picture) and result != picture)
   }
 
-  claim if result is some(first) {
-    every picture in @members() { first < picture }
+  claim every picture: Int {
+    if (old self).has(picture) { result is some(first) and first <= picture }
   }
 
+  claim if result is some(first) { (old self).has(first) }
   claim @members().size == max((old self).members().size - 1, 0)
 
   for at in 0..n {
@@ -174,6 +197,11 @@ pub inline fn Mask.pop_first<n>(edit self) -> Int? {
 // Removes the last picture, and returns it.
 pub inline fn Mask.pop_last<n>(edit self) -> Int? {
   claim result == (old self).members().last()
+  claim every picture: Int {
+    if (old self).has(picture) { result is some(last) and picture <= last }
+  }
+
+  claim if result is some(last) { (old self).has(last) }
   claim every picture: Int {
     @has(picture) == ((old self).has(picture) and result != picture)
   }

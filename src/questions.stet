@@ -4,8 +4,17 @@
 // a noun, and no other question separates them, then they're *twins*: swapping them just swaps
 // their nouns. So a set plays the same whichever twins it has, and of their nouns it's enough to
 // try the last one's.
+part proofs/questions
+
+import ./facts/hand { Hand, alike_in_turn }
+import ./facts/same_questions {
+  agree, agree_both_ways, are_twins, can_ask_all, is_part_of, is_swapped, merged_words_play_alike,
+  twins_trade_places,
+}
 import ./game { Game }
 import ./mask { Mask }
+import ./pictures { has_bit }
+import ./race { divides, is_ascending, left_after }
 
 // `first` is the first of a picture's twins, which may be itself. `later` has those that follow it.
 data Twins<n> { first: Int, later: Mask<n>, number: Int }
@@ -19,19 +28,66 @@ pub type Questions<n> {
   pub readonly count: Int,
   twins: List<Twins<n>>,
 }
+  claim every picture, twins in @twins { twins.are_of(picture, @shared, @with_nouns) }
+  claim every picture: Int {
+    if @with_nouns.has(picture) { is_listed(@twins, picture) }
+  }
+
+// These are the questions in the form that src/race.stet takes, with each twin's noun.
+pub spec fn Questions.words<n>(self) -> [List<Int>] { words_of(@shared, @with_nouns) }
+
+// The solver has just the questions that these words ask.
+pub spec fn Questions.are_those_of<n>(self, words: [List<Int>]) -> Bool {
+  can_ask_all(@all.members(), @words(), words) and can_ask_all(@all.members(), words, @words())
+}
+
+pub spec fn descriptions<n>(words: [Mask<n>]) -> [List<Int>] { words.map(word => word.members()) }
 
 pub fn Questions.of<n>(game: Game) -> Questions<n> {
+  claim result.all.members() == range_list(0, game.deck.pictures.size)
+  claim result.are_those_of(game.deck.descriptions())
+
   words = game.deck.words.map(word => Mask<n>.of(word.describes))
+  prove descriptions(words) == game.deck.descriptions()
   Questions.new(Mask<n>.of(game.deck.all_pictures()), words)
 }
 
 // Each word is the pictures that it describes. No two pictures have the same words.
 pub fn Questions.new<n>(all: Mask<n>, words: [Mask<n>]) -> Questions<n> {
+  claim result.all == all and result.are_those_of(descriptions(words))
+
   var shared = List<Mask<n>>(), with_nouns = Mask<n>.empty()
-  for word in words {
+  for at, word in words {
+    invariant are_asked(all, words[..at], shared, with_nouns)
+    invariant are_from(all, words, shared, with_nouns)
+
     side = smaller_side(all, word)
-    if side.count() == 1 { with_nouns = with_nouns.plus(side) }
+    proof {
+      few_on_one_side(all.members(), word.members(), side.members())
+      side.lists_what_it_has()
+    }
+
+    if side.count() == 1 {
+      spec picture = side.members()[0]
+      prove every other: Int { side.has(other) == (other == picture) }
+      prove agree(all.members(), word.members(), [picture])
+      with_nouns = with_nouns.plus(side)
+      prove with_nouns.has(picture)
+    }
+
     if side.count() > 1 { _ = shared.push_unique(side) }
+  }
+
+  proof are_the_same_questions(all, words, shared, with_nouns)
+  (twins, count) = find_twins(shared, with_nouns)
+  Questions { all, shared, with_nouns, count, twins }
+}
+
+// Returns each picture's twins, and how many question numbers there are in all.
+fn find_twins<n>(shared: [Mask<n>], with_nouns: Mask<n>) -> (List<Twins<n>>, Int) {
+  claim every picture, twins in result.0 { twins.are_of(picture, shared, with_nouns) }
+  claim every picture: Int {
+    if with_nouns.has(picture) { is_listed(result.0, picture) }
   }
 
   var last = copy with_nouns
@@ -39,14 +95,53 @@ pub fn Questions.new<n>(all: Mask<n>, words: [Mask<n>]) -> Questions<n> {
   var twins = List.filled(if last.pop_last() is some(picture) { picture + 1 } else { 0 }, blank)
   var count = shared.size, rest = copy with_nouns
   while rest.pop_first() is some(first) {
+    invariant every picture: Int {
+      if rest.has(picture) { with_nouns.has(picture) }
+    }
+
+    invariant every picture, found in twins { found.are_of(picture, shared, with_nouns) }
+    invariant every picture: Int {
+      if with_nouns.has(picture) and not rest.has(picture) {
+        is_listed(twins, picture) and not rest.has(twins[picture].first)
+      }
+    }
+
     var later = pictures_like(first, rest, shared)
+    spec group = later
+    prove every twin: Int {
+      if group.has(twin) { first < twin and are_alike(shared, with_nouns, first, twin) }
+    }
+
     rest = rest.without(later)
     twins[first] = Twins { first, later, number: count }
-    while later.pop_first() is some(twin) { twins[twin] = Twins { first, later, number: count } }
+    spec before = twins
+    while later.pop_first() is some(twin) {
+      invariant every picture: Int {
+        if later.has(picture) { group.has(picture) }
+      }
+
+      invariant twins.size == before.size
+        and every picture, found in twins { found.are_of(picture, shared, with_nouns) }
+      invariant every picture, found in twins { group.has(picture) or found == before[picture] }
+      invariant every picture: Int {
+        if group.has(picture) {
+          later.has(picture) or (picture < twins.size and twins[picture].first == first)
+        }
+      }
+
+      prove every other: Int {
+        if later.has(other) { are_alike(shared, with_nouns, twin, other) }
+      } by {
+        alike_to_a_third(shared, with_nouns, first, twin, other)
+      }
+
+      twins[twin] = Twins { first, later, number: count }
+    }
+
     count += 1
   }
 
-  Questions { all, shared, with_nouns, count, twins }
+  (twins, count)
 }
 
 // Returns the number of the question that a word asks, or none if it divides nothing.
@@ -105,19 +200,69 @@ pub inline fn Questions.has_earlier_twin<n>(self, picture: Int) -> Bool {
 }
 
 pub inline fn Questions.has_later_twin<n>(self, picture: Int, set: Mask<n>) -> Bool {
+  claim if result {
+    any twin: Int {
+      set.has(twin) and picture < twin and @are_twins(picture, twin)
+    }
+  }
+
   @twins.get(picture) is some(twins) and twins.later.meets(set)
 }
 
 // Returns the set that stands for all those that play like this one, which has the first of each
 // picture's twins. Trying only the last twin's noun leads from one of these to others.
 pub fn Questions.stand_in<n>(self, set: Mask<n>) -> Mask<n> {
-  var stand_in = set.without(@with_nouns), rest = set.among(@with_nouns)
-  while rest.pop_first() is some(picture) {
-    first = @twins[picture].first
-    var unused = Mask<n>.only(first).plus(@twins[first].later).without(stand_in)
-    stand_in = stand_in.plus(Mask.only(unused.pop_first() else panic("there are enough twins")))
+  claim Hand.real(@words(), result.members()).plays_like(:real(@words(), set.members()))
+  claim every picture: Int {
+    if result.has(picture) { set.has(picture) or @with_nouns.has(picture) }
   }
 
+  var stand_in = set.without(@with_nouns), rest = set.among(@with_nouns)
+
+  // Each pass swaps one picture of this set, which has the pictures of both masks.
+  spec var both = set
+  while rest.pop_first() is some(picture) {
+    invariant every other: Int { both.has(other) == (stand_in.has(other) or rest.has(other)) }
+    invariant every other: Int {
+      if stand_in.has(other) { set.has(other) or @with_nouns.has(other) }
+    }
+
+    invariant every other: Int {
+      if rest.has(other) { @with_nouns.has(other) }
+    }
+
+    invariant every other: Int {
+      every done: Int {
+        if rest.has(other) and stand_in.has(done) and @with_nouns.has(done) { done < other }
+      }
+    }
+
+    invariant Hand.real(@words(), both.members()).plays_like(:real(@words(), set.members()))
+
+    first = @twins[picture].first
+    var unused = Mask<n>.only(first).plus(@twins[first].later).without(stand_in)
+    prove unused.has(picture)
+    twin = unused.pop_first() else panic("there are enough twins")
+    prove twin <= picture and not stand_in.has(twin)
+    prove @are_twins(picture, twin) by {
+      alike_to_a_third(@shared, @with_nouns, first, picture, twin)
+    }
+
+    stand_in = stand_in.plus(Mask.only(twin))
+    spec swapped = stand_in.plus(rest)
+    proof {
+      @trade_places(both, swapped, picture, twin)
+      alike_in_turn(
+        :real(@words(), both.members()),
+        :real(@words(), swapped.members()),
+        :real(@words(), set.members()),
+      )
+    }
+
+    spec both = swapped
+  }
+
+  proof both.has_the_same_as(stand_in)
   stand_in
 }
 
@@ -145,6 +290,7 @@ pub spec fn are_separated<n>(words: [Mask<n>], a: Int, b: Int) -> Bool {
 
 // Opposite words have the same smaller side. Of two halves, it's the one with the first picture.
 pub fn smaller_side<n>(all: Mask<n>, word: Mask<n>) -> Mask<n> {
+  claim agree(all.members(), word.members(), result.members())
   claim result == word or every picture: Int {
     result.has(picture) == (all.has(picture) and not word.has(picture))
   }

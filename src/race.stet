@@ -6,6 +6,8 @@
 
 // Every set lists its pictures in the deck's order.
 pub spec fn is_ascending(set: [Int]) -> Bool {
+  opaque
+
   every j in 0..set.size {
     every i in 0..j { set[i] < set[j] }
   }

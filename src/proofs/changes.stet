@@ -15,13 +15,20 @@ spec fn Goal.is_changed_to<n>(self, change: Change, all: Mask<n>, words: [Mask<n
 
 // Whatever separated two pictures still does, unless one of them is touched.
 spec fn only_affects<n>(touched: Mask<n>, all: Mask<n>, was: [Mask<n>], now: [Mask<n>]) -> Bool {
-  was.size == now.size and every a in all.members() {
-    every b in all.members() {
-      touched.has(a) or touched.has(b) or every asked in 0..was.size {
-        was[asked].has(a) == was[asked].has(b) or now[asked].has(a) != now[asked].has(b)
-      }
+  was.size == now.size
+    and every asked in 0..was.size { still_separates(touched, all, was[asked], now[asked]) }
+}
+
+spec fn still_separates<n>(touched: Mask<n>, all: Mask<n>, was: Mask<n>, now: Mask<n>) -> Bool {
+  (every picture: Int {
+    if all.has(picture) and not touched.has(picture) { now.has(picture) == was.has(picture) }
+  })
+    or (every picture: Int {
+      if all.has(picture) and not touched.has(picture) { was.has(picture) }
+    })
+    or every picture: Int {
+      if all.has(picture) and not touched.has(picture) { not was.has(picture) }
     }
-  }
 }
 
 // The word would divide nothing or repeat another question, or the deck would be too large.
@@ -78,7 +85,10 @@ proof fn Goal.playable_if_separated<n>(self, change: Change, all: Mask<n>, words
 
 proof fn only_touched_matter<n>(was: Layout<n>, touched: Mask<n>, all: Mask<n>, words: [Mask<n>]) {
   require only_affects(touched, all, was.words, words)
-  require every picture in all.members() { was.all.has(picture) or touched.has(picture) }
+  require every picture: Int {
+    if all.has(picture) { was.all.has(picture) or touched.has(picture) }
+  }
+
   require are_all_separated(touched.among(all), all, words)
   claim are_all_separated(all, all, words)
 
