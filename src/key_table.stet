@@ -19,11 +19,44 @@ pub type KeyTable<V, n> {
   pub readonly size: Size,
 } where 1 <= slot_bits <= 56
 
+// The proofs only need a table never to make an entry up. That it loses none is only tested.
+pub spec fn KeyTable.holds<V: Plain, n>(self, key: [u64; n], value: V) -> Bool {
+  opaque
+
+  key != [u64(0); n] and any slot in @slots { slot.key == key and identical(slot.value, value) }
+}
+
+pub spec fn KeyTable.holds_nothing<V: Plain, n>(self) -> Bool {
+  every key: [u64; n] {
+    every value: V { not @holds(key, value) }
+  }
+}
+
+// It holds only what it did before, and perhaps this entry.
+pub spec fn KeyTable.adds_only<V: Plain, n>(
+  self,
+  before: KeyTable<V, n>,
+  added: [u64; n],
+  new: V,
+) -> Bool {
+  every key: [u64; n] {
+    every value: V {
+      if @holds(key, value) {
+        before.holds(key, value) or (key == added and identical(value, new))
+      }
+    }
+  }
+}
+
 pub fn KeyTable.new<V: Plain, n>(blank: V) -> KeyTable<V, n> {
+  claim result.holds_nothing()
+
   KeyTable<V, n>.with_slots(blank, initial_slot_bits)
 }
 
 pub inline fn KeyTable.get<V: Plain, n>(self, key: [u64; n]) -> V? {
+  claim if result is some(value) { @holds(key, value) }
+
   var at = @home(key)
   loop {
     slot = @slots[at]
@@ -35,6 +68,7 @@ pub inline fn KeyTable.get<V: Plain, n>(self, key: [u64; n]) -> V? {
 
 pub inline fn KeyTable.put<V: Plain, n>(edit self, key: [u64; n], value: V) {
   require not is_blank(key)
+  claim @adds_only(old self, key, value)
 
   quarters = if @slot_bits < large_slot_bits { 2 } else { 3 }
   if 4 * @size >= quarters * @slots.size { @grow() }
@@ -47,11 +81,15 @@ pub fn KeyTable.clear<V: Plain, n>(edit self) {
 }
 
 fn KeyTable.with_slots<V: Plain, n>(blank: V, slot_bits: Int) -> KeyTable<V, n> {
+  claim result.holds_nothing()
+
   slots = List.filled(1 << slot_bits, Slot { key: [u64(0); n], value: blank })
   KeyTable { blank, slot_bits, slots, size: 0 }
 }
 
 inline fn KeyTable.store<V: Plain, n>(edit self, key: [u64; n], value: V) {
+  claim @adds_only(old self, key, value)
+
   var at = @home(key)
   while @slots[at].key != key {
     if is_blank(@slots[at].key) {
@@ -66,8 +104,20 @@ inline fn KeyTable.store<V: Plain, n>(edit self, key: [u64; n], value: V) {
 }
 
 fn KeyTable.grow<V: Plain, n>(edit self) {
+  claim every key: [u64; n] {
+    every value: V {
+      if @holds(key, value) { (old self).holds(key, value) }
+    }
+  }
+
   var larger = KeyTable<V, n>.with_slots(@blank, @slot_bits + 1)
   for slot in @slots {
+    invariant every key: [u64; n] {
+      every value: V {
+        if larger.holds(key, value) { @holds(key, value) }
+      }
+    }
+
     if not is_blank(slot.key) { larger.store(slot.key, slot.value) }
   }
 

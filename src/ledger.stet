@@ -5,11 +5,23 @@
 // against an ideal rival never falls as that rival's pictures grow in number.
 //
 // Most lookups are of one shape against ideal ones of many sizes, so each shape has a row of those.
+part proofs/ledger
+
+import ./facts/hand { Hand, alike_against, wins }
+import ./facts/ideal_formula {
+  formula_is_right, is_power, power_below, powers_are_apart, tripled_wins,
+}
+import ./facts/ideal_hands { chance_never_falls, ideal_is_never_worse }
+import ./facts/small_hands { against_two, few_are_ideal, four_to_move, two_or_three_to_move }
 import ./key_table { KeyTable }
-import ./shape { Shape, changed, deals, ideal }
+import ./shape { Hands, Shape, changed, deals, ideal, lasting }
 
 // The mover wins from `low` to `high` deals.
 pub data Bounds { low: u32, high: u32 }
+
+pub spec fn Bounds.hold(self, mover: Hand, rival: Hand) -> Bool {
+  @low <= wins(mover, rival) <= @high and (rival.size() > 1 or @high == 0)
+}
 
 pub inline fn between(low: Int, high: Int) -> Bounds { Bounds { low: u32(low), high: u32(high) } }
 
@@ -19,6 +31,8 @@ inline fn exactly(wins: Int) -> Bounds { between(wins, wins) }
 data Packed<n> { words: [u32; min(n, 2)] }
 
 inline fn Packed.of<n>(bounds: Bounds) -> Packed<n> {
+  claim result.bounds() == bounds
+
   if n == 1 {
     return Packed { words: [(bounds.high << 16) | u32(u16(bounds.low)); min(n, 2)] }
   }
@@ -53,7 +67,12 @@ type Layer<n> { rows: List<Row> = [], cells: List<Cell<n>> = [], pairs: KeyTable
 // A position is in the `changed` layer if either of its shapes is.
 pub type Ledger<n> { layers: [Layer<n>; 2] }
 
+// All that it says of the lasting shapes is true, if they stand for these hands.
+pub spec fn Ledger.is_sound<n>(self, hands: [Hand]) -> Bool { @layers[lasting].is_sound(hands) }
+
 pub fn Ledger.new<n>() -> Ledger<n> {
+  claim every hands: List<Hand> { result.is_sound(hands) }
+
   layer = Layer<n> { pairs: KeyTable<Bounds, 1>(exactly(0)) }
   Ledger { layers: [layer, layer] }
 }
@@ -66,96 +85,218 @@ pub fn Ledger.forget_change<n>(edit self) {
 }
 
 // The mover has at least two pictures.
-pub inline fn Ledger.bounds<n>(self, mover: Shape, rival: Shape) -> Bounds {
+pub inline fn Ledger.bounds<n>(self, mover: Shape, rival: Shape, hands: Hands) -> Bounds {
+  claim if @is_sound(hands) and mover.is_in(hands) and rival.is_in(hands) and mover.size() >= 2 {
+    result.hold(mover.hand(hands), rival.hand(hands))
+  }
+
+  claim if mover.is_ideal() and rival.is_ideal() { result.low == result.high }
+
+  proof {
+    against_few(mover, rival, hands)
+    ideal_is_never_worse(mover.hand(hands), rival.hand(hands))
+    ideal_is_never_worse(rival.hand(hands), mover.hand(hands))
+  }
+
   if rival.size() <= 3 { return exactly(mover.wins_against(rival.size())) }
-  if rival.is_ideal() { return @as_mover(mover, rival.size()) }
-  if mover.size() <= 4 { return exactly(wins_of_few(mover, rival)) }
-  if mover.is_ideal() { return @as_rival(mover.size(), rival) }
+  if rival.is_ideal() { return @as_mover(mover, rival.size(), hands) }
+  if mover.size() <= 4 { return exactly(wins_of_few(mover, rival, hands)) }
+  if mover.is_ideal() { return @as_rival(mover.size(), rival, hands) }
   @layers[mover.layer() | rival.layer()].pairs.get(pair_key(mover, rival)) else Bounds {
-    low: @as_mover(mover, rival.size()).low,
-    high: @as_rival(mover.size(), rival).high,
+    low: @as_mover(mover, rival.size(), hands).low,
+    high: @as_rival(mover.size(), rival, hands).high,
   }
 }
 
 // Returns the bounds against the ideal shape of this size.
-pub inline fn Ledger.as_mover<n>(self, mover: Shape, size: Int) -> Bounds {
+pub inline fn Ledger.as_mover<n>(self, mover: Shape, size: Int, hands: Hands) -> Bounds {
+  claim if @is_sound(hands) and mover.is_in(hands) and size >= 0 {
+    result.hold(mover.hand(hands), :ideal(size))
+  }
+
+  claim if mover.is_ideal() { result.low == result.high }
+
   if mover.is_ideal() { return exactly(ideal_wins(mover.size(), size)) }
-  if @find(mover, size) is some(cell) {
+  if @find(mover, size, hands) is some(cell) {
     cell.as_mover.bounds()
   } else {
-    first_as_mover(mover, size)
+    first_as_mover(mover, size, hands)
   }
 }
 
-inline fn Ledger.as_rival<n>(self, size: Int, rival: Shape) -> Bounds {
-  if @find(rival, size) is some(cell) {
+inline fn Ledger.as_rival<n>(self, size: Int, rival: Shape, hands: Hands) -> Bounds {
+  claim if @is_sound(hands) and rival.is_in(hands) and not rival.is_ideal() and size >= 2 {
+    result.hold(:ideal(size), rival.hand(hands))
+  }
+
+  if @find(rival, size, hands) is some(cell) {
     cell.as_rival.bounds()
   } else {
-    first_as_rival(size, rival)
+    first_as_rival(size, rival, hands)
   }
 }
 
-inline fn Ledger.find<n>(self, shape: Shape, size: Int) -> Cell<n>? {
+inline fn Ledger.find<n>(self, shape: Shape, size: Int, hands: Hands) -> Cell<n>? {
+  claim if @is_sound(hands)
+      and shape.is_in(hands)
+      and not shape.is_ideal()
+      and size >= 0
+      and result is some(cell) {
+    cell.holds(shape.hand(hands), size)
+  }
+
   layer = @layers[shape.layer()]
   row = try layer.rows.get(shape.position())
   if size < row.length { layer.cells[row.start + size] } else { none }
 }
 
 // The position's bounds weren't equal.
-pub inline fn Ledger.record<n>(edit self, mover: Shape, rival: Shape, bounds: Bounds) {
+pub inline fn Ledger.record<n>(
+  edit self,
+  mover: Shape,
+  rival: Shape,
+  bounds: Bounds,
+  hands: Hands,
+) {
+  spec is_true = (old self).is_sound(hands)
+    and mover.is_in(hands)
+    and rival.is_in(hands)
+    and not (mover.is_ideal() and rival.is_ideal())
+    and bounds.hold(mover.hand(hands), rival.hand(hands))
+  claim if is_true { @is_sound(hands) }
+
   if mover.is_ideal() {
-    row = @row_up_to(rival, mover.size())
-    @layers[rival.layer()].cells[row.start + mover.size()].as_rival = Packed.of(bounds)
+    @layers[rival.layer()].record_as_rival(mover.size(), rival, bounds, hands)
   } else if rival.is_ideal() {
-    row = @row_up_to(mover, rival.size())
-    edit cells = @layers[mover.layer()].cells[row.start..row.start + row.length]
-    cells[rival.size()].as_mover = Packed.of(bounds)
-    raise_later(edit cells, rival.size())
+    @layers[mover.layer()].record_as_mover(mover, rival.size(), bounds, hands)
   } else {
     @layers[mover.layer() | rival.layer()].pairs.put(pair_key(mover, rival), bounds)
   }
 }
 
-// Makes room for a shape's bounds against ideal ones of up to this size.
-pub inline fn Ledger.prepare<n>(edit self, shape: Shape, size: Int) {
-  if not shape.is_ideal() { _ = @row_up_to(shape, size) }
+inline fn Layer.record_as_rival<n>(
+  edit self,
+  size: Int,
+  rival: Shape,
+  bounds: Bounds,
+  hands: Hands,
+) {
+  claim if (old self).has_place_for(rival, hands)
+      and size >= 0
+      and bounds.hold(:ideal(size), rival.hand(hands)) {
+    @is_sound(hands)
+  }
+
+  row = @row_up_to(rival, size, hands)
+  spec before = self
+  @cells[row.start + size].as_rival = Packed.of(bounds)
+  proof if before.has_place_for(rival, hands)
+      and size >= 0
+      and bounds.hold(:ideal(size), rival.hand(hands)) {
+    prove before.cells[row.start + size].holds(rival.hand(hands), size)
+    prove @cells[row.start + size].holds(rival.hand(hands), size)
+  }
 }
 
-inline fn Ledger.row_up_to<n>(edit self, shape: Shape, size: Int) -> Row {
-  edit layer = @layers[shape.layer()]
-  if layer.rows.get(shape.position()) is some(row) and size < row.length { return row }
-  layer.lengthen(shape, size)
+inline fn Layer.record_as_mover<n>(
+  edit self,
+  mover: Shape,
+  size: Int,
+  bounds: Bounds,
+  hands: Hands,
+) {
+  claim if (old self).has_place_for(mover, hands)
+      and size >= 0
+      and bounds.hold(mover.hand(hands), :ideal(size)) {
+    @is_sound(hands)
+  }
+
+  row = @row_up_to(mover, size, hands)
+  spec before = self
+  spec is_true =
+    @has_place_for(mover, hands) and size >= 0 and bounds.hold(mover.hand(hands), :ideal(size))
+  edit cells = @cells[row.start..row.start + row.length]
+  prove if is_true { row_holds(cells, mover.hand(hands)) }
+  cells[size].as_mover = Packed.of(bounds)
+  prove if is_true { row_holds(cells, mover.hand(hands)) }
+  raise_later(edit cells, size, proof_only(mover.hand(hands)))
+  proof if is_true { @with_new_row(before, mover.position(), hands) }
+}
+
+// Makes room for a shape's bounds against ideal ones of up to this size.
+pub inline fn Ledger.prepare<n>(edit self, shape: Shape, size: Int, hands: Hands) {
+  claim if (old self).is_sound(hands) and shape.is_in(hands) { @is_sound(hands) }
+
+  if not shape.is_ideal() { _ = @layers[shape.layer()].row_up_to(shape, size, hands) }
+}
+
+inline fn Layer.row_up_to<n>(edit self, shape: Shape, size: Int, hands: Hands) -> Row {
+  claim if (old self).has_place_for(shape, hands) { @is_sound(hands) }
+  claim @rows.get(shape.position()) == result and size < result.length
+
+  if @rows.get(shape.position()) is some(row) and size < row.length { return row }
+  @lengthen(shape, size, hands)
 }
 
 // Moves a row to the end of the cells, where it has room to grow.
-fn Layer.lengthen<n>(edit self, shape: Shape, size: Int) -> Row {
+fn Layer.lengthen<n>(edit self, shape: Shape, size: Int, hands: Hands) -> Row {
+  spec is_true = (old self).has_place_for(shape, hands)
+  claim if is_true { @is_sound(hands) }
+  claim @rows.get(shape.position()) == result and size < result.length
+
   if shape.position() >= @rows.size {
     @rows.grow_to(shape.position() + 1, Row { start: 0, length: 0 })
   }
 
+  spec before = self
+  prove if is_true { before.is_sound(hands) }
   had = @rows[shape.position()]
   (start, length) = (@cells.size, max(size + 1, had.length + had.length / 2))
   @cells.grow_by(length, Cell<n>.of(exactly(0), exactly(0)))
   @cells.copy_items(had.start, start, had.length)
   edit cells = @cells[start..]
-  for added in max(Int(had.length), 2)..length {
-    cells[added] = Cell.of(first_as_mover(shape, added), first_as_rival(added, shape))
+  prove if is_true {
+    every at in 0..had.length { cells[at] == before.cells[had.start + at] }
   }
 
-  if had.length > 0 { raise_later(edit cells, had.length - 1) }
+  prove if is_true {
+    every at in 0..had.length { cells[at].holds(shape.hand(hands), at) }
+  }
+
+  for added in max(Int(had.length), 2)..length {
+    invariant if is_true {
+      every at in 0..min(added, length) { cells[at].holds(shape.hand(hands), at) }
+    }
+
+    cells[added] = Cell.of(first_as_mover(shape, added, hands), first_as_rival(added, shape, hands))
+  }
+
+  prove if is_true { row_holds(cells, shape.hand(hands)) }
+  if had.length > 0 {
+    raise_later(edit cells, had.length - 1, proof_only(shape.hand(hands)))
+  }
+
   @rows[shape.position()] = Row { start: u32(start), length: u32(length) }
+  proof if is_true { @with_new_row(before, shape.position(), hands) }
   @rows[shape.position()]
 }
 
 // Passes on the least chance against one size to the larger sizes.
-inline fn raise_later<n>(edit cells: [Cell<n>], size: Int) {
+inline fn raise_later<n>(edit cells: [Cell<n>], size: Int, hand: ProofOnly<Hand>) {
+  claim if row_holds(old cells, hand) { row_holds(cells, hand) }
+
   low = cells[size].as_mover.bounds().low
   (step, remainder) = (low / u32(size), Int(low % u32(size)))
   var raised = low, excess = 0
-  for edit cell in cells[size + 1..] {
+  for later in size + 1..cells.size {
+    invariant if row_holds(old cells, hand) { row_holds(cells, hand) }
+    invariant 0 <= excess < size and raised * size == low * (later - 1) + excess
+
     excess -= remainder
     is_short = excess < 0
     (raised, excess) = (raised + step + u32(is_short), excess + size * Int(is_short))
+    proof passed_on(hand, size, low, later, raised)
+    edit cell = cells[later]
     known = cell.as_mover.bounds()
     if known.low >= raised { break }
     cell.as_mover = Packed.of(Bounds { ..known, low: raised })
@@ -163,19 +304,40 @@ inline fn raise_later<n>(edit cells: [Cell<n>], size: Int) {
 }
 
 // These two are what's known before any search.
-inline fn first_as_mover(mover: Shape, size: Int) -> Bounds {
+inline fn first_as_mover(mover: Shape, size: Int, hands: Hands) -> Bounds {
+  claim if mover.is_in(hands) and not mover.is_ideal() {
+    result.hold(mover.hand(hands), :ideal(size))
+  }
+
+  proof {
+    mover.describes_its_hand(hands)
+    ideal_is_never_worse(mover.hand(hands), :ideal(size))
+  }
+
   if size <= 3 { return exactly(mover.wins_against(size)) }
-  if mover.size() <= 4 { return exactly(wins_of_few(mover, ideal(size))) }
+  if mover.size() <= 4 { return exactly(wins_of_few(mover, ideal(size), hands)) }
   between(0, ideal_wins(mover.size(), size))
 }
 
-inline fn first_as_rival(size: Int, rival: Shape) -> Bounds {
-  if size <= 4 { return exactly(wins_of_few(ideal(size), rival)) }
+inline fn first_as_rival(size: Int, rival: Shape, hands: Hands) -> Bounds {
+  claim if rival.is_in(hands) and not rival.is_ideal() and size >= 2 {
+    result.hold(:ideal(size), rival.hand(hands))
+  }
+
+  proof ideal_is_never_worse(rival.hand(hands), :ideal(size))
+  if size <= 4 { return exactly(wins_of_few(ideal(size), rival, hands)) }
   between(ideal_wins(size, rival.size()), size * rival.size())
 }
 
-// The mover has two, three or four pictures.
-inline fn wins_of_few(mover: Shape, rival: Shape) -> Int {
+inline fn wins_of_few(mover: Shape, rival: Shape, hands: Hands) -> Int {
+  claim if mover.is_in(hands)
+      and rival.is_in(hands)
+      and 2 <= mover.size() <= 4
+      and rival.size() >= 2 {
+    result == wins(mover.hand(hands), rival.hand(hands))
+  }
+
+  proof few_to_move(mover, rival, hands)
   if mover.size() < 4 {
     return deals(mover, rival) - rival.wins_against(mover.size() - 1)
   }
@@ -189,15 +351,28 @@ inline fn wins_of_few(mover: Shape, rival: Shape) -> Int {
 
 const tabled_sizes = 64
 
-const tabled_wins: List<u16> = List.filled_by(
-  tabled_sizes * tabled_sizes,
-  at => u16(ideal_wins_by_formula(at / tabled_sizes, at % tabled_sizes)),
-)
+type WinsTable { items: List<u16> }
+  claim every at, item in @items {
+    item == wins(:ideal(at / tabled_sizes), :ideal(at % tabled_sizes))
+  }
+
+fn WinsTable.new() -> WinsTable {
+  var items = List<u16>()
+  for at in 0..tabled_sizes * tabled_sizes {
+    items.push(u16(ideal_wins_by_formula(at / tabled_sizes, at % tabled_sizes)))
+  }
+
+  WinsTable { items }
+}
+
+const tabled_wins = WinsTable.new()
 
 // Counts the mover's wins if both shapes are ideal.
 inline fn ideal_wins(mover: Int, rival: Int) -> Int {
+  claim if mover >= 0 and rival >= 0 { result == wins(:ideal(mover), :ideal(rival)) }
+
   if 0 <= mover | rival < tabled_sizes {
-    tabled_wins[mover * tabled_sizes + rival]
+    tabled_wins.items[mover * tabled_sizes + rival]
   } else {
     ideal_wins_by_formula(mover, rival)
   }
@@ -205,8 +380,15 @@ inline fn ideal_wins(mover: Int, rival: Int) -> Int {
 
 // This is from Mihai Nica, "Optimal Strategy in 'Guess Who?': Beyond Binary Search".
 fn ideal_wins_by_formula(mover: Int, rival: Int) -> Int {
+  claim if mover >= 0 and rival >= 0 { result == wins(:ideal(mover), :ideal(rival)) }
+
   if min(mover, rival) < 2 { return 0 }
   power = 1 << ((min(mover, rival) - 1).bit_width() - 1)
+  proof {
+    is_power_below(min(mover, rival), power)
+    formula_is_right(mover, rival)
+  }
+
   if mover <= 2 * power {
     mover * (rival - power) + 2 * (power * power + 2) / 3
   } else {
@@ -214,4 +396,8 @@ fn ideal_wins_by_formula(mover: Int, rival: Int) -> Int {
   }
 }
 
-inline fn pair_key(mover: Shape, rival: Shape) -> [u64; 1] { [(mover.id() << 32) | rival.id()] }
+inline fn pair_key(mover: Shape, rival: Shape) -> [u64; 1] {
+  claim mover_of(result) == mover.position() and rival_of(result) == rival.position()
+
+  [(mover.id() << 32) | rival.id()]
+}

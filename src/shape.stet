@@ -1,5 +1,8 @@
 // What the solver needs to know of a set of pictures, packed into one word. src/shapes.stet says
 // what a shape is, and finds them.
+import ./facts/hand { Hand, is_playable, wins }
+import ./facts/ideal_formula { formula_is_right, power_below }
+import ./facts/small_hands { ideal_is_playable }
 
 // From the lowest bit, it has 20 bits for the size, 4 each for the deals that it wins as the mover
 // against one, two and three pictures, and 32 for an id. The id is 0 for an ideal shape. Any other
@@ -12,6 +15,48 @@ pub type Shape = distinct u64
 // It makes no difference which of the two a yes leaves.
 pub data Split { small: Shape, large: Shape }
 
+// For proofs, the hand that each lasting shape stands for, by its position.
+pub type Hands = ProofOnly<List<Hand>>
+
+pub spec fn Shape.hand(self, hands: [Hand]) -> Hand {
+  opaque
+
+  claim if @is_ideal() { result == :ideal(@size()) }
+  claim if not @is_ideal() and @position() < hands.size { result == hands[@position()] }
+
+  if @is_ideal() { :ideal(@size()) } else { hands.get(@position()) else :ideal(0) }
+}
+
+// Tests whether this is a lasting shape, and all that it says of its hand is true.
+pub spec fn Shape.is_in(self, hands: [Hand]) -> Bool {
+  opaque
+
+  claim if result { @layer() == lasting and @size() == @hand(hands).size() }
+  claim if result and not @is_ideal() { 0 < @position() < hands.size and @size() > 3 }
+
+  @describes(@hand(hands))
+    and (@is_ideal() or (@layer() == lasting and @position() < hands.size and @size() > 3))
+}
+
+pub spec fn Shape.describes(self, hand: Hand) -> Bool {
+  @size() == hand.size()
+    and is_playable(hand)
+    and @wins_against(1) == 0
+    and @wins_against(2) == wins(hand, :ideal(2))
+    and @wins_against(3) == wins(hand, :ideal(3))
+}
+
+pub proof fn Shape.describes_its_hand(self, hands: [Hand]) {
+  claim if @is_in(hands) { @describes(@hand(hands)) }
+}
+
+// A shape keeps its meaning when more are added.
+pub proof fn Shape.stays_in(self, hands: [Hand], more: [Hand]) {
+  claim if @is_in(hands) and hands.is_prefix_of(more) {
+    @is_in(more) and @hand(more) == @hand(hands)
+  }
+}
+
 pub const lasting = 0
 pub const changed = 1
 
@@ -20,17 +65,34 @@ pub type FewWins = Int where 0 <= it <= 8
 
 pub data QuickWins { against_two: FewWins, against_three: FewWins }
 
-pub inline fn Shape.of(size: Int, wins: QuickWins, layer: Int, position: Int) -> Shape {
+pub inline fn Shape.of(size: Int, quick: QuickWins, layer: Int, position: Int) -> Shape {
   require 0 <= size < 1 << 20
+  claim result.size() == size and result.id() == 2 * position + layer
+  claim result.wins_against(1) == 0 and result.wins_against(2) == quick.against_two
+  claim result.wins_against(3) == quick.against_three
 
   id = u32(2 * position + layer)
   Shape(
-    (u64(id) << 32) | (u64(wins.against_three) << 28) | (u64(wins.against_two) << 24) | u64(size)
+    (u64(id) << 32) | (u64(quick.against_three) << 28) | (u64(quick.against_two) << 24) | u64(size)
   )
 }
 
 // The shape of a set that questions can split in every way, as can each of its parts.
-pub inline fn ideal(size: Int) -> Shape { Shape.of(size, ideal_quick_wins[min(size, 5)], 0, 0) }
+pub inline fn ideal(size: Int) -> Shape {
+  claim result.is_ideal() and result.size() == size and result.describes(:ideal(size))
+  claim every hands: List<Hand> { result.is_in(hands) }
+
+  shape = Shape.of(size, ideal_quick_wins[min(size, 5)], 0, 0)
+  proof {
+    ideal_is_playable(size)
+    formula_is_right(size, 2)
+    formula_is_right(size, 3)
+    prove power_below(2) == 1 and power_below(3) == 2
+    cases min(size, 5)
+  }
+
+  shape
+}
 
 // These are by size, up to five or more. A player with one picture has won, and doesn't move.
 const ideal_quick_wins = [

@@ -15,7 +15,7 @@ part merging
 import ./key_table { KeyTable }
 import ./mask { Mask }
 import ./questions { Questions, Scan }
-import ./shape { QuickWins, Shape, Split, changed, ideal, lasting, wins_waiting_on_three }
+import ./shape { Hands, QuickWins, Shape, Split, changed, ideal, lasting, wins_waiting_on_three }
 
 // With no look-alikes, a set of up to three pictures can be split into any two sizes.
 const always_ideal = 3
@@ -45,6 +45,7 @@ pub fn Difference.empty<n>() -> Difference<n> {
 // that new sets don't account for, at `patience` each.
 pub type Shapes<n> {
   pub readonly questions: Questions<n>,
+  pub readonly hands: Hands = proof_only([]),
   original: Questions<n>,
   difference: Difference<n>,
   patience: Int,

@@ -35,7 +35,7 @@ pub fn Solver.with_change<n, R>(
 
 // Counts the deals that the mover wins. The mover has at least two pictures left.
 pub inline fn Solver.wins<n>(edit self, mover: Shape, rival: Shape) -> Int {
-  @search(mover, rival, @ledger.bounds(mover, rival), -1, deals(mover, rival) + 1)
+  @search(mover, rival, @ledger.bounds(mover, rival, @shapes.hands), -1, deals(mover, rival) + 1)
 }
 
 // Counts the deals that the mover wins by asking a question that makes this split.
@@ -85,7 +85,7 @@ fn Solver.try_splits<n>(
   cap: Int,
 ) -> Int {
   @shapes.count_position()
-  @ledger.prepare(rival, mover.size())
+  @ledger.prepare(rival, mover.size(), @shapes.hands)
   var best = 0
   if mover.is_ideal() {
     for size in reverse 1..=mover.size() / 2 {
@@ -115,7 +115,7 @@ fn Solver.try_splits<n>(
 
   low = if best > floor { best } else { Int(known.low) }
   high = if best < cap { best } else { Int(known.high) }
-  @ledger.record(mover, rival, between(low, high))
+  @ledger.record(mover, rival, between(low, high), @shapes.hands)
   best
 }
 
@@ -129,7 +129,8 @@ inline fn Solver.search_split<n>(
 ) -> Int {
   Split { small, large } = split
   total = deals(small, rival) + deals(large, rival)
-  (after_small, after_large) = (@ledger.bounds(rival, small), @ledger.bounds(rival, large))
+  (after_small, after_large) =
+    (@ledger.bounds(rival, small, @shapes.hands), @ledger.bounds(rival, large, @shapes.hands))
 
   // The mover wins what the rival doesn't.
   most = total - after_small.low - after_large.low
@@ -148,7 +149,8 @@ inline fn Solver.search_ideal_split<n>(
   floor: Int,
   cap: Int,
 ) -> Int {
-  (after_small, after_large) = (@ledger.as_mover(rival, small), @ledger.as_mover(rival, large))
+  (after_small, after_large) =
+    (@ledger.as_mover(rival, small, @shapes.hands), @ledger.as_mover(rival, large, @shapes.hands))
   total = (small + large) * rival.size()
   most = total - after_small.low - after_large.low
   if most <= floor or rival.is_ideal() { return most }
@@ -183,5 +185,6 @@ fn Solver.search_parts<n>(
   if most - lost <= floor { return most - lost }
   if least - lost >= cap { return least - lost }
   rest = total - lost
-  rest - @search(rival, large, @ledger.bounds(rival, large), rest - cap, rest - floor)
+  rest
+    - @search(rival, large, @ledger.bounds(rival, large, @shapes.hands), rest - cap, rest - floor)
 }
