@@ -68,8 +68,8 @@ fn Shapes.merge<n>(edit self, set: Mask<n>, edit allowance: Allowance) -> Shape?
 
   var splits = List<Split>(), sizes = @sizes(shape)
   while sizes.pop_last() is some(size) {
-    var cursor = @splits_of(shape, size)
-    while @next_part(set, edit cursor) is some(part) {
+    var parts = Parts(size, @entry(shape).singles)
+    while parts.next(@questions, set) is some(part) {
       if allowance.sets <= 0 or allowance.shapes <= 0 { return none }
       a = try @merge(part, edit allowance)
       b = try @merge(set.without(part), edit allowance)

@@ -6,7 +6,9 @@
 // try the last one's.
 part proofs/questions
 
-import ./facts/hand { Hand, alike_in_turn }
+import ./facts/hand { Hand, alike_in_turn, is_like_split }
+import ./facts/limbs { lowest_bit }
+import ./facts/real_hands { can_be_among, only_one, rest_of }
 import ./facts/same_questions {
   agree, agree_both_ways, are_twins, can_ask_all, is_part_of, is_swapped, merged_words_play_alike,
   twins_trade_places,
@@ -170,27 +172,98 @@ pub inline fn Questions.count_alike<n>(self, set: Mask<n>, side: Mask<n>) -> Int
 // wrong. `matches` has a bit for each question still to come of the block that ends at `end`.
 pub type Scan { end: Int, matches: u64 }
 
-pub inline fn Scan.new() -> Scan { Scan { end: 0, matches: 0 } }
+pub spec fn Scan.has_to_come(self, question: Int) -> Bool {
+  opaque
+
+  question >= @end or (question >= @end - 64 and has_bit(@matches, question - @end + 64))
+}
+
+// Each match that it has found is a real one.
+pub spec fn Scan.is_of<n>(self, questions: Questions<n>, left: [Int], size: Int) -> Bool {
+  opaque
+
+  @end >= 0 and every bit in 0..64 {
+    if has_bit(@matches, bit) { questions.splits_off(left, @end - 64 + bit, size) }
+  }
+}
+
+pub spec fn Questions.splits_off<n>(self, left: [Int], question: Int, size: Int) -> Bool {
+  opaque
+
+  0 <= question < @shared.size
+    and (left_after(left, @shared[question].members(), true).size == size
+      or left_after(left, @shared[question].members(), true).size == left.size - size)
+}
+
+pub inline fn Scan.new() -> Scan {
+  claim result.is_new()
+
+  Scan { end: 0, matches: 0 }
+}
+
+pub spec fn Scan.is_new(self) -> Bool { @end == 0 and @matches == 0 }
 
 pub inline fn Scan.ended() -> Scan { Scan { end: Int.max_value(), matches: 0 } }
 
 // Returns the next shared question that splits `size` pictures off a set.
 pub inline fn Questions.next_match<n>(self, set: Mask<n>, size: Int, edit scan: Scan) -> Int? {
-  while scan.matches == 0 {
-    if scan.end >= @shared.size { return none }
-    rest = set.count() - size
-    var matches = u64(0)
-    for side in reverse @shared[scan.end..min(scan.end + 64, @shared.size)] {
-      count = set.among(side).count()
-      matches = (matches <<% 1) | u64((count == size) | (count == rest))
-    }
-
-    scan = Scan { end: scan.end + 64, matches }
+  spec left = set.members()
+  claim if (old scan).is_of(self, left, size) { scan.is_of(self, left, size) }
+  claim if (old scan).is_of(self, left, size) and result is some(question) {
+    @splits_off(left, question, size)
   }
 
+  // None is passed over.
+  claim every question: Int {
+    if (old scan).has_to_come(question) and @splits_off(left, question, size) {
+      result is some(found) and (found == question or scan.has_to_come(question))
+    }
+  }
+
+  while scan.matches == 0 {
+    invariant if (old scan).is_of(self, left, size) { scan.is_of(self, left, size) }
+    invariant every question: Int {
+      if (old scan).has_to_come(question) and @splits_off(left, question, size) {
+        scan.has_to_come(question)
+      }
+    }
+
+    if scan.end >= @shared.size { return none }
+    scan = Scan { end: scan.end + 64, matches: @matches_from(scan.end, set, size) }
+  }
+
+  proof lowest_bit(scan.matches)
   question = scan.end - 64 + scan.matches.trailing_zeros()
   scan.matches &= scan.matches - 1
   question
+}
+
+inline fn Questions.matches_from<n>(self, start: Int, set: Mask<n>, size: Int) -> u64 {
+  claim every bit in 0..64 {
+    has_bit(result, bit) == @splits_off(set.members(), start + bit, size)
+  }
+
+  (block, rest) = (@shared[start..min(start + 64, @shared.size)], set.count() - size)
+  var matches = u64(0)
+  for at, side in reverse block {
+    invariant every bit in 0..64 {
+      has_bit(matches, bit)
+        == (at + bit < block.size and @splits_off(set.members(), start + at + bit, size))
+    }
+
+    count = set.among(side).count()
+    matches = with_bit_pushed(matches, (count == size) | (count == rest))
+  }
+
+  matches
+}
+
+inline fn with_bit_pushed(bits: u64, is_set: Bool) -> u64 {
+  claim every bit in 0..64 {
+    has_bit(result, bit) == if bit == 0 { is_set } else { has_bit(bits, bit - 1) }
+  }
+
+  (bits <<% 1) | u64(is_set)
 }
 
 pub inline fn Questions.noun_number<n>(self, picture: Int) -> Int { @twins[picture].number }

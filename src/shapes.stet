@@ -14,7 +14,8 @@ part merging
 
 import ./key_table { KeyTable }
 import ./mask { Mask }
-import ./questions { Questions, Scan }
+import ./parts { Parts }
+import ./questions { Questions }
 import ./shape { Hands, QuickWins, Shape, Split, changed, ideal, lasting, wins_waiting_on_three }
 
 // With no look-alikes, a set of up to three pictures can be split into any two sizes.
@@ -139,45 +140,40 @@ pub inline fn Shapes.sizes<n>(self, shape: Shape) -> Mask<n> {
 
 // Steps through the splits of a shape whose smaller part has `size` pictures. That size is one of
 // the shape's `sizes`. A split may come up more than once.
-pub type Cursor<n> { shape: Shape, size: Int, at: Int, scan: Scan, singles: Mask<n> }
+// Those of a merged shape are from `at` to `end` in its layer. For any other, `end` is 0.
+pub type Cursor<n> { shape: Shape, at: Int, end: Int, parts: Parts<n> }
 
 pub inline fn Shapes.splits_of<n>(self, shape: Shape, size: Int) -> Cursor<n> {
-  Cursor { shape, size, at: 0, scan: Scan.new(), singles: @entry(shape).singles }
+  Entry { singles, first_split, split_count, .. } = @entry(shape)
+  (at, end) = if shape.is_ideal() or split_count == 0 {
+    (0, 0)
+  } else {
+    (Int(first_split), Int(first_split) + split_count)
+  }
+
+  Cursor { shape, at, end, parts: Parts(size, singles) }
 }
 
 pub inline fn Shapes.next<n>(edit self, edit cursor: Cursor<n>) -> Split? {
-  rest = cursor.shape.size() - cursor.size
+  size = cursor.parts.size
   if cursor.shape.is_ideal() {
-    cursor.at += 1
-    return if cursor.at == 1 {
-      Split { small: ideal(cursor.size), large: ideal(rest) }
-    } else {
-      none
-    }
+    if cursor.at > 0 { return none }
+    cursor.at = 1
+    return Split { small: ideal(size), large: ideal(cursor.shape.size() - size) }
   }
 
-  Entry { set, first_split, split_count, .. } = @entry(cursor.shape)
-  if split_count == 0 { return @split_of(set, try @next_part(set, edit cursor)) }
+  if cursor.end == 0 {
+    set = @entry(cursor.shape).set
+    return @split_of(set, try cursor.parts.next(@questions, set))
+  }
 
-  while cursor.at < split_count {
-    split = @layers[cursor.shape.layer()].splits[first_split + cursor.at]
+  while cursor.at < cursor.end {
+    split = @layers[cursor.shape.layer()].splits[cursor.at]
     cursor.at += 1
-    if split.small.size() == cursor.size { return split }
+    if split.small.size() == size { return split }
   }
 
   none
-}
-
-inline fn Shapes.next_part<n>(self, set: Mask<n>, edit cursor: Cursor<n>) -> Mask<n>? {
-  if cursor.size == 1 {
-    while cursor.singles.pop_first() is some(picture) {
-      if not @questions.has_later_twin(picture, set) { return Mask.only(picture) }
-    }
-
-    return none
-  }
-
-  set.among(@questions.shared[try @questions.next_match(set, cursor.size, edit cursor.scan)])
 }
 
 // Finds the shape of a set that hasn't been seen before.

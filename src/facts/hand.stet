@@ -305,6 +305,20 @@ pub proof fn like_splits_win_alike(a: Hand, b: Hand, x: Hand, y: Hand, rival: Ha
   alike_against(b, y, rival)
 }
 
+pub proof fn like_splits_in_turn(a: Hand, b: Hand, u: Hand, v: Hand, x: Hand, y: Hand) {
+  claim if is_like_split(a, b, u, v) and is_like_split(u, v, x, y) { is_like_split(a, b, x, y) }
+
+  prove every first: Hand {
+    every second: Hand {
+      every third: Hand {
+        if first.plays_like(second) and second.plays_like(third) { first.plays_like(third) }
+      }
+    }
+  } by {
+    alike_in_turn(first, second, third)
+  }
+}
+
 // Tests whether a hand has a split that's like this one.
 pub spec fn Hand.offers(self, a: Hand, b: Hand) -> Bool {
   opaque

@@ -138,7 +138,7 @@ pub proof fn loses_first(set: [u64], at: Int, rest: [u64]) {
   same_pictures(members_of(set), [first] + members_of(rest))
 }
 
-proof fn lowest_bit(limb: u64) {
+pub proof fn lowest_bit(limb: u64) {
   require limb != 0
   claim limb.trailing_zeros() < 64
   claim every bit in 0..64 {

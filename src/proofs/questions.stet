@@ -121,7 +121,20 @@ spec fn is_listed<n>(twins: [Twins<n>], picture: Int) -> Bool {
     and (twins[picture].first == picture or twins[twins[picture].first].later.has(picture))
 }
 
-pub proof fn Questions.trade_places<n>(self, left: Mask<n>, swapped: Mask<n>, a: Int, b: Int) {
+proof fn Questions.twins_in_words<n>(self, a: Int, b: Int) {
+  require @are_twins(a, b)
+  claim are_twins(@words(), a, b)
+
+  prove every side in @shared { side.members().has(a) == side.members().has(b) } by {
+    side.lists_what_it_has()
+  }
+
+  prove every word in @words() { word == [a] or word == [b] or word.has(a) == word.has(b) } by {
+    if word.size == 1 { prove word == [word[0]] }
+  }
+}
+
+proof fn Questions.trade_places<n>(self, left: Mask<n>, swapped: Mask<n>, a: Int, b: Int) {
   require @are_twins(a, b)
   require every picture: Int {
     picture == a or picture == b or swapped.has(picture) == left.has(picture)
@@ -132,13 +145,50 @@ pub proof fn Questions.trade_places<n>(self, left: Mask<n>, swapped: Mask<n>, a:
 
   left.lists_what_it_has()
   swapped.lists_what_it_has()
-  prove every side in @shared { side.members().has(a) == side.members().has(b) } by {
-    side.lists_what_it_has()
-  }
-
-  prove every word in @words() { word == [a] or word == [b] or word.has(a) == word.has(b) } by {
-    if word.size == 1 { prove word == [word[0]] }
-  }
-
+  @twins_in_words(a, b)
   twins_trade_places(@words(), left.members(), swapped.members(), a, b)
+}
+
+pub proof fn Questions.single_out_alike<n>(self, set: Mask<n>, a: Int, b: Int) {
+  require @are_twins(a, b), set.has(a), set.has(b)
+  claim is_like_split(
+    :real(@words(), [a]),
+    rest_of(@words(), set.members(), [a]),
+    :real(@words(), [b]),
+    rest_of(@words(), set.members(), [b]),
+  )
+
+  left = set.members()
+  @twins_in_words(a, b)
+  twins_trade_places(@words(), [a], [b], a, b)
+  twins_trade_places(@words(), left_after(left, [a], false), left_after(left, [b], false), a, b)
+}
+
+pub proof fn Questions.noun_singles_out<n>(self, left: [Int], picture: Int) {
+  claim if is_ascending(left) and left.has(picture) and @with_nouns.has(picture) {
+    can_be_among(@words(), left, picture, 1)
+  }
+
+  if is_ascending(left) { only_one(left, picture) }
+}
+
+// Returns the number of a question that splits more than one picture off a set, as no noun does.
+pub spec fn Questions.shared_for<n>(self, left: [Int], word: [Int]) -> Int {
+  opaque
+
+  require is_ascending(left), @words().has(word), left_after(left, word, true).size > 1
+  claim 0 <= result < @shared.size and @shared[result].members() == word
+
+  proof if word.size == 1 {
+    prove word == [word[0]]
+    only_one(left, word[0])
+  }
+
+  @shared.find_where(side => side.members() == word) else never
+}
+
+pub proof fn Scan.begins_with_all<n>(self, questions: Questions<n>, left: [Int], size: Int) {
+  require @is_new()
+  claim @is_of(questions, left, size)
+    and every question in 0..questions.shared.size { @has_to_come(question) }
 }
