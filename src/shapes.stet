@@ -10,12 +10,22 @@
 //
 // A small change to the deck leaves most sets as they were. So while one is being tried, the shapes
 // of the sets that it touches go in a layer of their own, and the rest are kept for later changes.
-part merging
+part merging, proofs/shapes
 
+import ./facts/hand {
+  Hand, a_word_splits, best_split, is_playable, no_split_wins_more, parts_are_playable, some_split,
+  wins, word_for,
+}
+import ./facts/kinds { can_leave, every_four_has_a_kind, kind_of_five, kind_of_four, kind_without }
+import ./facts/real_hands {
+  among_splits_off, can_be_among, is_part, only_one, picture_in, rest_of, stays_single, word_among,
+}
+import ./facts/small_hands { against_three, against_two, waiting_on_three }
 import ./key_table { KeyTable }
 import ./mask { Mask }
 import ./parts { Parts }
 import ./questions { Questions }
+import ./race { divides, is_ascending, left_after }
 import ./shape { Hands, QuickWins, Shape, Split, changed, ideal, lasting, wins_waiting_on_three }
 
 // With no look-alikes, a set of up to three pictures can be split into any two sizes.
@@ -204,9 +214,23 @@ inline fn Shapes.is_as_it_was<n>(self, set: Mask<n>) -> Bool {
 }
 
 inline fn Shapes.small_shape<n>(self, set: Mask<n>, size: Int) -> Shape {
+  spec hand = @hand_of(set)
+  claim if size == 4 and hand.size() == 4 { result == @fours[kind_of_four(hand)] }
+  claim if size == 5 and hand.size() == 5 and is_playable(hand) {
+    result == @fives[kind_of_five(hand)]
+  }
+
   // Item k has the pictures that some answer leaves among k.
   var left_among = [Mask<n>.empty(); always_merged + 1]
-  for side in @questions.shared {
+  for at, side in @questions.shared {
+    invariant every count in 0..always_merged + 1 {
+      every picture: Int {
+        size != hand.size()
+          or left_among[count].has(picture)
+            == is_left_among(@questions.shared[..at], set, picture, count)
+      }
+    }
+
     yes = set.among(side)
     left_among[yes.count()] = left_among[yes.count()].plus(yes)
     left_among[size - yes.count()] = left_among[size - yes.count()].plus(set.without(side))
@@ -214,26 +238,110 @@ inline fn Shapes.small_shape<n>(self, set: Mask<n>, size: Int) -> Shape {
 
   singles = left_among[1].plus(set.among(@questions.with_nouns))
   (pairs, triples) = (left_among[2], left_among[3])
+  proof if size == hand.size() and size >= 4 {
+    left_by_any_word(@questions, set, 1)
+    left_by_any_word(@questions, set, 2)
+    if size > 4 { left_by_any_word(@questions, set, 3) }
+    splits_off_if_any(singles, @questions, set, 1)
+    splits_off_if_any(pairs, @questions, set, 2)
+  }
+
   if size == 4 {
     return @fours[
       one_and_three * Int(not singles.is_empty()) + two_and_two * Int(not pairs.is_empty())
     ]
   }
 
-  // Without a picture of a pair, the other is single, and without one of a triple, there's a pair.
-  var five = two_and_three * Int(not pairs.is_empty()), rest = copy singles
-  while rest.pop_first() is some(picture) {
-    only = Mask<n>.only(picture)
-    has_single = (singles != only) | pairs.meets(only)
-    five |= one_and_four(one_and_three * Int(has_single) + two_and_two * Int(triples.meets(only)))
-  }
-
-  @fives[five]
+  @fives[two_and_three * Int(not pairs.is_empty()) + @fours_left(set, singles, pairs, triples)]
 }
 
-inline fn Shapes.large_shape<n>(edit self, layer: Int, set: Mask<n>, size: Int) -> Shape {
+// Returns a bit for each shape of four that singling out one of five pictures can leave.
+inline fn Shapes.fours_left<n>(
+  self,
+  set: Mask<n>,
+  singles: Mask<n>,
+  pairs: Mask<n>,
+  triples: Mask<n>,
+) -> Int {
+  spec hand = @hand_of(set)
+  spec is_right = hand.size() == 5
+    and is_playable(hand)
+    and are_among(singles, @questions, set, 1)
+    and are_among(pairs, @questions, set, 2)
+    and are_among(triples, @questions, set, 3)
+  claim if is_right {
+    result == Int(can_leave(hand, 1)) + 2 * Int(can_leave(hand, 2)) + 4 * Int(can_leave(hand, 3))
+  }
+
+  var found = 0, rest = copy singles
+  while rest.pop_first() is some(picture) {
+    invariant every other: Int {
+      if rest.has(other) { singles.has(other) }
+    }
+
+    invariant if is_right {
+      found
+        == Int(has_left(@questions, set, singles, rest, 1))
+          + 2 * Int(has_left(@questions, set, singles, rest, 2))
+          + 4 * Int(has_left(@questions, set, singles, rest, 3))
+    }
+
+    // Without a picture of a pair, the other is single, and without one of a triple, there's a
+    // pair.
+    only = Mask<n>.only(picture)
+    has_single = (singles != only) | pairs.meets(only)
+    four = one_and_three * Int(has_single) + two_and_two * Int(triples.meets(only))
+    proof if is_right {
+      has_another(singles, only, @questions, set, picture)
+      kind_without(@questions.words(), set.members(), picture)
+      prove only.has(picture)
+        and four == kind_of_four(rest_of(@questions.words(), set.members(), [picture]))
+      prove has_left(@questions, set, singles, rest, four)
+    }
+
+    found = with_four(found, four)
+  }
+
+  proof if is_right {
+    has_left_all(@questions, set, singles, rest, 1)
+    has_left_all(@questions, set, singles, rest, 2)
+    has_left_all(@questions, set, singles, rest, 3)
+  }
+
+  found
+}
+
+inline fn with_four(found: Int, four: Int) -> Int {
+  claim if 0 <= found < 8 and four <= 3 {
+    result
+      == Int(found % 2 == 1 or four == 1)
+        + 2 * Int(found % 4 >= 2 or four == 2)
+        + 4 * Int(found >= 4 or four == 3)
+  }
+
+  found | one_and_four(four)
+}
+
+inline fn Shapes.large_entry<n>(self, set: Mask<n>, size: Int) -> Entry<n> {
+  spec is_right = size == set.members().size and size > always_merged
+  claim result.set == set and result.split_count == 0
+  claim if is_right {
+    are_among(result.singles, @questions, set, 1) and are_sizes_of(result.sizes, @hand_of(set))
+  }
+
   var singles = set.among(@questions.with_nouns), sizes = Mask<n>.empty()
-  for side in @questions.shared {
+  for at, side in @questions.shared {
+    invariant every picture: Int {
+      not is_right
+        or singles.has(picture)
+          == (is_left_among(@questions.shared[..at], set, picture, 1)
+            or (set.has(picture) and @questions.with_nouns.has(picture)))
+    }
+
+    invariant every smaller: Int {
+      not is_right or sizes.has(smaller) == has_side_of(@questions.shared[..at], set, smaller)
+    }
+
     yes = set.among(side)
     sizes = sizes.plus(Mask.only(min(yes.count(), size - yes.count())))
     singles = singles.plus(if yes.count() == 1 { yes } else { Mask<n>.empty() })
@@ -241,23 +349,70 @@ inline fn Shapes.large_shape<n>(edit self, layer: Int, set: Mask<n>, size: Int) 
       singles.plus(if yes.count() == size - 1 { set.without(side) } else { Mask<n>.empty() })
   }
 
+  proof if is_right {
+    left_by_any_word(@questions, set, 1)
+    splits_off_if_any(singles, @questions, set, 1)
+    prove every smaller: Int {
+      if smaller > 1 or (smaller == 1 and sizes.has(1)) {
+        sizes.has(smaller) == (2 * smaller <= size and @hand_of(set).can_split_off(smaller))
+      }
+    } by {
+      sizes_of_sides(@questions, set, smaller)
+    }
+  }
+
   if not singles.is_empty() { sizes = sizes.plus(Mask.only(1)) }
-  entry = Entry { sizes: sizes.without(Mask.only(0)), set, singles, first_split: 0, split_count: 0 }
+  Entry { sizes: sizes.without(Mask.only(0)), set, singles, first_split: 0, split_count: 0 }
+}
+
+inline fn Shapes.large_shape<n>(edit self, layer: Int, set: Mask<n>, size: Int) -> Shape {
+  entry = @large_entry(set, size)
   @add(layer, size, @quick_wins(entry), entry)
 }
 
 // Finds these for a set that isn't merged, without finding the shapes of its parts.
 inline fn Shapes.quick_wins<n>(self, entry: Entry<n>) -> QuickWins {
+  spec hand = @hand_of(entry.set)
+  spec is_right = is_playable(hand)
+    and hand.size() > always_merged
+    and are_among(entry.singles, @questions, entry.set, 1)
+    and are_sizes_of(entry.sizes, hand)
+  claim if is_right {
+    result.against_two == wins(hand, :ideal(2)) and result.against_three == wins(hand, :ideal(3))
+  }
+
   Entry { set, singles, sizes, .. } = entry
+  proof if is_right {
+    splits_off_if_any(singles, @questions, set, 1)
+    against_two(hand)
+    at_most_against_three(hand)
+    singles_against_three(@questions, set, singles)
+  }
 
   // A pair is worth 4 deals and a single picture 3, and any other part at most 2.
   most = if sizes.meets(Mask.only(2)) { 6 } else if singles.is_empty() { 4 } else { 5 }
+  prove if is_right {
+    most == if hand.can_split_off(2) { 6 } else if hand.can_split_off(1) { 5 } else { 4 }
+  }
+
   var best = if singles.count() > 2 { most } else if singles.count() == 2 { 5 } else { 0 }
-  if singles.count() == 1 { best = 3 + @wins_waiting(set.without(singles), singles) }
-  for side in @questions.shared {
+  if singles.count() == 1 {
+    rest = set.without(singles)
+    proof if is_right { lone_single_leaves(singles, @questions, set, rest) }
+    best = 3 + @wins_waiting(rest, singles)
+  }
+
+  for at, side in @questions.shared {
+    invariant if is_right { 0 <= best <= wins(hand, :ideal(3)) }
+    invariant if is_right {
+      best == wins(hand, :ideal(3))
+        or (best_shared(@questions, set) is some(question) and question >= at)
+    }
+
     if best == most { break }
     (yes, no) = (set.among(side), set.without(side))
     smaller = min(yes.count(), no.count())
+    proof if is_right { side_leaves(singles, @questions, set, at, yes, no) }
     if smaller == 2 or (smaller > 2 and best < 4) {
       best = max(best, @wins_waiting(yes, singles) + @wins_waiting(no, singles))
     }
@@ -268,26 +423,46 @@ inline fn Shapes.quick_wins<n>(self, entry: Entry<n>) -> QuickWins {
 
 // `singles` has pictures that can be singled out from a set that this one is a part of.
 inline fn Shapes.wins_waiting<n>(self, set: Mask<n>, singles: Mask<n>) -> Int {
+  spec is_right = are_some_singles(singles, @questions, set) and is_playable(@hand_of(set))
+  claim if is_right { result == waiting_on_three(@hand_of(set)) }
+
   size = set.count()
-  can_single_out = size <= always_ideal
-    or set.meets(singles)
-    or @questions.shared.any(
-      side => (set.among(side).count() == 1) | (set.among(side).count() == size - 1)
-    )
-  wins_waiting_on_three(size, can_single_out)
+  proof if is_right and size >= 3 { ways_to_single_out(singles, @questions, set) }
+  wins_waiting_on_three(
+    size,
+    size <= always_ideal or set.meets(singles) or @has_lone_side(set, size),
+  )
+}
+
+// Tests whether a shared question singles out one of a set's pictures.
+inline fn Shapes.has_lone_side<n>(self, set: Mask<n>, size: Int) -> Bool {
+  claim if size == set.members().size and size >= 2 {
+    result == has_side_of(@questions.shared, set, 1)
+  }
+
+  for at, side in @questions.shared {
+    invariant if size == set.members().size and size >= 2 {
+      not has_side_of(@questions.shared[..at], set, 1)
+    }
+
+    count = set.among(side).count()
+    if (count == 1) | (count == size - 1) { return true }
+  }
+
+  false
 }
 
 fn Shapes.add_small<n>(edit self, size: Int, splits: [Split]) -> Shape {
-  var sizes = Mask<n>.empty(), against_three = 0
+  var sizes = Mask<n>.empty(), most = 0
   for split in splits {
     sizes = sizes.plus(Mask.only(split.small.size()))
-    wins = [split.small, split.large].sum(
+    won = [split.small, split.large].sum(
       part => wins_waiting_on_three(part.size(), part.wins_against(2) > 0)
     )
-    against_three = max(against_three, wins)
+    most = max(most, won)
   }
 
-  quick_wins = QuickWins { against_two: 2 * Int(sizes.meets(Mask.only(1))), against_three }
+  quick_wins = QuickWins { against_two: 2 * Int(sizes.meets(Mask.only(1))), against_three: most }
   first_split = u32(@layers[lasting].splits.size)
   @layers[lasting].splits.extend(splits)
   @add(lasting, size, quick_wins, Entry {
@@ -303,10 +478,10 @@ inline fn Shapes.add<n>(
   edit self,
   layer: Int,
   size: Int,
-  wins: QuickWins,
+  quick: QuickWins,
   entry: Entry<n>,
 ) -> Shape {
   position = @layers[layer].entries.size
   @layers[layer].entries.push(entry)
-  Shape.of(size, wins, layer, position)
+  Shape.of(size, quick, layer, position)
 }
