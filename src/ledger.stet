@@ -14,7 +14,7 @@ import ./facts/ideal_formula {
 import ./facts/ideal_hands { chance_never_falls, ideal_is_never_worse }
 import ./facts/small_hands { against_two, few_are_ideal, four_to_move, two_or_three_to_move }
 import ./key_table { KeyTable }
-import ./shape { Hands, Shape, changed, deals, ideal, lasting }
+import ./shape { Hands, Shape, changed, deals, extends, ideal, lasting }
 
 // The mover wins from `low` to `high` deals.
 pub data Bounds { low: u32, high: u32 }

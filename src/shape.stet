@@ -1,6 +1,6 @@
 // What the solver needs to know of a set of pictures, packed into one word. src/shapes.stet says
 // what a shape is, and finds them.
-import ./facts/hand { Hand, is_playable, wins }
+import ./facts/hand { Hand, is_like_split, is_playable, wins }
 import ./facts/ideal_formula { formula_is_right, power_below }
 import ./facts/small_hands { ideal_is_playable }
 
@@ -50,11 +50,36 @@ pub proof fn Shape.describes_its_hand(self, hands: [Hand]) {
   claim if @is_in(hands) { @describes(@hand(hands)) }
 }
 
-// A shape keeps its meaning when more are added.
+// Shapes are only ever added, so each keeps its meaning.
+pub spec fn extends(more: [Hand], hands: [Hand]) -> Bool {
+  opaque
+
+  claim if more == hands { result }
+
+  hands.is_prefix_of(more)
+}
+
+pub proof fn extends_in_turn(first: [Hand], second: [Hand], third: [Hand]) {
+  about extends(second, first), extends(third, second)
+  claim if extends(second, first) and extends(third, second) { extends(third, first) }
+}
+
 pub proof fn Shape.stays_in(self, hands: [Hand], more: [Hand]) {
-  claim if @is_in(hands) and hands.is_prefix_of(more) {
-    @is_in(more) and @hand(more) == @hand(hands)
-  }
+  about @is_in(hands), extends(more, hands)
+  claim if @is_in(hands) and extends(more, hands) { @is_in(more) and @hand(more) == @hand(hands) }
+}
+
+pub spec fn Split.is_in(self, hands: [Hand]) -> Bool { @small.is_in(hands) and @large.is_in(hands) }
+
+// Tests whether a question can split a hand like this.
+pub spec fn Split.is_offered_by(self, hand: Hand, hands: [Hand]) -> Bool {
+  @is_in(hands)
+    and @small.size() <= @large.size()
+    and hand.offers(@small.hand(hands), @large.hand(hands))
+}
+
+pub spec fn Split.is_like(self, a: Hand, b: Hand, hands: [Hand]) -> Bool {
+  is_like_split(a, b, @small.hand(hands), @large.hand(hands))
 }
 
 pub const lasting = 0
@@ -79,6 +104,8 @@ pub inline fn Shape.of(size: Int, quick: QuickWins, layer: Int, position: Int) -
 
 // The shape of a set that questions can split in every way, as can each of its parts.
 pub inline fn ideal(size: Int) -> Shape {
+  require 0 <= size < 1 << 20
+  claim never panics
   claim result.is_ideal() and result.size() == size and result.describes(:ideal(size))
   claim every hands: List<Hand> { result.is_in(hands) }
 

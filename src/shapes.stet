@@ -10,23 +10,31 @@
 //
 // A small change to the deck leaves most sets as they were. So while one is being tried, the shapes
 // of the sets that it touches go in a layer of their own, and the rest are kept for later changes.
-part merging, proofs/shapes
+part merging, proofs/one_pass, proofs/shapes
 
 import ./facts/hand {
-  Hand, a_word_splits, best_split, is_playable, no_split_wins_more, parts_are_playable, some_split,
-  wins, word_for,
+  Hand, a_word_splits, alike_in_turn, either_order, ideal_splits, is_like_split,
+  like_splits_in_turn, like_splits_win_alike, listed_splits, no_offer_wins_more, offers_its_splits,
+  offers_what_is_like, playable_if_parts_are, best_split, is_playable, no_split_wins_more,
+  parts_are_playable, some_split, wins, word_for,
 }
-import ./facts/kinds { can_leave, every_four_has_a_kind, kind_of_five, kind_of_four, kind_without }
+import ./facts/kinds {
+  can_leave, every_five_has_a_kind, fives_play_alike, fours_play_alike, ideal_kinds, is_five,
+  is_four, every_four_has_a_kind, kind_of_five, kind_of_four, kind_without,
+}
 import ./facts/real_hands {
   among_splits_off, can_be_among, is_part, only_one, picture_in, rest_of, stays_single, word_among,
 }
-import ./facts/small_hands { against_three, against_two, waiting_on_three }
+import ./facts/small_hands { against_three, against_two, few_are_ideal, waiting_on_three }
+import ./facts/limbs { members_of }
 import ./key_table { KeyTable }
 import ./mask { Mask }
-import ./parts { Parts }
+import ./parts { Parts, are_singles, makes }
 import ./questions { Questions }
 import ./race { divides, is_ascending, left_after }
-import ./shape { Hands, QuickWins, Shape, Split, changed, ideal, lasting, wins_waiting_on_three }
+import ./shape {
+  Hands, QuickWins, Shape, Split, changed, extends, ideal, lasting, wins_waiting_on_three,
+}
 
 // With no look-alikes, a set of up to three pictures can be split into any two sizes.
 const always_ideal = 3
@@ -67,6 +75,24 @@ pub type Shapes<n> {
   fives: [Shape; 16] = [ideal(5); 16],
 }
 
+// All that it has found is true of the deck's sets, and no change is being tried.
+pub inline spec fn Shapes.is_sound<n>(self) -> Bool {
+  @is_consistent() and are_small_shapes(@fours, @fives, @hands)
+}
+
+// It's still sound, and the shapes and cursors that it had handed out mean what they did.
+pub inline spec fn Shapes.follows<n>(self, before: Shapes<n>) -> Bool {
+  @is_sound() and @adds_to(before)
+}
+
+pub inline spec fn Shapes.hand_of<n>(self, set: Mask<n>) -> Hand {
+  :real(@questions.words(), set.members())
+}
+
+pub spec fn Shapes.is_shape_of<n>(self, shape: Shape, set: Mask<n>) -> Bool {
+  shape.is_in(@hands) and @hand_of(set).plays_like(shape.hand(@hands))
+}
+
 // The indexes of `fours` have these bits for the ways to split four pictures. Those of `fives` have
 // a bit for each shape of four that singling out a picture can leave, and one for two and three.
 const one_and_three = 1
@@ -75,7 +101,11 @@ const two_and_three = 8
 
 inline fn one_and_four(four: Int) -> Int { 1 << (four - 1) }
 
+const ideal_five = one_and_four(one_and_three | two_and_two) | two_and_three
+
 pub fn Shapes.new<n>(take questions: Questions<n>, patience: Int = usual_patience) -> Shapes<n> {
+  claim result.is_sound() and result.questions == questions
+
   layer = Layer { by_set: KeyTable<Shape, n>(ideal(0)) }
   var shapes = Shapes {
     questions,
@@ -85,23 +115,80 @@ pub fn Shapes.new<n>(take questions: Questions<n>, patience: Int = usual_patienc
     layers: [layer, layer],
   }
 
+  prove shapes.is_consistent()
   _ = shapes.add_small(0, [])  // This takes up the id of the ideal shapes.
-  shapes.fours[one_and_three] = shapes.add_small(4, [Split { small: ideal(1), large: ideal(3) }])
-  shapes.fours[two_and_two] = shapes.add_small(4, [Split { small: ideal(2), large: ideal(2) }])
-  for five in 1..16 {
-    if five == one_and_four(one_and_three | two_and_two) | two_and_three { continue }
-    var splits = List<Split>()
-    if five & two_and_three != 0 { splits.push(Split { small: ideal(2), large: ideal(3) }) }
-    for four in reverse 1..4 {
-      if five & one_and_four(four) != 0 {
-        splits.push(Split { small: ideal(1), large: shapes.fours[four] })
-      }
-    }
+  shapes.add_fours()
+  shapes.add_fives()
+  shapes
+}
 
-    shapes.fives[five] = shapes.add_small(5, splits)
+fn Shapes.add_fours<n>(edit self) {
+  spec was_right = (old self).is_consistent() and old @hands.size > 0 and old @fours[3] == ideal(4)
+  claim if was_right {
+    @is_consistent() and @hands.size > 0 and are_fours(@fours, @hands)
   }
 
-  shapes
+  claim @questions == old @questions and @fives == old @fives
+
+  proof only_split(ideal(1), ideal(3), @hands)
+  singled = @add_small(4, [Split { small: ideal(1), large: ideal(3) }])
+  proof only_split(ideal(2), ideal(2), @hands)
+  halved = @add_small(4, [Split { small: ideal(2), large: ideal(2) }])
+  proof if was_right {
+    singled.describes_its_hand(@hands)
+    halved.describes_its_hand(@hands)
+  }
+
+  (@fours[one_and_three], @fours[two_and_two]) = (singled, halved)
+  proof {
+    ideal_kinds()
+    ideal(4).describes_its_hand(@hands)
+  }
+}
+
+fn Shapes.add_fives<n>(edit self) {
+  spec was_right = (old self).is_consistent()
+    and old @hands.size > 0
+    and are_fours(old @fours, old @hands)
+    and old @fives[ideal_five] == ideal(5)
+  claim if was_right { @is_sound() }
+  claim @questions == old @questions
+
+  proof ideal_kinds()
+  for five in 1..16 {
+    invariant @questions == old @questions and @fives[ideal_five] == old @fives[ideal_five]
+    invariant if was_right {
+      @is_consistent() and @hands.size > 0 and are_fours(@fours, @hands)
+    }
+
+    invariant if was_right {
+      every kind in 1..five { is_shape_of_five(@fives[kind], kind, @hands) }
+    }
+
+    if five == ideal_five {
+      proof ideal(5).describes_its_hand(@hands)
+      continue
+    }
+
+    splits = splits_of_five(five, @fours)
+    proof if was_right { has_its_kind(five, splits, @fours, @hands) }
+    shape = @add_small(5, splits)
+    proof shape.describes_its_hand(@hands)
+    @fives[five] = shape
+  }
+}
+
+fn splits_of_five(five: Int, fours: [Shape; 4]) -> List<Split> {
+  require 0 <= five < 16
+  claim are_splits_of_five(result, five, fours)
+
+  var splits = List<Split>()
+  if five & two_and_three != 0 { splits.push(Split { small: ideal(2), large: ideal(3) }) }
+  for four in reverse 1..4 {
+    if five & one_and_four(four) != 0 { splits.push(Split { small: ideal(1), large: fours[four] }) }
+  }
+
+  splits
 }
 
 pub fn Shapes.begin_change<n>(edit self, take questions: Questions<n>, difference: Difference<n>) {
@@ -119,13 +206,25 @@ pub fn Shapes.end_change<n>(edit self) {
 }
 
 pub inline fn Shapes.shape_of<n>(edit self, set: Mask<n>) -> Shape {
+  claim if (old self).is_sound() and is_playable((old self).hand_of(set)) {
+    @follows(old self) and @is_shape_of(result, set)
+  }
+
   size = set.count()
+  proof few_are_ideal(@hand_of(set))
   if size <= always_ideal { return ideal(size) }
   layer = @layer_of(set)
   @layers[layer].by_set.get(set.limbs) else @explore(layer, set, size)
 }
 
 inline fn Shapes.layer_of<n>(self, set: Mask<n>) -> Int {
+  claim if @difference.touched.members().is_empty() { result == lasting }
+
+  proof if divides(@difference.touched.members(), set.members()) {
+    prove @difference.touched.members()
+      .has(left_after(set.members(), @difference.touched.members(), true)[0])
+  }
+
   Int(set.is_divided_by(@difference.touched))
 }
 
@@ -135,13 +234,29 @@ inline fn Shapes.entry<n>(self, shape: Shape) -> read Entry<n> {
 
 // Returns the split that a question makes, if it leaves these pictures after one of its answers.
 pub inline fn Shapes.split_of<n>(edit self, set: Mask<n>, part: Mask<n>) -> Split {
+  claim if (old self).can_split(set, part) {
+    @follows(old self) and @is_split_by(result, set, part)
+  }
+
+  spec before = self
+  proof parts_are_playable(
+    @hand_of(set),
+    @hand_of(part),
+    rest_of(@questions.words(), set.members(), part.members()),
+  )
   a = @shape_of(part)
   b = @shape_of(set.without(part))
+  proof if before.can_split(set, part) { @make_split(set, part, a, b) }
   if a.size() <= b.size() { Split { small: a, large: b } } else { Split { small: b, large: a } }
 }
 
 // Returns a mask with a bit for the size of each split's smaller part.
 pub inline fn Shapes.sizes<n>(self, shape: Shape) -> Mask<n> {
+  claim if @is_sound() and shape.is_in(@hands) and not shape.is_ideal() {
+    are_sizes_of(result, shape.hand(@hands))
+  }
+
+  proof @knows_entry(shape)
   if not shape.is_ideal() { return @entry(shape).sizes }
   var sizes = Mask<n>.empty()
   for size in 1..=shape.size() / 2 { sizes = sizes.plus(Mask.only(size)) }
@@ -154,6 +269,18 @@ pub inline fn Shapes.sizes<n>(self, shape: Shape) -> Mask<n> {
 pub type Cursor<n> { shape: Shape, at: Int, end: Int, parts: Parts<n> }
 
 pub inline fn Shapes.splits_of<n>(self, shape: Shape, size: Int) -> Cursor<n> {
+  spec hand = shape.hand(@hands)
+  spec is_right =
+    @is_sound() and shape.is_in(@hands) and not shape.is_ideal() and 1 <= size < shape.size()
+  claim if is_right { result.is_over(hand, self) }
+  claim every a: Hand {
+    every b: Hand {
+      if is_right and hand.splits_into(a, b) and a.size() == size and size <= b.size() {
+        result.will_give(a, b, self)
+      }
+    }
+  }
+
   Entry { singles, first_split, split_count, .. } = @entry(shape)
   (at, end) = if shape.is_ideal() or split_count == 0 {
     (0, 0)
@@ -161,26 +288,68 @@ pub inline fn Shapes.splits_of<n>(self, shape: Shape, size: Int) -> Cursor<n> {
     (Int(first_split), Int(first_split) + split_count)
   }
 
-  Cursor { shape, at, end, parts: Parts(size, singles) }
+  cursor = Cursor { shape, at, end, parts: Parts(size, singles) }
+  proof if is_right { cursor.begins_with_all(self) }
+  cursor
 }
 
 pub inline fn Shapes.next<n>(edit self, edit cursor: Cursor<n>) -> Split? {
-  size = cursor.parts.size
+  spec hand = (old cursor).shape.hand(old @hands)
+  spec was_right = (old self).is_sound() and (old cursor).is_over(hand, old self)
+  claim if was_right { @follows(old self) and cursor.is_over(hand, self) }
+  claim if was_right and result is some(split) { split.is_offered_by(hand, @hands) }
+
+  // None is passed over.
+  claim every a: Hand {
+    every b: Hand {
+      if was_right and (old cursor).will_give(a, b, old self) {
+        result is some(split) and (split.is_like(a, b, @hands) or cursor.will_give(a, b, self))
+      }
+    }
+  }
+
   if cursor.shape.is_ideal() {
     if cursor.at > 0 { return none }
     cursor.at = 1
+    size = cursor.parts.size
     return Split { small: ideal(size), large: ideal(cursor.shape.size() - size) }
   }
 
-  if cursor.end == 0 {
-    set = @entry(cursor.shape).set
-    return @split_of(set, try cursor.parts.next(@questions, set))
+  if cursor.end > 0 { return cursor.next_listed(self) }
+  set = @entry(cursor.shape).set
+  spec before = self
+  proof @knows_entry(cursor.shape)
+  part = try cursor.parts.next(@questions, set)
+  prove if was_right { @can_split(set, part) }
+  split = @split_of(set, part)
+  proof if was_right { cursor.stays_over(hand, before, self) }
+  split
+}
+
+inline fn Cursor.next_listed<n>(edit self, shapes: Shapes<n>) -> Split? {
+  spec hand = old @shape.hand(shapes.hands)
+  spec was_right = (old self).is_over(hand, shapes) and old @end > 0
+  claim if was_right { @is_over(hand, shapes) }
+  claim if was_right and result is some(split) { split.is_offered_by(hand, shapes.hands) }
+  claim every a: Hand {
+    every b: Hand {
+      if was_right and (old self).will_give(a, b, shapes) {
+        result is some(split) and (split.is_like(a, b, shapes.hands) or @will_give(a, b, shapes))
+      }
+    }
   }
 
-  while cursor.at < cursor.end {
-    split = @layers[cursor.shape.layer()].splits[cursor.at]
-    cursor.at += 1
-    if split.small.size() == size { return split }
+  while @at < @end {
+    invariant if was_right { @is_over(hand, shapes) }
+    invariant every a: Hand {
+      every b: Hand {
+        if was_right and (old self).will_give(a, b, shapes) { @will_give(a, b, shapes) }
+      }
+    }
+
+    split = shapes.layers[@shape.layer()].splits[@at]
+    @at += 1
+    if split.small.size() == @parts.size { return split }
   }
 
   none
@@ -188,6 +357,14 @@ pub inline fn Shapes.next<n>(edit self, edit cursor: Cursor<n>) -> Split? {
 
 // Finds the shape of a set that hasn't been seen before.
 fn Shapes.explore<n>(edit self, layer: Int, set: Mask<n>, size: Int) -> Shape {
+  spec was_right = (old self).is_sound()
+    and is_playable((old self).hand_of(set))
+    and layer == lasting
+    and size == set.members().size
+    and size > always_ideal
+  claim if was_right { @follows(old self) and @is_shape_of(result, set) }
+
+  proof if was_right { @has_small_shape(set) }
   shape = if size <= always_merged {
     @small_shape(set, size)
   } else if layer == changed and @is_as_it_was(set) {
@@ -196,13 +373,22 @@ fn Shapes.explore<n>(edit self, layer: Int, set: Mask<n>, size: Int) -> Shape {
     @large_shape(layer, set, size)
   }
 
-  @layers[layer].by_set.put(set.limbs, shape)
+  prove if was_right { @follows(old self) and @is_shape_of(shape, set) }
+  @remember(layer, set, shape)
   @count_new_set()
   if size > always_merged and set == @questions.all and shape.layer() == layer {
     @merge_deck(layer)
   }
 
   shape
+}
+
+inline fn Shapes.remember<n>(edit self, layer: Int, set: Mask<n>, shape: Shape) {
+  claim if (old self).is_sound() and layer == lasting and (old self).is_shape_of(shape, set) {
+    @follows(old self) and @hands == old @hands
+  }
+
+  @layers[layer].by_set.put(set.limbs, shape)
 }
 
 // Tests whether other questions make up for the change, in this set and so in all of its parts.
@@ -366,8 +552,24 @@ inline fn Shapes.large_entry<n>(self, set: Mask<n>, size: Int) -> Entry<n> {
 }
 
 inline fn Shapes.large_shape<n>(edit self, layer: Int, set: Mask<n>, size: Int) -> Shape {
+  spec hand = (old self).hand_of(set)
+  spec was_right = (old self).is_sound()
+    and is_playable(hand)
+    and layer == lasting
+    and size == hand.size()
+    and size > always_merged
+  claim if was_right {
+    @follows(old self) and result.is_in(@hands) and result.hand(@hands) == hand
+  }
+
   entry = @large_entry(set, size)
-  @add(layer, size, @quick_wins(entry), entry)
+  quick = @quick_wins(entry)
+  prove if was_right {
+    entry.is_true_of(hand, @questions, @layers[lasting].splits, @hands)
+  }
+
+  prove if was_right { @hands.size > 0 }
+  @add(layer, size, quick, entry, proof_only(hand))
 }
 
 // Finds these for a set that isn't merged, without finding the shapes of its parts.
@@ -453,25 +655,76 @@ inline fn Shapes.has_lone_side<n>(self, set: Mask<n>, size: Int) -> Bool {
 }
 
 fn Shapes.add_small<n>(edit self, size: Int, splits: [Split]) -> Shape {
-  var sizes = Mask<n>.empty(), most = 0
-  for split in splits {
-    sizes = sizes.plus(Mask.only(split.small.size()))
-    won = [split.small, split.large].sum(
-      part => wins_waiting_on_three(part.size(), part.wins_against(2) > 0)
-    )
-    most = max(most, won)
+  spec hand = listed(size, splits, old @hands)
+  spec was_right = (old self).is_consistent() and are_splits_of(size, splits, old @hands)
+  claim if was_right {
+    @is_consistent() and extends(@hands, old @hands) and @hands.size > 0
   }
 
-  quick_wins = QuickWins { against_two: 2 * Int(sizes.meets(Mask.only(1))), against_three: most }
+  claim if was_right and old @hands.size > 0 and size > always_ideal {
+    result.is_in(@hands) and result.hand(@hands) == hand
+  }
+
+  claim @questions == old @questions and @fours == old @fours and @fives == old @fives
+
+  (sizes, quick) = summary<n>(size, splits, @hands)
   first_split = u32(@layers[lasting].splits.size)
   @layers[lasting].splits.extend(splits)
-  @add(lasting, size, quick_wins, Entry {
+  entry = Entry {
     sizes,
     set: Mask.empty(),
     singles: Mask.empty(),
     first_split,
     split_count: u32(splits.size),
-  })
+  }
+
+  proof if was_right {
+    entries_stay_true(@questions, old @layers[lasting], @layers[lasting], @hands, @hands)
+    lists_itself(size, splits, @hands)
+    playable_if_parts_are(@hand_of(entry.set), 1)
+    prove @layers[lasting].splits[first_split..first_split + splits.size] == splits
+    prove entry.is_true_of(hand, @questions, @layers[lasting].splits, @hands)
+  }
+
+  @add(lasting, size, quick, entry, proof_only(hand))
+}
+
+// Returns the sizes and the quick wins of a shape that has these splits.
+fn summary<n>(size: Int, splits: [Split], hands: Hands) -> (Mask<n>, QuickWins) {
+  spec hand = listed(size, splits, hands)
+  spec is_right = are_splits_of(size, splits, hands)
+  claim if is_right { are_sizes_of(result.0, hand) }
+  claim if is_right and size > always_ideal {
+    result.1.against_two == wins(hand, :ideal(2))
+      and result.1.against_three == wins(hand, :ideal(3))
+  }
+
+  var sizes = Mask<n>.empty(), most = 0
+  for at, split in splits {
+    invariant every smaller: Int {
+      sizes.has(smaller) == any earlier in 0..at { splits[earlier].small.size() == smaller }
+    }
+
+    invariant if is_right { 0 <= most <= wins(hand, :ideal(3)) }
+    invariant if is_right {
+      every earlier in 0..at { wins_on_three(splits[earlier], hands) <= most }
+    }
+
+    sizes = sizes.plus(Mask.only(split.small.size()))
+    proof if is_right { listed_against_three(size, splits, hands, at) }
+    most = max(most, waiting_wins(split.small) + waiting_wins(split.large))
+  }
+
+  proof if is_right {
+    sum_up_listed(size, splits, hands)
+    against_two(hand)
+  }
+
+  (sizes, QuickWins { against_two: 2 * Int(sizes.meets(Mask.only(1))), against_three: most })
+}
+
+inline fn waiting_wins(shape: Shape) -> Int {
+  wins_waiting_on_three(shape.size(), shape.wins_against(2) > 0)
 }
 
 inline fn Shapes.add<n>(
@@ -480,8 +733,26 @@ inline fn Shapes.add<n>(
   size: Int,
   quick: QuickWins,
   entry: Entry<n>,
+  hand: ProofOnly<Hand>,
 ) -> Shape {
+  spec was_right = (old self).is_consistent()
+    and layer == lasting
+    and entry.is_true_of(hand, old @questions, old @layers[lasting].splits, old @hands)
+  claim if was_right { @is_consistent() and @adds_to(old self) and @hands.size > 0 }
+  claim if was_right
+      and old @hands.size > 0
+      and size == hand.size()
+      and size > always_ideal
+      and quick.against_two == wins(hand, :ideal(2))
+      and quick.against_three == wins(hand, :ideal(3)) {
+    result.is_in(@hands) and result.hand(@hands) == hand
+  }
+
+  claim @questions == old @questions and @fours == old @fours and @fives == old @fives
+
   position = @layers[layer].entries.size
   @layers[layer].entries.push(entry)
+  @hands = proof_only(if layer == lasting { @hands + [hand] } else { @hands })
+  proof if was_right { @with_entry(old self, entry, hand) }
   Shape.of(size, quick, layer, position)
 }

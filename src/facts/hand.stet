@@ -359,6 +359,10 @@ pub proof fn no_offer_wins_more(mover: Hand, a: Hand, b: Hand, rival: Hand) {
   }
 }
 
+pub proof fn offers_what_is_like(hand: Hand, x: Hand, y: Hand, a: Hand, b: Hand) {
+  claim if hand.splits_into(x, y) and is_like_split(x, y, a, b) { hand.offers(a, b) }
+}
+
 pub spec fn Hand.offers_all_of(self, other: Hand) -> Bool {
   every a: Hand {
     every b: Hand {

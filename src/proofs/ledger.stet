@@ -61,7 +61,7 @@ spec fn Layer.has_place_for<n>(self, shape: Shape, hands: [Hand]) -> Bool {
 }
 
 pub proof fn Ledger.stays_sound<n>(self, hands: [Hand], more: [Hand]) {
-  claim if @is_sound(hands) and hands.is_prefix_of(more) { @is_sound(more) }
+  claim if @is_sound(hands) and extends(more, hands) { @is_sound(more) }
 }
 
 // A row may be rewritten where it is, or moved past all the others.

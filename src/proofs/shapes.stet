@@ -1,456 +1,681 @@
-// Why one pass over the questions tells what the solver needs of a set.
+// Why each shape plays like the sets that it's handed out for.
 part of shapes
 
-inline spec fn Shapes.hand_of<n>(self, set: Mask<n>) -> Hand {
-  :real(@questions.words(), set.members())
+pub inline spec fn Shapes.is_consistent<n>(self) -> Bool {
+  @difference.touched.members().is_empty()
+    and @layers[changed].entries.is_empty()
+    and are_true_entries(@questions, @layers[lasting].entries, @layers[lasting].splits, @hands)
+    and are_shapes_of_sets(@questions.words(), @layers[lasting].by_set, @hands)
+    and are_shapes_of_splits(@layers[lasting].by_splits, @hands)
 }
 
-// Tests whether one of these sides would leave `size` of a set, if the secret were this picture.
-spec fn is_left_among<n>(sides: [Mask<n>], set: Mask<n>, picture: Int, size: Int) -> Bool {
-  set.has(picture) and any at in 0..sides.size {
-    left_after(set.members(), sides[at].members(), sides[at].has(picture)).size == size
+pub inline spec fn Shapes.adds_to<n>(self, before: Shapes<n>) -> Bool {
+  @questions == before.questions
+    and extends(@hands, before.hands)
+    and before.layers[lasting].splits.is_prefix_of(@layers[lasting].splits)
+}
+
+// Lists of splits.
+
+spec fn are_offered(hand: Hand, splits: [Split], hands: [Hand]) -> Bool {
+  opaque
+
+  every split in splits { split.is_offered_by(hand, hands) }
+}
+
+spec fn has_like(splits: [Split], a: Hand, b: Hand, hands: [Hand]) -> Bool {
+  opaque
+
+  any split in splits { split.is_like(a, b, hands) }
+}
+
+// Tests whether these are all of a hand's splits, and no others.
+spec fn lists(hand: Hand, splits: [Split], hands: [Hand]) -> Bool {
+  opaque
+
+  claim if result { are_offered(hand, splits, hands) and splits.size > 0 }
+
+  splits.size > 0 and are_offered(hand, splits, hands) and every a: Hand {
+    every b: Hand {
+      if hand.splits_into(a, b) { has_like(splits, a, b, hands) }
+    }
   }
 }
 
-// A noun leaves one picture, or all but one, or all.
-proof fn left_by_any_word<n>(questions: Questions<n>, set: Mask<n>, size: Int) {
-  require size < set.members().size - 1
-  claim every picture: Int {
-    can_be_among(questions.words(), set.members(), picture, size)
-      == (is_left_among(questions.shared, set, picture, size)
-        or (size == 1 and set.has(picture) and questions.with_nouns.has(picture)))
-  }
-
-  (words, left) = (questions.words(), set.members())
-  set.lists_what_it_has()
-  prove every picture: Int {
-    if can_be_among(words, left, picture, size) {
-      is_left_among(questions.shared, set, picture, size)
-        or (size == 1 and questions.with_nouns.has(picture))
-    }
-  } by {
-    word = word_among(words, left, picture, size)
-    if questions.shared.find_where(side => side.members() == word) is some(at) {
-      questions.shared[at].lists_what_it_has()
-    } else {
-      prove word == [word[0]]
-      only_one(left, word[0])
-      cases word.has(picture)
-    }
-  }
-
-  prove every picture: Int {
-    every at in 0..questions.shared.size {
-      if set.has(picture)
-          and left_after(
-            left,
-            questions.shared[at].members(),
-            questions.shared[at].has(picture),
-          ).size == size {
-        can_be_among(words, left, picture, size)
+proof fn with_split(hand: Hand, splits: [Split], split: Split, hands: [Hand], more: [Hand]) {
+  require are_offered(hand, splits, hands), extends(more, hands), split.is_offered_by(hand, more)
+  claim are_offered(hand, splits + [split], more)
+  claim every a: Hand {
+    every b: Hand {
+      if has_like(splits, a, b, hands) or split.is_like(a, b, more) {
+        has_like(splits + [split], a, b, more)
       }
     }
-  } by {
-    questions.shared[at].lists_what_it_has()
   }
 
-  prove every picture: Int {
-    if set.has(picture) and questions.with_nouns.has(picture) {
-      can_be_among(words, left, picture, 1)
+  prove (splits + [split]).has(split)
+    and every earlier in splits { (splits + [split]).has(earlier) }
+}
+
+proof fn lists_either_way(hand: Hand, splits: [Split], hands: [Hand]) {
+  require is_playable(hand), hand.size() >= 2, are_offered(hand, splits, hands)
+  require every a: Hand {
+    every b: Hand {
+      if hand.splits_into(a, b) and a.size() <= b.size() { has_like(splits, a, b, hands) }
     }
-  } by {
-    questions.noun_singles_out(left, picture)
-  }
-}
-
-spec fn are_among<n>(found: Mask<n>, questions: Questions<n>, set: Mask<n>, size: Int) -> Bool {
-  every picture: Int {
-    found.has(picture) == can_be_among(questions.words(), set.members(), picture, size)
-  }
-}
-
-proof fn splits_off_if_any<n>(found: Mask<n>, questions: Questions<n>, set: Mask<n>, size: Int) {
-  require are_among(found, questions, set, size), size < set.members().size
-  claim Hand.real(questions.words(), set.members()).can_split_off(size)
-    == not found.members().is_empty()
-
-  (words, left) = (questions.words(), set.members())
-  found.lists_what_it_has()
-  if not found.members().is_empty() { among_splits_off(words, left, found.members()[0], size) }
-  if Hand.real(words, left).split_off(size) is some((a, b)) {
-    prove found.has(picture_in(words, left, a, b))
-  }
-}
-
-// Tests whether singling out a picture that's not among `rest` can leave four of this kind.
-spec fn has_left<n>(
-  questions: Questions<n>,
-  set: Mask<n>,
-  singles: Mask<n>,
-  rest: Mask<n>,
-  kind: Int,
-) -> Bool {
-  any picture: Int {
-    singles.has(picture)
-      and not rest.has(picture)
-      and kind_of_four(rest_of(questions.words(), set.members(), [picture])) == kind
-  }
-}
-
-proof fn has_left_all<n>(
-  questions: Questions<n>,
-  set: Mask<n>,
-  singles: Mask<n>,
-  rest: Mask<n>,
-  kind: Int,
-) {
-  require are_among(singles, questions, set, 1),
-    set.members().size == 5,
-    every picture: Int { not rest.has(picture) }
-  claim has_left(questions, set, singles, rest, kind)
-    == can_leave(:real(questions.words(), set.members()), kind)
-
-  (words, left) = (questions.words(), set.members())
-  prove every picture: Int {
-    if singles.has(picture) { is_part(words, left, [picture]) }
-  } by {
-    among_splits_off(words, left, picture, 1)
   }
 
+  claim lists(hand, splits, hands)
+
+  prove has_like(splits, some_split(hand).0, some_split(hand).1, hands)
   prove every a: Hand {
     every b: Hand {
-      if Hand.real(words, left).splits_into(a, b) and a.size() == 1 and kind_of_four(b) == kind {
-        has_left(questions, set, singles, rest, kind)
-      }
+      if hand.splits_into(a, b) { has_like(splits, a, b, hands) }
     }
   } by {
-    prove singles.has(picture_in(words, left, a, b))
+    either_order(hand, a, b)
+    prove has_like(splits, a, b, hands) == has_like(splits, b, a, hands)
   }
 }
 
-proof fn has_another<n>(
-  singles: Mask<n>,
-  only: Mask<n>,
+proof fn lists_the_same(hand: Hand, splits: [Split], same: [Split], hands: [Hand]) {
+  require lists(hand, splits, hands)
+  require every split in splits { same.has(split) }
+  require every split in same { splits.has(split) }
+  claim lists(hand, same, hands)
+
+  prove same.has(splits[0]) and are_offered(hand, same, hands)
+  prove every a: Hand {
+    every b: Hand {
+      if has_like(splits, a, b, hands) { has_like(same, a, b, hands) }
+    }
+  }
+}
+
+proof fn still_lists(hand: Hand, splits: [Split], hands: [Hand], more: [Hand]) {
+  claim if lists(hand, splits, hands) and extends(more, hands) { lists(hand, splits, more) }
+
+  if not lists(hand, splits, hands) or not extends(more, hands) { return }
+  prove are_offered(hand, splits, more)
+  prove every a: Hand {
+    every b: Hand {
+      if has_like(splits, a, b, hands) { has_like(splits, a, b, more) }
+    }
+  }
+}
+
+// This is why merging two sets changes no chance.
+proof fn listed_alike(a: Hand, b: Hand, splits: [Split], hands: [Hand]) {
+  require lists(a, splits, hands), lists(b, splits, hands)
+  claim a.plays_like(b)
+
+  prove splits[0].is_offered_by(a, hands) and splits[0].is_offered_by(b, hands)
+  prove every rival: Hand { wins(a, rival) == wins(b, rival) } by {
+    listed_wins_no_more(a, b, splits, hands, rival)
+    listed_wins_no_more(b, a, splits, hands, rival)
+  }
+}
+
+proof fn listed_wins_no_more(a: Hand, b: Hand, splits: [Split], hands: [Hand], rival: Hand) {
+  require lists(a, splits, hands), lists(b, splits, hands)
+  claim wins(a, rival) <= wins(b, rival)
+
+  if best_split(a, rival) is some((x, y)) {
+    prove has_like(splits, x, y, hands)
+    split = splits.first_where(split => split.is_like(x, y, hands)) else never
+    like_splits_win_alike(x, y, split.small.hand(hands), split.large.hand(hands), rival)
+    no_offer_wins_more(b, split.small.hand(hands), split.large.hand(hands), rival)
+  }
+}
+
+// The tables.
+
+spec fn Entry.is_of_its_set<n>(self, questions: Questions<n>) -> Bool {
+  is_playable(:real(questions.words(), @set.members()))
+    and @set.members().size >= 2
+    and are_singles(@singles, questions, @set.members())
+}
+
+spec fn Entry.is_true_of<n>(
+  self,
+  hand: Hand,
   questions: Questions<n>,
-  set: Mask<n>,
-  picture: Int,
-) {
-  require are_among(singles, questions, set, 1), singles.has(picture)
-  require every other: Int { only.has(other) == (other == picture) }
-  claim (singles != only) == any other in set.members() {
-    other != picture and can_be_among(questions.words(), set.members(), other, 1)
-  }
+  splits: [Split],
+  hands: [Hand],
+) -> Bool {
+  opaque
 
-  singles.has_the_same_as(only)
+  is_playable(hand)
+    and is_playable(:real(questions.words(), @set.members()))
+    and are_sizes_of(@sizes, hand)
+    and (@split_count > 0 or hand is :real(_, _) or hand.size() == 0)
+    and (hand is not :real(_, _)
+      or (hand == :real(questions.words(), @set.members()) and @is_of_its_set(questions)))
+    and (@split_count == 0
+      or (@first_split + @split_count <= splits.size
+        and lists(hand, splits[@first_split..@first_split + @split_count], hands)))
 }
 
-// A mask with a bit for the size of each split's smaller part.
-pub spec fn are_sizes_of<n>(sizes: Mask<n>, hand: Hand) -> Bool {
-  every size: Int {
-    sizes.has(size) == (2 * size <= hand.size() and hand.can_split_off(size))
+spec fn are_true_entries<n>(
+  questions: Questions<n>,
+  entries: [Entry<n>],
+  splits: [Split],
+  hands: [Hand],
+) -> Bool {
+  opaque
+
+  claim if result { entries.size == hands.size }
+
+  entries.size == hands.size
+    and every at, entry in entries { entry.is_true_of(hands[at], questions, splits, hands) }
+}
+
+spec fn are_shapes_of_sets<n>(
+  words: [List<Int>],
+  by_set: KeyTable<Shape, n>,
+  hands: [Hand],
+) -> Bool {
+  opaque
+
+  every key: [u64; n] {
+    every shape: Shape {
+      if by_set.holds(key, shape) {
+        shape.is_in(hands) and Hand.real(words, members_of(key)).plays_like(shape.hand(hands))
+      }
+    }
   }
 }
 
-spec fn has_side_of<n>(sides: [Mask<n>], set: Mask<n>, size: Int) -> Bool {
-  any at in 0..sides.size {
-    size == min(
-      left_after(set.members(), sides[at].members(), true).size,
-      left_after(set.members(), sides[at].members(), false).size,
+spec fn are_shapes_of_splits(by_splits: Map<List<Split>, Shape>, hands: [Hand]) -> Bool {
+  opaque
+
+  every splits, shape in by_splits {
+    shape.is_in(hands) and lists(shape.hand(hands), splits, hands)
+  }
+}
+
+proof fn Shapes.knows_entry<n>(self, shape: Shape) {
+  claim if @is_sound() and shape.is_in(@hands) and not shape.is_ideal() {
+    @layers[lasting].entries[shape.position()].is_true_of(
+      shape.hand(@hands),
+      @questions,
+      @layers[lasting].splits,
+      @hands,
     )
   }
 }
 
-proof fn sizes_of_sides<n>(questions: Questions<n>, set: Mask<n>, size: Int) {
-  spec hand = Hand.real(questions.words(), set.members())
-  claim if size >= 1 and has_side_of(questions.shared, set, size) {
-    2 * size <= hand.size() and hand.can_split_off(size)
-  }
-
-  claim if size > 1 and 2 * size <= hand.size() and hand.can_split_off(size) {
-    has_side_of(questions.shared, set, size)
-  }
-
-  (words, left) = (questions.words(), set.members())
-  prove every side in questions.shared {
-    if divides(side.members(), left) {
-      hand.can_split_off(left_after(left, side.members(), true).size)
-        and hand.can_split_off(left_after(left, side.members(), false).size)
-    }
-  } by {
-    a_word_splits(words, left, side.members(), true)
-  }
-
-  if size > 1 and 2 * size <= hand.size() and hand.split_off(size) is some((a, b)) {
-    (at, answer) = word_for(words, left, a, b)
-    prove left_after(left, words[at], true).size > 1 by { cases answer }
-    prove questions.shared[questions.shared_for(left, words[at])].members() == words[at]
-    cases answer
-  }
-}
-
-// These are about the deals that a set of more than five wins against three pictures.
-spec fn won_by(words: [List<Int>], left: [Int], word: [Int]) -> Int {
-  opaque
-
-  waiting_on_three(:real(words, left_after(left, word, true)))
-    + waiting_on_three(:real(words, left_after(left, word, false)))
-}
-
-proof fn word_wins_no_more(words: [List<Int>], left: [Int], word: [Int]) {
-  claim if is_playable(:real(words, left)) and words.has(word) and divides(word, left) {
-    won_by(words, left, word) <= wins(:real(words, left), :ideal(3))
-  }
-
-  (yes, no) = (
-    Hand.real(words, left_after(left, word, true)),
-    Hand.real(words, left_after(left, word, false)),
-  )
-  a_word_splits(words, left, word, true)
-  against_three(:real(words, left), yes, no)
-  no_split_wins_more(:real(words, left), yes, no, :ideal(3))
-}
-
-// Returns the number of a shared question that's best, or none if a best one singles out a picture.
-spec fn best_shared<n>(questions: Questions<n>, set: Mask<n>) -> Int? {
-  opaque
-  spec (words, left) = (questions.words(), set.members())
-
-  require is_playable(:real(words, left))
-
-  claim if result is some(at) {
-    0 <= at < questions.shared.size
-      and won_by(words, left, questions.shared[at].members()) == wins(:real(words, left), :ideal(3))
-      and left_after(left, questions.shared[at].members(), true).size > 1
-      and left_after(left, questions.shared[at].members(), false).size > 1
-  }
-
-  claim (result is none)
-    == not (best_split(:real(words, left), :ideal(3)) is some((a, _)) and a.size() > 1)
-
-  hand = Hand.real(questions.words(), set.members())
-  (a, b) = best_split(hand, :ideal(3)) else return none
-  if a.size() == 1 { return none }
-  (at, answer) = word_for(questions.words(), set.members(), a, b)
-  proof {
-    against_three(hand, a, b)
-    cases answer
-  }
-
-  questions.shared_for(set.members(), questions.words()[at])
-}
-
-proof fn at_most_against_three(hand: Hand) {
-  require is_playable(hand), hand.size() > 5
-  claim wins(hand, :ideal(3))
-    <= if hand.can_split_off(2) { 6 } else if hand.can_split_off(1) { 5 } else { 4 }
-
-  if best_split(hand, :ideal(3)) is some((a, b)) { against_three(hand, a, b) }
-}
-
-// What's known from the singles alone is no more than the set wins, and no single does better.
-proof fn singles_against_three<n>(questions: Questions<n>, set: Mask<n>, singles: Mask<n>) {
-  spec (words, left, count) = (questions.words(), set.members(), singles.members().size)
-  spec hand = Hand.real(words, left)
-  spec won = wins(hand, :ideal(3))
-
-  require is_playable(hand), left.size > 5, are_among(singles, questions, set, 1)
-
-  claim if count > 2 and hand.can_split_off(2) { won >= 6 }
-  claim if count > 1 { won >= 5 }
-  claim if count == 1 {
-    won >= 3 + waiting_on_three(rest_of(words, left, singles.members()))
-  }
-
-  claim if best_shared(questions, set) is none {
-    won
-      <= if count > 1 {
-        5
-      } else if count == 1 {
-        3 + waiting_on_three(rest_of(words, left, singles.members()))
-      } else {
-        0
-      }
-  }
-
-  singles.lists_what_it_has()
-  found = singles.members()
-  if count > 0 {
-    among_splits_off(words, left, found[0], 1)
-    against_three(hand, :real(words, [found[0]]), rest_of(words, left, [found[0]]))
-    no_split_wins_more(hand, :real(words, [found[0]]), rest_of(words, left, [found[0]]), :ideal(3))
-    prove if count == 1 { found == [found[0]] }
-  }
-
-  if count > 1 {
-    prove found[0] != found[1]
-    stays_single(words, left, [found[0]], false, found[1])
-    among_splits_off(words, left_after(left, [found[0]], false), found[1], 1)
-  }
-
-  if count > 2 and hand.split_off(2) is some((a, b)) { a_single_is_left(words, left, found, a, b) }
-  if best_split(hand, :ideal(3)) is some((a, b)) and a.size() == 1 {
-    against_three(hand, a, b)
-    prove found.has(picture_in(words, left, a, b))
-  }
-}
-
-// Of three singles, one isn't in the pair.
-proof fn a_single_is_left(words: [List<Int>], left: [Int], singles: [Int], pair: Hand, rest: Hand) {
-  require is_playable(:real(words, left)), is_ascending(left), left.size > 5
-  require Hand.real(words, left).splits_into(pair, rest), pair.size() == 2
-  require is_ascending(singles),
-    singles.size > 2,
-    every single in singles { can_be_among(words, left, single, 1) }
-  claim wins(:real(words, left), :ideal(3)) >= 6
-
-  (at, answer) = word_for(words, left, pair, rest)
-  two = left_after(left, words[at], answer)
-  prove two == [two[0], two[1]] and singles[0] < singles[1] < singles[2]
-  single = if not two.has(singles[0]) {
-    singles[0]
-  } else if not two.has(singles[1]) {
-    singles[1]
-  } else {
-    singles[2]
-  }
-
-  prove not two.has(single) and can_be_among(words, left, single, 1)
-  stays_single(words, left, words[at], not answer, single)
-  among_splits_off(words, left_after(left, words[at], not answer), single, 1)
-  against_three(:real(words, left), pair, rest)
-  no_split_wins_more(:real(words, left), pair, rest, :ideal(3))
-}
-
-// `singles` has some of the pictures that can be singled out, and all that have nouns.
-spec fn are_some_singles<n>(singles: Mask<n>, questions: Questions<n>, set: Mask<n>) -> Bool {
-  every picture: Int {
-    if set.has(picture) {
-      if singles.has(picture) {
-        can_be_among(questions.words(), set.members(), picture, 1)
-      } else {
-        not questions.with_nouns.has(picture)
-      }
-    }
-  }
-}
-
-proof fn singles_of_part<n>(
-  singles: Mask<n>,
+proof fn Entry.stays_true<n>(
+  self,
+  hand: Hand,
   questions: Questions<n>,
-  set: Mask<n>,
-  word: [Int],
-  answer: Bool,
-  part: Mask<n>,
+  splits: [Split],
+  hands: [Hand],
+  more_splits: [Split],
+  more: [Hand],
 ) {
-  require are_among(singles, questions, set, 1),
-    part.members() == left_after(set.members(), word, answer)
-  claim are_some_singles(singles, questions, part)
+  require @is_true_of(hand, questions, splits, hands),
+    splits.is_prefix_of(more_splits),
+    extends(more, hands)
+  claim @is_true_of(hand, questions, more_splits, more)
 
-  part.lists_what_it_has()
-  prove every picture: Int {
-    if part.has(picture) {
-      if singles.has(picture) {
-        can_be_among(questions.words(), part.members(), picture, 1)
-      } else {
-        not questions.with_nouns.has(picture)
-      }
-    }
-  } by {
-    stays_single(questions.words(), set.members(), word, answer, picture)
-    questions.noun_singles_out(set.members(), picture)
+  if @split_count > 0 {
+    end = @first_split + @split_count
+    prove more_splits[@first_split..end] == splits[@first_split..end]
+    still_lists(hand, splits[@first_split..end], hands, more)
   }
 }
 
-proof fn ways_to_single_out<n>(singles: Mask<n>, questions: Questions<n>, set: Mask<n>) {
-  spec hand = Hand.real(questions.words(), set.members())
-
-  require are_some_singles(singles, questions, set), is_playable(hand), hand.size() >= 3
-
-  claim hand.can_split_off(1)
-    == (hand.size() == 3
-      or (any picture: Int { set.has(picture) and singles.has(picture) })
-      or has_side_of(questions.shared, set, 1))
-
-  (words, left) = (questions.words(), set.members())
-  prove hand.can_split_off(some_split(hand).0.size())
-  sizes_of_sides(questions, set, 1)
-  prove every picture: Int {
-    if set.has(picture) and singles.has(picture) { hand.can_split_off(1) }
-  } by {
-    among_splits_off(words, left, picture, 1)
-  }
-
-  if hand.split_off(1) is some((a, b)) {
-    picture = picture_in(words, left, a, b)
-    set.lists_what_it_has()
-    left_by_any_word(questions, set, 1)
-    prove set.has(picture)
-    prove every at in 0..questions.shared.size {
-      if left_after(left, questions.shared[at].members(), questions.shared[at].has(picture)).size
-          == 1 {
-        has_side_of(questions.shared, set, 1)
-      }
-    } by {
-      cases questions.shared[at].has(picture)
-    }
-  }
-}
-
-proof fn lone_single_leaves<n>(
-  singles: Mask<n>,
+proof fn entries_stay_true<n>(
   questions: Questions<n>,
-  set: Mask<n>,
-  rest: Mask<n>,
+  before: Layer<n>,
+  after: Layer<n>,
+  hands: [Hand],
+  more: [Hand],
 ) {
-  spec (words, left) = (questions.words(), set.members())
+  require are_true_entries(questions, before.entries, before.splits, hands)
+  require before.splits.is_prefix_of(after.splits), extends(more, hands)
+  claim every at, entry in before.entries {
+    entry.is_true_of(hands[at], questions, after.splits, more)
+  }
 
-  require is_playable(:real(words, left)), left.size > 1, are_among(singles, questions, set, 1)
-  require singles.members().size == 1, rest.members() == left_after(left, singles.members(), false)
-
-  claim are_some_singles(singles, questions, rest) and is_playable(:real(words, rest.members()))
-
-  singles.lists_what_it_has()
-  prove singles.members() == [singles.members()[0]]
-  among_splits_off(words, left, singles.members()[0], 1)
-  parts_are_playable(
-    :real(words, left),
-    :real(words, singles.members()),
-    :real(words, rest.members()),
-  )
-  singles_of_part(singles, questions, set, singles.members(), false, rest)
+  prove every at, entry in before.entries {
+    entry.is_true_of(hands[at], questions, after.splits, more)
+  } by {
+    entry.stays_true(hands[at], questions, before.splits, hands, after.splits, more)
+  }
 }
 
-proof fn side_leaves<n>(
-  singles: Mask<n>,
+proof fn Shapes.with_entry<n>(self, before: Shapes<n>, entry: Entry<n>, hand: Hand) {
+  spec (layer, was) = (@layers[lasting], before.layers[lasting])
+
+  require before.is_consistent(), entry.is_true_of(hand, before.questions, was.splits, before.hands)
+  require @questions == before.questions, @hands == before.hands + [hand]
+  require identical(layer, Layer { ..was, entries: layer.entries }),
+    layer.entries == was.entries + [entry]
+
+  claim extends(@hands, before.hands) and is_playable(hand)
+  claim are_true_entries(@questions, layer.entries, layer.splits, @hands)
+  claim are_shapes_of_sets(@questions.words(), layer.by_set, @hands)
+  claim are_shapes_of_splits(layer.by_splits, @hands)
+
+  prove extends(@hands, before.hands)
+  entries_stay_true(@questions, was, layer, before.hands, @hands)
+  entry.stays_true(hand, @questions, was.splits, before.hands, was.splits, @hands)
+  prove every splits, shape in layer.by_splits {
+    shape.is_in(@hands) and lists(shape.hand(@hands), splits, @hands)
+  } by {
+    prove shape.is_in(before.hands)
+    still_lists(shape.hand(before.hands), splits, before.hands, @hands)
+  }
+}
+
+proof fn entry_is_listed<n>(
   questions: Questions<n>,
-  set: Mask<n>,
+  before: Layer<n>,
+  after: Layer<n>,
+  hands: [Hand],
   at: Int,
-  yes: Mask<n>,
-  no: Mask<n>,
+  splits: [Split],
 ) {
-  spec (words, left) = (questions.words(), set.members())
+  require are_true_entries(questions, before.entries, before.splits, hands), 0 <= at < hands.size
+  require lists(hands[at], splits, hands), after.splits == before.splits + splits
+  require after.entries.size == before.entries.size,
+    after.entries == before.entries.with_item_at(at, after.entries[at])
 
-  require is_playable(:real(words, left)),
-    are_among(singles, questions, set, 1),
-    0 <= at < questions.shared.size
+  spec (entry, was) = (after.entries[at], before.entries[at])
 
-  spec side = questions.shared[at].members()
+  require entry.first_split == before.splits.size, entry.split_count == splits.size
+  require entry.sizes == was.sizes, entry.set == was.set, entry.singles == was.singles
 
-  require yes.members() == left_after(left, side, true),
-    no.members() == left_after(left, side, false)
+  claim are_true_entries(questions, after.entries, after.splits, hands)
 
-  claim are_some_singles(singles, questions, yes) and are_some_singles(singles, questions, no)
-  claim won_by(words, left, side)
-    == waiting_on_three(:real(words, yes.members())) + waiting_on_three(:real(words, no.members()))
-  claim if divides(side, left) {
-    is_playable(:real(words, yes.members()))
-      and is_playable(:real(words, no.members()))
-      and won_by(words, left, side) <= wins(:real(words, left), :ideal(3))
+  entries_stay_true(questions, before, after, hands, hands)
+  prove after.splits[before.splits.size..before.splits.size + splits.size] == splits
+  prove was.is_true_of(hands[at], questions, before.splits, hands)
+  prove entry.is_true_of(hands[at], questions, after.splits, hands)
+}
+
+// Splits and cursors.
+
+spec fn Shapes.can_split<n>(self, set: Mask<n>, part: Mask<n>) -> Bool {
+  @is_sound()
+    and is_playable(@hand_of(set))
+    and is_part(@questions.words(), set.members(), part.members())
+}
+
+spec fn Shapes.is_split_by<n>(self, split: Split, set: Mask<n>, part: Mask<n>) -> Bool {
+  split.is_offered_by(@hand_of(set), @hands) and every a: Hand {
+    every b: Hand {
+      if makes(@questions.words(), set.members(), part.members(), a, b) {
+        split.is_like(a, b, @hands)
+      }
+    }
+  }
+}
+
+proof fn Shapes.make_split<n>(self, set: Mask<n>, part: Mask<n>, a: Shape, b: Shape) {
+  spec rest = rest_of(@questions.words(), set.members(), part.members())
+
+  require is_part(@questions.words(), set.members(), part.members()), @is_shape_of(a, part)
+  require b.is_in(@hands), rest.plays_like(b.hand(@hands))
+
+  claim if a.size() <= b.size() { @is_split_by(Split { small: a, large: b }, set, part) }
+  claim if b.size() <= a.size() { @is_split_by(Split { small: b, large: a }, set, part) }
+
+  (first, second) = (a.hand(@hands), b.hand(@hands))
+  offers_its_splits(@hand_of(set), @hand_of(part), rest, first, second)
+  prove is_like_split(@hand_of(part), rest, first, second)
+    and is_like_split(@hand_of(part), rest, second, first)
+  prove every x: Hand {
+    every y: Hand {
+      if is_like_split(x, y, @hand_of(part), rest) {
+        is_like_split(x, y, first, second) and is_like_split(x, y, second, first)
+      }
+    }
+  } by {
+    like_splits_in_turn(x, y, @hand_of(part), rest, first, second)
+    like_splits_in_turn(x, y, @hand_of(part), rest, second, first)
+  }
+}
+
+// Tests whether this steps through the splits of a hand that isn't ideal.
+pub spec fn Cursor.is_over<n>(self, hand: Hand, shapes: Shapes<n>) -> Bool {
+  opaque
+
+  claim if result {
+    @shape.is_in(shapes.hands) and not @shape.is_ideal() and @shape.hand(shapes.hands) == hand
   }
 
-  singles_of_part(singles, questions, set, side, true, yes)
-  singles_of_part(singles, questions, set, side, false, no)
-  a_word_splits(words, left, side, true)
-  parts_are_playable(:real(words, left), :real(words, yes.members()), :real(words, no.members()))
-  word_wins_no_more(words, left, side)
+  @shape.is_in(shapes.hands)
+    and not @shape.is_ideal()
+    and @shape.hand(shapes.hands) == hand
+    and if @end > 0 {
+      0 <= @at and @end <= shapes.layers[lasting].splits.size and every at in @at..@end {
+        shapes.layers[lasting].splits[at].is_offered_by(hand, shapes.hands)
+      }
+    } else {
+      hand is :real(_, left) and @parts.are_of(shapes.questions, left)
+    }
+}
+
+// Tests whether a split that's still to come is like this one.
+pub spec fn Cursor.will_give<n>(self, a: Hand, b: Hand, shapes: Shapes<n>) -> Bool {
+  opaque
+
+  if @end > 0 {
+    any at in @at..@end {
+      shapes.layers[lasting].splits.get(at) is some(split)
+        and split.small.size() == @parts.size
+        and split.is_like(a, b, shapes.hands)
+    }
+  } else {
+    @shape.hand(shapes.hands) is :real(_, left) and @parts.will_make(shapes.questions, left, a, b)
+  }
+}
+
+proof fn Cursor.begins_with_all<n>(self, shapes: Shapes<n>) {
+  spec hand = @shape.hand(shapes.hands)
+
+  require shapes.is_sound(),
+    @shape.is_in(shapes.hands),
+    not @shape.is_ideal(),
+    1 <= @parts.size < @shape.size()
+
+  spec entry = shapes.layers[lasting].entries[@shape.position()]
+
+  require @parts.is_new(entry.singles)
+  require if entry.split_count == 0 {
+    @end == 0
+  } else {
+    @at == entry.first_split and @end == @at + entry.split_count
+  }
+
+  claim @is_over(hand, shapes)
+  claim every a: Hand {
+    every b: Hand {
+      if hand.splits_into(a, b) and a.size() == @parts.size and a.size() <= b.size() {
+        @will_give(a, b, shapes)
+      }
+    }
+  }
+
+  shapes.knows_entry(@shape)
+  if entry.split_count == 0 {
+    @parts.begin_with_all(shapes.questions, entry.set.members(), entry.singles)
+    return
+  }
+
+  splits = shapes.layers[lasting].splits
+  prove lists(hand, splits[@at..@end], shapes.hands)
+  prove every at in @at..@end { splits[at].is_offered_by(hand, shapes.hands) } by {
+    prove splits[@at..@end][at - @at] == splits[at]
+  }
+
+  prove every a: Hand {
+    every b: Hand {
+      if hand.splits_into(a, b) and a.size() == @parts.size and a.size() <= b.size() {
+        @will_give(a, b, shapes)
+      }
+    }
+  } by {
+    prove has_like(splits[@at..@end], a, b, shapes.hands)
+    at = @at + (splits[@at..@end].find_where(split => split.is_like(a, b, shapes.hands)) else never)
+    prove splits[at].is_like(a, b, shapes.hands) and splits[at].is_offered_by(hand, shapes.hands)
+  }
+}
+
+pub proof fn Cursor.stays_over<n>(self, hand: Hand, before: Shapes<n>, after: Shapes<n>) {
+  require @is_over(hand, before), after.adds_to(before)
+  claim @is_over(hand, after)
+  claim every a: Hand {
+    every b: Hand {
+      if @will_give(a, b, before) { @will_give(a, b, after) }
+    }
+  }
+
+  if @end > 0 {
+    prove every at in @at..@end {
+      after.layers[lasting].splits[at] == before.layers[lasting].splits[at]
+    }
+  }
+}
+
+// The shapes of four and five pictures.
+
+spec fn is_shape_of_four(shape: Shape, kind: Int, hands: [Hand]) -> Bool {
+  shape.is_in(hands) and is_four(shape.hand(hands), kind)
+}
+
+spec fn is_shape_of_five(shape: Shape, kind: Int, hands: [Hand]) -> Bool {
+  shape.is_in(hands) and is_five(shape.hand(hands), kind)
+}
+
+spec fn are_fours(fours: [Shape; 4], hands: [Hand]) -> Bool {
+  every kind in 1..4 { is_shape_of_four(fours[kind], kind, hands) }
+}
+
+spec fn are_small_shapes(fours: [Shape; 4], fives: [Shape; 16], hands: [Hand]) -> Bool {
+  opaque
+
+  claim if result { hands.size > 0 }
+
+  hands.size > 0
+    and are_fours(fours, hands)
+    and every kind in 1..16 { is_shape_of_five(fives[kind], kind, hands) }
+}
+
+proof fn small_shapes_stay(fours: [Shape; 4], fives: [Shape; 16], hands: [Hand], more: [Hand]) {
+  about are_small_shapes(fours, fives, hands), extends(more, hands)
+  claim if are_small_shapes(fours, fives, hands) and extends(more, hands) {
+    are_small_shapes(fours, fives, more)
+  }
+}
+
+proof fn Shapes.has_small_shape<n>(self, set: Mask<n>) {
+  spec hand = @hand_of(set)
+
+  require @is_sound(), is_playable(hand)
+
+  claim if hand.size() == 4 { @is_shape_of(@fours[kind_of_four(hand)], set) }
+  claim if hand.size() == 5 { @is_shape_of(@fives[kind_of_five(hand)], set) }
+
+  every_four_has_a_kind(hand)
+  every_five_has_a_kind(hand)
+  fours_play_alike(hand, @fours[kind_of_four(hand)].hand(@hands), kind_of_four(hand))
+  fives_play_alike(hand, @fives[kind_of_five(hand)].hand(@hands), kind_of_five(hand))
+}
+
+// Returns the hand that has just these splits.
+spec fn listed(size: Int, splits: [Split], hands: [Hand]) -> Hand {
+  opaque
+
+  claim result is :listed(_, _) and result.size() == max(size, 0)
+
+  :listed(size, splits.map(split => (split.small.hand(hands), split.large.hand(hands))))
+}
+
+spec fn are_splits_of(size: Int, splits: [Split], hands: [Hand]) -> Bool {
+  size >= 0 and (size == 0) == splits.is_empty() and every split in splits {
+    split.is_in(hands)
+      and 1 <= split.small.size() <= split.large.size()
+      and split.small.size() + split.large.size() == size
+  }
+}
+
+spec fn is_between(split: Split, a: Hand, b: Hand, hands: [Hand]) -> Bool {
+  (a == split.small.hand(hands) and b == split.large.hand(hands))
+    or (b == split.small.hand(hands) and a == split.large.hand(hands))
+}
+
+proof fn has_just_its_splits(size: Int, splits: [Split], hands: [Hand]) {
+  spec hand = listed(size, splits, hands)
+
+  require are_splits_of(size, splits, hands)
+
+  claim every split in splits {
+    hand.splits_into(split.small.hand(hands), split.large.hand(hands))
+  }
+
+  claim every a: Hand {
+    every b: Hand {
+      if hand.splits_into(a, b) {
+        any split in splits { is_between(split, a, b, hands) }
+      }
+    }
+  }
+
+  pairs = splits.map(split => (split.small.hand(hands), split.large.hand(hands)))
+  prove hand == :listed(size, pairs)
+  prove every at, split in splits {
+    hand.splits_into(split.small.hand(hands), split.large.hand(hands))
+  } by {
+    listed_splits(size, pairs, pairs[at].0, pairs[at].1)
+  }
+
+  prove every a: Hand {
+    every b: Hand {
+      if hand.splits_into(a, b) {
+        any split in splits { is_between(split, a, b, hands) }
+      }
+    }
+  } by {
+    listed_splits(size, pairs, a, b)
+  }
+}
+
+proof fn lists_itself(size: Int, splits: [Split], hands: [Hand]) {
+  spec hand = listed(size, splits, hands)
+
+  require are_splits_of(size, splits, hands)
+
+  claim is_playable(hand) and (size == 0 or lists(hand, splits, hands))
+
+  has_just_its_splits(size, splits, hands)
+  prove every split in splits {
+    split.is_offered_by(hand, hands)
+      and is_playable(split.small.hand(hands))
+      and is_playable(split.large.hand(hands))
+  } by {
+    (a, b) = (split.small.hand(hands), split.large.hand(hands))
+    offers_its_splits(hand, a, b, a, b)
+    split.small.describes_its_hand(hands)
+    split.large.describes_its_hand(hands)
+  }
+
+  prove every a: Hand {
+    every b: Hand {
+      if hand.splits_into(a, b) {
+        has_like(splits, a, b, hands) and is_playable(a) and is_playable(b)
+      }
+    }
+  } by {
+    split = splits.first_where(split => is_between(split, a, b, hands)) else never
+    prove split.is_like(a, b, hands)
+  }
+
+  playable_if_parts_are(hand, if size == 0 { 0 } else { splits[0].small.size() })
+}
+
+spec fn wins_on_three(split: Split, hands: [Hand]) -> Int {
+  opaque
+
+  waiting_on_three(split.small.hand(hands)) + waiting_on_three(split.large.hand(hands))
+}
+
+proof fn listed_against_three(size: Int, splits: [Split], hands: [Hand], at: Int) {
+  require are_splits_of(size, splits, hands), 0 <= at < splits.size
+
+  spec split = splits[at]
+  claim wins_on_three(split, hands) == waiting_wins(split.small) + waiting_wins(split.large)
+  claim wins_on_three(split, hands) <= wins(listed(size, splits, hands), :ideal(3))
+
+  (hand, a, b) = (listed(size, splits, hands), split.small.hand(hands), split.large.hand(hands))
+  has_just_its_splits(size, splits, hands)
+  lists_itself(size, splits, hands)
+  against_three(hand, a, b)
+  no_split_wins_more(hand, a, b, :ideal(3))
+  split.small.describes_its_hand(hands)
+  split.large.describes_its_hand(hands)
+  against_two(a)
+  against_two(b)
+}
+
+proof fn sum_up_listed(size: Int, splits: [Split], hands: [Hand]) {
+  spec hand = listed(size, splits, hands)
+
+  require are_splits_of(size, splits, hands)
+
+  claim every smaller: Int {
+    (2 * smaller <= size and hand.can_split_off(smaller))
+      == any at in 0..splits.size { splits[at].small.size() == smaller }
+  }
+
+  claim wins(hand, :ideal(3)) == 0
+    or any at in 0..splits.size { wins_on_three(splits[at], hands) == wins(hand, :ideal(3)) }
+
+  has_just_its_splits(size, splits, hands)
+  lists_itself(size, splits, hands)
+  if best_split(hand, :ideal(3)) is some((a, b)) {
+    against_three(hand, a, b)
+    at = splits.find_where(split => is_between(split, a, b, hands)) else never
+    prove wins_on_three(splits[at], hands) == wins(hand, :ideal(3))
+  }
+}
+
+proof fn only_split(small: Shape, large: Shape, hands: [Hand]) {
+  spec hand = listed(4, [Split { small, large }], hands)
+
+  require are_splits_of(4, [Split { small, large }], hands)
+
+  claim kind_of_four(hand) == small.size()
+
+  sum_up_listed(4, [Split { small, large }], hands)
+  prove hand.can_split_off(small.size()) and not hand.can_split_off(3 - small.size())
+}
+
+spec fn leaves_four(five: Int, four: Int) -> Bool {
+  (four == 1 and five % 2 == 1) or (four == 2 and five % 4 >= 2) or (four == 3 and five % 8 >= 4)
+}
+
+spec fn are_splits_of_five(splits: [Split], five: Int, fours: [Shape; 4]) -> Bool {
+  (five < 8 or splits.has(Split { small: ideal(2), large: ideal(3) }))
+    and (every four in 1..4 {
+      not leaves_four(five, four) or splits.has(Split { small: ideal(1), large: fours[four] })
+    })
+    and every split in splits {
+      (five >= 8 and split == Split { small: ideal(2), large: ideal(3) }) or any four in 1..4 {
+        leaves_four(five, four) and split == Split { small: ideal(1), large: fours[four] }
+      }
+    }
+}
+
+proof fn has_its_kind(five: Int, splits: [Split], fours: [Shape; 4], hands: [Hand]) {
+  spec hand = listed(5, splits, hands)
+
+  require 1 <= five < 16, are_splits_of_five(splits, five, fours), are_fours(fours, hands)
+
+  claim are_splits_of(5, splits, hands) and kind_of_five(hand) == five
+
+  prove five >= 8 or leaves_four(five, 1) or leaves_four(five, 2) or leaves_four(five, 3)
+  prove are_splits_of(5, splits, hands)
+  has_just_its_splits(5, splits, hands)
+  sum_up_listed(5, splits, hands)
+  prove hand.can_split_off(2) == (five >= 8)
+  prove every four in 1..4 {
+    if leaves_four(five, four) { can_leave(hand, four) }
+  } by {
+    prove hand.splits_into(ideal(1).hand(hands), fours[four].hand(hands))
+  }
+
+  prove every a: Hand {
+    every b: Hand {
+      if hand.splits_into(a, b) and a.size() == 1 { leaves_four(five, kind_of_four(b)) }
+    }
+  }
+
+  prove every four in 1..4 { can_leave(hand, four) == leaves_four(five, four) }
+  prove can_leave(hand, 1) == leaves_four(five, 1)
+    and can_leave(hand, 2) == leaves_four(five, 2)
+    and can_leave(hand, 3) == leaves_four(five, 3)
 }
