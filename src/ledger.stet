@@ -68,7 +68,11 @@ type Layer<n> { rows: List<Row> = [], cells: List<Cell<n>> = [], pairs: KeyTable
 pub type Ledger<n> { layers: [Layer<n>; 2] }
 
 // All that it says of the lasting shapes is true, if they stand for these hands.
-pub spec fn Ledger.is_sound<n>(self, hands: [Hand]) -> Bool { @layers[lasting].is_sound(hands) }
+pub spec fn Ledger.is_sound<n>(self, hands: [Hand]) -> Bool {
+  opaque
+
+  @layers[lasting].is_sound(hands)
+}
 
 pub fn Ledger.new<n>() -> Ledger<n> {
   claim every hands: List<Hand> { result.is_sound(hands) }

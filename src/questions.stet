@@ -6,6 +6,7 @@
 // try the last one's.
 part proofs/questions
 
+import ./deck { Deck }
 import ./facts/hand { Hand, alike_in_turn, is_like_split }
 import ./facts/limbs { lowest_bit }
 import ./facts/real_hands { can_be_among, only_one, rest_of }
@@ -43,11 +44,18 @@ pub spec fn Questions.are_those_of<n>(self, words: [List<Int>]) -> Bool {
   can_ask_all(@all.members(), @words(), words) and can_ask_all(@all.members(), words, @words())
 }
 
+pub spec fn Questions.are_those_of_deck<n>(self, deck: Deck) -> Bool {
+  @all.members() == range_list(0, deck.pictures.size)
+    and @are_those_of(deck.descriptions())
+    and every picture: Int {
+      if @with_nouns.has(picture) { picture < deck.pictures.size }
+    }
+}
+
 pub spec fn descriptions<n>(words: [Mask<n>]) -> [List<Int>] { words.map(word => word.members()) }
 
 pub fn Questions.of<n>(game: Game) -> Questions<n> {
-  claim result.all.members() == range_list(0, game.deck.pictures.size)
-  claim result.are_those_of(game.deck.descriptions())
+  claim result.are_those_of_deck(game.deck)
 
   words = game.deck.words.map(word => Mask<n>.of(word.describes))
   prove descriptions(words) == game.deck.descriptions()
@@ -57,11 +65,21 @@ pub fn Questions.of<n>(game: Game) -> Questions<n> {
 // Each word is the pictures that it describes. No two pictures have the same words.
 pub fn Questions.new<n>(all: Mask<n>, words: [Mask<n>]) -> Questions<n> {
   claim result.all == all and result.are_those_of(descriptions(words))
+  claim every picture: Int {
+    if result.with_nouns.has(picture) {
+      all.has(picture) or any word in words { word.has(picture) }
+    }
+  }
 
   var shared = List<Mask<n>>(), with_nouns = Mask<n>.empty()
   for at, word in words {
     invariant are_asked(all, words[..at], shared, with_nouns)
     invariant are_from(all, words, shared, with_nouns)
+    invariant every picture: Int {
+      if with_nouns.has(picture) {
+        all.has(picture) or any other in words { other.has(picture) }
+      }
+    }
 
     side = smaller_side(all, word)
     proof {

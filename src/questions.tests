@@ -1,4 +1,3 @@
-import ./deck { Deck }
 import ./helpers { masked }
 
 // Horse has no word of its own, and fish is set apart by "furry". "Quiet" singles out dog.

@@ -61,6 +61,7 @@ spec fn Layer.has_place_for<n>(self, shape: Shape, hands: [Hand]) -> Bool {
 }
 
 pub proof fn Ledger.stays_sound<n>(self, hands: [Hand], more: [Hand]) {
+  about @is_sound(hands), extends(more, hands)
   claim if @is_sound(hands) and extends(more, hands) { @is_sound(more) }
 }
 
