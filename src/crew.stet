@@ -1,19 +1,30 @@
 // Shares out jobs among solvers of one deck, with one solver for each core. Each keeps what it has
 // learned from job to job.
 import parallel
+import ./deck { Deck }
 import ./game { Game }
 import ./solver { Solver }
 
 pub type Crew<n> { idle: List<Solver<n>> }
 
+pub spec fn Crew.is_sound_for<n>(self, deck: Deck) -> Bool {
+  @idle.size > 0 and every solver in @idle { solver.is_sound_for(deck) }
+}
+
 pub fn Crew.new<n>(game: Game, cores: Int) -> Crew<n> {
   require cores > 0
+  claim result.is_sound_for(game.deck)
 
   Crew { idle: List.filled(cores, Solver<n>(game)) }
 }
 
 // Lends one of the solvers, for work that can't be shared out.
 pub fn Crew.solver<n>(self) -> edit Solver<n> { @idle[0] }
+
+// Hands over all of the solvers, until they're given back.
+pub fn Crew.take_solvers<n>(edit self) -> List<Solver<n>> { replace(edit @idle, []) }
+
+pub fn Crew.take_back<n>(edit self, take solver: Solver<n>) { @idle.push(solver) }
 
 // Returns the result of a job for each item, in the items' order.
 pub fn Crew.map<n, T, R: Owned>(

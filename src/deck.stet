@@ -14,12 +14,17 @@ pub data Word { name: Text, describes: Pictures }
 
 // Pictures and words are known by their positions in these lists.
 pub type Deck { pub readonly pictures: List<Text>, pub readonly words: List<Word> }
+  claim @pictures.size >= 2
   claim every word in @words { is_within(word.describes, @pictures.size) }
 
 spec fn is_within(set: Pictures, deck_size: Int) -> Bool {
   every picture: Int {
     if set.has(picture) { picture < deck_size }
   }
+}
+
+pub spec fn Deck.has_all(self, set: Pictures) -> Bool {
+  every picture in set.members() { 0 <= picture < @pictures.size }
 }
 
 // These are the words in the form that src/race.stet takes.

@@ -148,6 +148,6 @@ pub spec fn is_playable(deck: Deck) -> Bool {
   }
 }
 
-spec fn look_alike(deck: Deck, a: Int, b: Int) -> Bool {
+pub spec fn look_alike(deck: Deck, a: Int, b: Int) -> Bool {
   every word in deck.words { word.describes.has(a) == word.describes.has(b) }
 }

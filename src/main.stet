@@ -9,7 +9,7 @@ import ./crew { Crew }
 import ./deck { Deck }
 import ./game { Game }
 import ./mask { limb_bits }
-import ./pictures { Pictures }
+import ./pictures { Pictures, has_its_members }
 import ./report
 import ./tally
 import ./usage { Verdict }
@@ -72,8 +72,11 @@ fn find_word(deck: Deck, name: Str) -> Int {
 }
 
 fn pictures_left(deck: Deck, whose: Str, yes: [Text], no: [Text]) -> Pictures {
+  claim if succeeds { deck.has_all(result) and result.members().size > 0 }
+
   left =
     deck.left_after(yes.map(name => find_word(deck, name)), no.map(name => find_word(deck, name)))
+  proof has_its_members(left)
   if left.count() == 0 {
     fail Stop { exit: :bad_input, message: "no picture fits {whose} answers" }
   }
@@ -83,6 +86,11 @@ fn pictures_left(deck: Deck, whose: Str, yes: [Text], no: [Text]) -> Pictures {
 
 // Prints each part as soon as it's known, since a large deck takes a while.
 fn run_report<n>(game: Game) {
+  // The chances that are reported for the opening are those that the rules give.
+  spec everyone = game.deck.all_pictures()
+  claim before report.advantage(_, opening) { opening.is_right(game, everyone, everyone) }
+  claim before report.vocabulary(_, opening, _) { opening.is_right(game, everyone, everyone) }
+
   print(report.heading(game))
   var crew = Crew<n>(game, cores.count())
   all = game.deck.all_pictures()
@@ -110,6 +118,11 @@ fn print_suggestions<n>(game: Game, edit crew: Crew<n>, verdicts: [Verdict], wor
 }
 
 fn run_advise<n>(game: Game, answers: Answers) {
+  // The ratings are right for the position that was shown.
+  claim before report.ratings(_, rated) {
+    any report.position(_, left, rivals) returned _ { rated.is_right(game, left, rivals) }
+  }
+
   mine = pictures_left(game.deck, "your", answers.yes, answers.no)
   theirs = pictures_left(game.deck, "your rival's", answers.rival_yes, answers.rival_no)
   print(report.position(game.deck, mine, theirs))

@@ -7,6 +7,7 @@
 // Most positions only have to be shown to be too good or too bad to matter, so the search is
 // alpha-beta, and remembers bounds. Before it tries the splits of some size, it tries the ideal
 // one, which is never worse and is usually solved already. That rules out most splits unseen.
+import ./deck { Deck }
 import ./facts/hand {
   Hand, best_split, like_splits_win_alike, no_offer_wins_more, wins, wins_after,
 }
@@ -24,6 +25,12 @@ pub type Solver<n> { pub shapes: Shapes<n>, ledger: Ledger<n> }
 // All that it has learned is true. The proofs follow a solver until it's given a change to try.
 pub inline spec fn Solver.is_sound<n>(self) -> Bool {
   @shapes.is_sound() and @ledger.is_sound(@shapes.hands)
+}
+
+pub spec fn Solver.is_sound_for<n>(self, deck: Deck) -> Bool {
+  opaque
+
+  @is_sound() and @shapes.questions.are_those_of_deck(deck)
 }
 
 pub inline spec fn Solver.follows<n>(self, before: Solver<n>) -> Bool {
@@ -44,7 +51,7 @@ inline spec fn is_found(found: Int, truth: Int, floor: Int, cap: Int) -> Bool {
 }
 
 pub fn Solver.new<n>(game: Game) -> Solver<n> {
-  claim result.is_sound() and result.shapes.questions.are_those_of_deck(game.deck)
+  claim result.is_sound_for(game.deck)
 
   Solver { shapes: Shapes.new(Questions<n>.of(game)), ledger: Ledger<n>.new() }
 }
