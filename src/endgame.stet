@@ -4,8 +4,11 @@
 // and they have to ask it only if it's all that separates two pictures, when they put it off until
 // those are the last two. All that's left to count is the deals in which the game lasts that long.
 import ./best_play { Turn }
+import ./facts/asking { Aim, State }
+import ./facts/hand { Hand }
 import ./mask { Mask }
 import ./questions { Questions, pictures_like }
+import ./race { divides, left_after }
 import ./shape { Shape }
 
 pub const max_endgame_size = 3
@@ -29,6 +32,62 @@ pub inline fn Endgame.of(turn: Turn, size: Int, rival: Shape) -> Endgame {
   lost = rival.wins_against(3)
   found_at_once = lost % 2
   Endgame { least: 2 * secrets - lost + found_at_once, most: 3 * (secrets - found_at_once) }
+}
+
+pub proof fn endgames_are_right(aim: Aim, state: State, turn: Turn, rival: Shape) {
+  require aim.is_going_on(state), state.is_my_turn == (turn == :mine), rival.describes(state.rival)
+  require state.mine.size <= max_endgame_size
+
+  spec counts = Endgame.of(turn, state.mine.size, rival)
+  claim aim.asked(state)
+    == if not aim.comes_up(state.mine) {
+      0
+    } else if aim.is_wanted {
+      counts.most
+    } else {
+      counts.least
+    }
+
+  if state.mine.size == 2 {
+    aim.two_to_move(state.mine, state.rival)
+    aim.two_waiting(state.mine, state.rival)
+  } else {
+    aim.three_to_move(state.mine, state.rival)
+    aim.three_waiting(state.mine, state.rival)
+  }
+}
+
+// Tests whether the rival leaves the player one more question at most, and hasn't won by then.
+pub inline fn is_last_chance(turn: Turn, rival: Shape) -> Bool {
+  rival.size() == if turn == :mine { 2 } else { 3 }
+}
+
+// Counts the most deals in which a question is asked at the last chance, if its smaller answer
+// leaves `smaller` of the player's pictures. With no way to single out a picture, any question is
+// as good as another.
+pub inline fn most_at_last_chance(mine: Shape, smaller: Int) -> Int {
+  2 * mine.size() * Int(mine.wins_against(2) == 0 or smaller == 1)
+}
+
+pub proof fn last_chances_are_right(aim: Aim, state: State, turn: Turn, mine: Shape, rival: Shape) {
+  require aim.is_going_on(state), aim.is_wanted, state.is_my_turn == (turn == :mine)
+  require mine.describes(aim.hand(state.mine)), rival.describes(state.rival)
+  require mine.size() > max_endgame_size, is_last_chance(turn, rival)
+
+  spec word = aim.words[aim.question]
+
+  require divides(word, state.mine)
+
+  claim aim.asked(state) == most_at_last_chance(
+    mine,
+    min(left_after(state.mine, word, true).size, left_after(state.mine, word, false).size),
+  )
+
+  if turn == :mine {
+    aim.last_question(state.mine, state.rival)
+  } else {
+    aim.last_but_one(state.mine, state.rival)
+  }
 }
 
 // Returns the question that's all that separates these two pictures, if there is one.

@@ -4,7 +4,7 @@
 import ./best_play { Move, MyMoves, RivalMoves, Turn, position_key }
 import ./chance { Chance }
 import ./crew { Crew }
-import ./endgame { Endgame, max_endgame_size, pairs_that_need }
+import ./endgame { Endgame, is_last_chance, max_endgame_size, most_at_last_chance, pairs_that_need }
 import ./game { Game }
 import ./key_table { KeyTable }
 import ./mask { Mask }
@@ -104,11 +104,8 @@ inline fn Tally.visit<n>(
     return Endgame.of(turn, shape.size(), rival).least
   }
 
-  // A rival with three pictures or fewer leaves the player one more question at most. With no way
-  // to single out a picture, any question is as good as another.
-  if @extreme == :most and rival.size() <= (if turn == :mine { 2 } else { 3 }) {
-    is_best = shape.wins_against(2) == 0 or Move.of(mine, @question, @side).small.count() == 1
-    return 2 * shape.size() * Int(is_best)
+  if @extreme == :most and is_last_chance(turn, rival) {
+    return most_at_last_chance(shape, Move.of(mine, @question, @side).small.count())
   }
 
   key = position_key(turn, mine, rival)

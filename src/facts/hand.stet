@@ -32,7 +32,8 @@ pub spec fn Hand.splits_into(self, a: Hand, b: Hand) -> Bool {
     and (@answers().has((a, b)) or @answers().has((b, a)))
 }
 
-spec fn Hand.answers(self) -> List<(Hand, Hand)> {
+// Lists the hands that each question leaves, including those that divide nothing.
+pub spec fn Hand.answers(self) -> List<(Hand, Hand)> {
   match self {
     :real(words, left) => words.map(
       word => (
