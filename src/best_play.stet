@@ -1,4 +1,5 @@
 // Steps through the best moves of a position, for the walks that count how often words are asked.
+import ./facts/limbs { members_of }
 import ./mask { Mask }
 import ./questions { Scan }
 import ./shape { Shape, Split }
@@ -9,6 +10,8 @@ pub type Turn = mine | rival
 
 // Positions with the same key have the same counts. The player has at least four pictures.
 pub inline fn position_key<n>(turn: Turn, mine: Mask<n>, rival: Shape) -> [u64; n + 1] {
+  claim deals_of<n>(result) == mine.members().size * rival.size()
+
   // Asking about four pictures leads to an endgame, for which the rival's id doesn't matter.
   kind = if turn == :mine and mine.count() == 4 { u64(u32.wrap(u64(rival))) } else { u64(rival) }
   var key = [u64(0); n + 1]
@@ -16,7 +19,14 @@ pub inline fn position_key<n>(turn: Turn, mine: Mask<n>, rival: Shape) -> [u64; 
 
   // No shape wins anything against one picture, so this bit is free.
   key[n] = kind | (u64(turn == :mine) << 20)
+  prove key[..n] == mine.limbs and key[n] & 0xf_ffff == rival.size()
   key
+}
+
+pub spec fn deals_of<n>(key: [u64; n + 1]) -> Int {
+  opaque
+
+  members_of(key[..n]).size * (key[n] & 0xf_ffff)
 }
 
 // Asking the question with this number leaves `small` or `large`. `has_twin` is true if there's a

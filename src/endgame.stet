@@ -19,6 +19,8 @@ pub data Endgame { least: Int, most: Int }
 
 // The player has `size` pictures, and the rival at least two.
 pub inline fn Endgame.of(turn: Turn, size: Int, rival: Shape) -> Endgame {
+  claim if 2 <= size <= max_endgame_size { max(result.least, result.most) <= size * rival.size() }
+
   secrets = rival.size()
   if size == 2 and turn == :mine { return Endgame { least: 2 * secrets, most: 2 * secrets } }
   if size == 2 or turn == :mine {
