@@ -134,6 +134,16 @@ test "a report ends with changes for each useless word" with scenarios {
   })
 }
 
+test "every useless word is named, and gets its own changes" with scenarios {
+  with_deck("words: scarf, hat, person, cape\nAnna: hat, person\nBen: person", () => {
+    lines = run_command("report deck").stdout.lines().map(line => "{line}")
+    expect lines.has("Useless, as best play never asks them: scarf, person, cape.")
+    headings = lines.filter(line => line.ends_with("Any one of these changes helps:"))
+    expect headings.map(line => "{line.cut(',').0}")
+      == ["'scarf' is useless", "'person' is useless", "'cape' is useless"]
+  })
+}
+
 test "an optional word gets the best change of each kind" with scenarios {
   with_deck("Anna: hat, happy\nBen: hat, tall, big\nCleo: happy, tall, big\nDev:", () => {
     stdout = """

@@ -16,6 +16,9 @@ import ./reference { Grid, Reference }
 
 // Each recipe is tried with this many seeds.
 const recipes: List<(Recipe, Int)> = [
+  // Small decks are cheap, so there are enough of them to have rare positions.
+  (Recipe { size: 11, extras: 6, percent: 30 }, 300),
+  (Recipe { size: 15, extras: 7, percent: 30 }, 150),
   // Faces, as in the boxed game.
   (Recipe { size: 24, features: [2, 5, 3, 3], extras: 11, percent: 20 }, 1),
   (Recipe { size: 20, features: [2, 4, 3], extras: 5, percent: 25 }, 10),

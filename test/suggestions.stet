@@ -12,6 +12,9 @@ import ./reference { Grid, Reference }
 
 // Each recipe is tried with this many seeds, and test/reference.stet solves all the changed decks.
 const recipes: List<(Recipe, Int)> = [
+  // Small decks are cheap, and their changes often harm other words.
+  (Recipe { size: 6, extras: 5, percent: 40 }, 150),
+  (Recipe { size: 9, extras: 6, percent: 35 }, 60),
   (Recipe { size: 14, features: [2, 3], extras: 5, percent: 25 }, 4),
   (Recipe { size: 20, features: [2, 4, 3], extras: 2, percent: 25 }, 1),
   (Recipe { size: 12, extras: 12, percent: 15 }, 4),
