@@ -25,6 +25,7 @@ const recipes: List<(Recipe, Int)> = [
   (Recipe { size: 36, features: [2, 5, 3], extras: 4, percent: 25 }, 2),
   (Recipe { size: 48, features: [2, 4, 3], extras: 5, percent: 30 }, 1),
   // Rare words, which leave many ties.
+  (Recipe { size: 20, extras: 12, percent: 12 }, 15),
   (Recipe { size: 24, extras: 14, percent: 12 }, 2),
   (Recipe { size: 16, extras: 20, percent: 12 }, 4),
   // Nouns, which make twins.
