@@ -6,9 +6,9 @@ import ./crew { Crew }
 import ./deck { Deck }
 import ./facts/hand { Hand, alike_against, alike_in_turn, is_playable, real_wins, wins, wins_after }
 import ./facts/limbs { same_pictures }
-import ./facts/same_questions { agree, can_ask_all, is_part_of, merged_words_play_alike }
+import ./facts/same_questions { can_ask_all, is_part_of, merged_words_play_alike }
 import ./facts/small_hands { real_is_playable }
-import ./game { Game, Question, divide_alike, divides_deck, look_alike }
+import ./game { Game, Question, divide_alike, divides_deck }
 import ./mask { Mask }
 import ./pictures { Pictures, has_its_members }
 import ./questions { Questions }
@@ -191,8 +191,6 @@ pub proof fn recommended_is_best(
   } by {
     question = question_for(game, at, mine, theirs)
     prove covers(advice.ratings, game, question, mine)
-    rating = advice.ratings.first_where(rating => rating.question == question) else never
-    prove rating.is_right(game, mine, theirs) and rating.wins <= best.wins
   }
 
   is_a_word(game, best.question)

@@ -9,7 +9,6 @@ import ./deck { Deck, max_pictures }
 import ./game { Game }
 import ./mask { Mask }
 import ./questions { Questions, are_separated, pictures_like, smaller_side }
-import ./race { divides, left_after }
 import ./shape { deals }
 import ./shapes { Difference }
 import ./solver { Solver }
@@ -84,9 +83,7 @@ pub fn suggest<n>(
   found.sort_with((a, b) => is_more_helpful(a, b))
 
   // No proof follows a suggestion through the cores, so the few that came back are checked again.
-  for at, suggestion in found {
-    invariant every earlier in found[..at] { earlier.change.keeps_playable(game.deck, word) }
-
+  for suggestion in found {
     _ = goal.apply(suggestion.change) else panic("only a change that applies is judged")
   }
 
@@ -289,10 +286,7 @@ fn Goal.apply<n>(self, change: Change) -> Layout<n>? {
   if change is :add_near_copy(_) and @deck.all.count() == max_pictures { return none }
   Draft { all, words, difference } = take @draft(change)
   now = words[@word]
-  if not all.is_divided_by(now) {
-    proof @divides_nothing(change, all, words)
-    return none
-  }
+  if not all.is_divided_by(now) { return none }
 
   // A word that merely turns into another wording of some question doesn't have to be learned.
   if change is :redraw(_)
@@ -390,10 +384,7 @@ fn has_look_alike<n>(suspects: Mask<n>, all: Mask<n>, words: [Mask<n>]) -> Bool 
     }
 
     alike = pictures_like(picture, all.without(Mask.only(picture)), words)
-    if not alike.is_empty() {
-      prove suspects.has(picture) and alike.has(alike.members()[0])
-      return true
-    }
+    if not alike.is_empty() { return true }
   }
 
   false

@@ -200,11 +200,7 @@ pub fn Deck.left_after(self, yes: [Int], no: [Int]) -> Pictures {
     left = left.divided(@words[word].describes).0
   }
 
-  for at, word in no {
-    invariant every picture: Int { left.has(picture) == @fits(picture, yes, no[..at]) }
-
-    left = left.divided(@words[word].describes).1
-  }
+  for word in no { left = left.divided(@words[word].describes).1 }
 
   left
 }

@@ -5,7 +5,6 @@
 // those are the last two. All that's left to count is the deals in which the game lasts that long.
 import ./best_play { Turn }
 import ./facts/asking { Aim, State }
-import ./facts/hand { Hand }
 import ./mask { Mask }
 import ./questions { Questions, pictures_like }
 import ./race { divides, left_after }

@@ -131,7 +131,21 @@ fn look_alike_groups(deck: Deck) -> List<List<Int>> {
   everyone = List.filled_by(deck.pictures.size, picture => picture)
   var groups = List<List<Int>>()
   for picture in 0..deck.pictures.size {
+    // These make the proof much quicker.
+    invariant groups.is_empty() or not is_playable(deck)
+    invariant every a in 0..picture {
+      every b in 0..a {
+        if look_alike(deck, a, b) { groups.any(group => group.has(a) and group.has(b)) }
+      }
+    }
+
     group = everyone.filter(other => not is_separated(deck, picture, other))
+    proof if group.first_where(other => other != picture) is some(other) {
+      // So does this.
+      prove 0 <= other < deck.pictures.size
+        and look_alike(deck, max(picture, other), min(picture, other))
+    }
+
     if group.any(other => other != picture) { groups.push_unique(group) }
   }
 
@@ -148,6 +162,6 @@ pub spec fn is_playable(deck: Deck) -> Bool {
   }
 }
 
-pub spec fn look_alike(deck: Deck, a: Int, b: Int) -> Bool {
+spec fn look_alike(deck: Deck, a: Int, b: Int) -> Bool {
   every word in deck.words { word.describes.has(a) == word.describes.has(b) }
 }

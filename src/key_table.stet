@@ -112,12 +112,6 @@ fn KeyTable.grow<V: Plain, n>(edit self) {
 
   var larger = KeyTable<V, n>.with_slots(@blank, @slot_bits + 1)
   for slot in @slots {
-    invariant every key: [u64; n] {
-      every value: V {
-        if larger.holds(key, value) { @holds(key, value) }
-      }
-    }
-
     if not is_blank(slot.key) { larger.store(slot.key, slot.value) }
   }
 

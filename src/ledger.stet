@@ -7,12 +7,10 @@
 // Most lookups are of one shape against ideal ones of many sizes, so each shape has a row of those.
 part proofs/ledger
 
-import ./facts/hand { Hand, alike_against, wins }
-import ./facts/ideal_formula {
-  formula_is_right, is_power, power_below, powers_are_apart, tripled_wins,
-}
+import ./facts/hand { Hand, wins }
+import ./facts/ideal_formula { formula_is_right, is_power, power_below, powers_are_apart }
 import ./facts/ideal_hands { chance_never_falls, ideal_is_never_worse }
-import ./facts/small_hands { against_two, few_are_ideal, four_to_move, two_or_three_to_move }
+import ./facts/small_hands { against_two, four_to_move, two_or_three_to_move }
 import ./key_table { KeyTable }
 import ./shape { Hands, Shape, changed, deals, extends, ideal, lasting }
 
@@ -97,7 +95,6 @@ pub inline fn Ledger.bounds<n>(self, mover: Shape, rival: Shape, hands: Hands) -
   claim if mover.is_ideal() and rival.is_ideal() { result.low == result.high }
 
   proof {
-    against_few(mover, rival, hands)
     ideal_is_never_worse(mover.hand(hands), rival.hand(hands))
     ideal_is_never_worse(rival.hand(hands), mover.hand(hands))
   }
@@ -192,14 +189,7 @@ inline fn Layer.record_as_rival<n>(
   }
 
   row = @row_up_to(rival, size, hands)
-  spec before = self
   @cells[row.start + size].as_rival = Packed.of(bounds)
-  proof if before.has_place_for(rival, hands)
-      and size >= 0
-      and bounds.hold(:ideal(size), rival.hand(hands)) {
-    prove before.cells[row.start + size].holds(rival.hand(hands), size)
-    prove @cells[row.start + size].holds(rival.hand(hands), size)
-  }
 }
 
 inline fn Layer.record_as_mover<n>(
@@ -216,15 +206,12 @@ inline fn Layer.record_as_mover<n>(
   }
 
   row = @row_up_to(mover, size, hands)
-  spec before = self
   spec is_true =
     @has_place_for(mover, hands) and size >= 0 and bounds.hold(mover.hand(hands), :ideal(size))
   edit cells = @cells[row.start..row.start + row.length]
-  prove if is_true { row_holds(cells, mover.hand(hands)) }
   cells[size].as_mover = Packed.of(bounds)
   prove if is_true { row_holds(cells, mover.hand(hands)) }
   raise_later(edit cells, size, proof_only(mover.hand(hands)))
-  proof if is_true { @with_new_row(before, mover.position(), hands) }
 }
 
 // Makes room for a shape's bounds against ideal ones of up to this size.
@@ -252,20 +239,11 @@ fn Layer.lengthen<n>(edit self, shape: Shape, size: Int, hands: Hands) -> Row {
     @rows.grow_to(shape.position() + 1, Row { start: 0, length: 0 })
   }
 
-  spec before = self
-  prove if is_true { before.is_sound(hands) }
   had = @rows[shape.position()]
   (start, length) = (@cells.size, max(size + 1, had.length + had.length / 2))
   @cells.grow_by(length, Cell<n>.of(exactly(0), exactly(0)))
   @cells.copy_items(had.start, start, had.length)
   edit cells = @cells[start..]
-  prove if is_true {
-    every at in 0..had.length { cells[at] == before.cells[had.start + at] }
-  }
-
-  prove if is_true {
-    every at in 0..had.length { cells[at].holds(shape.hand(hands), at) }
-  }
 
   for added in max(Int(had.length), 2)..length {
     invariant if is_true {
@@ -281,7 +259,6 @@ fn Layer.lengthen<n>(edit self, shape: Shape, size: Int, hands: Hands) -> Row {
   }
 
   @rows[shape.position()] = Row { start: u32(start), length: u32(length) }
-  proof if is_true { @with_new_row(before, shape.position(), hands) }
   @rows[shape.position()]
 }
 
@@ -313,10 +290,7 @@ inline fn first_as_mover(mover: Shape, size: Int, hands: Hands) -> Bounds {
     result.hold(mover.hand(hands), :ideal(size))
   }
 
-  proof {
-    mover.describes_its_hand(hands)
-    ideal_is_never_worse(mover.hand(hands), :ideal(size))
-  }
+  proof { ideal_is_never_worse(mover.hand(hands), :ideal(size)) }
 
   if size <= 3 { return exactly(mover.wins_against(size)) }
   if mover.size() <= 4 { return exactly(wins_of_few(mover, ideal(size), hands)) }

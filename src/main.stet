@@ -9,7 +9,7 @@ import ./crew { Crew }
 import ./deck { Deck }
 import ./game { Game }
 import ./mask { limb_bits }
-import ./pictures { Pictures, has_its_members }
+import ./pictures { Pictures }
 import ./report
 import ./tally
 import ./usage { Verdict }
@@ -76,7 +76,6 @@ fn pictures_left(deck: Deck, whose: Str, yes: [Text], no: [Text]) -> Pictures {
 
   left =
     deck.left_after(yes.map(name => find_word(deck, name)), no.map(name => find_word(deck, name)))
-  proof has_its_members(left)
   if left.count() == 0 {
     fail Stop { exit: :bad_input, message: "no picture fits {whose} answers" }
   }

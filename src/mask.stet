@@ -31,8 +31,6 @@ pub proof fn Mask.has_the_same_as<n>(self, other: Mask<n>) {
   claim if every picture: Int { @has(picture) == other.has(picture) } { self == other }
 
   if every picture: Int { @has(picture) == other.has(picture) } {
-    @lists_what_it_has()
-    other.lists_what_it_has()
     same_pictures(@members(), other.members())
     same_limbs(@limbs, other.limbs)
   }
@@ -86,11 +84,7 @@ pub inline fn Mask.count<n>(self) -> Int {
   claim result == @members().size
 
   var count = 0
-  for at in 0..n {
-    invariant count == @limbs[..at].sum(limb => limb.count_ones())
-
-    count += @limbs[at].count_ones()
-  }
+  for at in 0..n { count += @limbs[at].count_ones() }
 
   proof count_of_members(@limbs)
   count
@@ -180,8 +174,6 @@ pub inline fn Mask.pop_first<n>(edit self) -> Int? {
   claim @members().size == max((old self).members().size - 1, 0)
 
   for at in 0..n {
-    invariant @limbs == old @limbs and every earlier in 0..at { @limbs[earlier] == 0 }
-
     limb = @limbs[at]
     if limb != 0 {
       @limbs[at] = limb & (limb - 1)
@@ -190,7 +182,6 @@ pub inline fn Mask.pop_first<n>(edit self) -> Int? {
     }
   }
 
-  proof count_of_members(@limbs)
   none
 }
 
@@ -207,8 +198,6 @@ pub inline fn Mask.pop_last<n>(edit self) -> Int? {
   }
 
   for at in reverse 0..n {
-    invariant @limbs == old @limbs and every later in at..n { @limbs[later] == 0 }
-
     limb = @limbs[at]
     if limb != 0 {
       bit = limb.bit_width() - 1
@@ -218,6 +207,5 @@ pub inline fn Mask.pop_last<n>(edit self) -> Int? {
     }
   }
 
-  proof count_of_members(@limbs)
   none
 }

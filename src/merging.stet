@@ -207,14 +207,4 @@ fn Shapes.list_splits<n>(edit self, shape: Shape, splits: [Split]) {
   layer.entries[shape.position()].split_count = u32(splits.size)
   layer.splits.extend(splits)
   layer.by_splits[splits.list()] = shape
-  proof if was_right {
-    entry_is_listed(
-      @questions,
-      old @layers[lasting],
-      @layers[lasting],
-      @hands,
-      shape.position(),
-      splits,
-    )
-  }
 }

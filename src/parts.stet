@@ -1,11 +1,8 @@
 // Steps through the parts of some size that questions can cut from a set.
-import ./facts/hand {
-  Hand, alike_in_turn, either_order, is_like_split, like_splits_in_turn, a_word_splits, word_for,
-}
+import ./facts/hand { Hand, a_word_splits, is_like_split, like_splits_in_turn, word_for }
 import ./facts/real_hands {
-  among_splits_off, can_be_among, is_part, only_one, picture_in, rest_after, rest_of,
+  among_splits_off, can_be_among, is_part, picture_in, rest_after, rest_of,
 }
-import ./facts/limbs { same_pictures }
 import ./mask { Mask }
 import ./questions { Questions, Scan }
 import ./race { is_ascending, left_after }
@@ -143,7 +140,6 @@ pub inline fn Parts.next<n>(edit self, questions: Questions<n>, set: Mask<n>) ->
 
   if @size == 1 {
     loop {
-      invariant @size == 1 and if was_right { @are_of(questions, left) }
       invariant every a: Hand {
         every b: Hand {
           if was_right and (old self).will_make(questions, left, a, b) {
@@ -227,10 +223,8 @@ proof fn Parts.twin_is_to_come<n>(
     }
   }
 
-  set.lists_what_it_has()
   twin = left.first_where(twin => picture < twin and questions.are_twins(picture, twin)) else never
   questions.noun_singles_out(left, twin)
-  prove @singles.has(twin) and set.has(picture)
   questions.single_out_alike(set, picture, twin)
   prove every a: Hand {
     every b: Hand {

@@ -1,7 +1,5 @@
 // Sets of pictures, packed as bitmasks. A picture is known by its position in the deck.
-import ./facts/limbs {
-  count_of_members, keeps_answer, members_are_set, members_of, same_limbs, same_pictures,
-}
+import ./facts/limbs { count_of_members, keeps_answer, members_of, same_limbs, same_pictures }
 import ./race { left_after }
 
 const limb_bits = 64
@@ -14,8 +12,6 @@ pub inline spec fn Pictures.members(self) -> [Int] { members_of(@limbs) }
 
 pub proof fn has_its_members(pictures: Pictures) {
   claim every picture: Int { pictures.members().has(picture) == pictures.has(picture) }
-
-  members_are_set(pictures.limbs)
 }
 
 pub proof fn same_set(a: Pictures, b: Pictures) {
@@ -65,7 +61,6 @@ pub fn Pictures.is_empty(self) -> Bool {
   claim result == every picture: Int { not @has(picture) }
 
   proof has_its_members(self)
-  prove if @members().size > 0 { @members().has(@members()[0]) }
   @count() == 0
 }
 

@@ -10,10 +10,7 @@ import ./deck { Deck }
 import ./facts/hand { Hand, alike_in_turn, is_like_split }
 import ./facts/limbs { lowest_bit }
 import ./facts/real_hands { can_be_among, only_one, rest_of }
-import ./facts/same_questions {
-  agree, agree_both_ways, are_twins, can_ask_all, is_part_of, is_swapped, merged_words_play_alike,
-  twins_trade_places,
-}
+import ./facts/same_questions { agree, are_twins, can_ask_all, twins_trade_places }
 import ./game { Game }
 import ./mask { Mask }
 import ./pictures { has_bit }
@@ -74,12 +71,6 @@ pub fn Questions.new<n>(all: Mask<n>, words: [Mask<n>]) -> Questions<n> {
   var shared = List<Mask<n>>(), with_nouns = Mask<n>.empty()
   for at, word in words {
     invariant are_asked(all, words[..at], shared, with_nouns)
-    invariant are_from(all, words, shared, with_nouns)
-    invariant every picture: Int {
-      if with_nouns.has(picture) {
-        all.has(picture) or any other in words { other.has(picture) }
-      }
-    }
 
     side = smaller_side(all, word)
     proof {
@@ -89,10 +80,8 @@ pub fn Questions.new<n>(all: Mask<n>, words: [Mask<n>]) -> Questions<n> {
 
     if side.count() == 1 {
       spec picture = side.members()[0]
-      prove every other: Int { side.has(other) == (other == picture) }
       prove agree(all.members(), word.members(), [picture])
       with_nouns = with_nouns.plus(side)
-      prove with_nouns.has(picture)
     }
 
     if side.count() > 1 { _ = shared.push_unique(side) }
@@ -128,9 +117,6 @@ fn find_twins<n>(shared: [Mask<n>], with_nouns: Mask<n>) -> (List<Twins<n>>, Int
 
     var later = pictures_like(first, rest, shared)
     spec group = later
-    prove every twin: Int {
-      if group.has(twin) { first < twin and are_alike(shared, with_nouns, first, twin) }
-    }
 
     rest = rest.without(later)
     twins[first] = Twins { first, later, number: count }
@@ -140,8 +126,6 @@ fn find_twins<n>(shared: [Mask<n>], with_nouns: Mask<n>) -> (List<Twins<n>>, Int
         if later.has(picture) { group.has(picture) }
       }
 
-      invariant twins.size == before.size
-        and every picture, found in twins { found.are_of(picture, shared, with_nouns) }
       invariant every picture, found in twins { group.has(picture) or found == before[picture] }
       invariant every picture: Int {
         if group.has(picture) {
@@ -239,7 +223,6 @@ pub inline fn Questions.next_match<n>(self, set: Mask<n>, size: Int, edit scan: 
   }
 
   while scan.matches == 0 {
-    invariant if (old scan).is_of(self, left, size) { scan.is_of(self, left, size) }
     invariant every question: Int {
       if (old scan).has_to_come(question) and @splits_off(left, question, size) {
         scan.has_to_come(question)
@@ -314,9 +297,6 @@ pub fn Questions.stand_in<n>(self, set: Mask<n>) -> Mask<n> {
   spec var both = set
   while rest.pop_first() is some(picture) {
     invariant every other: Int { both.has(other) == (stand_in.has(other) or rest.has(other)) }
-    invariant every other: Int {
-      if stand_in.has(other) { set.has(other) or @with_nouns.has(other) }
-    }
 
     invariant every other: Int {
       if rest.has(other) { @with_nouns.has(other) }
@@ -328,13 +308,10 @@ pub fn Questions.stand_in<n>(self, set: Mask<n>) -> Mask<n> {
       }
     }
 
-    invariant Hand.real(@words(), both.members()).plays_like(:real(@words(), set.members()))
-
     first = @twins[picture].first
     var unused = Mask<n>.only(first).plus(@twins[first].later).without(stand_in)
     prove unused.has(picture)
     twin = unused.pop_first() else panic("there are enough twins")
-    prove twin <= picture and not stand_in.has(twin)
     prove @are_twins(picture, twin) by {
       alike_to_a_third(@shared, @with_nouns, first, picture, twin)
     }
@@ -364,11 +341,7 @@ pub fn pictures_like<n>(picture: Int, set: Mask<n>, words: [Mask<n>]) -> Mask<n>
   }
 
   var alike = copy set
-  for at, word in words {
-    invariant every other: Int {
-      alike.has(other) == (set.has(other) and not are_separated(words[..at], picture, other))
-    }
-
+  for word in words {
     alike = if word.meets(Mask.only(picture)) { alike.among(word) } else { alike.without(word) }
   }
 

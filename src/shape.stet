@@ -1,7 +1,7 @@
 // What the solver needs to know of a set of pictures, packed into one word. src/shapes.stet says
 // what a shape is, and finds them.
 import ./facts/hand { Hand, is_like_split, is_playable, wins }
-import ./facts/ideal_formula { formula_is_right, power_below }
+import ./facts/ideal_formula { formula_is_right }
 import ./facts/small_hands { ideal_is_playable }
 
 // From the lowest bit, it has 20 bits for the size, 4 each for the deals that it wins as the mover
@@ -112,10 +112,7 @@ pub inline fn ideal(size: Int) -> Shape {
   shape = Shape.of(size, ideal_quick_wins[min(size, 5)], 0, 0)
   proof {
     ideal_is_playable(size)
-    formula_is_right(size, 2)
     formula_is_right(size, 3)
-    prove power_below(2) == 1 and power_below(3) == 2
-    cases min(size, 5)
   }
 
   shape

@@ -13,20 +13,19 @@
 part merging, proofs/one_pass, proofs/shapes
 
 import ./facts/hand {
-  Hand, a_word_splits, alike_in_turn, either_order, ideal_splits, is_like_split,
-  like_splits_in_turn, like_splits_win_alike, listed_splits, no_offer_wins_more, offers_its_splits,
-  offers_what_is_like, playable_if_parts_are, best_split, is_playable, no_split_wins_more,
-  parts_are_playable, some_split, wins, word_for,
+  Hand, alike_in_turn, best_split, is_like_split, is_playable, like_splits_in_turn,
+  like_splits_win_alike, listed_splits, no_offer_wins_more, no_split_wins_more, offers_its_splits,
+  parts_are_playable, playable_if_parts_are, wins, word_for,
 }
 import ./facts/kinds {
   can_leave, every_five_has_a_kind, fives_play_alike, fours_play_alike, ideal_kinds, is_five,
-  is_four, every_four_has_a_kind, kind_of_five, kind_of_four, kind_without,
+  is_four, kind_of_five, kind_of_four, kind_without,
 }
+import ./facts/limbs { members_of }
 import ./facts/real_hands {
   among_splits_off, can_be_among, is_part, only_one, picture_in, rest_of, stays_single, word_among,
 }
 import ./facts/small_hands { against_three, against_two, few_are_ideal, waiting_on_three }
-import ./facts/limbs { members_of }
 import ./key_table { KeyTable }
 import ./mask { Mask }
 import ./parts { Parts, are_singles, makes }
@@ -256,7 +255,6 @@ pub inline fn Shapes.sizes<n>(self, shape: Shape) -> Mask<n> {
     are_sizes_of(result, shape.hand(@hands))
   }
 
-  proof @knows_entry(shape)
   if not shape.is_ideal() { return @entry(shape).sizes }
   var sizes = Mask<n>.empty()
   for size in 1..=shape.size() / 2 { sizes = sizes.plus(Mask.only(size)) }
@@ -317,12 +315,10 @@ pub inline fn Shapes.next<n>(edit self, edit cursor: Cursor<n>) -> Split? {
 
   if cursor.end > 0 { return cursor.next_listed(self) }
   set = @entry(cursor.shape).set
-  spec before = self
   proof @knows_entry(cursor.shape)
   part = try cursor.parts.next(@questions, set)
   prove if was_right { @can_split(set, part) }
   split = @split_of(set, part)
-  proof if was_right { cursor.stays_over(hand, before, self) }
   split
 }
 
@@ -340,7 +336,6 @@ inline fn Cursor.next_listed<n>(edit self, shapes: Shapes<n>) -> Split? {
   }
 
   while @at < @end {
-    invariant if was_right { @is_over(hand, shapes) }
     invariant every a: Hand {
       every b: Hand {
         if was_right and (old self).will_give(a, b, shapes) { @will_give(a, b, shapes) }
@@ -373,7 +368,6 @@ fn Shapes.explore<n>(edit self, layer: Int, set: Mask<n>, size: Int) -> Shape {
     @large_shape(layer, set, size)
   }
 
-  prove if was_right { @follows(old self) and @is_shape_of(shape, set) }
   @remember(layer, set, shape)
   @count_new_set()
   if size > always_merged and set == @questions.all and shape.layer() == layer {
@@ -488,11 +482,7 @@ inline fn Shapes.fours_left<n>(
     found = with_four(found, four)
   }
 
-  proof if is_right {
-    has_left_all(@questions, set, singles, rest, 1)
-    has_left_all(@questions, set, singles, rest, 2)
-    has_left_all(@questions, set, singles, rest, 3)
-  }
+  proof if is_right { has_left_all(@questions, set, singles, rest, 1) }
 
   found
 }
@@ -642,11 +632,7 @@ inline fn Shapes.has_lone_side<n>(self, set: Mask<n>, size: Int) -> Bool {
     result == has_side_of(@questions.shared, set, 1)
   }
 
-  for at, side in @questions.shared {
-    invariant if size == set.members().size and size >= 2 {
-      not has_side_of(@questions.shared[..at], set, 1)
-    }
-
+  for side in @questions.shared {
     count = set.among(side).count()
     if (count == 1) | (count == size - 1) { return true }
   }
@@ -682,8 +668,6 @@ fn Shapes.add_small<n>(edit self, size: Int, splits: [Split]) -> Shape {
     entries_stay_true(@questions, old @layers[lasting], @layers[lasting], @hands, @hands)
     lists_itself(size, splits, @hands)
     playable_if_parts_are(@hand_of(entry.set), 1)
-    prove @layers[lasting].splits[first_split..first_split + splits.size] == splits
-    prove entry.is_true_of(hand, @questions, @layers[lasting].splits, @hands)
   }
 
   @add(lasting, size, quick, entry, proof_only(hand))

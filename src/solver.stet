@@ -268,7 +268,6 @@ inline fn Solver.try_size<n>(
 
   var best = so_far, cursor = @shapes.splits_of(mover, size), has_risen = true
   while best < cap {
-    invariant best >= so_far
     invariant if was_right { @follows(old self) and cursor.is_over(mine, @shapes) }
     invariant if was_right { best == so_far or best <= floor or best <= truth }
     invariant if was_right

@@ -4,9 +4,7 @@ import ./hand {
   Hand, a_word_splits, alike_against, best_split, either_order, is_playable, no_split_wins_more,
   parts_are_playable, some_split, wins, wins_after, word_for,
 }
-import ./small_hands {
-  against_three, against_two, few_are_ideal, rival_has_three, two_or_three_to_move,
-}
+import ./small_hands { against_two, few_are_ideal, two_or_three_to_move }
 
 // Both players break their ties to bring about that `words[question]` is asked if `is_wanted`, and
 // to avoid that otherwise. No two of the words are the same question.
@@ -182,22 +180,6 @@ proof fn as_ideal(hand: Hand, other: Hand) {
 proof fn divides_a_pair(word: [Int], pair: [Int]) {
   require pair.size == 2
   claim divides(word, pair) == (word.has(pair[0]) != word.has(pair[1]))
-
-  prove left_after(pair, word, word.has(pair[0])).has(pair[0])
-    and left_after(pair, word, word.has(pair[1])).has(pair[1])
-
-  if divides(word, pair) {
-    prove pair.has(left_after(pair, word, true)[0]) and pair.has(left_after(pair, word, false)[0])
-  }
-
-  cases word.has(pair[0]), word.has(pair[1])
-}
-
-proof fn Aim.comes_up_in_pair(self, pair: [Int]) {
-  require pair.size == 2, is_ascending(pair), 0 <= @question < @words.size, not @is_wanted
-  claim @comes_up(pair) == not @can_do_without(pair[0], pair[1])
-
-  prove pair[0] < pair[1] and @can_do_without(pair[0], pair[1]) == @can_do_without(pair[1], pair[0])
 }
 
 pub proof fn Aim.two_to_move(self, mine: [Int], rival: Hand) {
@@ -207,21 +189,17 @@ pub proof fn Aim.two_to_move(self, mine: [Int], rival: Hand) {
   state = my_turn(mine, rival)
   choice = @chosen(state)
   @any_is_best(mine, rival, choice)
-  @any_is_best(mine, rival, @question)
   prove @asked(state) == if choice == @question { 2 * rival.size() } else { 0 }
   if @is_wanted {
     if divides(@words[@question], mine) { @does_as_well_as(state, @question) }
     return
   }
 
-  @comes_up_in_pair(mine)
-  divides_a_pair(@words[choice], mine)
   if @can_do_without(mine[0], mine[1]) {
     other = range_list(0, @words.size).first_where(
       other => other != @question and @words[other].has(mine[0]) != @words[other].has(mine[1])
     ) else never
     divides_a_pair(@words[other], mine)
-    @any_is_best(mine, rival, other)
     @does_as_well_as(state, other)
   }
 }
@@ -232,7 +210,6 @@ pub proof fn Aim.two_waiting(self, mine: [Int], rival: Hand) {
     == if @comes_up(mine) { 2 * rival.size() - wins(rival, :ideal(2)) } else { 0 }
 
   (a, b) = rival.answers()[@chosen(rivals_turn(mine, rival))]
-  parts_are_playable(rival, a, b)
   as_ideal(@hand(mine), rival)
   as_ideal(@hand(mine), a)
   as_ideal(@hand(mine), b)
@@ -263,7 +240,6 @@ proof fn Aim.after_another(self, mine: [Int], rival: Hand, other: Int) {
     @hand(left_after(mine, @words[other], true)),
     @hand(left_after(mine, @words[other], false)),
   )
-  cases left_after(mine, @words[other], true).size == 2
   @two_waiting(pair, rival)
 }
 
@@ -308,18 +284,6 @@ proof fn Aim.still_comes_up(self, mine: [Int], other: Int) {
   claim if not @is_wanted { @comes_up(pair) == @comes_up(mine) }
   claim if @is_wanted and @comes_up(pair) { @comes_up(mine) }
 
-  word = @words[other]
-  prove every a in mine {
-    every b in mine {
-      if a != b and not @can_do_without(a, b) { pair.has(a) and pair.has(b) }
-    }
-  } by {
-    both = left_after(mine, word, word.has(a))
-    prove both.has(a) and both.has(b)
-    prove both.size >= 2
-    cases word.has(a)
-  }
-
   if divides(@words[@question], pair) {
     prove left_after(mine, @words[@question], true)
       .has(left_after(pair, @words[@question], true)[0])
@@ -342,18 +306,13 @@ pub proof fn Aim.three_to_move(self, mine: [Int], rival: Hand) {
   state = my_turn(mine, rival)
   (choice, other) = (@chosen(state), @another(mine))
   @any_is_best(mine, rival, choice)
-  @any_is_best(mine, rival, other)
-  @any_is_best(mine, rival, @question)
-  @does_as_well_as(state, other)
   @after_another(mine, rival, other)
-  @still_comes_up(mine, other)
   if choice != @question {
     @after_another(mine, rival, choice)
     @still_comes_up(mine, choice)
   }
 
   if divides(@words[@question], mine) { @does_as_well_as(state, @question) }
-  prove @is_wanted == false or @comes_up(mine) == divides(@words[@question], mine)
 }
 
 pub proof fn Aim.three_waiting(self, mine: [Int], rival: Hand) {
@@ -371,13 +330,10 @@ pub proof fn Aim.three_waiting(self, mine: [Int], rival: Hand) {
     }
 
   (a, b) = rival.answers()[@chosen(rivals_turn(mine, rival))]
-  parts_are_playable(rival, a, b)
   as_ideal(@hand(mine), rival)
   @three_against_part(mine, a)
   @three_against_part(mine, b)
-  prove @asked(rivals_turn(mine, rival)) == @asked(my_turn(mine, a)) + @asked(my_turn(mine, b))
   prove lost == 3 * rival.size() - wins(@hand(mine), a) - wins(@hand(mine), b)
-  cases a.size() == 1, b.size() == 1
 }
 
 proof fn Aim.three_against_part(self, mine: [Int], part: Hand) {
@@ -407,7 +363,6 @@ proof fn Aim.three_against_part(self, mine: [Int], part: Hand) {
   as_ideal(@hand(mine), part)
   as_ideal(part, :ideal(2))
   two_or_three_to_move(part)
-  two_or_three_to_move(:ideal(2))
   against_two(part)
 }
 
@@ -433,20 +388,15 @@ pub proof fn Aim.last_question(self, mine: [Int], rival: Hand) {
   (left, right) = (left_after(mine, @words[choice], true), left_after(mine, @words[choice], false))
   parts_are_playable(@hand(mine), @hand(left), @hand(right))
   @rival_wins_next(left, rival)
-  @rival_wins_next(right, rival)
   prove @asked(state) == if choice == @question { 2 * mine.size } else { 0 }
 
-  a_word_splits(@words, mine, @words[@question], true)
   against_two(@hand(mine))
   as_ideal(rival, @hand(mine))
   as_ideal(rival, @hand(yes))
   as_ideal(rival, @hand(no))
   two_or_three_to_move(@hand(yes))
-  two_or_three_to_move(@hand(no))
   prove @hand(mine).answers()[@question] == (@hand(yes), @hand(no))
-  prove wins_after(@hand(yes), @hand(no), rival) == 2 * Int(min(yes.size, no.size) == 1) by {
-    cases yes.size == 1, no.size == 1
-  }
+  prove wins_after(@hand(yes), @hand(no), rival) == 2 * Int(min(yes.size, no.size) == 1)
 
   prove @is_best(state, @question)
     == (wins(@hand(mine), :ideal(2)) == 0 or min(yes.size, no.size) == 1)
@@ -480,6 +430,5 @@ pub proof fn Aim.last_but_one(self, mine: [Int], rival: Hand) {
     }
 
   (a, b) = rival.answers()[@chosen(rivals_turn(mine, rival))]
-  parts_are_playable(rival, a, b)
   if a.size() == 2 { @last_question(mine, a) } else { @last_question(mine, b) }
 }

@@ -1,6 +1,6 @@
 // A player's remaining pictures, as the proofs about the solver see them. None of this is built
 // into the program.
-import ../race { deals_won, deals_won_by, divides, left_after, most_won }
+import ../race { deals_won, divides, left_after, most_won }
 
 // A hand is some pictures of a real deck, or an *ideal* set that questions can split in every way,
 // or just a list of the ways that it can be split.
@@ -114,8 +114,6 @@ pub proof fn splits_off_both(hand: Hand, a: Hand, b: Hand) {
   claim if hand.splits_into(a, b) {
     hand.can_split_off(a.size()) and hand.can_split_off(b.size())
   }
-
-  either_order(hand, a, b)
 }
 
 // Tests whether questions can bring a hand down to one picture, whichever were asked before.
@@ -315,8 +313,6 @@ pub proof fn like_splits_in_turn(a: Hand, b: Hand, u: Hand, v: Hand, x: Hand, y:
         if first.plays_like(second) and second.plays_like(third) { first.plays_like(third) }
       }
     }
-  } by {
-    alike_in_turn(first, second, third)
   }
 }
 
@@ -358,10 +354,6 @@ pub proof fn no_offer_wins_more(mover: Hand, a: Hand, b: Hand, rival: Hand) {
     no_split_wins_more(mover, x, y, rival)
     like_splits_win_alike(x, y, a, b, rival)
   }
-}
-
-pub proof fn offers_what_is_like(hand: Hand, x: Hand, y: Hand, a: Hand, b: Hand) {
-  claim if hand.splits_into(x, y) and is_like_split(x, y, a, b) { hand.offers(a, b) }
 }
 
 pub spec fn Hand.offers_all_of(self, other: Hand) -> Bool {

@@ -1,6 +1,6 @@
 // The formula for two ideal hands, from Mihai Nica, "Optimal Strategy in 'Guess Who?': Beyond
 // Binary Search". Everything here is multiplied by 3, so that nothing has to be divided.
-import ./hand { Hand, wins }
+import ./hand { wins }
 import ./ideal_hands { best_ideal_split, ideal_split_wins_no_more }
 
 // Returns the greatest power of two that's below a size.
@@ -77,7 +77,6 @@ proof fn follows_lines(rival: Int, size: Int) {
   }
 
   powers_are_apart(power_below(size), power_below(rival))
-  if size > power_below(rival) { prove power_below(min(rival, size)) == power_below(rival) }
 }
 
 proof fn lines_cross(own: Int, other: Int, size: Int) {
@@ -85,6 +84,8 @@ proof fn lines_cross(own: Int, other: Int, size: Int) {
   claim line(other, size) <= line(own, size)
 
   powers_are_apart(own, other)
+
+  // This is the gap between the lines.
   prove (own - other) * (3 * size - own - other) >= 0
 }
 
@@ -95,6 +96,8 @@ proof fn is_above_line(rival: Int, size: Int, power: Int) {
 
   top = power_below(rival)
   follows_lines(rival, size)
+
+  // A size is at the start, on one of the lines, or on the last one, which is the steepest.
   if size == 1 {
     prove (power - 1) * (power - 2) >= 0
   } else if size <= top {
@@ -115,7 +118,6 @@ proof fn is_above_last_line(rival: Int, size: Int) {
   top = power_below(rival)
   follows_lines(rival, size)
   is_above_line(rival, size, top)
-  if size <= top { prove (rival - top) * (top - size) >= 0 }
 }
 
 proof fn level_or_ahead(mover: Int, rival: Int) {
@@ -125,7 +127,6 @@ proof fn level_or_ahead(mover: Int, rival: Int) {
     == 3 * power_below(mover) * mover - 2 * power_below(mover) * power_below(mover) - 4
 
   powers_are_apart(power_below(mover), power_below(rival))
-  prove power_below(min(mover, rival)) == power_below(mover)
 }
 
 proof fn no_split_beats_formula(a: Int, b: Int, rival: Int) {
@@ -149,6 +150,8 @@ proof fn halving_meets_formula(mover: Int, rival: Int) {
     == tripled_wins(mover, rival)
 
   level_or_ahead(mover, rival)
+
+  // Both halves are on the same line.
   prove power_below(mover) <= 2 * (mover / 2)
   is_above_line(rival, mover / 2, power_below(mover))
   is_above_line(rival, mover - mover / 2, power_below(mover))

@@ -79,6 +79,7 @@ proof fn one_more_picture(hand: Hand, size: Int) {
   claim wins(hand, :ideal(size)) * (size + 1) <= wins(hand, :ideal(size + 1)) * size
 
   if best_split(hand, :ideal(size)) is some((a, b)) {
+    // The same split does at least as well against the larger rival.
     one_more_to_move(a, size)
     one_more_to_move(b, size)
     no_split_wins_more(hand, a, b, :ideal(size + 1))
@@ -101,7 +102,6 @@ proof fn one_more_to_move(hand: Hand, size: Int) {
   (lost_small, lost_large, lost_fewer) =
     (wins(hand, :ideal(small)), wins(hand, :ideal(large)), wins(hand, :ideal(large - 1)))
   shrinking_the_larger(lost_small, small, lost_large, large, lost_fewer)
-  prove wins(:ideal(size + 1), hand) == (size + 1) * hand.size() - lost_small - lost_large
   prove wins(:ideal(size), hand) * (size + 1)
     >= (size * hand.size() - lost_small - lost_fewer) * (size + 1)
 }
@@ -110,17 +110,11 @@ proof fn one_more_to_move(hand: Hand, size: Int) {
 proof fn ratios_in_turn(a: Int, x: Int, b: Int, y: Int, c: Int, z: Int) {
   require x > 0, y > 0, z > 0, a * y <= b * x, b * z <= c * y
   claim a * z <= c * x
-
-  prove a * y * z <= b * x * z
-  prove b * z * x <= c * y * x
 }
 
 proof fn shrinking_the_larger(a: Int, x: Int, b: Int, y: Int, c: Int) {
   require x > 0, y > 0, a * y <= b * x, c * y <= b * (y - 1)
   claim (a + c) * (x + y) <= (a + b) * (x + y - 1)
-
-  prove (a + b) * y <= b * (x + y)
-  prove b <= (b - c) * y
 
   ratios_in_turn(a + b, x + y, b, y, b - c, 1)
 }

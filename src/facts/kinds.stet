@@ -1,13 +1,10 @@
 // Hands of four or five pictures come in a few kinds, and all those of one kind play alike.
 import ../race { is_ascending, left_after }
 import ./hand {
-  Hand, a_word_splits, alike_in_turn, either_order, ideal_splits, is_playable, offers_its_splits,
+  Hand, a_word_splits, either_order, ideal_splits, is_playable, offers_its_splits,
   parts_are_playable, same_splits_play_alike, some_split,
 }
-import ./real_hands {
-  among_splits_off, can_be_among, is_part, only_one, picture_in, rest_of, stays_single, without_one,
-  word_among,
-}
+import ./real_hands { can_be_among, only_one, picture_in, rest_of, without_one, word_among }
 import ./small_hands { few_are_ideal }
 
 // This is 1 if a picture can be singled out, plus 2 if the four can be halved.
@@ -44,8 +41,6 @@ pub spec fn is_five(hand: Hand, kind: Int) -> Bool {
 
 pub proof fn every_four_has_a_kind(hand: Hand) {
   claim if is_playable(hand) and hand.size() == 4 { kind_of_four(hand) > 0 }
-
-  if is_playable(hand) and hand.size() == 4 { prove hand.can_split_off(some_split(hand).0.size()) }
 }
 
 pub proof fn every_five_has_a_kind(hand: Hand) {
@@ -54,7 +49,6 @@ pub proof fn every_five_has_a_kind(hand: Hand) {
   if not is_playable(hand) or hand.size() != 5 { return }
   (a, b) = some_split(hand)
   every_four_has_a_kind(b)
-  prove if a.size() == 1 { can_leave(hand, kind_of_four(b)) }
 }
 
 pub proof fn fours_play_alike(a: Hand, b: Hand, kind: Int) {
@@ -67,14 +61,6 @@ pub proof fn fours_play_alike(a: Hand, b: Hand, kind: Int) {
     }
   } by {
     offers_few(a, b, x, y)
-  }
-
-  prove every x: Hand {
-    every y: Hand {
-      if b.splits_into(x, y) { a.offers(x, y) }
-    }
-  } by {
-    offers_few(b, a, x, y)
   }
 
   same_splits_play_alike(a, b)
@@ -95,7 +81,6 @@ proof fn offers_few(hand: Hand, other: Hand, x: Hand, y: Hand) {
     offers_its_splits(other, u, v, x, y)
   } else {
     few_play_alike(u, y)
-    few_play_alike(v, x)
     offers_its_splits(other, u, v, y, x)
   }
 }
@@ -106,13 +91,14 @@ proof fn few_play_alike(a: Hand, b: Hand) {
 
   few_are_ideal(a)
   few_are_ideal(b)
-  alike_in_turn(a, :ideal(a.size()), b)
 }
 
 pub proof fn fives_play_alike(a: Hand, b: Hand, kind: Int) {
   claim if is_five(a, kind) and is_five(b, kind) { a.plays_like(b) }
 
   if not (is_five(a, kind) and is_five(b, kind)) { return }
+
+  // Each has all of the other's splits.
   five_offers_all(a, b, kind)
   five_offers_all(b, a, kind)
   same_splits_play_alike(a, b)
@@ -129,7 +115,6 @@ proof fn five_offers_all(hand: Hand, other: Hand, kind: Int) {
   } by {
     either_order(hand, x, y)
     if x.size() == 1 { offers_four(hand, other, kind, x, y) }
-    if y.size() == 1 { offers_four(hand, other, kind, y, x) }
     if x.size() > 1 and y.size() > 1 { offers_few(hand, other, x, y) }
   }
 }
@@ -139,9 +124,8 @@ proof fn offers_four(hand: Hand, other: Hand, kind: Int, one: Hand, four: Hand) 
   claim other.offers(one, four) and other.offers(four, one)
 
   parts_are_playable(hand, one, four)
-  every_four_has_a_kind(four)
   prove can_leave(hand, kind_of_four(four))
-  prove can_leave(other, kind_of_four(four)) by { cases kind_of_four(four) }
+  prove can_leave(other, kind_of_four(four))
   prove every u: Hand {
     every v: Hand {
       if other.splits_into(u, v) and u.size() == 1 and kind_of_four(v) == kind_of_four(four) {
@@ -150,7 +134,6 @@ proof fn offers_four(hand: Hand, other: Hand, kind: Int, one: Hand, four: Hand) 
     }
   } by {
     parts_are_playable(other, u, v)
-    few_play_alike(u, one)
     fours_play_alike(v, four, kind_of_four(four))
     offers_its_splits(other, u, v, one, four)
   }
@@ -167,8 +150,6 @@ pub proof fn ideal_kinds() {
     every b: Hand {
       if Hand.ideal(5).splits_into(a, b) and a.size() == 1 { b == :ideal(4) }
     }
-  } by {
-    ideal_splits(5, a, b)
   }
 
   prove can_leave(:ideal(5), 3) and not can_leave(:ideal(5), 1) and not can_leave(:ideal(5), 2)
@@ -185,12 +166,6 @@ pub proof fn kind_without(words: [List<Int>], left: [Int], picture: Int) {
   rest = left_after(left, [picture], false)
   only_one(left, picture)
   if can_be_among(words, left, picture, 2) { cuts_one_fewer(words, left, picture, 2) }
-  if can_be_among(words, left, picture, 3) { cuts_one_fewer(words, left, picture, 3) }
-  if left.first_where(other => other != picture and can_be_among(words, left, other, 1))
-      is some(other) {
-    stays_single(words, left, [picture], false, other)
-    among_splits_off(words, rest, other, 1)
-  }
 
   if Hand.real(words, rest).split_off(1) is some((a, b)) {
     was_among(words, left, picture, picture_in(words, rest, a, b), 1)
@@ -207,9 +182,7 @@ proof fn cuts_one_fewer(words: [List<Int>], left: [Int], picture: Int, size: Int
 
   word = word_among(words, left, picture, size)
   without_one(left, picture, word, true)
-  without_one(left, picture, word, false)
   a_word_splits(words, left_after(left, [picture], false), word, true)
-  cases word.has(picture)
 }
 
 // A part of the rest either had the picture too, or was as it is.
@@ -224,5 +197,4 @@ proof fn was_among(words: [List<Int>], left: [Int], picture: Int, other: Int, si
 
   word = word_among(words, left_after(left, [picture], false), other, size)
   without_one(left, picture, word, word.has(other))
-  cases word.has(picture), word.has(other)
 }

@@ -24,8 +24,6 @@ pub proof fn same_pictures(a: [Int], b: [Int]) {
   require every picture in a { b.has(picture) }
   require every picture in b { a.has(picture) }
   claim a == b
-
-  same_members_sorted(a, b, (x, y) => x < y)
 }
 
 pub proof fn same_limbs(a: [u64], b: [u64]) {
@@ -34,13 +32,7 @@ pub proof fn same_limbs(a: [u64], b: [u64]) {
 
   members_are_set(a)
   members_are_set(b)
-  prove every at in 0..a.size { a[at] == b[at] } by {
-    prove every bit in 0..64 { has_bit(a[at], bit) == has_bit(b[at], bit) } by {
-      prove is_set(a, 64 * at + bit) == is_set(b, 64 * at + bit)
-    }
-
-    same_bits(a[at], b[at])
-  }
+  prove every at in 0..a.size { a[at] == b[at] } by { same_bits(a[at], b[at]) }
 }
 
 proof fn same_bits(a: u64, b: u64) {
@@ -71,7 +63,6 @@ proof fn count_in_limb(limbs: [u64], at: Int, bits: Int) {
   if bits == 0 { return }
   count_in_limb(limbs, at, bits - 1)
   one_more_bit(limbs[at], bits - 1)
-  prove is_set(limbs, 64 * at + bits - 1) == has_bit(limbs[at], bits - 1)
 }
 
 spec fn ones_below(limb: u64, bits: Int) -> Int {
@@ -112,9 +103,6 @@ pub proof fn has_either(a: [u64], b: [u64], both: [u64]) {
   members_are_set(a)
   members_are_set(b)
   members_are_set(both)
-  prove every picture: Int {
-    is_set(both, picture) == (is_set(a, picture) or is_set(b, picture))
-  }
 }
 
 pub proof fn loses_first(set: [u64], at: Int, rest: [u64]) {

@@ -1,6 +1,6 @@
 // The parts that questions can cut from a real hand.
 import ../race { divides, is_ascending, left_after }
-import ./hand { Hand, a_word_splits, either_order, word_for }
+import ./hand { Hand, a_word_splits, word_for }
 import ./limbs { same_pictures }
 
 pub inline spec fn rest_of(words: [List<Int>], left: [Int], part: [Int]) -> Hand {
@@ -70,20 +70,14 @@ pub proof fn among_splits_off(words: [List<Int>], left: [Int], picture: Int, siz
   if not is_among { return }
   word = word_among(words, left, picture, size)
   part = left_after(left, word, word.has(picture))
-  prove part.has(picture) and divides(word, left) by { cases word.has(picture) }
+  prove part.has(picture) and divides(word, left)
   a_word_splits(words, left, word, word.has(picture))
   rest_after(left, word, word.has(picture))
-  prove if size == 1 { part == [picture] }
 }
 
 pub proof fn only_one(left: [Int], picture: Int) {
   require is_ascending(left)
   claim left_after(left, [picture], true) == if left.has(picture) { [picture] } else { [] }
-
-  if left.has(picture) { same_pictures(left_after(left, [picture], true), [picture]) }
-  prove if left_after(left, [picture], true).size > 0 {
-    left_after(left, [picture], true)[0] == picture
-  }
 }
 
 // A picture that can be singled out of a set can be singled out of each part that it's in.
@@ -107,8 +101,6 @@ pub proof fn stays_single(
   }
 
   noun = word_among(words, left, picture, 1)
-  prove left_after(left, noun, noun.has(picture)).has(picture)
-  prove left_after(left, noun, noun.has(picture)) == [picture]
   same_pictures(left_after(left_after(left, word, answer), noun, noun.has(picture)), [picture])
 }
 

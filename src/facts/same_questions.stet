@@ -35,6 +35,7 @@ pub proof fn merged_words_play_alike(
   decreases (left.size, 1)
   claim Hand.real(words, left).plays_like(:real(merged, left))
 
+  // Each has all of the other's splits.
   merged_offers_all(all, words, merged, left)
   merged_offers_all(all, merged, words, left)
   same_splits_play_alike(:real(words, left), :real(merged, left))
@@ -79,13 +80,6 @@ proof fn splits_alike(
   is_synonym = every picture in all { word.has(picture) == other.has(picture) }
   same_pictures(left_after(left, word, true), left_after(left, other, is_synonym))
   same_pictures(left_after(left, word, false), left_after(left, other, not is_synonym))
-  a_word_splits(merged, left, other, true)
-  a_word_splits(merged, left, other, false)
-  cases answer, is_synonym
-}
-
-pub proof fn agree_both_ways(all: [Int], a: [Int], b: [Int]) {
-  claim agree(all, a, b) == agree(all, b, a)
 }
 
 // Twins each have a word of their own, and no other word separates them.
@@ -114,6 +108,8 @@ pub proof fn twins_trade_places(words: [List<Int>], left: [Int], swapped: [Int],
 
   swapping_keeps_size(left, swapped, a, b)
   swapping_keeps_size(swapped, left, a, b)
+
+  // Each has all of the other's splits.
   swapped_offers_all(words, left, swapped, a, b)
   swapped_offers_all(words, swapped, left, a, b)
   same_splits_play_alike(:real(words, left), :real(words, swapped))

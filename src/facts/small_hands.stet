@@ -1,8 +1,8 @@
 // The facts about hands of a few pictures, which settle the end of a game without a search.
 import ../race { has_no_look_alikes, is_ascending, left_after }
 import ./hand {
-  Hand, a_word_splits, alike_against, best_split, ideal_splits, is_playable, parts_are_playable,
-  playable_if_parts_are, some_split, no_split_wins_more, offers_its_splits, same_splits_play_alike,
+  Hand, a_word_splits, alike_against, best_split, ideal_splits, is_playable, no_split_wins_more,
+  offers_its_splits, parts_are_playable, playable_if_parts_are, same_splits_play_alike, some_split,
   wins, wins_after, word_for,
 }
 import ./ideal_hands { best_ideal_split }
@@ -11,18 +11,14 @@ pub proof fn ideal_is_playable(size: Int) {
   decreases max(size, 0)
   claim is_playable(:ideal(size))
 
-  ideal_splits(size, :ideal(1), :ideal(size - 1))
   prove every a: Hand {
     every b: Hand {
       if Hand.ideal(size).splits_into(a, b) { is_playable(a) and is_playable(b) }
     }
   } by {
-    ideal_splits(size, a, b)
     ideal_is_playable(a.size())
     ideal_is_playable(b.size())
   }
-
-  playable_if_parts_are(:ideal(size), 1)
 }
 
 pub proof fn real_is_playable(words: [List<Int>], left: [Int]) {
@@ -41,14 +37,9 @@ pub proof fn real_is_playable(words: [List<Int>], left: [Int]) {
     real_is_playable(words, left_after(left, words[word], not answer))
   }
 
-  if left.size < 2 {
-    playable_if_parts_are(hand, 1)
-    return
-  }
+  if left.size < 2 { return }
 
   word = words.first_where(word => word.has(left[0]) != word.has(left[1])) else never
-  prove left_after(left, word, word.has(left[0])).has(left[0])
-  prove left_after(left, word, word.has(left[1])).has(left[1])
   a_word_splits(words, left, word, true)
   playable_if_parts_are(hand, left_after(left, word, true).size)
 }
@@ -69,7 +60,6 @@ pub proof fn few_are_ideal(hand: Hand) {
     few_are_ideal(a)
     few_are_ideal(b)
     ideal_splits(hand.size(), :ideal(a.size()), :ideal(b.size()))
-    offers_its_splits(ideal, :ideal(a.size()), :ideal(b.size()), a, b)
   }
 
   prove every a: Hand {
@@ -102,15 +92,9 @@ pub proof fn two_or_three_to_move(rival: Hand) {
 pub proof fn against_two(mover: Hand) {
   claim if mover.size() >= 3 { wins(mover, :ideal(2)) == 2 * Int(mover.can_split_off(1)) }
 
-  if best_split(mover, :ideal(2)) is some((a, b)) {
-    two_or_three_to_move(a)
-    two_or_three_to_move(b)
-  }
+  if best_split(mover, :ideal(2)) is some((a, b)) { two_or_three_to_move(a) }
 
-  if mover.split_off(1) is some((a, b)) {
-    two_or_three_to_move(b)
-    no_split_wins_more(mover, a, b, :ideal(2))
-  }
+  if mover.split_off(1) is some((a, b)) { no_split_wins_more(mover, a, b, :ideal(2)) }
 }
 
 // Counts the deals that a player wins who's left with this hand, when a rival with three is to
@@ -126,7 +110,6 @@ pub proof fn against_three(mover: Hand, a: Hand, b: Hand) {
 
   parts_are_playable(mover, a, b)
   rival_has_three(a)
-  rival_has_three(b)
 }
 
 pub proof fn rival_has_three(hand: Hand) {
@@ -137,8 +120,6 @@ pub proof fn rival_has_three(hand: Hand) {
   two_or_three_to_move(hand)
   against_two(hand)
   few_are_ideal(hand)
-  alike_against(hand, :ideal(2), :ideal(2))
-  two_or_three_to_move(:ideal(2))
 }
 
 // A mover with four pictures halves them or singles one out, whichever loses fewer deals.
@@ -149,8 +130,6 @@ pub proof fn four_to_move(mover: Hand, rival: Hand) {
     if mover.can_split_off(1) { 4 * rival.size() - wins(rival, :ideal(3)) } else { 0 },
     if mover.can_split_off(2) { 4 * rival.size() - 2 * wins(rival, :ideal(2)) } else { 0 },
   )
-
-  prove mover.can_split_off(some_split(mover).0.size())
 
   if best_split(mover, rival) is some((a, b)) { small_split(mover, a, b, rival) }
   if mover.split_off(1) is some((a, b)) { small_split(mover, a, b, rival) }
@@ -165,7 +144,6 @@ proof fn small_split(mover: Hand, a: Hand, b: Hand, rival: Hand) {
 
   parts_are_playable(mover, a, b)
   few_are_ideal(a)
-  few_are_ideal(b)
   alike_against(a, :ideal(a.size()), rival)
   alike_against(b, :ideal(b.size()), rival)
   no_split_wins_more(mover, a, b, rival)

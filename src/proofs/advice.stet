@@ -10,7 +10,6 @@ proof fn shapes_win_alike(deck: Deck, mover: Pictures, rival: Pictures, a: Hand,
   claim wins(a, b) == deals_won(deck.descriptions(), mover.members(), rival.members())
 
   words = deck.descriptions()
-  alike_against(a, :real(words, mover.members()), b)
   alike_against(b, :real(words, rival.members()), :real(words, mover.members()))
   real_wins(words, mover.members(), rival.members())
 }
@@ -35,12 +34,9 @@ proof fn stand_in_plays_alike<n>(
 
   (all, words) = (questions.all.members(), game.deck.descriptions())
   set.lists_what_it_has()
-  stand_in.lists_what_it_has()
   prove every picture in stand_in.members() { 0 <= picture < game.deck.pictures.size }
-  is_part_of_deck(stand_in.members(), game.deck.pictures.size)
   is_part_of_deck(set.members(), game.deck.pictures.size)
   merged_words_play_alike(all, questions.words(), words, set.members())
-  alike_in_turn(hand, :real(questions.words(), set.members()), :real(words, set.members()))
   merged_words_separate(game, questions.words(), stand_in.members())
   real_is_playable(questions.words(), stand_in.members())
 }
@@ -66,15 +62,12 @@ proof fn merged_words_separate(game: Game, merged: [List<Int>], left: [Int]) {
       }
     }
   } by {
-    prove not look_alike(game.deck, max(a, b), min(a, b))
     at = game.deck.words.find_where(word => word.describes.has(a) != word.describes.has(b))
       else never
     has_its_members(game.deck.words[at].describes)
     word = game.deck.descriptions()[at]
     prove left_after(all, word, word.has(a)).has(a) and left_after(all, word, word.has(b)).has(b)
-    prove divides(word, all) by { cases word.has(a) }
-    other = merged.first_where(other => agree(all, word, other)) else never
-    prove other.has(a) != other.has(b)
+    prove divides(word, all)
   }
 }
 
@@ -110,7 +103,6 @@ proof fn shares_add_up<n>(raters: [Rater<n>], game: Game, mine: Pictures, theirs
   prove every question in 0..game.questions.size { covers(ratings, game, question, mine) } by {
     share = raters[question % raters.size].ratings
     prove covers(share, game, question, mine)
-    prove every rating in share { ratings.has(rating) }
   }
 }
 
@@ -154,9 +146,6 @@ proof fn leave_the_same(deck: Deck, a: Pictures, b: Pictures, mine: Pictures) {
 
   has_its_members(a)
   has_its_members(b)
-  prove every picture in left {
-    a.members().has(picture) == (b.members().has(picture) == is_synonym)
-  }
 
   same_pictures(left_after(left, a.members(), true), left_after(left, b.members(), is_synonym))
   same_pictures(left_after(left, a.members(), false), left_after(left, b.members(), not is_synonym))
@@ -171,7 +160,6 @@ proof fn is_a_word(game: Game, question: Int) {
   has_its_members(word)
   has_its_members(describes)
   same_pictures(word.members(), describes.members())
-  prove game.deck.descriptions()[words[0]] == word.members()
 }
 
 proof fn the_most_is_won(words: [List<Int>], mine: [Int], theirs: [Int], best: [Int]) {
@@ -186,8 +174,6 @@ proof fn the_most_is_won(words: [List<Int>], mine: [Int], theirs: [Int], best: [
   claim won == deals_won(words, mine, theirs)
 
   real_wins(words, theirs, left_after(mine, best, true))
-  real_wins(words, theirs, left_after(mine, best, false))
-  prove won >= 0
   at = words.find(best) else never
   prove every tried in 0..words.size + 1 { most_won(words, mine, theirs, tried) <= won }
   prove every tried in at + 1..words.size + 1 { most_won(words, mine, theirs, tried) >= won }

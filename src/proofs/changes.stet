@@ -59,19 +59,6 @@ spec fn Goal.would_repeat<n>(self, change: Change, other: Int) -> Bool {
     }
 }
 
-proof fn Goal.divides_nothing<n>(self, change: Change, all: Mask<n>, words: [Mask<n>]) {
-  require @is_changed_to(change, all, words), 0 <= @word < words.size
-  require not divides(words[@word].members(), all.members())
-  claim @would_divide_nothing(change)
-
-  prove every picture in 0..change.size_after(@original) {
-    words[@word].has(picture) == words[@word].has(0)
-  } by {
-    prove left_after(all.members(), words[@word].members(), words[@word].has(0)).has(0)
-    prove left_after(all.members(), words[@word].members(), words[@word].has(picture)).has(picture)
-  }
-}
-
 proof fn Goal.playable_if_separated<n>(self, change: Change, all: Mask<n>, words: [Mask<n>]) {
   require @is_changed_to(change, all, words)
   claim are_all_separated(all, all, words) == change.keeps_playable(@original, @word)
@@ -91,13 +78,4 @@ proof fn only_touched_matter<n>(was: Layout<n>, touched: Mask<n>, all: Mask<n>, 
 
   require are_all_separated(touched.among(all), all, words)
   claim are_all_separated(all, all, words)
-
-  prove every a: Int {
-    every b: Int {
-      if all.has(a) and all.has(b) and a != b { are_separated(words, a, b) }
-    }
-  } by {
-    if touched.has(b) { prove are_separated(words, b, a) }
-    if not touched.has(a) and not touched.has(b) { prove are_separated(was.words, a, b) }
-  }
 }

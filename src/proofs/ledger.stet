@@ -65,46 +65,12 @@ pub proof fn Ledger.stays_sound<n>(self, hands: [Hand], more: [Hand]) {
   claim if @is_sound(hands) and extends(more, hands) { @is_sound(more) }
 }
 
-// A row may be rewritten where it is, or moved past all the others.
-proof fn Layer.with_new_row<n>(self, before: Layer<n>, position: Int, hands: [Hand]) {
-  require before.is_sound(hands), identical(@pairs, before.pairs), 0 <= position < before.rows.size
-  require @rows == before.rows.with_item_at(position, @rows[position])
-  require @rows[position] == before.rows[position] or @rows[position].start >= before.cells.size
-  require before.cells.size <= @cells.size, @rows[position].end() <= @cells.size
-  require every at in 0..before.cells.size {
-    @rows[position].start <= at < @rows[position].end() or @cells[at] == before.cells[at]
-  }
-
-  require row_holds(@cells[@rows[position].start..@rows[position].end()], hands[position])
-  claim @is_sound(hands)
-
-  row = @rows[position]
-  prove every at in Int(row.start)..row.end() {
-    @cells[at].holds(hands[position], at - row.start)
-  } by {
-    prove @cells[row.start..row.end()][at - row.start] == @cells[at]
-  }
-}
-
 // `raised` is `low * later / size`, rounded up.
 proof fn passed_on(hand: Hand, size: Int, low: Int, later: Int, raised: Int) {
   require 1 <= size <= later, raised * size < low * later + size
   claim if low <= wins(hand, :ideal(size)) { raised <= wins(hand, :ideal(later)) }
 
   chance_never_falls(hand, size, later)
-  prove if low <= wins(hand, :ideal(size)) {
-    raised * size < (wins(hand, :ideal(later)) + 1) * size
-  }
-}
-
-proof fn against_few(mover: Shape, rival: Shape, hands: [Hand]) {
-  claim if mover.is_in(hands) and rival.is_in(hands) and 1 <= rival.size() <= 3 {
-    mover.wins_against(rival.size()) == wins(mover.hand(hands), rival.hand(hands))
-  }
-
-  mover.describes_its_hand(hands)
-  rival.describes_its_hand(hands)
-  cases rival.size() == 1, rival.size() == 2
 }
 
 proof fn few_to_move(mover: Shape, rival: Shape, hands: [Hand]) {
@@ -123,17 +89,12 @@ proof fn few_to_move(mover: Shape, rival: Shape, hands: [Hand]) {
   }
 
   if not are_known { return }
-  mover.describes_its_hand(hands)
-  rival.describes_its_hand(hands)
   two_or_three_to_move(rival.hand(hands))
   if mover.size() == 4 {
     four_to_move(mover.hand(hands), rival.hand(hands))
     four_to_move(mover.hand(hands), :ideal(3))
     against_two(mover.hand(hands))
-    two_or_three_to_move(:ideal(2))
     two_or_three_to_move(:ideal(3))
-    formula_is_right(3, 2)
-    prove power_below(2) == 1
   }
 }
 
@@ -142,7 +103,6 @@ proof fn is_power_below(size: Int, power: Int) {
   claim power == power_below(size)
 
   shift_is_power((size - 1).bit_width() - 1)
-  prove power < size <= 2 * power
   powers_are_apart(power, power_below(size))
 }
 

@@ -26,12 +26,8 @@ proof fn left_by_any_word<n>(questions: Questions<n>, set: Mask<n>, size: Int) {
     }
   } by {
     word = word_among(words, left, picture, size)
-    if questions.shared.find_where(side => side.members() == word) is some(at) {
-      questions.shared[at].lists_what_it_has()
-    } else {
-      prove word == [word[0]]
+    if questions.shared.find_where(side => side.members() == word) is none {
       only_one(left, word[0])
-      cases word.has(picture)
     }
   }
 
@@ -46,16 +42,6 @@ proof fn left_by_any_word<n>(questions: Questions<n>, set: Mask<n>, size: Int) {
         can_be_among(words, left, picture, size)
       }
     }
-  } by {
-    questions.shared[at].lists_what_it_has()
-  }
-
-  prove every picture: Int {
-    if set.has(picture) and questions.with_nouns.has(picture) {
-      can_be_among(words, left, picture, 1)
-    }
-  } by {
-    questions.noun_singles_out(left, picture)
   }
 }
 
@@ -167,20 +153,10 @@ proof fn sizes_of_sides<n>(questions: Questions<n>, set: Mask<n>, size: Int) {
   }
 
   (words, left) = (questions.words(), set.members())
-  prove every side in questions.shared {
-    if divides(side.members(), left) {
-      hand.can_split_off(left_after(left, side.members(), true).size)
-        and hand.can_split_off(left_after(left, side.members(), false).size)
-    }
-  } by {
-    a_word_splits(words, left, side.members(), true)
-  }
 
   if size > 1 and 2 * size <= hand.size() and hand.split_off(size) is some((a, b)) {
     (at, answer) = word_for(words, left, a, b)
-    prove left_after(left, words[at], true).size > 1 by { cases answer }
     prove questions.shared[questions.shared_for(left, words[at])].members() == words[at]
-    cases answer
   }
 }
 
@@ -201,7 +177,6 @@ proof fn word_wins_no_more(words: [List<Int>], left: [Int], word: [Int]) {
     Hand.real(words, left_after(left, word, true)),
     Hand.real(words, left_after(left, word, false)),
   )
-  a_word_splits(words, left, word, true)
   against_three(:real(words, left), yes, no)
   no_split_wins_more(:real(words, left), yes, no, :ideal(3))
 }
@@ -274,11 +249,9 @@ proof fn singles_against_three<n>(questions: Questions<n>, set: Mask<n>, singles
     among_splits_off(words, left, found[0], 1)
     against_three(hand, :real(words, [found[0]]), rest_of(words, left, [found[0]]))
     no_split_wins_more(hand, :real(words, [found[0]]), rest_of(words, left, [found[0]]), :ideal(3))
-    prove if count == 1 { found == [found[0]] }
   }
 
   if count > 1 {
-    prove found[0] != found[1]
     stays_single(words, left, [found[0]], false, found[1])
     among_splits_off(words, left_after(left, [found[0]], false), found[1], 1)
   }
@@ -301,7 +274,6 @@ proof fn a_single_is_left(words: [List<Int>], left: [Int], singles: [Int], pair:
 
   (at, answer) = word_for(words, left, pair, rest)
   two = left_after(left, words[at], answer)
-  prove two == [two[0], two[1]] and singles[0] < singles[1] < singles[2]
   single = if not two.has(singles[0]) {
     singles[0]
   } else if not two.has(singles[1]) {
@@ -342,7 +314,6 @@ proof fn singles_of_part<n>(
     part.members() == left_after(set.members(), word, answer)
   claim are_some_singles(singles, questions, part)
 
-  part.lists_what_it_has()
   prove every picture: Int {
     if part.has(picture) {
       if singles.has(picture) {
@@ -368,7 +339,6 @@ proof fn ways_to_single_out<n>(singles: Mask<n>, questions: Questions<n>, set: M
       or has_side_of(questions.shared, set, 1))
 
   (words, left) = (questions.words(), set.members())
-  prove hand.can_split_off(some_split(hand).0.size())
   sizes_of_sides(questions, set, 1)
   prove every picture: Int {
     if set.has(picture) and singles.has(picture) { hand.can_split_off(1) }
@@ -378,17 +348,8 @@ proof fn ways_to_single_out<n>(singles: Mask<n>, questions: Questions<n>, set: M
 
   if hand.split_off(1) is some((a, b)) {
     picture = picture_in(words, left, a, b)
-    set.lists_what_it_has()
     left_by_any_word(questions, set, 1)
     prove set.has(picture)
-    prove every at in 0..questions.shared.size {
-      if left_after(left, questions.shared[at].members(), questions.shared[at].has(picture)).size
-          == 1 {
-        has_side_of(questions.shared, set, 1)
-      }
-    } by {
-      cases questions.shared[at].has(picture)
-    }
   }
 }
 
@@ -406,7 +367,6 @@ proof fn lone_single_leaves<n>(
   claim are_some_singles(singles, questions, rest) and is_playable(:real(words, rest.members()))
 
   singles.lists_what_it_has()
-  prove singles.members() == [singles.members()[0]]
   among_splits_off(words, left, singles.members()[0], 1)
   parts_are_playable(
     :real(words, left),
@@ -446,7 +406,6 @@ proof fn side_leaves<n>(
 
   singles_of_part(singles, questions, set, side, true, yes)
   singles_of_part(singles, questions, set, side, false, no)
-  a_word_splits(words, left, side, true)
   parts_are_playable(:real(words, left), :real(words, yes.members()), :real(words, no.members()))
   word_wins_no_more(words, left, side)
 }

@@ -54,11 +54,6 @@ proof fn few_on_one_side(all: [Int], word: [Int], side: [Int]) {
   require agree(all, word, side)
   claim if side.size == 0 { not divides(word, all) }
   claim if side.size == 1 { side == [side[0]] }
-
-  if divides(word, all) {
-    (yes, no) = (left_after(all, word, true)[0], left_after(all, word, false)[0])
-    prove all.has(yes) and all.has(no) and side.has(yes) != side.has(no)
-  }
 }
 
 proof fn are_the_same_questions<n>(
@@ -72,19 +67,6 @@ proof fn are_the_same_questions<n>(
   claim can_ask_all(all.members(), descriptions(words), words_of(shared, with_nouns))
 
   prove every word in words { descriptions(words).has(word.members()) }
-  prove every word in words {
-    every side: List<Int> {
-      agree(all.members(), word.members(), side) == agree(all.members(), side, word.members())
-    }
-  } by {
-    agree_both_ways(all.members(), word.members(), side)
-  }
-
-  prove every side in words_of(shared, with_nouns) {
-    any word in words { agree(all.members(), side, word.members()) }
-  } by {
-    if side.size == 1 { prove side == [side[0]] }
-  }
 }
 
 pub spec fn Questions.are_twins<n>(self, a: Int, b: Int) -> Bool {
@@ -124,14 +106,6 @@ spec fn is_listed<n>(twins: [Twins<n>], picture: Int) -> Bool {
 proof fn Questions.twins_in_words<n>(self, a: Int, b: Int) {
   require @are_twins(a, b)
   claim are_twins(@words(), a, b)
-
-  prove every side in @shared { side.members().has(a) == side.members().has(b) } by {
-    side.lists_what_it_has()
-  }
-
-  prove every word in @words() { word == [a] or word == [b] or word.has(a) == word.has(b) } by {
-    if word.size == 1 { prove word == [word[0]] }
-  }
 }
 
 proof fn Questions.trade_places<n>(self, left: Mask<n>, swapped: Mask<n>, a: Int, b: Int) {
@@ -143,9 +117,6 @@ proof fn Questions.trade_places<n>(self, left: Mask<n>, swapped: Mask<n>, a: Int
   require swapped.has(a) == left.has(b), swapped.has(b) == left.has(a)
   claim Hand.real(@words(), left.members()).plays_like(:real(@words(), swapped.members()))
 
-  left.lists_what_it_has()
-  swapped.lists_what_it_has()
-  @twins_in_words(a, b)
   twins_trade_places(@words(), left.members(), swapped.members(), a, b)
 }
 
@@ -160,7 +131,6 @@ pub proof fn Questions.single_out_alike<n>(self, set: Mask<n>, a: Int, b: Int) {
 
   left = set.members()
   @twins_in_words(a, b)
-  twins_trade_places(@words(), [a], [b], a, b)
   twins_trade_places(@words(), left_after(left, [a], false), left_after(left, [b], false), a, b)
 }
 

@@ -52,9 +52,6 @@ proof fn with_split(hand: Hand, splits: [Split], split: Split, hands: [Hand], mo
       }
     }
   }
-
-  prove (splits + [split]).has(split)
-    and every earlier in splits { (splits + [split]).has(earlier) }
 }
 
 proof fn lists_either_way(hand: Hand, splits: [Split], hands: [Hand]) {
@@ -67,13 +64,11 @@ proof fn lists_either_way(hand: Hand, splits: [Split], hands: [Hand]) {
 
   claim lists(hand, splits, hands)
 
-  prove has_like(splits, some_split(hand).0, some_split(hand).1, hands)
   prove every a: Hand {
     every b: Hand {
       if hand.splits_into(a, b) { has_like(splits, a, b, hands) }
     }
   } by {
-    either_order(hand, a, b)
     prove has_like(splits, a, b, hands) == has_like(splits, b, a, hands)
   }
 }
@@ -84,7 +79,6 @@ proof fn lists_the_same(hand: Hand, splits: [Split], same: [Split], hands: [Hand
   require every split in same { splits.has(split) }
   claim lists(hand, same, hands)
 
-  prove same.has(splits[0]) and are_offered(hand, same, hands)
   prove every a: Hand {
     every b: Hand {
       if has_like(splits, a, b, hands) { has_like(same, a, b, hands) }
@@ -97,11 +91,6 @@ proof fn still_lists(hand: Hand, splits: [Split], hands: [Hand], more: [Hand]) {
 
   if not lists(hand, splits, hands) or not extends(more, hands) { return }
   prove are_offered(hand, splits, more)
-  prove every a: Hand {
-    every b: Hand {
-      if has_like(splits, a, b, hands) { has_like(splits, a, b, more) }
-    }
-  }
 }
 
 // This is why merging two sets changes no chance.
@@ -109,10 +98,8 @@ proof fn listed_alike(a: Hand, b: Hand, splits: [Split], hands: [Hand]) {
   require lists(a, splits, hands), lists(b, splits, hands)
   claim a.plays_like(b)
 
-  prove splits[0].is_offered_by(a, hands) and splits[0].is_offered_by(b, hands)
   prove every rival: Hand { wins(a, rival) == wins(b, rival) } by {
     listed_wins_no_more(a, b, splits, hands, rival)
-    listed_wins_no_more(b, a, splits, hands, rival)
   }
 }
 
@@ -221,7 +208,6 @@ proof fn Entry.stays_true<n>(
 
   if @split_count > 0 {
     end = @first_split + @split_count
-    prove more_splits[@first_split..end] == splits[@first_split..end]
     still_lists(hand, splits[@first_split..end], hands, more)
   }
 }
@@ -259,41 +245,11 @@ proof fn Shapes.with_entry<n>(self, before: Shapes<n>, entry: Entry<n>, hand: Ha
   claim are_shapes_of_sets(@questions.words(), layer.by_set, @hands)
   claim are_shapes_of_splits(layer.by_splits, @hands)
 
-  prove extends(@hands, before.hands)
-  entries_stay_true(@questions, was, layer, before.hands, @hands)
-  entry.stays_true(hand, @questions, was.splits, before.hands, was.splits, @hands)
   prove every splits, shape in layer.by_splits {
     shape.is_in(@hands) and lists(shape.hand(@hands), splits, @hands)
   } by {
-    prove shape.is_in(before.hands)
     still_lists(shape.hand(before.hands), splits, before.hands, @hands)
   }
-}
-
-proof fn entry_is_listed<n>(
-  questions: Questions<n>,
-  before: Layer<n>,
-  after: Layer<n>,
-  hands: [Hand],
-  at: Int,
-  splits: [Split],
-) {
-  require are_true_entries(questions, before.entries, before.splits, hands), 0 <= at < hands.size
-  require lists(hands[at], splits, hands), after.splits == before.splits + splits
-  require after.entries.size == before.entries.size,
-    after.entries == before.entries.with_item_at(at, after.entries[at])
-
-  spec (entry, was) = (after.entries[at], before.entries[at])
-
-  require entry.first_split == before.splits.size, entry.split_count == splits.size
-  require entry.sizes == was.sizes, entry.set == was.set, entry.singles == was.singles
-
-  claim are_true_entries(questions, after.entries, after.splits, hands)
-
-  entries_stay_true(questions, before, after, hands, hands)
-  prove after.splits[before.splits.size..before.splits.size + splits.size] == splits
-  prove was.is_true_of(hands[at], questions, before.splits, hands)
-  prove entry.is_true_of(hands[at], questions, after.splits, hands)
 }
 
 // Splits and cursors.
@@ -325,8 +281,6 @@ proof fn Shapes.make_split<n>(self, set: Mask<n>, part: Mask<n>, a: Shape, b: Sh
 
   (first, second) = (a.hand(@hands), b.hand(@hands))
   offers_its_splits(@hand_of(set), @hand_of(part), rest, first, second)
-  prove is_like_split(@hand_of(part), rest, first, second)
-    and is_like_split(@hand_of(part), rest, second, first)
   prove every x: Hand {
     every y: Hand {
       if is_like_split(x, y, @hand_of(part), rest) {
@@ -335,7 +289,6 @@ proof fn Shapes.make_split<n>(self, set: Mask<n>, part: Mask<n>, a: Shape, b: Sh
     }
   } by {
     like_splits_in_turn(x, y, @hand_of(part), rest, first, second)
-    like_splits_in_turn(x, y, @hand_of(part), rest, second, first)
   }
 }
 
@@ -400,17 +353,13 @@ proof fn Cursor.begins_with_all<n>(self, shapes: Shapes<n>) {
     }
   }
 
-  shapes.knows_entry(@shape)
   if entry.split_count == 0 {
     @parts.begin_with_all(shapes.questions, entry.set.members(), entry.singles)
     return
   }
 
   splits = shapes.layers[lasting].splits
-  prove lists(hand, splits[@at..@end], shapes.hands)
-  prove every at in @at..@end { splits[at].is_offered_by(hand, shapes.hands) } by {
-    prove splits[@at..@end][at - @at] == splits[at]
-  }
+  prove every at in @at..@end { splits[at].is_offered_by(hand, shapes.hands) }
 
   prove every a: Hand {
     every b: Hand {
@@ -420,8 +369,6 @@ proof fn Cursor.begins_with_all<n>(self, shapes: Shapes<n>) {
     }
   } by {
     prove has_like(splits[@at..@end], a, b, shapes.hands)
-    at = @at + (splits[@at..@end].find_where(split => split.is_like(a, b, shapes.hands)) else never)
-    prove splits[at].is_like(a, b, shapes.hands) and splits[at].is_offered_by(hand, shapes.hands)
   }
 }
 
@@ -431,12 +378,6 @@ pub proof fn Cursor.stays_over<n>(self, hand: Hand, before: Shapes<n>, after: Sh
   claim every a: Hand {
     every b: Hand {
       if @will_give(a, b, before) { @will_give(a, b, after) }
-    }
-  }
-
-  if @end > 0 {
-    prove every at in @at..@end {
-      after.layers[lasting].splits[at] == before.layers[lasting].splits[at]
     }
   }
 }
@@ -480,7 +421,6 @@ proof fn Shapes.has_small_shape<n>(self, set: Mask<n>) {
   claim if hand.size() == 4 { @is_shape_of(@fours[kind_of_four(hand)], set) }
   claim if hand.size() == 5 { @is_shape_of(@fives[kind_of_five(hand)], set) }
 
-  every_four_has_a_kind(hand)
   every_five_has_a_kind(hand)
   fours_play_alike(hand, @fours[kind_of_four(hand)].hand(@hands), kind_of_four(hand))
   fives_play_alike(hand, @fives[kind_of_five(hand)].hand(@hands), kind_of_five(hand))
@@ -526,12 +466,6 @@ proof fn has_just_its_splits(size: Int, splits: [Split], hands: [Hand]) {
   }
 
   pairs = splits.map(split => (split.small.hand(hands), split.large.hand(hands)))
-  prove hand == :listed(size, pairs)
-  prove every at, split in splits {
-    hand.splits_into(split.small.hand(hands), split.large.hand(hands))
-  } by {
-    listed_splits(size, pairs, pairs[at].0, pairs[at].1)
-  }
 
   prove every a: Hand {
     every b: Hand {
@@ -559,8 +493,6 @@ proof fn lists_itself(size: Int, splits: [Split], hands: [Hand]) {
   } by {
     (a, b) = (split.small.hand(hands), split.large.hand(hands))
     offers_its_splits(hand, a, b, a, b)
-    split.small.describes_its_hand(hands)
-    split.large.describes_its_hand(hands)
   }
 
   prove every a: Hand {
@@ -573,8 +505,6 @@ proof fn lists_itself(size: Int, splits: [Split], hands: [Hand]) {
     split = splits.first_where(split => is_between(split, a, b, hands)) else never
     prove split.is_like(a, b, hands)
   }
-
-  playable_if_parts_are(hand, if size == 0 { 0 } else { splits[0].small.size() })
 }
 
 spec fn wins_on_three(split: Split, hands: [Hand]) -> Int {
@@ -591,14 +521,10 @@ proof fn listed_against_three(size: Int, splits: [Split], hands: [Hand], at: Int
   claim wins_on_three(split, hands) <= wins(listed(size, splits, hands), :ideal(3))
 
   (hand, a, b) = (listed(size, splits, hands), split.small.hand(hands), split.large.hand(hands))
-  has_just_its_splits(size, splits, hands)
-  lists_itself(size, splits, hands)
   against_three(hand, a, b)
   no_split_wins_more(hand, a, b, :ideal(3))
   split.small.describes_its_hand(hands)
   split.large.describes_its_hand(hands)
-  against_two(a)
-  against_two(b)
 }
 
 proof fn sum_up_listed(size: Int, splits: [Split], hands: [Hand]) {
@@ -631,7 +557,6 @@ proof fn only_split(small: Shape, large: Shape, hands: [Hand]) {
   claim kind_of_four(hand) == small.size()
 
   sum_up_listed(4, [Split { small, large }], hands)
-  prove hand.can_split_off(small.size()) and not hand.can_split_off(3 - small.size())
 }
 
 spec fn leaves_four(five: Int, four: Int) -> Bool {
@@ -657,16 +582,9 @@ proof fn has_its_kind(five: Int, splits: [Split], fours: [Shape; 4], hands: [Han
 
   claim are_splits_of(5, splits, hands) and kind_of_five(hand) == five
 
-  prove five >= 8 or leaves_four(five, 1) or leaves_four(five, 2) or leaves_four(five, 3)
-  prove are_splits_of(5, splits, hands)
   has_just_its_splits(5, splits, hands)
   sum_up_listed(5, splits, hands)
   prove hand.can_split_off(2) == (five >= 8)
-  prove every four in 1..4 {
-    if leaves_four(five, four) { can_leave(hand, four) }
-  } by {
-    prove hand.splits_into(ideal(1).hand(hands), fours[four].hand(hands))
-  }
 
   prove every a: Hand {
     every b: Hand {
@@ -675,7 +593,4 @@ proof fn has_its_kind(five: Int, splits: [Split], fours: [Shape; 4], hands: [Han
   }
 
   prove every four in 1..4 { can_leave(hand, four) == leaves_four(five, four) }
-  prove can_leave(hand, 1) == leaves_four(five, 1)
-    and can_leave(hand, 2) == leaves_four(five, 2)
-    and can_leave(hand, 3) == leaves_four(five, 3)
 }
