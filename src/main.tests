@@ -54,6 +54,26 @@ test "look-alikes are reported, and nothing is solved" with scenarios {
   })
 }
 
+test "look-alikes are found when a word was pasted from somewhere else" with scenarios {
+  (typed, pasted) = each(
+    ("hat", "hat\u{200b}"),
+    ("earrings", "ear\u{ad}rings"),
+    ("red hair", "red\u{202f}hair"),
+    ("can't swim", "can’t swim"),
+    ("T-shirt", "T\u{2011}shirt"),
+  )
+  with_deck("Anna: {typed}\nBen: {pasted}\nCleo:\n", () => {
+    result = run_command("report deck")
+    expect result.exit_code == 1 and result.stdout.contains("\n  Anna, Ben\n")
+  })
+}
+
+test "two files that each begin with a byte-order mark can be joined" with scenarios {
+  with_deck("\u{feff}words: hat\nAnna: hat\nBen:\n\u{feff}words: scarf\nCleo: scarf\n", () => {
+    expect run_command("report deck").stdout.starts_with("3 pictures, 2 words,")
+  })
+}
+
 const friends = """
   Anna: hat, happy, glasses
   Ben: hat, sad
