@@ -90,6 +90,63 @@ test "however a card is typed, it has just the words that it lists" (rows: List<
   }
 }
 
+// Returns both ends of each of Unicode's ranges for a property. It leaves out the characters that
+// no deck may have, and the tags that spell a flag.
+fn characters_with(property: Str) -> List<Char> {
+  ends = unicode.property_ranges(property) else panic("it's a property")
+  ends
+    .filter(code => not (0xe0020 <= code <= 0xe007f))
+    .filter_map(code => Char.of(u32(code)))
+    .filter(c => not c.is_unsafe_to_print())
+}
+
+const typed =
+  "words: red hair, can't, T-shirt, \"é\"\n\nA b: red hair, can't,\nC: T-shirt, \"é\"\n# d\nE:"
+
+// Checks that a text is read as `typed` is, and that its words are found as they're typed there.
+fn expect_as_typed(text: Str) {
+  deck = Deck.parse(text)
+  expect deck.pictures.size == 3
+  expect deck.words.map(word => word.describes.list()) == [[0], [0], [1], [1]]
+  for word, name in ["red hair", "can't", "T-shirt", "\"é\""] {
+    expect deck.find_word(name) == word
+  }
+
+  expect Deck.parse("{text}\nA b:") fails :at_line(7, :repeated_picture(_))
+}
+
+test "a character that can't be seen changes nothing, wherever it is" {
+  unseen = each(characters_with("Default_Ignorable_Code_Point"))
+  for (at, _) in unicode.char_indices(typed) {
+    expect_as_typed("{typed[..at]}{unseen}{typed[at..]}")
+  }
+}
+
+test "every kind of space is a space" {
+  space = each(characters_with("White_Space"))
+  expect_as_typed(typed.replace(" ", each("{space}", " {space}\u{200b} ")))
+}
+
+test "a word processor's quotes and hyphens are the keyboard's" {
+  (key, styled) =
+    each(("'", "‘"), ("'", "’"), ("\"", "“"), ("\"", "”"), ("-", "\u{2010}"), ("-", "\u{2011}"))
+  expect_as_typed(typed.replace(key, styled))
+}
+
+test "words that look different stay apart, and are shown as they were typed" {
+  england = "🏴\u{e0067}\u{e0062}\u{e0065}\u{e006e}\u{e0067}\u{e007f}"
+  scotland = "🏴\u{e0067}\u{e0062}\u{e0073}\u{e0063}\u{e0074}\u{e007f}"
+  (a, b) = each(
+    ("we’re", "were"),
+    ("re\u{2011}sign", "resign"),
+    ("a long", "along"),
+    ("résumé", "resume"),
+    ("👩\u{200d}🚀", "👩"),
+    (england, scotland),
+  )
+  expect descriptions("Anna: {a}\nBen: {b}") == ["{a} [0]", "{b} [1]"]
+}
+
 fn complaint(text: Str) -> Text {
   _ = Deck.parse(text) catch e { return "{e}" }
   "no mistake"
