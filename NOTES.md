@@ -25,3 +25,4 @@
 - The best change of each kind is shown. They're ranked by the word's new verdict, then by how few other words get a worse one, and then by how often the word is asked.
 - A deck has at least 2 pictures, and at most 65,535, which is far more than could be solved. No two have the same name, and none can be named "words".
 - Names can't contain `:`, `#` or control characters, and a word can't contain a comma. Extra spaces, stray commas and a word that's repeated on a line are ignored. There may be several `words:` lines, anywhere in the file.
+- Names are the same if they differ only in capitals, in the kind of space, in curly or straight quotes, in a no-break hyphen for a plain one, or in characters that can't be seen, such as a soft hyphen. A word is shown as it was first typed.

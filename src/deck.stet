@@ -250,7 +250,7 @@ fn parse_entries(text: Str) -> List<Entry> {
 
     (name, some(list)) = content.cut(':') else fail DeckError.at_line(line, :no_colon)
     if list.has(':') { fail DeckError.at_line(line, :second_colon) }
-    if name.is_empty() { fail DeckError.at_line(line, :no_name) }
+    if tidy(name).is_empty() { fail DeckError.at_line(line, :no_name) }
     entries.push(Entry { line, name: tidy(name), words: words_in(list) })
   }
 
@@ -269,9 +269,38 @@ fn words_in(list: Str) -> List<Text> {
 
 fn Entry.is_heading(self) -> Bool { key_of(@name) == "words" }
 
-// Trims a name, and leaves one space for each gap in it. Word processors add no-break spaces.
+// Trims a name, and leaves one space for each gap in it. It's empty if nothing in it can be seen.
 fn tidy(name: Str) -> Text {
-  unicode.trim(name).replace("\u{a0}", " ").words().list().join(" ")
+  unicode
+    .split_where(unicode.trim(name), c => is_gap(c))
+    .filter(piece => not piece.chars.all(c => is_unseen(c)))
+    .join(" ")
 }
 
-fn key_of(name: Str) -> Text { unicode.name_key(name) }
+// Tidy names have the same key if they differ only in their capitals, or in ways that come from
+// where they were typed or pasted from.
+fn key_of(name: Str) -> Text {
+  var plain = ""
+  for c in name.chars {
+    if not is_unseen(c) { plain.push_char(as_on_keyboard(c)) }
+  }
+
+  unicode.name_key(plain)
+}
+
+fn is_gap(c: Char) -> Bool { c == '\t' or (c.is_space() and not c.is_unsafe_to_print()) }
+
+// Tags can be seen, as they're all that tells England's flag from Scotland's.
+fn is_unseen(c: Char) -> Bool {
+  is_tag = c is '\u{e0020}'..='\u{e007f}'
+  unicode.is_default_ignorable(c) and not is_tag and not c.is_unsafe_to_print()
+}
+
+fn as_on_keyboard(c: Char) -> Char {
+  match c {
+    '‘' | '’' => '\''
+    '“' | '”' => '"'
+    '\u{2010}' | '\u{2011}' => '-'
+    else => c
+  }
+}

@@ -25,7 +25,7 @@ test "case, spacing, comments, stray commas and repeats don't matter" {
 test "a mistake is reported with its line" {
   expect Deck.parse("Anna: hat\n\nBen hat") fails :at_line(3, :no_colon)
   expect Deck.parse("Anna: hat Ben: hat") fails :at_line(1, :second_colon)
-  expect Deck.parse(" : hat") fails :at_line(1, :no_name)
+  expect Deck.parse(each(" : hat", "\u{200b}: hat")) fails :at_line(1, :no_name)
   expect Deck.parse("Anna: \u{1b}[2J") fails :at_line(1, :control_character)
   expect Deck.parse("Anna: hat\nANNA:") fails :at_line(2, :repeated_picture("ANNA"))
   expect Deck.parse("words: hat\nAnna: hta") fails :at_line(2, :unlisted_word("hta"))
