@@ -74,6 +74,13 @@ test "two files that each begin with a byte-order mark can be joined" with scena
   })
 }
 
+test "a comment doesn't swallow the picture that an editor shows on the next line" with scenarios {
+  with_deck("Anna: hat  # new\u{2028}Ben: beard\nCleo:\n", () => {
+    expect run_command("report deck")
+      == refused(2, "deck: line 1: there's an unusual line break here, so type it again with Enter")
+  })
+}
+
 const friends = """
   Anna: hat, happy, glasses
   Ben: hat, sad
