@@ -147,6 +147,19 @@ test "words that look different stay apart, and are shown as they were typed" {
   expect descriptions("Anna: {a}\nBen: {b}") == ["{a} [0]", "{b} [1]"]
 }
 
+// Unicode's rules for breaking lines always break at these, and at LF.
+const odd_breaks: List<Text> = ["\r", "\u{b}", "\u{c}", "\u{85}", "\u{2028}", "\u{2029}"]
+
+test "no picture is lost at a line break of any kind" {
+  (odd, line) = (each(odd_breaks), each("Ben: hat", "Ben: hat # new", "Ben: #", "# Unit 2"))
+  complained = complaint("Anna:\n{line}{odd}Cleo: beard\nDev: scarf")
+  expect complained == "line 2: there's an unusual line break here, so type it again with Enter"
+
+  // Beside an ordinary break, it hides nothing.
+  deck = Deck.parse("Anna:\n{line}{each("{odd}\n", "{odd}\r\n", "\n{odd}")}Cleo: beard")
+  expect deck.pictures.last() == "Cleo" and deck.pictures.size == 2 + Int(line.starts_with("Ben"))
+}
+
 fn complaint(text: Str) -> Text {
   _ = Deck.parse(text) catch e { return "{e}" }
   "no mistake"
