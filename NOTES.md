@@ -26,3 +26,4 @@
 - A deck has at least 2 pictures, and at most 65,535, which is far more than could be solved. No two have the same name, and none can be named "words".
 - Names can't contain `:`, `#` or control characters, and a word can't contain a comma. Extra spaces, stray commas and a word that's repeated on a line are ignored. There may be several `words:` lines, anywhere in the file.
 - Names are the same if they differ only in capitals, in the kind of space, in curly or straight quotes, in a no-break hyphen for a plain one, or in characters that can't be seen, such as a soft hyphen. A word is shown as it was first typed.
+- A line ends with LF or CR LF. Any other line break in the middle of one, such as a lone CR, is refused, even in a comment.

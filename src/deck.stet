@@ -35,6 +35,7 @@ pub type Mistake =
   | second_colon
   | no_name
   | control_character
+  | odd_line_break
   | repeated_picture(Text)
   | unlisted_word(Text)
   | too_many_pictures
@@ -49,6 +50,7 @@ DeckError is Shown {
       :second_colon => "a line can have only one colon"
       :no_name => "the picture needs a name before the colon"
       :control_character => "there's a control character in this line"
+      :odd_line_break => "there's an unusual line break here, so type it again with Enter"
       :repeated_picture(name) => "the picture '{name}' is already in the deck"
       :unlisted_word(name) => "'{name}' isn't on the 'words:' line"
       :too_many_pictures => "a deck can have at most {max_pictures.with_commas()} pictures"
@@ -242,6 +244,7 @@ fn parse_entries(text: Str) -> List<Entry> {
     }
 
     line = index + 1
+    if looks_like_several(written) { fail DeckError.at_line(line, :odd_line_break) }
     content = content_of(written)
     if content.is_empty() { continue }
     if content.char_list().any(c => c.is_unsafe_to_print()) {
@@ -259,6 +262,12 @@ fn parse_entries(text: Str) -> List<Entry> {
 
 spec fn Entry.is_read_from(self, content: Str) -> Bool {
   content.cut(':') is (name, some(list)) and @name == tidy(name) and @words == words_in(list)
+}
+
+// White space that isn't a gap, such as a lone CR, breaks the line in an editor. What follows it
+// wouldn't look like part of a comment.
+fn looks_like_several(line: Str) -> Bool {
+  unicode.trim(line).chars.any(c => c.is_space() and not is_gap(c))
 }
 
 fn content_of(line: Str) -> Text { tidy(line.cut('#').0) }
