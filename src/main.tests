@@ -1,5 +1,6 @@
 // These tests run the real main on a simulated machine.
 import server/scenarios { CommandResult, run_command, start_command }
+import ./plain { Grid, Model }
 
 // Runs a test's commands on a machine that has this deck in a file named "deck".
 fn with_deck(deck: Str, scene: fn()) {
@@ -30,6 +31,19 @@ test "a report" with scenarios {
 
       """
     expect run_command("report deck") == CommandResult { stdout }
+  })
+}
+
+// Either player can be spared w1, but only if the other sometimes asks it.
+test "a report doesn't promise that both players can avoid an optional word" with scenarios {
+  words: List<List<Int>> = [[0, 1, 5], [0, 1, 2, 3], [4], [0, 3, 5], [1, 2, 5]]
+  grid = Grid { size: 6, describes: words.map(word => List.filled_by(6, at => word.has(at))) }
+  var model = Model { grid }
+  expect model.usage(1).0.top == 0 and not model.can_both_avoid(1, grid.everyone(), grid.everyone())
+  with_deck(grid.file(), () => {
+    expect run_command("report deck").stdout.contains(
+      "\nOptional, as best play lets at least one player avoid any one of them: w1, w3, w4.\n"
+    )
   })
 }
 

@@ -159,6 +159,15 @@ fn Model.asks(
   (least, most)
 }
 
+// Tests whether ties can be broken so that neither player ever asks a word.
+pub fn Model.can_both_avoid(edit self, word: Int, mover: [Int], other: [Int]) -> Bool {
+  other.size == 1 or @best_words(mover, other).any(choice => {
+    not @grid.is_same_question(choice, word)
+      and @can_both_avoid(word, other, @grid.left_after(mover, choice, true))
+      and @can_both_avoid(word, other, @grid.left_after(mover, choice, false))
+  })
+}
+
 pub fn Grid.is_same_question(self, a: Int, b: Int) -> Bool {
   @describes[a] == @describes[b] or @describes[a] == @describes[b].map(answer => not answer)
 }
