@@ -4,7 +4,8 @@
 - **How is the race won?** The spec doesn't say. Here a player wins as soon as an answer leaves one picture, and there's no guessing. So a gamble is an uneven question. The boxed game's rule, where naming a picture takes a turn and a wrong name loses, was tried too: it made nearly every word tie for best, which tells a teacher little.
 - **May both players have the same secret?** Here they may, since each draws from their own copy of the deck.
 - **May players use what they know of their own secret?** Here they don't. They go by both players' remaining pictures, which is the state that the spec describes, so nobody bluffs.
-- **What's a useless word?** Here it's one that is never a best question, not even in a tie, in any game in which both players always ask a best question. Ties are so common that this is nearly always a word that describes every picture or none. So a word that best play can avoid is called optional, and `suggest` finds changes for those too.
+- **What's a useless word?** Here it's one that is never a best question, not even in a tie, in any game in which both players always ask a best question. Ties are so common that this is nearly always a word that describes every picture or none. So a word that best play lets a player avoid is called optional, and `suggest` finds changes for those too.
+- **Is a word needed if one of the two players must sometimes ask it, but either can leave it to the other?** Here it's optional, since verdicts count one player's questions. Small decks often have such a word. Counting the pair's questions would call it needed, and would change every "asked" chance.
 - **Is a deck with pictures that no question separates still solved?** Here it isn't, since some of its games could never be finished.
 
 ## Rules that must always hold

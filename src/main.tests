@@ -23,10 +23,10 @@ test "a report" with scenarios {
       hat         1   2  7/9 (78%)        2/9 (22%)       5/6 (83%)  needed
       beard       1   2  7/9 (78%)        2/9 (22%)       5/6 (83%)  needed
 
-      "Asked" is the chance that a player asks it in a game, which depends on how ties are broken.
+      "Asked" is the chance that a given player asks it in a game. It depends on how ties are broken.
 
       Needed, however ties are broken: hat, beard.
-      Optional, as best play can avoid any one of them: none.
+      Optional, as best play lets at least one player avoid any one of them: none.
       Useless, as best play never asks them: none.
 
       """

@@ -58,10 +58,10 @@ pub fn vocabulary(game: Game, opening: Advice, usages: [Usage]) -> Text {
   """
 
     {unicode.format_table(rows, [:left, :right, :right])}
-    "Asked" is the chance that a player asks it in a game, which depends on how ties are broken.
+    "Asked" is the chance that a given player asks it in a game. It depends on how ties are broken.
 
     {verdict_line(game, usages, :needed, "Needed, however ties are broken")}
-    {verdict_line(game, usages, :optional, "Optional, as best play can avoid any one of them")}
+    {verdict_line(game, usages, :optional, "Optional, as best play lets at least one player avoid any one of them")}
     {verdict_line(game, usages, :useless, "Useless, as best play never asks them")}
 
     """
