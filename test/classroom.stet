@@ -12,6 +12,7 @@ import ../src/tally
 import ../src/usage { Usage }
 import ./checks { compare, game_of }
 import ./decks { Recipe }
+import ./plain_walk
 import ./reference { Grid, Reference }
 
 // Each recipe is tried with this many seeds.
@@ -47,6 +48,15 @@ const hard_recipes: List<Recipe> = [
   Recipe { size: 48, features: [2, 5, 3, 3], extras: 11, percent: 20 },
   Recipe { size: 30, extras: 30, percent: 12 },
   Recipe { size: 80, features: [6], extras: 4, percent: 40, nouns: 80 },
+]
+
+// The verdicts on these are compared with those of test/plain_walk.stet.
+const noun_recipes: List<(Recipe, Int)> = [
+  (Recipe { size: 24, extras: 4, percent: 33, nouns: 24 }, 10),
+  (Recipe { size: 24, features: [2, 5, 3], extras: 4, percent: 20, nouns: 24 }, 10),
+  (Recipe { size: 30, features: [5], nouns: 30 }, 5),
+  (Recipe { size: 36, extras: 8, percent: 33, nouns: 36 }, 10),
+  (Recipe { size: 48, extras: 8, percent: 33, nouns: 48 }, 5),
 ]
 
 const most_left_in_hard_decks = 12
@@ -123,6 +133,15 @@ fn main() {
         if grid.size <= 64 { check_deck<1>(grid, edit reference, positions, is_patient) }
         check_deck<2>(grid, edit reference, positions, is_patient)
       }
+    }
+  }
+
+  for (recipe, seeds) in noun_recipes {
+    for seed in 0..seeds {
+      var rng = random.new(u64(seed))
+      grid = recipe.grid(edit rng)
+      var crew = Crew<1>(game_of(grid), cores: 3)
+      check_usage(grid, edit crew, plain_walk.usages(game_of(grid)))
     }
   }
 

@@ -150,14 +150,14 @@ fn Reference.asks(edit self, is_my_turn: Bool, node: Int, rival: Int) -> List<As
   range
 }
 
-fn added(a: [Asked], b: [Asked]) -> List<Asked> {
+pub fn added(a: [Asked], b: [Asked]) -> List<Asked> {
   List.filled_by(a.size, word => Asked {
     least: a[word].least + b[word].least,
     most: a[word].most + b[word].most,
   })
 }
 
-fn widen(edit range: [Asked], asked: [Asked]) {
+pub fn widen(edit range: [Asked], asked: [Asked]) {
   for word, Asked { least, most } in asked {
     range[word] = Asked { least: min(range[word].least, least), most: max(range[word].most, most) }
   }

@@ -8,6 +8,7 @@ import ../src/solver { Solver }
 import ../src/usage { Usage }
 import ./checks { compare, game_of }
 import ./decks { Recipe }
+import ./plain_walk
 import ./reference { Grid, Reference }
 
 // Each recipe is tried with this many seeds, and test/reference.stet solves all the changed decks.
@@ -37,6 +38,13 @@ const large_recipes: List<(Recipe, Int)> = [
   (Recipe { size: 64, extras: 8, percent: 40 }, 1),
 ]
 
+// For these, test/plain_walk.stet takes the reference's place.
+const noun_recipes: List<(Recipe, Int)> = [
+  (Recipe { size: 24, extras: 4, percent: 33, nouns: 24 }, 2),
+  (Recipe { size: 24, features: [5], nouns: 24 }, 1),
+  (Recipe { size: 36, extras: 8, percent: 33, nouns: 36 }, 1),
+]
+
 data Solved { first_player: Chance, usages: List<Usage> }
 
 fn by_reference(grid: Grid) -> Solved {
@@ -54,6 +62,10 @@ fn by_full_walk(grid: Grid) -> Solved {
     first_player: Chance.of(solver.wins(start, start), grid.size * grid.size),
     usages: List.filled_by(grid.describes.size, word => usage.of_word(game, measured, word)),
   }
+}
+
+fn by_plain_walk(grid: Grid) -> Solved {
+  Solved { ..by_full_walk(grid), usages: plain_walk.usages(game_of(grid)) }
 }
 
 // Lists the changes of each kind.
@@ -117,17 +129,17 @@ fn rank(suggestion: Suggestion, parts: Int) -> (Int, Int, Int, Int) {
   )
 }
 
-fn best_changes(grid: Grid, word: Int, before: Solved, is_large: Bool) -> List<Suggestion> {
+fn best_changes<E>(
+  grid: Grid,
+  word: Int,
+  before: Solved,
+  solve: fn(Grid) -> Solved fails E,
+) -> List<Suggestion> {
   parts = 2 * (grid.size * (grid.size + 1)).pow(2)
   best = all_changes(grid, word).filter_map(kind => {
     helpful = kind.filter_map(change => {
       changed = try changed_grid(grid, word, change)
-      effect(
-        word,
-        change,
-        before,
-        if is_large { by_full_walk(changed) } else { by_reference(changed) },
-      )
+      effect(word, change, before, solve(changed))
     })
 
     copy helpful.sorted_by(suggestion => rank(suggestion, parts)).first()
@@ -137,9 +149,13 @@ fn best_changes(grid: Grid, word: Int, before: Solved, is_large: Bool) -> List<S
 }
 
 // It tries the word that describes nobody, and the first and the last optional word. One crew does
-// them all, as in a report.
-fn check_deck<n>(grid: Grid, is_large: Bool) {
-  (game, before) = (game_of(grid), by_reference(grid))
+// them all, as in a report. Every change is solved by `quickly`, and the best ones by `surely` too.
+fn check_deck<n, E>(
+  grid: Grid,
+  quickly: fn(Grid) -> Solved fails E,
+  surely: fn(Grid) -> Solved fails E,
+) {
+  (game, before) = (game_of(grid), surely(grid))
   var crew = Crew<n>(game, cores: 3), words: List<Int> = [grid.describes.size - 1]
   if before.usages.find_where(asked => score(asked) == 1) is some(word) { words.push(word) }
   if before.usages.find_last_where(asked => score(asked) == 1) is some(word) {
@@ -148,22 +164,36 @@ fn check_deck<n>(grid: Grid, is_large: Bool) {
 
   for word in words {
     found = changes.suggest(game, edit crew, before.usages.map(asked => asked.verdict()), word)
-    compare(grid, "w{word}", found, best_changes(grid, word, before, is_large))
+    compare(grid, "w{word}", found, best_changes(grid, word, before, quickly))
     for suggestion in found {
       changed = changed_grid(grid, word, suggestion.change) else panic("it's one of the best")
-      after = by_reference(changed)
+      after = surely(changed)
       expected = effect(word, suggestion.change, before, after) else fail checks.Disagreement {}
       compare(grid, "a change for w{word}", suggestion, expected)
     }
   }
 }
 
-fn main() {
-  for index, (recipe, seeds) in recipes + large_recipes {
+fn check_decks<E>(
+  kinds: [(Recipe, Int)],
+  quickly: fn(Grid) -> Solved fails E,
+  surely: fn(Grid) -> Solved fails E,
+) {
+  for (recipe, seeds) in kinds {
     for seed in 0..seeds {
       var rng = random.new(u64(seed))
-      (grid, is_large) = (recipe.grid(edit rng), index >= recipes.size)
-      if grid.size < 64 { check_deck<1>(grid, is_large) } else { check_deck<2>(grid, is_large) }
+      grid = recipe.grid(edit rng)
+      if grid.size < 64 {
+        check_deck<1>(grid, quickly, surely)
+      } else {
+        check_deck<2>(grid, quickly, surely)
+      }
     }
   }
+}
+
+fn main() {
+  check_decks(recipes, by_reference, by_reference)
+  check_decks(large_recipes, by_full_walk, by_reference)
+  check_decks(noun_recipes, by_full_walk, by_plain_walk)
 }
