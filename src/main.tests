@@ -34,6 +34,21 @@ test "a report" with scenarios {
   })
 }
 
+const people: [u8] = embed "../decks/people.txt"
+
+// This also gives the runs with damaged input a deck that has every part of the format.
+test "the README's commands work on the sample deck" with scenarios {
+  (command, line) = each(
+    ("report deck", "Needed, however ties are broken: hat, glasses."),
+    ("suggest deck earrings", "'earrings' is optional. Any one of these changes helps:"),
+    ("advise deck --no hat --rival-yes hat --rival-yes young", "Best to ask: bald."),
+  )
+  with_deck(people.utf8_lossy(), () => {
+    result = run_command(command)
+    expect result.exit_code == 0 and result.stdout.lines().has(line)
+  })
+}
+
 // Either player can be spared w1, but only if the other sometimes asks it.
 test "a report doesn't promise that both players can avoid an optional word" with scenarios {
   words: List<List<Int>> = [[0, 1, 5], [0, 1, 2, 3], [4], [0, 3, 5], [1, 2, 5]]
