@@ -7,6 +7,8 @@
 - **What's a useless word?** Here it's one that is never a best question, not even in a tie, in any game in which both players always ask a best question. Ties are so common that this is nearly always a word that describes every picture or none. So a word that best play lets a player avoid is called optional, and `suggest` finds changes for those too.
 - **Is a word needed if one of the two players must sometimes ask it, but either can leave it to the other?** Here it's optional, since verdicts count one player's questions. Small decks often have such a word. Counting the pair's questions would call it needed, and would change every "asked" chance.
 - **Is a deck with pictures that no question separates still solved?** Here it isn't, since some of its games could never be finished.
+- **Which decks have to be solvable?** The spec gives no size. Here any deck is tried, for as long as it takes. One whose words nearly all fit just a few pictures, such as 36 flash cards in 18 pairs, can use up the memory (see Speed in README.md). The solver could learn that whole groups of pictures are interchangeable, which would help only the regular ones, or it could give up at a limit.
+- **Must a suggested picture make sense?** Here it needn't, since a deck doesn't say which words go together. A change is to one word alone, so for `bald` in decks/people.txt it suggests a bald copy of Elif, who has long hair. If the teacher changes another word to suit, the promised figures may not hold. A deck could list the words that rule each other out.
 
 ## Rules that must always hold
 1. A question divides the remaining pictures exactly as my descriptions say.
