@@ -97,6 +97,36 @@ test "look-alikes are found when a word was pasted from somewhere else" with sce
   })
 }
 
+test "look-alikes are found when semicolons separate their words" with scenarios {
+  with_deck("Anna: hat; glasses\nBen: glasses; hat\nCleo: hat\nDev: scarf\n", () => {
+    stdout = """
+      No question separates these pictures, so some games could never be finished:
+        Anna, Ben
+      Add words that tell them apart, or keep only one picture of each group.
+
+      """
+    expect run_command("report deck")
+      == CommandResult { ..refused(1, "deck: the deck wasn't solved"), stdout }
+  })
+}
+
+test "a yes keeps a picture whose words were typed on a Chinese keyboard" with scenarios {
+  with_deck("Anna: hat，glasses\nBen: hat\nCleo: glasses\nDev: scarf、hat\n", () => {
+    stdout = """
+      You have 3 left: Anna, Ben, Dev.
+      Your rival has 4 left: Anna, Ben, Cleo, Dev.
+
+      question  yes  no  your chance
+      glasses     1   2  5/6 (83%)
+      scarf       1   2  5/6 (83%)
+
+      Best to ask: glasses, scarf.
+
+      """
+    expect run_command("advise deck --yes hat") == CommandResult { stdout }
+  })
+}
+
 test "two files that each begin with a byte-order mark can be joined" with scenarios {
   with_deck("\u{feff}words: hat\nAnna: hat\nBen:\n\u{feff}words: scarf\nCleo: scarf\n", () => {
     expect run_command("report deck").stdout.starts_with("3 pictures, 2 words,")
