@@ -62,13 +62,30 @@ const spellings: List<List<Text>> = [
   ["words", "Words"],
 ]
 
+const separators: List<Char> = [',', ';', '\u{ff0c}', '\u{3001}', '\u{ff1b}', '\u{60c}']
+
+// Joins words with any mix of separators, some of which are doubled.
+fn typed_list(words: [Text]) -> Text {
+  var list = ""
+  for at, word in words {
+    if at > 0 {
+      list += "{sim.one_of(separators)}{sim.one_of(["", " {sim.one_of(separators)}"])}"
+    }
+
+    list += word
+  }
+
+  list
+}
+
 fn padded(name: Str) -> Text {
   sim.one_of(["", " ", "\t ", "\u{a0}"]) + name + sim.one_of(["", "  "])
 }
 
 test "however a card is typed, it has just the words that it lists" (rows: List<[Bool; 5]>) {
   cards = [[true; 5], [false; 5]].list() + rows
-  var text = ""
+  heading = "words:{typed_list(spellings.map(names => padded(sim.one_of(names))))}\n"
+  var text = sim.one_of(["", heading])
   for picture, card in cards {
     var listed = List<Text>()
     for word in 0..5 {
@@ -77,8 +94,8 @@ test "however a card is typed, it has just the words that it lists" (rows: List<
       }
     }
 
-    text += "{padded("p {picture}")}:{listed.join(sim.one_of([",", ", ,"]))}"
-    text += sim.one_of(["\n", "\r\n", ",\n\n", "#, red\n", "\n # p: hair\n"])
+    text += "{padded("p {picture}")}:{typed_list(listed)}"
+    text += sim.one_of(["\n", "\r\n", "{sim.one_of(separators)}\n\n", "#, red\n", "\n # p: hair\n"])
   }
 
   deck = Deck.parse(text)
@@ -87,6 +104,25 @@ test "however a card is typed, it has just the words that it lists" (rows: List<
   for word, names in spellings {
     describes = deck.words[deck.find_word(sim.one_of(names)) else panic("it's listed")].describes
     for picture, card in cards { expect describes.has(picture) == card[word] }
+  }
+}
+
+test "six marks separate words, and no mark divides a picture's name" {
+  ranges = unicode.property_ranges("Punctuation") else panic("it's a property")
+  for range in ranges.chunks(2) {
+    for code in range[0]..=range[1] {
+      mark = Char.of(u32(code)) else panic("it's a character")
+      if mark is ':' | '#' { continue }
+      text = "words: a{mark}b\nAnna{mark}Jr: a{mark}b\nBen:"
+      expected: List<Text> = if separators.has(mark) {
+        ["a [0]", "b [0]"]
+      } else {
+        ["a{mark}b [0]"]
+      }
+
+      expect descriptions(text) == expected
+      expect Deck.parse(text).pictures == ["Anna{mark}Jr", "Ben"]
+    }
   }
 }
 
