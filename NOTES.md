@@ -17,6 +17,7 @@
 4. Every chance is an exact fraction, and merging questions never changes one.
 5. A word is called useless only if best play never asks it, and every such word is.
 6. If I make a suggested change, the deck can still be played, and the word comes into play as I was told.
+7. A deck gets the same answers whichever of the six marks separate its words.
 
 ## Other rules
 - A player has to ask a question whose answer isn't known yet, and can't pass. If the game is already lost or won whatever they ask, every such question counts as best.
@@ -27,6 +28,6 @@
 - A change is suggested only if it improves the word's verdict and makes no look-alikes. No picture is added to a deck that already has the most that it may. A redrawing that leaves the word as a synonym or an opposite of another isn't suggested.
 - The best change of each kind is shown. They're ranked by the word's new verdict, then by how few other words get a worse one, and then by how often the word is asked.
 - A deck has at least 2 pictures, and at most 65,535, which is far more than could be solved. No two have the same name, and none can be named "words".
-- Names can't contain `:`, `#` or control characters, and a word can't contain a comma. Extra spaces, stray commas and a word that's repeated on a line are ignored. There may be several `words:` lines, anywhere in the file.
+- Names can't contain `:`, `#` or control characters, and a word can't contain a separator. Extra spaces, stray separators and a word that's repeated on a line are ignored. There may be several `words:` lines, anywhere in the file.
 - Names are the same if they differ only in capitals, in the kind of space, in curly or straight quotes, in a no-break hyphen for a plain one, or in characters that can't be seen, such as a soft hyphen. A word is shown as it was first typed.
 - A line ends with LF or CR LF. Any other line break in the middle of one, such as a lone CR, is refused, even in a comment.

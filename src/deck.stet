@@ -273,7 +273,16 @@ fn looks_like_several(line: Str) -> Bool {
 fn content_of(line: Str) -> Text { tidy(line.cut('#').0) }
 
 fn words_in(list: Str) -> List<Text> {
-  list.split(',').map(word => tidy(word)).filter(word => not word.is_empty())
+  unicode
+    .split_where(list, c => is_separator(c))
+    .map(word => tidy(word))
+    .filter(word => not word.is_empty())
+}
+
+// The last four are the full-width comma, the ideographic comma, the full-width semicolon and the
+// Arabic comma.
+fn is_separator(c: Char) -> Bool {
+  c is ',' | ';' | '\u{ff0c}' | '\u{3001}' | '\u{ff1b}' | '\u{60c}'
 }
 
 fn Entry.is_heading(self) -> Bool { key_of(@name) == "words" }

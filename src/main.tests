@@ -127,6 +127,40 @@ test "a yes keeps a picture whose words were typed on a Chinese keyboard" with s
   })
 }
 
+const mixed_marks = """
+  words: hat；glasses\u{60c} black/white; long hair
+  Anna; age 9: hat\u{60c}glasses;
+  Ben，Jr: hat ； black/white
+  Cleo: glasses、、long hair
+  Dev: long hair，black/white, hat
+  Elif: ;
+  """
+
+test "one deck may mix all of the separators" with scenarios {
+  with_deck(mixed_marks, () => {
+    stdout = """
+      5 pictures, 4 words, 4 different questions.
+      With best play, the first player wins 19/25 (76%) and the second 6/25 (24%).
+      The first player's advantage is 13/25 (52%).
+      Best opening: hat, glasses, black/white, long hair.
+
+      question     yes  no  wins as opening  asked at least  at most   verdict
+      hat            3   2  19/25 (76%)      0 (0%)          1 (100%)  optional
+      glasses        2   3  19/25 (76%)      0 (0%)          1 (100%)  optional
+      black/white    2   3  19/25 (76%)      0 (0%)          1 (100%)  optional
+      long hair      2   3  19/25 (76%)      2/25 (8%)       1 (100%)  needed
+
+      "Asked" is the chance that a given player asks it in a game. It depends on how ties are broken.
+
+      Needed, however ties are broken: long hair.
+      Optional, as best play lets at least one player avoid any one of them: hat, glasses, black/white.
+      Useless, as best play never asks them: none.
+
+      """
+    expect run_command("report deck") == CommandResult { stdout }
+  })
+}
+
 test "two files that each begin with a byte-order mark can be joined" with scenarios {
   with_deck("\u{feff}words: hat\nAnna: hat\nBen:\n\u{feff}words: scarf\nCleo: scarf\n", () => {
     expect run_command("report deck").stdout.starts_with("3 pictures, 2 words,")
