@@ -1,14 +1,7 @@
 # Notes
 
 ## Open questions about the spec
-- **How is the race won?** The spec doesn't say. Here a player wins as soon as an answer leaves one picture, and there's no guessing. So a gamble is an uneven question. The boxed game's rule, where naming a picture takes a turn and a wrong name loses, was tried too: it made nearly every word tie for best, which tells a teacher little.
-- **May both players have the same secret?** Here they may, since each draws from their own copy of the deck.
-- **May players use what they know of their own secret?** Here they don't. They go by both players' remaining pictures, which is the state that the spec describes, so nobody bluffs.
-- **What's a useless word?** Here it's one that is never a best question, not even in a tie, in any game in which both players always ask a best question. Ties are so common that this is nearly always a word that describes every picture or none. So a word that best play lets a player avoid is called optional, and `suggest` finds changes for those too.
-- **Is a word needed if one of the two players must sometimes ask it, but either can leave it to the other?** Here it's optional, since verdicts count one player's questions. Small decks often have such a word. Counting the pair's questions would call it needed, and would change every "asked" chance.
-- **Is a deck with pictures that no question separates still solved?** Here it isn't, since some of its games could never be finished.
 - **Which decks have to be solvable?** The spec gives no size. Here any deck is tried, for as long as it takes. One whose words nearly all fit just a few pictures, such as 36 flash cards in 18 pairs, can use up the memory (see Speed in README.md). The solver could learn that whole groups of pictures are interchangeable, which would help only the regular ones, or it could give up at a limit.
-- **Must a suggested picture make sense?** Here it needn't, since a deck doesn't say which words go together. A change is to one word alone, so for `bald` in decks/people.txt it suggests a bald copy of Elif, who has long hair. If the teacher changes another word to suit, the promised figures may not hold. A deck could list the words that rule each other out.
 
 ## Rules that must always hold
 1. A question divides the remaining pictures exactly as my descriptions say.
@@ -20,6 +13,13 @@
 7. A deck gets the same answers whichever of the six marks separate its words.
 
 ## Other rules
+- A player wins as soon as an answer leaves one picture, and there's no guessing. So a gamble is an uneven question.
+- Both players may have the same secret, since each draws from their own copy of the deck.
+- Players go by both players' remaining pictures, and not by what they know of their own secret, so nobody bluffs.
+- A word is useless if it's never a best question, not even in a tie, in any game in which both players always ask a best question. A word that best play lets a player avoid is optional, and `suggest` finds changes for those too.
+- Verdicts count one player's questions. So a word that either player can leave to the other is optional, even if one of the two must sometimes ask it.
+- A deck with pictures that no question separates isn't solved, since some of its games could never be finished.
+- A suggestion changes just one word, even if the picture then can't be drawn.
 - A player has to ask a question whose answer isn't known yet, and can't pass. If the game is already lost or won whatever they ask, every such question counts as best.
 - The first player's advantage is their winning chance minus the second player's.
 - Percentages are rounded, half up, and only stand beside the exact fraction. Only a certainty shows as 0% or 100%.
