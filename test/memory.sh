@@ -2,10 +2,13 @@
 # Runs the built program, $PROGRAM, on decks that need more memory than it's allowed.
 set -eu
 
-# Writes a deck of $1 flash cards, each with a noun of its own, in pairs that share a word.
+# Writes a deck of $1 flash cards, each with a noun of its own, in pairs that share a word. The
+# first $2 are red, if any.
 pairs() {
-  awk -v cards="$1" 'BEGIN {
-    for (c = 1; c <= cards; c++) printf "card%d: noun%d, pair%d\n", c, c, (c + 1) / 2
+  awk -v cards="$1" -v red="${2:-0}" 'BEGIN {
+    for (c = 1; c <= cards; c++) {
+      printf "card%d: noun%d, pair%d%s\n", c, c, (c + 1) / 2, c <= red ? ", red" : ""
+    }
   }' > deck
 }
 
@@ -21,6 +24,46 @@ expect_stop() {
     "Add a word that fits about half of the pictures, or allow more with --memory" | diff - err
 }
 
+# Runs a command that needs over 150 MB and under 500 MB. Given 100 MB, it has to print just the
+# first $1 lines of its whole answer.
+expect_beginning() {
+  lines=$1
+  shift
+  "$PROGRAM" "$@" > whole
+  expect_stop 100 "$@" --memory 100
+  head -n "$lines" whole | diff - out
+}
+
+# Memory may run short in each part of the work, on any number of cores.
+for cores in 1 3 8; do
+  export STET_CORES=$cores
+
+  # Trying a change: this deck is easy until a suggestion drops "red".
+  pairs 28 14
+  "$PROGRAM" report deck --memory 100 > out
+  expect_beginning 1 suggest deck noun1
+
+  # Counting how often each word is asked, once the opening is known.
+  awk 'BEGIN { for (p = 0; p < 64; p++) printf "p%d: color%d, shape%d\n", p, p / 8, p % 8 }' > deck
+  expect_beginning 4 report deck
+done
+
+# Rating the questions, where no one core goes over the limit by itself.
+export STET_CORES=8
+pairs 24
+expect_beginning 2 advise deck
+unset STET_CORES
+
+# Reading the deck, as each word has a bit for each picture.
+pairs 60000
+expect_stop 100 report deck --memory 100
+[ ! -s out ]
+
 pairs 36
 expect_stop 1000 report deck
 echo '36 pictures, 54 words, 54 different questions.' | diff - out
+expect_stop 100 suggest deck noun1 --memory 100
+echo '36 pictures, 54 words, 54 different questions.' | diff - out
+expect_stop 100 advise deck --memory 100
+cards=$(cut -d: -f1 deck | paste -sd, - | sed 's/,/, /g')
+printf 'You have 36 left: %s.\nYour rival has 36 left: %s.\n' "$cards" "$cards" | diff - out
