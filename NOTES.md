@@ -1,7 +1,7 @@
 # Notes
 
 ## Open questions about the spec
-- **Which decks have to be solvable?** The spec gives no size. Here any deck is tried, for as long as it takes. One whose words nearly all fit just a few pictures, such as 36 flash cards in 18 pairs, can use up the memory (see Speed in README.md). The solver could learn that whole groups of pictures are interchangeable, which would help only the regular ones, or it could give up at a limit.
+None.
 
 ## Rules that must always hold
 1. A question divides the remaining pictures exactly as my descriptions say.
@@ -11,6 +11,8 @@
 5. A word is called useless only if best play never asks it, and every such word is.
 6. If I make a suggested change, the deck can still be played, and the word comes into play as I was told.
 7. A deck gets the same answers whichever of the six marks separate its words.
+8. Running short of memory never changes an answer: whatever is printed is the beginning of what I'd get with no limit, and only a complete answer exits with 0.
+9. No deck's solving takes much more memory than I allowed: never more than half as much again, on any number of cores.
 
 ## Other rules
 - A player wins as soon as an answer leaves one picture, and there's no guessing. So a gamble is an uneven question.
@@ -31,3 +33,4 @@
 - Names can't contain `:`, `#` or control characters, and a word can't contain a separator. Extra spaces, stray separators and a word that's repeated on a line are ignored. There may be several `words:` lines, anywhere in the file.
 - Names are the same if they differ only in capitals, in the kind of space, in curly or straight quotes, in a no-break hyphen for a plain one, or in characters that can't be seen, such as a soft hyphen. A word is shown as it was first typed.
 - A line ends with LF or CR LF. Any other line break in the middle of one, such as a lone CR, is refused, even in a comment.
+- A megabyte is 1,000,000 bytes. The limit counts all that the process has in RAM, even while it reads the deck, and not what the system has swapped out. If `--memory` is given twice, the last one counts.

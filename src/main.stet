@@ -9,13 +9,17 @@ import ./crew { Crew }
 import ./deck { Deck }
 import ./game { Game }
 import ./mask { limb_bits }
+import ./memory { Megabytes }
 import ./pictures { Pictures }
 import ./report
 import ./tally
 import ./usage { Verdict }
 
 // Solves a two-player picture-guessing race, to show which words a deck makes its players use.
-data Options { command: Command }
+data Options {
+  memory: Megabytes = 1000,  // stop if the run needs more megabytes than this
+  command: Command,
+}
 
 type Command =
   | report(deck: cli.File)               // show who is favored, and which words are used
@@ -29,7 +33,7 @@ data Answers {
   rival_no: List<Text>,   // your rival asked this word, and heard no
 }
 
-Options is cli.Cli { command as "COMMAND" }
+Options is cli.Cli { memory as "--memory MB", command as "COMMAND" }
 
 Answers is cli.Cli {
   yes as "--yes WORD",
@@ -42,12 +46,23 @@ table Exit    | code: u8 {
   look_alikes | 1
   bad_input   | 2
   lost_output | 3
+  too_hard    | 4
 }
 
 data Stop { exit: Exit, message: Text }
 
+// Tells the teacher, and returns the exit code.
+fn Stop.report(self) -> u8 {
+  io.report(@exit.code, "balancer: {system.unquoted_line(@message)}")
+}
+
+fn too_hard(limit: Megabytes) -> Stop {
+  advice = "Add a word that fits about half of the pictures, or allow more with --memory"
+  Stop { exit: :too_hard, message: "this deck is too hard to solve in {limit} MB. {advice}" }
+}
+
 fn print(text: Str) {
-  io.write_stdout(text) catch e {
+  memory.uninterrupted(() => io.write_stdout(text)) catch e {
     fail Stop { exit: :lost_output, message: "the output is incomplete: {e.unquoted()}" }
   }
 }
@@ -144,6 +159,9 @@ fn run_with_limbs<n>(game: Game, command: Command) {
 }
 
 fn run(command: Command) {
+  // Any other output could be cut short when memory runs out.
+  claim never uses Stdout except [print]
+
   game = match command {
     :report(file) | :suggest(file, _) | :advise(file, _) => read_game(file)
   }
@@ -162,8 +180,12 @@ fn run(command: Command) {
 
 fn main() -> u8 {
   options = cli.read<Options>("balancer") catch e { return cli.report(e) }
-  run(options.command) catch stop {
-    return io.report(stop.exit.code, "balancer: {system.unquoted_line(stop.message)}")
+  memory.within(
+    options.memory,
+    work: () => run(options.command),
+    explain: () => too_hard(options.memory).report(),
+  ) catch stop {
+    return stop.report()
   }
 
   0

@@ -157,7 +157,7 @@ test "one deck may mix all of the separators" with scenarios {
       Useless, as best play never asks them: none.
 
       """
-    expect run_command("report deck") == CommandResult { stdout }
+    expect run_command("report deck --memory 4000") == CommandResult { stdout }
   })
 }
 
@@ -302,5 +302,23 @@ test "output that can't be written is an error" with scenarios {
     process = start_command("report deck")
     process.close_output()
     expect process.wait_for_exit(1m) == 3
+  })
+}
+
+// test/memory.sh has the runs that reach their limit, since a simulated machine takes no memory.
+test "every command takes a memory limit, which changes no answer" with scenarios {
+  command = each("report deck", "suggest deck hat", "advise deck --yes hat")
+  with_deck(friends, () => {
+    result = run_command("{command} --memory {each(100, 1_000_000)}")
+    expect result.exit_code == 0 and result == run_command(command)
+  })
+}
+
+test "a memory limit has to be a whole number in its range" with scenarios {
+  command = each("report deck", "suggest deck hat", "advise deck")
+  limit = each("99", "1000001", "0", "-100", "100.5", "1e3", "1,000", "500MB", "''", "")
+  with_deck(friends, () => {
+    result = run_command("{command} --memory {limit}")
+    expect result.exit_code == 2 and result.stdout == "" and result.stderr.contains("--memory")
   })
 }

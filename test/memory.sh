@@ -67,3 +67,20 @@ echo '36 pictures, 54 words, 54 different questions.' | diff - out
 expect_stop 100 advise deck --memory 100
 cards=$(cut -d: -f1 deck | paste -sd, - | sed 's/,/, /g')
 printf 'You have 36 left: %s.\nYour rival has 36 left: %s.\n' "$cards" "$cards" | diff - out
+
+# The same deck is easy late in a game.
+"$PROGRAM" advise deck --memory 100 --yes pair1 --rival-yes pair2 > out
+diff - out << END
+You have 2 left: card1, card2.
+Your rival has 2 left: card3, card4.
+
+question  yes  no  your chance
+noun1       1   1  1 (100%)
+noun2       1   1  1 (100%)
+
+Best to ask: noun1, noun2.
+END
+
+# The message's advice works.
+pairs 36 18
+"$PROGRAM" report deck > out
