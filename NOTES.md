@@ -34,3 +34,4 @@ None.
 - Names are the same if they differ only in capitals, in the kind of space, in curly or straight quotes, in a no-break hyphen for a plain one, or in characters that can't be seen, such as a soft hyphen. A word is shown as it was first typed.
 - A line ends with LF or CR LF. Any other line break in the middle of one, such as a lone CR, is refused, even in a comment.
 - A megabyte is 1,000,000 bytes. The limit counts all that the process has in RAM, even while it reads the deck, and not what the system has swapped out. If `--memory` is given twice, the last one counts.
+- If standard error is held up, as by a full pipe, and the run keeps growing meanwhile, it exits with 4 without its message.

@@ -51,14 +51,11 @@ table Exit    | code: u8 {
 
 data Stop { exit: Exit, message: Text }
 
-// Tells the teacher, and returns the exit code.
-fn Stop.report(self) -> u8 {
-  io.report(@exit.code, "balancer: {system.unquoted_line(@message)}")
-}
+fn complain(message: Str) { Log.line("balancer: {system.unquoted_line(message)}") }
 
-fn too_hard(limit: Megabytes) -> Stop {
+fn too_hard(limit: Megabytes) -> Text {
   advice = "Add a word that fits about half of the pictures, or allow more with --memory"
-  Stop { exit: :too_hard, message: "this deck is too hard to solve in {limit} MB. {advice}" }
+  "this deck is too hard to solve in {limit} MB. {advice}"
 }
 
 fn print(text: Str) {
@@ -182,10 +179,12 @@ fn main() -> u8 {
   options = cli.read<Options>("balancer") catch e { return cli.report(e) }
   memory.within(
     options.memory,
+    exit_code: Exit.too_hard.code,
     work: () => run(options.command),
-    explain: () => too_hard(options.memory).report(),
+    explain: () => complain(too_hard(options.memory)),
   ) catch stop {
-    return stop.report()
+    complain(stop.message)
+    return stop.exit.code
   }
 
   0

@@ -42,26 +42,43 @@ pub locked port Run = Progress { try_begin_step, end_step, try_stop, finish, is_
 
 default Run = Progress {}
 
-locked port Watchers = cores.Crew<Megabytes>
+// The work goes on while the first watcher explains the stop, which can take forever if standard
+// error is a paused terminal or a full pipe. So a backup ends the run if it grows much more.
+table Watcher | percent_of_limit: Int {
+  first       | 100
+  backup      | 130
+}
 
-// Does a program's work. If the process outgrows `limit` first, it exits with the code that
-// `explain` returns.
+locked port Watchers = cores.Crew<Watcher>
+
+// Does a program's work. If the process outgrows `limit` first, it calls `explain` and exits with
+// `exit_code`.
 pub fn within<E: Copy>(
   limit: Megabytes,
+  exit_code: u8,
   work: concurrent fn() fails E,
-  explain: concurrent fn() -> u8,
+  explain: concurrent fn(),
   measure: concurrent fn() -> Int? = resident_bytes,
 ) {
-  with Watchers = cores.Crew<Megabytes>.new() {
+  with Watchers = cores.Crew<Watcher>.new() {
     // `cores.each` would leave the work's parallel loops a core short.
     cores.with_threads(
       Watchers,
       () => {
-        if not Watchers.start(limit) { panic("the system refused a thread to watch the memory") }
+        if not Watchers.start(:first) { panic("the system refused a thread to watch the memory") }
         work()
         Run.finish()
       },
-      megabytes => watch(megabytes, explain, measure),
+      watcher => {
+        max_bytes = limit * bytes_per_megabyte * watcher.percent_of_limit / 100
+        if not wait_to_stop(max_bytes, measure) { return }
+        if watcher == :first {
+          _ = Watchers.start(:backup)
+          explain()
+        }
+
+        tasks.quit(exit_code)
+      },
     )
   }
 }
@@ -78,13 +95,16 @@ pub fn uninterrupted<E>(step: fn() fails E) {
   Run.end_step()
 }
 
-// If the work fails, that cancels the sleep.
-fn watch(limit: Megabytes, explain: concurrent fn() -> u8, measure: concurrent fn() -> Int?) {
+// Returns true once the process has outgrown `max_bytes` and may be ended, or false if the work
+// ends first. Work that fails cancels the sleep.
+fn wait_to_stop(max_bytes: Int, measure: fn() -> Int?) -> Bool {
   var is_over = false
   while not Run.is_finished() and Timer.sleep(between_looks) is :woke {
-    if measure() is some(bytes) and bytes > limit * bytes_per_megabyte { is_over = true }
-    if is_over and Run.try_stop() { tasks.quit(explain()) }
+    if measure() is some(bytes) and bytes > max_bytes { is_over = true }
+    if is_over and Run.try_stop() { return true }
   }
+
+  false
 }
 
 // This is none in a test. The peak from `Process.resource_usage` won't do, as it can be that of the

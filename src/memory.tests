@@ -29,14 +29,20 @@ fn print_parts(grows_at: Int, pause: Duration) {
 }
 
 // It takes a while to explain a stop, and the work goes on meanwhile.
-fn slow_explanation() -> u8 {
+fn slow_explanation() {
   _ = Timer.sleep(100ms)
-  io.report(4, "too much")
+  Log.line("too much")
 }
 
 fn program(grows_at: Int, pause: Duration) -> u8 {
   with Heap = FakeHeap {} {
-    within(100, () => print_parts(grows_at, pause), slow_explanation, () => Heap.bytes()) catch _ {
+    within(
+      100,
+      4,
+      () => print_parts(grows_at, pause),
+      slow_explanation,
+      () => Heap.bytes(),
+    ) catch _ {
       return 3
     }
   }

@@ -68,6 +68,15 @@ expect_stop 100 advise deck --memory 100
 cards=$(cut -d: -f1 deck | paste -sd, - | sed 's/,/, /g')
 printf 'You have 36 left: %s.\nYour rival has 36 left: %s.\n' "$cards" "$cards" | diff - out
 
+# It stops even if nobody reads its message, as the pipe for that is full.
+mkfifo stalled
+exec 3<> stalled
+dd if=/dev/zero of=stalled bs=4096 oflag=nonblock 2> err || true
+code=0
+timeout 30 "$PROGRAM" report deck --memory 100 > out 2> stalled || code=$?
+exec 3<&-
+[ "$code" = 4 ] || { echo "with a full pipe: expected exit code 4, but got $code"; exit 1; }
+
 # The same deck is easy late in a game.
 "$PROGRAM" advise deck --memory 100 --yes pair1 --rival-yes pair2 > out
 diff - out << END
