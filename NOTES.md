@@ -1,7 +1,7 @@
 # Notes
 
 ## Open questions about the spec
-None.
+- When a redrawn picture loses a word because of a `never together:` line, should the words merged with that one change too? For now they don't, as the ticket says only that the word is lost. So a face that gains "bald" and loses "long hair" doesn't gain its opposite, "short hair", and those two become separate questions.
 
 ## Rules that must always hold
 1. A question divides the remaining pictures exactly as my descriptions say.
@@ -13,6 +13,9 @@ None.
 7. A deck gets the same answers whichever of the six marks separate its words.
 8. Running short of memory never changes an answer: whatever is printed is the beginning of what I'd get with no limit, and only a complete answer exits with 0.
 9. No deck's solving takes much more memory than I allowed: never more than half as much again, on any number of cores.
+10. A word's use lies within the report's "asked at least" and "at most", and is 0 only if it's useless.
+11. The deck that `balance` writes differs from mine by just the listed redraws, can be played, and has the uses that were printed.
+12. No suggested or redrawn picture has two words that are never together.
 
 ## Other rules
 - A player wins as soon as an answer leaves one picture, and there's no guessing. So a gamble is an uneven question.
@@ -21,7 +24,7 @@ None.
 - A word is useless if it's never a best question, not even in a tie, in any game in which both players always ask a best question. A word that best play lets a player avoid is optional, and `suggest` finds changes for those too.
 - Verdicts count one player's questions. So a word that either player can leave to the other is optional, even if one of the two must sometimes ask it.
 - A deck with pictures that no question separates isn't solved, since some of its games could never be finished.
-- A suggestion changes just one word, even if the picture then can't be drawn.
+- A suggestion changes just one word. One that would break a `never together:` line is left out, and the best of the rest are offered.
 - A player has to ask a question whose answer isn't known yet, and can't pass. If the game is already lost or won whatever they ask, every such question counts as best.
 - The first player's advantage is their winning chance minus the second player's.
 - Percentages are rounded, half up, and only stand beside the exact fraction. Only a certainty shows as 0% or 100%.
@@ -29,9 +32,17 @@ None.
 - `advise` assumes that it's your turn, and doesn't check that the players have asked equally often. If either has one picture left, it says that the game is over, and exits with 0.
 - A change is suggested only if it improves the word's verdict and makes no look-alikes. No picture is added to a deck that already has the most that it may. A redrawing that leaves the word as a synonym or an opposite of another isn't suggested.
 - The best change of each kind is shown. They're ranked by the word's new verdict, then by how few other words get a worse one, and then by how often the word is asked.
-- A deck has at least 2 pictures, and at most 65,535, which is far more than could be solved. No two have the same name, and none can be named "words".
+- A deck has at least 2 pictures, and at most 65,535, which is far more than could be solved. No two have the same name, and none can be named "words" or "never together".
 - Names can't contain `:`, `#` or control characters, and a word can't contain a separator. Extra spaces, stray separators and a word that's repeated on a line are ignored. There may be several `words:` lines, anywhere in the file.
 - Names are the same if they differ only in capitals, in the kind of space, in curly or straight quotes, in a no-break hyphen for a plain one, or in characters that can't be seen, such as a soft hyphen. A word is shown as it was first typed.
 - A line ends with LF or CR LF. Any other line break in the middle of one, such as a lone CR, is refused, even in a comment.
 - A megabyte is 1,000,000 bytes. The limit counts all that the process has in RAM, even while it reads the deck, and not what the system has swapped out. If `--memory` is given twice, the last one counts.
 - If standard error is held up, as by a full pipe, and the run keeps growing meanwhile, it exits with 4 without its message.
+- A `never together:` line is read as a `words:` line is, but adds no words. There may be several, anywhere, and one with fewer than two different words rules nothing out. A line that names words that the deck lacks is a mistake, and so is one that a picture breaks. The message names those words, and the first such picture.
+- A word's use is the chance that a given player asks it, or a word merged with it, when a coin decides who starts and both players draw lots among the questions that `advise` calls best. Two questions that divide the remaining pictures alike have a lot each, and a question with several wordings has one.
+- Words that divide nothing aren't merged with each other. Each has its own row in `practice`, and its own redraws.
+- A redraw reverses one picture's answer to a word and to those merged with it, and takes away any word that's never together with one that it gains. It mustn't make look-alikes, or merge words that weren't merged just before it. It may leave a word dividing nothing.
+- One deck is better than another if its least used target has more use, or in a tie its second least used, and so on. Merged words are a target each, and a word that `--word` names twice is one.
+- Each step of `balance` takes the least used target that has a redraw that makes the deck better, and makes its best one. Ties go to the earlier word and the earlier picture. No picture is redrawn twice.
+- A redrawn picture's line keeps its name, its comment and the order of its other words. The new words come last, and commas separate them all. A `words:` line that has to be added is the file's first.
+- NEW is written last, once the whole answer has been printed, so a run that stops before then leaves none. It's never written over anything: if something takes its name during the run, the run exits with 3.
