@@ -3,6 +3,7 @@
 //     words: hat, glasses, red hair   # This line is optional.
 //     Anna: hat, red hair
 //     Ben:
+//     never together: hat, red hair   # So is this one.
 import unicode
 import ./facts/limbs { same_pictures }
 import ./pictures { Pictures, has_its_members }
@@ -12,10 +13,27 @@ pub const max_pictures = 65_535
 
 pub data Word { name: Text, describes: Pictures }
 
-// Pictures and words are known by their positions in these lists.
-pub type Deck { pub readonly pictures: List<Text>, pub readonly words: List<Word> }
+// Pictures and words are known by their positions in these lists. `never_together` has the words of
+// each such line.
+pub type Deck {
+  pub readonly pictures: List<Text>,
+  pub readonly words: List<Word>,
+  pub readonly never_together: List<List<Int>>,
+}
   claim @pictures.size >= 2
   claim every word in @words { is_within(word.describes, @pictures.size) }
+  claim every group in @never_together { are_apart(@words, group) }
+
+// No picture has two of the group's words.
+spec fn are_apart(words: [Word], group: [Int]) -> Bool {
+  (every word in group { 0 <= word < words.size }) and every a in group {
+    every b in group {
+      every picture: Int {
+        a == b or not (words[a].describes.has(picture) and words[b].describes.has(picture))
+      }
+    }
+  }
+}
 
 spec fn is_within(set: Pictures, deck_size: Int) -> Bool {
   every picture: Int {
@@ -38,6 +56,8 @@ pub type Mistake =
   | odd_line_break
   | repeated_picture(Text)
   | unlisted_word(Text)
+  | unknown_words(List<Text>)
+  | together(picture: Text, words: List<Text>)
   | too_many_pictures
 
 pub type DeckError = at_line(Int, Mistake) | too_few_pictures
@@ -53,6 +73,9 @@ DeckError is Shown {
       :odd_line_break => "there's an unusual line break here, so type it again with Enter"
       :repeated_picture(name) => "the picture '{name}' is already in the deck"
       :unlisted_word(name) => "'{name}' isn't on the 'words:' line"
+      :unknown_words(names) => "the deck has no word {quoted(names).join(" or ")}"
+      :together(picture, names) =>
+        "the picture '{picture}' has {quoted(names).join(" and ")}, which are never together"
       :too_many_pictures => "a deck can have at most {max_pictures.with_commas()} pictures"
     }
 
@@ -60,7 +83,9 @@ DeckError is Shown {
   }
 }
 
-// One line of the file: a picture or the heading "words", and the words after its colon.
+fn quoted(names: [Text]) -> List<Text> { names.map(name => "'{name}'") }
+
+// One line of the file: a picture, "words" or "never together", and the words after its colon.
 data Entry { line: Int, name: Text, words: List<Text> }
 
 pub fn Deck.parse(text: Str) -> Deck {
@@ -97,7 +122,8 @@ fn Deck.of(entries: [Entry]) -> Deck {
   }
 
   if cards.size < 2 { fail DeckError.too_few_pictures }
-  deck = Deck { pictures: cards.map(card => card.name), words: words.values() }
+  (pictures, listed) = (cards.map(card => card.name), words.values())
+  deck = Deck { pictures, words: listed, never_together: groups_in(entries, pictures, listed) }
   prove every word in deck.words { word.follows(cards) }
   prove every at, word in deck.words { key_of(word.name) == words.keys()[at] }
   prove deck.words.all_distinct(word => key_of(word.name))
@@ -125,7 +151,46 @@ spec fn Word.follows(self, cards: [Entry]) -> Bool {
 
 spec fn Entry.lists(self, key: Text) -> Bool { @words.any(name => key_of(name) == key) }
 
-fn cards_in(entries: [Entry]) -> List<Entry> { entries.filter(entry => not entry.is_heading()) }
+fn cards_in(entries: [Entry]) -> List<Entry> { entries.filter(entry => entry.is_card()) }
+
+// Returns the words of each `never together:` line.
+fn groups_in(entries: [Entry], pictures: [Text], words: [Word]) -> List<List<Int>> {
+  proved require every word in words { is_within(word.describes, pictures.size) }
+  claim if succeeds {
+    every group in result { are_apart(words, group) }
+  }
+
+  var groups = List<List<Int>>()
+  for entry in entries {
+    if not entry.is_never_together() { continue }
+    group = entry.find_words(words)
+    for picture, name in pictures {
+      has = group.filter(word => words[word].describes.has(picture))
+      if has.any(word => word != has[0]) {
+        fail DeckError.at_line(entry.line, :together(name, has.map(word => words[word].name)))
+      }
+    }
+
+    groups.push(group)
+  }
+
+  groups
+}
+
+// Returns the position of each word that the entry lists, once.
+fn Entry.find_words(self, words: [Word]) -> List<Int> {
+  keys = words.map(word => key_of(word.name))
+  var found = List<Int>(), unknown = List<Text>()
+  for name in @words {
+    match keys.find(key_of(name)) {
+      some(word) => found.push_unique(word)
+      none => unknown.push_unique(name)
+    }
+  }
+
+  if not unknown.is_empty() { fail DeckError.at_line(@line, :unknown_words(unknown)) }
+  found
+}
 
 // Returns the words that these entries list, by their keys. They don't describe anything yet.
 fn blank_words(entries: [Entry], deck_size: Size) -> Map<Text, Word> {
@@ -286,6 +351,10 @@ fn is_separator(c: Char) -> Bool {
 }
 
 fn Entry.is_heading(self) -> Bool { key_of(@name) == "words" }
+
+fn Entry.is_never_together(self) -> Bool { key_of(@name) == "never together" }
+
+fn Entry.is_card(self) -> Bool { not @is_heading() and not @is_never_together() }
 
 // Trims a name, and leaves one space for each gap in it. It's empty if nothing in it can be seen.
 fn tidy(name: Str) -> Text {

@@ -209,3 +209,29 @@ test complaint {
   "Zoë:\nZOË:" => "line 2: the picture 'ZOË' is already in the deck"
   "Anna: hat"  => "a game needs at least two pictures"
 }
+
+const hair = "Anna: long hair, hat\nBen: bald\nCleo: curly hair, long hair, hat\n"
+
+test "a never-together line may be anywhere, and adds no picture and no word" {
+  line = "Never \u{a0}TOGETHER : BALD{each(separators)} long  hair,, bald  # or a wig\n"
+  deck = Deck.parse(each(line + hair, hair + line))
+  expect deck.never_together == [[2, 0]]
+  expect deck.pictures == ["Anna", "Ben", "Cleo"] and deck.words == Deck.parse(hair).words
+}
+
+test "there may be several, and one word doesn't clash with itself" {
+  deck = Deck.parse("never together:\nnever together: hat, HAT\n{hair}never together: hat, bald")
+  expect deck.never_together == [[], [1], [1, 2]]
+}
+
+test "a never-together line's mistake names the words, and any picture" {
+  expect complaint("never together: wig, bald, cap\n{hair}")
+    == "line 1: the deck has no word 'wig' or 'cap'"
+  expect complaint("{hair}never together: bald, curly hair, long hair")
+    == "line 4: the picture 'Cleo' has 'curly hair' and 'long hair', which are never together"
+  expect Deck.parse("words: hat\nnever together: hat, wig\nAnna: wig\nBen:") fails :at_line(
+    3,
+    :unlisted_word("wig"),
+  )
+  expect Deck.parse("Anna: hat\nnever together: hat") fails :too_few_pictures
+}

@@ -70,6 +70,20 @@ test "a deck that can't be read is refused" with scenarios {
   })
 }
 
+test "a picture with words that are never together is refused" with scenarios {
+  deck = """
+    never together: bald, long hair, curly hair
+    Anna: long hair
+    Ben: bald, hat
+    Cleo: curly hair, hat, bald
+    Dev: hat
+    """
+  message = "deck: line 1: the picture 'Cleo' has 'bald' and 'curly hair', which are never together"
+  with_deck(deck, () => {
+    expect run_command(each("advise deck", "report deck")) == refused(2, message)
+  })
+}
+
 test "look-alikes are reported, and nothing is solved" with scenarios {
   with_deck("Anna: hat\nBen:\nCleo: hat\n", () => {
     stdout = """
