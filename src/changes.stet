@@ -50,6 +50,28 @@ spec fn Change.separates_after(self, deck: Deck, word: Int, a: Int, b: Int) -> B
   }
 }
 
+// No picture has two words that are never together.
+pub spec fn Change.keeps_apart(self, deck: Deck, word: Int) -> Bool {
+  every picture: Int {
+    every a: Int {
+      every b: Int {
+        if deck.are_never_together(a, b) {
+          not (@says_after(deck, word, a, picture) and @says_after(deck, word, b, picture))
+        }
+      }
+    }
+  }
+}
+
+fn Change.can_be_drawn(self, deck: Deck, word: Int) -> Bool {
+  claim if result { @keeps_apart(deck, word) }
+
+  match self {
+    :redraw(picture) | :add_near_copy(picture) => deck.has_room_for(picture, word)
+    :drop(_) => true
+  }
+}
+
 // `usage` is the word's after the change. `harmed` lists the other words whose verdict gets worse,
 // where a dropped word counts as useless.
 pub data Suggestion { change: Change, usage: Usage, first_player: Chance, harmed: List<Int> }
@@ -64,6 +86,7 @@ pub fn suggest<n>(
   word: Int,
 ) -> List<Suggestion> {
   claim every suggestion in result { suggestion.change.keeps_playable(game.deck, word) }
+  claim every suggestion in result { suggestion.change.keeps_apart(game.deck, word) }
 
   goal = Goal<n>.of(game, before, word)
   if before[word] == :needed { return [] }
@@ -85,6 +108,7 @@ pub fn suggest<n>(
   // No proof follows a suggestion through the cores, so the few that came back are checked again.
   for suggestion in found {
     _ = goal.apply(suggestion.change) else panic("only a change that applies is judged")
+    if not suggestion.change.can_be_drawn(game.deck, word) { panic("it was a candidate") }
   }
 
   found
@@ -136,7 +160,7 @@ fn candidates(game: Game, word: Int) -> List<Change> {
     if not question.words.has(word) { changes.push(:drop(question.words)) }
   }
 
-  changes
+  changes.filter(change => change.can_be_drawn(game.deck, word))
 }
 
 // A deck's pictures, those that each word describes, and how it differs from the teacher's.

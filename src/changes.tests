@@ -107,12 +107,14 @@ test "the most helpful changes come first" {
 }
 
 // Solves every changed deck in full and from its file, and picks the best of each kind at the end.
-fn slow_suggestions(grid: Grid, word: Int) -> List<Suggestion> {
+fn slow_suggestions(grid: Grid, word: Int, apart: [(Int, Int)] = []) -> List<Suggestion> {
   original = Game.new(Deck.parse(grid.file()))
   (_, before) = solved(original)
   var found = List<Suggestion>()
   for change in candidates(original, word) {
-    game = Game.new(Deck.parse(changed_grid(grid, word, change).file())) catch _ { continue }
+    changed = changed_grid(grid, word, change)
+    if not changed.keeps_apart(apart) { continue }
+    game = Game.new(Deck.parse(changed.file())) catch _ { continue }
     question = game.question_of(word) else continue
     if game.questions[question].words.size > 1 and change is :redraw(_) { continue }
     (first_player, after) = solved(game)
@@ -158,6 +160,32 @@ test "giving up early finds what solving every change does" (seed: u32, word: u8
   for tried in [Int(word) % grid.describes.size, grid.describes.size - 1] {
     expect suggest(game, edit crew, before, tried) == slow_suggestions(grid, tried)
   }
+}
+
+test "it offers the best of the changes that keep words apart" (seed: u32, has_nouns: Bool) {
+  size = 2 + Int(seed % 7)
+  var grid = if has_nouns {
+    plain.sample_with_nouns(seed, size)
+  } else {
+    plain.sample(seed, size, 5)
+  }
+
+  grid.describes.push(List.filled(size, false))
+  apart = grid.some_pairs_apart(seed)
+  game = Game.new(Deck.parse(grid.file() + plain.never_together_lines(apart)))
+  var crew = Crew<1>(game, cores: 3)
+  before = tally.verdicts(game, edit crew)
+  for word in 0..grid.describes.size {
+    expect suggest(game, edit crew, before, word) == slow_suggestions(grid, word, apart)
+  }
+}
+
+test "a picture that can't gain the word doesn't stand in for its twins" {
+  game = Game.new(
+    Deck.parse("words: cat, dog, rat, wings\na: cat\nb: dog\nc: rat\nnever together: cat, wings")
+  )
+  kept = Goal<1>.of(game, List.filled(4, Verdict.useless), 3).without_repeats(candidates(game, 3))
+  expect kept == [:redraw(1), :add_near_copy(1), :drop([0])]
 }
 
 test "the order in which trials end doesn't matter" {

@@ -243,6 +243,22 @@ pub fn Deck.find_word(self, name: Str) -> Int? {
   @words.find_where(word => key_of(word.name) == key)
 }
 
+pub fn Deck.are_never_together(self, a: Int, b: Int) -> Bool {
+  a != b and @never_together.any(group => group.has(a) and group.has(b))
+}
+
+// Tests whether a picture could gain a word, and keep all of its others.
+pub fn Deck.has_room_for(self, picture: Int, word: Int) -> Bool {
+  claim result == every other: Int {
+    not (@are_never_together(word, other) and @says(other, picture))
+  }
+
+  @never_together.all(group => {
+    not group.has(word)
+      or group.all(other => other == word or not @words[other].describes.has(picture))
+  })
+}
+
 pub fn Deck.all_pictures(self) -> Pictures {
   claim every picture: Int { result.has(picture) == (0 <= picture < @pictures.size) }
   claim result.members() == range_list(0, @pictures.size)

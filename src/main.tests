@@ -300,6 +300,29 @@ test "an optional word gets the best change of each kind" with scenarios {
   })
 }
 
+fn people_with_rules() -> Text {
+  people.utf8_lossy() + "\nnever together: bald, long hair\nnever together: bald; curly hair\n"
+}
+
+test "no bald person with long or curly hair is suggested" with scenarios {
+  with_deck(people_with_rules(), () => {
+    stdout = """
+      12 pictures, 12 words, 9 different questions.
+
+      'bald' is optional. Any one of these changes helps:
+        1. Add a picture that's just like Dev, but without 'bald'.
+           It becomes needed: asked at least 6/169 (4%), at most 135/338 (40%).
+           The first player then wins 109/169 (64%).
+        2. Drop from the game: earrings.
+           It becomes needed: asked at least 1/3 (33%), at most 61/144 (42%).
+           The first player then wins 47/72 (65%).
+           The verdict gets worse for: earrings.
+
+      """
+    expect run_command("suggest deck bald") == CommandResult { stdout }
+  })
+}
+
 test "suggest takes any word of the deck" with scenarios {
   with_deck("words: hat, scarf\nAnna: hat\nBen:", () => {
     expect run_command("suggest deck hat").stdout

@@ -56,6 +56,26 @@ pub fn Grid.file(self) -> Text {
   text
 }
 
+// Returns about half of the pairs of words that no picture has both of.
+pub fn Grid.some_pairs_apart(self, seed: u32) -> List<(Int, Int)> {
+  var rng = random.new(u64(seed)), pairs = List<(Int, Int)>()
+  for b in 0..@describes.size {
+    for a in 0..b {
+      if @keeps_apart([(a, b)]) and rng.below(2) == 0 { pairs.push((a, b)) }
+    }
+  }
+
+  pairs
+}
+
+pub fn Grid.keeps_apart(self, pairs: [(Int, Int)]) -> Bool {
+  pairs.all(((a, b)) => not @everyone().any(at => @describes[a][at] and @describes[b][at]))
+}
+
+pub fn never_together_lines(pairs: [(Int, Int)]) -> Text {
+  pairs.map(((a, b)) => "never together: w{a}, w{b}\n").join("")
+}
+
 pub fn Grid.left_after(self, left: [Int], word: Int, answer: Bool) -> List<Int> {
   left.filter(picture => @describes[word][picture] == answer)
 }
