@@ -25,11 +25,15 @@ pub fn Chance.is_above(self, other: Chance) -> Bool {
 // Returns the chance that it doesn't happen.
 pub fn Chance.opposite(self) -> Chance { Chance.of(@denominator - @numerator, @denominator) }
 
-// Writes the fraction with a rounded percentage beside it, as in "2/3 (67%)". Only a certainty is
-// written as 0% or 100%.
+// Writes the fraction with a rounded percentage beside it, as in "2/3 (67%)".
 pub fn Chance.with_percent(self) -> Text {
-  percent = (200 * @numerator + @denominator) / (2 * @denominator)
-  if @denominator > 1 and percent == 0 { return "{self} (<1%)" }
-  if @denominator > 1 and percent == 100 { return "{self} (>99%)" }
-  "{self} ({percent}%)"
+  rounded = (200 * @numerator + @denominator) / (2 * @denominator)
+  "{self} ({percent_text(rounded, is_certain: @denominator == 1)})"
+}
+
+// Only a certainty is written as 0% or 100%.
+pub fn percent_text(rounded: Int, is_certain: Bool) -> Text {
+  if not is_certain and rounded == 0 { return "<1%" }
+  if not is_certain and rounded == 100 { return ">99%" }
+  "{rounded}%"
 }
