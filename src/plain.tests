@@ -1,5 +1,6 @@
 // A slow and obvious version of the game, and sample decks, for the other tests. It uses lists and
 // fractions, merges nothing and skips nothing, and calls none of the program's code.
+import big { Nat }
 import random
 
 // describes[word][picture] is true if the word describes the picture.
@@ -177,6 +178,71 @@ fn Model.asks(
 
   seen[(is_my_turn, mover.list(), other.list())] = (least, most)
   (least, most)
+}
+
+// A fraction of any length, in its lowest terms.
+pub data LongRatio { top: Nat, bottom: Nat }
+
+fn long_ratio(top: Nat, bottom: Nat) -> LongRatio {
+  [reduced_top, reduced_bottom] = [top, bottom].filter_map(
+    part => part.div_rem(top.gcd(bottom))?.quotient
+  ) else panic("it's not 0/0")
+  LongRatio { top: reduced_top, bottom: reduced_bottom }
+}
+
+fn whole(number: Int) -> LongRatio { long_ratio(Nat.from_u64(u64(number)), Nat.from_u64(1)) }
+
+// Adds the other fraction, times `count` out of `total`.
+fn LongRatio.plus_share(self, other: LongRatio, count: Int, total: Int) -> LongRatio {
+  (top, bottom) = (other.top.mul(whole(count).top), other.bottom.mul(whole(total).top))
+  long_ratio(@top.mul(bottom).add(top.mul(@bottom)), @bottom.mul(bottom))
+}
+
+LongRatio is Shown {
+  fn text(self) -> Text {
+    if @bottom.to_u64() == 1 { "{@top}" } else { "{@top}/{@bottom}" }
+  }
+}
+
+// The chance that a player asks each word, when a coin decides who starts and both draw lots.
+pub fn Model.uses(edit self) -> List<LongRatio> {
+  everyone = @grid.everyone()
+  var seen = Drawn()
+  first = @draws(edit seen, true, everyone, everyone)
+  second = @draws(edit seen, false, everyone, everyone)
+  List.filled_by(
+    first.size,
+    at => whole(0).plus_share(first[at], 1, 2).plus_share(second[at], 1, 2),
+  )
+}
+
+type Drawn = Map<(Bool, List<Int>, List<Int>), List<LongRatio>>
+
+// The same from one position, for the mover if `is_my_turn` and otherwise for the other player.
+fn Model.draws(
+  edit self,
+  edit seen: Drawn,
+  is_my_turn: Bool,
+  mover: [Int],
+  other: [Int],
+) -> List<LongRatio> {
+  var uses = List.filled(@grid.describes.size, whole(0))
+  if other.size == 1 { return uses }
+  if seen.get((is_my_turn, mover.list(), other.list())) is some(known) { return known }
+  best = @best_words(mover, other)
+  lots = best.filter(word => not best.any(a => a < word and @grid.is_same_question(a, word)))
+  for choice in lots {
+    for answer in [true, false] {
+      left = @grid.left_after(mover, choice, answer)
+      for word, later in @draws(edit seen, not is_my_turn, other, left) {
+        use = if is_my_turn and @grid.is_same_question(choice, word) { whole(1) } else { later }
+        uses[word] = uses[word].plus_share(use, left.size, mover.size * lots.size)
+      }
+    }
+  }
+
+  seen[(is_my_turn, mover.list(), other.list())] = uses
+  uses
 }
 
 // Tests whether ties can be broken so that neither player ever asks a word.

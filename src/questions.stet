@@ -269,6 +269,15 @@ inline fn with_bit_pushed(bits: u64, is_set: Bool) -> u64 {
 
 pub inline fn Questions.noun_number<n>(self, picture: Int) -> Int { @twins[picture].number }
 
+// Counts the questions with this number that can be asked of a set, given one that divides off
+// `side`. Only twins' nouns are more than one.
+pub fn Questions.count_with_number<n>(self, number: Int, side: Mask<n>, set: Mask<n>) -> Int {
+  if number < @shared.size { return 1 }
+  var single = copy side
+  first = @twins[single.pop_first() else panic("a noun has a picture")].first
+  set.among(@twins[first].later.plus(Mask.only(first))).count()
+}
+
 pub inline fn Questions.has_earlier_twin<n>(self, picture: Int) -> Bool {
   @twins[picture].first != picture
 }

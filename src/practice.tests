@@ -1,0 +1,52 @@
+import ./deck { Deck }
+import ./plain { Grid, Model }
+import ./usage
+
+type PlainSize = Int where 2 <= it <= 8
+
+fn uses_in(text: Str) -> List<LongChance> { uses<2>(Game.new(Deck.parse(text))) }
+
+fn expect_plain_uses(grid: Grid) {
+  var model = Model { grid }
+  expect uses_in(grid.file()).map(use => "{use}") == model.uses().map(use => "{use}")
+}
+
+test "each word is used as much as in the plain version" (seed: u32, size: PlainSize) {
+  set_time_limit(120s)
+  expect_plain_uses(plain.sample(seed, size, 4))
+}
+
+test "so it is when pictures can trade places" (seed: u32) {
+  set_time_limit(120s)
+  expect_plain_uses(plain.sample_with_nouns(seed, 2 + Int(seed % 5)))
+}
+
+test "a use is within the report's range, and is 0 only if the word is useless" (
+  seed: u32,
+  has_nouns: Bool,
+) {
+  size = 2 + Int(seed % 13)
+  grid = if has_nouns { plain.sample_with_nouns(seed, size) } else { plain.sample(seed, size, 6) }
+  game = Game.new(Deck.parse(grid.file()))
+  var solver = Solver<1>(game)
+  usages = usage.measure(game, edit solver)
+  for word, use in uses<1>(game) {
+    range = usage.of_word(game, usages, word)
+    [least, most] = [range.least, range.most].map(
+      end => LongChance.of(whole_number(end.numerator), whole_number(end.denominator))
+    ) else panic("there are two")
+    expect not least.is_above(use) and not use.is_above(most)
+    expect (use == LongChance.zero()) == (range.verdict() == :useless)
+  }
+}
+
+// The first player asks hat or happy, and then the other, or glasses if it tells Anna from Ben. The
+// second gambles on glasses, and wins a quarter of the games before the first can ask again.
+test "a deck that was worked out by hand" {
+  text = "Anna: hat, happy, glasses, person\nBen: hat, person\nCleo: happy, person\nDev: person"
+  expect uses_in(text).map(use => "{use}") == ["25/64", "25/64", "19/32", "0"]
+}
+
+test "a picture with no noun isn't taken for a twin" {
+  expect uses_in("a:\nb: bee\nc: cat").map(use => "{use}") == ["19/36", "19/36"]
+}
