@@ -11,6 +11,7 @@ import ./game { Game }
 import ./mask { limb_bits }
 import ./memory { Megabytes }
 import ./pictures { Pictures }
+import ./practice
 import ./report
 import ./tally
 import ./usage { Verdict }
@@ -25,6 +26,7 @@ type Command =
   | report(deck: cli.File)               // show who is favored, and which words are used
   | suggest(deck: cli.File, word: Text)  // find changes that make players use a word more
   | advise(deck: cli.File, Answers)      // rate the questions that you could ask next
+  | practice(deck: cli.File)             // show how likely a player is to ask each word
 
 data Answers {
   yes: List<Text>,        // you asked this word, and heard yes
@@ -146,12 +148,18 @@ fn run_advise<n>(game: Game, answers: Answers) {
   print(report.ratings(game, Advice.of(game, edit crew, mine, theirs)))
 }
 
+fn run_practice<n>(game: Game) {
+  print(report.heading(game))
+  print(report.uses(game, practice.uses<n>(game)))
+}
+
 // The solver's bitmasks have `n` limbs.
 fn run_with_limbs<n>(game: Game, command: Command) {
   match command {
     :report(_) => run_report<n>(game)
     :suggest(_, word) => run_suggest<n>(game, word)
     :advise(_, answers) => run_advise<n>(game, answers)
+    :practice(_) => run_practice<n>(game)
   }
 }
 
@@ -160,7 +168,7 @@ fn run(command: Command) {
   claim never uses Stdout except [print]
 
   game = match command {
-    :report(file) | :suggest(file, _) | :advise(file, _) => read_game(file)
+    :report(file) | :suggest(file, _) | :advise(file, _) | :practice(file) => read_game(file)
   }
 
   // There has to be room for the picture that a suggestion may add.

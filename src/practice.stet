@@ -16,7 +16,7 @@ pub fn uses<n>(game: Game) -> List<LongChance> {
   var walk = Walk<n>(game)
   all = walk.solver.shapes.questions.all
   for turn in Turn.all {
-    walk.arrive(Position { turn, mine: all, rival: all }, walk.whole)
+    walk.arrive(Position { turn, mine: all, rival: all }, whole_number(1))
   }
 
   walk.finish()

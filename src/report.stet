@@ -5,6 +5,7 @@ import ./chance { Chance }
 import ./changes { Change, Suggestion }
 import ./deck { Deck, Word }
 import ./game { Game, LookAlikes }
+import ./long_chance { LongChance }
 import ./pictures { Pictures }
 import ./usage { Usage, Verdict }
 
@@ -128,6 +129,24 @@ fn instruction(deck: Deck, word: Int, change: Change) -> Text {
     }
     :drop(words) => "Drop from the game: {word_names(deck, words)}."
   }
+}
+
+// `by_word` has each word's use.
+pub fn uses(game: Game, by_word: [LongChance]) -> Text {
+  var named = List<(Text, LongChance)>()
+  for word, use in by_word {
+    match game.question_of(word) {
+      some(question) => if game.questions[question].words[0] == word {
+        named.push((game.question_name(question), use))
+      }
+      none => named.push((game.deck.words[word].name, use))
+    }
+  }
+
+  named.sort_with((a, b) => a.1.is_above(b.1))
+  var rows: List<List<Text>> = [["question", "use", "exactly"]]
+  for (name, use) in named { rows.push([name, use.percent(), "{use}"]) }
+  "\n{unicode.format_table(rows, [:left, :right])}"
 }
 
 pub fn position(deck: Deck, mine: Pictures, theirs: Pictures) -> Text {
