@@ -9,6 +9,7 @@ import ./best_play { Move, MyMoves, Turn }
 import ./game { Game }
 import ./long_chance { LongChance }
 import ./mask { Mask }
+import ./rivals { Rivals }
 import ./solver { Solver }
 
 // Returns the use of each of the deck's words.
@@ -33,7 +34,7 @@ pub fn uses<n>(game: Game) -> List<LongChance> {
   })
 }
 
-// Each set has the first of its pictures' twins.
+// Each set has the first of its pictures' twins, and the rival's may be a stand-in.
 data Position<n> { turn: Turn, mine: Mask<n>, rival: Mask<n> }
 
 // A position's *weight* is the chance that a game gets there, given any one of its deals. It's a
@@ -42,6 +43,7 @@ data Position<n> { turn: Turn, mine: Mask<n>, rival: Mask<n> }
 // question number, the sum of the weights of the deals in which it's asked.
 type Walk<n> {
   solver: Solver<n>,
+  rivals: Rivals<n>,
   whole: Nat,
   waiting: List<Map<Position<n>, Nat>>,
   asked: List<Nat>,
@@ -51,13 +53,14 @@ fn Walk.new<n>(game: Game) -> Walk<n> {
   solver = Solver<n>(game)
   waiting = List.filled(2 * game.deck.pictures.size + 1, Map<Position<n>, Nat>())
   asked = List.filled(solver.shapes.questions.count, Nat.zero())
-  Walk { solver, whole: whole_number(1), waiting, asked }
+  Walk { solver, rivals: Rivals(), whole: whole_number(1), waiting, asked }
 }
 
 fn Walk.arrive<n>(edit self, position: Position<n>, weight: Nat) {
   (mine, theirs) = (position.mine.count(), position.rival.count())
-  if mine == 1 or theirs == 1 { return }
-  edit total = @waiting[mine + theirs].get_or_insert(position, Nat.zero())
+  if mine == 1 or theirs == 1 or (position.turn == :rival and theirs == 2) { return }
+  rival = @rivals.stand_in(edit @solver.shapes, position.turn, mine, position.rival)
+  edit total = @waiting[mine + theirs].get_or_insert(Position { ..position, rival }, Nat.zero())
   total = total.add(weight)
 }
 

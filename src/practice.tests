@@ -50,3 +50,18 @@ test "a deck that was worked out by hand" {
 test "a picture with no noun isn't taken for a twin" {
   expect uses_in("a:\nb: bee\nc: cat").map(use => "{use}") == ["19/36", "19/36"]
 }
+
+// Each question finds one card, until the last tells two apart. So a player asks a kth question if
+// neither secret has been found by then, and each noun gets an equal share of those.
+test "flash cards with just a noun each follow a formula" {
+  cards = each(3, 20, 48, 70)
+  deals = List
+    .filled_by(cards - 1, asked => {
+      left = cards - asked
+      left * left + left * (left - 1) * Int(left > 2)
+    })
+    .sum()
+  expected = LongChance.of(whole_number(deals), whole_number(2 * cards.pow(3)))
+  text = List.filled_by(cards, card => "card{card}: noun{card}\n").join("")
+  expect uses_in(text) == List.filled(cards, expected)
+}

@@ -231,6 +231,11 @@ inline fn Shapes.entry<n>(self, shape: Shape) -> read Entry<n> {
   @layers[shape.layer()].entries[shape.position()]
 }
 
+// Tests whether all of a shape's splits have been found, and those of all that they lead to.
+pub fn Shapes.is_merged<n>(self, shape: Shape) -> Bool {
+  shape.is_ideal() or @entry(shape).split_count > 0
+}
+
 // Returns the split that a question makes, if it leaves these pictures after one of its answers.
 pub inline fn Shapes.split_of<n>(edit self, set: Mask<n>, part: Mask<n>) -> Split {
   claim if (old self).can_split(set, part) {
