@@ -48,6 +48,7 @@ pub type Reference {
   known_kinds: Map<Kind, Int> = Map(),
   known_wins: Map<(Int, Int), Int> = Map(),
   known_asks: Map<(Bool, Int, Int), List<Asked>> = Map(),
+  known_draws: Map<(Bool, Int, Int), List<Int>> = Map(),
 }
 
 pub fn Reference.new(grid: Grid) -> Reference {
@@ -148,6 +149,50 @@ fn Reference.asks(edit self, is_my_turn: Bool, node: Int, rival: Int) -> List<As
 
   @known_asks[(is_my_turn, node, rival)] = range
   range
+}
+
+// Uses are long fractions, so they're worked out modulo this prime.
+pub const prime = 2_147_483_647
+
+pub fn divided(dividend: Int, divisor: Int) -> Int {
+  var multiple = dividend % prime
+  while multiple % divisor != 0 { multiple += prime }
+  multiple / divisor
+}
+
+// Returns the chance that a player asks each word, when both draw lots among their best questions.
+pub fn Reference.uses(edit self) -> List<Int> {
+  start = @node_of(@grid.everyone())
+  first = @draws(true, start, start)
+  second = @draws(false, start, start)
+  List.filled_by(first.size, word => divided(first[word] + second[word], 2 * @grid.size.pow(2)))
+}
+
+// Returns the mean number of deals in which the player goes on to ask each word. The player is the
+// mover if `is_my_turn`, and both `mover` and `other` are sets.
+fn Reference.draws(edit self, is_my_turn: Bool, mover: Int, other: Int) -> List<Int> {
+  (kind, other_kind) = (@nodes[mover].kind, @nodes[other].kind)
+  var sums = List.filled(@grid.describes.size, 0), lots = 0
+  if @kinds[other_kind].size == 1 { return sums }
+  if @known_draws.get((is_my_turn, mover, other)) is some(known) { return known }
+  for move in copy @nodes[mover].moves {
+    if @synonyms[move.word][0] != move.word { continue }
+    if @wins_after(@split_of(move), other_kind) < @wins(kind, other_kind) { continue }
+    lots += 1
+    after_yes = @draws(not is_my_turn, other, move.yes)
+    after_no = @draws(not is_my_turn, other, move.no)
+    for word in 0..sums.size {
+      sums[word] += if is_my_turn and @synonyms[word][0] == move.word {
+        @kinds[kind].size * @kinds[other_kind].size
+      } else {
+        after_yes[word] + after_no[word]
+      }
+    }
+  }
+
+  means = sums.map(sum => divided(sum, lots))
+  @known_draws[(is_my_turn, mover, other)] = means
+  means
 }
 
 pub fn added(a: [Asked], b: [Asked]) -> List<Asked> {
