@@ -259,6 +259,45 @@ pub fn Deck.has_room_for(self, picture: Int, word: Int) -> Bool {
   })
 }
 
+// Returns the deck in which a picture has the other answer to some words. It also loses any word
+// that's never together with one that it gains.
+pub fn Deck.redrawn(self, picture: Int, reversed: [Int]) -> Deck {
+  require 0 <= picture < @pictures.size, every word in reversed { 0 <= word < @words.size }
+
+  // Merged words meet this, as those that are gained together already share another picture.
+  require every a in reversed {
+    every b in reversed {
+      @words[a].describes.has(picture)
+        or @words[b].describes.has(picture)
+        or not @are_never_together(a, b)
+    }
+  }
+
+  claim @has_the_names_of(result)
+  claim every word in 0..@words.size {
+    every other: Int {
+      other == picture or result.says(word, other) == @says(word, other)
+    }
+  }
+
+  gained = reversed.filter(word => not @words[word].describes.has(picture))
+  var words = copy @words
+  for at, word in @words {
+    clashes = word.describes.has(picture) and gained.any(new => @are_never_together(new, at))
+    if clashes or reversed.has(at) { words[at].describes.toggle(picture) }
+  }
+
+  Deck { ..self, words }
+}
+
+// The two differ at most in which words describe which pictures.
+pub spec fn Deck.has_the_names_of(self, other: Deck) -> Bool {
+  @pictures == other.pictures
+    and @never_together == other.never_together
+    and @words.size == other.words.size
+    and every at, word in @words { word.name == other.words[at].name }
+}
+
 pub fn Deck.all_pictures(self) -> Pictures {
   claim every picture: Int { result.has(picture) == (0 <= picture < @pictures.size) }
   claim result.members() == range_list(0, @pictures.size)

@@ -29,6 +29,11 @@ pub fn Game.question_of(self, word: Int) -> Int? {
   @questions.find_where(question => question.words.has(word))
 }
 
+// Returns a word and those that are merged with it, in the deck's order.
+pub fn Game.merged_with(self, word: Int) -> List<Int> {
+  if @question_of(word) is some(question) { @questions[question].words } else { [word] }
+}
+
 // Returns a question's wordings, as in "happy / sad".
 pub fn Game.question_name(self, question: Int) -> Text {
   @questions[question].words.map(word => @deck.words[word].name).join(" / ")

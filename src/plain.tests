@@ -36,6 +36,16 @@ pub fn sample_with_nouns(seed: u32, size: Int) -> Grid {
   grid
 }
 
+// Makes a deck that also has a synonym, an opposite, and words for nobody and for everybody.
+pub fn sample_with_synonyms(seed: u32, size: Int) -> Grid {
+  var grid = sample(seed, size, 3)
+  (synonym, opposite) = (copy grid.describes[0], grid.describes[1].map(answer => not answer))
+  grid.describes += [synonym, opposite, List.filled(size, false), List.filled(size, true)]
+  var rng = random.new(u64(seed))
+  rng.shuffle(edit grid.describes)
+  grid
+}
+
 pub fn Grid.everyone(self) -> List<Int> { List.filled_by(@size, picture => picture) }
 
 pub fn Grid.has_look_alikes(self) -> Bool {
@@ -256,4 +266,28 @@ pub fn Model.can_both_avoid(edit self, word: Int, mover: [Int], other: [Int]) ->
 
 pub fn Grid.is_same_question(self, a: Int, b: Int) -> Bool {
   @describes[a] == @describes[b] or @describes[a] == @describes[b].map(answer => not answer)
+}
+
+pub fn Grid.are_merged(self, a: Int, b: Int) -> Bool {
+  a == b or (@is_same_question(a, b) and @describes[a].has(true) and @describes[a].has(false))
+}
+
+// Redraws a picture for a word, if that's allowed. `apart` has the words that are never together.
+pub fn Grid.redrawn(self, apart: [(Int, Int)], word: Int, picture: Int) -> Grid? {
+  var after = copy self
+  for other, answers in @describes {
+    if @are_merged(word, other) { after.describes[other][picture] = not answers[picture] }
+  }
+
+  for (a, b) in apart + apart.map(pair => (pair.1, pair.0)) {
+    if @are_merged(word, a) and not @describes[a][picture] { after.describes[b][picture] = false }
+  }
+
+  for a in 0..@describes.size {
+    for b in 0..a {
+      if after.are_merged(a, b) and not @are_merged(a, b) { return none }
+    }
+  }
+
+  if after.has_look_alikes() { none } else { after }
 }

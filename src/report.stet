@@ -135,12 +135,8 @@ fn instruction(deck: Deck, word: Int, change: Change) -> Text {
 pub fn uses(game: Game, by_word: [LongChance]) -> Text {
   var named = List<(Text, LongChance)>()
   for word, use in by_word {
-    match game.question_of(word) {
-      some(question) => if game.questions[question].words[0] == word {
-        named.push((game.question_name(question), use))
-      }
-      none => named.push((game.deck.words[word].name, use))
-    }
+    wordings = game.merged_with(word)
+    if wordings[0] == word { named.push((word_names(game.deck, wordings, " / "), use)) }
   }
 
   named.sort_with((a, b) => a.1.is_above(b.1))
@@ -178,6 +174,6 @@ fn picture_names(deck: Deck, pictures: [Int]) -> Text {
   pictures.map(picture => deck.pictures[picture]).join(", ")
 }
 
-fn word_names(deck: Deck, words: [Int]) -> Text {
-  words.map(word => deck.words[word].name).join(", ")
+fn word_names(deck: Deck, words: [Int], between: Str = ", ") -> Text {
+  words.map(word => deck.words[word].name).join(between)
 }
