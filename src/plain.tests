@@ -208,6 +208,10 @@ fn LongRatio.plus_share(self, other: LongRatio, count: Int, total: Int) -> LongR
   long_ratio(@top.mul(bottom).add(top.mul(@bottom)), @bottom.mul(bottom))
 }
 
+pub fn LongRatio.is_above(self, other: LongRatio) -> Bool {
+  @top.mul(other.bottom).compare(other.top.mul(@bottom)) > 0
+}
+
 LongRatio is Shown {
   fn text(self) -> Text {
     if @bottom.to_u64() == 1 { "{@top}" } else { "{@top}/{@bottom}" }
