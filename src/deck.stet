@@ -4,6 +4,8 @@
 //     Anna: hat, red hair
 //     Ben:
 //     never together: hat, red hair   # So is this one.
+part rewriting
+
 import unicode
 import ./facts/limbs { same_pictures }
 import ./pictures { Pictures, has_its_members }

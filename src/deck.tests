@@ -235,3 +235,49 @@ test "a never-together line's mistake names the words, and any picture" {
   )
   expect Deck.parse("Anna: hat\nnever together: hat") fails :too_few_pictures
 }
+
+// Returns the file in which the first picture has the other answer to a word.
+fn rewritten(text: Str, name: Str) -> Text {
+  deck = Deck.parse(text)
+  deck.redrawn(0, [deck.find_word(name) else panic("it's in the deck")]).rewrite(text)
+}
+
+test "a redrawn line keeps its name, its other words, its comment and its ending" {
+  (line, word, expected) = each(
+    ("Anna:  HAT;tie  # a: b, c\r", "cap", "Anna:  HAT, tie, cap  # a: b, c\r"),
+    (" Anna; Jr :hat, Tie, hat,", "hat", " Anna; Jr :Tie"),
+    ("Anna: hat # new", "hat", "Anna: # new"),
+    ("Anna: hat\r", "hat", "Anna:\r"),
+    ("Anna:", "tie", "Anna: tie"),
+    ("Anna:\u{2028}", "tie", "Anna: tie\u{2028}"),
+    ("\u{feff}Anna:  # hat", "hat", "\u{feff}Anna: hat  # hat"),
+  )
+  rest = "\n\n# More\r\nBen:hat；  TIE,,\nwords: hat; tie; cap"
+  expect rewritten(line + rest, word) == expected + rest
+}
+
+test "a words line is added, so that no word is lost or reordered" {
+  expect rewritten("Anna: Cap, hat\nBen: tie, hat", "cap")
+    == "words: Cap, hat, tie\nAnna: hat\nBen: tie, hat"
+  text = "# Class 3\r\nAnna: hat\r\nBen:\r\n"
+  expect Deck.parse(text).rewrite("\u{feff}{text}") == "\u{feff}words: hat\r\n{text}"
+}
+
+test "however a file is typed, only the redrawn line changes" (picture: u8, word: u8) {
+  var text: Text = sim.one_of(["", "\u{feff}", "# Class 3\n"])
+  for at in 0..3 {
+    listed = spellings.filter(_ => at == 0 or Sim.below(2) == 0)
+    text += "{padded("p{at}")}:{typed_list(listed.map(names => padded(sim.one_of(names))))}"
+    text += sim.one_of(["\n", "\r\n", "\u{c}\n\n", "#, red\n", " # p: hair\r\n"])
+  }
+
+  deck = Deck.parse(text)
+  (unchanged, redrawn) = (deck.rewrite(text), deck.redrawn(picture % 3, [Int(word % 5)]))
+  expect unchanged.ends_with(text.trim_prefix("\u{feff}"))
+  (before, after) = (unchanged.lines(), redrawn.rewrite(text))
+  expect Deck.parse(after) == redrawn and after.lines().size == before.size
+  for at, line in after.lines() {
+    expect (line != before[at]) == line.contains("p{picture % 3}")
+    expect line.cut('#').1 == before[at].cut('#').1
+  }
+}

@@ -1,0 +1,55 @@
+// Writes a redrawn deck by changing as little as it can of the teacher's own file.
+part of deck
+
+// `text` is the file that this deck was read from, before any of its pictures were redrawn.
+pub fn Deck.rewrite(self, text: Str) -> Text {
+  entries = parse_entries(text) catch _ { panic("the file was read before") }
+  var lines = text.split('\n').map(line => "{line}")
+  for picture, card in cards_in(entries) {
+    names = @names_on(card, picture)
+    if names != card.words {
+      lines[card.line - 1] = with_words(lines[card.line - 1], names)
+    }
+  }
+
+  var file = lines.join("\n")
+
+  // Without this line, a word could be lost or come in a different order.
+  if not entries.any(entry => entry.is_heading()) {
+    ending = if lines[0].ends_with("\r") { "\r\n" } else { "\n" }
+    heading = "words: {@words.map(word => word.name).join(", ")}{ending}"
+    file.insert(file.size - file.trim_prefix("\u{feff}").size, heading)
+  }
+
+  if not @is_read_from(file) { panic("the new file isn't the redrawn deck") }
+  file
+}
+
+pub fn Deck.is_read_from(self, text: Str) -> Bool {
+  read = Deck.parse(text) catch _ { return false }
+  read == self
+}
+
+// Lists a picture's words: those that are still on its card, as they're typed there, and then the
+// new ones.
+fn Deck.names_on(self, card: Entry, picture: Int) -> List<Text> {
+  names = @words.filter(word => word.describes.has(picture)).map(word => word.name)
+  (had, has) = (card.words.map(name => key_of(name)), names.map(name => key_of(name)))
+  card.words.filter(name => has.has(key_of(name))) + names.filter(name => not had.has(key_of(name)))
+}
+
+// Replaces the words on a picture's line, and keeps all that's before and after them.
+fn with_words(line: Str, names: [Text]) -> Text {
+  content = line.cut('#').0
+  (picture, some(list)) = content.cut(':') else panic("a picture's line has a colon")
+  (words, after) = unicode.split_suffix_where(list, c => c.is_space())
+  before = if names.is_empty() {
+    ""
+  } else if words.is_empty() {
+    " "
+  } else {
+    unicode.split_prefix_where(words, c => c.is_space()).0
+  }
+
+  "{picture}:{before}{names.join(", ")}{after}{line[content.size..]}"
+}
