@@ -4,6 +4,7 @@ import cores
 import io
 import system
 import ./advice { Advice }
+import ./balance { Balance }
 import ./changes
 import ./crew { Crew }
 import ./deck { Deck }
@@ -23,10 +24,11 @@ data Options {
 }
 
 type Command =
-  | report(deck: cli.File)               // show who is favored, and which words are used
-  | suggest(deck: cli.File, word: Text)  // find changes that make players use a word more
-  | advise(deck: cli.File, Answers)      // rate the questions that you could ask next
-  | practice(deck: cli.File)             // show how likely a player is to ask each word
+  | report(deck: cli.File)                        // show who is favored, and which words are used
+  | suggest(deck: cli.File, word: Text)           // find changes that make players use a word more
+  | advise(deck: cli.File, Answers)               // rate the questions that you could ask next
+  | practice(deck: cli.File)                      // show how likely a player is to ask each word
+  | balance(deck: cli.File, new: cli.File, Plan)  // redraw pictures to even that out
 
 data Answers {
   yes: List<Text>,        // you asked this word, and heard yes
@@ -34,6 +36,13 @@ data Answers {
   rival_yes: List<Text>,  // your rival asked this word, and heard yes
   rival_no: List<Text>,   // your rival asked this word, and heard no
 }
+
+data Plan {
+  redraws: Redraws = 5,  // redraw at most this many pictures
+  words: List<Text>,     // even out just the words that are named like this
+}
+
+type Redraws = Int where 1 <= it <= 100, "takes a whole number from 1 to 100"
 
 Options is cli.Cli { memory as "--memory MB", command as "COMMAND" }
 
@@ -43,6 +52,8 @@ Answers is cli.Cli {
   rival_yes as "--rival-yes WORD",
   rival_no as "--rival-no WORD"
 }
+
+Plan is cli.Cli { redraws as "--redraws N", words as "--word WORD" }
 
 table Exit    | code: u8 {
   look_alikes | 1
@@ -66,15 +77,16 @@ fn print(text: Str) {
   }
 }
 
-fn read_deck(file: cli.File) -> Deck {
-  text = io.read_text(file.path()) catch e { fail Stop { exit: :bad_input, message: e.unquoted() } }
-  Deck.parse(text) catch e {
-    fail Stop { exit: :bad_input, message: "{file.text()}: {e}" }
-  }
+fn read_text(file: cli.File) -> Text {
+  io.read_text(file.path()) catch e { fail Stop { exit: :bad_input, message: e.unquoted() } }
 }
 
-fn read_game(file: cli.File) -> Game {
-  deck = read_deck(file)
+// `text` is what the file holds.
+fn read_game(file: cli.File, text: Str) -> Game {
+  deck = Deck.parse(text) catch e {
+    fail Stop { exit: :bad_input, message: "{file.text()}: {e}" }
+  }
+
   Game.new(deck) catch found {
     print(report.look_alikes(deck, found))
     fail Stop { exit: :look_alikes, message: "{file.text()}: the deck wasn't solved" }
@@ -153,13 +165,44 @@ fn run_practice<n>(game: Game) {
   print(report.uses(game, practice.uses<n>(game)))
 }
 
-// The solver's bitmasks have `n` limbs.
-fn run_with_limbs<n>(game: Game, command: Command) {
+fn run_balance<n>(game: Game, text: Str, new: cli.File, plan: Plan) {
+  targets = if plan.words.is_empty() {
+    List.filled_by(game.deck.words.size, word => word)
+  } else {
+    plan.words.map(name => find_word(game.deck, name))
+  }
+
+  if io.exists(new.path()) catch e { fail not_saved(e) } {
+    fail Stop { exit: :bad_input, message: "{new.text()} already exists, so choose another name" }
+  }
+
+  var balance = Balance<n>(game, targets)
+  for number in 1..=plan.redraws {
+    made = balance.step() else {
+      print("No further redraw helps.\n")
+      break
+    }
+
+    print(report.step(game.deck, number, made, balance.least_use()))
+  }
+
+  print("\n" + report.heading(balance.game) + report.uses(balance.game, balance.uses))
+  file = balance.game.deck.rewrite(text)
+  memory.uninterrupted(() => io.save_new(new.path(), file)) catch e { fail not_saved(e) }
+}
+
+fn not_saved(error: io.Error) -> Stop {
+  Stop { exit: :lost_output, message: "the new deck can't be written: {error.unquoted()}" }
+}
+
+// The solver's bitmasks have `n` limbs. `text` is the deck's file.
+fn run_with_limbs<n>(game: Game, text: Str, command: Command) {
   match command {
     :report(_) => run_report<n>(game)
     :suggest(_, word) => run_suggest<n>(game, word)
     :advise(_, answers) => run_advise<n>(game, answers)
     :practice(_) => run_practice<n>(game)
+    :balance(_, new, plan) => run_balance<n>(game, text, new, plan)
   }
 }
 
@@ -167,19 +210,26 @@ fn run(command: Command) {
   // Any other output could be cut short when memory runs out.
   claim never uses Stdout except [print]
 
-  game = match command {
-    :report(file) | :suggest(file, _) | :advise(file, _) | :practice(file) => read_game(file)
+  // No file is ever replaced or left half written.
+  claim never uses files except [files.read, io.save_new]
+
+  file = match command {
+    :report(deck) | :suggest(deck, _) | :advise(deck, _) | :practice(deck) | :balance(deck, _, _) =>
+      deck
   }
+
+  text = read_text(file)
+  game = read_game(file, text)
 
   // There has to be room for the picture that a suggestion may add.
   match (game.deck.pictures.size + 1).ceil_div(limb_bits) {
-    1 => run_with_limbs<1>(game, command)
-    2 => run_with_limbs<2>(game, command)
-    3..=5 => run_with_limbs<5>(game, command)
-    6..=17 => run_with_limbs<17>(game, command)
-    18..=65 => run_with_limbs<65>(game, command)
-    66..=257 => run_with_limbs<257>(game, command)
-    else => run_with_limbs<1024>(game, command)
+    1 => run_with_limbs<1>(game, text, command)
+    2 => run_with_limbs<2>(game, text, command)
+    3..=5 => run_with_limbs<5>(game, text, command)
+    6..=17 => run_with_limbs<17>(game, text, command)
+    18..=65 => run_with_limbs<65>(game, text, command)
+    66..=257 => run_with_limbs<257>(game, text, command)
+    else => run_with_limbs<1024>(game, text, command)
   }
 }
 

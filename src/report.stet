@@ -7,6 +7,7 @@ import ./deck { Deck, Word }
 import ./game { Game, LookAlikes }
 import ./long_chance { LongChance }
 import ./pictures { Pictures }
+import ./redraw { Redraw }
 import ./usage { Usage, Verdict }
 
 pub fn look_alikes(deck: Deck, found: LookAlikes) -> Text {
@@ -143,6 +144,17 @@ pub fn uses(game: Game, by_word: [LongChance]) -> Text {
   var rows: List<List<Text>> = [["question", "use", "exactly"]]
   for (name, use) in named { rows.push([name, use.percent(), "{use}"]) }
   "\n{unicode.format_table(rows, [:left, :right])}"
+}
+
+pub fn step(deck: Deck, number: Int, made: Redraw, least_use: LongChance) -> Text {
+  var changes = List<Text>()
+  if not made.gained.is_empty() { changes.push("add {word_names(deck, made.gained)}") }
+  if not made.lost.is_empty() { changes.push("remove {word_names(deck, made.lost)}") }
+  """
+    {number}. Redraw {deck.pictures[made.picture]}: {changes.join("; ")}.
+       The least use of a target is then {least_use.with_percent()}.
+
+    """
 }
 
 pub fn position(deck: Deck, mine: Pictures, theirs: Pictures) -> Text {
