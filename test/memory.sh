@@ -68,6 +68,11 @@ expect_stop 100 advise deck --memory 100
 cards=$(cut -d: -f1 deck | paste -sd, - | sed 's/,/, /g')
 printf 'You have 36 left: %s.\nYour rival has 36 left: %s.\n' "$cards" "$cards" | diff - out
 
+expect_stop 100 practice deck --memory 100
+echo '36 pictures, 54 words, 54 different questions.' | diff - out
+expect_stop 100 balance deck new --memory 100
+[ ! -s out ] && [ ! -e new ] || { echo "a balance that stopped left something behind"; exit 1; }
+
 # It stops even if nobody reads its message, as the pipe for that is full.
 mkfifo stalled
 exec 3<> stalled
