@@ -50,15 +50,19 @@ pub fn Balance.step<n>(edit self) -> Redraw? {
 fn Balance.best_redraw<n>(self, word: Int) -> (Int, List<LongChance>)? {
   claim if result is some((picture, _)) { not @redrawn.has(picture) }
 
-  trials = parallel.filled_by(@game.deck.pictures.size, picture => {
-    if @redrawn.has(picture) { return none }
+  pictures = List
+    .filled_by(@game.deck.pictures.size, picture => picture)
+    .filter(picture => not @redrawn.has(picture))
+  trials = parallel.map(pictures, picture => {
     (_, after) = try redraw.attempt(@game, word, picture)
     some(practice.uses<n>(after))
   })
 
   var best: Int? = none, best_uses = copy @uses
-  for picture, trial in take trials {
-    if trial is some(uses) and @is_better(uses, best_uses) { (best, best_uses) = (picture, uses) }
+  for at, picture in pictures {
+    if trials[at] is some(uses) and @is_better(uses, best_uses) {
+      (best, best_uses) = (picture, uses)
+    }
   }
 
   (try best, best_uses)

@@ -28,13 +28,20 @@ pub type Deck {
 
 // No picture has two of the group's words.
 spec fn are_apart(words: [Word], group: [Int]) -> Bool {
-  (every word in group { 0 <= word < words.size }) and every a in group {
+  (every word in group { 0 <= word < words.size })
+    and every picture: Int { are_apart_on(words, group, picture) }
+}
+
+spec fn are_apart_on(words: [Word], group: [Int], picture: Int) -> Bool {
+  every a in group {
     every b in group {
-      every picture: Int {
-        a == b or not (words[a].describes.has(picture) and words[b].describes.has(picture))
-      }
+      a == b or not (describes(words, a, picture) and describes(words, b, picture))
     }
   }
+}
+
+spec fn describes(words: [Word], word: Int, picture: Int) -> Bool {
+  0 <= word < words.size and words[word].describes.has(picture)
 }
 
 spec fn is_within(set: Pictures, deck_size: Int) -> Bool {
@@ -167,6 +174,8 @@ fn groups_in(entries: [Entry], pictures: [Text], words: [Word]) -> List<List<Int
     if not entry.is_never_together() { continue }
     group = entry.find_words(words)
     for picture, name in pictures {
+      invariant every earlier in 0..picture { are_apart_on(words, group, earlier) }
+
       has = group.filter(word => words[word].describes.has(picture))
       if has.any(word => word != has[0]) {
         fail DeckError.at_line(entry.line, :together(name, has.map(word => words[word].name)))
@@ -181,6 +190,10 @@ fn groups_in(entries: [Entry], pictures: [Text], words: [Word]) -> List<List<Int
 
 // Returns the position of each word that the entry lists, once.
 fn Entry.find_words(self, words: [Word]) -> List<Int> {
+  claim if succeeds {
+    every word in result { 0 <= word < words.size }
+  }
+
   keys = words.map(word => key_of(word.name))
   var found = List<Int>(), unknown = List<Text>()
   for name in @words {
@@ -276,20 +289,65 @@ pub fn Deck.redrawn(self, picture: Int, reversed: [Int]) -> Deck {
   }
 
   claim @has_the_names_of(result)
-  claim every word in 0..@words.size {
+  claim every word: Int {
     every other: Int {
-      other == picture or result.says(word, other) == @says(word, other)
+      result.says(word, other) == @says_redrawn(picture, reversed, word, other)
     }
   }
 
   gained = reversed.filter(word => not @words[word].describes.has(picture))
   var words = copy @words
-  for at, word in @words {
-    clashes = word.describes.has(picture) and gained.any(new => @are_never_together(new, at))
-    if clashes or reversed.has(at) { words[at].describes.toggle(picture) }
+  for at in 0..@words.size {
+    invariant words.size == @words.size and words[at..] == @words[at..]
+    invariant every index in 0..at {
+      words[index].name == @words[index].name and every other: Int {
+        words[index].describes.has(other) == @says_redrawn(picture, reversed, index, other)
+      }
+    }
+
+    is_lost = @words[at].describes.has(picture) and gained.any(new => @are_never_together(new, at))
+    if is_lost or reversed.has(at) { words[at].describes.toggle(picture) }
+  }
+
+  prove every group in @never_together { are_apart(words, group) } by {
+    @stays_apart(picture, reversed, words, group)
   }
 
   Deck { ..self, words }
+}
+
+spec fn Deck.says_redrawn(self, redrawn: Int, reversed: [Int], word: Int, picture: Int) -> Bool {
+  if picture != redrawn { return @says(word, picture) }
+  if reversed.has(word) { return not @says(word, picture) }
+  @says(word, picture) and every other in reversed {
+    @says(other, picture) or not @are_never_together(other, word)
+  }
+}
+
+proof fn Deck.stays_apart(self, redrawn: Int, reversed: [Int], words: [Word], group: [Int]) {
+  require @never_together.has(group), words.size == @words.size
+  require every a in reversed {
+    every b in reversed {
+      @says(a, redrawn) or @says(b, redrawn) or not @are_never_together(a, b)
+    }
+  }
+
+  require every word: Int {
+    every picture: Int {
+      describes(words, word, picture) == @says_redrawn(redrawn, reversed, word, picture)
+    }
+  }
+
+  claim are_apart(words, group)
+
+  prove are_apart(@words, group)
+  prove every a in group {
+    every b in group { a == b or @are_never_together(a, b) }
+  }
+
+  prove every picture: Int { are_apart_on(words, group, picture) } by {
+    prove are_apart_on(@words, group, picture)
+  }
 }
 
 // The two differ at most in which words describe which pictures.
