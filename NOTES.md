@@ -24,7 +24,7 @@
 - A word is useless if it's never a best question, not even in a tie, in any game in which both players always ask a best question. A word that best play lets a player avoid is optional, and `suggest` finds changes for those too.
 - Verdicts count one player's questions. So a word that either player can leave to the other is optional, even if one of the two must sometimes ask it.
 - A deck with pictures that no question separates isn't solved, since some of its games could never be finished.
-- A suggestion changes just one word. One that would break a `never together:` line is left out, and the best of the rest are offered.
+- A suggestion that would break a `never together:` line is left out, and the best of the rest are offered.
 - A player has to ask a question whose answer isn't known yet, and can't pass. If the game is already lost or won whatever they ask, every such question counts as best.
 - The first player's advantage is their winning chance minus the second player's.
 - Percentages are rounded, half up, and only stand beside the exact fraction. Only a certainty shows as 0% or 100%.
@@ -38,11 +38,10 @@
 - A line ends with LF or CR LF. Any other line break in the middle of one, such as a lone CR, is refused, even in a comment.
 - A megabyte is 1,000,000 bytes. The limit counts all that the process has in RAM, even while it reads the deck, and not what the system has swapped out. If `--memory` is given twice, the last one counts.
 - If standard error is held up, as by a full pipe, and the run keeps growing meanwhile, it exits with 4 without its message.
-- A `never together:` line is read as a `words:` line is, but adds no words. There may be several, anywhere, and one with fewer than two different words rules nothing out. A line that names words that the deck lacks is a mistake, and so is one that a picture breaks. The message names those words, and the first such picture.
-- A word's use is the chance that a given player asks it, or a word merged with it, when a coin decides who starts and both players draw lots among the questions that `advise` calls best. Two questions that divide the remaining pictures alike have a lot each, and a question with several wordings has one.
+- A `never together:` line is read as a `words:` line is, but adds no words. One with fewer than two different words rules nothing out. A mistake's message names the words that the deck lacks, or else the first picture that breaks the line, and its words there.
+- In drawing lots, two questions that divide the remaining pictures alike have a lot each, and a question with several wordings has one.
 - Words that divide nothing aren't merged with each other. Each has its own row in `practice`, and its own redraws.
-- A redraw reverses one picture's answer to a word and to those merged with it, and takes away any word that's never together with one that it gains. It mustn't make look-alikes, or merge words that weren't merged just before it. It may leave a word dividing nothing.
-- One deck is better than another if its least used target has more use, or in a tie its second least used, and so on. Merged words are a target each, and a word that `--word` names twice is one.
-- Each step of `balance` takes the least used target that has a redraw that makes the deck better, and makes its best one. Ties go to the earlier word and the earlier picture. No picture is redrawn twice.
+- A redraw may leave a word dividing nothing, and may merge no words but those that were merged just before it.
+- Merged words are a target each, and a word that `--word` names twice is one. In choosing a redraw, ties go to the earlier word and the earlier picture.
 - A redrawn picture's line keeps its name, its comment and the order of its other words. The new words come last, and commas separate them all. A `words:` line that has to be added is the file's first.
-- NEW is written last, once the whole answer has been printed, so a run that stops before then leaves none. It's never written over anything: if something takes its name during the run, the run exits with 3.
+- A `balance` that stops before it has printed its whole answer leaves no NEW. If something else takes that name during the run, it's left alone, and the run exits with 3.
