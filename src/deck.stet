@@ -344,10 +344,6 @@ proof fn Deck.stays_apart(self, redrawn: Int, reversed: [Int], words: [Word], gr
   prove every a in group {
     every b in group { a == b or @are_never_together(a, b) }
   }
-
-  prove every picture: Int { are_apart_on(words, group, picture) } by {
-    prove are_apart_on(@words, group, picture)
-  }
 }
 
 // The two differ at most in which words describe which pictures.
