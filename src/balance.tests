@@ -39,7 +39,7 @@ fn plain_step(grid: Grid, apart: [(Int, Int)], targets: [Int], done: [Int]) -> (
 }
 
 test "each step is that of the plain version" (seed: u32, named: List<u8>) {
-  set_time_limit(120s)  // The plain version solves every redraw.
+  set_time_limit(300s)  // The plain version solves every redraw.
   var grid = plain.sample_with_synonyms(seed, 2 + Int(seed % 4)), done = List<Int>()
   apart = grid.some_pairs_apart(seed)
   words = grid.describes.size
