@@ -1,7 +1,7 @@
 # Notes
 
 ## Open questions about the spec
-- When a redrawn picture loses a word because of a `never together:` line, should the words merged with that one change too? For now they don't, as the ticket says only that the word is lost. So a face that gains "bald" and loses "long hair" doesn't gain its opposite, "short hair", and those two become separate questions.
+None.
 
 ## Rules that must always hold
 1. A question divides the remaining pictures exactly as my descriptions say.
@@ -15,7 +15,9 @@
 9. No deck's solving takes much more memory than I allowed: never more than half as much again, on any number of cores.
 10. A word's use lies within the report's "asked at least" and "at most", and is 0 only if it's useless.
 11. The deck that `balance` writes differs from mine by just the listed redraws, can be played, and has the uses that were printed.
-12. No suggested or redrawn picture has two words that are never together.
+12. No suggested or redrawn picture has two words that are never together, even if I've left one of them out.
+13. A word that I leave out is never recommended, and no chance counts on anyone asking it.
+14. Without `--without`, every answer is that of the whole deck.
 
 ## Other rules
 - A player wins as soon as an answer leaves one picture, and there's no guessing. So a gamble is an uneven question.
@@ -42,6 +44,9 @@
 - In drawing lots, two questions that divide the remaining pictures alike have a lot each, and a question with several wordings has one.
 - Words that divide nothing aren't merged with each other. Each has its own row in `practice`, and its own redraws.
 - A redraw may leave a word dividing nothing, and may merge no words but those that were merged just before it.
+- When a redraw takes a word from a picture to make room for another, the words merged with the lost one don't change. So a face that gains "bald" and loses "long hair" doesn't gain its opposite, "short hair".
 - Merged words are a target each, and a word that `--word` names twice is one. In choosing a redraw, ties go to the earlier word and the earlier picture.
 - A redrawn picture's line keeps its name, its comment and the order of its other words. The new words come last, and commas separate them all. A `words:` line that has to be added is the file's first.
 - A `balance` that stops before it has printed its whole answer leaves no NEW. If something else takes that name during the run, it's left alone, and the run exits with 3.
+- `--without` comes after the command's name. The whole deck is checked for mistakes first, then the words that are left out, and then whether the other words separate the pictures. So leaving out a word that I also give to `suggest` or `advise` exits with 2, even if it makes look-alikes.
+- A suggestion may redraw a word into a synonym or an opposite of one that's left out, since that one isn't a question.
