@@ -107,13 +107,25 @@ test "the most helpful changes come first" {
 }
 
 // Solves every changed deck in full and from its file, and picks the best of each kind at the end.
-fn slow_suggestions(grid: Grid, word: Int, apart: [(Int, Int)] = []) -> List<Suggestion> {
+// `cards` has the pictures as they're printed, of which `word` and the result count only the words
+// that aren't left out.
+fn slow_suggestions(
+  cards: Grid,
+  word: Int,
+  apart: [(Int, Int)] = [],
+  left_out: [Int] = [],
+) -> List<Suggestion> {
+  grid = cards.without(left_out)
+  on_cards = cards.other_words(left_out)[word]
   original = Game.new(Deck.parse(grid.file()))
   (_, before) = solved(original)
   var found = List<Suggestion>()
   for change in candidates(original, word) {
     changed = changed_grid(grid, word, change)
-    if not changed.keeps_apart(apart) { continue }
+    if change is not :drop(_) and not changed_grid(cards, on_cards, change).keeps_apart(apart) {
+      continue
+    }
+
     game = Game.new(Deck.parse(changed.file())) catch _ { continue }
     question = game.question_of(word) else continue
     if game.questions[question].words.size > 1 and change is :redraw(_) { continue }
@@ -177,6 +189,23 @@ test "it offers the best of the changes that keep words apart" (seed: u32, has_n
   before = tally.verdicts(game, edit crew)
   for word in 0..grid.describes.size {
     expect suggest(game, edit crew, before, word) == slow_suggestions(grid, word, apart)
+  }
+}
+
+test "words that are left out are kept apart too" (seed: u32, first: u8, second: u8) {
+  var grid = plain.sample_with_synonyms(seed, 2 + Int(seed % 6))
+  left_out = [first, second].map(word => Int(word) % grid.describes.size).list()
+  apart = grid.some_pairs_apart(seed)
+  deck = Deck.parse(grid.file() + plain.never_together_lines(apart))
+  game = Game.new(deck.without(left_out.map(word => "w{word}"))) catch _ {
+    expect grid.without(left_out).has_look_alikes()
+    return
+  }
+
+  var crew = Crew<1>(game, cores: 3)
+  before = tally.verdicts(game, edit crew)
+  for word in 0..before.size {
+    expect suggest(game, edit crew, before, word) == slow_suggestions(grid, word, apart, left_out)
   }
 }
 

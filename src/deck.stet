@@ -4,7 +4,7 @@
 //     Anna: hat, red hair
 //     Ben:
 //     never together: hat, red hair   # So is this one.
-part rewriting
+part leaving_out, rewriting
 
 import unicode
 import ./facts/limbs { same_pictures }
@@ -16,11 +16,12 @@ pub const max_pictures = 65_535
 pub data Word { name: Text, describes: Pictures }
 
 // Pictures and words are known by their positions in these lists. `never_together` has the words of
-// each such line.
+// each such line. The words in `left_out` have no position, so nothing can ask them.
 pub type Deck {
   pub readonly pictures: List<Text>,
   pub readonly words: List<Word>,
   pub readonly never_together: List<List<Int>>,
+  left_out: List<LeftOut> = [],
 }
   claim @pictures.size >= 2
   claim every word in @words { is_within(word.describes, @pictures.size) }
@@ -262,13 +263,14 @@ pub fn Deck.are_never_together(self, a: Int, b: Int) -> Bool {
   a != b and @never_together.any(group => group.has(a) and group.has(b))
 }
 
-// Tests whether a picture could gain a word, and keep all of its others.
+// Tests whether a picture could gain a word, and keep all of its others, even those left out.
 pub fn Deck.has_room_for(self, picture: Int, word: Int) -> Bool {
-  claim result == every other: Int {
-    not (@are_never_together(word, other) and @says(other, picture))
-  }
+  claim result
+    == (not @clashes_with_left_out(picture, word) and every other: Int {
+      not (@are_never_together(word, other) and @says(other, picture))
+    })
 
-  @never_together.all(group => {
+  not @clashes_with_left_out(picture, word) and @never_together.all(group => {
     not group.has(word)
       or group.all(other => other == word or not @words[other].describes.has(picture))
   })
@@ -278,6 +280,7 @@ pub fn Deck.has_room_for(self, picture: Int, word: Int) -> Bool {
 // that's never together with one that it gains.
 pub fn Deck.redrawn(self, picture: Int, reversed: [Int]) -> Deck {
   require 0 <= picture < @pictures.size, every word in reversed { 0 <= word < @words.size }
+  require @left_out.is_empty()  // A word that's left out couldn't be taken from the picture.
 
   // Merged words meet this, as those that are gained together already share another picture.
   require every a in reversed {

@@ -236,6 +236,21 @@ test "a never-together line's mistake names the words, and any picture" {
   expect Deck.parse("Anna: hat\nnever together: hat") fails :too_few_pictures
 }
 
+test "the words that aren't left out keep their order, their pictures and their rules" {
+  deck = Deck.parse("{hair}never together: long hair, bald\nnever together: curly hair, bald")
+  lesson = deck.without([" Long  HAIR", "hat", "hat"])
+  expect lesson.pictures == deck.pictures and lesson.words == deck.words[2..]
+  expect lesson.are_never_together(0, 1) and deck.without([]) == deck
+}
+
+test "a picture has no more room for a word when another is left out" {
+  deck = Deck.parse("{hair}never together: long hair, bald")
+  lesson = deck.without(["long hair"])
+  (bald, curly) = (1, 2)
+  expect [0, 1, 2].map(picture => lesson.has_room_for(picture, bald)) == [false, true, false]
+  expect lesson.has_room_for(each(0..3), curly)
+}
+
 // Returns the file in which the first picture has the other answer to a word.
 fn rewritten(text: Str, name: Str) -> Text {
   deck = Deck.parse(text)

@@ -67,6 +67,15 @@ pub fn Grid.file(self) -> Text {
   text
 }
 
+pub fn Grid.other_words(self, left_out: [Int]) -> List<Int> {
+  List.filled_by(@describes.size, word => word).filter(word => not left_out.has(word))
+}
+
+// Deletes some words from every line.
+pub fn Grid.without(self, left_out: [Int]) -> Grid {
+  Grid { size: @size, describes: @other_words(left_out).map(word => @describes[word]) }
+}
+
 // Returns about half of the pairs of words that no picture has both of.
 pub fn Grid.some_pairs_apart(self, seed: u32) -> List<(Int, Int)> {
   var rng = random.new(u64(seed)), pairs = List<(Int, Int)>()
