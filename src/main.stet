@@ -18,17 +18,22 @@ import ./tally
 import ./usage { Verdict }
 
 // Solves a two-player picture-guessing race, to show which words a deck makes its players use.
+// Every command but balance takes --without WORD, to leave a word out for one lesson.
 data Options {
   memory: Megabytes = 1000,  // stop if the run needs more megabytes than this
   command: Command,
 }
 
 type Command =
-  | report(deck: cli.File)                        // show who is favored, and which words are used
-  | suggest(deck: cli.File, word: Text)           // find changes that make players use a word more
-  | advise(deck: cli.File, Answers)               // rate the questions that you could ask next
-  | practice(deck: cli.File)                      // show how likely a player is to ask each word
+  | report(deck: cli.File, Lesson)                // show who is favored, and which words are used
+  | suggest(deck: cli.File, word: Text, Lesson)   // find changes that make players use a word more
+  | advise(deck: cli.File, Answers, Lesson)       // rate the questions that you could ask next
+  | practice(deck: cli.File, Lesson)              // show how likely a player is to ask each word
   | balance(deck: cli.File, new: cli.File, Plan)  // redraw pictures to even that out
+
+data Lesson {
+  without: List<Text>,  // leave this word out, so that nobody may ask it
+}
 
 data Answers {
   yes: List<Text>,        // you asked this word, and heard yes
@@ -46,6 +51,8 @@ type Redraws = Int where 1 <= it <= 100, "takes a whole number from 1 to 100"
 
 Options is cli.Cli { memory as "--memory MB", command as "COMMAND" }
 
+Lesson is cli.Cli { without as "--without WORD" }
+
 Answers is cli.Cli {
   yes as "--yes WORD",
   no as "--no WORD",
@@ -54,6 +61,23 @@ Answers is cli.Cli {
 }
 
 Plan is cli.Cli { redraws as "--redraws N", words as "--word WORD" }
+
+fn Command.left_out(self) -> List<Text> {
+  match self {
+    :report(_, lesson) | :suggest(_, _, lesson) | :advise(_, _, lesson) | :practice(_, lesson) =>
+      lesson.without
+    :balance(_, _, _) => []
+  }
+}
+
+// Returns the words that the command names as questions.
+fn Command.asked(self) -> List<Text> {
+  match self {
+    :suggest(_, word, _) => [word]
+    :advise(_, answers, _) => answers.yes + answers.no + answers.rival_yes + answers.rival_no
+    :report(_, _) | :practice(_, _) | :balance(_, _, _) => []
+  }
+}
 
 table Exit    | code: u8 {
   look_alikes | 1
@@ -82,11 +106,19 @@ fn read_text(file: cli.File) -> Text {
 }
 
 // `text` is what the file holds.
-fn read_game(file: cli.File, text: Str) -> Game {
-  deck = Deck.parse(text) catch e {
+fn read_game(file: cli.File, text: Str, command: Command) -> Game {
+  whole = Deck.parse(text) catch e {
     fail Stop { exit: :bad_input, message: "{file.text()}: {e}" }
   }
 
+  left_out = command.left_out().map(name => find_word(whole, name))
+  for name in command.asked() {
+    if whole.find_word(name) is some(word) and left_out.has(word) {
+      fail Stop { exit: :bad_input, message: "'{name}' is left out, so nobody may ask it" }
+    }
+  }
+
+  deck = whole.without(command.left_out())
   Game.new(deck) catch found {
     print(report.look_alikes(deck, found))
     fail Stop { exit: :look_alikes, message: "{file.text()}: the deck wasn't solved" }
@@ -198,10 +230,10 @@ fn not_saved(error: io.Error) -> Stop {
 // The solver's bitmasks have `n` limbs. `text` is the deck's file.
 fn run_with_limbs<n>(game: Game, text: Str, command: Command) {
   match command {
-    :report(_) => run_report<n>(game)
-    :suggest(_, word) => run_suggest<n>(game, word)
-    :advise(_, answers) => run_advise<n>(game, answers)
-    :practice(_) => run_practice<n>(game)
+    :report(_, _) => run_report<n>(game)
+    :suggest(_, word, _) => run_suggest<n>(game, word)
+    :advise(_, answers, _) => run_advise<n>(game, answers)
+    :practice(_, _) => run_practice<n>(game)
     :balance(_, new, plan) => run_balance<n>(game, text, new, plan)
   }
 }
@@ -214,12 +246,15 @@ fn run(command: Command) {
   claim never uses files except [files.read, io.save_new]
 
   file = match command {
-    :report(deck) | :suggest(deck, _) | :advise(deck, _) | :practice(deck) | :balance(deck, _, _) =>
-      deck
+    :report(deck, _)
+      | :suggest(deck, _, _)
+      | :advise(deck, _, _)
+      | :practice(deck, _)
+      | :balance(deck, _, _) => deck
   }
 
   text = read_text(file)
-  game = read_game(file, text)
+  game = read_game(file, text, command)
 
   // There has to be room for the picture that a suggestion may add.
   match (game.deck.pictures.size + 1).ceil_div(limb_bits) {
