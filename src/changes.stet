@@ -50,8 +50,12 @@ spec fn Change.separates_after(self, deck: Deck, word: Int, a: Int, b: Int) -> B
   }
 }
 
-// No picture has two words that are never together.
+// No picture has two words that are never together, even if one of them is left out.
 pub spec fn Change.keeps_apart(self, deck: Deck, word: Int) -> Bool {
+  if self is :redraw(drawn) | :add_near_copy(drawn) and deck.clashes_with_left_out(drawn, word) {
+    return false
+  }
+
   every picture: Int {
     every a: Int {
       every b: Int {

@@ -107,6 +107,17 @@ fn read_text(file: cli.File) -> Text {
 
 // `text` is what the file holds.
 fn read_game(file: cli.File, text: Str, command: Command) -> Game {
+  // The game is that of the file, and has no word that's left out.
+  claim if succeeds {
+    any Deck.parse(read) returned parsed {
+      read == text and result.deck == parsed.without(command.left_out())
+    }
+  }
+
+  claim if succeeds {
+    every name in command.left_out() { result.deck.find_word(name) is none }
+  }
+
   whole = Deck.parse(text) catch e {
     fail Stop { exit: :bad_input, message: "{file.text()}: {e}" }
   }
