@@ -101,11 +101,6 @@ proof fn Deck.kept_stay_apart(self, kept: [Int], words: [Word], was: [Int], grou
 
   require every at in group { 0 <= at < kept.size and was.has(kept[at]) }
   claim are_apart(words, group)
-
-  prove are_apart(@words, was)
-  prove every picture: Int { are_apart_on(words, group, picture) } by {
-    prove are_apart_on(@words, was, picture)
-  }
 }
 
 // Returns the new positions of those of the words that are kept.
