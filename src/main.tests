@@ -42,6 +42,7 @@ const people: [u8] = embed "../decks/people.txt"
 test "the README's commands work on the sample deck" with scenarios {
   (command, line) = each(
     ("report deck", "Needed, however ties are broken: hat, glasses."),
+    ("report deck --without earrings", "12 pictures, 11 words, 8 different questions."),
     ("suggest deck earrings", "'earrings' is optional. Any one of these changes helps:"),
     ("advise deck --no hat --rival-yes hat --rival-yes young", "Best to ask: bald."),
   )

@@ -63,6 +63,11 @@ for blocks in 1 4 16 64 256 512 1028; do
   if [ -f narrowest ]; then diff narrowest out; else cp out narrowest; fi
 done
 
+# Leaving words out of the largest of those is the same as deleting them.
+"$PROGRAM" advise deck --yes last --rival-yes last --without first > out
+sed 's/ first,//' deck > shorter
+"$PROGRAM" advise shorter --yes last --rival-yes last | diff out -
+
 # Follow a suggestion as a teacher would, and see that the word is then needed.
 random_deck 30 20 0 | sed 's/$/ person/' > deck
 "$PROGRAM" suggest deck person > out
