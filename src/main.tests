@@ -755,6 +755,90 @@ test "no bald person with long hair is suggested when long hair is left out" wit
   })
 }
 
+const eye_colors = """
+  words: brown eyes, blue eyes, green eyes, hat, glasses, beard
+  never together: brown eyes, blue eyes, green eyes
+
+  """
+
+const with_eyes = """
+  Anna: brown eyes, glasses, beard
+  Ben: blue eyes
+  Cleo: blue eyes, hat, glasses
+  Dev: green eyes, hat, glasses
+  Elif: green eyes, hat, beard
+  Femi: brown eyes
+
+  """
+
+test "a redraw may swap a face's eye color, but not leave it with none" with scenarios {
+  with_deck(eye_colors + with_eyes, () => {
+    stdout = """
+      1. Redraw Anna: add blue eyes; remove brown eyes.
+         The least use of a target is then 407/1800 (23%).
+      2. Redraw Elif: remove hat.
+         The least use of a target is then 2087/8100 (26%).
+
+      6 pictures, 6 words, 6 different questions.
+
+      question    use  exactly
+      green eyes  42%  4541/10800
+      beard       38%  6209/16200
+      hat         36%  2887/8100
+      glasses     28%  8983/32400
+      blue eyes   27%  22/81
+      brown eyes  26%  2087/8100
+
+      """
+    expect run_command("balance deck new --redraws 2") == CommandResult { stdout }
+  })
+}
+
+test "no face without an eye color is suggested, even if a color is left out" with scenarios {
+  cards = """
+    Anna: brown eyes, glasses, beard
+    Ben: green eyes, hat, glasses, beard
+    Cleo: brown eyes, glasses
+    Dev: blue eyes, glasses
+    Elif: brown eyes, hat, glasses
+    Femi: brown eyes, hat, beard
+
+    """
+  with_deck(eye_colors + cards, () => {
+    stdout = """
+      6 pictures, 5 words, 5 different questions.
+
+      'blue eyes' is optional. Any one of these changes helps:
+        1. Drop from the game: brown eyes.
+           It becomes needed: asked at least 7/18 (39%), at most 17/24 (71%).
+           The first player then wins 13/18 (72%).
+           The verdict gets worse for: brown eyes.
+
+      """
+    expect run_command("suggest deck 'blue eyes' --without 'green eyes'")
+      == CommandResult { stdout }
+  })
+}
+
+test "if one face has no eye color, another like that may be suggested" with scenarios {
+  with_deck(eye_colors + with_eyes.replace("Ben: blue eyes", "Ben:"), () => {
+    stdout = """
+      6 pictures, 6 words, 6 different questions.
+
+      'green eyes' is optional. Any one of these changes helps:
+        1. Add a picture that's just like Dev, but without 'green eyes'.
+           It becomes needed: asked at least 10/49 (20%), at most 69/98 (70%).
+           The first player then wins 33/49 (67%).
+        2. Drop from the game: blue eyes.
+           It becomes needed: asked at least 1/12 (8%), at most 1 (100%).
+           The first player then wins 13/18 (72%).
+           The verdict gets worse for: blue eyes.
+
+      """
+    expect run_command("suggest deck 'green eyes'") == CommandResult { stdout }
+  })
+}
+
 test "balance leaves no word out" with scenarios {
   with_deck(six_faces, () => {
     expect run_command("balance deck new --without scarf")
