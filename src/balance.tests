@@ -20,11 +20,17 @@ fn is_plainly_better(a: [(LongRatio, Int)], b: [(LongRatio, Int)]) -> Bool {
 }
 
 // Returns the picture that the next step redraws, and the deck that it makes.
-fn plain_step(grid: Grid, apart: [(Int, Int)], targets: [Int], done: [Int]) -> (Int, Grid)? {
+fn plain_step(
+  grid: Grid,
+  apart: [List<Int>],
+  full: [List<Int>],
+  targets: [Int],
+  done: [Int],
+) -> (Int, Grid)? {
   now = plain_ranking(grid, targets)
   for (_, word) in now {
     helpful = grid.everyone().filter_map(picture => {
-      after = try grid.redrawn(apart, word, picture)
+      after = try grid.redrawn(apart, full, word, picture)
       ranking = plain_ranking(after, targets)
       if done.has(picture) or not is_plainly_better(ranking, now) { return none }
       some((picture, after, ranking))
@@ -38,10 +44,9 @@ fn plain_step(grid: Grid, apart: [(Int, Int)], targets: [Int], done: [Int]) -> (
   none
 }
 
-test "each step is that of the plain version" (seed: u32, named: List<u8>) {
-  set_time_limit(300s)  // The plain version solves every redraw.
-  var grid = plain.sample_with_synonyms(seed, 2 + Int(seed % 4)), done = List<Int>()
-  apart = grid.some_pairs_apart(seed)
+fn expect_plain_steps(given: Grid, seed: u32, named: [u8]) {
+  var grid = copy given, done = List<Int>()
+  apart = given.some_lines(seed)
   words = grid.describes.size
   targets = if named.is_empty() {
     List.filled_by(words, word => word)
@@ -51,7 +56,7 @@ test "each step is that of the plain version" (seed: u32, named: List<u8>) {
 
   game = Game.new(Deck.parse(grid.file() + plain.never_together_lines(apart)))
   var balance = Balance<1>(game, targets)
-  while plain_step(grid, apart, targets, done) is some((picture, after)) {
+  while plain_step(grid, apart, given.full_lines(apart), targets, done) is some((picture, after)) {
     expect balance.step()?.picture == picture
     expect balance.game.deck.words == Deck.parse(after.file()).words
     expect balance.uses == practice.uses<1>(balance.game)
@@ -61,6 +66,16 @@ test "each step is that of the plain version" (seed: u32, named: List<u8>) {
   }
 
   expect balance.step() is none
+}
+
+test "each step is that of the plain version" (seed: u32, named: List<u8>) {
+  set_time_limit(300s)  // The plain version solves every redraw.
+  expect_plain_steps(plain.sample_with_synonyms(seed, 2 + Int(seed % 4)), seed, named)
+}
+
+test "so it is when each picture has a color" (seed: u32, named: List<u8>) {
+  set_time_limit(300s)
+  expect_plain_steps(plain.sample(seed, 2 + Int(seed % 4), 1).with_colors(seed), seed, named)
 }
 
 test "a tie goes to the earlier word and the earlier picture, however the targets are named" {

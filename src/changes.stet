@@ -67,6 +67,22 @@ pub spec fn Change.keeps_apart(self, deck: Deck, word: Int) -> Bool {
   }
 }
 
+// A picture that's redrawn or copied keeps any word of a full line that it had. So it still has one
+// of each, even if that word is left out.
+pub spec fn Change.keeps_lines_full(self, deck: Deck, word: Int) -> Bool {
+  (original, drawn) = match self {
+    :redraw(picture) => (picture, picture)
+    :add_near_copy(picture) => (picture, deck.pictures.size)
+    :drop(_) => return true
+  }
+
+  every had: Int {
+    if deck.is_on_full_line(had) and deck.says(had, original) {
+      @says_after(deck, word, had, drawn)
+    }
+  }
+}
+
 fn Change.can_be_drawn(self, deck: Deck, word: Int) -> Bool {
   claim if result { @keeps_apart(deck, word) }
 
@@ -91,6 +107,7 @@ pub fn suggest<n>(
 ) -> List<Suggestion> {
   claim every suggestion in result { suggestion.change.keeps_playable(game.deck, word) }
   claim every suggestion in result { suggestion.change.keeps_apart(game.deck, word) }
+  claim every suggestion in result { suggestion.change.keeps_lines_full(game.deck, word) }
 
   goal = Goal<n>.of(game, before, word)
   if before[word] == :needed { return [] }

@@ -112,7 +112,7 @@ test "the most helpful changes come first" {
 fn slow_suggestions(
   cards: Grid,
   word: Int,
-  apart: [(Int, Int)] = [],
+  apart: [List<Int>] = [],
   left_out: [Int] = [],
 ) -> List<Suggestion> {
   grid = cards.without(left_out)
@@ -122,8 +122,11 @@ fn slow_suggestions(
   var found = List<Suggestion>()
   for change in candidates(original, word) {
     changed = changed_grid(grid, word, change)
-    if change is not :drop(_) and not changed_grid(cards, on_cards, change).keeps_apart(apart) {
-      continue
+    if change is not :drop(_) {
+      drawn = changed_grid(cards, on_cards, change)
+      if not drawn.keeps_apart(apart) or not drawn.has_one_of_each(cards.full_lines(apart)) {
+        continue
+      }
     }
 
     game = Game.new(Deck.parse(changed.file())) catch _ { continue }
@@ -183,7 +186,7 @@ test "it offers the best of the changes that keep words apart" (seed: u32, has_n
   }
 
   grid.describes.push(List.filled(size, false))
-  apart = grid.some_pairs_apart(seed)
+  apart = grid.some_lines(seed)
   game = Game.new(Deck.parse(grid.file() + plain.never_together_lines(apart)))
   var crew = Crew<1>(game, cores: 3)
   before = tally.verdicts(game, edit crew)
@@ -192,10 +195,9 @@ test "it offers the best of the changes that keep words apart" (seed: u32, has_n
   }
 }
 
-test "words that are left out are kept apart too" (seed: u32, first: u8, second: u8) {
-  var grid = plain.sample_with_synonyms(seed, 2 + Int(seed % 6))
-  left_out = [first, second].map(word => Int(word) % grid.describes.size).list()
-  apart = grid.some_pairs_apart(seed)
+fn expect_slow_suggestions(grid: Grid, seed: u32, named: [u8]) {
+  left_out = named.map(word => Int(word) % grid.describes.size)
+  apart = grid.some_lines(seed)
   deck = Deck.parse(grid.file() + plain.never_together_lines(apart))
   game = Game.new(deck.without(left_out.map(word => "w{word}"))) catch _ {
     expect grid.without(left_out).has_look_alikes()
@@ -207,6 +209,21 @@ test "words that are left out are kept apart too" (seed: u32, first: u8, second:
   for word in 0..before.size {
     expect suggest(game, edit crew, before, word) == slow_suggestions(grid, word, apart, left_out)
   }
+}
+
+test "words that are left out are kept apart too" (seed: u32, first: u8, second: u8) {
+  expect_slow_suggestions(plain.sample_with_synonyms(seed, 2 + Int(seed % 6)), seed, [
+    first,
+    second,
+  ])
+}
+
+test "it offers the best of the changes that leave each picture a color" (
+  seed: u32,
+  left_out: u8?,
+) {
+  grid = plain.sample(seed, 2 + Int(seed % 6), 2).with_colors(seed)
+  expect_slow_suggestions(grid, seed, if left_out is some(word) { [word] } else { [] })
 }
 
 test "a picture that can't gain the word doesn't stand in for its twins" {

@@ -16,16 +16,32 @@ pub const max_pictures = 65_535
 pub data Word { name: Text, describes: Pictures }
 
 // Pictures and words are known by their positions in these lists. `never_together` has the words of
-// each such line. The words in `left_out` have no position, so nothing can ask them.
+// each such line, and `full_lines` has those of the lines that were full when the deck was read.
+// The words in `left_out` have no position, so nothing can ask them.
 pub type Deck {
   pub readonly pictures: List<Text>,
   pub readonly words: List<Word>,
   pub readonly never_together: List<List<Int>>,
+  pub readonly full_lines: List<List<Int>>,
   left_out: List<LeftOut> = [],
 }
   claim @pictures.size >= 2
   claim every word in @words { is_within(word.describes, @pictures.size) }
   claim every group in @never_together { are_apart(@words, group) }
+  claim if @left_out.is_empty() {
+    every line in @full_lines { all_have_one(@words, line, @pictures.size) }
+  }
+
+// A never-together line is *full* if it has several words, and every picture has one of them.
+spec fn is_full(words: [Word], line: [Int], deck_size: Int) -> Bool {
+  line.size > 1 and all_have_one(words, line, deck_size)
+}
+
+spec fn all_have_one(words: [Word], line: [Int], deck_size: Int) -> Bool {
+  every picture in 0..deck_size {
+    any word in line { describes(words, word, picture) }
+  }
+}
 
 // No picture has two of the group's words.
 spec fn are_apart(words: [Word], group: [Int]) -> Bool {
@@ -103,11 +119,15 @@ pub fn Deck.parse(text: Str) -> Deck {
     any parse_entries(read) returned entries { read == text and result.follows(cards_in(entries)) }
   }
 
+  claim if succeeds { result.knows_its_full_lines() }
+
   Deck.of(parse_entries(text))
 }
 
 fn Deck.of(entries: [Entry]) -> Deck {
-  claim if succeeds { result.follows(cards_in(entries)) }
+  claim if succeeds {
+    result.follows(cards_in(entries)) and result.knows_its_full_lines()
+  }
 
   headings = entries.filter(entry => entry.is_heading())
   cards = cards_in(entries)
@@ -133,7 +153,9 @@ fn Deck.of(entries: [Entry]) -> Deck {
 
   if cards.size < 2 { fail DeckError.too_few_pictures }
   (pictures, listed) = (cards.map(card => card.name), words.values())
-  deck = Deck { pictures, words: listed, never_together: groups_in(entries, pictures, listed) }
+  never_together = groups_in(entries, pictures, listed)
+  full_lines = never_together.filter(line => line.size > 1 and is_on_all(listed, line, cards.size))
+  deck = Deck { pictures, words: listed, never_together, full_lines }
   prove every word in deck.words { word.follows(cards) }
   prove every at, word in deck.words { key_of(word.name) == words.keys()[at] }
   prove deck.words.all_distinct(word => key_of(word.name))
@@ -160,6 +182,22 @@ spec fn Word.follows(self, cards: [Entry]) -> Bool {
 }
 
 spec fn Entry.lists(self, key: Text) -> Bool { @words.any(name => key_of(name) == key) }
+
+spec fn Deck.knows_its_full_lines(self) -> Bool {
+  every line: List<Int> {
+    @full_lines.has(line) == (@never_together.has(line) and is_full(@words, line, @pictures.size))
+  }
+}
+
+fn is_on_all(words: [Word], line: [Int], deck_size: Size) -> Bool {
+  claim result == all_have_one(words, line, deck_size)
+
+  for picture in 0..deck_size {
+    if not line.any(word => words[word].describes.has(picture)) { return false }
+  }
+
+  true
+}
 
 fn cards_in(entries: [Entry]) -> List<Entry> { entries.filter(entry => entry.is_card()) }
 
@@ -263,6 +301,8 @@ pub fn Deck.are_never_together(self, a: Int, b: Int) -> Bool {
   a != b and @never_together.any(group => group.has(a) and group.has(b))
 }
 
+pub fn Deck.is_on_full_line(self, word: Int) -> Bool { @full_lines.any(line => line.has(word)) }
+
 // Tests whether a picture could gain a word, and keep all of its others, even those left out.
 pub fn Deck.has_room_for(self, picture: Int, word: Int) -> Bool {
   claim result
@@ -353,6 +393,7 @@ proof fn Deck.stays_apart(self, redrawn: Int, reversed: [Int], words: [Word], gr
 pub spec fn Deck.has_the_names_of(self, other: Deck) -> Bool {
   @pictures == other.pictures
     and @never_together == other.never_together
+    and @full_lines == other.full_lines
     and @words.size == other.words.size
     and every at, word in @words { word.name == other.words[at].name }
 }

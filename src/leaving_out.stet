@@ -21,6 +21,13 @@ pub fn Deck.without(self, names: [Text]) -> Deck {
     }
   }
 
+  // Nor does it take another word off a full line.
+  claim every at, word in result.words {
+    any was, same in @words {
+      same == word and result.is_on_full_line(at) == @is_on_full_line(was)
+    }
+  }
+
   keys = names.map(name => key_of(tidy(name)))
   var kept = List<Int>(), gone = List<Int>()
   for at, word in @words {
@@ -62,16 +69,26 @@ fn Deck.with_only(self, kept: [Int], gone: [Int]) -> Deck {
     }
   }
 
+  claim every at, was in kept { result.is_on_full_line(at) == @is_on_full_line(was) }
+
   words = kept.map(word => @words[word])
   never_together = @never_together.map(group => renumbered(group, kept))
   prove every at, group in never_together { are_apart(words, group) } by {
     @kept_stay_apart(kept, words, @never_together[at], group)
   }
 
+  full_lines = @full_lines.map(line => renumbered(line, kept))
+  prove every at, line in full_lines {
+    not gone.is_empty() or all_have_one(words, line, @pictures.size)
+  } by {
+    @kept_stay_full(kept, gone, words, @full_lines[at], line)
+  }
+
   lesson = Deck {
     pictures: @pictures,
     words,
     never_together,
+    full_lines,
     left_out: gone.map(word => LeftOut {
       describes: @words[word].describes,
       never_with: renumbered(kept.filter(other => @are_never_together(word, other)), kept),
@@ -101,6 +118,31 @@ proof fn Deck.kept_stay_apart(self, kept: [Int], words: [Word], was: [Int], grou
 
   require every at in group { 0 <= at < kept.size and was.has(kept[at]) }
   claim are_apart(words, group)
+}
+
+proof fn Deck.kept_stay_full(
+  self,
+  kept: [Int],
+  gone: [Int],
+  words: [Word],
+  was: [Int],
+  line: [Int],
+) {
+  require all_have_one(@words, was, @pictures.size), @is_sorted_into(@words.size, kept, gone)
+  require words.size == kept.size
+  require every at, word in kept { 0 <= word < @words.size and words[at] == @words[word] }
+  require every at, word in kept { line.has(at) == was.has(word) }
+  claim not gone.is_empty() or all_have_one(words, line, @pictures.size)
+
+  if not gone.is_empty() { return }
+  prove every picture in 0..@pictures.size {
+    any at in line { describes(words, at, picture) }
+  } by {
+    if was.first_where(word => describes(@words, word, picture)) is some(word) {
+      prove kept.has(word)
+      if kept.find(word) is some(at) { prove line.has(at) and describes(words, at, picture) }
+    }
+  }
 }
 
 // Returns the new positions of those of the words that are kept.

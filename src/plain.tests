@@ -76,24 +76,48 @@ pub fn Grid.without(self, left_out: [Int]) -> Grid {
   Grid { size: @size, describes: @other_words(left_out).map(word => @describes[word]) }
 }
 
-// Returns about half of the pairs of words that no picture has both of.
-pub fn Grid.some_pairs_apart(self, seed: u32) -> List<(Int, Int)> {
-  var rng = random.new(u64(seed)), pairs = List<(Int, Int)>()
+// Adds three colors, of which each picture has one, though in some decks the first has none.
+pub fn Grid.with_colors(self, seed: u32) -> Grid {
+  var rng = random.new(u64(seed) + 1), grid = copy self
+  colors = List.filled_by(@size, picture => rng.below(if picture == 0 { 4 } else { 3 }))
+  for color in 0..3 { grid.describes.push(colors.map(own => own == color)) }
+  grid
+}
+
+// Returns the words of some never-together lines: about half of the pairs that no picture has both
+// of, and the last three words if no picture has two of them.
+pub fn Grid.some_lines(self, seed: u32) -> List<List<Int>> {
+  var rng = random.new(u64(seed)), lines = List<List<Int>>()
   for b in 0..@describes.size {
     for a in 0..b {
-      if @keeps_apart([(a, b)]) and rng.below(2) == 0 { pairs.push((a, b)) }
+      if @keeps_apart([[a, b]]) and rng.below(2) == 0 { lines.push([a, b]) }
     }
   }
 
-  pairs
+  last = @other_words([]).last_items(3).list()
+  if @keeps_apart([last]) { lines.push(last) }
+  lines
 }
 
-pub fn Grid.keeps_apart(self, pairs: [(Int, Int)]) -> Bool {
-  pairs.all(((a, b)) => not @everyone().any(at => @describes[a][at] and @describes[b][at]))
+fn Grid.count_on(self, picture: Int, words: [Int]) -> Int {
+  words.count(word => @describes[word][picture])
 }
 
-pub fn never_together_lines(pairs: [(Int, Int)]) -> Text {
-  pairs.map(((a, b)) => "never together: w{a}, w{b}\n").join("")
+pub fn Grid.keeps_apart(self, lines: [List<Int>]) -> Bool {
+  lines.all(line => @everyone().all(picture => @count_on(picture, line) <= 1))
+}
+
+// Returns the lines of several words that every picture has one of.
+pub fn Grid.full_lines(self, lines: [List<Int>]) -> List<List<Int>> {
+  lines.filter(line => line.size > 1 and @has_one_of_each([line]))
+}
+
+pub fn Grid.has_one_of_each(self, lines: [List<Int>]) -> Bool {
+  lines.all(line => @everyone().all(picture => @count_on(picture, line) > 0))
+}
+
+pub fn never_together_lines(lines: [List<Int>]) -> Text {
+  lines.map(line => "never together: {line.map(word => "w{word}").join(", ")}\n").join("")
 }
 
 pub fn Grid.left_after(self, left: [Int], word: Int, answer: Bool) -> List<Int> {
@@ -285,15 +309,17 @@ pub fn Grid.are_merged(self, a: Int, b: Int) -> Bool {
   a == b or (@is_same_question(a, b) and @describes[a].has(true) and @describes[a].has(false))
 }
 
-// Redraws a picture for a word, if that's allowed. `apart` has the words that are never together.
-pub fn Grid.redrawn(self, apart: [(Int, Int)], word: Int, picture: Int) -> Grid? {
+// Redraws a picture for a word, if that's allowed. `apart` has the never-together lines, and `full`
+// those that were full in the teacher's deck.
+pub fn Grid.redrawn(self, apart: [List<Int>], full: [List<Int>], word: Int, picture: Int) -> Grid? {
   var after = copy self
   for other, answers in @describes {
     if @are_merged(word, other) { after.describes[other][picture] = not answers[picture] }
   }
 
-  for (a, b) in apart + apart.map(pair => (pair.1, pair.0)) {
-    if @are_merged(word, a) and not @describes[a][picture] { after.describes[b][picture] = false }
+  for line in apart {
+    new = line.first_where(a => @are_merged(word, a) and not @describes[a][picture]) else continue
+    for other in line { after.describes[other][picture] = other == new }
   }
 
   for a in 0..@describes.size {
@@ -302,5 +328,5 @@ pub fn Grid.redrawn(self, apart: [(Int, Int)], word: Int, picture: Int) -> Grid?
     }
   }
 
-  if after.has_look_alikes() { none } else { after }
+  if after.has_look_alikes() or not after.has_one_of_each(full) { none } else { after }
 }

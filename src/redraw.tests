@@ -39,17 +39,26 @@ test "words that divide nothing don't count as merged" {
   expect first_redrawn("words: ann, ben, cleo, tie\nA: ann\nB: ben\nC: cleo", "ann") == "-ann"
 }
 
-test "each redraw is that of the plain version" (seed: u32) {
+test "each redraw is that of the plain version" (seed: u32, has_colors: Bool) {
   size = 2 + Int(seed % 6)
-  grid = plain.sample_with_synonyms(seed, size)
-  apart = grid.some_pairs_apart(seed)
+  var grid = plain.sample_with_synonyms(seed, size)
+  if has_colors { grid = grid.with_colors(seed) }
+  apart = grid.some_lines(seed)
   game = Game.new(Deck.parse(grid.file() + plain.never_together_lines(apart)))
   for word in 0..grid.describes.size {
     for picture in 0..size {
-      expected = grid.redrawn(apart, word, picture)
+      expected = grid.redrawn(apart, grid.full_lines(apart), word, picture)
       expect attempt(game, word, picture).map(found => found.1.deck.words)
         == expected.map(after => Deck.parse(after.file()).words)
       if expected is some(after) { expect after.keeps_apart(apart) }
     }
   }
+}
+
+test "a line that only a redraw has filled works as before" {
+  text = "A: red\nB: red, hat\nC: blue\nD: green, hat\nE: hat\nnever together: red, blue, green"
+  (red, blue) = (0, 2)
+  (_, filled) = attempt(Game.new(Deck.parse(text)), blue, 4) else panic("E has room for it")
+  expect attempt(filled, red, 0)?.0 == Redraw { picture: 0, gained: [], lost: [red] }
+  expect attempt(Game.new(Deck.parse(filled.deck.rewrite(text))), red, 0) is none
 }

@@ -27,7 +27,9 @@ pub fn Deck.rewrite(self, text: Str) -> Text {
 
 pub fn Deck.is_read_from(self, text: Str) -> Bool {
   read = Deck.parse(text) catch _ { return false }
-  read == self
+
+  // A redraw may fill a line, so the two can differ in their full lines.
+  read.pictures == @pictures and read.words == @words and read.never_together == @never_together
 }
 
 // Lists a picture's words: those that are still on its card, as they're typed there, and then the
