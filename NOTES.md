@@ -18,6 +18,7 @@ None.
 12. No suggested or redrawn picture has two words that are never together, even if I've left one of them out.
 13. A word that I leave out is never recommended, and no chance counts on anyone asking it.
 14. Without `--without`, every answer is that of the whole deck.
+15. If every picture of mine has a word of a `never together:` line of several words, so does every suggested or redrawn one.
 
 ## Other rules
 - A player wins as soon as an answer leaves one picture, and there's no guessing. So a gamble is an uneven question.
@@ -27,6 +28,7 @@ None.
 - Verdicts count one player's questions. So a word that either player can leave to the other is optional, even if one of the two must sometimes ask it.
 - A deck with pictures that no question separates isn't solved, since some of its games could never be finished.
 - A suggestion that would break a `never together:` line is left out, and the best of the rest are offered.
+- Rule 15 goes by the deck that I give. So a line that only a redraw fills isn't kept full by the later steps of that run.
 - A player has to ask a question whose answer isn't known yet, and can't pass. If the game is already lost or won whatever they ask, every such question counts as best.
 - The first player's advantage is their winning chance minus the second player's.
 - Percentages are rounded, half up, and only stand beside the exact fraction. Only a certainty shows as 0% or 100%.

@@ -84,10 +84,12 @@ pub spec fn Change.keeps_lines_full(self, deck: Deck, word: Int) -> Bool {
 }
 
 fn Change.can_be_drawn(self, deck: Deck, word: Int) -> Bool {
-  claim if result { @keeps_apart(deck, word) }
+  claim if result { @keeps_apart(deck, word) and @keeps_lines_full(deck, word) }
 
   match self {
-    :redraw(picture) | :add_near_copy(picture) => deck.has_room_for(picture, word)
+    // A picture can't lose a word of a full line, and has no room to gain one.
+    :redraw(picture) | :add_near_copy(picture) =>
+      not deck.is_on_full_line(word) and deck.has_room_for(picture, word)
     :drop(_) => true
   }
 }

@@ -317,8 +317,8 @@ pub fn Deck.has_room_for(self, picture: Int, word: Int) -> Bool {
 }
 
 // Returns the deck in which a picture has the other answer to some words. It also loses any word
-// that's never together with one that it gains.
-pub fn Deck.redrawn(self, picture: Int, reversed: [Int]) -> Deck {
+// that's never together with one that it gains. It's none if that leaves it no word of a full line.
+pub fn Deck.redrawn(self, picture: Int, reversed: [Int]) -> Deck? {
   require 0 <= picture < @pictures.size, every word in reversed { 0 <= word < @words.size }
   require @left_out.is_empty()  // A word that's left out couldn't be taken from the picture.
 
@@ -331,10 +331,15 @@ pub fn Deck.redrawn(self, picture: Int, reversed: [Int]) -> Deck {
     }
   }
 
-  claim @has_the_names_of(result)
-  claim every word: Int {
-    every other: Int {
-      result.says(word, other) == @says_redrawn(picture, reversed, word, other)
+  claim if result is some(deck) {
+    @has_the_names_of(deck) and every word: Int {
+      every other: Int {
+        deck.says(word, other) == @says_redrawn(picture, reversed, word, other)
+      }
+    }
+  } else {
+    any line in @full_lines {
+      every word in line { not @says_redrawn(picture, reversed, word, picture) }
     }
   }
 
@@ -352,6 +357,7 @@ pub fn Deck.redrawn(self, picture: Int, reversed: [Int]) -> Deck {
     if is_lost or reversed.has(at) { words[at].describes.toggle(picture) }
   }
 
+  if not @full_lines.all(line => is_on_all(words, line, @pictures.size)) { return none }
   prove every group in @never_together { are_apart(words, group) } by {
     @stays_apart(picture, reversed, words, group)
   }

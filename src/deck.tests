@@ -254,7 +254,8 @@ test "a picture has no more room for a word when another is left out" {
 // Returns the file in which the first picture has the other answer to a word.
 fn rewritten(text: Str, name: Str) -> Text {
   deck = Deck.parse(text)
-  deck.redrawn(0, [deck.find_word(name) else panic("it's in the deck")]).rewrite(text)
+  word = deck.find_word(name) else panic("it's in the deck")
+  (deck.redrawn(0, [word]) else panic("no line is full")).rewrite(text)
 }
 
 test "a redrawn line keeps its name, its other words, its comment and its ending" {
@@ -287,7 +288,8 @@ test "however a file is typed, only the redrawn line changes" (picture: u8, word
   }
 
   deck = Deck.parse(text)
-  (unchanged, redrawn) = (deck.rewrite(text), deck.redrawn(picture % 3, [Int(word % 5)]))
+  unchanged = deck.rewrite(text)
+  redrawn = deck.redrawn(picture % 3, [Int(word % 5)]) else panic("no line is full")
   expect unchanged.ends_with(text.trim_prefix("\u{feff}"))
   (before, after) = (unchanged.lines(), redrawn.rewrite(text))
   expect Deck.parse(after) == redrawn and after.lines().size == before.size

@@ -16,14 +16,15 @@ pub spec fn Redraw.leads(self, from: Deck, to: Deck) -> Bool {
   }
 }
 
-// Returns the redraw and the game that it makes, unless that has look-alikes or newly merged words.
+// Returns the redraw and the game that it makes, unless that has look-alikes, newly merged words or
+// a picture with no word of a full line.
 pub fn attempt(game: Game, word: Int, picture: Int) -> (Redraw, Game)? {
   require 0 <= picture < game.deck.pictures.size
   claim if result is some((redraw, after)) {
     redraw.picture == picture and redraw.leads(game.deck, after.deck)
   }
 
-  deck = game.deck.redrawn(picture, game.merged_with(word))
+  deck = try game.deck.redrawn(picture, game.merged_with(word))
   redraw = Redraw {
     picture,
     gained: words_only_in(deck, game.deck, picture),
