@@ -87,6 +87,28 @@ test "a picture with words that are never together is refused" with scenarios {
   })
 }
 
+test "every command refuses a mistyped heading" with scenarios {
+  (deck, message) = each(
+    (
+      "never-together: bald, long hair\nAnna: long hair\nBen: bald\nCleo: hat\n",
+      "line 1: 'never-together' looks like a heading, so write 'never together:', or rename the picture",
+    ),
+    (
+      "Anna: hat\nBen: bald\nCleo:\nWord: hat, bald\n",
+      "line 4: 'Word' looks like a heading, so write 'words:', or rename the picture",
+    ),
+  )
+  with_deck(deck, () => {
+    for command in [
+      "report deck", "suggest deck hat", "advise deck", "practice deck", "balance deck new",
+    ] {
+      expect run_command(command) == refused(2, "deck: {message}")
+    }
+
+    expect read_file("new") is none
+  })
+}
+
 test "look-alikes are reported, and nothing is solved" with scenarios {
   with_deck("Anna: hat\nBen:\nCleo: hat\n", () => {
     stdout = """
