@@ -236,6 +236,42 @@ test "a never-together line's mistake names the words, and any picture" {
   expect Deck.parse("Anna: hat\nnever together: hat") fails :too_few_pictures
 }
 
+// Types letters in any capitals, with spaces, hyphens, underscores and unseen characters among
+// them.
+fn mistyped(letters: Str) -> Text {
+  var name = ""
+  for letter in "{letters} ".chars {
+    while Sim.below(4) == 0 {
+      name += sim.one_of([" ", "\t", "\u{a0}", "-", "\u{2010}", "\u{2011}", "_", "\u{ad}"])
+    }
+
+    name += sim.one_of(["{letter}", "{letter}".upper_ascii()])
+  }
+
+  unicode.trim(name)
+}
+
+test "a heading's letters never make a picture, however they're typed" (is_first: Bool) {
+  (letters, heading) =
+    each(("word", "words"), ("words", "words"), ("nevertogether", "never together"))
+  name = mistyped(letters)
+  (line, cards) = ("{name} : hat, cap # new\n", "Anna: hat\nBen: cap\n")
+  text = if is_first { line + cards } else { cards + line }
+  if key_of(tidy(name)) == heading {
+    expect Deck.parse(text) == Deck.parse(text.replace(name, heading))
+    expect Deck.parse(text).pictures == ["Anna", "Ben"]
+  } else {
+    advice = "so write '{heading}:', or rename the picture"
+    expect complaint(text)
+      == "line {if is_first { 1 } else { 3 }}: '{name}' looks like a heading, {advice}"
+  }
+}
+
+test "any other name is a picture" {
+  name = each("word 1", "wrods", "sword", "word.", "wordss", "never", "never togehter", "-", "_")
+  expect Deck.parse("{name}: word, never-together\nBen:").pictures == [name, "Ben"]
+}
+
 test "the words that aren't left out keep their order, their pictures and their rules" {
   deck = Deck.parse("{hair}never together: long hair, bald\nnever together: curly hair, bald")
   lesson = deck.without([" Long  HAIR", "hat", "hat"])
