@@ -36,7 +36,7 @@ None.
 - `advise` assumes that it's your turn, and doesn't check that the players have asked equally often. If either has one picture left, it says that the game is over, and exits with 0.
 - A change is suggested only if it improves the word's verdict and makes no look-alikes. No picture is added to a deck that already has the most that it may. A redrawing that leaves the word as a synonym or an opposite of another isn't suggested.
 - The best change of each kind is shown. They're ranked by the word's new verdict, then by how few other words get a worse one, and then by how often the word is asked.
-- A deck has at least 2 pictures, and at most 65,535, which is far more than could be solved. No two have the same name, and none can be named "words" or "never together".
+- A deck has at least 2 pictures, and at most 65,535, which is far more than could be solved. No two have the same name.
 - Names can't contain `:`, `#` or control characters, and a word can't contain a separator. Extra spaces, stray separators and a word that's repeated on a line are ignored. There may be several `words:` lines, anywhere in the file.
 - Names are the same if they differ only in capitals, in the kind of space, in curly or straight quotes, in a no-break hyphen for a plain one, or in characters that can't be seen, such as a soft hyphen. A word is shown as it was first typed.
 - A line ends with LF or CR LF. Any other line break in the middle of one, such as a lone CR, is refused, even in a comment.

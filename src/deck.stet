@@ -80,6 +80,7 @@ pub type Mistake =
   | no_name
   | control_character
   | odd_line_break
+  | mistyped_heading(typed: Text, heading: Text)
   | repeated_picture(Text)
   | unlisted_word(Text)
   | unknown_words(List<Text>)
@@ -97,6 +98,8 @@ DeckError is Shown {
       :no_name => "the picture needs a name before the colon"
       :control_character => "there's a control character in this line"
       :odd_line_break => "there's an unusual line break here, so type it again with Enter"
+      :mistyped_heading(typed, heading) =>
+        "'{typed}' looks like a heading, so write '{heading}:', or rename the picture"
       :repeated_picture(name) => "the picture '{name}' is already in the deck"
       :unlisted_word(name) => "'{name}' isn't on the 'words:' line"
       :unknown_words(names) => "the deck has no word {quoted(names).join(" or ")}"
@@ -480,6 +483,10 @@ fn parse_entries(text: Str) -> List<Entry> {
     (name, some(list)) = content.cut(':') else fail DeckError.at_line(line, :no_colon)
     if list.has(':') { fail DeckError.at_line(line, :second_colon) }
     if tidy(name).is_empty() { fail DeckError.at_line(line, :no_name) }
+    if heading_meant_by(tidy(name)) is some(heading) {
+      fail DeckError.at_line(line, :mistyped_heading(unicode.trim(written.cut(':').0), heading))
+    }
+
     entries.push(Entry { line, name: tidy(name), words: words_in(list) })
   }
 
@@ -516,6 +523,18 @@ fn Entry.is_heading(self) -> Bool { key_of(@name) == "words" }
 fn Entry.is_never_together(self) -> Bool { key_of(@name) == "never together" }
 
 fn Entry.is_card(self) -> Bool { not @is_heading() and not @is_never_together() }
+
+// Returns the heading that a tidy name was probably meant to be, unless it is that heading.
+fn heading_meant_by(name: Str) -> Text? {
+  key = key_of(name)
+  heading: Text = match unicode.split_where(key, c => c is ' ' | '-' | '_').join("") {
+    "word" | "words" => "words"
+    "nevertogether" => "never together"
+    else => return none
+  }
+
+  if key == heading { none } else { heading }
+}
 
 // Trims a name, and leaves one space for each gap in it. It's empty if nothing in it can be seen.
 fn tidy(name: Str) -> Text {
