@@ -535,6 +535,49 @@ test "balance evens out just the words that are named, until nothing helps" with
   })
 }
 
+test "of flash cards that would do equally well, the first is redrawn" with scenarios {
+  cards = """
+    word 1: cat, animal
+    word 2: dog, animal
+    word 3: cow, animal
+    word 4: hen, animal
+    word 5: apple, fruit
+    word 6: pear, fruit
+    word 7: plum, fruit
+    word 8: bus, vehicle
+    word 9: car, vehicle
+
+    """
+  with_deck(cards, () => {
+    stdout = """
+      1. Redraw word 2: add cat.
+         The least use of a target is then 29/324 (9%).
+      2. Redraw word 4: add cow.
+         The least use of a target is then 68/729 (9%).
+      3. Redraw word 1: add bus.
+         The least use of a target is then 1823/19440 (9%).
+
+      9 pictures, 12 words, 12 different questions.
+
+      question  use  exactly
+      animal    78%  253/324
+      vehicle   25%  323/1296
+      bus       23%  223/972
+      cat       19%  3/16
+      fruit     19%  5/27
+      cow       18%  29/162
+      hen       16%  625/3888
+      apple     12%  2273/19440
+      pear      12%  2273/19440
+      plum      12%  2273/19440
+      dog       11%  701/6480
+      car        9%  1823/19440
+
+      """
+    expect run_command("balance deck new --redraws 3") == CommandResult { stdout }
+  })
+}
+
 test "the new deck is written even if nothing was redrawn" with scenarios {
   with_deck("Anna: hat\nBen:", () => {
     stdout = """
