@@ -1,10 +1,10 @@
 // Evens out the use of some words, the *targets*, by redrawing one picture at a time. Each redraw
 // is tried by working out the uses of the deck that it makes.
-import parallel
 import ./game { Game }
 import ./long_chance { LongChance }
 import ./practice
 import ./redraw { Redraw }
+import ./trials { Trials }
 
 // `game` is the deck so far, and `uses` has the use of each of its words. `redrawn` lists the
 // pictures that have had their turn.
@@ -35,8 +35,9 @@ pub fn Balance.step<n>(edit self) -> Redraw? {
     @game == old @game
   }
 
+  var trials = Trials<n>()
   for word in @by_use(@uses) {
-    (picture, uses) = @best_redraw(word) else continue
+    (picture, uses) = @best_redraw(edit trials, word) else continue
     (made, game) = redraw.attempt(@game, word, picture) else panic("it was just tried")
     self = Balance { ..self, game, uses, redrawn: @redrawn + [picture] }
     return made
@@ -47,20 +48,16 @@ pub fn Balance.step<n>(edit self) -> Redraw? {
 
 // Returns the picture whose redraw for a word makes the best deck, and that deck's uses, if it's
 // better than this one.
-fn Balance.best_redraw<n>(self, word: Int) -> (Int, List<LongChance>)? {
+fn Balance.best_redraw<n>(self, edit trials: Trials<n>, word: Int) -> (Int, List<LongChance>)? {
   claim if result is some((picture, _)) { not @redrawn.has(picture) }
 
   pictures = List
     .filled_by(@game.deck.pictures.size, picture => picture)
     .filter(picture => not @redrawn.has(picture))
-  trials = parallel.map(pictures, picture => {
-    (_, after) = try redraw.attempt(@game, word, picture)
-    some(practice.uses<n>(after))
-  })
-
+  tried = trials.uses_after(@game, word, pictures)
   var best: Int? = none, best_uses = copy @uses
   for at, picture in pictures {
-    if trials[at] is some(uses) and @is_better(uses, best_uses) {
+    if tried[at] is some(uses) and @is_better(uses, best_uses) {
       (best, best_uses) = (picture, uses)
     }
   }
