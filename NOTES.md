@@ -41,7 +41,8 @@ None.
 - Names are the same if they differ only in capitals, in the kind of space, in curly or straight quotes, in a no-break hyphen for a plain one, or in characters that can't be seen, such as a soft hyphen. A word is shown as it was first typed.
 - A line ends with LF or CR LF. Any other line break in the middle of one, such as a lone CR, is refused, even in a comment.
 - A megabyte is 1,000,000 bytes. The limit counts all that the process has in RAM, even while it reads the deck, and not what the system has swapped out. If `--memory` is given twice, the last one counts.
-- If standard error is held up, as by a full pipe, and the run keeps growing meanwhile, it exits with 4 without its message.
+- If standard error is held up, as by a full pipe, and the run may be growing meanwhile, it exits with its usual code but without its message.
+- A run that can't start its two watchers exits with 2 at once, however easy the deck. One that has no file left to look at its memory with goes on while its peak is within the limit, and then exits with 2.
 - A `never together:` line is read as a `words:` line is, but adds no words. One with fewer than two different words rules nothing out. A mistake's message names the words that the deck lacks, or else the first picture that breaks the line, and its words there.
 - In drawing lots, two questions that divide the remaining pictures alike have a lot each, and a question with several wordings has one.
 - Words that divide nothing aren't merged with each other. Each has its own row in `practice`, and its own redraws.

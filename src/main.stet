@@ -90,9 +90,18 @@ data Stop { exit: Exit, message: Text }
 
 fn complain(message: Str) { Log.line("balancer: {system.unquoted_line(message)}") }
 
-fn too_hard(limit: Megabytes) -> Text {
-  advice = "Add a word that fits about half of the pictures, or allow more with --memory"
-  "this deck is too hard to solve in {limit} MB. {advice}"
+fn memory_stop(reason: memory.Reason, limit: Megabytes) -> Stop {
+  match reason {
+    :over_limit => {
+      advice = "Add a word that fits about half of the pictures, or allow more with --memory"
+      Stop { exit: :too_hard, message: "this deck is too hard to solve in {limit} MB. {advice}" }
+    }
+    :unwatched => {
+      problem = "this run can't keep to its memory limit, since it can't watch its memory"
+      advice = "Allow more open files (ulimit -n) or threads (ulimit -u)"
+      Stop { exit: :bad_input, message: "{problem}. {advice}" }
+    }
+  }
 }
 
 fn print(text: Str) {
@@ -283,9 +292,9 @@ fn main() -> u8 {
   options = cli.read<Options>("balancer") catch e { return cli.report(e) }
   memory.within(
     options.memory,
-    exit_code: Exit.too_hard.code,
+    exit_code: reason => memory_stop(reason, options.memory).exit.code,
     work: () => run(options.command),
-    explain: () => complain(too_hard(options.memory)),
+    explain: reason => complain(memory_stop(reason, options.memory).message),
   ) catch stop {
     complain(stop.message)
     return stop.exit.code

@@ -1,10 +1,11 @@
 // Keeps a run within its memory limit.
 //
-// A thread watches what the whole process holds, and ends it if that's too much. So the limit
+// Threads watch what the whole process holds, and end it if that's too much. So the limit
 // covers every table on every core, and the solver never learns that memory is short.
 import cores
 import runtime
 import tasks
+import unix { Process }
 
 pub type Megabytes = Int where 100 <= it <= 1_000_000, "takes a whole number from 100 to 1000000"
 
@@ -13,74 +14,132 @@ const bytes_per_megabyte = 1_000_000
 // This has to be too short to fill 50 MB, which is as far as a run may go over the lowest limit.
 const between_looks = 500us
 
-// What the work and the watcher know of each other. A step is one that mustn't be interrupted.
-pub type Progress { is_in_step: Bool = false, is_stopping: Bool = false, is_done: Bool = false }
-  // Once the run is stopping, it stays so, and no step begins.
+// Why a run is stopped.
+pub type Reason = over_limit | unwatched
+
+// What's known of how many bytes the process holds.
+pub type Held = exactly(Int) | at_most(Int) | unknown
+
+// A run may only go on while it's known to be within its limit.
+fn Held.reason_to_stop(self, max_bytes: Int) -> Reason? {
+  claim (result is none) == (self is :exactly(bytes) | :at_most(bytes) and bytes <= max_bytes)
+
+  match self {
+    :exactly(bytes) | :at_most(bytes) if bytes <= max_bytes => none
+    :exactly(_) => :over_limit
+    :at_most(_) | :unknown => :unwatched
+  }
+}
+
+// What the work and the watchers know of each other. A step is one that mustn't be interrupted.
+pub type Progress {
+  is_in_step: Bool = false,
+  stopping: Reason? = none,
+  is_explained: Bool = false,
+  is_done: Bool = false,
+}
+  // Once the run is stopping, it stays so for the same reason, and no step begins.
   claim every method {
-    if old @is_stopping { @is_stopping and (old @is_in_step or not @is_in_step) }
+    if old @stopping is not none {
+      @stopping == old @stopping and (old @is_in_step or not @is_in_step)
+    }
   }
 
 fn Progress.try_begin_step(edit self) -> Bool {
-  if @is_stopping { return false }
+  if @stopping is not none { return false }
   @is_in_step = true
   true
 }
 
 fn Progress.end_step(edit self) { @is_in_step = false }
 
-// Refuses any more steps, and returns true if the process may end now.
-fn Progress.try_stop(edit self) -> Bool {
-  @is_stopping = true
-  not @is_in_step
+// Refuses any more steps if there's a reason to. Returns the first reason that was given, if the
+// process may end now.
+fn Progress.try_stop(edit self, reason: Reason?) -> Reason? {
+  if @stopping is none { @stopping = reason }
+  if @is_in_step { none } else { @stopping }
 }
+
+// Returns true just once.
+fn Progress.try_begin_explaining(edit self) -> Bool { not replace(edit @is_explained, true) }
 
 fn Progress.finish(edit self) { @is_done = true }
 
 fn Progress.is_finished(self) -> Bool { @is_done }
 
-pub locked port Run = Progress { try_begin_step, end_step, try_stop, finish, is_finished }
+pub locked port Run = Progress {
+  try_begin_step,
+  end_step,
+  try_stop,
+  try_begin_explaining,
+  finish,
+  is_finished,
+}
 
 default Run = Progress {}
 
-// The work goes on while the first watcher explains the stop, which can take forever if standard
-// error is a paused terminal or a full pipe. So a backup ends the run if it grows much more.
-table Watcher | percent_of_limit: Int {
-  first       | 100
-  backup      | 130
-}
+// The work goes on while a watcher explains the stop, which can take forever if standard error is a
+// paused terminal or a full pipe. So there's always another, which ends the run at this size.
+const backup_percent_of_limit = 130
+
+// On a busy machine, one watcher can wait for a core while the work fills 50 MB, but they're not
+// all held up at once. The extra ones only start near the limit, so that an easy deck doesn't pay
+// for them.
+type Watcher = first | second | extra
+
+const extra_watchers = 3
+const near_bytes = 75 * bytes_per_megabyte
+
+// Each watcher takes three files. With fewer than this, the extra ones could leave the work none.
+const ample_files = 32
 
 locked port Watchers = cores.Crew<Watcher>
 
-// Does a program's work. If the process outgrows `limit` first, it calls `explain` and exits with
-// `exit_code`.
+// Does a program's work. If the process outgrows `limit` first, or there's no telling whether it
+// has, this calls `explain` and exits.
 pub fn within<E: Copy>(
   limit: Megabytes,
-  exit_code: u8,
+  exit_code: concurrent fn(Reason) -> u8,
   work: concurrent fn() fails E,
-  explain: concurrent fn(),
-  measure: concurrent fn() -> Int? = resident_bytes,
+  explain: concurrent fn(Reason),
+  measure: concurrent fn() -> Held = bytes_held,
 ) {
+  max_bytes = limit * bytes_per_megabyte
   with Watchers = cores.Crew<Watcher>.new() {
     // `cores.each` would leave the work's parallel loops a core short.
     cores.with_threads(
       Watchers,
       () => {
-        if not Watchers.start(:first) { panic("the system refused a thread to watch the memory") }
+        if not (Watchers.start(:first) and Watchers.start(:second)) {
+          explain(:unwatched)
+          tasks.quit(exit_code(:unwatched))
+        }
+
         work()
         Run.finish()
       },
       watcher => {
-        max_bytes = limit * bytes_per_megabyte * watcher.percent_of_limit / 100
-        if not wait_to_stop(max_bytes, measure) { return }
         if watcher == :first {
-          _ = Watchers.start(:backup)
-          explain()
+          if not wait_to_outgrow(max_bytes - near_bytes, measure) { return }
+          start_extra_watchers()
         }
 
-        tasks.quit(exit_code)
+        reason = wait_to_stop(max_bytes, measure) else return
+        if Run.try_begin_explaining() {
+          explain(reason)
+        } else if not wait_to_outgrow(max_bytes * backup_percent_of_limit / 100, measure) {
+          return
+        }
+
+        tasks.quit(exit_code(reason))
       },
     )
   }
+}
+
+fn start_extra_watchers() {
+  if runtime.read(:handles) is some(files) and files < ample_files { return }
+  for _ in 0..extra_watchers { _ = Watchers.start(:extra) }
 }
 
 // Runs a step of the work that mustn't be left half done, and that takes no more memory.
@@ -95,18 +154,33 @@ pub fn uninterrupted<E>(step: fn() fails E) {
   Run.end_step()
 }
 
-// Returns true once the process has outgrown `max_bytes` and may be ended, or false if the work
-// ends first. Work that fails cancels the sleep.
-fn wait_to_stop(max_bytes: Int, measure: fn() -> Int?) -> Bool {
-  var is_over = false
-  while not Run.is_finished() and Timer.sleep(between_looks) is :woke {
-    if measure() is some(bytes) and bytes > max_bytes { is_over = true }
-    if is_over and Run.try_stop() { return true }
+// Returns true once the process may have outgrown `max_bytes`, or false if the work ends first.
+fn wait_to_outgrow(max_bytes: Int, measure: fn() -> Held) -> Bool {
+  while wait_for_next_look() {
+    if measure().reason_to_stop(max_bytes) is not none { return true }
   }
 
   false
 }
 
-// This is none in a test. The peak from `Process.resource_usage` won't do, as it can be that of the
-// program that started this one.
-pub fn resident_bytes() -> Int? { runtime.read(:resident) }
+// Returns once some watcher has a reason to stop the run, and it may be ended. It's none if the
+// work ends first.
+fn wait_to_stop(max_bytes: Int, measure: fn() -> Held) -> Reason? {
+  while wait_for_next_look() {
+    if Run.try_stop(measure().reason_to_stop(max_bytes)) is some(reason) { return reason }
+  }
+
+  none
+}
+
+// Work that fails cancels the sleep.
+fn wait_for_next_look() -> Bool {
+  not Run.is_finished() and Timer.sleep(between_looks) is :woke
+}
+
+// A look at the resident size takes a file, and there may be none to spare. The peak takes none,
+// but it's only a bound, as it can be that of the program that started this one.
+pub fn bytes_held() -> Held {
+  if runtime.read(:resident) is some(bytes) { return :exactly(bytes) }
+  if Process.resource_usage() is :ok(_, _, peak) { :at_most(peak) } else { :unknown }
+}

@@ -28,20 +28,32 @@ fn print_parts(grows_at: Int, pause: Duration) {
   }
 }
 
-// It takes a while to explain a stop, and the work goes on meanwhile.
-fn slow_explanation() {
-  _ = Timer.sleep(100ms)
-  Log.line("too much")
+// It may take a while to explain a stop, and the work goes on meanwhile.
+fn explain(reason: Reason, is_slow: Bool) {
+  if is_slow { _ = Timer.sleep(100ms) }
+  if reason == :over_limit { Log.line("too much") } else { Log.line("can't tell") }
 }
 
-fn program(grows_at: Int, pause: Duration) -> u8 {
+// What a look at the heap finds out.
+type Sight = exact | bound | lost_as_it_grows
+
+fn look(sight: Sight) -> Held {
+  bytes = Heap.bytes()
+  match sight {
+    :bound => :at_most(bytes)
+    :lost_as_it_grows if bytes > 100_000_000 => :unknown
+    else => :exactly(bytes)
+  }
+}
+
+fn program(grows_at: Int, pause: Duration, sight: Sight = :exact, is_slow: Bool = true) -> u8 {
   with Heap = FakeHeap {} {
     within(
       100,
-      4,
+      reason => if reason == :over_limit { 4 } else { 2 },
       () => print_parts(grows_at, pause),
-      slow_explanation,
-      () => Heap.bytes(),
+      reason => explain(reason, is_slow),
+      () => look(sight),
     ) catch _ {
       return 3
     }
@@ -69,6 +81,19 @@ test "a run stops once it's over its limit, and finishes the part that it's prin
   )
   scenarios.run(() => program(grows_at, 20ms), autostart: false, () => {
     expect run_command("") == expected
+  })
+}
+
+test "a run goes on only while it's known to be within its limit" with scenarios {
+  (sight, grows_at) = (each(Sight.bound, Sight.lost_as_it_grows), each(-1, 0, 3))
+  is_slow = each(false, true)
+  scenarios.run(() => program(grows_at, 20ms, sight, is_slow), autostart: false, () => {
+    stdout = stopped_after((grows_at + 1) / 2).stdout
+
+    // With no idea of how fast it's growing, a run can't wait for a message that's held up.
+    stderr: Text = if is_slow and sight == :lost_as_it_grows { "" } else { "can't tell\n" }
+    stopped = CommandResult { exit_code: 2, stdout, stderr }
+    expect run_command("") == if grows_at < 0 { finished } else { stopped }
   })
 }
 
