@@ -594,6 +594,24 @@ test "the new deck is written even if nothing was redrawn" with scenarios {
   })
 }
 
+test "balance takes a deck that begins with two byte-order marks" with scenarios {
+  (marks, cards) = ("\u{feff}\u{feff}", "Anna: hat\nBen: cap\nCleo:\n")
+  with_deck(marks + cards, () => {
+    stdout = """
+      No further redraw helps.
+
+      3 pictures, 2 words, 2 different questions.
+
+      question  use  exactly
+      hat       53%  19/36
+      cap       53%  19/36
+
+      """
+    expect run_command("balance deck new") == CommandResult { stdout }
+    expect read_file("new") == "{marks}words: hat, cap\n{cards}"
+  })
+}
+
 test "a balance that's refused prints no step and writes nothing" with scenarios {
   with_deck(friends, () => {
     expect run_command("balance deck new --word hat --word cap")
