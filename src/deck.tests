@@ -334,3 +334,38 @@ test "however a file is typed, only the redrawn line changes" (picture: u8, word
     expect line.cut('#').1 == before[at].cut('#').1
   }
 }
+
+// Puts some characters that are hard to see anywhere in a line, and most often at its start.
+fn with_strays(line: Str) -> Text {
+  var text = ""
+  for at, c in line.char_list() {
+    while Sim.below(if at == 0 { 2 } else { 12 }) == 1 {
+      text += sim.one_of(["\u{feff}", "\u{feff}", "\u{200b}", "\u{301}", " ", "\r", "\n", ","])
+    }
+
+    text.push_char(c)
+  }
+
+  text
+}
+
+test "any file that can be read can be written again, with any redraw" (has_heading: Bool) {
+  lines = ["Anna: hat\n", "Ben: cap, hat # new\n", "Cleo:\n"]
+  var text = lines.map(line => with_strays(line)).join("")
+  if has_heading { text += with_strays("words: hat, cap") }
+  deck = Deck.parse(text) catch _ { return }
+  expect Deck.parse(deck.rewrite(text)) == deck
+  for picture in 0..deck.pictures.size {
+    for word in 0..deck.words.size {
+      redrawn = deck.redrawn(picture, [word]) else panic("no line is full")
+      expect Deck.parse(redrawn.rewrite(text)) == redrawn
+    }
+  }
+}
+
+test "only a words line is added, however many byte-order marks begin the file" {
+  (marks, first) = ("\u{feff}".repeat(each(0..5)), each("Anna:", " Anna:", "#\nAnna:", "\nAnna:"))
+  deck = Deck.parse("{marks}{first}\nBen: hat")
+  file = deck.rewrite("{marks}{first}\nBen: hat")
+  expect Deck.parse(file) == deck and file.replace("words: hat\n", "") == "{marks}{first}\nBen: hat"
+}
