@@ -18,7 +18,10 @@ pub fn Deck.rewrite(self, text: Str) -> Text {
   if not entries.any(entry => entry.is_heading()) {
     ending = if lines[0].ends_with("\r") { "\r\n" } else { "\n" }
     heading = "words: {@words.map(word => word.name).join(", ")}{ending}"
-    file.insert(file.size - file.trim_prefix("\u{feff}").size, heading)
+
+    // Reading skips two byte-order marks, as `lines` drops one too. Any more belong to the first
+    // line.
+    file.insert(file.size - file.trim_prefix("\u{feff}").trim_prefix("\u{feff}").size, heading)
   }
 
   if not @is_read_from(file) { panic("the new file isn't the redrawn deck") }
