@@ -76,9 +76,9 @@ pub spec fn Change.keeps_lines_full(self, deck: Deck, word: Int) -> Bool {
     :drop(_) => return true
   }
 
-  every had: Int {
-    if deck.is_on_full_line(had) and deck.says(had, original) {
-      @says_after(deck, word, had, drawn)
+  every line in deck.full_lines {
+    every had in line {
+      if deck.says(had, original) { @says_after(deck, word, had, drawn) }
     }
   }
 }

@@ -21,11 +21,10 @@ pub fn Deck.without(self, names: [Text]) -> Deck {
     }
   }
 
-  // Nor does it take another word off a full line.
+  // Each full line keeps just its other words.
+  claim result.full_lines.size == @full_lines.size
   claim every at, word in result.words {
-    any was, same in @words {
-      same == word and result.is_on_full_line(at) == @is_on_full_line(was)
-    }
+    any was, same in @words { same == word and @is_on_the_same_lines(was, result, at) }
   }
 
   keys = names.map(name => key_of(tidy(name)))
@@ -42,6 +41,12 @@ pub fn Deck.without(self, names: [Text]) -> Deck {
   lesson = @with_only(kept, gone)
   prove every at, word in lesson.words { @words[kept[at]] == word }
   lesson
+}
+
+spec fn Deck.is_on_the_same_lines(self, was: Int, lesson: Deck, at: Int) -> Bool {
+  every number, line in @full_lines {
+    number < lesson.full_lines.size and lesson.full_lines[number].has(at) == line.has(was)
+  }
 }
 
 spec fn Word.is_one_of(self, names: [Text]) -> Bool {
@@ -69,7 +74,8 @@ fn Deck.with_only(self, kept: [Int], gone: [Int]) -> Deck {
     }
   }
 
-  claim every at, was in kept { result.is_on_full_line(at) == @is_on_full_line(was) }
+  claim result.full_lines.size == @full_lines.size
+  claim every at, was in kept { @is_on_the_same_lines(was, result, at) }
 
   words = kept.map(word => @words[word])
   never_together = @never_together.map(group => renumbered(group, kept))
@@ -140,7 +146,6 @@ proof fn Deck.kept_stay_full(
   } by {
     if was.first_where(word => describes(@words, word, picture)) is some(word) {
       prove kept.has(word)
-      if kept.find(word) is some(at) { prove line.has(at) and describes(words, at, picture) }
     }
   }
 }
