@@ -1,0 +1,30 @@
+// The decks that several commands are tested on.
+
+pub const people: [u8] = embed "../../decks/people.txt"
+
+pub fn people_with_rules() -> Text {
+  people.utf8_lossy() + "\nnever together: bald, long hair\nnever together: bald; curly hair\n"
+}
+
+pub const friends = """
+  Anna: hat, happy, glasses
+  Ben: hat, sad
+  Cleo: happy
+  Dev: sad
+  """
+
+pub const eye_colors = """
+  words: brown eyes, blue eyes, green eyes, hat, glasses, beard
+  never together: brown eyes, blue eyes, green eyes
+
+  """
+
+pub const with_eyes = """
+  Anna: brown eyes, glasses, beard
+  Ben: blue eyes
+  Cleo: blue eyes, hat, glasses
+  Dev: green eyes, hat, glasses
+  Elif: green eyes, hat, beard
+  Femi: brown eyes
+
+  """
