@@ -157,6 +157,68 @@ test "a redraw may swap a face's eye color, but not leave it with none" with sce
   })
 }
 
+test "a line that only a redraw fills isn't kept full" with scenarios {
+  deck = """
+    # Class 3
+    Anna: green eyes
+    Ben: blue eyes, beard
+    Cleo: brown eyes, hat, glasses, beard
+    Dev: hat, beard
+    Elif: blue eyes, glasses
+    Femi: brown eyes, beard
+    never together: brown eyes, blue eyes, green eyes
+
+    """.replace("\n", "\r\n")
+  with_deck(deck, () => {
+    stdout = """
+      1. Redraw Dev: add green eyes.
+         The least use of a target is then 7/24 (29%).
+      2. Redraw Elif: remove blue eyes.
+         The least use of a target is then 109/360 (30%).
+
+      6 pictures, 6 words, 6 different questions.
+
+      question    use  exactly
+      hat         34%  731/2160
+      glasses     34%  731/2160
+      green eyes  33%  713/2160
+      beard       33%  713/2160
+      brown eyes  30%  329/1080
+      blue eyes   30%  109/360
+
+      """
+    expect run_command("balance deck new --redraws 2") == CommandResult { stdout }
+    expect read_file("new")
+      == "words: green eyes, blue eyes, beard, brown eyes, hat, glasses\r\n"
+        + deck
+          .replace("Dev: hat, beard", "Dev: hat, beard, green eyes")
+          .replace("Elif: blue eyes, glasses", "Elif: glasses")
+
+    report = """
+      6 pictures, 6 words, 6 different questions.
+      With best play, the first player wins 2/3 (67%) and the second 1/3 (33%).
+      The first player's advantage is 1/3 (33%).
+      Best opening: green eyes, beard, brown eyes, hat, glasses.
+
+      question    yes  no  wins as opening  asked at least  at most     verdict
+      green eyes    2   4  2/3 (67%)        0 (0%)          5/6 (83%)   optional
+      beard         4   2  2/3 (67%)        0 (0%)          5/6 (83%)   optional
+      brown eyes    2   4  2/3 (67%)        0 (0%)          5/6 (83%)   optional
+      hat           2   4  2/3 (67%)        0 (0%)          5/6 (83%)   optional
+      glasses       2   4  2/3 (67%)        0 (0%)          5/6 (83%)   optional
+      blue eyes     1   5  4/9 (44%)        1/6 (17%)       7/12 (58%)  needed
+
+      "Asked" is the chance that a given player asks it in a game. It depends on how ties are broken.
+
+      Needed, however ties are broken: blue eyes.
+      Optional, as best play lets at least one player avoid any one of them: green eyes, beard, brown eyes, hat, glasses.
+      Useless, as best play never asks them: none.
+
+      """
+    expect run_command("report new") == CommandResult { stdout: report }
+  })
+}
+
 test "the new deck is written even if nothing was redrawn" with scenarios {
   with_deck("Anna: hat\nBen:", () => {
     stdout = """

@@ -24,6 +24,12 @@ test "a picture with words that are never together is refused" with scenarios {
   })
 }
 
+test "a never-together line with a word that the deck lacks is refused" with scenarios {
+  with_deck("Anna: hat\nBen: bald\nCleo:\nnever together: bald, wig\n", () => {
+    expect run_command("suggest deck hat") == refused(2, "deck: line 4: the deck has no word 'wig'")
+  })
+}
+
 test "every command refuses a mistyped heading" with scenarios {
   (deck, message) = each(
     (

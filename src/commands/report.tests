@@ -67,3 +67,52 @@ test "every useless word is named, and gets its own changes" with scenarios {
       == ["'scarf' is useless", "'person' is useless", "'cape' is useless"]
   })
 }
+
+test "a word for nobody and a word for everybody get opposite changes" with scenarios {
+  deck = """
+    words: hat, glasses, beard, scarf, person
+    Anna: hat, glasses, person
+    Ben: hat, beard, person
+    Cleo: glasses, person
+    Dev: beard, person
+    Elif: person
+
+    """
+  with_deck(deck, () => {
+    stdout = """
+      5 pictures, 5 words, 3 different questions.
+      With best play, the first player wins 19/25 (76%) and the second 6/25 (24%).
+      The first player's advantage is 13/25 (52%).
+      Best opening: hat, glasses, beard.
+
+      question  yes  no  wins as opening  asked at least  at most   verdict
+      hat         2   3  19/25 (76%)      9/25 (36%)      1 (100%)  needed
+      glasses     2   3  19/25 (76%)      2/25 (8%)       1 (100%)  needed
+      beard       2   3  19/25 (76%)      2/25 (8%)       1 (100%)  needed
+
+      "Asked" is the chance that a given player asks it in a game. It depends on how ties are broken.
+
+      Needed, however ties are broken: hat, glasses, beard.
+      Optional, as best play lets at least one player avoid any one of them: none.
+      Useless, as best play never asks them: scarf, person.
+
+      'scarf' is useless, as it describes no picture. Any one of these changes helps:
+        1. Add a picture that's just like Elif, but with 'scarf'.
+           It becomes needed: asked at least 1/4 (25%), at most 7/12 (58%).
+           The first player then wins 2/3 (67%).
+        2. Redraw Anna so that 'scarf' describes it.
+           It becomes needed: asked at least 1/5 (20%), at most 31/50 (62%).
+           The first player then wins 17/25 (68%).
+
+      'person' is useless, as it describes every picture. Any one of these changes helps:
+        1. Add a picture that's just like Elif, but without 'person'.
+           It becomes needed: asked at least 1/4 (25%), at most 7/12 (58%).
+           The first player then wins 2/3 (67%).
+        2. Redraw Anna so that 'person' no longer describes it.
+           It becomes needed: asked at least 1/5 (20%), at most 31/50 (62%).
+           The first player then wins 17/25 (68%).
+
+      """
+    expect run_command("report deck") == CommandResult { stdout }
+  })
+}

@@ -142,6 +142,12 @@ test "leaving a word out can make look-alikes, but a mistake comes first" with s
   })
 }
 
+test "each group of look-alikes that leaving a word out makes is listed" with scenarios {
+  with_deck("Anna: hat, happy\nBen: hat\nCleo: happy, glasses\nDev: glasses\nElif:\n", () => {
+    expect run_command("practice deck --without happy") == look_alikes(["Anna, Ben", "Cleo, Dev"])
+  })
+}
+
 test "leaving words out gives the answers of a deck that lacks them" (
   seed: u32,
   first: u8,
@@ -180,6 +186,35 @@ test "no bald person with long hair is suggested when long hair is left out" wit
     stdout = run_command(command).stdout
     expect stdout.contains("1. Redraw Ben so that 'bald' describes it.")
     expect stdout.contains("2. Add a picture that's just like Ben,") and not stdout.contains("Anna")
+  })
+}
+
+test "only pictures that have room for a word are suggested for it" with scenarios {
+  deck = """
+    words: hat, happy, glasses, long hair, bald
+    never together: bald, long hair
+    Anna: hat, happy, long hair
+    Ben: hat, glasses, long hair
+    Cleo: happy, long hair
+    Dev: glasses
+    Elif: happy, glasses
+
+    """
+  with_deck(deck, () => {
+    stdout = """
+      5 pictures, 4 words, 3 different questions.
+
+      'bald' is useless, as it describes no picture. Any one of these changes helps:
+        1. Add a picture that's just like Elif, but with 'bald'.
+           It becomes needed: asked at least 1/4 (25%), at most 7/12 (58%).
+           The first player then wins 2/3 (67%).
+        2. Redraw Dev so that 'bald' describes it.
+           It becomes needed: asked at least 1/5 (20%), at most 31/50 (62%).
+           The first player then wins 17/25 (68%).
+           The verdict gets worse for: happy.
+
+      """
+    expect run_command("suggest deck bald --without 'long hair'") == CommandResult { stdout }
   })
 }
 
