@@ -1,11 +1,10 @@
-import ./deck { Deck }
-import ./helpers { packed }
+import ../test/helpers { game_from, packed }
 import ./plain { Model, SmallSize, ratio }
 
 test "each word is rated and recommended as in the plain version" (seed: u32, size: SmallSize) {
   var model = Model { grid: plain.sample(seed, size, 4) }
   _ = model.chance(model.grid.everyone(), model.grid.everyone())
-  game = Game.new(Deck.parse(model.grid.file()))
+  game = game_from(model.grid.file())
   var crew = Crew<1>(game, cores: 2)
   for (mine, theirs) in model.known.keys().last_items(40) {
     advice = Advice.of(game, edit crew, packed(mine, size), packed(theirs, size))
@@ -36,7 +35,7 @@ fn first_wins(game: Game, edit crew: Crew<1>, secrets: [Int; 2]) -> Bool {
 
 test "playing out every deal wins exactly the promised share" (seed: u32) {
   size = 2 + Int(seed % 15)
-  game = Game.new(Deck.parse(plain.sample(seed, size, 8).file()))
+  game = game_from(plain.sample(seed, size, 8).file())
   var crew = Crew<1>(game, cores: 2), won = 0
   for first in 0..size {
     for second in 0..size {

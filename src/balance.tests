@@ -1,3 +1,4 @@
+import ../test/helpers { game_from }
 import ./deck { Deck }
 import ./plain { Grid, LongRatio, Model }
 
@@ -54,7 +55,7 @@ fn expect_plain_steps(given: Grid, seed: u32, named: [u8]) {
     named.map(word => Int(word) % words)
   }
 
-  game = Game.new(Deck.parse(grid.file() + plain.never_together_lines(apart)))
+  game = game_from(grid.file() + plain.never_together_lines(apart))
   var balance = Balance<1>(game, targets)
   while plain_step(grid, apart, given.full_lines(apart), targets, done) is some((picture, after)) {
     expect balance.step()?.picture == picture
@@ -79,7 +80,7 @@ test "so it is when each picture has a color" (seed: u32, named: List<u8>) {
 }
 
 test "a tie goes to the earlier word and the earlier picture, however the targets are named" {
-  game = Game.new(Deck.parse("words: hat, happy, tie, cap\nA: hat, happy\nB: hat\nC: happy\nD:"))
+  game = game_from("words: hat, happy, tie, cap\nA: hat, happy\nB: hat\nC: happy\nD:")
   var balance = Balance<1>(game, [3, 2, 3])
   expect balance.step() == Redraw { picture: 0, gained: [2], lost: [] }
 }

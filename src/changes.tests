@@ -1,3 +1,4 @@
+import ../test/helpers { game_from }
 import ./deck { Deck }
 import ./plain { Grid, Model }
 import ./shapes { Shapes }
@@ -6,7 +7,7 @@ type TinySize = Int where 2 <= it <= 6
 
 // Returns every change that helps, with the most helpful first, and none given up along the way.
 fn suggestions_for(text: Str, word: Int) -> List<Suggestion> {
-  game = Game.new(Deck.parse(text))
+  game = game_from(text)
   var solver = Solver<1>(game)
   goal = Goal<1>.of(game, usage.verdicts(game, usage.measure(game, edit solver)), word)
   var found =
@@ -117,7 +118,7 @@ fn slow_suggestions(
 ) -> List<Suggestion> {
   grid = cards.without(left_out)
   on_cards = cards.other_words(left_out)[word]
-  original = Game.new(Deck.parse(grid.file()))
+  original = game_from(grid.file())
   (_, before) = solved(original)
   var found = List<Suggestion>()
   for change in candidates(original, word) {
@@ -129,7 +130,7 @@ fn slow_suggestions(
       }
     }
 
-    game = Game.new(Deck.parse(changed.file())) catch _ { continue }
+    game = game_from(changed.file()) catch _ { continue }
     question = game.question_of(word) else continue
     if game.questions[question].words.size > 1 and change is :redraw(_) { continue }
     (first_player, after) = solved(game)
@@ -169,7 +170,7 @@ test "giving up early finds what solving every change does" (seed: u32, word: u8
   }
 
   grid.describes.push(List.filled(size, seed % 3 == 0))
-  game = Game.new(Deck.parse(grid.file()))
+  game = game_from(grid.file())
   var crew = Crew<1>(game, cores: 3)
   before = tally.verdicts(game, edit crew)
   for tried in [Int(word) % grid.describes.size, grid.describes.size - 1] {
@@ -187,7 +188,7 @@ test "it offers the best of the changes that keep words apart" (seed: u32, has_n
 
   grid.describes.push(List.filled(size, false))
   apart = grid.some_lines(seed)
-  game = Game.new(Deck.parse(grid.file() + plain.never_together_lines(apart)))
+  game = game_from(grid.file() + plain.never_together_lines(apart))
   var crew = Crew<1>(game, cores: 3)
   before = tally.verdicts(game, edit crew)
   for word in 0..grid.describes.size {
@@ -227,9 +228,8 @@ test "it offers the best of the changes that leave each picture a color" (
 }
 
 test "a picture that can't gain the word doesn't stand in for its twins" {
-  game = Game.new(
-    Deck.parse("words: cat, dog, rat, wings\na: cat\nb: dog\nc: rat\nnever together: cat, wings")
-  )
+  game =
+    game_from("words: cat, dog, rat, wings\na: cat\nb: dog\nc: rat\nnever together: cat, wings")
   kept = Goal<1>.of(game, List.filled(4, Verdict.useless), 3).without_repeats(candidates(game, 3))
   expect kept == [:redraw(1), :add_near_copy(1), :drop([0])]
 }
@@ -254,7 +254,7 @@ test "the order in which trials end doesn't matter" {
 
 test "merging in the middle of a trial changes nothing" (seed: u32, word: u8) {
   grid = plain.sample(seed, 7 + Int(seed % 4), 4)
-  game = Game.new(Deck.parse(grid.file()))
+  game = game_from(grid.file())
   var patient = Solver<1>(game), eager = Solver<1>(game)
   eager.shapes = Shapes(Questions<1>.of(game), patience: 0)
 
@@ -271,7 +271,7 @@ test "merging in the middle of a trial changes nothing" (seed: u32, word: u8) {
 
 // Cat is the word, and dog's noun has two wordings, so only rat and bat are alike.
 test "of twins that would tie, only the first is tried" {
-  game = Game.new(Deck.parse("a: cat\nb: dog, hound\nc: rat\nd: bat\ne:"))
+  game = game_from("a: cat\nb: dog, hound\nc: rat\nd: bat\ne:")
   goal = Goal<1>.of(game, List.filled(5, Verdict.optional), 0)
   kept = goal.without_repeats(candidates(game, 0))
   expect candidates(game, 0).filter(change => not kept.has(change))

@@ -1,10 +1,9 @@
-import ./deck { Deck }
-import ./game { Game }
+import ../test/helpers { game_from }
 import ./shape { ideal }
 
 test "a question is returned only if nothing else separates the pair" {
   text = "a: hat, tall\nb: hat\nc: tall\nd:\ne: cat\nf: dog"
-  questions = Questions<1>.of(Game.new(Deck.parse(text)))
+  questions = Questions<1>.of(game_from(text))
   expect only_question_between(questions, 0, 2) == 0 and only_question_between(questions, 0, 1) == 1
   expect only_question_between(questions, 3, 4) == 2
   expect only_question_between(questions, 0, 3) is none

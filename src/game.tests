@@ -1,5 +1,7 @@
+import ../test/helpers { game_from }
+
 fn question_names(text: Str) -> List<Text> {
-  game = Game.new(Deck.parse(text))
+  game = game_from(text)
   List.filled_by(game.questions.size, question => game.question_name(question))
 }
 
@@ -11,7 +13,7 @@ test "synonyms and opposites are merged, and words that divide nothing are left 
     Cleo: person, sad
     """
   expect question_names(text) == ["happy / sad", "hat / cap"]
-  game = Game.new(Deck.parse(text))
+  game = game_from(text)
   expect game.question_of(3) == 0 and game.question_of(4) == 1
   expect game.question_of(1) is none and game.question_of(5) is none
 }
@@ -19,5 +21,5 @@ test "synonyms and opposites are merged, and words that divide nothing are left 
 test "each group of look-alikes is reported once" {
   deck = Deck.parse("a: hat\nb:\nc: hat\nd: beard\ne:\nf: hat")
   expect Game.new(deck) fails LookAlikes { groups: [[0, 2, 5], [1, 4]] }
-  expect Game.new(Deck.parse("a:\nb:")) fails LookAlikes { groups: [[0, 1]] }
+  expect game_from("a:\nb:") fails LookAlikes { groups: [[0, 1]] }
 }

@@ -1,4 +1,4 @@
-import ./helpers { packed }
+import ../test/helpers { packed }
 
 fn sorted_pictures(members: [u8]) -> List<Int> {
   Set.of(members).keys().sorted().map(picture => Int(picture))

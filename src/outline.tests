@@ -1,8 +1,8 @@
 import random
-import ./deck { Deck }
+import ../test/helpers { game_from }
 import ./plain { Grid }
 
-fn outlined(text: Str) -> Outlined { of(Game.new(Deck.parse(text))) }
+fn outlined(text: Str) -> Outlined { of(game_from(text)) }
 
 test "an outline has each question once, as its smaller side" {
   made =

@@ -1,10 +1,10 @@
-import ./deck { Deck }
+import ../test/helpers { game_from }
 import ./plain { Grid, Model }
 import ./usage
 
 type PlainSize = Int where 2 <= it <= 8
 
-fn uses_in(text: Str) -> List<LongChance> { uses<2>(Game.new(Deck.parse(text))) }
+fn uses_in(text: Str) -> List<LongChance> { uses<2>(game_from(text)) }
 
 fn expect_plain_uses(grid: Grid) {
   var model = Model { grid }
@@ -27,7 +27,7 @@ test "a use is within the report's range, and is 0 only if the word is useless" 
 ) {
   size = 2 + Int(seed % 13)
   grid = if has_nouns { plain.sample_with_nouns(seed, size) } else { plain.sample(seed, size, 6) }
-  game = Game.new(Deck.parse(grid.file()))
+  game = game_from(grid.file())
   var solver = Solver<1>(game)
   usages = usage.measure(game, edit solver)
   for word, use in uses<1>(game) {

@@ -1,4 +1,4 @@
-import ./helpers { masked }
+import ../test/helpers { game_from, masked }
 
 // Horse has no word of its own, and fish is set apart by "furry". "Quiet" singles out dog.
 fn animals() -> Questions<1> {
@@ -10,7 +10,7 @@ fn animals() -> Questions<1> {
     fish: fish, quiet
     frog: quiet
     """
-  Questions.of(Game.new(Deck.parse(text)))
+  Questions.of(game_from(text))
 }
 
 fn stands_in_as(members: [Int], expected: [Int]) -> Bool {

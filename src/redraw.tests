@@ -1,8 +1,9 @@
+import ../test/helpers { game_from }
 import ./plain
 
 // Describes the redraw of the first picture for a word.
 fn first_redrawn(text: Str, name: Str) -> Text {
-  game = Game.new(Deck.parse(text))
+  game = game_from(text)
   word = game.deck.find_word(name) else panic("it's in the deck")
   (redraw, _) = attempt(game, word, 0) else return "refused"
   gained = redraw.gained.map(at => "+{game.deck.words[at].name}")
@@ -44,7 +45,7 @@ test "each redraw is that of the plain version" (seed: u32, has_colors: Bool) {
   var grid = plain.sample_with_synonyms(seed, size)
   if has_colors { grid = grid.with_colors(seed) }
   apart = grid.some_lines(seed)
-  game = Game.new(Deck.parse(grid.file() + plain.never_together_lines(apart)))
+  game = game_from(grid.file() + plain.never_together_lines(apart))
   for word in 0..grid.describes.size {
     for picture in 0..size {
       expected = grid.redrawn(apart, grid.full_lines(apart), word, picture)
@@ -58,7 +59,7 @@ test "each redraw is that of the plain version" (seed: u32, has_colors: Bool) {
 test "a line that only a redraw has filled works as before" {
   text = "A: red\nB: red, hat\nC: blue\nD: green, hat\nE: hat\nnever together: red, blue, green"
   (red, blue) = (0, 2)
-  (_, filled) = attempt(Game.new(Deck.parse(text)), blue, 4) else panic("E has room for it")
+  (_, filled) = attempt(game_from(text), blue, 4) else panic("E has room for it")
   expect attempt(filled, red, 0)?.0 == Redraw { picture: 0, gained: [], lost: [red] }
-  expect attempt(Game.new(Deck.parse(filled.deck.rewrite(text))), red, 0) is none
+  expect attempt(game_from(filled.deck.rewrite(text)), red, 0) is none
 }

@@ -1,8 +1,9 @@
+import ../test/helpers { game_from }
 import ./advice { Rating }
 
 // No deck is known that favors the second player, so these chances are made up.
 test "the advantage goes to whoever has the higher chance" {
-  game = Game.new(Deck.parse("Anna: hat\nBen:"))
+  game = game_from("Anna: hat\nBen:")
   (wins, line) = each(
     (1, "The second player's advantage is 1/2 (50%)."),
     (2, "Neither player has an advantage."),

@@ -1,6 +1,4 @@
-import ./deck { Deck }
-import ./game { Game }
-import ./helpers { masked }
+import ../test/helpers { game_from, masked }
 
 // Each group of four can be halved in two ways, and the nouns single out one or two of them.
 const groups = """
@@ -19,7 +17,7 @@ const groups = """
   """
 
 test "sets of one shape are told apart by their lots, until the endgame is near" {
-  var shapes = Shapes(Questions<1>.of(Game.new(Deck.parse(groups)))), rivals = Rivals<1>()
+  var shapes = Shapes(Questions<1>.of(game_from(groups))), rivals = Rivals<1>()
   (a, b, c) = (masked([0, 1, 2, 3]), masked([4, 5, 6, 7]), masked([8, 9, 10, 11]))
   expect shapes.shape_of(a) == shapes.shape_of(c)
   expect [a, b, c].map(set => rivals.stand_in(edit shapes, :rival, 4, set)) == [a, a, c]

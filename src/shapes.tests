@@ -1,9 +1,7 @@
-import ./deck { Deck }
-import ./game { Game }
-import ./helpers { masked }
+import ../test/helpers { game_from, masked }
 import ./plain { Grid }
 
-fn shapes_for(text: Str) -> Shapes<1> { Shapes(Questions<1>.of(Game.new(Deck.parse(text)))) }
+fn shapes_for(text: Str) -> Shapes<1> { Shapes(Questions<1>.of(game_from(text))) }
 
 fn all_splits(edit shapes: Shapes<1>, shape: Shape) -> List<Split> {
   var splits = List<Split>(), sizes = shapes.sizes(shape)

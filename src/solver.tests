@@ -1,10 +1,9 @@
-import ./deck { Deck }
-import ./helpers { masked }
+import ../test/helpers { game_from, masked }
 import ./mask { Mask }
 import ./plain { Grid, Model, SmallSize, ratio }
 
 fn opening_wins(grid: Grid) -> Int {
-  game = Game.new(Deck.parse(grid.file()))
+  game = game_from(grid.file())
   var solver = Solver<2>(game)
   start = solver.shapes.shape_of(Mask.of(game.deck.all_pictures()))
   solver.wins(start, start)
@@ -22,7 +21,7 @@ fn ladder(size: Int) -> Grid {
 fn expect_plain_chances(grid: Grid, patience: Int) {
   var model = Model { grid }
   _ = model.chance(grid.everyone(), grid.everyone())
-  game = Game.new(Deck.parse(grid.file()))
+  game = game_from(grid.file())
   var solver = Solver { ..Solver<1>(game), shapes: Shapes(Questions<1>.of(game), patience) }
   for (mine, theirs), chance in model.known {
     mover = solver.shapes.shape_of(masked(mine))

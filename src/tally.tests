@@ -1,10 +1,9 @@
-import ./deck { Deck }
-import ./game { Game }
+import ../test/helpers { game_from }
 import ./plain { Grid, Model, SmallSize }
 import ./usage { Usage }
 
 fn expect_tallies(grid: Grid, expected: fn(Int) -> Usage) {
-  game = Game.new(Deck.parse(grid.file()))
+  game = game_from(grid.file())
   var solver = Solver<1>(game), crew = Crew<1>(game, cores: 2)
   judged = verdicts(game, edit crew)
   for index, word in game.deck.words {
@@ -41,7 +40,7 @@ test "a word is asked as often as in the plain version" (
 test "in a larger deck, it's asked as often as the full walk says" (seed: u32, has_nouns: Bool) {
   size = 8 + Int(seed % 11)
   grid = if has_nouns { plain.sample_with_nouns(seed, size) } else { plain.sample(seed, size, 4) }
-  game = Game.new(Deck.parse(grid.file()))
+  game = game_from(grid.file())
   var solver = Solver<1>(game)
   usages = usage.measure(game, edit solver)
   expect_tallies(grid, word => usage.of_word(game, usages, word))
@@ -49,7 +48,7 @@ test "in a larger deck, it's asked as often as the full walk says" (seed: u32, h
 
 // Hat is asked in at least 3/16 of the games.
 test "a word falls short of a target that one way of breaking ties misses" {
-  game = Game.new(Deck.parse("Anna: hat, happy, glasses\nBen: hat\nCleo: happy\nDev:"))
+  game = game_from("Anna: hat, happy, glasses\nBen: hat\nCleo: happy\nDev:")
   var solver = Solver<1>(game)
   hat = Mask<1>.of(game.deck.words[0].describes)
   expect falls_short(edit solver, hat, Chance.of(1, 5))

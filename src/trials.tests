@@ -1,9 +1,9 @@
-import ./deck { Deck }
+import ../test/helpers { game_from }
 import ./plain { Grid }
 
 // Tries every redraw, and checks it against solving that deck by itself.
 fn checked_trials(grid: Grid) -> Trials<1> {
-  game = Game.new(Deck.parse(grid.file()))
+  game = game_from(grid.file())
   var trials = Trials<1>()
   for word in 0..grid.describes.size {
     for picture, uses in trials.uses_after(game, word, grid.everyone()) {

@@ -1,10 +1,10 @@
-import ./deck { Deck }
+import ../test/helpers { game_from }
 import ./plain { Grid, Model, SmallSize }
 import ./questions { Questions }
 import ./shapes { Shapes }
 
 fn usages_by_word(text: Str, patience: Int = 16) -> List<Usage> {
-  game = Game.new(Deck.parse(text))
+  game = game_from(text)
   var solver = Solver<2>(game)
   solver.shapes = Shapes(Questions<2>.of(game), patience)
   usages = measure(game, edit solver)

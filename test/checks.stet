@@ -1,8 +1,8 @@
 // Helpers for the scripts that compare the program with test/reference.stet.
 import ../src/chance { Chance }
-import ../src/deck { Deck }
 import ../src/game { Game }
 import ../src/usage { Usage }
+import ./helpers { game_from }
 import ./reference { Grid, Reference }
 
 pub data Disagreement {}
@@ -13,7 +13,7 @@ pub fn compare<T: Equal + Shown>(grid: Grid, about: Str, found: T, expected: T) 
   fail Disagreement {}
 }
 
-pub fn game_of(grid: Grid) -> Game { Game.new(Deck.parse(grid.file())) }
+pub fn game_of(grid: Grid) -> Game { game_from(grid.file()) }
 
 // Returns each word's usage, according to the reference.
 pub fn usages(grid: Grid, edit reference: Reference) -> List<Usage> {

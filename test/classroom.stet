@@ -5,13 +5,13 @@ import random
 import ../src/advice { Advice }
 import ../src/crew { Crew }
 import ../src/mask { Mask }
-import ../src/pictures { Pictures }
 import ../src/questions { Questions }
 import ../src/shapes { Shapes }
 import ../src/tally
 import ../src/usage { Usage }
 import ./checks { compare, game_of }
 import ./decks { Recipe }
+import ./helpers { packed }
 import ./plain_walk
 import ./reference { Grid, Reference }
 
@@ -63,12 +63,6 @@ const most_left_in_hard_decks = 12
 
 data Position { mine: List<Int>, theirs: List<Int> }
 
-fn packed(grid: Grid, set: [Int]) -> Pictures {
-  var pictures = Pictures.empty(grid.size)
-  for picture in set { pictures.toggle(picture) }
-  pictures
-}
-
 fn random_positions(grid: Grid, edit rng: random.Rng, most_left: Int) -> List<Position> {
   List.filled_by(30, _ => Position {
     mine: decks.random_set(grid, edit rng, most_left),
@@ -84,7 +78,7 @@ fn check_advice<n>(
 ) {
   game = game_of(grid)
   for Position { mine, theirs } in positions {
-    advice = Advice.of(game, edit crew, packed(grid, mine), packed(grid, theirs))
+    advice = Advice.of(game, edit crew, packed(mine, grid.size), packed(theirs, grid.size))
     ratings = advice.ratings.flat_map(
       rating => game.questions[rating.question].words.map(word => (word, rating.wins))
     )
@@ -151,7 +145,7 @@ fn main() {
     var reference = Reference(grid), crew = Crew<2>(game_of(grid), cores: 3)
 
     // The solvers are full of what they learned from the opening, as they are in a report.
-    all = packed(grid, grid.everyone())
+    all = packed(grid.everyone(), grid.size)
     _ = Advice.of(game_of(grid), edit crew, all, all)
     positions = random_positions(grid, edit rng, most_left_in_hard_decks)
     check_advice(grid, edit crew, edit reference, positions)
