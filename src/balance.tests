@@ -74,7 +74,7 @@ test "each step is that of the plain version" (seed: u32, named: List<u8>) {
   expect_plain_steps(plain.sample_with_synonyms(seed, 2 + Int(seed % 4)), seed, named)
 }
 
-test "so it is when each picture has a color" (seed: u32, named: List<u8>) {
+test "each step is the plain version's when each picture has a color" (seed: u32, named: List<u8>) {
   set_time_limit(300s)
   expect_plain_steps(plain.sample(seed, 2 + Int(seed % 4), 1).with_colors(seed), seed, named)
 }

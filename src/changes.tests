@@ -178,24 +178,7 @@ test "giving up early finds what solving every change does" (seed: u32, word: u8
   }
 }
 
-test "it offers the best of the changes that keep words apart" (seed: u32, has_nouns: Bool) {
-  size = 2 + Int(seed % 7)
-  var grid = if has_nouns {
-    plain.sample_with_nouns(seed, size)
-  } else {
-    plain.sample(seed, size, 5)
-  }
-
-  grid.describes.push(List.filled(size, false))
-  apart = grid.some_lines(seed)
-  game = game_from(grid.file() + plain.never_together_lines(apart))
-  var crew = Crew<1>(game, cores: 3)
-  before = tally.verdicts(game, edit crew)
-  for word in 0..grid.describes.size {
-    expect suggest(game, edit crew, before, word) == slow_suggestions(grid, word, apart)
-  }
-}
-
+// Gives the deck some never-together lines, leaves out the words in `named`, and tries every other.
 fn expect_slow_suggestions(grid: Grid, seed: u32, named: [u8]) {
   left_out = named.map(word => Int(word) % grid.describes.size)
   apart = grid.some_lines(seed)
@@ -207,9 +190,21 @@ fn expect_slow_suggestions(grid: Grid, seed: u32, named: [u8]) {
 
   var crew = Crew<1>(game, cores: 3)
   before = tally.verdicts(game, edit crew)
-  for word in 0..before.size {
+  for word in 0..grid.other_words(left_out).size {
     expect suggest(game, edit crew, before, word) == slow_suggestions(grid, word, apart, left_out)
   }
+}
+
+test "it offers the best of the changes that keep words apart" (seed: u32, has_nouns: Bool) {
+  size = 2 + Int(seed % 7)
+  var grid = if has_nouns {
+    plain.sample_with_nouns(seed, size)
+  } else {
+    plain.sample(seed, size, 5)
+  }
+
+  grid.describes.push(List.filled(size, false))
+  expect_slow_suggestions(grid, seed, [])
 }
 
 test "words that are left out are kept apart too" (seed: u32, first: u8, second: u8) {

@@ -16,7 +16,7 @@ test "each word is used as much as in the plain version" (seed: u32, size: Plain
   expect_plain_uses(plain.sample(seed, size, 4))
 }
 
-test "so it is when pictures can trade places" (seed: u32) {
+test "uses are the plain version's when pictures can trade places" (seed: u32) {
   set_time_limit(120s)
   expect_plain_uses(plain.sample_with_nouns(seed, 2 + Int(seed % 5)))
 }

@@ -38,7 +38,10 @@ test "every position has the plain version's chance" (
   expect_plain_chances(plain.sample(seed, size, 4), Int(is_patient))
 }
 
-test "so it has when pictures can trade places" (seed: u32, is_patient: Bool) {
+test "chances are the plain version's when pictures can trade places" (
+  seed: u32,
+  is_patient: Bool,
+) {
   expect_plain_chances(plain.sample_with_nouns(seed, 4 + Int(seed % 4)), Int(is_patient))
 }
 

@@ -29,7 +29,7 @@ test "each word is asked as often as in the plain version" (
   expect_plain_usage(plain.sample(seed, size, 4), Int(is_patient))
 }
 
-test "so it is when pictures can trade places" (seed: u32, is_patient: Bool) {
+test "ranges are the plain version's when pictures can trade places" (seed: u32, is_patient: Bool) {
   expect_plain_usage(plain.sample_with_nouns(seed, 4 + Int(seed % 3)), Int(is_patient))
 }
 
