@@ -4,17 +4,11 @@
 # All of the decks run at once, so that the watchers have to compete for a core. A miss is rare, so
 # there are many rounds, and some have three runs of each deck. It needs GNU time.
 set -eu
+. "$(dirname "$0")/../test/helpers.sh"
 program=$(realpath "$1")
 folder=$(mktemp -d)
 trap 'rm -r "$folder"' EXIT
 cd "$folder"
-
-# Writes a deck of $1 pictures with a noun each, in groups of $2 that share a word.
-groups() {
-  awk -v pictures="$1" -v size="$2" 'BEGIN {
-    for (p = 0; p < pictures; p++) printf "p%d: noun%d, group%d\n", p, p, p / size
-  }' > "groups-$1-$2"
-}
 
 # Writes a deck of $1 pictures and $2 random words.
 random() {
@@ -41,9 +35,9 @@ peak() {
   cat "$3.peak"
 }
 
-groups 36 2
-groups 48 4
-groups 65535 2
+flash_cards 36 2 > groups-36-2
+flash_cards 48 4 > groups-48-4
+flash_cards 65535 2 > groups-65535-2
 random 30 100
 random 200 30
 random 2000 40

@@ -1,9 +1,10 @@
 #!/bin/sh
 # Runs the built program, $PROGRAM, with a memory limit and very few open files.
 set -eu
+. "$(dirname "$0")/helpers.sh"
 
 # A report on this deck takes nearly 600 MB.
-awk 'BEGIN { for (c = 0; c < 24; c++) printf "p%d: noun%d, pair%d\n", c, c, c / 2 }' > deck
+flash_cards 24 2 > deck
 
 # Reports on the deck with at most $1 open files. It has to be called with no others open.
 report() {
@@ -35,9 +36,7 @@ for files in $(seq 6 20) 64; do
 done
 
 # A run that has begun to solve stops even if nobody reads its message, as the pipe for that is full.
-mkfifo stalled
-exec 3<> stalled
-dd if=/dev/zero of=stalled bs=4096 oflag=nonblock 2> err || true
+make_full_pipe stalled
 for files in $began; do
   report $files 2> stalled 3<&- | cat > out
   case $(cat code) in

@@ -1,13 +1,7 @@
 #!/bin/sh
 # Runs balance in the built program, $PROGRAM, on decks whose redraws make just a few games.
 set -eu
-
-# Writes a deck of $1 cards with a noun each, in groups of $2 that share a word.
-groups() {
-  awk -v cards="$1" -v size="$2" 'BEGIN {
-    for (c = 0; c < cards; c++) printf "card%d: noun%d, group%d\n", c, c, c / size
-  }' > deck
-}
+. "$(dirname "$0")/helpers.sh"
 
 # Balances the deck in $1 seconds of work, counting all cores, so a busy machine makes no difference.
 balance_within() {
@@ -20,11 +14,11 @@ balance_within() {
   }
 }
 
-groups 40 4
+flash_cards 40 4 > deck
 balance_within 30
 { printf 'No further redraw helps.\n\n'; "$PROGRAM" practice deck; } | diff - out
 
-groups 36 4
+flash_cards 36 4 > deck
 balance_within 30
 {
   printf 'No further redraw helps.\n\n36 pictures, 45 words, 45 different questions.\n\n'
@@ -48,12 +42,12 @@ expect_quick() {
 
 for seed in 11 2027; do
   for kind in '21 3' '32 4' '34 4' '48 6'; do
-    groups $kind
+    flash_cards $kind > deck
     expect_quick
   done
 
   # Synonyms and the choice of targets make no more games.
-  groups 32 4
+  flash_cards 32 4 > deck
   sed 's/noun\([0-9]*[27]\),/&thing\1,/' deck > drawn
   mv drawn deck
   expect_quick $(printf ' --word noun%d' $(seq 0 20))

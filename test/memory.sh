@@ -1,16 +1,7 @@
 #!/bin/sh
 # Runs the built program, $PROGRAM, on decks that need more memory than it's allowed.
 set -eu
-
-# Writes a deck of $1 flash cards, each with a noun of its own, in pairs that share a word. The
-# first $2 are red, if any.
-pairs() {
-  awk -v cards="$1" -v red="${2:-0}" 'BEGIN {
-    for (c = 1; c <= cards; c++) {
-      printf "card%d: noun%d, pair%d%s\n", c, c, (c + 1) / 2, c <= red ? ", red" : ""
-    }
-  }' > deck
-}
+. "$(dirname "$0")/helpers.sh"
 
 # Runs a command that has to stop at a limit of $1 MB, and saves what it printed in the file out.
 # The timeout keeps a program with no limit from using up this machine.
@@ -39,9 +30,9 @@ for cores in 1 3 8; do
   export STET_CORES=$cores
 
   # Trying a change: this deck is easy until a suggestion drops "red".
-  pairs 28 14
+  flash_cards 28 2 14 > deck
   "$PROGRAM" report deck --memory 100 > out
-  expect_beginning 1 suggest deck noun1
+  expect_beginning 1 suggest deck noun0
 
   # Counting how often each word is asked, once the opening is known.
   awk 'BEGIN { for (p = 0; p < 64; p++) printf "p%d: color%d, shape%d\n", p, p / 8, p % 8 }' > deck
@@ -50,19 +41,19 @@ done
 
 # Rating the questions, where no one core goes over the limit by itself.
 export STET_CORES=8
-pairs 24
+flash_cards 24 2 > deck
 expect_beginning 2 advise deck
 unset STET_CORES
 
 # Reading the deck, as each word has a bit for each picture.
-pairs 60000
+flash_cards 60000 2 > deck
 expect_stop 100 report deck --memory 100
 [ ! -s out ]
 
-pairs 36
+flash_cards 36 2 > deck
 expect_stop 1000 report deck
 echo '36 pictures, 54 words, 54 different questions.' | diff - out
-expect_stop 100 suggest deck noun1 --memory 100
+expect_stop 100 suggest deck noun0 --memory 100
 echo '36 pictures, 54 words, 54 different questions.' | diff - out
 expect_stop 100 advise deck --memory 100
 cards=$(cut -d: -f1 deck | paste -sd, - | sed 's/,/, /g')
@@ -74,27 +65,25 @@ expect_stop 100 balance deck new --memory 100
 [ ! -s out ] && [ ! -e new ] || { echo "a balance that stopped left something behind"; exit 1; }
 
 # It stops even if nobody reads its message, as the pipe for that is full.
-mkfifo stalled
-exec 3<> stalled
-dd if=/dev/zero of=stalled bs=4096 oflag=nonblock 2> err || true
+make_full_pipe stalled
 code=0
 timeout 30 "$PROGRAM" report deck --memory 100 > out 2> stalled || code=$?
 exec 3<&-
 [ "$code" = 4 ] || { echo "with a full pipe: expected exit code 4, but got $code"; exit 1; }
 
 # The same deck is easy late in a game.
-"$PROGRAM" advise deck --memory 100 --yes pair1 --rival-yes pair2 > out
+"$PROGRAM" advise deck --memory 100 --yes group0 --rival-yes group1 > out
 diff - out << END
-You have 2 left: card1, card2.
-Your rival has 2 left: card3, card4.
+You have 2 left: card0, card1.
+Your rival has 2 left: card2, card3.
 
 question  yes  no  your chance
+noun0       1   1  1 (100%)
 noun1       1   1  1 (100%)
-noun2       1   1  1 (100%)
 
-Best to ask: noun1, noun2.
+Best to ask: noun0, noun1.
 END
 
 # The message's advice works.
-pairs 36 18
+flash_cards 36 2 18 > deck
 "$PROGRAM" report deck > out
