@@ -13,3 +13,7 @@ Ines:  happy, hat, long hair, curly hair, two eyes
 Jun:   sad, glasses, young, two eyes
 Kofi:  happy, beard, curly hair, two eyes
 Lena:  sad, hat, long hair, young, two eyes
+
+never together: bald, long hair
+never together: bald, curly hair
+never together: happy, sad

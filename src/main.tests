@@ -31,7 +31,7 @@ test "the README's commands work on the sample deck" with scenarios {
     ("suggest deck earrings", "'earrings' is optional. Any one of these changes helps:"),
     ("advise deck --no hat --rival-yes hat --rival-yes young", "Best to ask: bald."),
   )
-  with_deck(people.utf8_lossy(), () => {
+  with_deck(people, () => {
     result = run_command(command)
     expect result.exit_code == 0 and result.stdout.lines().has(line)
   })

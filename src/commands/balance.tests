@@ -3,7 +3,7 @@ import server/scenarios {
   CommandResult, check_all_or_nothing, read_file, run_command, start_command, write_file,
 }
 import ../main { refused, with_deck }
-import ./decks { eye_colors, friends, people_with_rules, with_eyes }
+import ./decks { eye_colors, friends, people, with_eyes }
 
 test "balance lists its redraws, and writes a deck with the uses that it printed" with scenarios {
   steps = """
@@ -36,18 +36,18 @@ test "balance lists its redraws, and writes a deck with the uses that it printed
     bald         16%  60983/373248
 
     """
-  redrawn = people_with_rules()
+  redrawn = people
     .replace("earrings, two eyes\nBen", "earrings, two eyes, scarf\nBen")
     .replace("sad, glasses, young, two eyes", "sad, glasses, young")
     .replace("glasses, curly hair, young, two eyes", "glasses, young, two eyes, bald")
     .replace("sad, hat, beard, two eyes", "sad, hat, beard, two eyes, scarf")
     .replace("sad, young, two eyes", "sad, young, two eyes, beard")
-  with_deck(people_with_rules(), () => {
+  with_deck(people, () => {
     expect run_command("balance deck new") == CommandResult { stdout: "{steps}\n{uses}" }
     expect run_command("practice new") == CommandResult { stdout: uses }
     expect run_command("balance deck new --redraws 1")
       == refused(2, "new already exists, so choose another name")
-    expect read_file("new") == redrawn and read_file("deck") == people_with_rules()
+    expect read_file("new") == redrawn and read_file("deck") == people
   })
 }
 

@@ -1,10 +1,7 @@
 // The decks that several commands are tested on.
 
-pub const people: [u8] = embed "../../decks/people.txt"
-
-pub fn people_with_rules() -> Text {
-  people.utf8_lossy() + "\nnever together: bald, long hair\nnever together: bald; curly hair\n"
-}
+const people_file: [u8] = embed "../../decks/people.txt"
+pub const people: Text = people_file.utf8_lossy()
 
 pub const friends = """
   Anna: hat, happy, glasses

@@ -4,7 +4,7 @@ import ../main { with_deck }
 import ./decks { people }
 
 test "practice gives each question's use" with scenarios {
-  with_deck(people.utf8_lossy(), () => {
+  with_deck(people, () => {
     stdout = """
       12 pictures, 12 words, 9 different questions.
 

@@ -1,7 +1,7 @@
 // The suggest command.
 import server/scenarios { CommandResult, run_command }
 import ../main { refused, with_deck }
-import ./decks { eye_colors, people_with_rules, with_eyes }
+import ./decks { eye_colors, people, with_eyes }
 
 test "an optional word gets the best change of each kind" with scenarios {
   with_deck("Anna: hat, happy\nBen: hat, tall, big\nCleo: happy, tall, big\nDev:", () => {
@@ -37,7 +37,7 @@ test "suggest takes any word of the deck" with scenarios {
 }
 
 test "no bald person with long or curly hair is suggested" with scenarios {
-  with_deck(people_with_rules(), () => {
+  with_deck(people, () => {
     stdout = """
       12 pictures, 12 words, 9 different questions.
 
