@@ -9,9 +9,8 @@ import ./changes
 import ./crew { Crew }
 import ./deck { Deck }
 import ./game { Game }
-import ./mask { limb_bits }
 import ./memory { Megabytes }
-import ./pictures { Pictures }
+import ./pictures { Pictures, limb_bits }
 import ./practice
 import ./report
 import ./tally

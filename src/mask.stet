@@ -1,13 +1,11 @@
 // A set of pictures in the form that the solver uses: a bitmask of `n` limbs, which needs no heap.
-// For a deck of up to 64 pictures it's one machine word.
+// A deck of up to 63 pictures gets one limb, since a suggestion may add a picture.
 import ./facts/limbs {
   count_of_members, has_either, is_set, keeps_answer, loses_first, loses_last, members_are_set,
   members_of, same_limbs, same_pictures,
 }
-import ./pictures { Pictures }
+import ./pictures { Pictures, limb_bits }
 import ./race { divides, left_after }
-
-pub const limb_bits = 64
 
 // Picture p is bit p % 64 of limb p / 64, as it is in a Pictures.
 pub data Mask<n> { limbs: [u64; n] }

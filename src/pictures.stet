@@ -2,7 +2,7 @@
 import ./facts/limbs { count_of_members, keeps_answer, members_of, same_limbs, same_pictures }
 import ./race { left_after }
 
-const limb_bits = 64
+pub const limb_bits = 64
 
 // Picture p is bit p % 64 of limb p / 64. All of a deck's sets have the same number of limbs, which
 // is one for a deck of up to 64 pictures.
@@ -73,32 +73,6 @@ pub fn Pictures.toggle(edit self, picture: Size) {
   @limbs[picture / limb_bits] = with_bit_flipped(@limbs[picture / limb_bits], picture % limb_bits)
 }
 
-// Asks a question of these pictures: `yes` becomes those that are among `described`, and `no` the
-// rest. The caller supplies both, so that a loop over the questions doesn't allocate.
-pub inline fn Pictures.divide(self, described: Pictures, edit yes: Pictures, edit no: Pictures) {
-  require described.limbs.size == @limbs.size
-  require yes.limbs.size == @limbs.size, no.limbs.size == @limbs.size
-  claim every picture: Int {
-    yes.has(picture) == (@has(picture) and described.has(picture))
-  }
-
-  claim every picture: Int {
-    no.has(picture) == (@has(picture) and not described.has(picture))
-  }
-
-  claim yes.limbs.size == @limbs.size and no.limbs.size == @limbs.size
-  claim yes.members() == left_after(@members(), described.members(), true)
-  claim no.members() == left_after(@members(), described.members(), false)
-
-  for at, limb in @limbs {
-    yes.limbs[at] = limb & described.limbs[at]
-    no.limbs[at] = limb & ~described.limbs[at]
-  }
-
-  proof keeps_answer(@limbs, described.limbs, true, yes.limbs)
-  proof keeps_answer(@limbs, described.limbs, false, no.limbs)
-}
-
 // Returns the pictures that are left after a yes, and those that are left after a no.
 pub fn Pictures.divided(self, described: Pictures) -> (Pictures, Pictures) {
   require described.limbs.size == @limbs.size
@@ -115,7 +89,13 @@ pub fn Pictures.divided(self, described: Pictures) -> (Pictures, Pictures) {
   claim result.1.members() == left_after(@members(), described.members(), false)
 
   var yes = copy self, no = copy self
-  @divide(described, edit yes, edit no)
+  for at, limb in @limbs {
+    yes.limbs[at] = limb & described.limbs[at]
+    no.limbs[at] = limb & ~described.limbs[at]
+  }
+
+  proof keeps_answer(@limbs, described.limbs, true, yes.limbs)
+  proof keeps_answer(@limbs, described.limbs, false, no.limbs)
   (yes, no)
 }
 
