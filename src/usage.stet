@@ -141,7 +141,9 @@ fn Walk.most<n>(self, row: Row, question: Int) -> Int {
   Int(@counts[row.start + @width + question]) * row.most_factor
 }
 
-// `shape` is the shape of `mine`.
+// `shape` is the shape of `mine`. The proof that no count overflows needs their sizes to agree,
+// which is checked on each call, by a loop over the mask's limbs.
+// allow(slow-guard): a classroom deck's mask has one limb, and a position's key copies them all.
 inline fn Walk.visit<n>(
   edit self,
   edit solver: Solver<n>,
@@ -150,7 +152,6 @@ inline fn Walk.visit<n>(
   shape: Shape,
   rival: Shape,
 ) -> Row {
-  // allow(slow-guard): a classroom deck's mask has one limb, and a position's key copies them all.
   require shape.size() == mine.count()
   claim @width == old @width
     and grows_to(old @limits, @limits)
