@@ -1,15 +1,11 @@
-// The teacher's deck, and the file that lists it:
-//
-//     words: hat, glasses, red hair   # This line is optional.
-//     Anna: hat, red hair
-//     Ben:
-//     never together: hat, red hair   # So is this one.
+// The teacher's deck, and the rules that it keeps.
 part leaving_out, rewriting
 
-import unicode
+import ./entry { Entry, cards_in, parse_entries, with_words }
 import ./facts/limbs { same_pictures }
+import ./mistake { DeckError }
 import ./pictures { Pictures, has_its_members }
-import ./spelling { is_gap, key_of, tidy }
+import ./spelling { key_of, tidy }
 
 // The solver counts pairs of secrets in 32 bits. It would run out of time long before this size.
 pub const max_pictures = 65_535
@@ -74,49 +70,6 @@ pub spec fn Deck.has_all(self, set: Pictures) -> Bool {
 
 // These are the words in the form that src/race.stet takes.
 pub spec fn Deck.descriptions(self) -> [List<Int>] { @words.map(word => word.describes.members()) }
-
-pub type Mistake =
-  | no_colon
-  | second_colon
-  | no_name
-  | control_character
-  | odd_line_break
-  | mistyped_heading(typed: Text, heading: Text)
-  | repeated_picture(Text)
-  | unlisted_word(Text)
-  | unknown_words(List<Text>)
-  | together(picture: Text, words: List<Text>)
-  | too_many_pictures
-
-pub type DeckError = at_line(Int, Mistake) | too_few_pictures
-
-DeckError is Shown {
-  fn text(self) -> Text {
-    :at_line(line, mistake) = self else return "a game needs at least two pictures"
-    message = match mistake {
-      :no_colon => "expected a picture, a colon and its words, as in 'Anna: hat, glasses'"
-      :second_colon => "a line can have only one colon"
-      :no_name => "the picture needs a name before the colon"
-      :control_character => "there's a control character in this line"
-      :odd_line_break => "there's an unusual line break here, so type it again with Enter"
-      :mistyped_heading(typed, heading) =>
-        "'{typed}' looks like a heading, so write '{heading}:', or rename the picture"
-      :repeated_picture(name) => "the picture '{name}' is already in the deck"
-      :unlisted_word(name) => "'{name}' isn't on the 'words:' line"
-      :unknown_words(names) => "the deck has no word {quoted(names).join(" or ")}"
-      :together(picture, names) =>
-        "the picture '{picture}' has {quoted(names).join(" and ")}, which are never together"
-      :too_many_pictures => "a deck can have at most {max_pictures.with_commas()} pictures"
-    }
-
-    "line {line}: {message}"
-  }
-}
-
-fn quoted(names: [Text]) -> List<Text> { names.map(name => "'{name}'") }
-
-// One line of the file: a picture, "words" or "never together", and the words after its colon.
-data Entry { line: Int, name: Text, words: List<Text> }
 
 pub fn Deck.parse(text: Str) -> Deck {
   claim if succeeds {
@@ -185,8 +138,6 @@ spec fn Word.follows(self, cards: [Entry]) -> Bool {
   }
 }
 
-spec fn Entry.lists(self, key: Text) -> Bool { @words.any(name => key_of(name) == key) }
-
 spec fn Deck.knows_its_full_lines(self) -> Bool {
   every line: List<Int> {
     @full_lines.has(line) == (@never_together.has(line) and is_full(@words, line, @pictures.size))
@@ -203,8 +154,6 @@ fn is_on_all(words: [Word], line: [Int], deck_size: Size) -> Bool {
   true
 }
 
-fn cards_in(entries: [Entry]) -> List<Entry> { entries.filter(entry => entry.is_card()) }
-
 // Returns the words of each `never together:` line.
 fn groups_in(entries: [Entry], pictures: [Text], words: [Word]) -> List<List<Int>> {
   proved require every word in words { is_within(word.describes, pictures.size) }
@@ -215,7 +164,7 @@ fn groups_in(entries: [Entry], pictures: [Text], words: [Word]) -> List<List<Int
   var groups = List<List<Int>>()
   for entry in entries {
     if not entry.is_never_together() { continue }
-    group = entry.find_words(words)
+    group = find_words(entry, words)
     for picture, name in pictures {
       invariant every earlier in 0..picture { are_apart_on(words, group, earlier) }
 
@@ -232,21 +181,21 @@ fn groups_in(entries: [Entry], pictures: [Text], words: [Word]) -> List<List<Int
 }
 
 // Returns the position of each word that the entry lists, once.
-fn Entry.find_words(self, words: [Word]) -> List<Int> {
+fn find_words(entry: Entry, words: [Word]) -> List<Int> {
   claim if succeeds {
     every word in result { 0 <= word < words.size }
   }
 
   keys = words.map(word => key_of(word.name))
   var found = List<Int>(), unknown = List<Text>()
-  for name in @words {
+  for name in entry.words {
     match keys.find(key_of(name)) {
       some(word) => found.push_unique(word)
       none => unknown.push_unique(name)
     }
   }
 
-  if not unknown.is_empty() { fail DeckError.at_line(@line, :unknown_words(unknown)) }
+  if not unknown.is_empty() { fail DeckError.at_line(entry.line, :unknown_words(unknown)) }
   found
 }
 
@@ -445,94 +394,4 @@ spec fn Deck.fits(self, picture: Int, yes: [Int], no: [Int]) -> Bool {
 
 pub spec fn Deck.says(self, word: Int, picture: Int) -> Bool {
   0 <= word < @words.size and @words[word].describes.has(picture)
-}
-
-fn parse_entries(text: Str) -> List<Entry> {
-  // Each entry is read from its own line, and only blank lines and comments are skipped.
-  spec lines = text.trim_prefix("\u{feff}").lines()
-  claim if succeeds {
-    every entry in result {
-      1 <= entry.line <= lines.size and entry.is_read_from(content_of(lines[entry.line - 1]))
-    }
-  }
-
-  claim if succeeds {
-    every index, written in lines {
-      result.count(entry => entry.line == index + 1) == Int(not content_of(written).is_empty())
-    }
-  }
-
-  var entries = List<Entry>()
-  for index, written in text.trim_prefix("\u{feff}").lines() {
-    invariant every entry in entries {
-      1 <= entry.line <= index and entry.is_read_from(content_of(lines[entry.line - 1]))
-    }
-
-    invariant every earlier in 0..index {
-      entries.count(entry => entry.line == earlier + 1)
-        == Int(not content_of(lines[earlier]).is_empty())
-    }
-
-    line = index + 1
-    if looks_like_several(written) { fail DeckError.at_line(line, :odd_line_break) }
-    content = content_of(written)
-    if content.is_empty() { continue }
-    if content.char_list().any(c => c.is_unsafe_to_print()) {
-      fail DeckError.at_line(line, :control_character)
-    }
-
-    (name, some(list)) = content.cut(':') else fail DeckError.at_line(line, :no_colon)
-    if list.has(':') { fail DeckError.at_line(line, :second_colon) }
-    if tidy(name).is_empty() { fail DeckError.at_line(line, :no_name) }
-    if heading_meant_by(tidy(name)) is some(heading) {
-      fail DeckError.at_line(line, :mistyped_heading(unicode.trim(written.cut(':').0), heading))
-    }
-
-    entries.push(Entry { line, name: tidy(name), words: words_in(list) })
-  }
-
-  entries
-}
-
-spec fn Entry.is_read_from(self, content: Str) -> Bool {
-  content.cut(':') is (name, some(list)) and @name == tidy(name) and @words == words_in(list)
-}
-
-// White space that isn't a gap, such as a lone CR, breaks the line in an editor. What follows it
-// wouldn't look like part of a comment.
-fn looks_like_several(line: Str) -> Bool {
-  unicode.trim(line).chars.any(c => c.is_space() and not is_gap(c))
-}
-
-fn content_of(line: Str) -> Text { tidy(line.cut('#').0) }
-
-fn words_in(list: Str) -> List<Text> {
-  unicode
-    .split_where(list, c => is_separator(c))
-    .map(word => tidy(word))
-    .filter(word => not word.is_empty())
-}
-
-// The last four are the full-width comma, the ideographic comma, the full-width semicolon and the
-// Arabic comma.
-fn is_separator(c: Char) -> Bool {
-  c is ',' | ';' | '\u{ff0c}' | '\u{3001}' | '\u{ff1b}' | '\u{60c}'
-}
-
-fn Entry.is_heading(self) -> Bool { key_of(@name) == "words" }
-
-fn Entry.is_never_together(self) -> Bool { key_of(@name) == "never together" }
-
-fn Entry.is_card(self) -> Bool { not @is_heading() and not @is_never_together() }
-
-// Returns the heading that a tidy name was probably meant to be, unless it is that heading.
-fn heading_meant_by(name: Str) -> Text? {
-  key = key_of(name)
-  heading: Text = match unicode.split_where(key, c => c is ' ' | '-' | '_').join("") {
-    "word" | "words" => "words"
-    "nevertogether" => "never together"
-    else => return none
-  }
-
-  if key == heading { none } else { heading }
 }

@@ -1,4 +1,5 @@
 import sim
+import unicode
 
 fn descriptions(text: Str) -> List<Text> {
   Deck.parse(text).words.map(word => "{word.name} {word.describes.list()}")

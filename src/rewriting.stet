@@ -42,19 +42,3 @@ fn Deck.names_on(self, card: Entry, picture: Int) -> List<Text> {
   (had, has) = (card.words.map(name => key_of(name)), names.map(name => key_of(name)))
   card.words.filter(name => has.has(key_of(name))) + names.filter(name => not had.has(key_of(name)))
 }
-
-// Replaces the words on a picture's line, and keeps all that's before and after them.
-fn with_words(line: Str, names: [Text]) -> Text {
-  content = line.cut('#').0
-  (picture, some(list)) = content.cut(':') else panic("a picture's line has a colon")
-  (words, after) = unicode.split_suffix_where(list, c => c.is_space())
-  before = if names.is_empty() {
-    ""
-  } else if words.is_empty() {
-    " "
-  } else {
-    unicode.split_prefix_where(words, c => c.is_space()).0
-  }
-
-  "{picture}:{before}{names.join(", ")}{after}{line[content.size..]}"
-}

@@ -1,0 +1,122 @@
+// The lines of a deck's file:
+//
+//     words: hat, glasses, red hair   # This line is optional.
+//     Anna: hat, red hair
+//     Ben:
+//     never together: hat, red hair   # So is this one.
+import unicode
+import ./mistake { DeckError }
+import ./spelling { is_gap, key_of, tidy }
+
+// One line of the file: a picture, "words" or "never together", and the words after its colon.
+pub data Entry { line: Int, name: Text, words: List<Text> }
+
+pub spec fn Entry.lists(self, key: Text) -> Bool { @words.any(name => key_of(name) == key) }
+
+pub fn parse_entries(text: Str) -> List<Entry> {
+  // Each entry is read from its own line, and only blank lines and comments are skipped.
+  spec lines = text.trim_prefix("\u{feff}").lines()
+  claim if succeeds {
+    every entry in result {
+      1 <= entry.line <= lines.size and entry.is_read_from(content_of(lines[entry.line - 1]))
+    }
+  }
+
+  claim if succeeds {
+    every index, written in lines {
+      result.count(entry => entry.line == index + 1) == Int(not content_of(written).is_empty())
+    }
+  }
+
+  var entries = List<Entry>()
+  for index, written in text.trim_prefix("\u{feff}").lines() {
+    invariant every entry in entries {
+      1 <= entry.line <= index and entry.is_read_from(content_of(lines[entry.line - 1]))
+    }
+
+    invariant every earlier in 0..index {
+      entries.count(entry => entry.line == earlier + 1)
+        == Int(not content_of(lines[earlier]).is_empty())
+    }
+
+    line = index + 1
+    if looks_like_several(written) { fail DeckError.at_line(line, :odd_line_break) }
+    content = content_of(written)
+    if content.is_empty() { continue }
+    if content.char_list().any(c => c.is_unsafe_to_print()) {
+      fail DeckError.at_line(line, :control_character)
+    }
+
+    (name, some(list)) = content.cut(':') else fail DeckError.at_line(line, :no_colon)
+    if list.has(':') { fail DeckError.at_line(line, :second_colon) }
+    if tidy(name).is_empty() { fail DeckError.at_line(line, :no_name) }
+    if heading_meant_by(tidy(name)) is some(heading) {
+      fail DeckError.at_line(line, :mistyped_heading(unicode.trim(written.cut(':').0), heading))
+    }
+
+    entries.push(Entry { line, name: tidy(name), words: words_in(list) })
+  }
+
+  entries
+}
+
+spec fn Entry.is_read_from(self, content: Str) -> Bool {
+  content.cut(':') is (name, some(list)) and @name == tidy(name) and @words == words_in(list)
+}
+
+// White space that isn't a gap, such as a lone CR, breaks the line in an editor. What follows it
+// wouldn't look like part of a comment.
+fn looks_like_several(line: Str) -> Bool {
+  unicode.trim(line).chars.any(c => c.is_space() and not is_gap(c))
+}
+
+fn content_of(line: Str) -> Text { tidy(line.cut('#').0) }
+
+fn words_in(list: Str) -> List<Text> {
+  unicode
+    .split_where(list, c => is_separator(c))
+    .map(word => tidy(word))
+    .filter(word => not word.is_empty())
+}
+
+// The last four are the full-width comma, the ideographic comma, the full-width semicolon and the
+// Arabic comma.
+fn is_separator(c: Char) -> Bool {
+  c is ',' | ';' | '\u{ff0c}' | '\u{3001}' | '\u{ff1b}' | '\u{60c}'
+}
+
+pub fn Entry.is_heading(self) -> Bool { key_of(@name) == "words" }
+
+pub fn Entry.is_never_together(self) -> Bool { key_of(@name) == "never together" }
+
+fn Entry.is_card(self) -> Bool { not @is_heading() and not @is_never_together() }
+
+// Returns the heading that a tidy name was probably meant to be, unless it is that heading.
+fn heading_meant_by(name: Str) -> Text? {
+  key = key_of(name)
+  heading: Text = match unicode.split_where(key, c => c is ' ' | '-' | '_').join("") {
+    "word" | "words" => "words"
+    "nevertogether" => "never together"
+    else => return none
+  }
+
+  if key == heading { none } else { heading }
+}
+
+pub fn cards_in(entries: [Entry]) -> List<Entry> { entries.filter(entry => entry.is_card()) }
+
+// Replaces the words on a picture's line, and keeps all that's before and after them.
+pub fn with_words(line: Str, names: [Text]) -> Text {
+  content = line.cut('#').0
+  (picture, some(list)) = content.cut(':') else panic("a picture's line has a colon")
+  (words, after) = unicode.split_suffix_where(list, c => c.is_space())
+  before = if names.is_empty() {
+    ""
+  } else if words.is_empty() {
+    " "
+  } else {
+    unicode.split_prefix_where(words, c => c.is_space()).0
+  }
+
+  "{picture}:{before}{names.join(", ")}{after}{line[content.size..]}"
+}
