@@ -1,5 +1,5 @@
-// The teacher's deck, and the rules that it keeps.
-part leaving_out, rewriting
+// The teacher's deck, and the rules that it keeps. Each way to make one or to write it is a part.
+part deck/leaving_out, deck/reading, deck/redrawing, deck/rewriting
 
 import ./entry { Entry, cards_in, parse_entries, with_words }
 import ./facts/limbs { same_pictures }
@@ -71,79 +71,6 @@ pub spec fn Deck.has_all(self, set: Pictures) -> Bool {
 // These are the words in the form that src/race.stet takes.
 pub spec fn Deck.descriptions(self) -> [List<Int>] { @words.map(word => word.describes.members()) }
 
-pub fn Deck.parse(text: Str) -> Deck {
-  claim if succeeds {
-    any parse_entries(read) returned entries { read == text and result.follows(cards_in(entries)) }
-  }
-
-  claim if succeeds { result.knows_its_full_lines() }
-
-  Deck.of(parse_entries(text))
-}
-
-fn Deck.of(entries: [Entry]) -> Deck {
-  claim if succeeds {
-    result.follows(cards_in(entries)) and result.knows_its_full_lines()
-  }
-
-  headings = entries.filter(entry => entry.is_heading())
-  cards = cards_in(entries)
-  if cards.get(max_pictures) is some(card) { fail DeckError.at_line(card.line, :too_many_pictures) }
-
-  var words = blank_words(if headings.is_empty() { cards } else { headings }, cards.size)
-  var seen = Set<Text>()
-  for picture, card in cards {
-    invariant every key, word in words {
-      key == key_of(word.name) and word.follows(cards[..picture])
-    }
-
-    invariant every earlier in cards[..picture] {
-      every name in earlier.words { words.has(key_of(name)) }
-    }
-
-    if not seen.add(key_of(card.name)) {
-      fail DeckError.at_line(card.line, :repeated_picture(card.name))
-    }
-
-    describe(edit words, picture, card)
-  }
-
-  if cards.size < 2 { fail DeckError.too_few_pictures }
-  (pictures, listed) = (cards.map(card => card.name), words.values())
-  never_together = groups_in(entries, pictures, listed)
-  full_lines = never_together.filter(line => line.size > 1 and is_on_all(listed, line, cards.size))
-  deck = Deck { pictures, words: listed, never_together, full_lines }
-  prove every word in deck.words { word.follows(cards) }
-  prove every at, word in deck.words { key_of(word.name) == words.keys()[at] }
-  prove deck.words.all_distinct(word => key_of(word.name))
-  prove every _, word in words { deck.words.has(word) }
-  prove deck.follows(cards)
-  deck
-}
-
-// The deck has each card as a picture, and each word that's on a card, once. A word describes
-// exactly the pictures whose cards list it.
-spec fn Deck.follows(self, cards: [Entry]) -> Bool {
-  @pictures == cards.map(card => card.name)
-    and (every word in @words { word.follows(cards) })
-    and @words.all_distinct(word => key_of(word.name))
-    and every card in cards {
-      every name in card.words { @words.any(word => key_of(word.name) == key_of(name)) }
-    }
-}
-
-spec fn Word.follows(self, cards: [Entry]) -> Bool {
-  every picture: Int {
-    @describes.has(picture) == (0 <= picture < cards.size and cards[picture].lists(key_of(@name)))
-  }
-}
-
-spec fn Deck.knows_its_full_lines(self) -> Bool {
-  every line: List<Int> {
-    @full_lines.has(line) == (@never_together.has(line) and is_full(@words, line, @pictures.size))
-  }
-}
-
 fn is_on_all(words: [Word], line: [Int], deck_size: Size) -> Bool {
   claim result == all_have_one(words, line, deck_size)
 
@@ -152,97 +79,6 @@ fn is_on_all(words: [Word], line: [Int], deck_size: Size) -> Bool {
   }
 
   true
-}
-
-// Returns the words of each `never together:` line.
-fn groups_in(entries: [Entry], pictures: [Text], words: [Word]) -> List<List<Int>> {
-  proved require every word in words { is_within(word.describes, pictures.size) }
-  claim if succeeds {
-    every group in result { are_apart(words, group) }
-  }
-
-  var groups = List<List<Int>>()
-  for entry in entries {
-    if not entry.is_never_together() { continue }
-    group = find_words(entry, words)
-    for picture, name in pictures {
-      invariant every earlier in 0..picture { are_apart_on(words, group, earlier) }
-
-      has = group.filter(word => words[word].describes.has(picture))
-      if has.any(word => word != has[0]) {
-        fail DeckError.at_line(entry.line, :together(name, has.map(word => words[word].name)))
-      }
-    }
-
-    groups.push(group)
-  }
-
-  groups
-}
-
-// Returns the position of each word that the entry lists, once.
-fn find_words(entry: Entry, words: [Word]) -> List<Int> {
-  claim if succeeds {
-    every word in result { 0 <= word < words.size }
-  }
-
-  keys = words.map(word => key_of(word.name))
-  var found = List<Int>(), unknown = List<Text>()
-  for name in entry.words {
-    match keys.find(key_of(name)) {
-      some(word) => found.push_unique(word)
-      none => unknown.push_unique(name)
-    }
-  }
-
-  if not unknown.is_empty() { fail DeckError.at_line(entry.line, :unknown_words(unknown)) }
-  found
-}
-
-// Returns the words that these entries list, by their keys. They don't describe anything yet.
-fn blank_words(entries: [Entry], deck_size: Size) -> Map<Text, Word> {
-  claim every key, word in result { key == key_of(word.name) and word.follows([]) }
-
-  var words = Map<Text, Word>()
-  for entry in entries {
-    for name in entry.words {
-      _ = words.get_or_insert(key_of(name), Word { name, describes: Pictures.empty(deck_size) })
-    }
-  }
-
-  words
-}
-
-// Adds a picture to each word on its card.
-fn describe(edit words: Map<Text, Word>, picture: Size, card: Entry) {
-  claim if succeeds {
-    every name in card.words { words.has(key_of(name)) }
-  }
-
-  claim every key, _ in old words { words.has(key) }
-  claim if succeeds {
-    every key, word in words {
-      (old words).get(key) is some(was) and word.gains(was, picture, card.lists(key))
-    }
-  }
-
-  for at, name in card.words {
-    invariant every earlier in card.words[..at] { words.has(key_of(earlier)) }
-    invariant every key, _ in old words { words.has(key) }
-    invariant every key, word in words {
-      (old words).get(key) is some(was)
-        and word.gains(was, picture, card.words[..at].any(earlier => key_of(earlier) == key))
-    }
-
-    edit word = words.get(key_of(name)) else fail DeckError.at_line(card.line, :unlisted_word(name))
-    if not word.describes.has(picture) { word.describes.toggle(picture) }
-  }
-}
-
-spec fn Word.gains(self, was: Word, picture: Int, is_listed: Bool) -> Bool {
-  @name == was.name and every other: Int {
-    @describes.has(other) == (was.describes.has(other) or (is_listed and other == picture))
-  }
 }
 
 pub fn Deck.find_word(self, name: Str) -> Int? {
@@ -267,85 +103,6 @@ pub fn Deck.has_room_for(self, picture: Int, word: Int) -> Bool {
     not group.has(word)
       or group.all(other => other == word or not @words[other].describes.has(picture))
   })
-}
-
-// Returns the deck in which a picture has the other answer to some words. It also loses any word
-// that's never together with one that it gains. It's none if that leaves it no word of a full line.
-pub fn Deck.redrawn(self, picture: Int, reversed: [Int]) -> Deck? {
-  require 0 <= picture < @pictures.size, every word in reversed { 0 <= word < @words.size }
-  require @left_out.is_empty()  // A word that's left out couldn't be taken from the picture.
-
-  // Merged words meet this, as those that are gained together already share another picture.
-  require every a in reversed {
-    every b in reversed {
-      @words[a].describes.has(picture)
-        or @words[b].describes.has(picture)
-        or not @are_never_together(a, b)
-    }
-  }
-
-  claim if result is some(deck) {
-    @has_the_names_of(deck) and every word: Int {
-      every other: Int {
-        deck.says(word, other) == @says_redrawn(picture, reversed, word, other)
-      }
-    }
-  } else {
-    any line in @full_lines {
-      every word in line { not @says_redrawn(picture, reversed, word, picture) }
-    }
-  }
-
-  gained = reversed.filter(word => not @words[word].describes.has(picture))
-  var words = copy @words
-  for at in 0..@words.size {
-    invariant words.size == @words.size and words[at..] == @words[at..]
-    invariant every index in 0..at {
-      words[index].name == @words[index].name and every other: Int {
-        words[index].describes.has(other) == @says_redrawn(picture, reversed, index, other)
-      }
-    }
-
-    is_lost = @words[at].describes.has(picture) and gained.any(new => @are_never_together(new, at))
-    if is_lost or reversed.has(at) { words[at].describes.toggle(picture) }
-  }
-
-  if not @full_lines.all(line => is_on_all(words, line, @pictures.size)) { return none }
-  prove every group in @never_together { are_apart(words, group) } by {
-    @stays_apart(picture, reversed, words, group)
-  }
-
-  Deck { ..self, words }
-}
-
-spec fn Deck.says_redrawn(self, redrawn: Int, reversed: [Int], word: Int, picture: Int) -> Bool {
-  if picture != redrawn { return @says(word, picture) }
-  if reversed.has(word) { return not @says(word, picture) }
-  @says(word, picture) and every other in reversed {
-    @says(other, picture) or not @are_never_together(other, word)
-  }
-}
-
-proof fn Deck.stays_apart(self, redrawn: Int, reversed: [Int], words: [Word], group: [Int]) {
-  require @never_together.has(group), words.size == @words.size
-  require every a in reversed {
-    every b in reversed {
-      @says(a, redrawn) or @says(b, redrawn) or not @are_never_together(a, b)
-    }
-  }
-
-  require every word: Int {
-    every picture: Int {
-      describes(words, word, picture) == @says_redrawn(redrawn, reversed, word, picture)
-    }
-  }
-
-  claim are_apart(words, group)
-
-  prove are_apart(@words, group)
-  prove every a in group {
-    every b in group { a == b or @are_never_together(a, b) }
-  }
 }
 
 // The two differ at most in which words describe which pictures.
