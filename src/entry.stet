@@ -8,8 +8,32 @@ import unicode
 import ./mistake { DeckError }
 import ./spelling { is_gap, key_of, tidy }
 
-// One line of the file: a picture, "words" or "never together", and the words after its colon.
+pub table Heading | spelling: Str {
+  words           | "words"
+  never_together  | "never together"
+}
+
+// Returns the heading that a tidy name is, or was probably meant to be.
+fn heading_like(name: Str) -> Heading? {
+  letters = letters_of(key_of(name))
+  if letters == "word" { return :words }
+  Heading.all.first_where(heading => letters == letters_of(heading.spelling))
+}
+
+fn letters_of(key: Str) -> Text { unicode.split_where(key, c => c is ' ' | '-' | '_').join("") }
+
+// One line of the file. Its name, before the colon, is a heading or a picture's.
 pub data Entry { line: Int, name: Text, words: List<Text> }
+
+// An entry that has no heading is a picture's *card*.
+pub fn Entry.heading(self) -> Heading? {
+  key = key_of(@name)
+  Heading.all.first_where(heading => key == heading.spelling)
+}
+
+pub fn cards_in(entries: [Entry]) -> List<Entry> {
+  entries.filter(entry => entry.heading() is none)
+}
 
 pub spec fn Entry.lists(self, key: Text) -> Bool { @words.any(name => key_of(name) == key) }
 
@@ -50,11 +74,13 @@ pub fn parse_entries(text: Str) -> List<Entry> {
     (name, some(list)) = content.cut(':') else fail DeckError.at_line(line, :no_colon)
     if list.has(':') { fail DeckError.at_line(line, :second_colon) }
     if tidy(name).is_empty() { fail DeckError.at_line(line, :no_name) }
-    if heading_meant_by(tidy(name)) is some(heading) {
-      fail DeckError.at_line(line, :mistyped_heading(unicode.trim(written.cut(':').0), heading))
+    entry = Entry { line, name: tidy(name), words: words_in(list) }
+    if heading_like(entry.name) is some(meant) and entry.heading() != meant {
+      typed = unicode.trim(written.cut(':').0)
+      fail DeckError.at_line(line, :mistyped_heading(typed, meant.spelling))
     }
 
-    entries.push(Entry { line, name: tidy(name), words: words_in(list) })
+    entries.push(entry)
   }
 
   entries
@@ -84,26 +110,6 @@ fn words_in(list: Str) -> List<Text> {
 fn is_separator(c: Char) -> Bool {
   c is ',' | ';' | '\u{ff0c}' | '\u{3001}' | '\u{ff1b}' | '\u{60c}'
 }
-
-pub fn Entry.is_heading(self) -> Bool { key_of(@name) == "words" }
-
-pub fn Entry.is_never_together(self) -> Bool { key_of(@name) == "never together" }
-
-fn Entry.is_card(self) -> Bool { not @is_heading() and not @is_never_together() }
-
-// Returns the heading that a tidy name was probably meant to be, unless it is that heading.
-fn heading_meant_by(name: Str) -> Text? {
-  key = key_of(name)
-  heading: Text = match unicode.split_where(key, c => c is ' ' | '-' | '_').join("") {
-    "word" | "words" => "words"
-    "nevertogether" => "never together"
-    else => return none
-  }
-
-  if key == heading { none } else { heading }
-}
-
-pub fn cards_in(entries: [Entry]) -> List<Entry> { entries.filter(entry => entry.is_card()) }
 
 // Replaces the words on a picture's line, and keeps all that's before and after them.
 pub fn with_words(line: Str, names: [Text]) -> Text {

@@ -16,11 +16,11 @@ fn Deck.of(entries: [Entry]) -> Deck {
     result.follows(cards_in(entries)) and result.knows_its_full_lines()
   }
 
-  headings = entries.filter(entry => entry.is_heading())
+  word_lists = entries.filter(entry => entry.heading() == :words)
   cards = cards_in(entries)
   if cards.get(max_pictures) is some(card) { fail DeckError.at_line(card.line, :too_many_pictures) }
 
-  var words = blank_words(if headings.is_empty() { cards } else { headings }, cards.size)
+  var words = blank_words(if word_lists.is_empty() { cards } else { word_lists }, cards.size)
   var seen = Set<Text>()
   for picture, card in cards {
     invariant every key, word in words {
@@ -83,7 +83,7 @@ fn groups_in(entries: [Entry], pictures: [Text], words: [Word]) -> List<List<Int
 
   var groups = List<List<Int>>()
   for entry in entries {
-    if not entry.is_never_together() { continue }
+    if entry.heading() != :never_together { continue }
     group = find_words(entry, words)
     for picture, name in pictures {
       invariant every earlier in 0..picture { are_apart_on(words, group, earlier) }

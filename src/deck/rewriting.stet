@@ -15,9 +15,9 @@ pub fn Deck.rewrite(self, text: Str) -> Text {
   var file = lines.join("\n")
 
   // Without this line, a word could be lost or come in a different order.
-  if not entries.any(entry => entry.is_heading()) {
+  if not entries.any(entry => entry.heading() == :words) {
     ending = if lines[0].ends_with("\r") { "\r\n" } else { "\n" }
-    heading = "words: {@words.map(word => word.name).join(", ")}{ending}"
+    heading = "{Heading.words.spelling}: {@words.map(word => word.name).join(", ")}{ending}"
 
     // Reading skips two byte-order marks, as `lines` drops one too. Any more belong to the first
     // line.
