@@ -1,7 +1,7 @@
 // The teacher's deck, and the rules that it keeps. Each way to make one or to write it is a part.
 part deck/leaving_out, deck/reading, deck/redrawing, deck/rewriting
 
-import ./entry { Entry, Heading, cards_in, parse_entries, with_words }
+import ./entry { Entry, Heading, cards_in, parse_entries, split_file, with_words }
 import ./facts/limbs { same_pictures }
 import ./mistake { DeckError }
 import ./pictures { Pictures, has_its_members }

@@ -37,9 +37,22 @@ pub fn cards_in(entries: [Entry]) -> List<Entry> {
 
 pub spec fn Entry.lists(self, key: Text) -> Bool { @words.any(name => key_of(name) == key) }
 
+// Returns the byte-order marks that begin a file, and its lines, each with any CR that ends it. A
+// file has two marks if an editor kept the first as text. Any more belong to the first line.
+pub fn split_file(text: Str) -> (Str, List<Str>) {
+  claim result.1 == lines_of(text)
+
+  rest = text.trim_prefix("\u{feff}").trim_prefix("\u{feff}")
+  (text[..text.size - rest.size], rest.split('\n').list())
+}
+
+spec fn lines_of(text: Str) -> [Str] {
+  text.trim_prefix("\u{feff}").trim_prefix("\u{feff}").split('\n').list()
+}
+
 pub fn parse_entries(text: Str) -> List<Entry> {
   // Each entry is read from its own line, and only blank lines and comments are skipped.
-  spec lines = text.trim_prefix("\u{feff}").lines()
+  spec lines = lines_of(text)
   claim if succeeds {
     every entry in result {
       1 <= entry.line <= lines.size and entry.is_read_from(content_of(lines[entry.line - 1]))
@@ -53,7 +66,7 @@ pub fn parse_entries(text: Str) -> List<Entry> {
   }
 
   var entries = List<Entry>()
-  for index, written in text.trim_prefix("\u{feff}").lines() {
+  for index, written in split_file(text).1 {
     invariant every entry in entries {
       1 <= entry.line <= index and entry.is_read_from(content_of(lines[entry.line - 1]))
     }

@@ -4,7 +4,8 @@ part of deck
 // `text` is the file that this deck was read from, before any of its pictures were redrawn.
 pub fn Deck.rewrite(self, text: Str) -> Text {
   entries = parse_entries(text) catch _ { panic("the file was read before") }
-  var lines = text.split('\n').map(line => "{line}")
+  (marks, written) = split_file(text)
+  var lines = written.map(line => "{line}")
   for picture, card in cards_in(entries) {
     names = @names_on(card, picture)
     if names != card.words {
@@ -12,18 +13,13 @@ pub fn Deck.rewrite(self, text: Str) -> Text {
     }
   }
 
-  var file = lines.join("\n")
-
   // Without this line, a word could be lost or come in a different order.
   if not entries.any(entry => entry.heading() == :words) {
-    ending = if lines[0].ends_with("\r") { "\r\n" } else { "\n" }
-    heading = "{Heading.words.spelling}: {@words.map(word => word.name).join(", ")}{ending}"
-
-    // Reading skips two byte-order marks, as `lines` drops one too. Any more belong to the first
-    // line.
-    file.insert(file.size - file.trim_prefix("\u{feff}").trim_prefix("\u{feff}").size, heading)
+    ending = if lines[0].ends_with("\r") { "\r" } else { "" }
+    lines.insert(0, "{Heading.words.spelling}: {@words.map(word => word.name).join(", ")}{ending}")
   }
 
+  file = marks + lines.join("\n")
   if not @is_read_from(file) { panic("the new file isn't the redrawn deck") }
   file
 }
