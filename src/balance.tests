@@ -47,7 +47,7 @@ fn plain_step(
 
 fn expect_plain_steps(given: Grid, seed: u32, named: [u8]) {
   var grid = copy given, done = List<Int>()
-  apart = given.some_lines(seed)
+  apart = given.some_families(seed)
   words = grid.describes.size
   targets = if named.is_empty() {
     List.filled_by(words, word => word)
@@ -57,7 +57,8 @@ fn expect_plain_steps(given: Grid, seed: u32, named: [u8]) {
 
   game = game_from(grid.file() + plain.never_together_lines(apart))
   var balance = Balance<1>(game, targets)
-  while plain_step(grid, apart, given.full_lines(apart), targets, done) is some((picture, after)) {
+  while plain_step(grid, apart, given.full_families(apart), targets, done)
+      is some((picture, after)) {
     expect balance.step()?.picture == picture
     expect balance.game.deck.words == Deck.parse(after.file()).words
     expect balance.uses == practice.uses<1>(balance.game)

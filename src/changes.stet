@@ -67,29 +67,31 @@ pub spec fn Change.keeps_apart(self, deck: Deck, word: Int) -> Bool {
   }
 }
 
-// A picture that's redrawn or copied keeps any word of a full line that it had. So it still has one
-// of each, even if that word is left out.
-pub spec fn Change.keeps_lines_full(self, deck: Deck, word: Int) -> Bool {
+// A picture that's redrawn or copied keeps any word of a full family that it had. So it still has
+// one of each, even if that word is left out.
+pub spec fn Change.keeps_families_full(self, deck: Deck, word: Int) -> Bool {
   (original, drawn) = match self {
     :redraw(picture) => (picture, picture)
     :add_near_copy(picture) => (picture, deck.pictures.size)
     :drop(_) => return true
   }
 
-  every line in deck.full_lines {
-    every had in line {
+  every family in deck.full_families {
+    every had in family {
       if deck.says(had, original) { @says_after(deck, word, had, drawn) }
     }
   }
 }
 
 fn Change.can_be_drawn(self, deck: Deck, word: Int) -> Bool {
-  claim if result { @keeps_apart(deck, word) and @keeps_lines_full(deck, word) }
+  claim if result {
+    @keeps_apart(deck, word) and @keeps_families_full(deck, word)
+  }
 
   match self {
-    // A picture can't lose a word of a full line, and has no room to gain one.
+    // A picture can't lose a word of a full family, and has no room to gain one.
     :redraw(picture) | :add_near_copy(picture) =>
-      not deck.is_on_full_line(word) and deck.has_room_for(picture, word)
+      not deck.is_in_full_family(word) and deck.has_room_for(picture, word)
     :drop(_) => true
   }
 }
@@ -109,7 +111,7 @@ pub fn suggest<n>(
 ) -> List<Suggestion> {
   claim every suggestion in result { suggestion.change.keeps_playable(game.deck, word) }
   claim every suggestion in result { suggestion.change.keeps_apart(game.deck, word) }
-  claim every suggestion in result { suggestion.change.keeps_lines_full(game.deck, word) }
+  claim every suggestion in result { suggestion.change.keeps_families_full(game.deck, word) }
 
   goal = Goal<n>.of(game, before, word)
   if before[word] == :needed { return [] }

@@ -125,7 +125,7 @@ fn slow_suggestions(
     changed = changed_grid(grid, word, change)
     if change is not :drop(_) {
       drawn = changed_grid(cards, on_cards, change)
-      if not drawn.keeps_apart(apart) or not drawn.has_one_of_each(cards.full_lines(apart)) {
+      if not drawn.keeps_apart(apart) or not drawn.has_one_of_each(cards.full_families(apart)) {
         continue
       }
     }
@@ -181,7 +181,7 @@ test "giving up early finds what solving every change does" (seed: u32, word: u8
 // Gives the deck some never-together lines, leaves out the words in `named`, and tries every other.
 fn expect_slow_suggestions(grid: Grid, seed: u32, named: [u8]) {
   left_out = named.map(word => Int(word) % grid.describes.size)
-  apart = grid.some_lines(seed)
+  apart = grid.some_families(seed)
   deck = Deck.parse(grid.file() + plain.never_together_lines(apart))
   game = Game.new(deck.without(left_out.map(word => "w{word}"))) catch _ {
     expect grid.without(left_out).has_look_alikes()

@@ -12,43 +12,46 @@ pub const max_pictures = 65_535
 
 pub data Word { name: Text, describes: Pictures }
 
-// Pictures and words are known by their positions in these lists. `never_together` has the words of
-// each such line, and `full_lines` has those of the lines that were full when the deck was read.
-// The words in `left_out` have no position, so nothing can ask them.
+// The words that one `never together:` line names, such as the eye colors.
+pub type Family = List<Int>
+
+// Pictures and words are known by their positions in these lists. `full_families` has the families
+// that were full when the deck was read. The words in `left_out` have no position, so nothing can
+// ask them.
 pub type Deck {
   pub readonly pictures: List<Text>,
   pub readonly words: List<Word>,
-  pub readonly never_together: List<List<Int>>,
-  pub readonly full_lines: List<List<Int>>,
+  pub readonly families: List<Family>,
+  pub readonly full_families: List<Family>,
   left_out: List<LeftOut> = [],
 }
   claim @pictures.size >= 2
   claim every word in @words { is_within(word.describes, @pictures.size) }
-  claim every group in @never_together { are_apart(@words, group) }
+  claim every family in @families { are_apart(@words, family) }
   claim if @left_out.is_empty() {
-    every line in @full_lines { all_have_one(@words, line, @pictures.size) }
+    every family in @full_families { all_have_one(@words, family, @pictures.size) }
   }
 
-// A never-together line is *full* if it has several words, and every picture has one of them.
-spec fn is_full(words: [Word], line: [Int], deck_size: Int) -> Bool {
-  line.size > 1 and all_have_one(words, line, deck_size)
+// A family is *full* if it has several words, and every picture has one of them.
+spec fn is_full(words: [Word], family: [Int], deck_size: Int) -> Bool {
+  family.size > 1 and all_have_one(words, family, deck_size)
 }
 
-spec fn all_have_one(words: [Word], line: [Int], deck_size: Int) -> Bool {
+spec fn all_have_one(words: [Word], family: [Int], deck_size: Int) -> Bool {
   every picture in 0..deck_size {
-    any word in line { describes(words, word, picture) }
+    any word in family { describes(words, word, picture) }
   }
 }
 
-// No picture has two of the group's words.
-spec fn are_apart(words: [Word], group: [Int]) -> Bool {
-  (every word in group { 0 <= word < words.size })
-    and every picture: Int { are_apart_on(words, group, picture) }
+// No picture has two of the family's words.
+spec fn are_apart(words: [Word], family: [Int]) -> Bool {
+  (every word in family { 0 <= word < words.size })
+    and every picture: Int { are_apart_on(words, family, picture) }
 }
 
-spec fn are_apart_on(words: [Word], group: [Int], picture: Int) -> Bool {
-  every a in group {
-    every b in group {
+spec fn are_apart_on(words: [Word], family: [Int], picture: Int) -> Bool {
+  every a in family {
+    every b in family {
       a == b or not (describes(words, a, picture) and describes(words, b, picture))
     }
   }
@@ -71,11 +74,11 @@ pub spec fn Deck.has_all(self, set: Pictures) -> Bool {
 // These are the words in the form that src/race.stet takes.
 pub spec fn Deck.descriptions(self) -> [List<Int>] { @words.map(word => word.describes.members()) }
 
-fn is_on_all(words: [Word], line: [Int], deck_size: Size) -> Bool {
-  claim result == all_have_one(words, line, deck_size)
+fn is_on_all(words: [Word], family: [Int], deck_size: Size) -> Bool {
+  claim result == all_have_one(words, family, deck_size)
 
   for picture in 0..deck_size {
-    if not line.any(word => words[word].describes.has(picture)) { return false }
+    if not family.any(word => words[word].describes.has(picture)) { return false }
   }
 
   true
@@ -87,10 +90,12 @@ pub fn Deck.find_word(self, name: Str) -> Int? {
 }
 
 pub fn Deck.are_never_together(self, a: Int, b: Int) -> Bool {
-  a != b and @never_together.any(group => group.has(a) and group.has(b))
+  a != b and @families.any(family => family.has(a) and family.has(b))
 }
 
-pub fn Deck.is_on_full_line(self, word: Int) -> Bool { @full_lines.any(line => line.has(word)) }
+pub fn Deck.is_in_full_family(self, word: Int) -> Bool {
+  @full_families.any(family => family.has(word))
+}
 
 // Tests whether a picture could gain a word, and keep all of its others, even those left out.
 pub fn Deck.has_room_for(self, picture: Int, word: Int) -> Bool {
@@ -99,17 +104,17 @@ pub fn Deck.has_room_for(self, picture: Int, word: Int) -> Bool {
       not (@are_never_together(word, other) and @says(other, picture))
     })
 
-  not @clashes_with_left_out(picture, word) and @never_together.all(group => {
-    not group.has(word)
-      or group.all(other => other == word or not @words[other].describes.has(picture))
+  not @clashes_with_left_out(picture, word) and @families.all(family => {
+    not family.has(word)
+      or family.all(other => other == word or not @words[other].describes.has(picture))
   })
 }
 
 // The two differ at most in which words describe which pictures.
 pub spec fn Deck.has_the_names_of(self, other: Deck) -> Bool {
   @pictures == other.pictures
-    and @never_together == other.never_together
-    and @full_lines == other.full_lines
+    and @families == other.families
+    and @full_families == other.full_families
     and @words.size == other.words.size
     and every at, word in @words { word.name == other.words[at].name }
 }

@@ -5,7 +5,7 @@
 //     Ben:
 //     never together: hat, red hair   # So is this one.
 import unicode
-import ./mistake { DeckError }
+import ./mistake { DeckError, Mistake }
 import ./spelling { is_gap, key_of, tidy }
 
 pub table Heading | spelling: Str {
@@ -23,13 +23,15 @@ fn heading_like(name: Str) -> Heading? {
 fn letters_of(key: Str) -> Text { unicode.split_where(key, c => c is ' ' | '-' | '_').join("") }
 
 // One line of the file. Its name, before the colon, is a heading or a picture's.
-pub data Entry { line: Int, name: Text, words: List<Text> }
+pub data Entry { line_number: Int, name: Text, words: List<Text> }
 
 // An entry that has no heading is a picture's *card*.
 pub fn Entry.heading(self) -> Heading? {
   key = key_of(@name)
   Heading.all.first_where(heading => key == heading.spelling)
 }
+
+pub fn Entry.error(self, take mistake: Mistake) -> DeckError { :at_line(@line_number, mistake) }
 
 pub fn cards_in(entries: [Entry]) -> List<Entry> {
   entries.filter(entry => entry.heading() is none)
@@ -55,42 +57,45 @@ pub fn parse_entries(text: Str) -> List<Entry> {
   spec lines = lines_of(text)
   claim if succeeds {
     every entry in result {
-      1 <= entry.line <= lines.size and entry.is_read_from(content_of(lines[entry.line - 1]))
+      1 <= entry.line_number <= lines.size
+        and entry.is_read_from(content_of(lines[entry.line_number - 1]))
     }
   }
 
   claim if succeeds {
     every index, written in lines {
-      result.count(entry => entry.line == index + 1) == Int(not content_of(written).is_empty())
+      result.count(entry => entry.line_number == index + 1)
+        == Int(not content_of(written).is_empty())
     }
   }
 
   var entries = List<Entry>()
   for index, written in split_file(text).1 {
     invariant every entry in entries {
-      1 <= entry.line <= index and entry.is_read_from(content_of(lines[entry.line - 1]))
+      1 <= entry.line_number <= index
+        and entry.is_read_from(content_of(lines[entry.line_number - 1]))
     }
 
     invariant every earlier in 0..index {
-      entries.count(entry => entry.line == earlier + 1)
+      entries.count(entry => entry.line_number == earlier + 1)
         == Int(not content_of(lines[earlier]).is_empty())
     }
 
-    line = index + 1
-    if looks_like_several(written) { fail DeckError.at_line(line, :odd_line_break) }
+    line_number = index + 1
+    if looks_like_several(written) { fail DeckError.at_line(line_number, :odd_line_break) }
     content = content_of(written)
     if content.is_empty() { continue }
     if content.char_list().any(c => c.is_unsafe_to_print()) {
-      fail DeckError.at_line(line, :control_character)
+      fail DeckError.at_line(line_number, :control_character)
     }
 
-    (name, some(list)) = content.cut(':') else fail DeckError.at_line(line, :no_colon)
-    if list.has(':') { fail DeckError.at_line(line, :second_colon) }
-    if tidy(name).is_empty() { fail DeckError.at_line(line, :no_name) }
-    entry = Entry { line, name: tidy(name), words: words_in(list) }
+    (name, some(list)) = content.cut(':') else fail DeckError.at_line(line_number, :no_colon)
+    if list.has(':') { fail DeckError.at_line(line_number, :second_colon) }
+    if tidy(name).is_empty() { fail DeckError.at_line(line_number, :no_name) }
+    entry = Entry { line_number, name: tidy(name), words: words_in(list) }
     if heading_like(entry.name) is some(meant) and entry.heading() != meant {
       typed = unicode.trim(written.cut(':').0)
-      fail DeckError.at_line(line, :mistyped_heading(typed, meant.spelling))
+      fail entry.error(:mistyped_heading(typed, meant.spelling))
     }
 
     entries.push(entry)

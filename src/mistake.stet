@@ -18,7 +18,7 @@ pub type DeckError = at_line(Int, Mistake) | too_few_pictures
 
 DeckError is Shown {
   fn text(self) -> Text {
-    :at_line(line, mistake) = self else return "a game needs at least two pictures"
+    :at_line(line_number, mistake) = self else return "a game needs at least two pictures"
     message = match mistake {
       :no_colon => "expected a picture, a colon and its words, as in 'Anna: hat, glasses'"
       :second_colon => "a line can have only one colon"
@@ -35,7 +35,7 @@ DeckError is Shown {
       :too_many_pictures => "a deck can have at most {max_pictures.with_commas()} pictures"
     }
 
-    "line {line}: {message}"
+    "line {line_number}: {message}"
   }
 }
 

@@ -86,38 +86,38 @@ pub fn Grid.with_colors(self, seed: u32) -> Grid {
 
 // Returns the words of some never-together lines: about half of the pairs that no picture has both
 // of, and the last three words if no picture has two of them.
-pub fn Grid.some_lines(self, seed: u32) -> List<List<Int>> {
-  var rng = random.new(u64(seed)), lines = List<List<Int>>()
+pub fn Grid.some_families(self, seed: u32) -> List<List<Int>> {
+  var rng = random.new(u64(seed)), families = List<List<Int>>()
   for b in 0..@describes.size {
     for a in 0..b {
-      if @keeps_apart([[a, b]]) and rng.below(2) == 0 { lines.push([a, b]) }
+      if @keeps_apart([[a, b]]) and rng.below(2) == 0 { families.push([a, b]) }
     }
   }
 
   last = @other_words([]).last_items(3).list()
-  if @keeps_apart([last]) { lines.push(last) }
-  lines
+  if @keeps_apart([last]) { families.push(last) }
+  families
 }
 
 fn Grid.count_on(self, picture: Int, words: [Int]) -> Int {
   words.count(word => @describes[word][picture])
 }
 
-pub fn Grid.keeps_apart(self, lines: [List<Int>]) -> Bool {
-  lines.all(line => @everyone().all(picture => @count_on(picture, line) <= 1))
+pub fn Grid.keeps_apart(self, families: [List<Int>]) -> Bool {
+  families.all(family => @everyone().all(picture => @count_on(picture, family) <= 1))
 }
 
-// Returns the lines of several words that every picture has one of.
-pub fn Grid.full_lines(self, lines: [List<Int>]) -> List<List<Int>> {
-  lines.filter(line => line.size > 1 and @has_one_of_each([line]))
+// Returns the families of several words that every picture has one of.
+pub fn Grid.full_families(self, families: [List<Int>]) -> List<List<Int>> {
+  families.filter(family => family.size > 1 and @has_one_of_each([family]))
 }
 
-pub fn Grid.has_one_of_each(self, lines: [List<Int>]) -> Bool {
-  lines.all(line => @everyone().all(picture => @count_on(picture, line) > 0))
+pub fn Grid.has_one_of_each(self, families: [List<Int>]) -> Bool {
+  families.all(family => @everyone().all(picture => @count_on(picture, family) > 0))
 }
 
-pub fn never_together_lines(lines: [List<Int>]) -> Text {
-  lines.map(line => "never together: {line.map(word => "w{word}").join(", ")}\n").join("")
+pub fn never_together_lines(families: [List<Int>]) -> Text {
+  families.map(family => "never together: {family.map(word => "w{word}").join(", ")}\n").join("")
 }
 
 pub fn Grid.left_after(self, left: [Int], word: Int, answer: Bool) -> List<Int> {
@@ -309,7 +309,7 @@ pub fn Grid.are_merged(self, a: Int, b: Int) -> Bool {
   a == b or (@is_same_question(a, b) and @describes[a].has(true) and @describes[a].has(false))
 }
 
-// Redraws a picture for a word, if that's allowed. `apart` has the never-together lines, and `full`
+// Redraws a picture for a word, if that's allowed. `apart` has the families, and `full`
 // those that were full in the teacher's deck.
 pub fn Grid.redrawn(self, apart: [List<Int>], full: [List<Int>], word: Int, picture: Int) -> Grid? {
   var after = copy self
@@ -317,9 +317,9 @@ pub fn Grid.redrawn(self, apart: [List<Int>], full: [List<Int>], word: Int, pict
     if @are_merged(word, other) { after.describes[other][picture] = not answers[picture] }
   }
 
-  for line in apart {
-    new = line.first_where(a => @are_merged(word, a) and not @describes[a][picture]) else continue
-    for other in line { after.describes[other][picture] = other == new }
+  for family in apart {
+    new = family.first_where(a => @are_merged(word, a) and not @describes[a][picture]) else continue
+    for other in family { after.describes[other][picture] = other == new }
   }
 
   for a in 0..@describes.size {

@@ -17,7 +17,7 @@ pub spec fn Redraw.leads(self, from: Deck, to: Deck) -> Bool {
 }
 
 // Returns the redraw and the game that it makes, unless that has look-alikes, newly merged words or
-// a picture with no word of a full line.
+// a picture with no word of a full family.
 pub fn attempt(game: Game, word: Int, picture: Int) -> (Redraw, Game)? {
   require 0 <= picture < game.deck.pictures.size
   claim if result is some((redraw, after)) {

@@ -44,11 +44,11 @@ test "each redraw is that of the plain version" (seed: u32, has_colors: Bool) {
   size = 2 + Int(seed % 6)
   var grid = plain.sample_with_synonyms(seed, size)
   if has_colors { grid = grid.with_colors(seed) }
-  apart = grid.some_lines(seed)
+  apart = grid.some_families(seed)
   game = game_from(grid.file() + plain.never_together_lines(apart))
   for word in 0..grid.describes.size {
     for picture in 0..size {
-      expected = grid.redrawn(apart, grid.full_lines(apart), word, picture)
+      expected = grid.redrawn(apart, grid.full_families(apart), word, picture)
       expect attempt(game, word, picture).map(found => found.1.deck.words)
         == expected.map(after => Deck.parse(after.file()).words)
       if expected is some(after) { expect after.keeps_apart(apart) }

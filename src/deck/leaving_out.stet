@@ -21,10 +21,10 @@ pub fn Deck.without(self, names: [Text]) -> Deck {
     }
   }
 
-  // Each full line keeps just its other words.
-  claim result.full_lines.size == @full_lines.size
+  // Each full family keeps just its other words.
+  claim result.full_families.size == @full_families.size
   claim every at, word in result.words {
-    any was, same in @words { same == word and @is_on_the_same_lines(was, result, at) }
+    any was, same in @words { same == word and @is_in_the_same_families(was, result, at) }
   }
 
   keys = names.map(name => key_of(tidy(name)))
@@ -43,9 +43,9 @@ pub fn Deck.without(self, names: [Text]) -> Deck {
   lesson
 }
 
-spec fn Deck.is_on_the_same_lines(self, was: Int, lesson: Deck, at: Int) -> Bool {
-  every number, line in @full_lines {
-    number < lesson.full_lines.size and lesson.full_lines[number].has(at) == line.has(was)
+spec fn Deck.is_in_the_same_families(self, was: Int, lesson: Deck, at: Int) -> Bool {
+  every number, family in @full_families {
+    number < lesson.full_families.size and lesson.full_families[number].has(at) == family.has(was)
   }
 }
 
@@ -74,27 +74,27 @@ fn Deck.with_only(self, kept: [Int], gone: [Int]) -> Deck {
     }
   }
 
-  claim result.full_lines.size == @full_lines.size
-  claim every at, was in kept { @is_on_the_same_lines(was, result, at) }
+  claim result.full_families.size == @full_families.size
+  claim every at, was in kept { @is_in_the_same_families(was, result, at) }
 
   words = kept.map(word => @words[word])
-  never_together = @never_together.map(group => renumbered(group, kept))
-  prove every at, group in never_together { are_apart(words, group) } by {
-    @kept_stay_apart(kept, words, @never_together[at], group)
+  families = @families.map(family => renumbered(family, kept))
+  prove every at, family in families { are_apart(words, family) } by {
+    @kept_stay_apart(kept, words, @families[at], family)
   }
 
-  full_lines = @full_lines.map(line => renumbered(line, kept))
-  prove every at, line in full_lines {
-    not gone.is_empty() or all_have_one(words, line, @pictures.size)
+  full_families = @full_families.map(family => renumbered(family, kept))
+  prove every at, family in full_families {
+    not gone.is_empty() or all_have_one(words, family, @pictures.size)
   } by {
-    @kept_stay_full(kept, gone, words, @full_lines[at], line)
+    @kept_stay_full(kept, gone, words, @full_families[at], family)
   }
 
   lesson = Deck {
     pictures: @pictures,
     words,
-    never_together,
-    full_lines,
+    families,
+    full_families,
     left_out: gone.map(word => LeftOut {
       describes: @words[word].describes,
       never_with: renumbered(kept.filter(other => @are_never_together(word, other)), kept),
@@ -117,13 +117,13 @@ fn Deck.with_only(self, kept: [Int], gone: [Int]) -> Deck {
   lesson
 }
 
-proof fn Deck.kept_stay_apart(self, kept: [Int], words: [Word], was: [Int], group: [Int]) {
-  require @never_together.has(was), words.size == kept.size
+proof fn Deck.kept_stay_apart(self, kept: [Int], words: [Word], was: [Int], family: [Int]) {
+  require @families.has(was), words.size == kept.size
   require every at, word in kept { 0 <= word < @words.size and words[at] == @words[word] }
   require has_no_repeats(kept)
 
-  require every at in group { 0 <= at < kept.size and was.has(kept[at]) }
-  claim are_apart(words, group)
+  require every at in family { 0 <= at < kept.size and was.has(kept[at]) }
+  claim are_apart(words, family)
 }
 
 proof fn Deck.kept_stay_full(
@@ -132,17 +132,17 @@ proof fn Deck.kept_stay_full(
   gone: [Int],
   words: [Word],
   was: [Int],
-  line: [Int],
+  family: [Int],
 ) {
   require all_have_one(@words, was, @pictures.size), @is_sorted_into(@words.size, kept, gone)
   require words.size == kept.size
   require every at, word in kept { 0 <= word < @words.size and words[at] == @words[word] }
-  require every at, word in kept { line.has(at) == was.has(word) }
-  claim not gone.is_empty() or all_have_one(words, line, @pictures.size)
+  require every at, word in kept { family.has(at) == was.has(word) }
+  claim not gone.is_empty() or all_have_one(words, family, @pictures.size)
 
   if not gone.is_empty() { return }
   prove every picture in 0..@pictures.size {
-    any at in line { describes(words, at, picture) }
+    any at in family { describes(words, at, picture) }
   } by {
     if was.first_where(word => describes(@words, word, picture)) is some(word) {
       prove kept.has(word)

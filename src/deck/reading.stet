@@ -6,19 +6,19 @@ pub fn Deck.parse(text: Str) -> Deck {
     any parse_entries(read) returned entries { read == text and result.follows(cards_in(entries)) }
   }
 
-  claim if succeeds { result.knows_its_full_lines() }
+  claim if succeeds { result.knows_its_full_families() }
 
   Deck.of(parse_entries(text))
 }
 
 fn Deck.of(entries: [Entry]) -> Deck {
   claim if succeeds {
-    result.follows(cards_in(entries)) and result.knows_its_full_lines()
+    result.follows(cards_in(entries)) and result.knows_its_full_families()
   }
 
   word_lists = entries.filter(entry => entry.heading() == :words)
   cards = cards_in(entries)
-  if cards.get(max_pictures) is some(card) { fail DeckError.at_line(card.line, :too_many_pictures) }
+  if cards.get(max_pictures) is some(card) { fail card.error(:too_many_pictures) }
 
   var words = blank_words(if word_lists.is_empty() { cards } else { word_lists }, cards.size)
   var seen = Set<Text>()
@@ -31,18 +31,17 @@ fn Deck.of(entries: [Entry]) -> Deck {
       every name in earlier.words { words.has(key_of(name)) }
     }
 
-    if not seen.add(key_of(card.name)) {
-      fail DeckError.at_line(card.line, :repeated_picture(card.name))
-    }
+    if not seen.add(key_of(card.name)) { fail card.error(:repeated_picture(card.name)) }
 
     describe(edit words, picture, card)
   }
 
   if cards.size < 2 { fail DeckError.too_few_pictures }
   (pictures, listed) = (cards.map(card => card.name), words.values())
-  never_together = groups_in(entries, pictures, listed)
-  full_lines = never_together.filter(line => line.size > 1 and is_on_all(listed, line, cards.size))
-  deck = Deck { pictures, words: listed, never_together, full_lines }
+  families = families_in(entries, pictures, listed)
+  full_families =
+    families.filter(family => family.size > 1 and is_on_all(listed, family, cards.size))
+  deck = Deck { pictures, words: listed, families, full_families }
   prove every word in deck.words { word.follows(cards) }
   prove every at, word in deck.words { key_of(word.name) == words.keys()[at] }
   prove deck.words.all_distinct(word => key_of(word.name))
@@ -68,36 +67,37 @@ spec fn Word.follows(self, cards: [Entry]) -> Bool {
   }
 }
 
-spec fn Deck.knows_its_full_lines(self) -> Bool {
-  every line: List<Int> {
-    @full_lines.has(line) == (@never_together.has(line) and is_full(@words, line, @pictures.size))
+spec fn Deck.knows_its_full_families(self) -> Bool {
+  every family: Family {
+    @full_families.has(family)
+      == (@families.has(family) and is_full(@words, family, @pictures.size))
   }
 }
 
-// Returns the words of each `never together:` line.
-fn groups_in(entries: [Entry], pictures: [Text], words: [Word]) -> List<List<Int>> {
+// Returns the family of each `never together:` line.
+fn families_in(entries: [Entry], pictures: [Text], words: [Word]) -> List<Family> {
   proved require every word in words { is_within(word.describes, pictures.size) }
   claim if succeeds {
-    every group in result { are_apart(words, group) }
+    every family in result { are_apart(words, family) }
   }
 
-  var groups = List<List<Int>>()
+  var families = List<Family>()
   for entry in entries {
     if entry.heading() != :never_together { continue }
-    group = find_words(entry, words)
+    family = find_words(entry, words)
     for picture, name in pictures {
-      invariant every earlier in 0..picture { are_apart_on(words, group, earlier) }
+      invariant every earlier in 0..picture { are_apart_on(words, family, earlier) }
 
-      has = group.filter(word => words[word].describes.has(picture))
+      has = family.filter(word => words[word].describes.has(picture))
       if has.any(word => word != has[0]) {
-        fail DeckError.at_line(entry.line, :together(name, has.map(word => words[word].name)))
+        fail entry.error(:together(name, has.map(word => words[word].name)))
       }
     }
 
-    groups.push(group)
+    families.push(family)
   }
 
-  groups
+  families
 }
 
 // Returns the position of each word that the entry lists, once.
@@ -115,7 +115,7 @@ fn find_words(entry: Entry, words: [Word]) -> List<Int> {
     }
   }
 
-  if not unknown.is_empty() { fail DeckError.at_line(entry.line, :unknown_words(unknown)) }
+  if not unknown.is_empty() { fail entry.error(:unknown_words(unknown)) }
   found
 }
 
@@ -154,7 +154,7 @@ fn describe(edit words: Map<Text, Word>, picture: Size, card: Entry) {
         and word.gains(was, picture, card.words[..at].any(earlier => key_of(earlier) == key))
     }
 
-    edit word = words.get(key_of(name)) else fail DeckError.at_line(card.line, :unlisted_word(name))
+    edit word = words.get(key_of(name)) else fail card.error(:unlisted_word(name))
     if not word.describes.has(picture) { word.describes.toggle(picture) }
   }
 }

@@ -2,7 +2,8 @@
 part of deck
 
 // Returns the deck in which a picture has the other answer to some words. It also loses any word
-// that's never together with one that it gains. It's none if that leaves it no word of a full line.
+// that's never together with one that it gains. It's none if that leaves it no word of a full
+// family.
 pub fn Deck.redrawn(self, picture: Int, reversed: [Int]) -> Deck? {
   require 0 <= picture < @pictures.size, every word in reversed { 0 <= word < @words.size }
   require @left_out.is_empty()  // A word that's left out couldn't be taken from the picture.
@@ -23,8 +24,8 @@ pub fn Deck.redrawn(self, picture: Int, reversed: [Int]) -> Deck? {
       }
     }
   } else {
-    any line in @full_lines {
-      every word in line { not @says_redrawn(picture, reversed, word, picture) }
+    any family in @full_families {
+      every word in family { not @says_redrawn(picture, reversed, word, picture) }
     }
   }
 
@@ -42,9 +43,9 @@ pub fn Deck.redrawn(self, picture: Int, reversed: [Int]) -> Deck? {
     if is_lost or reversed.has(at) { words[at].describes.toggle(picture) }
   }
 
-  if not @full_lines.all(line => is_on_all(words, line, @pictures.size)) { return none }
-  prove every group in @never_together { are_apart(words, group) } by {
-    @stays_apart(picture, reversed, words, group)
+  if not @full_families.all(family => is_on_all(words, family, @pictures.size)) { return none }
+  prove every family in @families { are_apart(words, family) } by {
+    @stays_apart(picture, reversed, words, family)
   }
 
   Deck { ..self, words }
@@ -58,8 +59,8 @@ spec fn Deck.says_redrawn(self, redrawn: Int, reversed: [Int], word: Int, pictur
   }
 }
 
-proof fn Deck.stays_apart(self, redrawn: Int, reversed: [Int], words: [Word], group: [Int]) {
-  require @never_together.has(group), words.size == @words.size
+proof fn Deck.stays_apart(self, redrawn: Int, reversed: [Int], words: [Word], family: [Int]) {
+  require @families.has(family), words.size == @words.size
   require every a in reversed {
     every b in reversed {
       @says(a, redrawn) or @says(b, redrawn) or not @are_never_together(a, b)
@@ -72,10 +73,10 @@ proof fn Deck.stays_apart(self, redrawn: Int, reversed: [Int], words: [Word], gr
     }
   }
 
-  claim are_apart(words, group)
+  claim are_apart(words, family)
 
-  prove are_apart(@words, group)
-  prove every a in group {
-    every b in group { a == b or @are_never_together(a, b) }
+  prove are_apart(@words, family)
+  prove every a in family {
+    every b in family { a == b or @are_never_together(a, b) }
   }
 }

@@ -9,7 +9,7 @@ pub fn Deck.rewrite(self, text: Str) -> Text {
   for picture, card in cards_in(entries) {
     names = @names_on(card, picture)
     if names != card.words {
-      lines[card.line - 1] = with_words(lines[card.line - 1], names)
+      lines[card.line_number - 1] = with_words(lines[card.line_number - 1], names)
     }
   }
 
@@ -27,8 +27,8 @@ pub fn Deck.rewrite(self, text: Str) -> Text {
 pub fn Deck.is_read_from(self, text: Str) -> Bool {
   read = Deck.parse(text) catch _ { return false }
 
-  // A redraw may fill a line, so the two can differ in their full lines.
-  read.pictures == @pictures and read.words == @words and read.never_together == @never_together
+  // A redraw may make a family full, so the two can differ in their full families.
+  read.pictures == @pictures and read.words == @words and read.families == @families
 }
 
 // Lists a picture's words: those that are still on its card, as they're typed there, and then the
