@@ -3,6 +3,7 @@
 // reported, so a change is given up as soon as it's known to be worse than an earlier one.
 part proofs/changes
 
+import ./asked_range { AskedRange, Verdict }
 import ./chance { Chance }
 import ./crew { Crew }
 import ./deck { Deck, max_pictures }
@@ -13,7 +14,6 @@ import ./shape { deals }
 import ./shapes { Difference }
 import ./solver { Solver }
 import ./tally { Extreme }
-import ./usage { Usage, Verdict }
 
 // A change that's made for the sake of one word.
 pub type Change =
@@ -96,9 +96,9 @@ fn Change.can_be_drawn(self, deck: Deck, word: Int) -> Bool {
   }
 }
 
-// `usage` is the word's after the change. `harmed` lists the other words whose verdict gets worse,
-// where a dropped word counts as useless.
-pub data Suggestion { change: Change, usage: Usage, first_player: Chance, harmed: List<Int> }
+// `asked` is the word's range after the change. `harmed` lists the other words whose verdict gets
+// worse, where a dropped word counts as useless.
+pub data Suggestion { change: Change, asked: AskedRange, first_player: Chance, harmed: List<Int> }
 
 // Returns the most helpful change of each kind that gives the word a better verdict, with the most
 // helpful first. The best few of all are often nearly the same, so this gives the teacher a real
@@ -288,8 +288,8 @@ fn Goal.judge<n>(
   describes = deck.words[@word]
 
   // Each count is put off for as long as it can be.
-  if to_beat is some(best) and best.harmed.is_empty() and best.usage.verdict() == :needed {
-    if tally.falls_short(edit solver, describes, best.usage.least) { return none }
+  if to_beat is some(best) and best.harmed.is_empty() and best.asked.verdict() == :needed {
+    if tally.falls_short(edit solver, describes, best.asked.least) { return none }
   }
 
   least = tally.chance(edit solver, describes, :least)
@@ -298,13 +298,13 @@ fn Goal.judge<n>(
 
   var most: Chance? = none, max_harmed = deck.words.size
   if to_beat is some(best) {
-    if best.usage.verdict().is_above(verdict) { return none }
-    if best.usage.verdict() == verdict {
-      if least == best.usage.least { most = tally.chance(edit solver, describes, :most) }
+    if best.asked.verdict().is_above(verdict) { return none }
+    if best.asked.verdict() == verdict {
+      if least == best.asked.least { most = tally.chance(edit solver, describes, :most) }
       is_used_more = if most is some(known) {
-        known.is_above(best.usage.most)
+        known.is_above(best.asked.most)
       } else {
-        least.is_above(best.usage.least)
+        least.is_above(best.asked.least)
       }
 
       max_harmed = best.harmed.size - Int(not is_used_more)
@@ -316,7 +316,7 @@ fn Goal.judge<n>(
   start = solver.shapes.shape_of(deck.all)
   Suggestion {
     change,
-    usage: Usage { least, most: most else tally.chance(edit solver, describes, :most) },
+    asked: AskedRange { least, most: most else tally.chance(edit solver, describes, :most) },
     first_player: Chance.of(solver.wins(start, start), deals(start, start)),
     harmed,
   }
@@ -466,8 +466,8 @@ fn Goal.harmed<n>(self, edit solver: Solver<n>, deck: Layout<n>, limit: Int) -> 
 
 // First comes the better verdict, then less harm to other words, and then more use of this one.
 fn is_more_helpful(a: Suggestion, b: Suggestion) -> Bool {
-  if a.usage.verdict() != b.usage.verdict() { return a.usage.verdict().is_above(b.usage.verdict()) }
+  if a.asked.verdict() != b.asked.verdict() { return a.asked.verdict().is_above(b.asked.verdict()) }
   if a.harmed.size != b.harmed.size { return a.harmed.size < b.harmed.size }
-  if a.usage.least != b.usage.least { return a.usage.least.is_above(b.usage.least) }
-  a.usage.most.is_above(b.usage.most)
+  if a.asked.least != b.asked.least { return a.asked.least.is_above(b.asked.least) }
+  a.asked.most.is_above(b.asked.most)
 }

@@ -9,7 +9,7 @@ type TinySize = Int where 2 <= it <= 6
 fn suggestions_for(text: Str, word: Int) -> List<Suggestion> {
   game = game_from(text)
   var solver = Solver<1>(game)
-  goal = Goal<1>.of(game, usage.verdicts(game, usage.measure(game, edit solver)), word)
+  goal = Goal<1>.of(game, asked_range.verdicts(game, asked_range.measure(game, edit solver)), word)
   var found =
     candidates(game, word).filter_map(change => goal.try_change(edit solver, change, none))
   found.sort_with((a, b) => is_more_helpful(a, b))
@@ -39,7 +39,7 @@ fn changed_grid(grid: Grid, word: Int, change: Change) -> Grid {
 fn plain_scores(grid: Grid) -> List<Int> {
   var model = Model { grid }, scores = List<Int>()
   for word in 0..grid.describes.size {
-    (least, most) = model.usage(word)
+    (least, most) = model.asked_range(word)
     scores.push(Int(least.top > 0) + Int(most.top > 0))
   }
 
@@ -57,8 +57,8 @@ test "each suggestion does what it says, in the plain version" (seed: u32, size:
     expect not model.grid.has_look_alikes()
     after = plain_scores(model.grid)
     expect after[word] > before[word]
-    (least, most) = model.usage(word)
-    expect suggestion.usage == Usage { least: exact(least), most: exact(most) }
+    (least, most) = model.asked_range(word)
+    expect suggestion.asked == AskedRange { least: exact(least), most: exact(most) }
     expect suggestion.first_player
       == exact(model.chance(model.grid.everyone(), model.grid.everyone()))
     for other in 0..before.size {
@@ -97,7 +97,7 @@ test "the most helpful changes come first" {
   made_up = [(0, 4, 0), (1, 2, 1), (1, 2, 0), (1, 3, 0), (2, 2, 0)].map(
     ((least, most, harm)) => Suggestion {
       change: :redraw(0),
-      usage: Usage { least: Chance.of(least, 4), most: Chance.of(most, 4) },
+      asked: AskedRange { least: Chance.of(least, 4), most: Chance.of(most, 4) },
       first_player: half,
       harmed: List.filled(harm, 0),
     }
@@ -138,7 +138,7 @@ fn slow_suggestions(
     harmed = List
       .filled_by(before.size, other => other)
       .filter(other => before[other].verdict().is_above(after[other].verdict()))
-    found.push(Suggestion { change, usage: after[word], first_player, harmed })
+    found.push(Suggestion { change, asked: after[word], first_player, harmed })
   }
 
   found.sort_with((a, b) => is_more_helpful(a, b))
@@ -150,14 +150,14 @@ fn slow_suggestions(
   best
 }
 
-// Returns the first player's chance, and each word's usage.
-fn solved(game: Game) -> (Chance, List<Usage>) {
+// Returns the first player's chance, and each word's range.
+fn solved(game: Game) -> (Chance, List<AskedRange>) {
   var solver = Solver<1>(game)
-  usages = usage.measure(game, edit solver)
+  ranges = asked_range.measure(game, edit solver)
   start = solver.shapes.shape_of(solver.shapes.questions.all)
   (
     Chance.of(solver.wins(start, start), deals(start, start)),
-    List.filled_by(game.deck.words.size, word => usage.of_word(game, usages, word)),
+    List.filled_by(game.deck.words.size, word => asked_range.of_word(game, ranges, word)),
   )
 }
 
@@ -235,7 +235,7 @@ test "the order in which trials end doesn't matter" {
     at,
     best: Suggestion {
       change: :redraw(at),
-      usage: Usage { least: half, most: half },
+      asked: AskedRange { least: half, most: half },
       first_player: half,
       harmed: List.filled(Int(at % 3 == 0), 0),
     },

@@ -4,6 +4,7 @@ import cores
 import io
 import system
 import ./advice { Advice }
+import ./asked_range { Verdict }
 import ./balance { Balance }
 import ./changes
 import ./crew { Crew }
@@ -14,7 +15,6 @@ import ./pictures { Pictures, limb_bits }
 import ./practice
 import ./report
 import ./tally
-import ./usage { Verdict }
 
 // Solves a two-player picture-guessing race, to show which words a deck makes its players use.
 // Every command but balance takes --without WORD, to leave a word out for one lesson.
@@ -172,9 +172,9 @@ fn run_report<n>(game: Game) {
   all = game.deck.all_pictures()
   opening = Advice.of(game, edit crew, all, all)
   print(report.advantage(game, opening))
-  usages = usage.measure(game, edit crew.solver())
-  print(report.vocabulary(game, opening, usages))
-  verdicts = usage.verdicts(game, usages)
+  ranges = asked_range.measure(game, edit crew.solver())
+  print(report.vocabulary(game, opening, ranges))
+  verdicts = asked_range.verdicts(game, ranges)
   for word, verdict in verdicts {
     if verdict == :useless { print_suggestions(game, edit crew, verdicts, word) }
   }

@@ -179,7 +179,7 @@ pub fn Model.best_words(edit self, mine: [Int], theirs: [Int]) -> List<Int> {
 }
 
 // The least and the most chance that a player asks a word, when a coin decides who starts.
-pub fn Model.usage(edit self, word: Int) -> (Ratio, Ratio) {
+pub fn Model.asked_range(edit self, word: Int) -> (Ratio, Ratio) {
   everyone = @grid.everyone()
   var seen = Asked()
   first = @asks(edit seen, word, true, everyone, everyone)

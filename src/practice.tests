@@ -1,6 +1,6 @@
 import ../test/helpers { game_from }
+import ./asked_range
 import ./plain { Grid, Model }
-import ./usage
 
 type PlainSize = Int where 2 <= it <= 8
 
@@ -29,9 +29,9 @@ test "a use is within the report's range, and is 0 only if the word is useless" 
   grid = if has_nouns { plain.sample_with_nouns(seed, size) } else { plain.sample(seed, size, 6) }
   game = game_from(grid.file())
   var solver = Solver<1>(game)
-  usages = usage.measure(game, edit solver)
+  ranges = asked_range.measure(game, edit solver)
   for word, use in uses<1>(game) {
-    range = usage.of_word(game, usages, word)
+    range = asked_range.of_word(game, ranges, word)
     [least, most] = [range.least, range.most].map(
       end => LongChance.of(whole_number(end.numerator), whole_number(end.denominator))
     ) else panic("there are two")

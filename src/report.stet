@@ -1,6 +1,7 @@
 // The text that the teacher reads.
 import unicode
 import ./advice { Advice }
+import ./asked_range { AskedRange, Verdict }
 import ./chance { Chance }
 import ./changes { Change, Suggestion }
 import ./deck { Deck, Word }
@@ -8,7 +9,6 @@ import ./game { Game, LookAlikes }
 import ./long_chance { LongChance }
 import ./pictures { Pictures }
 import ./redraw { Redraw }
-import ./usage { Usage, Verdict }
 
 pub fn look_alikes(deck: Deck, found: LookAlikes) -> Text {
   var text = "No question separates these pictures, so some games could never be finished:\n"
@@ -40,12 +40,12 @@ pub fn advantage(game: Game, opening: Advice) -> Text {
     """
 }
 
-pub fn vocabulary(game: Game, opening: Advice, usages: [Usage]) -> Text {
+pub fn vocabulary(game: Game, opening: Advice, ranges: [AskedRange]) -> Text {
   var rows: List<List<Text>> = [
     ["question", "yes", "no", "wins as opening", "asked at least", "at most", "verdict"],
   ]
   for rating in opening.ratings {
-    asked = usages[rating.question]
+    asked = ranges[rating.question]
     rows.push([
       game.question_name(rating.question),
       "{rating.yes}",
@@ -62,17 +62,17 @@ pub fn vocabulary(game: Game, opening: Advice, usages: [Usage]) -> Text {
     {unicode.format_table(rows, [:left, :right, :right])}
     "Asked" is the chance that a given player asks it in a game. It depends on how ties are broken.
 
-    {verdict_line(game, usages, :needed, "Needed, however ties are broken")}
-    {verdict_line(game, usages, :optional, "Optional, as best play lets at least one player avoid any one of them")}
-    {verdict_line(game, usages, :useless, "Useless, as best play never asks them")}
+    {verdict_line(game, ranges, :needed, "Needed, however ties are broken")}
+    {verdict_line(game, ranges, :optional, "Optional, as best play lets at least one player avoid any one of them")}
+    {verdict_line(game, ranges, :useless, "Useless, as best play never asks them")}
 
     """
 }
 
-fn verdict_line(game: Game, usages: [Usage], verdict: Verdict, label: Str) -> Text {
+fn verdict_line(game: Game, ranges: [AskedRange], verdict: Verdict, label: Str) -> Text {
   var names = List<Text>()
   for word in 0..game.deck.words.size {
-    if usage.of_word(game, usages, word).verdict() != verdict { continue }
+    if asked_range.of_word(game, ranges, word).verdict() != verdict { continue }
     match game.question_of(word) {
       some(question) => names.push_unique(game.question_name(question))
       none => names.push(game.deck.words[word].name)
@@ -102,7 +102,7 @@ pub fn suggestions(deck: Deck, word: Int, verdict: Verdict, found: [Suggestion])
 
   text += " Any one of these changes helps:\n"
   for index, suggestion in found {
-    Suggestion { change, usage: asked, first_player, harmed } = suggestion
+    Suggestion { change, asked, first_player, harmed } = suggestion
     text += """
         {index + 1}. {instruction(deck, word, change)}
            It becomes {asked.verdict().name}: asked at least {asked.least.with_percent()}, at most {asked.most.with_percent()}.

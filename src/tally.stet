@@ -1,6 +1,7 @@
-// Counts how often best play asks one question. It walks the positions that src/usage.stet does,
-// but skips those in which the question divides nothing, and stops as soon as the answer is
+// Counts how often best play asks one question. It walks the positions that src/asked_range.stet
+// does, but skips those in which the question divides nothing, and stops as soon as the answer is
 // settled. So it's far quicker, when a changed deck only has to be judged on a word or two.
+import ./asked_range { Verdict }
 import ./best_play { Move, MyMoves, RivalMoves, Turn, position_key }
 import ./chance { Chance }
 import ./crew { Crew }
@@ -10,7 +11,6 @@ import ./key_table { KeyTable }
 import ./mask { Mask }
 import ./shape { Shape, deals }
 import ./solver { Solver }
-import ./usage { Verdict }
 
 // Whether both players break their ties to avoid the question, or to bring it about.
 pub type Extreme = least | most

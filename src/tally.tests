@@ -1,14 +1,14 @@
 import ../test/helpers { game_from }
+import ./asked_range { AskedRange }
 import ./plain { Grid, Model, SmallSize }
-import ./usage { Usage }
 
-fn expect_tallies(grid: Grid, expected: fn(Int) -> Usage) {
+fn expect_tallies(grid: Grid, expected: fn(Int) -> AskedRange) {
   game = game_from(grid.file())
   var solver = Solver<1>(game), crew = Crew<1>(game, cores: 2)
   judged = verdicts(game, edit crew)
   for index, word in game.deck.words {
-    Usage { least, most } = expected(index)
-    expect judged[index] == Usage { least, most }.verdict()
+    AskedRange { least, most } = expected(index)
+    expect judged[index] == AskedRange { least, most }.verdict()
     describes = Mask<1>.of(word.describes)
     expect is_asked(edit solver, describes, :least) == (least.numerator > 0)
     expect is_asked(edit solver, describes, :most) == (most.numerator > 0)
@@ -32,8 +32,8 @@ test "a word is asked as often as in the plain version" (
 
   var model = Model { grid }
   expect_tallies(grid, word => {
-    (least, most) = model.usage(word)
-    Usage { least: Chance.of(least.top, least.bottom), most: Chance.of(most.top, most.bottom) }
+    (least, most) = model.asked_range(word)
+    AskedRange { least: Chance.of(least.top, least.bottom), most: Chance.of(most.top, most.bottom) }
   })
 }
 
@@ -42,8 +42,8 @@ test "in a larger deck, it's asked as often as the full walk says" (seed: u32, h
   grid = if has_nouns { plain.sample_with_nouns(seed, size) } else { plain.sample(seed, size, 4) }
   game = game_from(grid.file())
   var solver = Solver<1>(game)
-  usages = usage.measure(game, edit solver)
-  expect_tallies(grid, word => usage.of_word(game, usages, word))
+  ranges = asked_range.measure(game, edit solver)
+  expect_tallies(grid, word => asked_range.of_word(game, ranges, word))
 }
 
 // Hat is asked in at least 3/16 of the games.

@@ -1,7 +1,7 @@
 // Helpers for the scripts that compare the program with test/reference.stet.
+import ../src/asked_range { AskedRange }
 import ../src/chance { Chance }
 import ../src/game { Game }
-import ../src/usage { Usage }
 import ./helpers { game_from }
 import ./reference { Grid, Reference }
 
@@ -15,10 +15,10 @@ pub fn compare<T: Equal + Shown>(grid: Grid, about: Str, found: T, expected: T) 
 
 pub fn game_of(grid: Grid) -> Game { game_from(grid.file()) }
 
-// Returns each word's usage, according to the reference.
-pub fn usages(grid: Grid, edit reference: Reference) -> List<Usage> {
+// Returns each word's range, according to the reference.
+pub fn ranges(grid: Grid, edit reference: Reference) -> List<AskedRange> {
   games = 2 * grid.size * grid.size
-  reference.usage().map(asked => Usage {
+  reference.asked_counts().map(asked => AskedRange {
     least: Chance.of(asked.least, games),
     most: Chance.of(asked.most, games),
   })

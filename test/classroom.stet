@@ -3,12 +3,12 @@
 // and so that the crew's solvers really run at the same time.
 import random
 import ../src/advice { Advice }
+import ../src/asked_range { AskedRange }
 import ../src/crew { Crew }
 import ../src/mask { Mask }
 import ../src/questions { Questions }
 import ../src/shapes { Shapes }
 import ../src/tally
-import ../src/usage { Usage }
 import ./checks { compare, game_of }
 import ./decks { Recipe }
 import ./helpers { packed }
@@ -87,19 +87,19 @@ fn check_advice<n>(
   }
 }
 
-fn check_usage<n>(grid: Grid, edit crew: Crew<n>, expected: [Usage]) {
+fn check_ranges<n>(grid: Grid, edit crew: Crew<n>, expected: [AskedRange]) {
   game = game_of(grid)
-  usages = usage.measure(game, edit crew.solver())
+  ranges = asked_range.measure(game, edit crew.solver())
   for word, asked in expected {
-    compare(grid, "the usage of w{word}", usage.of_word(game, usages, word), asked)
+    compare(grid, "the range of w{word}", asked_range.of_word(game, ranges, word), asked)
     describes = Mask<n>.of(game.deck.words[word].describes)
     least = tally.chance(edit crew.solver(), describes, :least)
     most = tally.chance(edit crew.solver(), describes, :most)
-    compare(grid, "the tally of w{word}", Usage { least, most }, asked)
+    compare(grid, "the tally of w{word}", AskedRange { least, most }, asked)
   }
 
   verdicts = expected.map(asked => asked.verdict())
-  compare(grid, "the report's verdicts", usage.verdicts(game, usages), verdicts)
+  compare(grid, "the report's verdicts", asked_range.verdicts(game, ranges), verdicts)
   compare(grid, "the tallied verdicts", tally.verdicts(game, edit crew), verdicts)
 }
 
@@ -112,7 +112,7 @@ fn check_deck<n>(grid: Grid, edit reference: Reference, positions: [Position], i
   }
 
   check_advice(grid, edit crew, edit reference, positions)
-  check_usage(grid, edit crew, checks.usages(grid, edit reference))
+  check_ranges(grid, edit crew, checks.ranges(grid, edit reference))
 }
 
 fn main() {
@@ -135,7 +135,7 @@ fn main() {
       var rng = random.new(u64(seed))
       grid = recipe.grid(edit rng)
       var crew = Crew<1>(game_of(grid), cores: 3)
-      check_usage(grid, edit crew, plain_walk.usages(game_of(grid)))
+      check_ranges(grid, edit crew, plain_walk.ranges(game_of(grid)))
     }
   }
 

@@ -1,12 +1,12 @@
 // Counts how often each word is asked, in decks that have too many nouns for test/reference.stet.
 // It trusts the solver's winning chances, which are proved. But it tries every question in every
 // position that best play reaches, with no formulas or bounds, and keeps a count for each twin.
+import ../src/asked_range { AskedRange }
 import ../src/chance { Chance }
 import ../src/game { Game }
 import ../src/mask { Mask }
 import ../src/shape { Shape }
 import ../src/solver { Solver }
-import ../src/usage { Usage }
 import ./reference { Asked, added, widen }
 
 // `known` is by whose turn it is, the player's pictures and the shape of the rival's.
@@ -16,8 +16,8 @@ type PlainWalk {
   known: Map<(Bool, u64, u64), List<Asked>> = Map(),
 }
 
-// Returns each word's usage. The deck has at most 64 pictures.
-pub fn usages(game: Game) -> List<Usage> {
+// Returns each word's range. The deck has at most 64 pictures.
+pub fn ranges(game: Game) -> List<AskedRange> {
   questions = game.questions.map(question => Mask<1>.of(question.describes))
   var walk = PlainWalk { solver: Solver<1>(game), questions }
   all = Mask<1>.of(game.deck.all_pictures())
@@ -25,7 +25,7 @@ pub fn usages(game: Game) -> List<Usage> {
   games = 2 * all.count().pow(2)
   List.filled_by(game.deck.words.size, word => {
     asked = game.question_of(word).map(at => counts[at]) else Asked { least: 0, most: 0 }
-    Usage { least: Chance.of(asked.least, games), most: Chance.of(asked.most, games) }
+    AskedRange { least: Chance.of(asked.least, games), most: Chance.of(asked.most, games) }
   })
 }
 

@@ -71,7 +71,7 @@ pub fn Reference.opening_wins(edit self) -> Int {
 }
 
 // Counts the deals in which a player asks each word, as the first player and then as the second.
-pub fn Reference.usage(edit self) -> List<Asked> {
+pub fn Reference.asked_counts(edit self) -> List<Asked> {
   start = @node_of(@grid.everyone())
   first = @asks(true, start, @nodes[start].kind)
   added(first, @asks(false, start, @nodes[start].kind))

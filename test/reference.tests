@@ -20,7 +20,7 @@ test "the second solver agrees with the plain version" (seed: u32, has_nouns: Bo
     }
   }
 
-  for word, Asked { least, most } in reference.usage() {
-    expect (ratio(least, 2 * deals), ratio(most, 2 * deals)) == model.usage(word)
+  for word, Asked { least, most } in reference.asked_counts() {
+    expect (ratio(least, 2 * deals), ratio(most, 2 * deals)) == model.asked_range(word)
   }
 }

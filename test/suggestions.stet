@@ -1,11 +1,11 @@
 // Makes every change that could be suggested, as a teacher would, and solves each changed deck from
 // scratch. The program has to suggest the best of each kind, and say just what it does.
 import random
+import ../src/asked_range { AskedRange }
 import ../src/chance { Chance }
 import ../src/changes { Change, Suggestion }
 import ../src/crew { Crew }
 import ../src/solver { Solver }
-import ../src/usage { Usage }
 import ./checks { compare, game_of }
 import ./decks { Recipe }
 import ./plain_walk
@@ -45,27 +45,27 @@ const noun_recipes: List<(Recipe, Int)> = [
   (Recipe { size: 36, extras: 8, percent: 33, nouns: 36 }, 1),
 ]
 
-data Solved { first_player: Chance, usages: List<Usage> }
+data Solved { first_player: Chance, ranges: List<AskedRange> }
 
 fn by_reference(grid: Grid) -> Solved {
   var reference = Reference(grid)
   first_player = Chance.of(reference.opening_wins(), grid.size * grid.size)
-  Solved { first_player, usages: checks.usages(grid, edit reference) }
+  Solved { first_player, ranges: checks.ranges(grid, edit reference) }
 }
 
 fn by_full_walk(grid: Grid) -> Solved {
   game = game_of(grid)
   var solver = Solver<2>(game)
-  measured = usage.measure(game, edit solver)
+  measured = asked_range.measure(game, edit solver)
   start = solver.shapes.shape_of(solver.shapes.questions.all)
   Solved {
     first_player: Chance.of(solver.wins(start, start), grid.size * grid.size),
-    usages: List.filled_by(grid.describes.size, word => usage.of_word(game, measured, word)),
+    ranges: List.filled_by(grid.describes.size, word => asked_range.of_word(game, measured, word)),
   }
 }
 
 fn by_plain_walk(grid: Grid) -> Solved {
-  Solved { ..by_full_walk(grid), usages: plain_walk.usages(game_of(grid)) }
+  Solved { ..by_full_walk(grid), ranges: plain_walk.ranges(game_of(grid)) }
 }
 
 // Lists the changes of each kind.
@@ -105,24 +105,24 @@ fn changed_grid(grid: Grid, word: Int, change: Change) -> Grid? {
 }
 
 // This is 0 for a useless word, 1 for an optional one and 2 for a needed one.
-fn score(asked: Usage) -> Int {
+fn score(asked: AskedRange) -> Int {
   Int(asked.least.numerator > 0) + Int(asked.most.numerator > 0)
 }
 
 // Returns none if the change doesn't improve the word's verdict.
 fn effect(word: Int, change: Change, before: Solved, after: Solved) -> Suggestion? {
-  if score(after.usages[word]) <= score(before.usages[word]) { return none }
+  if score(after.ranges[word]) <= score(before.ranges[word]) { return none }
   harmed = List
-    .filled_by(before.usages.size, other => other)
-    .filter(other => score(after.usages[other]) < score(before.usages[other]))
-  Suggestion { change, usage: after.usages[word], first_player: after.first_player, harmed }
+    .filled_by(before.ranges.size, other => other)
+    .filter(other => score(after.ranges[other]) < score(before.ranges[other]))
+  Suggestion { change, asked: after.ranges[word], first_player: after.first_player, harmed }
 }
 
 // The most helpful suggestion has the lowest rank. Every chance is a whole number of `parts`.
 fn rank(suggestion: Suggestion, parts: Int) -> (Int, Int, Int, Int) {
-  Usage { least, most } = suggestion.usage
+  AskedRange { least, most } = suggestion.asked
   (
-    -score(suggestion.usage),
+    -score(suggestion.asked),
     suggestion.harmed.size,
     -least.numerator * (parts / least.denominator),
     -most.numerator * (parts / most.denominator),
@@ -157,13 +157,13 @@ fn check_deck<n, E>(
 ) {
   (game, before) = (game_of(grid), surely(grid))
   var crew = Crew<n>(game, cores: 3), words: List<Int> = [grid.describes.size - 1]
-  if before.usages.find_where(asked => score(asked) == 1) is some(word) { words.push(word) }
-  if before.usages.find_last_where(asked => score(asked) == 1) is some(word) {
+  if before.ranges.find_where(asked => score(asked) == 1) is some(word) { words.push(word) }
+  if before.ranges.find_last_where(asked => score(asked) == 1) is some(word) {
     words.push_unique(word)
   }
 
   for word in words {
-    found = changes.suggest(game, edit crew, before.usages.map(asked => asked.verdict()), word)
+    found = changes.suggest(game, edit crew, before.ranges.map(asked => asked.verdict()), word)
     compare(grid, "w{word}", found, best_changes(grid, word, before, quickly))
     for suggestion in found {
       changed = changed_grid(grid, word, suggestion.change) else panic("it's one of the best")

@@ -2,11 +2,11 @@
 // pictures, and with the range in the report.
 import big { Nat }
 import random
+import ../src/asked_range
 import ../src/chance { Chance }
 import ../src/long_chance { LongChance }
 import ../src/practice
 import ../src/solver { Solver }
-import ../src/usage
 import ./checks { compare, game_of }
 import ./decks { Recipe }
 import ./reference { Grid, Reference, prime }
@@ -62,9 +62,9 @@ fn long(short: Chance) -> LongChance {
 fn check_ranges(grid: Grid, uses: [LongChance]) {
   game = game_of(grid)
   var solver = Solver<2>(game)
-  usages = usage.measure(game, edit solver)
+  ranges = asked_range.measure(game, edit solver)
   for word, use in uses {
-    range = usage.of_word(game, usages, word)
+    range = asked_range.of_word(game, ranges, word)
     is_outside = long(range.least).is_above(use) or use.is_above(long(range.most))
     compare(grid, "w{word}'s {use} being outside {range}", is_outside, false)
     compare(grid, "w{word} being unused", use == LongChance.zero(), range.verdict() == :useless)

@@ -31,7 +31,8 @@ test "a report doesn't promise that both players can avoid an optional word" wit
   words: List<List<Int>> = [[0, 1, 5], [0, 1, 2, 3], [4], [0, 3, 5], [1, 2, 5]]
   grid = Grid { size: 6, describes: words.map(word => List.filled_by(6, at => word.has(at))) }
   var model = Model { grid }
-  expect model.usage(1).0.top == 0 and not model.can_both_avoid(1, grid.everyone(), grid.everyone())
+  expect model.asked_range(1).0.top == 0
+    and not model.can_both_avoid(1, grid.everyone(), grid.everyone())
   with_deck(grid.file(), () => {
     expect run_command("report deck").stdout.contains(
       "\nOptional, as best play lets at least one player avoid any one of them: w1, w3, w4.\n"

@@ -1,4 +1,5 @@
-// Works out how often best play asks each question.
+// Works out the report's "asked at least" and "at most" for each question. A word's *use*, which
+// lies between those, is in src/practice.stet.
 //
 // Several questions often tie for best, so there's a range: the chance that a player asks it if
 // both players break their ties to avoid that, and if both break them to bring it about.
@@ -15,19 +16,19 @@ import ./shape { Shape, deals }
 import ./solver { Solver }
 
 // The chance that a player asks a question during a game, when a coin decides who starts.
-pub data Usage { least: Chance, most: Chance }
+pub data AskedRange { least: Chance, most: Chance }
 
 // These go from worst to best.
 pub type Verdict = useless | optional | needed
 
 pub fn Verdict.is_above(self, other: Verdict) -> Bool { Int(self) > Int(other) }
 
-pub fn Usage.verdict(self) -> Verdict {
+pub fn AskedRange.verdict(self) -> Verdict {
   if @least.numerator > 0 { :needed } else if @most.numerator > 0 { :optional } else { :useless }
 }
 
-// Returns the usage of each of the game's questions.
-pub fn measure<n>(game: Game, edit solver: Solver<n>) -> List<Usage> {
+// Returns the range of each of the game's questions.
+pub fn measure<n>(game: Game, edit solver: Solver<n>) -> List<AskedRange> {
   all = solver.shapes.questions.all
   count = solver.shapes.questions.count
   start = solver.shapes.shape_of(all)
@@ -39,21 +40,21 @@ pub fn measure<n>(game: Game, edit solver: Solver<n>) -> List<Usage> {
   game.questions.map(question => {
     number = solver.shapes.questions.number_of(Mask.of(question.describes))
       else panic("a question divides the deck")
-    Usage {
+    AskedRange {
       least: Chance.of(walk.least(first, number) + walk.least(second, number), games),
       most: Chance.of(walk.most(first, number) + walk.most(second, number), games),
     }
   })
 }
 
-pub fn verdicts(game: Game, usages: [Usage]) -> List<Verdict> {
-  List.filled_by(game.deck.words.size, word => of_word(game, usages, word).verdict())
+pub fn verdicts(game: Game, ranges: [AskedRange]) -> List<Verdict> {
+  List.filled_by(game.deck.words.size, word => of_word(game, ranges, word).verdict())
 }
 
 // A word that divides nothing is never asked.
-pub fn of_word(game: Game, usages: [Usage], word: Int) -> Usage {
-  if game.question_of(word) is some(question) { return usages[question] }
-  Usage { least: Chance.of(0, 1), most: Chance.of(0, 1) }
+pub fn of_word(game: Game, ranges: [AskedRange], word: Int) -> AskedRange {
+  if game.question_of(word) is some(question) { return ranges[question] }
+  AskedRange { least: Chance.of(0, 1), most: Chance.of(0, 1) }
 }
 
 // A row is padded to a whole number of vectors with this many counts each.
