@@ -6,15 +6,15 @@ import ./practice
 import ./redraw { Redraw }
 import ./trials { Trials }
 
-// `game` is the deck so far, and `uses` has the use of each of its words. `redrawn` lists the
-// pictures that have had their turn.
+// `game` is the deck so far, and `uses` has the use of each of its words. A picture that has
+// been redrawn gets no second turn.
 pub type Balance<n> {
   pub readonly game: Game,
   pub readonly uses: List<LongChance>,
-  pub readonly redrawn: List<Int>,
+  pub readonly redrawn_pictures: List<Int>,
   targets: List<Int>,
 }
-  claim @redrawn.all_distinct(picture => picture)
+  claim @redrawn_pictures.all_distinct(picture => picture)
 
 // `targets` may be in any order, and have repeats.
 pub fn Balance.new<n>(game: Game, targets: [Int]) -> Balance<n> {
@@ -22,7 +22,7 @@ pub fn Balance.new<n>(game: Game, targets: [Int]) -> Balance<n> {
   claim result.game == game
 
   in_order = Set.of(targets).keys().sorted()
-  Balance { game, uses: practice.uses<n>(game), redrawn: [], targets: in_order }
+  Balance { game, uses: practice.uses<n>(game), redrawn_pictures: [], targets: in_order }
 }
 
 pub fn Balance.least_use<n>(self) -> LongChance { @uses[@by_use(@uses)[0]] }
@@ -30,7 +30,8 @@ pub fn Balance.least_use<n>(self) -> LongChance { @uses[@by_use(@uses)[0]] }
 // Makes the best redraw for the least used target that has one that helps.
 pub fn Balance.step<n>(edit self) -> Redraw? {
   claim if result is some(made) {
-    made.leads((old self).game.deck, @game.deck) and @redrawn == old @redrawn + [made.picture]
+    made.leads((old self).game.deck, @game.deck)
+      and @redrawn_pictures == old @redrawn_pictures + [made.picture]
   } else {
     @game == old @game
   }
@@ -39,7 +40,7 @@ pub fn Balance.step<n>(edit self) -> Redraw? {
   for word in @by_use(@uses) {
     (picture, uses) = @best_redraw(edit trials, word) else continue
     (made, game) = redraw.attempt(@game, word, picture) else panic("it was just tried")
-    self = Balance { ..self, game, uses, redrawn: @redrawn + [picture] }
+    self = Balance { ..self, game, uses, redrawn_pictures: @redrawn_pictures + [picture] }
     return made
   }
 
@@ -49,11 +50,11 @@ pub fn Balance.step<n>(edit self) -> Redraw? {
 // Returns the picture whose redraw for a word makes the best deck, and that deck's uses, if it's
 // better than this one.
 fn Balance.best_redraw<n>(self, edit trials: Trials<n>, word: Int) -> (Int, List<LongChance>)? {
-  claim if result is some((picture, _)) { not @redrawn.has(picture) }
+  claim if result is some((picture, _)) { not @redrawn_pictures.has(picture) }
 
   pictures = List
     .filled_by(@game.deck.pictures.size, picture => picture)
-    .filter(picture => not @redrawn.has(picture))
+    .filter(picture => not @redrawn_pictures.has(picture))
   tried = trials.uses_after(@game, word, pictures)
   var best: Int? = none, best_uses = copy @uses
   for at, picture in pictures {

@@ -31,7 +31,7 @@ fn plain_step(
   now = plain_ranking(grid, targets)
   for (_, word) in now {
     helpful = grid.everyone().filter_map(picture => {
-      after = try grid.redrawn(apart, full, word, picture)
+      after = try grid.after_redraw(apart, full, word, picture)
       ranking = plain_ranking(after, targets)
       if done.has(picture) or not is_plainly_better(ranking, now) { return none }
       some((picture, after, ranking))

@@ -15,9 +15,10 @@ import ./shapes { Difference }
 import ./solver { Solver }
 import ./tally { Extreme }
 
-// A change that's made for the sake of one word.
+// A change that's made for the sake of one word. The teacher is told to redraw a picture for a
+// flip, but unlike the Redraw that `balance` makes, it changes no other word.
 pub type Change =
-  | redraw(picture: Int)         // The word starts or stops describing this picture.
+  | flip(picture: Int)           // The word starts or stops describing this picture.
   | add_near_copy(picture: Int)  // A new picture differs from this one only in the word.
   | drop(words: List<Int>)       // Another question is removed, in all of its wordings.
 
@@ -28,7 +29,7 @@ pub spec fn Change.size_after(self, deck: Deck) -> Int {
 
 pub spec fn Change.says_after(self, deck: Deck, word: Int, asked: Int, picture: Int) -> Bool {
   match self {
-    :redraw(redrawn) => deck.says(asked, picture) != (asked == word and picture == redrawn)
+    :flip(flipped) => deck.says(asked, picture) != (asked == word and picture == flipped)
     :add_near_copy(original) if picture == deck.pictures.size =>
       deck.says(asked, original) != (asked == word)
     :add_near_copy(_) => deck.says(asked, picture)
@@ -52,7 +53,7 @@ spec fn Change.separates_after(self, deck: Deck, word: Int, a: Int, b: Int) -> B
 
 // No picture has two words that are never together, even if one of them is left out.
 pub spec fn Change.keeps_apart(self, deck: Deck, word: Int) -> Bool {
-  if self is :redraw(drawn) | :add_near_copy(drawn) and deck.clashes_with_left_out(drawn, word) {
+  if self is :flip(drawn) | :add_near_copy(drawn) and deck.clashes_with_left_out(drawn, word) {
     return false
   }
 
@@ -67,11 +68,11 @@ pub spec fn Change.keeps_apart(self, deck: Deck, word: Int) -> Bool {
   }
 }
 
-// A picture that's redrawn or copied keeps any word of a full family that it had. So it still has
+// A picture that's flipped or copied keeps any word of a full family that it had. So it still has
 // one of each, even if that word is left out.
 pub spec fn Change.keeps_families_full(self, deck: Deck, word: Int) -> Bool {
   (original, drawn) = match self {
-    :redraw(picture) => (picture, picture)
+    :flip(picture) => (picture, picture)
     :add_near_copy(picture) => (picture, deck.pictures.size)
     :drop(_) => return true
   }
@@ -90,7 +91,7 @@ fn Change.can_be_drawn(self, deck: Deck, word: Int) -> Bool {
 
   match self {
     // A picture can't lose a word of a full family, and has no room to gain one.
-    :redraw(picture) | :add_near_copy(picture) =>
+    :flip(picture) | :add_near_copy(picture) =>
       not deck.is_in_full_family(word) and deck.has_room_for(picture, word)
     :drop(_) => true
   }
@@ -171,7 +172,7 @@ fn Search.finish(edit self, take trial: Trial) {
 
 fn Change.kind(self) -> Int {
   match self {
-    :redraw(_) => 0
+    :flip(_) => 0
     :add_near_copy(_) => 1
     :drop(_) => 2
   }
@@ -179,7 +180,7 @@ fn Change.kind(self) -> Int {
 
 fn candidates(game: Game, word: Int) -> List<Change> {
   var changes = List<Change>()
-  for picture in 0..game.deck.pictures.size { changes.push(:redraw(picture)) }
+  for picture in 0..game.deck.pictures.size { changes.push(:flip(picture)) }
   for picture in 0..game.deck.pictures.size { changes.push(:add_near_copy(picture)) }
   for question in game.questions {
     if not question.words.has(word) { changes.push(:drop(question.words)) }
@@ -235,7 +236,7 @@ fn Goal.without_repeats<n>(self, changes: [Change]) -> List<Change> {
   var seen = Set<(Int, Int, Int)>(), kept = List<Change>()
   for change in changes {
     about = match change {
-      :redraw(picture) | :add_near_copy(picture) => some(picture)
+      :flip(picture) | :add_near_copy(picture) => some(picture)
       :drop(words) => @noun_of(words[0])
     }
 
@@ -338,7 +339,7 @@ fn Goal.apply<n>(self, change: Change) -> Layout<n>? {
   if not all.is_divided_by(now) { return none }
 
   // A word that merely turns into another wording of some question doesn't have to be learned.
-  if change is :redraw(_)
+  if change is :flip(_)
       and (@deck.words.find(now) else @deck.words.find(all.without(now))) is some(other) {
     prove @would_repeat(change, other)
     return none
@@ -365,7 +366,7 @@ fn Goal.draft<n>(self, change: Change) -> Draft<n> {
   proof @deck.all.lists_what_it_has()
   var all = copy @deck.all, words = copy @deck.words, difference = Difference<n>.empty()
   match change {
-    :redraw(picture) => {
+    :flip(picture) => {
       touched = Mask<n>.only(picture)
       was = @deck.words[@word]
       now = if was.meets(touched) { was.without(touched) } else { was.plus(touched) }

@@ -20,7 +20,7 @@ fn suggestions_for(text: Str, word: Int) -> List<Suggestion> {
 fn changed_grid(grid: Grid, word: Int, change: Change) -> Grid {
   var changed = copy grid
   match change {
-    :redraw(picture) => changed.describes[word][picture] = not grid.describes[word][picture]
+    :flip(picture) => changed.describes[word][picture] = not grid.describes[word][picture]
     :add_near_copy(picture) => {
       changed.size += 1
       for index, answers in grid.describes {
@@ -73,7 +73,7 @@ test "a word that describes nobody can be drawn on any picture, or on a new one"
   changes = suggestions_for(four, 2).map(suggestion => suggestion.change)
   expect changes.size == 8
   for picture in 0..4 {
-    expect changes.has(:redraw(picture)) and changes.has(:add_near_copy(picture))
+    expect changes.has(:flip(picture)) and changes.has(:add_near_copy(picture))
   }
 }
 
@@ -96,7 +96,7 @@ test "the most helpful changes come first" {
   half = Chance.of(1, 2)
   made_up = [(0, 4, 0), (1, 2, 1), (1, 2, 0), (1, 3, 0), (2, 2, 0)].map(
     ((least, most, harm)) => Suggestion {
-      change: :redraw(0),
+      change: :flip(0),
       asked: AskedRange { least: Chance.of(least, 4), most: Chance.of(most, 4) },
       first_player: half,
       harmed: List.filled(harm, 0),
@@ -132,7 +132,7 @@ fn slow_suggestions(
 
     game = game_from(changed.file()) catch _ { continue }
     question = game.question_of(word) else continue
-    if game.questions[question].words.size > 1 and change is :redraw(_) { continue }
+    if game.questions[question].words.size > 1 and change is :flip(_) { continue }
     (first_player, after) = solved(game)
     if not after[word].verdict().is_above(before[word].verdict()) { continue }
     harmed = List
@@ -226,7 +226,7 @@ test "a picture that can't gain the word doesn't stand in for its twins" {
   game =
     game_from("words: cat, dog, rat, wings\na: cat\nb: dog\nc: rat\nnever together: cat, wings")
   kept = Goal<1>.of(game, List.filled(4, Verdict.useless), 3).without_repeats(candidates(game, 3))
-  expect kept == [:redraw(1), :add_near_copy(1), :drop([0])]
+  expect kept == [:flip(1), :add_near_copy(1), :drop([0])]
 }
 
 test "the order in which trials end doesn't matter" {
@@ -234,7 +234,7 @@ test "the order in which trials end doesn't matter" {
   trials = List.filled_by(4, at => Trial {
     at,
     best: Suggestion {
-      change: :redraw(at),
+      change: :flip(at),
       asked: AskedRange { least: half, most: half },
       first_player: half,
       harmed: List.filled(Int(at % 3 == 0), 0),
@@ -270,5 +270,5 @@ test "of twins that would tie, only the first is tried" {
   goal = Goal<1>.of(game, List.filled(5, Verdict.optional), 0)
   kept = goal.without_repeats(candidates(game, 0))
   expect candidates(game, 0).filter(change => not kept.has(change))
-    == [:redraw(3), :add_near_copy(3), :drop([4])]
+    == [:flip(3), :add_near_copy(3), :drop([4])]
 }

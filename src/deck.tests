@@ -292,7 +292,7 @@ test "a picture has no more room for a word when another is left out" {
 fn rewritten(text: Str, name: Str) -> Text {
   deck = Deck.parse(text)
   word = deck.find_word(name) else panic("it's in the deck")
-  (deck.redrawn(0, [word]) else panic("no family is full")).rewrite(text)
+  (deck.after_redraw(0, [word]) else panic("no family is full")).rewrite(text)
 }
 
 test "a redrawn line keeps its name, its other words, its comment and its ending" {
@@ -326,7 +326,7 @@ test "however a file is typed, only the redrawn line changes" (picture: u8, word
 
   deck = Deck.parse(text)
   unchanged = deck.rewrite(text)
-  redrawn = deck.redrawn(picture % 3, [Int(word % 5)]) else panic("no family is full")
+  redrawn = deck.after_redraw(picture % 3, [Int(word % 5)]) else panic("no family is full")
   expect unchanged.ends_with(text.trim_prefix("\u{feff}"))
   (before, after) = (unchanged.lines(), redrawn.rewrite(text))
   expect Deck.parse(after) == redrawn and after.lines().size == before.size
@@ -358,7 +358,7 @@ test "any file that can be read can be written again, with any redraw" (has_head
   expect Deck.parse(deck.rewrite(text)) == deck
   for picture in 0..deck.pictures.size {
     for word in 0..deck.words.size {
-      redrawn = deck.redrawn(picture, [word]) else panic("no family is full")
+      redrawn = deck.after_redraw(picture, [word]) else panic("no family is full")
       expect Deck.parse(redrawn.rewrite(text)) == redrawn
     }
   }

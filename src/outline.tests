@@ -30,7 +30,7 @@ test "redrawn flash cards have one outline, however they're written" (seed: u32,
   groups =
     List.filled_by(size.ceil_div(group), own => List.filled_by(size, card => card / group == own))
   cards = Grid { size, describes: nouns + groups }
-  grid = cards.redrawn([], [], Int(word) % cards.describes.size, 0) else cards
+  grid = cards.after_redraw([], [], Int(word) % cards.describes.size, 0) else cards
   expect outlined(disguised(grid, seed).file()).outline == outlined(grid.file()).outline
 }
 

@@ -311,7 +311,13 @@ pub fn Grid.are_merged(self, a: Int, b: Int) -> Bool {
 
 // Redraws a picture for a word, if that's allowed. `apart` has the families, and `full`
 // those that were full in the teacher's deck.
-pub fn Grid.redrawn(self, apart: [List<Int>], full: [List<Int>], word: Int, picture: Int) -> Grid? {
+pub fn Grid.after_redraw(
+  self,
+  apart: [List<Int>],
+  full: [List<Int>],
+  word: Int,
+  picture: Int,
+) -> Grid? {
   var after = copy self
   for other, answers in @describes {
     if @are_merged(word, other) { after.describes[other][picture] = not answers[picture] }

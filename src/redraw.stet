@@ -24,7 +24,7 @@ pub fn attempt(game: Game, word: Int, picture: Int) -> (Redraw, Game)? {
     redraw.picture == picture and redraw.leads(game.deck, after.deck)
   }
 
-  deck = try game.deck.redrawn(picture, game.merged_with(word))
+  deck = try game.deck.after_redraw(picture, game.merged_with(word))
   redraw = Redraw {
     picture,
     gained: words_only_in(deck, game.deck, picture),

@@ -48,7 +48,7 @@ test "each redraw is that of the plain version" (seed: u32, has_colors: Bool) {
   game = game_from(grid.file() + plain.never_together_lines(apart))
   for word in 0..grid.describes.size {
     for picture in 0..size {
-      expected = grid.redrawn(apart, grid.full_families(apart), word, picture)
+      expected = grid.after_redraw(apart, grid.full_families(apart), word, picture)
       expect attempt(game, word, picture).map(found => found.1.deck.words)
         == expected.map(after => Deck.parse(after.file()).words)
       if expected is some(after) { expect after.keeps_apart(apart) }

@@ -120,7 +120,7 @@ pub fn suggestions(deck: Deck, word: Int, verdict: Verdict, found: [Suggestion])
 fn instruction(deck: Deck, word: Int, change: Change) -> Text {
   Word { name, describes } = deck.words[word]
   match change {
-    :redraw(picture) => {
+    :flip(picture) => {
       verb = if describes.has(picture) { "no longer describes" } else { "describes" }
       "Redraw {deck.pictures[picture]} so that '{name}' {verb} it."
     }

@@ -78,15 +78,15 @@ fn all_changes(grid: Grid, word: Int) -> List<List<Change>> {
     }
   }
 
-  redraws = grid.everyone().map(picture => Change.redraw(picture))
-  [redraws, grid.everyone().map(picture => Change.add_near_copy(picture)), drops]
+  flips = grid.everyone().map(picture => Change.flip(picture))
+  [flips, grid.everyone().map(picture => Change.add_near_copy(picture)), drops]
 }
 
 // Returns none if NOTES.md rules the change out. A dropped word keeps its place.
 fn changed_grid(grid: Grid, word: Int, change: Change) -> Grid? {
   var changed = copy grid
   match change {
-    :redraw(picture) => {
+    :flip(picture) => {
       changed.describes[word][picture] = not grid.describes[word][picture]
       for other in 0..grid.describes.size {
         if other != word and changed.is_same_question(other, word) { return none }

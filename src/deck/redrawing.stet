@@ -4,7 +4,7 @@ part of deck
 // Returns the deck in which a picture has the other answer to some words. It also loses any word
 // that's never together with one that it gains. It's none if that leaves it no word of a full
 // family.
-pub fn Deck.redrawn(self, picture: Int, reversed: [Int]) -> Deck? {
+pub fn Deck.after_redraw(self, picture: Int, reversed: [Int]) -> Deck? {
   require 0 <= picture < @pictures.size, every word in reversed { 0 <= word < @words.size }
   require @left_out.is_empty()  // A word that's left out couldn't be taken from the picture.
 
@@ -20,12 +20,12 @@ pub fn Deck.redrawn(self, picture: Int, reversed: [Int]) -> Deck? {
   claim if result is some(deck) {
     @has_the_names_of(deck) and every word: Int {
       every other: Int {
-        deck.says(word, other) == @says_redrawn(picture, reversed, word, other)
+        deck.says(word, other) == @says_after_redraw(picture, reversed, word, other)
       }
     }
   } else {
     any family in @full_families {
-      every word in family { not @says_redrawn(picture, reversed, word, picture) }
+      every word in family { not @says_after_redraw(picture, reversed, word, picture) }
     }
   }
 
@@ -35,7 +35,7 @@ pub fn Deck.redrawn(self, picture: Int, reversed: [Int]) -> Deck? {
     invariant words.size == @words.size and words[at..] == @words[at..]
     invariant every index in 0..at {
       words[index].name == @words[index].name and every other: Int {
-        words[index].describes.has(other) == @says_redrawn(picture, reversed, index, other)
+        words[index].describes.has(other) == @says_after_redraw(picture, reversed, index, other)
       }
     }
 
@@ -51,25 +51,31 @@ pub fn Deck.redrawn(self, picture: Int, reversed: [Int]) -> Deck? {
   Deck { ..self, words }
 }
 
-spec fn Deck.says_redrawn(self, redrawn: Int, reversed: [Int], word: Int, picture: Int) -> Bool {
-  if picture != redrawn { return @says(word, picture) }
+spec fn Deck.says_after_redraw(
+  self,
+  changed: Int,
+  reversed: [Int],
+  word: Int,
+  picture: Int,
+) -> Bool {
+  if picture != changed { return @says(word, picture) }
   if reversed.has(word) { return not @says(word, picture) }
   @says(word, picture) and every other in reversed {
     @says(other, picture) or not @are_never_together(other, word)
   }
 }
 
-proof fn Deck.stays_apart(self, redrawn: Int, reversed: [Int], words: [Word], family: [Int]) {
+proof fn Deck.stays_apart(self, changed: Int, reversed: [Int], words: [Word], family: [Int]) {
   require @families.has(family), words.size == @words.size
   require every a in reversed {
     every b in reversed {
-      @says(a, redrawn) or @says(b, redrawn) or not @are_never_together(a, b)
+      @says(a, changed) or @says(b, changed) or not @are_never_together(a, b)
     }
   }
 
   require every word: Int {
     every picture: Int {
-      describes(words, word, picture) == @says_redrawn(redrawn, reversed, word, picture)
+      describes(words, word, picture) == @says_after_redraw(changed, reversed, word, picture)
     }
   }
 

@@ -35,7 +35,7 @@ spec fn still_separates<n>(touched: Mask<n>, all: Mask<n>, was: Mask<n>, now: Ma
 spec fn Goal.is_pointless<n>(self, change: Change) -> Bool {
   change.size_after(@original) > max_pictures
     or @would_divide_nothing(change)
-    or (change is :redraw(_)
+    or (change is :flip(_)
       and any other in 0..@original.words.size { @would_repeat(change, other) })
 }
 
