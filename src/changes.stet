@@ -121,14 +121,16 @@ pub fn suggest<n>(
   search = crew.work_through(
     Search {},
     next: (edit search) => search.start(changes),
-    run: (edit solver, take trial) => Trial {
-      ..trial,
-      best: goal.try_change(edit solver, changes[trial.at], trial.best),
+    run: (edit solver, take job) => {
+      suggestion = try goal.try_change(edit solver, changes[job.at], job.to_beat)
+      some(Contender { at: job.at, suggestion })
     },
-    finish: (edit search, take trial) => search.finish(trial),
+    finish: (edit search, take ended) => {
+      if take ended is some(contender) { search.consider(contender) }
+    },
   )
 
-  var found = search.best.filter_map(trial => trial.best)
+  var found = ChangeKind.all.filter_map(kind => search.best_of(kind))
   found.sort_with((a, b) => is_more_helpful(a, b))
 
   // No proof follows a suggestion through the cores, so the few that came back are checked again.
@@ -140,41 +142,46 @@ pub fn suggest<n>(
   found
 }
 
-// The trial of the change at position `at`. `best` is the suggestion to beat as it starts, and this
-// change's as it ends, if that's better.
-data Trial { at: Int = 0, best: Suggestion? = none }
+// The job of trying the change at position `at`. `to_beat` is the best of its kind as it starts.
+data Job { at: Int, to_beat: Suggestion? }
 
-// `best` has the best trial so far of each kind of change.
-type Search { started: Int = 0, best: List<Trial> = [Trial {}, Trial {}, Trial {}] }
+// What the change at position `at` does, where it beat what it had to.
+data Contender { at: Int, suggestion: Suggestion }
 
-fn Search.start(edit self, changes: [Change]) -> Trial? {
+// `leaders` has the best so far of each kind.
+type Search { started: Int = 0, leaders: Map<ChangeKind, Contender> = Map() }
+
+fn Search.best_of(self, kind: ChangeKind) -> Suggestion? { @leaders.get(kind)?.suggestion }
+
+fn Search.start(edit self, changes: [Change]) -> Job? {
   change = try changes.get(@started)
   @started += 1
-  Trial { at: @started - 1, best: @best[change.kind()].best }
+  Job { at: @started - 1, to_beat: @best_of(change.kind()) }
 }
 
-// Trials end in any order, and a tie goes to the one that started first.
-fn Search.finish(edit self, take trial: Trial) {
-  found = trial.best else return
-  edit leader = @best[found.change.kind()]
-  if leader.best is some(best) {
-    is_better = if trial.at < leader.at {
-      not is_more_helpful(best, found)
-    } else {
-      is_more_helpful(found, best)
-    }
+fn Search.consider(edit self, take contender: Contender) {
+  kind = contender.suggestion.change.kind()
+  if @leaders.get(kind) is some(leader) and not contender.beats(leader) { return }
+  @leaders[kind] = contender
+}
 
-    if not is_better { return }
+// Jobs end in any order, and a tie goes to the one that started first.
+fn Contender.beats(self, other: Contender) -> Bool {
+  if @at < other.at {
+    not is_more_helpful(other.suggestion, @suggestion)
+  } else {
+    is_more_helpful(@suggestion, other.suggestion)
   }
-
-  leader = trial
 }
 
-fn Change.kind(self) -> Int {
+// Suggestions that tie are shown in this order.
+type ChangeKind = flip | add_near_copy | drop
+
+fn Change.kind(self) -> ChangeKind {
   match self {
-    :flip(_) => 0
-    :add_near_copy(_) => 1
-    :drop(_) => 2
+    :flip(_) => :flip
+    :add_near_copy(_) => :add_near_copy
+    :drop(_) => :drop
   }
 }
 
@@ -233,7 +240,7 @@ fn Goal.without_repeats<n>(self, changes: [Change]) -> List<Change> {
   }
 
   if @noun_of(@word) is some(picture) { wordings[picture] = 0 }
-  var seen = Set<(Int, Int, Int)>(), kept = List<Change>()
+  var seen = Set<(ChangeKind, Int, Int)>(), kept = List<Change>()
   for change in changes {
     about = match change {
       :flip(picture) | :add_near_copy(picture) => some(picture)

@@ -142,7 +142,7 @@ fn slow_suggestions(
   }
 
   found.sort_with((a, b) => is_more_helpful(a, b))
-  var kinds = Set<Int>(), best = List<Suggestion>()
+  var kinds = Set<ChangeKind>(), best = List<Suggestion>()
   for suggestion in found {
     if kinds.add(suggestion.change.kind()) { best.push(suggestion) }
   }
@@ -229,11 +229,11 @@ test "a picture that can't gain the word doesn't stand in for its twins" {
   expect kept == [:flip(1), :add_near_copy(1), :drop([0])]
 }
 
-test "the order in which trials end doesn't matter" {
+test "the order in which jobs end doesn't matter" {
   half = Chance.of(1, 2)
-  trials = List.filled_by(4, at => Trial {
+  contenders = List.filled_by(4, at => Contender {
     at,
-    best: Suggestion {
+    suggestion: Suggestion {
       change: :flip(at),
       asked: AskedRange { least: half, most: half },
       first_player: half,
@@ -243,11 +243,11 @@ test "the order in which trials end doesn't matter" {
 
   (first, step) = (each(0..4), each(1, 3))
   var search = Search {}
-  for ended in 0..4 { search.finish(trials[(first + step * ended) % 4]) }
-  expect search.best[0] == trials[1]
+  for ended in 0..4 { search.consider(contenders[(first + step * ended) % 4]) }
+  expect search.leaders.get(:flip) == contenders[1]
 }
 
-test "merging in the middle of a trial changes nothing" (seed: u32, word: u8) {
+test "merging in the middle of trying a change changes nothing" (seed: u32, word: u8) {
   grid = plain.sample(seed, 7 + Int(seed % 4), 4)
   game = game_from(grid.file())
   var patient = Solver<1>(game), eager = Solver<1>(game)

@@ -1,6 +1,6 @@
 #!/bin/sh
 # Runs the built program, $PROGRAM, on decks like a teacher's. It has to print the same however many
-# cores share out the trials. The checksums are of the answers that it gave before it was tuned, when
+# cores share out the changes. The checksums are of the answers that it gave before it was tuned, when
 # it solved every changed deck in full. They leave out the wording, which src/main.tests checks.
 set -eu
 
