@@ -35,7 +35,7 @@ fn Held.reason_to_stop(self, max_bytes: Int) -> Reason? {
 pub type Progress {
   is_in_step: Bool = false,
   stopping: Reason? = none,
-  is_explained: Bool = false,
+  has_explainer: Bool = false,
   is_done: Bool = false,
 }
   // Once the run is stopping, it stays so for the same reason, and no step begins.
@@ -60,8 +60,8 @@ fn Progress.try_stop(edit self, reason: Reason?) -> Reason? {
   if @is_in_step { none } else { @stopping }
 }
 
-// Returns true just once.
-fn Progress.try_begin_explaining(edit self) -> Bool { not replace(edit @is_explained, true) }
+// Returns true for just the first watcher that asks.
+fn Progress.try_become_explainer(edit self) -> Bool { not replace(edit @has_explainer, true) }
 
 fn Progress.finish(edit self) { @is_done = true }
 
@@ -71,24 +71,25 @@ pub locked port Run = Progress {
   try_begin_step,
   end_step,
   try_stop,
-  try_begin_explaining,
+  try_become_explainer,
   finish,
   is_finished,
 }
 
 default Run = Progress {}
 
-// The work goes on while a watcher explains the stop, which can take forever if standard error is a
-// paused terminal or a full pipe. So there's always another, which ends the run at this size.
+// A guard stops the run at its limit. The scout starts more guards as the run nears that, and then
+// becomes one itself.
+type Watcher = scout | guard
+
+// On a busy machine, one guard can wait for a core while the work fills 50 MB, but they're not all
+// held up at once. The extra ones only start this far below the limit, so that an easy deck doesn't
+// pay for them.
+const extra_guards = 3
+const margin_bytes = 75 * bytes_per_megabyte
+
+// A backup ends the run at this size, even if the stop hasn't been explained yet.
 const backup_percent_of_limit = 130
-
-// On a busy machine, one watcher can wait for a core while the work fills 50 MB, but they're not
-// all held up at once. The extra ones only start near the limit, so that an easy deck doesn't pay
-// for them.
-type Watcher = first | second | extra
-
-const extra_watchers = 3
-const near_bytes = 75 * bytes_per_megabyte
 
 // Each watcher takes three files. With fewer than this, the extra ones could leave the work none.
 const ample_files = 32
@@ -110,7 +111,7 @@ pub fn within<E: Copy>(
     cores.with_threads(
       Watchers,
       () => {
-        if not (Watchers.start(:first) and Watchers.start(:second)) {
+        if not (Watchers.start(:scout) and Watchers.start(:guard)) {
           explain(:unwatched)
           tasks.quit(exit_code(:unwatched))
         }
@@ -119,27 +120,39 @@ pub fn within<E: Copy>(
         Run.finish()
       },
       watcher => {
-        if watcher == :first {
-          if not wait_to_outgrow(max_bytes - near_bytes, measure) { return }
-          start_extra_watchers()
-        }
-
-        reason = wait_to_stop(max_bytes, measure) else return
-        if Run.try_begin_explaining() {
-          explain(reason)
-        } else if not wait_to_outgrow(max_bytes * backup_percent_of_limit / 100, measure) {
-          return
-        }
-
-        tasks.quit(exit_code(reason))
+        if watcher == :scout and not add_guards_near_limit(max_bytes, measure) { return }
+        guard(max_bytes, exit_code, explain, measure)
       },
     )
   }
 }
 
-fn start_extra_watchers() {
-  if runtime.read(:handles) is some(files) and files < ample_files { return }
-  for _ in 0..extra_watchers { _ = Watchers.start(:extra) }
+// Returns false if the work ends before it's near the limit.
+fn add_guards_near_limit(max_bytes: Int, measure: fn() -> Held) -> Bool {
+  if not wait_to_outgrow(max_bytes - margin_bytes, measure) { return false }
+  is_short_of_files = runtime.read(:handles) is some(files) and files < ample_files
+  if not is_short_of_files {
+    for _ in 0..extra_guards { _ = Watchers.start(:guard) }
+  }
+
+  true
+}
+
+// The first guard to see that the run has to stop explains why, and the others back it up.
+fn guard(max_bytes: Int, exit_code: fn(Reason) -> u8, explain: fn(Reason), measure: fn() -> Held) {
+  reason = wait_to_stop(max_bytes, measure) else return
+  if Run.try_become_explainer() {
+    explain(reason)
+    tasks.quit(exit_code(reason))
+  } else {
+    back_up(max_bytes, exit_code(reason), measure)
+  }
+}
+
+// The work goes on while the stop is explained, which can take forever if standard error is a
+// paused terminal or a full pipe.
+fn back_up(max_bytes: Int, exit_code: u8, measure: fn() -> Held) {
+  if wait_to_outgrow(max_bytes * backup_percent_of_limit / 100, measure) { tasks.quit(exit_code) }
 }
 
 // Runs a step of the work that mustn't be left half done, and that takes no more memory.
