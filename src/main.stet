@@ -61,22 +61,20 @@ Answers is cli.Cli {
 
 Plan is cli.Cli { redraws as "--redraws N", words as "--word WORD" }
 
-fn Command.left_out(self) -> List<Text> {
+// Which game a command is about: that of the deck in `file`, without the words in `left_out`.
+// `asked` has the words that the command names as questions.
+data Setup { file: cli.File, left_out: List<Text> = [], asked: List<Text> = [] }
+
+fn Command.setup(self) -> Setup {
   match self {
-    :report(_, lesson) | :suggest(_, _, lesson) | :advise(_, _, lesson) | :practice(_, lesson) =>
-      lesson.without
-    :balance(_, _, _) => []
+    :report(file, lesson) | :practice(file, lesson) => Setup { file, left_out: lesson.without }
+    :suggest(file, word, lesson) => Setup { file, left_out: lesson.without, asked: [word] }
+    :advise(file, answers, lesson) => Setup { file, left_out: lesson.without, asked: answers.all() }
+    :balance(file, _, _) => Setup { file }
   }
 }
 
-// Returns the words that the command names as questions.
-fn Command.asked(self) -> List<Text> {
-  match self {
-    :suggest(_, word, _) => [word]
-    :advise(_, answers, _) => answers.yes + answers.no + answers.rival_yes + answers.rival_no
-    :report(_, _) | :practice(_, _) | :balance(_, _, _) => []
-  }
-}
+fn Answers.all(self) -> List<Text> { @yes + @no + @rival_yes + @rival_no }
 
 table Exit    | code: u8 {
   look_alikes | 1
@@ -114,30 +112,40 @@ fn read_text(file: cli.File) -> Text {
 }
 
 // `text` is what the file holds.
-fn read_game(file: cli.File, text: Str, command: Command) -> Game {
+fn read_game(setup: Setup, text: Str) -> Game {
   // The game is that of the file, and has no word that's left out.
   claim if succeeds {
     any Deck.parse(read) returned parsed {
-      read == text and result.deck == parsed.without(command.left_out())
+      read == text and result.deck == parsed.without(setup.left_out)
     }
   }
 
   claim if succeeds {
-    every name in command.left_out() { result.deck.find_word(name) is none }
+    every name in setup.left_out { result.deck.find_word(name) is none }
   }
 
   whole = Deck.parse(text) catch e {
-    fail Stop { exit: :bad_input, message: "{file.text()}: {e}" }
+    fail Stop { exit: :bad_input, message: "{setup.file.text()}: {e}" }
   }
 
-  left_out = command.left_out().map(name => find_word(whole, name))
-  for name in command.asked() {
+  check_left_out(setup, whole)
+  game_or_look_alikes(setup.file, whole.without(setup.left_out))
+}
+
+// A word that's left out has to be in the deck, and the command can't ask it.
+fn check_left_out(setup: Setup, whole: Deck) {
+  left_out = setup.left_out.map(name => find_word(whole, name))
+  for name in setup.asked {
     if whole.find_word(name) is some(word) and left_out.has(word) {
       fail Stop { exit: :bad_input, message: "'{name}' is left out, so nobody may ask it" }
     }
   }
+}
 
-  deck = whole.without(command.left_out())
+// If the deck has look-alikes, this prints them and fails.
+fn game_or_look_alikes(file: cli.File, deck: Deck) -> Game {
+  claim if succeeds { result.deck == deck }
+
   Game.new(deck) catch found {
     print(report.look_alikes(deck, found))
     fail Stop { exit: :look_alikes, message: "{file.text()}: the deck wasn't solved" }
@@ -257,25 +265,11 @@ fn run_with_limbs<n>(game: Game, text: Str, command: Command) {
   }
 }
 
-fn run(command: Command) {
-  // Any other output could be cut short when memory runs out.
-  claim never uses Stdout except [print]
-
-  // No file is ever replaced or left half written.
-  claim never uses files except [files.read, io.save_new]
-
-  file = match command {
-    :report(deck, _)
-      | :suggest(deck, _, _)
-      | :advise(deck, _, _)
-      | :practice(deck, _)
-      | :balance(deck, _, _) => deck
-  }
-
-  text = read_text(file)
-  game = read_game(file, text, command)
-
-  // There has to be room for the picture that a suggestion may add.
+// A mask costs its whole width, but the solver is compiled and proved again for each width. So
+// there are few, which grow about fourfold. They leave room for the picture that a suggestion may
+// add: 2 limbs are for 64 pictures and one more, 5 for 256, and so on. The last is for
+// `max_pictures`.
+fn run_with_enough_limbs(game: Game, text: Str, command: Command) {
   match (game.deck.pictures.size + 1).ceil_div(limb_bits) {
     1 => run_with_limbs<1>(game, text, command)
     2 => run_with_limbs<2>(game, text, command)
@@ -285,6 +279,18 @@ fn run(command: Command) {
     66..=257 => run_with_limbs<257>(game, text, command)
     else => run_with_limbs<1024>(game, text, command)
   }
+}
+
+fn run(command: Command) {
+  // Any other output could be cut short when memory runs out.
+  claim never uses Stdout except [print]
+
+  // No file is ever replaced or left half written.
+  claim never uses files except [files.read, io.save_new]
+
+  setup = command.setup()
+  text = read_text(setup.file)
+  run_with_enough_limbs(read_game(setup, text), text, command)
 }
 
 fn main() -> u8 {
