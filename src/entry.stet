@@ -13,11 +13,13 @@ pub table Heading | spelling: Str {
   never_together  | "never together"
 }
 
+const headings_by_letters: Map<Text, Heading> =
+  Map.of(Heading.all, heading => (letters_of(heading.spelling), heading))
+
 // Returns the heading that a tidy name is, or was probably meant to be.
 fn heading_like(name: Str) -> Heading? {
   letters = letters_of(key_of(name))
-  if letters == "word" { return :words }
-  Heading.all.first_where(heading => letters == letters_of(heading.spelling))
+  if letters == "word" { :words } else { headings_by_letters.get(letters) }
 }
 
 fn letters_of(key: Str) -> Text { unicode.split_where(key, c => c is ' ' | '-' | '_').join("") }
