@@ -33,7 +33,6 @@ None.
 - A `never together:` line is read as a `words:` line is, but adds no words. One with fewer than two different words rules nothing out. A mistake's message names the words that the deck lacks, or else the first picture that breaks the line, and its words there.
 
 ### Reports and advice
-- The first player's advantage is their winning chance minus the second player's.
 - Percentages are rounded, half up, and only stand beside the exact fraction. Only a certainty shows as 0% or 100%.
 - A player is behind if the rival has fewer pictures left. The advice is called a gamble if they're behind, and every best question is more uneven than some other that they could ask.
 - `advise` assumes that it's your turn, and doesn't check that the players have asked equally often. If either has one picture left, it says that the game is over, and exits with 0.

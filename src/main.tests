@@ -23,6 +23,18 @@ pub fn look_alikes(groups: [Str]) -> CommandResult {
   CommandResult { ..refused(1, "deck: the deck wasn't solved"), stdout }
 }
 
+const readme: [u8] = embed "../README.md"
+
+fn is_shown_in_readme(text: Str) -> Bool {
+  block = text.lines().map(line => if line.is_empty() { "" } else { "    {line}" }).join("\n")
+  readme.contains("\n\n{block}\n\n")
+}
+
+test "the README shows the sample deck, and its report" with scenarios {
+  expect is_shown_in_readme(people)
+  with_deck(people, () => { expect is_shown_in_readme(run_command("report deck").stdout) })
+}
+
 // This also gives the runs with damaged input a deck that has every part of the format.
 test "the README's commands work on the sample deck" with scenarios {
   (command, line) = each(
